@@ -1,0 +1,87 @@
+// Where bytes lie on a serpentine tape, and how long a drive takes to reach and read them. Wrap 0
+// runs outward from the load point, wrap 1 runs back, and so on.
+import ./library { Layout, Library, Millis }
+
+pub type ByteCount = Int where it >= 0
+
+// A run of bytes, whose offset counts from the start of the tape in the order they were written.
+pub data Extent { offset: ByteCount, size: ByteCount }
+
+pub fn Extent.end(self) -> ByteCount { @offset + @size }
+
+// A physical place on the tape. `distance` is from the load point, in bytes of one wrap.
+data Spot { wrap: Int, distance: ByteCount, is_outward: Bool }
+
+fn spot_at(layout: Layout, offset: ByteCount) -> Spot {
+  wrap = offset / layout.wrap_bytes
+  along = offset % layout.wrap_bytes
+  is_outward = wrap % 2 == 0
+  Spot { wrap, distance: if is_outward { along } else { layout.wrap_bytes - along }, is_outward }
+}
+
+fn wind_time(library: Library, distance: ByteCount) -> Millis {
+  library.drive.full_wind_seconds.units.mul_div(distance, library.tape.wrap_bytes, :up)
+    else panic("no distance is longer than the tape")
+}
+
+pub fn read_time(library: Library, size: ByteCount) -> Millis {
+  claim result >= 0
+
+  size.ceil_div(library.drive.read_mb_per_second.units)
+}
+
+// The time to bring the head from one offset to another, ready to read.
+pub fn seek_time(library: Library, head: ByteCount, target: ByteCount) -> Millis {
+  claim result >= 0
+
+  drive = library.drive
+  from = spot_at(library.tape, head)
+  to = spot_at(library.tape, target)
+  winds_outward = if to.distance == from.distance {
+    from.is_outward
+  } else {
+    to.distance > from.distance
+  }
+
+  turns = Int(from.is_outward != winds_outward) + Int(winds_outward != to.is_outward)
+  search = drive.locate_seconds.units
+    + wind_time(library, (to.distance - from.distance).abs())
+    + turns * drive.turn_seconds.units
+    + Int(from.wrap != to.wrap) * drive.wrap_change_seconds.units
+
+  // A drive streams over a short gap instead of stopping to search.
+  if target >= head { min(search, read_time(library, target - head)) } else { search }
+}
+
+pub fn rewind_time(library: Library, head: ByteCount) -> Millis {
+  claim result >= 0
+
+  from = spot_at(library.tape, head)
+  must_turn = from.is_outward and from.distance > 0
+  wind_time(library, from.distance) + Int(must_turn) * library.drive.turn_seconds.units
+}
+
+pub data Span { start: Millis, end: Millis }
+
+// The times of a tape's reads and of the end of its rewind, counted from when it's loaded.
+pub data Pass { reads: List<Span>, duration: Millis }
+
+// Times the reading of these extents in the order given, from the load point and back to it.
+pub fn time_pass(library: Library, extents: [Extent]) -> Pass {
+  claim result.reads.size == extents.size and result.duration >= 0
+  claim every span in result.reads { 0 <= span.start <= span.end <= result.duration }
+  claim every i in 1..result.reads.size { result.reads[i - 1].end <= result.reads[i].start }
+
+  var reads = List<Span>(), now = 0, head: ByteCount = 0
+  for extent in extents {
+    // `now` is when the latest read ended.
+    invariant now >= 0 and every span in reads { 0 <= span.start <= span.end <= now }
+
+    start = now + seek_time(library, head, extent.offset)
+    now = start + read_time(library, extent.size)
+    head = extent.end()
+    reads.push(Span { start, end: now })
+  }
+
+  Pass { reads, duration: now + rewind_time(library, head) }
+}
