@@ -19,6 +19,17 @@ fn spot_at(layout: Layout, offset: ByteCount) -> Spot {
   Spot { wrap, distance: if is_outward { along } else { layout.wrap_bytes - along }, is_outward }
 }
 
+// Orders offsets as one lap of the tape would pass them, out and then back. It's the distance from
+// the far end, which is negative on the way out, so -p is the same place as p, going the other way.
+pub fn lap_position(layout: Layout, offset: ByteCount) -> Int {
+  spot = spot_at(layout, offset)
+  if spot.is_outward {
+    spot.distance - layout.wrap_bytes
+  } else {
+    layout.wrap_bytes - spot.distance
+  }
+}
+
 fn wind_time(library: Library, distance: ByteCount) -> Millis {
   library.drive.full_wind_seconds.units.mul_div(distance, library.tape.wrap_bytes, :up)
     else panic("no distance is longer than the tape")

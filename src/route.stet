@@ -1,0 +1,100 @@
+// Searches for a quick order in which to read the extents of one tape. This is a traveling salesman
+// problem whose distances differ by direction, so the answer is good but not always the best.
+import ./library { Layout, Library, Millis }
+import ./motion { ByteCount, Extent }
+
+// Returns the indexes of the extents, in the order to read them when the head starts at `head`.
+pub fn find(library: Library, extents: [Extent], head: ByteCount = 0) -> List<Size> {
+  by_lap = indexes(extents).sorted_by(i => motion.lap_position(library.tape, extents[i].offset))
+  by_offset = indexes(extents).sorted_by(i => extents[i].offset)
+  tours = [by_offset, by_lap, nearest_first(library, extents, head)].map(
+    order => Tour.new(library, extents, head, order)
+  )
+  best = tours.min_by(tour => tour.duration()) else panic("there are three tours")
+  best.order()
+}
+
+fn indexes(extents: [Extent]) -> List<Size> { List.filled_by(extents.size, i => Size(i)) }
+
+// Always goes on to the unread extent that's quickest to reach.
+fn nearest_first(library: Library, extents: [Extent], start: ByteCount) -> List<Size> {
+  var unread = Starts.new(library.tape, extents), order = List<Size>(), head = start
+  loop {
+    nearby = unread.near(head)
+    next = nearby.min_by(i => motion.seek_time(library, head, extents[i].offset)) else break
+    unread.remove(next, extents[next].offset)
+    order.push(next)
+    head = extents[next].end()
+  }
+
+  order
+}
+
+// Where extents start, sorted so that those near the head can be found without looking at them all.
+type Starts { layout: Layout, by_lap: List<(Int, Size)>, by_offset: List<(Int, Size)> }
+
+// How many extents to look at on each side of a place.
+const search_radius = 6
+
+fn Starts.new(layout: Layout, extents: [Extent]) -> Starts {
+  all = indexes(extents)
+  Starts {
+    layout,
+    by_lap: all.map(i => (motion.lap_position(layout, extents[i].offset), i)).sorted(),
+    by_offset: all.map(i => (Int(extents[i].offset), i)).sorted(),
+  }
+}
+
+fn Starts.remove(edit self, index: Size, offset: ByteCount) {
+  position = motion.lap_position(@layout, offset)
+  @by_lap.remove(@by_lap.partition_point(entry => entry < (position, index)))
+  @by_offset.remove(@by_offset.partition_point(entry => entry < (Int(offset), index)))
+}
+
+// Returns the extent that comes next on the tape, and the closest ones that run each way.
+fn Starts.near(self, head: ByteCount) -> List<Size> {
+  var found = List<Size>()
+  if @by_offset.get(@by_offset.partition_point(entry => entry.0 < head)) is some(next) {
+    found.push(next.1)
+  }
+
+  here = motion.lap_position(@layout, head)
+  for position in [here, -here] {
+    first = @by_lap.partition_point(entry => entry.0 < position) - search_radius
+    for step in 0..min(2 * search_radius, @by_lap.size) {
+      found.push_unique(@by_lap[(first + step).floor_mod(@by_lap.size)].1)
+    }
+  }
+
+  found
+}
+
+// A round trip. Each stop is an extent's index, apart from the first, which is `home`: leaving that
+// starts from `head`, and coming back to it is the rewind.
+type Tour { library: Library, extents: [Extent], head: ByteCount, stops: List<Size> }
+
+fn Tour.new(library: Library, extents: [Extent], head: ByteCount, order: [Size]) -> Tour {
+  var stops: List<Size> = [extents.size]
+  stops.extend(order)
+  Tour { library, extents, head, stops }
+}
+
+fn Tour.home(self) -> Size { @extents.size }
+
+fn Tour.order(self) -> List<Size> { copy @stops[1..] }
+
+fn Tour.head_after(self, stop: Size) -> ByteCount {
+  if stop == @home() { @head } else { @extents[stop].end() }
+}
+
+fn Tour.leg(self, from: Size, to: Size) -> Millis {
+  if to == @home() { return motion.rewind_time(@library, @head_after(from)) }
+  motion.seek_time(@library, @head_after(from), @extents[to].offset)
+}
+
+// The time spent between reads. The reads themselves take as long in any order.
+fn Tour.duration(self) -> Millis {
+  var total = 0
+  for place, stop in @stops { total += @leg(stop, @stops[(place + 1) % @stops.size]) }
+  total
+}

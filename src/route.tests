@@ -1,0 +1,27 @@
+import ./fixtures { mb, small_library }
+
+fn extents_at(offsets_mb: [Size], size_mb: Size) -> List<Extent> {
+  offsets_mb.map(offset => Extent { offset: offset * mb, size: size_mb * mb })
+}
+
+test "a route visits each extent once" (places: List<(u16, u8)>, head_mb: u16) {
+  extents =
+    places.map(((offset, size)) => Extent { offset: Int(offset) * mb, size: Int(size) * mb })
+  order = find(small_library(), extents, Int(head_mb) * mb)
+  expect order.sorted() == List.filled_by(places.size, i => Size(i))
+}
+
+test "files on many wraps are read in one lap, out and back" {
+  // They lie 900, 800, 100, 200 and 500 MB from the load point. The second and fourth run back.
+  expect find(small_library(), extents_at([900, 1200, 2100, 3800, 4500], 10)) == [2, 4, 0, 1, 3]
+}
+
+test "files that were written back to back are streamed" {
+  expect find(small_library(), extents_at([1400, 0, 2100, 700], 700)) == [1, 3, 0, 2]
+}
+
+test "a route begins near the head" {
+  extents = extents_at([100, 1200], 10)
+  expect find(small_library(), extents) == [0, 1]
+  expect find(small_library(), extents, head: 900 * mb) == [1, 0]
+}
