@@ -7,10 +7,17 @@ import ./motion { ByteCount, Extent }
 pub fn find(library: Library, extents: [Extent], head: ByteCount = 0) -> List<Size> {
   by_lap = indexes(extents).sorted_by(i => motion.lap_position(library.tape, extents[i].offset))
   by_offset = indexes(extents).sorted_by(i => extents[i].offset)
-  tours = [by_offset, by_lap, nearest_first(library, extents, head)].map(
+  var tours = [by_offset, by_lap, nearest_first(library, extents, head)].map(
     order => Tour.new(library, extents, head, order)
   )
-  best = tours.min_by(tour => tour.duration()) else panic("there are three tours")
+
+  // The slowest start is nearly always far behind, and would take most of the time to improve.
+  tours.sort_by(tour => tour.duration())
+  tours.truncate(2)
+
+  shortcuts = tours[0].shortcuts()
+  for edit tour in tours { tour.improve(shortcuts) }
+  best = tours.min_by(tour => tour.duration()) else panic("there are two tours")
   best.order()
 }
 
@@ -71,17 +78,34 @@ fn Starts.near(self, head: ByteCount) -> List<Size> {
 
 // A round trip. Each stop is an extent's index, apart from the first, which is `home`: leaving that
 // starts from `head`, and coming back to it is the rewind.
-type Tour { library: Library, extents: [Extent], head: ByteCount, stops: List<Size> }
+type Tour {
+  library: Library,
+  extents: [Extent],
+  head: ByteCount,
+  stops: List<Size>,
+  places: List<Size>,  // where each stop is in `stops`
+}
 
 fn Tour.new(library: Library, extents: [Extent], head: ByteCount, order: [Size]) -> Tour {
   var stops: List<Size> = [extents.size]
   stops.extend(order)
-  Tour { library, extents, head, stops }
+  var places = List.filled(stops.size, Size(0))
+  for place, stop in stops { places[stop] = place }
+  Tour { library, extents, head, stops, places }
 }
 
 fn Tour.home(self) -> Size { @extents.size }
 
 fn Tour.order(self) -> List<Size> { copy @stops[1..] }
+
+fn Tour.next(self, stop: Size) -> Size { @stops[(@places[stop] + 1) % @stops.size] }
+
+fn Tour.previous(self, stop: Size) -> Size { @stops[(@places[stop] - 1).floor_mod(@stops.size)] }
+
+// How many stops the tour makes on its way from one to the other.
+fn Tour.steps(self, from: Size, to: Size) -> Int {
+  (@places[to] - @places[from]).floor_mod(@stops.size)
+}
 
 fn Tour.head_after(self, stop: Size) -> ByteCount {
   if stop == @home() { @head } else { @extents[stop].end() }
@@ -93,8 +117,63 @@ fn Tour.leg(self, from: Size, to: Size) -> Millis {
 }
 
 // The time spent between reads. The reads themselves take as long in any order.
-fn Tour.duration(self) -> Millis {
-  var total = 0
-  for place, stop in @stops { total += @leg(stop, @stops[(place + 1) % @stops.size]) }
-  total
+fn Tour.duration(self) -> Millis { @stops.sum(stop => @leg(stop, @next(stop))) }
+
+data Shortcut { to: Size, time: Millis }
+
+// For each stop, the legs that are worth trying from it, quickest first.
+fn Tour.shortcuts(self) -> List<List<Shortcut>> {
+  starts = Starts.new(@library.tape, @extents)
+  List.filled_by(@stops.size, from => {
+    var nearby = starts.near(@head_after(from))
+    nearby.push(@home())
+    nearby.retain(to => to != from)
+    nearby.map(to => Shortcut { to, time: @leg(from, to) }).sorted_by(shortcut => shortcut.time)
+  })
+}
+
+// Each exchange saves at least a millisecond, so this ends.
+fn Tour.improve(edit self, shortcuts: [List<Shortcut>]) {
+  var has_changed = true
+  while has_changed {
+    has_changed = false
+    for stop in 0..@stops.size {
+      while @find_exchange(stop, shortcuts) is some(cuts) {
+        @exchange(cuts)
+        has_changed = true
+      }
+    }
+  }
+}
+
+// Looks for three legs, from a, b and c, that are quicker if each takes over the next one's
+// destination. That swaps two stretches of the tour and reverses neither, which suits a tape, since
+// a file can only be read one way. Returns the three destinations.
+fn Tour.find_exchange(self, a: Size, shortcuts: [List<Shortcut>]) -> [Size; 3]? {
+  after_a = @next(a)
+  a_leg = @leg(a, after_a)
+  for first in shortcuts[a] {
+    if first.time >= a_leg { break }
+    after_b = first.to
+    b = @previous(after_b)
+    saved = a_leg - first.time + @leg(b, after_b)
+    for second in shortcuts[b] {
+      if second.time >= saved { break }
+      after_c = second.to
+      if @steps(after_a, after_c) <= @steps(after_a, after_b) { continue }
+      c = @previous(after_c)
+      if second.time + @leg(c, after_a) < saved + @leg(c, after_c) {
+        return [after_a, after_b, after_c]
+      }
+    }
+  }
+
+  none
+}
+
+// Cuts the tour before each of these stops, and swaps the two stretches between the cuts.
+fn Tour.exchange(edit self, stops: [Size; 3]) {
+  cuts = stops.map(stop => if stop == @home() { @stops.size } else { @places[stop] }).sorted()
+  @stops[cuts[0]..cuts[2]].rotate_left(cuts[1] - cuts[0])
+  for place in cuts[0]..cuts[2] { @places[@stops[place]] = place }
 }

@@ -1,3 +1,4 @@
+import random
 import ./fixtures { mb, small_library }
 
 fn extents_at(offsets_mb: [Size], size_mb: Size) -> List<Extent> {
@@ -24,4 +25,30 @@ test "a route begins near the head" {
   extents = extents_at([100, 1200], 10)
   expect find(small_library(), extents) == [0, 1]
   expect find(small_library(), extents, head: 900 * mb) == [1, 0]
+}
+
+fn duration(extents: [Extent]) -> Millis { motion.time_pass(small_library(), extents).duration }
+
+// Tries every order of the extents from `fixed` on.
+fn best_duration(edit extents: [Extent], fixed: Size = 0) -> Millis {
+  var best = duration(extents)
+  for i in fixed..extents.size {
+    extents.swap(fixed, i)
+    best = min(best, best_duration(edit extents, fixed + 1))
+    extents.swap(fixed, i)
+  }
+
+  best
+}
+
+test "routes over six files are within 1% of the best, taken together" {
+  var rng = random.new(1), found = 0, best = 0
+  for _ in 0..60 {
+    var extents =
+      List.filled_by(6, _ => Extent { offset: rng.below(50_000) * mb, size: rng.below(200) * mb })
+    found += duration(find(small_library(), extents).map(i => extents[i]))
+    best += best_duration(edit extents)
+  }
+
+  expect best <= found <= best + best / 100
 }
