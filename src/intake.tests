@@ -1,0 +1,73 @@
+// Ann, at priority 2, has asked for the file a. A tape holds 400 bytes.
+fn started(wrap_bytes: Int = 100) -> Intake {
+  var intake = Intake.new(Layout { wraps: 4, wrap_bytes })
+  intake.add_customer(CustomerRow { customer: "ann", priority: 2 })
+  intake.add_customer(CustomerRow { customer: "bo", priority: 1 })
+  intake.add_request(RequestRow { customer: "ann", file: "a" })
+  intake
+}
+
+fn copy_of_a() -> CatalogRow {
+  CatalogRow { file: "a", tape: "T1", number: 7, offset: 10, size: 5, health: :healthy }
+}
+
+test "a file that's requested several times is one file, at the most urgent priority" {
+  var intake = started()
+  for customer in ["bo", "ann"] { intake.add_request(RequestRow { customer, file: "a" }) }
+  result = intake.finish()
+  expect result.files == [File { name: "a", priority: 1 }]
+  expect result.customers.all(customer => customer.files == [FileId(0)])
+}
+
+test "only the copies of requested files are kept" {
+  var intake = started()
+  intake.add_copy(CatalogRow { ..copy_of_a(), file: "other", tape: "T0" })
+  intake.add_copy(CatalogRow { ..copy_of_a(), tape: "T2", health: :damaged })
+  intake.add_copy(copy_of_a())
+  result = intake.finish()
+  expect result.tapes == ["T2", "T1"] and result.files[0].copies.size == 2
+  expect result.files[0].healthy_copies() == [
+    FileCopy {
+      tape: TapeId(1),
+      number: 7,
+      extent: Extent { offset: 10, size: 5 },
+      health: :healthy,
+    },
+  ]
+}
+
+test "a customer is listed exactly once" {
+  var intake = started()
+  expect intake.add_customer(CustomerRow { customer: "bo", priority: 3 }) fails :repeated_customer
+  expect intake.add_request(RequestRow { customer: "cy", file: "a" }) fails :unknown_customer
+}
+
+test "a copy may end at the end of its tape, but not after" {
+  var intake = started()
+  expect intake.add_copy(CatalogRow {
+    ..copy_of_a(),
+    size: each(391, Int.max_value()),
+  }) fails :past_end_of_tape
+
+  intake.add_copy(CatalogRow { ..copy_of_a(), size: 390 })
+}
+
+test "a copy can't be both healthy and damaged, nor a tape have two spellings" {
+  var intake = started()
+  intake.add_copy(copy_of_a())
+  expect intake.add_copy(CatalogRow { ..copy_of_a(), health: :damaged }) fails :repeated_number
+  expect intake.add_copy(CatalogRow {
+    ..copy_of_a(),
+    tape: each("t1", "T1 "),
+  }) fails :respelled_tape
+}
+
+test "sizes whose sum overflows are refused" {
+  var intake = started(wrap_bytes: 1 << 62)
+  intake.add_copy(CatalogRow { ..copy_of_a(), size: 1 << 62 })
+  expect intake.add_copy(CatalogRow {
+    ..copy_of_a(),
+    tape: "T2",
+    size: 1 << 62,
+  }) fails :too_many_bytes
+}
