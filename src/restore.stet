@@ -31,3 +31,6 @@ pub type Health = healthy | damaged
 pub fn File.healthy_copies(self) -> List<FileCopy> {
   @copies.filter(source => source.health == :healthy)
 }
+
+// A file, and the copy that it will be read from.
+pub data Read { file: FileId, source: FileCopy }

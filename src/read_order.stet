@@ -1,0 +1,30 @@
+// Orders the reads of one tape. A search proposes an order, which is only used if it's no slower
+// than reading by number.
+import ./library { Library, Millis }
+import ./motion { Extent }
+import ./ranking
+import ./restore { Read }
+import ./route
+
+pub fn extents(reads: [Read]) -> List<Extent> { reads.map(item => item.source.extent) }
+
+// The time from a tape's being loaded until it has been read in this order and rewound.
+pub fn duration(library: Library, reads: [Read]) -> Millis {
+  motion.time_pass(library, extents(reads)).duration
+}
+
+pub fn by_number(reads: [Read]) -> List<Read> {
+  claim is_permutation(result, reads)
+  claim every i in 1..result.size { result[i - 1].source.number <= result[i].source.number }
+
+  reads.sorted_by(item => item.source.number)
+}
+
+pub fn quickest(library: Library, reads: [Read]) -> List<Read> {
+  claim is_permutation(result, reads)
+  claim duration(library, result) <= duration(library, by_number(result))
+
+  proposed = ranking.arranged(reads, route.find(library, extents(reads)))
+  numbered = by_number(proposed)
+  if duration(library, proposed) < duration(library, numbered) { proposed } else { numbered }
+}
