@@ -1,0 +1,162 @@
+// Shares the drives and the arm among a queue of cartridges.
+import ./library { Library, Millis }
+import ./motion { Span }
+
+// One cartridge's stay in a drive.
+pub data Mount {
+  drive: Size,  // counted from 0
+  fetch: Span,  // the arm's trip from the slot to the drive
+  loaded_at: Millis,
+  ejected_at: Millis,
+  put_back: Span,  // the arm's trip back to the slot
+}
+
+pub spec fn are_apart(a: Span, b: Span) -> Bool { a.end <= b.start or b.end <= a.start }
+
+// Every step is given its full time, including `pass` to read and rewind the tape.
+pub spec fn Mount.has_time_for(self, library: Library, pass: Millis) -> Bool {
+  0 <= @fetch.start
+    and @fetch.end == @fetch.start + library.arm.fetch_seconds.units
+    and @loaded_at == @fetch.end + library.drive.load_seconds.units
+    and @ejected_at == @loaded_at + pass + library.drive.unload_seconds.units
+    and @ejected_at <= @put_back.start
+    and @put_back.end == @put_back.start + library.arm.return_seconds.units
+}
+
+pub spec fn drives_hold_one_at_a_time(library: Library, mounts: [Mount]) -> Bool {
+  (every mount in mounts { mount.drive < library.drives }) and every j in 0..mounts.size {
+    every i in 0..j {
+      if mounts[i].drive == mounts[j].drive { mounts[i].put_back.end <= mounts[j].fetch.start }
+    }
+  }
+}
+
+pub spec fn arm_carries_one_at_a_time(mounts: [Mount]) -> Bool {
+  every i, a in mounts {
+    every j, b in mounts {
+      if i != j {
+        are_apart(a.fetch, b.fetch)
+          and are_apart(a.fetch, b.put_back)
+          and are_apart(a.put_back, b.put_back)
+      }
+    }
+  }
+}
+
+// Returns a mount for each pass, which is how long a tape takes to read and rewind. When the drives
+// are full, the arm goes to the first to eject, puts that cartridge back and brings the next.
+pub fn schedule(library: Library, passes: [Millis]) -> List<Mount> {
+  claim result.size == passes.size
+  claim every i, mount in result { mount.has_time_for(library, passes[i]) }
+  claim drives_hold_one_at_a_time(library, result)
+  claim arm_carries_one_at_a_time(result)
+  claim every j in 0..result.size {
+    every i in 0..j { result[i].fetch.end <= result[j].fetch.start }
+  }
+
+  var robot = Robot { library }
+  for at, pass in passes {
+    invariant robot.library == library and robot.stays.size == at
+    invariant every i, stay in robot.stays { stay.pass == passes[i] and stay.drive < at }
+
+    drive = if at < library.drives { at } else { robot.put_back_first() }
+    robot.fetch(drive, pass)
+  }
+
+  while not robot.loaded.is_empty() {
+    invariant robot.library == library and robot.stays.size == passes.size
+    invariant every i, stay in robot.stays { stay.pass == passes[i] }
+
+    _ = robot.put_back_first()
+  }
+
+  robot.stays.map(stay => stay.mount())
+}
+
+// A Mount that may not have ended yet.
+data Stay {
+  drive: Size,
+  pass: Millis,
+  fetch: Span,
+  loaded_at: Millis,
+  ejected_at: Millis,
+  put_back: Span? = none,
+}
+
+fn Stay.mount(self) -> Mount {
+  put_back = @put_back else panic("every cartridge has been put back")
+  Mount { drive: @drive, fetch: @fetch, loaded_at: @loaded_at, ejected_at: @ejected_at, put_back }
+}
+
+type Robot {
+  library: Library,
+  stays: List<Stay> = [],
+  loaded: List<Size> = [],  // the indexes of the stays that haven't ended
+  arm_free_at: Millis = 0,
+}
+  claim @arm_free_at >= 0
+  claim every i in @loaded { i < @stays.size and @stays[i].put_back is none }
+  claim every j in 0..@loaded.size {
+    every i in 0..j { @loaded[i] < @loaded[j] }
+  }
+  claim every i, stay in @stays {
+    if stay.put_back is none { @loaded.has(i) }
+  }
+  claim every stay in @stays {
+    stay.drive < @library.drives
+      and 0 <= stay.fetch.start
+      and stay.fetch.end == stay.fetch.start + @library.arm.fetch_seconds.units
+      and stay.fetch.end <= @arm_free_at
+      and stay.loaded_at == stay.fetch.end + @library.drive.load_seconds.units
+      and stay.ejected_at == stay.loaded_at + stay.pass + @library.drive.unload_seconds.units
+  }
+  claim every stay in @stays {
+    if stay.put_back is some(trip) {
+      stay.ejected_at <= trip.start
+        and trip.end == trip.start + @library.arm.return_seconds.units
+        and trip.end <= @arm_free_at
+    }
+  }
+  claim every j in 0..@stays.size {
+    every i in 0..j { may_follow(@stays[i], @stays[j]) }
+  }
+
+spec fn may_follow(earlier: Stay, later: Stay) -> Bool {
+  if earlier.fetch.end > later.fetch.start { return false }
+  if later.put_back is some(trip) and earlier.fetch.end > trip.start { return false }
+  left = earlier.put_back else return earlier.drive != later.drive
+  if later.put_back is some(trip) and not are_apart(left, trip) { return false }
+  if earlier.drive == later.drive {
+    left.end <= later.fetch.start
+  } else {
+    are_apart(left, later.fetch)
+  }
+}
+
+spec fn Robot.is_free(self, drive: Int) -> Bool {
+  drive < @library.drives
+    and every stay in @stays { stay.drive != drive or stay.put_back is not none }
+}
+
+fn Robot.fetch(edit self, drive: Size, pass: Millis) {
+  proved require @is_free(drive)
+
+  fetch = Span { start: @arm_free_at, end: @arm_free_at + @library.arm.fetch_seconds.units }
+  loaded_at = fetch.end + @library.drive.load_seconds.units
+  ejected_at = loaded_at + pass + @library.drive.unload_seconds.units
+  @loaded.push(@stays.size)
+  @stays.push(Stay { drive, pass, fetch, loaded_at, ejected_at })
+  @arm_free_at = fetch.end
+}
+
+// Puts back the cartridge that's ejected first, and returns the drive that it leaves free.
+fn Robot.put_back_first(edit self) -> Size {
+  claim @is_free(result)
+
+  first = @loaded.find_min_by(i => @stays[i].ejected_at) else panic("a drive is loaded")
+  edit stay = @stays[@loaded.remove(first)]
+  start = max(@arm_free_at, stay.ejected_at)
+  @arm_free_at = start + @library.arm.return_seconds.units
+  stay.put_back = Span { start, end: @arm_free_at }
+  stay.drive
+}

@@ -1,0 +1,24 @@
+import ./fixtures { small_library }
+
+// Each mount's drive, and the seconds at which its fetch and its return begin.
+fn trips(drives: Int, pass_seconds: [Int]) -> List<(Int, Int, Int)> {
+  schedule(small_library(drives), pass_seconds.map(seconds => seconds * 1000))
+    .map(mount => (Int(mount.drive), mount.fetch.start / 1000, mount.put_back.start / 1000))
+}
+
+test "one drive takes its cartridges in turn" {
+  expect trips(1, [100, 50]) == [(0, 0, 145), (0, 153, 248)]
+}
+
+test "the next cartridge goes to the drive that ejects first" {
+  expect trips(2, [1000, 100, 100]) == [(0, 0, 1045), (1, 10, 155), (1, 163, 308)]
+}
+
+test "when two drives eject at once, one waits for the arm" {
+  expect trips(2, [110, 100, 0, 0]) == [(0, 0, 155), (1, 10, 173), (0, 163, 208), (1, 181, 226)]
+}
+
+test "spare drives stay idle" {
+  expect trips(Int.max_value(), [0]) == [(0, 0, 45)]
+  expect trips(3, []).is_empty()
+}
