@@ -1,5 +1,7 @@
 // What the tests of several modules share.
+import ./intake { CatalogRow, CustomerRow, Intake, RequestRow }
 import ./library { Arm, Drive, Layout, Library, Positive }
+import ./restore { Health, Restore }
 
 pub const mb = 1_000_000
 
@@ -20,4 +22,21 @@ pub fn small_library(drives: Positive = 2) -> Library {
     },
     tape: Layout { wraps: 100, wrap_bytes: 1000 * mb },
   }
+}
+
+// A copy of 10 MB, whose number is its offset in MB.
+pub fn stored(file: Str, tape: Str, offset_mb: Size, health: Health = :healthy) -> CatalogRow {
+  CatalogRow { file, tape, number: offset_mb, offset: offset_mb * mb, size: 10 * mb, health }
+}
+
+// Each customer has a name, a priority and the files that they want, with spaces between.
+pub fn restore_of(customers: [(Str, Int, Str)], catalog: [CatalogRow]) -> Restore {
+  var rows = Intake.new(small_library().tape)
+  for (customer, priority, files) in customers {
+    rows.add_customer(CustomerRow { customer, priority })
+    for file in files.words() { rows.add_request(RequestRow { customer, file }) }
+  }
+
+  for row in catalog { rows.add_copy(row) }
+  rows.finish()
 }
