@@ -20,9 +20,13 @@ pub fn by_number(reads: [Read]) -> List<Read> {
   reads.sorted_by(item => item.source.number)
 }
 
+pub spec fn is_no_slower_than_by_number(library: Library, reads: [Read]) -> Bool {
+  duration(library, reads) <= duration(library, by_number(reads))
+}
+
 pub fn quickest(library: Library, reads: [Read]) -> List<Read> {
   claim is_permutation(result, reads)
-  claim duration(library, result) <= duration(library, by_number(result))
+  claim is_no_slower_than_by_number(library, result)
 
   proposed = ranking.arranged(reads, route.find(library, extents(reads)))
   numbered = by_number(proposed)

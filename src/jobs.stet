@@ -1,0 +1,138 @@
+// Gathers the chosen reads into one job for each tape, and queues the jobs for loading.
+import ./choice { is_sound }
+import ./library { Library, Millis }
+import ./ranking
+import ./read_order
+import ./restore { CustomerId, FileId, Priority, Read, Restore, TapeId }
+
+pub data Job { tape: TapeId, priority: Priority, reads: List<Read> }
+
+// Its reads are sound and on its tape, and its priority is that of its most urgent file.
+pub spec fn Job.is_sound(self, restore: Restore) -> Bool {
+  (every item in @reads {
+    is_sound(restore, item)
+      and item.source.tape == @tape
+      and @priority <= restore.files[item.file].priority
+  }) and any item in @reads { @priority == restore.files[item.file].priority }
+}
+
+pub spec fn times_read(jobs: [Job], file: Int) -> Int {
+  jobs.sum(job => job.reads.count(item => Int(item.file) == file))
+}
+
+pub spec fn have_different_tapes(jobs: [Job]) -> Bool {
+  every j in 0..jobs.size {
+    every i in 0..j { jobs[i].tape != jobs[j].tape }
+  }
+}
+
+pub spec fn are_in_priority_order(jobs: [Job]) -> Bool {
+  every j in 0..jobs.size {
+    every i in 0..j { jobs[i].priority <= jobs[j].priority }
+  }
+}
+
+pub fn queue(library: Library, restore: Restore, reads: [Read]) -> List<Job> {
+  proved require every item in reads { is_sound(restore, item) }
+  claim every job in result { job.is_sound(restore) }
+  claim every job in result { read_order.is_no_slower_than_by_number(library, job.reads) }
+  claim every file: Int {
+    times_read(result, file) == reads.count(item => Int(item.file) == file)
+  }
+
+  claim have_different_tapes(result) and are_in_priority_order(result)
+
+  jobs = gather(library, restore, reads)
+  ranking.arranged(jobs, loading_order(library, restore, jobs)).sorted_by(job => job.priority)
+}
+
+fn gather(library: Library, restore: Restore, reads: [Read]) -> List<Job> {
+  proved require every item in reads { is_sound(restore, item) }
+  claim every job in result { job.is_sound(restore) }
+  claim every job in result { read_order.is_no_slower_than_by_number(library, job.reads) }
+  claim every file: Int {
+    times_read(result, file) == reads.count(item => Int(item.file) == file)
+  }
+
+  claim have_different_tapes(result)
+
+  groups = by_tape(restore, reads)
+  var jobs = List<Job>()
+  for tape, group in groups {
+    invariant every job in jobs { Int(job.tape) < tape }
+    invariant every file: Int {
+      times_read(jobs, file)
+        == groups[..tape].sum(each => each.count(item => Int(item.file) == file))
+    }
+
+    ordered = read_order.quickest(library, group)
+    urgent = ordered.min_by(item => restore.files[item.file].priority) else continue
+    jobs.push(Job {
+      tape: TapeId(tape),
+      priority: restore.files[urgent.file].priority,
+      reads: ordered,
+    })
+  }
+
+  jobs
+}
+
+fn by_tape(restore: Restore, reads: [Read]) -> List<List<Read>> {
+  claim every tape, group in result {
+    every item in group { reads.has(item) and Int(item.source.tape) == tape }
+  }
+
+  claim every file: Int {
+    result.sum(group => group.count(item => Int(item.file) == file))
+      == reads.count(item => Int(item.file) == file)
+  }
+
+  var groups = List.filled(restore.tapes.size, List<Read>())
+  for item in reads { groups[Int(item.source.tape)].push(item) }
+  groups
+}
+
+// Serves the customers one by one: the most urgent first, and among equals whoever has the least
+// tape time left. A customer's longest tapes go first, so that the drives finish close together.
+fn loading_order(library: Library, restore: Restore, jobs: [Job]) -> List<Size> {
+  durations = jobs.map(job => read_order.duration(library, job.reads))
+  jobs_for = jobs_by_customer(restore, jobs)
+  var customers_on = List.filled(jobs.size, List<CustomerId>())
+  var time_left = SideTable<CustomerId, Millis>.filled(restore.customers, 0)
+
+  // A customer is pushed again whenever their time drops. Their older entries come out later, and
+  // are skipped.
+  var waiting = Heap<(Priority, Millis, CustomerId)>()
+  for id: CustomerId, customer in restore.customers {
+    for job in jobs_for[id] { customers_on[job].push(id) }
+    time_left[id] = jobs_for[id].sum(job => durations[job])
+    waiting.push((customer.priority, time_left[id], id), (a, b) => a < b)
+  }
+
+  var queued = Set<Size>(), served = Set<CustomerId>()
+  while waiting.pop((a, b) => a < b) is some((_, _, next)) {
+    if not served.add(next) { continue }
+    for job in jobs_for[next].sorted_by(each => -durations[each]) {
+      if not queued.add(job) { continue }
+      for id in customers_on[job] {
+        time_left[id] -= durations[job]
+        waiting.push((restore.customers[id].priority, time_left[id], id), (a, b) => a < b)
+      }
+    }
+  }
+
+  queued.keys()
+}
+
+// The indexes of the jobs that read each customer's files.
+fn jobs_by_customer(restore: Restore, jobs: [Job]) -> SideTable<CustomerId, List<Size>> {
+  var job_of = Map<FileId, Size>()
+  for index, job in jobs {
+    for item in job.reads { job_of[item.file] = index }
+  }
+
+  SideTable.filled_by(
+    restore.customers,
+    customer => Set.of(customer.files.filter_map(file => job_of.get(file))).keys(),
+  )
+}
