@@ -43,6 +43,12 @@ pub spec fn arm_carries_one_at_a_time(mounts: [Mount]) -> Bool {
   }
 }
 
+pub spec fn are_fetched_in_order(mounts: [Mount]) -> Bool {
+  every j in 0..mounts.size {
+    every i in 0..j { mounts[i].fetch.end <= mounts[j].fetch.start }
+  }
+}
+
 // Returns a mount for each pass, which is how long a tape takes to read and rewind. When the drives
 // are full, the arm goes to the first to eject, puts that cartridge back and brings the next.
 pub fn schedule(library: Library, passes: [Millis]) -> List<Mount> {
@@ -50,9 +56,7 @@ pub fn schedule(library: Library, passes: [Millis]) -> List<Mount> {
   claim every i, mount in result { mount.has_time_for(library, passes[i]) }
   claim drives_hold_one_at_a_time(library, result)
   claim arm_carries_one_at_a_time(result)
-  claim every j in 0..result.size {
-    every i in 0..j { result[i].fetch.end <= result[j].fetch.start }
-  }
+  claim are_fetched_in_order(result)
 
   var robot = Robot { library }
   for at, pass in passes {

@@ -1,0 +1,70 @@
+import ./fixtures { restore_of, small_library, stored }
+import ./intake { CatalogRow }
+import ./restore { Health }
+
+test "a small restore, timed by hand" {
+  customers = [("ann", 2, "a b lost"), ("bo", 1, "b"), ("cy", 1, "lost")]
+  planned =
+    make(small_library(), restore_of(customers, [stored("a", "A", 0), stored("b", "B", 50)]))
+
+  // B is fetched in 10 s and loaded in 15, and its file is found in 7 and read in 10. A waits 10 s
+  // for the arm, but needs no search.
+  expect planned.read_times
+    == [[Span { start: 32_000, end: 42_000 }], [Span { start: 35_000, end: 45_000 }]]
+  expect planned.finishes == [45_000, 42_000, none]
+  expect planned.unavailable == [FileId(2)]
+}
+
+type Few = Int where 1 <= it <= 3
+type Several = Int where 0 <= it < 8
+data Stored { file: Several, tape: Several, offset_mb: u16, health: Health }
+data Wanted { priority: Few, files: List<Several> }
+
+fn generated_restore(customers: [Wanted], copies: [Stored]) -> Restore {
+  names = List.filled_by(customers.size, i => "customer {i}")
+  files = customers.map(customer => customer.files.map(file => "{file}").join(" "))
+  var catalog = List<CatalogRow>()
+  for number, item in copies {
+    row = stored("{item.file}", "T{item.tape}", item.offset_mb, item.health)
+    catalog.push(CatalogRow { ..row, number })
+  }
+
+  restore_of(
+    List.filled_by(customers.size, i => (names[i][..], Int(customers[i].priority), files[i][..])),
+    catalog,
+  )
+}
+
+test "any restore gets a plan, in which a customer finishes exactly with their last read" (
+  drives: Few,
+  customers: List<Wanted>,
+  copies: List<Stored>,
+) {
+  wanted = generated_restore(customers, copies)
+  planned = make(small_library(drives), wanted)
+  for id, customer in wanted.customers {
+    var ends = List<Millis>()
+    for i, job in planned.jobs {
+      for k, item in job.reads {
+        if customer.files.has(item.file) { ends.push(planned.read_times[i][k].end) }
+      }
+    }
+
+    expect planned.finishes[id] == ends.max()
+  }
+}
+
+test "among eight tapes, no fewer would hold the files" (
+  customers: List<Wanted>,
+  copies: List<Stored>,
+) {
+  loaded = make(small_library(), generated_restore(customers, copies)).jobs.size
+  useful = copies.filter(
+    item => item.health == :healthy and customers.any(customer => customer.files.has(item.file))
+  )
+  for bits in 0..256 {
+    if u8(bits).count_ones() != loaded - 1 { continue }
+    held = Set.of(useful.filter(item => (bits >> item.tape) & 1 == 1).map(item => item.file))
+    expect useful.any(item => not held.has(item.file))
+  }
+}
