@@ -1,0 +1,60 @@
+// Reads the input files.
+import cli
+import csv
+import io
+import json
+import ./intake { CatalogRow, Conflict, CustomerRow, Intake, RequestRow }
+import ./library { Layout, Library }
+import ./restore { Restore }
+
+// The message names the file, and the place in it.
+pub data BadInput { message: Text }
+
+fn bad_input(file: cli.File, problem: Str) -> BadInput {
+  BadInput { message: "{file.text()}: {problem}" }
+}
+
+fn unreadable(e: io.Error) -> BadInput { BadInput { message: "{e.unquoted()}" } }
+
+pub fn read_library(file: cli.File) -> Library {
+  bytes = io.read(file.path()) catch e { fail unreadable(e) }
+  json.decode_strict<Library>(bytes) catch e { fail bad_input(file, "{e}") }
+}
+
+pub fn read_restore(
+  layout: Layout,
+  customers: cli.File,
+  requests: cli.File,
+  catalog: cli.File,
+) -> Restore {
+  var rows = Intake.new(layout)
+  each_row<CustomerRow>(customers, row => rows.add_customer(row))
+  each_row<RequestRow>(requests, row => rows.add_request(row))
+  each_row<CatalogRow>(catalog, row => rows.add_copy(row))
+  rows.finish()
+}
+
+// Holds only one row in memory at a time.
+fn each_row<T: csv.Csv + Owned>(file: cli.File, add: fn(T) fails Conflict) {
+  var input = io.reader(file.path()) catch e { fail unreadable(e) }
+  var rows = csv.named_line_reader(',')
+  loop {
+    line = input.read_until('\n') catch e { fail unreadable(e) }
+    outcome = if line is some(bytes) { rows.add_line(concat([bytes, "\n"])) } else { rows.end() }
+    match outcome {
+      :need_input => {}
+      :invalid(kind) => fail bad_input(file, "line {rows.error_line()}: {kind.message()}")
+      :row => {
+        row = rows.decode<T>() catch e { fail bad_input(file, e.text()) }
+        add(row) catch conflict { fail bad_input(file, "line {rows.line}: {conflict.message}") }
+      }
+    }
+
+    if line is none { break }
+  }
+
+  // An export that failed and left an empty file mustn't pass for an empty list.
+  for name in csv.column_names<T>() {
+    if not rows.names.has(name) { fail bad_input(file, "the header has no column \"{name}\"") }
+  }
+}

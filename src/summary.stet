@@ -1,0 +1,73 @@
+// The few lines about a plan that are printed for its operator.
+import unicode
+import ./library { Library, Millis }
+import ./plan { Plan }
+import ./read_order
+import ./restore { Restore }
+
+// How the restore ends for one customer.
+pub data Outcome {
+  customer: Text,
+  priority: Int,
+  files_read: Int,
+  files_unavailable: Int,
+  finish: Millis?,
+}
+
+// The most urgent come first, and then the soonest finished.
+pub fn outcomes(restore: Restore, plan: Plan) -> List<Outcome> {
+  unavailable = Set.of(plan.unavailable)
+  var all = List<Outcome>()
+  for id, customer in restore.customers {
+    missing = customer.files.count(file => unavailable.has(file))
+    all.push(Outcome {
+      customer: customer.name,
+      priority: customer.priority,
+      files_read: customer.files.size - missing,
+      files_unavailable: missing,
+      finish: plan.finishes[id],
+    })
+  }
+
+  all.sorted_by(outcome => (outcome.priority, outcome.finish else Int.max_value()))
+}
+
+pub fn text(library: Library, restore: Restore, plan: Plan) -> Text {
+  files = plan.jobs.sum(job => job.reads.size).with_noun("file", "files")
+  tapes = plan.jobs.size.with_noun("tape", "tapes")
+  drives = Set.of(plan.mounts.map(mount => mount.drive)).size.with_noun("drive", "drives")
+  planned = plan.jobs.sum(job => read_order.duration(library, job.reads))
+  numbered = plan.jobs.sum(job => read_order.duration(library, read_order.by_number(job.reads)))
+  end = plan.mounts.map(mount => mount.put_back.end).max() else 0
+
+  var out =
+    "Reads {files} from {tapes} on {drives}. Unavailable: {plan.unavailable.size.with_commas()}.\n"
+  out.add(
+    "Reading and winding take {clock(planned)} of drive time, against {clock(numbered)} by number.\n"
+  )
+  out.add("The last cartridge is put back after {clock(end)}.\n\n")
+  out + customer_table(outcomes(restore, plan))
+}
+
+fn customer_table(all: [Outcome]) -> Text {
+  var rows: List<List<Text>> = [["customer", "priority", "read", "unavailable", "finish"]]
+  for outcome in all {
+    rows.push([
+      outcome.customer,
+      "{outcome.priority}",
+      outcome.files_read.with_commas(),
+      outcome.files_unavailable.with_commas(),
+      outcome.finish.map(clock) else "-",
+    ])
+  }
+
+  unicode.format_table(rows, [:left, :right, :right, :right, :right])
+}
+
+// Rounds up, so that nobody is promised too early a time.
+fn clock(time: Millis) -> Text {
+  seconds = time.ceil_div(1000)
+  "{seconds / 3600}:{(seconds / 60 % 60).zero_pad(2)}:{(seconds % 60).zero_pad(2)}"
+}
+
+expect clock(0) == "0:00:00" and clock(59_001) == "0:01:00" and clock(360_061_000) == "100:01:01"
