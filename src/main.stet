@@ -1,8 +1,10 @@
 import cli
+import file_trees
 import io
 import system
 import ./inputs
 import ./plan
+import ./reports { Report }
 import ./summary
 
 // Plans a restore from tape: which copy of each file to read, on which drive and in what order.
@@ -11,14 +13,34 @@ data Options {
   catalog: cli.File,    // CSV with file, tape, number, offset, size, health
   customers: cli.File,  // CSV with customer, priority (1 is the most urgent)
   requests: cli.File,   // CSV with customer, file
+  out: cli.File,        // a new or empty folder for the plan
 }
 
 Options is cli.Cli
+
+data NotSaved { message: Text }
+
+// The folder appears whole or not at all, and never replaces one that has files. Read lists from
+// two different plans could put one cartridge in two drives.
+fn save(folder: cli.File, files: [Report]) {
+  options = system.TreeOptions {
+    max_total_bytes: Size.largest(),
+    mode: 0o666,
+    allow_empty_target: true,
+  }
+
+  file_trees.save_tree_with(folder.path(), options, (edit tree) => {
+    for file in files { tree.add_file(file.name, add => add(file.contents)) }
+  }) catch e {
+    fail NotSaved { message: "can't save the plan in {folder.text()}: {e}" }
+  }
+}
 
 fn run(options: Options) {
   library = inputs.read_library(options.library)
   restore = inputs.read_restore(library.tape, options.customers, options.requests, options.catalog)
   planned = plan.make(library, restore)
+  save(options.out, reports.all(restore, planned))
   Console.print(summary.text(library, restore, planned).trim_end())
 }
 
@@ -28,6 +50,12 @@ fn report_error(exit_code: u8, message: Str) -> u8 {
 
 fn main() -> u8 {
   options = cli.read<Options>("tape-restore") catch e { return cli.report(e) }
-  run(options) catch failure { return report_error(2, failure.message) }
+  run(options) catch failure {
+    return match failure {
+      inputs.BadInput(e) => report_error(2, e.message)
+      NotSaved(e) => report_error(3, e.message)
+    }
+  }
+
   0
 }

@@ -1,6 +1,7 @@
 // The few lines about a plan that are printed for its operator.
+import csv
 import unicode
-import ./library { Library, Millis }
+import ./library { Library, Millis, Seconds }
 import ./plan { Plan }
 import ./read_order
 import ./restore { Restore }
@@ -11,8 +12,10 @@ pub data Outcome {
   priority: Int,
   files_read: Int,
   files_unavailable: Int,
-  finish: Millis?,
+  finish: Seconds?,
 }
+
+pub Outcome is csv.Csv
 
 // The most urgent come first, and then the soonest finished.
 pub fn outcomes(restore: Restore, plan: Plan) -> List<Outcome> {
@@ -25,11 +28,11 @@ pub fn outcomes(restore: Restore, plan: Plan) -> List<Outcome> {
       priority: customer.priority,
       files_read: customer.files.size - missing,
       files_unavailable: missing,
-      finish: plan.finishes[id],
+      finish: plan.finishes[id].map(time => Seconds.units(time)),
     })
   }
 
-  all.sorted_by(outcome => (outcome.priority, outcome.finish else Int.max_value()))
+  all.sorted_by(outcome => (outcome.priority, outcome.finish is none, outcome.finish else 0))
 }
 
 pub fn text(library: Library, restore: Restore, plan: Plan) -> Text {
@@ -57,7 +60,7 @@ fn customer_table(all: [Outcome]) -> Text {
       "{outcome.priority}",
       outcome.files_read.with_commas(),
       outcome.files_unavailable.with_commas(),
-      outcome.finish.map(clock) else "-",
+      outcome.finish.map(time => clock(time.units)) else "-",
     ])
   }
 

@@ -22,11 +22,15 @@ example=$(dirname "$0")/../example
 
 plan() {
   "$PROGRAM" --library "$example/library.json" --customers "$example/customers.csv" \
-    --requests "$example/requests.csv" "$@"
+    --requests "$example/requests.csv" --out plan "$@"
 }
 
 expect_exit 0 plan --catalog "$example/catalog.csv"
 expect_text out 'Reads 6 files from 3 tapes'
+expect_text plan/drive-1.csv scans/jan.tar
+
+expect_exit 3 plan --catalog "$example/catalog.csv"
+expect_text err 'already exists'
 
 expect_exit 2 plan --catalog missing
 expect_text err 'no such file or folder'

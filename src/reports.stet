@@ -1,0 +1,80 @@
+// The CSV files that a plan is written as. Their times are in seconds since the restore began.
+import csv
+import ./library { Seconds }
+import ./plan { Plan }
+import ./restore { Restore }
+import ./summary
+
+pub data Report { name: Text, contents: Text }
+
+data ReadRow { tape: Text, number: Int, file: Text, start: Seconds, end: Seconds }
+data ArmRow { action: Text, tape: Text, drive: Int, start: Seconds, end: Seconds }
+data UnavailableRow { file: Text, reason: Text }
+
+ReadRow is csv.Csv
+ArmRow is csv.Csv
+UnavailableRow is csv.Csv
+
+pub fn all(restore: Restore, plan: Plan) -> List<Report> {
+  read_lists(restore, plan) + [
+    report("arm.csv", arm_rows(restore, plan)),
+    report("finish-times.csv", summary.outcomes(restore, plan)),
+    report("unavailable.csv", unavailable_rows(restore, plan)),
+  ]
+}
+
+fn read_lists(restore: Restore, plan: Plan) -> List<Report> {
+  var by_drive = Map<Size, List<ReadRow>>()
+  for i, job in plan.jobs {
+    edit rows = by_drive.get_or_insert(plan.mounts[i].drive, [])
+    for k, item in job.reads {
+      span = plan.read_times[i][k]
+      rows.push(ReadRow {
+        tape: restore.tapes[job.tape],
+        number: item.source.number,
+        file: restore.files[item.file].name,
+        start: Seconds.units(span.start),
+        end: Seconds.units(span.end),
+      })
+    }
+  }
+
+  by_drive.map((drive, rows) => report("drive-{drive + 1}.csv", rows))
+}
+
+fn arm_rows(restore: Restore, plan: Plan) -> List<ArmRow> {
+  var rows = List<ArmRow>()
+  for i, mount in plan.mounts {
+    for (action, trip) in [("fetch", mount.fetch), ("return", mount.put_back)] {
+      rows.push(ArmRow {
+        action,
+        tape: restore.tapes[plan.jobs[i].tape],
+        drive: mount.drive + 1,
+        start: Seconds.units(trip.start),
+        end: Seconds.units(trip.end),
+      })
+    }
+  }
+
+  // The sort is stable, so a drive is emptied before it's filled even if trips take no time.
+  rows.sorted_by(row => (row.start, row.end))
+}
+
+fn unavailable_rows(restore: Restore, plan: Plan) -> List<UnavailableRow> {
+  plan.unavailable.map(id => {
+    file = restore.files[id]
+    reason = if file.copies.is_empty() { "not in the catalog" } else { "no healthy copy" }
+    UnavailableRow { file: file.name, reason }
+  })
+}
+
+// Names are written exactly, since the programs that carry out the restore have to match them.
+fn report<T: csv.Csv>(name: Str, rows: [T]) -> Report {
+  var writer = csv.Writer.for_programs(',', line_ending: :lf)
+  writer.write_header<T>()
+  for row in rows {
+    writer.write_record(row) catch _ { panic("a row fits its own header") }
+  }
+
+  Report { name, contents: writer.take_text() }
+}
