@@ -1,5 +1,6 @@
 // Puts the steps together. The claims of `make` are the rules in NOTES.md.
 import ./choice { has_healthy_copy }
+import ./hurry
 import ./jobs { Job }
 import ./library { Library, Millis }
 import ./motion { Span }
@@ -52,7 +53,8 @@ pub fn make(library: Library, restore: Restore) -> Plan {
     }
   }
 
-  queue = jobs.queue(library, restore, choice.choose_copies(library, restore))
+  chosen = choice.choose_copies(library, restore)
+  queue = hurry.hurried(library, restore, jobs.queue(library, restore, chosen))
   mounts = timetable.schedule(library, queue.map(job => read_order.duration(library, job.reads)))
   read_times = List.filled_by(queue.size, i => time_reads(library, queue[i], mounts[i]))
   ends = file_ends(queue, read_times)

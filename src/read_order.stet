@@ -32,3 +32,16 @@ pub fn quickest(library: Library, reads: [Read]) -> List<Read> {
   numbered = by_number(proposed)
   if duration(library, proposed) < duration(library, numbered) { proposed } else { numbered }
 }
+
+// Reads the urgent files before the others. Returns none if that's slower than reading by number.
+pub fn urgent_first(library: Library, urgent: [Read], others: [Read]) -> List<Read>? {
+  claim if result is some(reads) {
+    is_permutation(reads, urgent + others) and is_no_slower_than_by_number(library, reads)
+  }
+
+  first = ranking.arranged(urgent, route.find(library, extents(urgent)))
+  head = first.last().map(item => item.source.extent.end()) else 0
+  proposed = first + ranking.arranged(others, route.find(library, extents(others), head))
+  if duration(library, proposed) > duration(library, by_number(proposed)) { return none }
+  proposed
+}
