@@ -1,5 +1,6 @@
 import ./fixtures { restore_of, small_library, stored }
-import ./intake { CatalogRow }
+import ./intake { CatalogRow, CustomerRow, Intake, RequestRow }
+import ./library { Layout }
 import ./restore { Health }
 
 test "a small restore, timed by hand" {
@@ -67,4 +68,27 @@ test "among eight tapes, no fewer would hold the files" (
     held = Set.of(useful.filter(item => (bits >> item.tape) & 1 == 1).map(item => item.file))
     expect useful.any(item => not held.has(item.file))
   }
+}
+
+// Offsets and sizes are often near the largest Int.
+data Extreme { file: Few, tape: Few, offset: motion.ByteCount, size: motion.ByteCount }
+
+test "no timings or sizes that are accepted overflow" (
+  any_library: Library,
+  copies: List<Extreme>,
+) {
+  library = Library { ..any_library, tape: Layout { ..any_library.tape, wraps: Int.max_value() } }
+  var rows = Intake.new(library.tape), accepted = Set<Few>()
+  for priority in 1..=3 {
+    rows.add_customer(CustomerRow { customer: "{priority}", priority })
+    rows.add_request(RequestRow { customer: "{priority}", file: "{priority}" })
+  }
+
+  for number, Extreme { file, tape, offset, size } in copies {
+    row = CatalogRow { file: "{file}", tape: "{tape}", number, offset, size, health: :healthy }
+    rows.add_copy(row) catch :past_end_of_tape | :too_many_bytes { continue }
+    accepted.add(file)
+  }
+
+  expect make(library, rows.finish()).jobs.sum(job => job.reads.size) == accepted.size
 }
