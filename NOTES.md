@@ -13,3 +13,15 @@
 5. No tape's planned order is slower than reading its chosen files by number.
 6. A customer is never given a finish time before their last file has been read.
 7. No tape is loaded ahead of one that a more urgent customer is waiting for.
+
+## Other rules
+- The restore begins with empty drives and a free arm, and ends with every cartridge back in its slot.
+- Among customers of one priority, whoever has the least tape time left is served first.
+- A second copy isn't loaded just to keep an idle drive busy.
+- A file that several customers want is read once, at the most urgent of their priorities. A repeated request counts once.
+- The same input always gives the same plan.
+- Names of files and customers are matched and written exactly, even if a spreadsheet would take one for a formula.
+- These are refused: a blank name, a customer who's listed twice, a request from one who isn't listed, a file with no header, and a copy that runs past the end of its tape.
+- Among the copies of requested files, these are refused too: two with one number on one tape, tape labels that differ only by case or surrounding spaces, and sizes that add up to 2^63 bytes. Offsets are trusted, even where copies overlap.
+- A timing is from 0 to 86,400 seconds, with at most three decimals, and the read speed is at least 1 MB a second. A CSV row is at most 1 MiB.
+- The folder above `--out` has to exist.
