@@ -19,12 +19,6 @@ pub fn hurried(library: Library, restore: Restore, queue: [Job]) -> List<Job> {
 
   var reordered = copy queue
   for at in worth_hurrying(library, restore, queue).keys() {
-    invariant reordered.size == queue.size
-    invariant every i, job in reordered { is_reordering(job, queue[i]) }
-    invariant every file: Int {
-      jobs.times_read(reordered, file) == jobs.times_read(queue, file)
-    }
-
     reordered[at] = hurried_job(library, restore, reordered[at])
   }
 

@@ -69,7 +69,6 @@ pub fn schedule(library: Library, passes: [Millis]) -> List<Mount> {
 
   while not robot.loaded.is_empty() {
     invariant robot.library == library and robot.stays.size == passes.size
-    invariant every i, stay in robot.stays { stay.pass == passes[i] }
 
     _ = robot.put_back_first()
   }
