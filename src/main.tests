@@ -2,6 +2,7 @@
 import server/scenarios {
   CommandResult, check_all_or_nothing, check_concurrent, read_file, run_command, write_file,
 }
+import ./fixtures { mb }
 
 const example = embed "../example/"
 
@@ -74,6 +75,77 @@ test "the example's files" with scenarios {
 
       """
   })
+}
+
+// Tapes A and B each hold f1 to f`count` back to back, from `starts_mb`. `damaged` has copies such
+// as A4, which is f4 on A.
+fn mirrored(count: Int, size_mb: Int, starts_mb: [Int; 2], damaged: Str) -> Text {
+  var catalog = "file,tape,number,offset,size,health\n"
+  for (tape, start_mb) in [("A", starts_mb[0]), ("B", starts_mb[1])] {
+    for n in 1..=count {
+      health = if damaged.words().has("{tape}{n}") { "damaged" } else { "healthy" }
+      offset = (start_mb + (n - 1) * size_mb) * mb
+      catalog.add("f{n},{tape},{n},{offset},{size_mb * mb},{health}\n")
+    }
+  }
+
+  catalog
+}
+
+// The studio's requests for the files with these numbers.
+fn studio_wants(numbers: Str) -> Text { numbers.words().map(n => "studio,f{n}\n").join("") }
+
+// Plans with the example's timings and one drive.
+fn expect_summary(catalog: Str, customers: Str, requests: Str, stdout: Str) {
+  with_example(() => {
+    write_file("library.json", text_of("library.json").replace(`"drives": 2`, `"drives": 1`))
+    write_file("catalog.csv", catalog)
+    write_file("customers.csv", "customer,priority\n{customers}")
+    write_file("requests.csv", "customer,file\n{requests}")
+    expect run_tool() == CommandResult { stdout }
+  })
+}
+
+test "mirrored tapes aren't both read at length, in any order of the requests" with scenarios {
+  six = mirrored(6, 600, [0, 10_000], "A4 B6")
+  twelve = mirrored(12, 300, [0, 30_000], "A9 B11")
+  ten = mirrored(10, 900, [0, 30_000], "A8 A10 B9")
+  nearer_on_b = mirrored(4, 3000, [30_000, 0], "A4 B1")
+  cases = [
+    (six, "5 3 4 2 6 1", "0:01:17", "0:03:19", "0:02:35"),
+    (six, "1 2 3 4 5 6", "0:01:17", "0:03:19", "0:02:35"),
+    (twelve, "11 5 1 8 7 9 3 10 6 2 4 12", "0:02:38", "0:04:40", "0:03:56"),
+    (ten, "4 8 10 9 2 3 7 6 5 1", "0:03:30", "0:05:32", "0:04:40"),
+    (nearer_on_b, "3 1 4 2", "0:03:25", "0:05:27", "0:04:27"),
+  ]
+
+  (catalog, numbers, drive_time, end, finish) = cases[each(0..5)]
+  count = "{numbers.words().count()}"
+  stdout = """
+    Reads {count} files from 2 tapes on 1 drive. Unavailable: 0.
+    Reading and winding take {drive_time} of drive time, against {drive_time} by number.
+    The last cartridge is put back after {end}.
+
+    customer  priority  read  unavailable   finish
+    studio           1  {count.pad_start(4)}            0  {finish}
+
+    """
+  expect_summary(catalog, "studio,1\n", studio_wants(numbers), stdout)
+}
+
+test "mirrored tapes aren't both read at length for two priorities" with scenarios {
+  requests = "clinic,f5\nstudio,f3\nclinic,f4\n" + studio_wants("2 6 1")
+  stdout = """
+    Reads 6 files from 2 tapes on 1 drive. Unavailable: 0.
+    Reading and winding take 0:01:20 of drive time, against 0:01:20 by number.
+    The last cartridge is put back after 0:03:22.
+
+    customer  priority  read  unavailable   finish
+    clinic           1     2            0  0:00:57
+    studio           2     4            0  0:02:39
+
+    """
+  expect_summary(mirrored(6, 600, [0, 10_000], "A4 B6"), "clinic,1\nstudio,2\n", requests, stdout)
 }
 
 test "a name with quotes, commas and line breaks is written as it was read" with scenarios {

@@ -167,7 +167,11 @@ def try_shape(rng, name, tapes_of, largest_mb=4000, customers=50, levels=3):
     requests = [(f"customer-{i * customers // FILES}", f"file-{i}") for i in range(FILES)]
     for file in ["unknown", *(f"file-{rng.randrange(FILES)}" for _ in range(20))]:
         requests.append((f"customer-{rng.randrange(customers)}", file))
+    plan_and_audit(name, catalog, priorities, requests)
 
+
+def plan_and_audit(name, catalog, priorities, requests):
+    """Saves the plan in the folder `name`, and returns its summary."""
     Path("library").write_text(json.dumps(LIBRARY))
     write_rows("catalog", Copy._fields, catalog)
     write_rows("customers", ["customer", "priority"], priorities.items())
@@ -177,6 +181,7 @@ def try_shape(rng, name, tapes_of, largest_mb=4000, customers=50, levels=3):
     summary = subprocess.check_output([os.environ["PROGRAM"], *options, "--out", name], text=True)
     print(f"{name}: {time.monotonic() - began:.1f} s", *summary.splitlines()[:3], sep="\n  ", flush=True)
     audit(Path(name), catalog, priorities, requests)
+    return summary
 
 
 def main():
