@@ -115,7 +115,7 @@ fn first_needed(restore: Restore, tapes: Set<TapeId>) -> Map<TapeId, Priority> {
 }
 
 // Whether the tape will be loaded anyway, for this file's priority or a more urgent one.
-fn is_in_time(needed_at: Map<TapeId, Priority>, tape: TapeId, file: File) -> Bool {
+pub fn is_in_time(needed_at: Map<TapeId, Priority>, tape: TapeId, file: File) -> Bool {
   needed_at.get(tape) is some(priority) and priority <= file.priority
 }
 

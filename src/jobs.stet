@@ -32,6 +32,17 @@ pub spec fn are_in_priority_order(jobs: [Job]) -> Bool {
   }
 }
 
+// The time that the drives spend reading and winding.
+pub fn drive_time(library: Library, jobs: [Job]) -> Millis {
+  jobs.sum(job => read_order.duration(library, job.reads))
+}
+
+// The drive time of a choice of copies, with each tape's reads ordered as usual.
+pub spec fn time_to_read(library: Library, restore: Restore, reads: [Read]) -> Int {
+  by_tape(restore, reads)
+    .sum(group => read_order.duration(library, read_order.quickest(library, group)))
+}
+
 pub fn queue(library: Library, restore: Restore, reads: [Read]) -> List<Job> {
   proved require every item in reads { is_sound(restore, item) }
   claim every job in result { job.is_sound(restore) }

@@ -4,6 +4,7 @@ import ./hurry
 import ./jobs { Job }
 import ./library { Library, Millis }
 import ./motion { Span }
+import ./plain
 import ./read_order
 import ./restore { Customer, FileId, Restore }
 import ./timetable { Mount }
@@ -34,6 +35,12 @@ pub fn make(library: Library, restore: Restore) -> Plan {
   }
 
   claim every job in result.jobs { read_order.is_no_slower_than_by_number(library, job.reads) }
+
+  // With one priority, the plain choice among the plan's own tapes is never quicker.
+  claim if restore.has_one_priority() {
+    jobs.drive_time(library, result.jobs)
+      <= jobs.time_to_read(library, restore, plain.choose_copies(restore, result.jobs))
+  }
 
   claim jobs.are_in_priority_order(result.jobs) and timetable.are_fetched_in_order(result.mounts)
 

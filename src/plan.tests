@@ -1,3 +1,4 @@
+import random
 import ./fixtures { restore_of, small_library, stored }
 import ./intake { CatalogRow, CustomerRow, Intake, RequestRow }
 import ./library { Layout }
@@ -68,6 +69,44 @@ test "among eight tapes, no fewer would hold the files" (
     held = Set.of(useful.filter(item => (bits >> item.tape) & 1 == 1).map(item => item.file))
     expect useful.any(item => not held.has(item.file))
   }
+}
+
+// Up to three tapes, on which each of the files is often mirrored. Some have two copies on a tape,
+// and the catalog's rows are in no order.
+fn mirrored_catalog(edit rng: random.Rng, files: [Text]) -> List<CatalogRow> {
+  var catalog = List<CatalogRow>()
+  for tape in ["B", "A9", "A10"][..2 + rng.below(2)] {
+    var offset_mb = rng.below(3000)
+    for file in files + files[..rng.below(3)] {
+      health: Health = if rng.below(4) == 0 { :damaged } else { :healthy }
+      catalog.push(stored(file, tape, offset_mb, health))
+      offset_mb += if rng.below(8) == 0 { 10 + rng.below(2000) } else { 10 }
+    }
+  }
+
+  rng.shuffle(edit catalog)
+  catalog
+}
+
+test "with one priority, cutting the catalog down to the plain choice never saves time" (
+  seed: u64,
+) {
+  var rng = random.new(seed), files = List.filled_by(12, i => "f{i}")
+  catalog = mirrored_catalog(edit rng, files)
+  rng.shuffle(edit files)
+  (anns, bos) = (files[..8].join(" "), files[6..].join(" "))
+  customers = [("ann", 2, anns[..]), ("bo", 2, bos[..])]
+  library = small_library()
+  wanted = restore_of(customers, catalog)
+  planned = make(library, wanted)
+
+  loaded = planned.jobs.map(job => wanted.tapes[job.tape])
+  var cut = catalog.filter(row => row.health == :healthy and loaded.has(row.tape))
+  cut.sort_by(row => (row.file[..], row.tape[..], row.number))
+  cut.dedup_by(row => row.file[..])
+  plainly = make(library, restore_of(customers, cut))
+  expect plainly.unavailable == planned.unavailable
+  expect jobs.drive_time(library, planned.jobs) <= jobs.drive_time(library, plainly.jobs)
 }
 
 // Offsets and sizes are often near the largest Int.

@@ -12,6 +12,12 @@ pub type CustomerId = index of Restore.customers
 pub type FileId = index of Restore.files
 pub type TapeId = index of Restore.tapes
 
+pub spec fn Restore.has_one_priority(self) -> Bool {
+  every a in @files {
+    every b in @files { a.priority == b.priority }
+  }
+}
+
 // 1 is the most urgent.
 pub type Priority = Positive
 

@@ -1,6 +1,7 @@
 // The few lines about a plan that are printed for its operator.
 import csv
 import unicode
+import ./jobs
 import ./library { Library, Millis, Seconds }
 import ./plan { Plan }
 import ./read_order
@@ -39,7 +40,7 @@ pub fn text(library: Library, restore: Restore, plan: Plan) -> Text {
   files = plan.jobs.sum(job => job.reads.size).with_noun("file", "files")
   tapes = plan.jobs.size.with_noun("tape", "tapes")
   drives = Set.of(plan.mounts.map(mount => mount.drive)).size.with_noun("drive", "drives")
-  planned = plan.jobs.sum(job => read_order.duration(library, job.reads))
+  planned = jobs.drive_time(library, plan.jobs)
   numbered = plan.jobs.sum(job => read_order.duration(library, read_order.by_number(job.reads)))
   end = plan.mounts.map(mount => mount.put_back.end).max() else 0
 

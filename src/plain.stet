@@ -1,0 +1,55 @@
+// The plain choice of copies, which is the yardstick for any other. Each file comes from the first
+// loaded tape, by label, that has a healthy copy, and from the lowest-numbered one there.
+import ./choice
+import ./jobs { Job }
+import ./restore { File, FileCopy, FileId, Priority, Read, Restore, TapeId }
+
+// The copy is healthy, and its tape is loaded for this file's priority or a more urgent one.
+spec fn is_usable(queue: [Job], file: File, source: FileCopy) -> Bool {
+  file.copies.has(source)
+    and source.health == :healthy
+    and any job in queue { job.tape == source.tape and job.priority <= file.priority }
+}
+
+spec fn comes_before(restore: Restore, a: FileCopy, b: FileCopy) -> Bool {
+  restore.tapes[a.tape] < restore.tapes[b.tape]
+    or (restore.tapes[a.tape] == restore.tapes[b.tape] and a.number < b.number)
+}
+
+// Chooses among the tapes of this queue. With several priorities, a file passes over a tape that's
+// loaded only for less urgent ones.
+pub fn choose_copies(restore: Restore, queue: [Job]) -> List<Read> {
+  proved require jobs.have_different_tapes(queue)
+  claim every item in result {
+    Int(item.file) < restore.files.size and is_usable(queue, restore.files[item.file], item.source)
+  }
+
+  claim every item in result {
+    every other in restore.files[item.file].copies {
+      if is_usable(queue, restore.files[item.file], other) {
+        not comes_before(restore, other, item.source)
+      }
+    }
+  }
+
+  claim every id, file in restore.files {
+    result.count(item => Int(item.file) == id)
+      == Int(any source in file.copies { is_usable(queue, file, source) })
+  }
+
+  loaded_for = Map.of(queue, job => (job.tape, job.priority))
+  var reads = List<Read>()
+  for at, file in restore.files {
+    invariant every id, each in restore.files {
+      reads.count(item => Int(item.file) == id)
+        == Int(id < at and any source in each.copies { is_usable(queue, each, source) })
+    }
+
+    usable =
+      file.healthy_copies().filter(source => choice.is_in_time(loaded_for, source.tape, file))
+    first = usable.min_by(source => (restore.tapes[source.tape][..], source.number)) else continue
+    reads.push(Read { file: FileId(at), source: first })
+  }
+
+  reads
+}
