@@ -6,7 +6,8 @@ import ./intake { CatalogRow }
 fn orders(drives: Int, urgent: Str, others: Str, catalog: [CatalogRow]) -> Text {
   library = small_library(drives)
   wanted = restore_of([("ann", 1, urgent), ("bo", 2, others)], catalog)
-  queue = jobs.queue(library, wanted, choice.choose_copies(library, wanted))
+  var router = read_order.Router.new(library)
+  queue = jobs.queue(edit router, wanted, choice.choose_copies(library, wanted))
   hurried(library, wanted, queue)
     .map(job => job.reads.map(item => wanted.files[item.file].name).join(""))
     .join(" ")

@@ -2,7 +2,7 @@
 import ./choice { is_sound }
 import ./library { Library, Millis }
 import ./ranking
-import ./read_order
+import ./read_order { Router }
 import ./restore { CustomerId, FileId, Priority, Read, Restore, TapeId }
 
 pub data Job { tape: TapeId, priority: Priority, reads: List<Read> }
@@ -43,24 +43,39 @@ pub spec fn time_to_read(library: Library, restore: Restore, reads: [Read]) -> I
     .sum(group => read_order.duration(library, read_order.quickest(library, group)))
 }
 
-pub fn queue(library: Library, restore: Restore, reads: [Read]) -> List<Job> {
+// The drive time of each tape, for a choice of copies.
+pub fn tape_times(edit router: Router, restore: Restore, reads: [Read]) -> List<Millis> {
+  claim result.sum() == time_to_read(router.library, restore, reads)
+  claim router.library == old router.library
+
+  by_tape(restore, reads).map(group => read_order.duration(router.library, router.quickest(group)))
+}
+
+pub fn queue(edit router: Router, restore: Restore, reads: [Read]) -> List<Job> {
   proved require every item in reads { is_sound(restore, item) }
   claim every job in result { job.is_sound(restore) }
-  claim every job in result { read_order.is_no_slower_than_by_number(library, job.reads) }
+  claim every job in result {
+    read_order.is_no_slower_than_by_number(router.library, job.reads)
+  }
+
   claim every file: Int {
     times_read(result, file) == reads.count(item => Int(item.file) == file)
   }
 
   claim have_different_tapes(result) and are_in_priority_order(result)
 
-  jobs = gather(library, restore, reads)
-  ranking.arranged(jobs, loading_order(library, restore, jobs)).sorted_by(job => job.priority)
+  jobs = gather(edit router, restore, reads)
+  ranking.arranged(jobs, loading_order(router.library, restore, jobs))
+    .sorted_by(job => job.priority)
 }
 
-fn gather(library: Library, restore: Restore, reads: [Read]) -> List<Job> {
+fn gather(edit router: Router, restore: Restore, reads: [Read]) -> List<Job> {
   proved require every item in reads { is_sound(restore, item) }
   claim every job in result { job.is_sound(restore) }
-  claim every job in result { read_order.is_no_slower_than_by_number(library, job.reads) }
+  claim every job in result {
+    read_order.is_no_slower_than_by_number(router.library, job.reads)
+  }
+
   claim every file: Int {
     times_read(result, file) == reads.count(item => Int(item.file) == file)
   }
@@ -76,7 +91,7 @@ fn gather(library: Library, restore: Restore, reads: [Read]) -> List<Job> {
         == groups[..tape].sum(each => each.count(item => Int(item.file) == file))
     }
 
-    ordered = read_order.quickest(library, group)
+    ordered = router.quickest(group)
     urgent = ordered.min_by(item => restore.files[item.file].priority) else continue
     jobs.push(Job {
       tape: TapeId(tape),

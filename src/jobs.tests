@@ -3,7 +3,8 @@ import ./intake { CatalogRow }
 
 fn tapes_in_order(customers: [(Str, Int, Str)], catalog: [CatalogRow]) -> Text {
   wanted = restore_of(customers, catalog)
-  queue(small_library(), wanted, choice.choose_copies(small_library(), wanted))
+  var router = Router.new(small_library())
+  queue(edit router, wanted, choice.choose_copies(small_library(), wanted))
     .map(job => wanted.tapes[job.tape])
     .join(" ")
 }

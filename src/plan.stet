@@ -7,6 +7,7 @@ import ./motion { Span }
 import ./plain
 import ./read_order
 import ./restore { Customer, FileId, Restore }
+import ./selection
 import ./timetable { Mount }
 
 pub data Plan {
@@ -60,8 +61,7 @@ pub fn make(library: Library, restore: Restore) -> Plan {
     }
   }
 
-  chosen = choice.choose_copies(library, restore)
-  queue = hurry.hurried(library, restore, jobs.queue(library, restore, chosen))
+  queue = hurry.hurried(library, restore, selection.queue(library, restore))
   mounts = timetable.schedule(library, queue.map(job => read_order.duration(library, job.reads)))
   read_times = List.filled_by(queue.size, i => time_reads(library, queue[i], mounts[i]))
   ends = file_ends(queue, read_times)

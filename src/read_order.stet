@@ -33,6 +33,22 @@ pub fn quickest(library: Library, reads: [Read]) -> List<Read> {
   if duration(library, proposed) < duration(library, numbered) { proposed } else { numbered }
 }
 
+// Remembers what `quickest` returned, so that timing another choice of copies only searches the
+// tapes whose reads have changed.
+pub type Router { pub readonly library: Library, known: Map<List<Read>, List<Read>> = Map() }
+  claim every reads, order in @known { order == quickest(@library, reads) }
+
+pub fn Router.new(library: Library) -> Router { Router { library } }
+
+pub fn Router.quickest(edit self, reads: [Read]) -> List<Read> {
+  claim result == quickest(@library, reads) and @library == old @library
+
+  if @known.get(reads) is some(order) { return order }
+  order = quickest(@library, reads)
+  @known[reads] = order
+  order
+}
+
 // Reads the urgent files before the others. Returns none if that's slower than reading by number.
 pub fn urgent_first(library: Library, urgent: [Read], others: [Read]) -> List<Read>? {
   claim if result is some(reads) {
