@@ -1,0 +1,31 @@
+import ./fixtures { restore_of, small_library, stored }
+import ./intake { CatalogRow }
+
+// Each tape and its files, as in "A:abc B:d", by label and name.
+fn selected(customers: [(Str, Int, Str)], catalog: [CatalogRow]) -> Text {
+  wanted = restore_of(customers, catalog)
+  queue(small_library(), wanted)
+    .map(job => {
+      names = job.reads.map(item => wanted.files[item.file].name)
+      "{wanted.tapes[job.tape]}:{names.sorted().join("")}"
+    })
+    .sorted()
+    .join(" ")
+}
+
+// Files with one letter each, back to back. A dot is a gap of one file's size.
+fn row_of(files: Str, tape: Str, start_mb: Size) -> List<CatalogRow> {
+  var rows = List<CatalogRow>()
+  for i, name in files.char_list() {
+    if name != '.' { rows.push(stored("{name}", tape, start_mb + 10 * i)) }
+  }
+
+  rows
+}
+
+test "each pair of mirrors gets the choice that's quicker for it" {
+  // Taken one at a time, d would be read from B. By label, y would cost C a long wind.
+  mirrors = row_of("abcd.", "A", 970) + row_of(".bcde", "B", 1000)
+  others = row_of("x", "C", 0) + row_of("y", "C", 900) + row_of("yz", "D", 0)
+  expect selected([("ann", 1, "b e a d c x y z")], mirrors + others) == "A:abcd B:e C:x D:yz"
+}
