@@ -20,12 +20,16 @@ pub fn queue(library: Library, restore: Restore) -> List<Job> {
     <= jobs.time_to_read(library, restore, plain.choose_copies(restore, result))
 
   var router = Router.new(library)
-  chosen = choice.choose_copies(library, restore)
-  first = jobs.queue(edit router, restore, chosen)
-  reads = blend(edit router, restore, chosen, plain.choose_copies(restore, first))
+  var reads = choice.choose_copies(library, restore)
+  first = jobs.queue(edit router, restore, reads)
+  reads = blend(edit router, restore, reads, plain.choose_copies(restore, first))
+
+  // This one makes urgent tapes take longer, so it has to save more time than it adds to them.
+  reads =
+    blend(edit router, restore, reads, on_urgent_tapes(restore, first, reads), delay_weight: 2)
   var best = jobs.queue(edit router, restore, reads)
 
-  // The blend only proposes, and this keeps the promise. Each round saves time, so it ends.
+  // The blends only propose, and this keeps the promise. Each round saves time, so it ends.
   loop {
     rival = plain.choose_copies(restore, best)
     if jobs.tape_times(edit router, restore, rival).sum() >= jobs.drive_time(library, best) {
@@ -36,9 +40,30 @@ pub fn queue(library: Library, restore: Restore) -> List<Job> {
   }
 }
 
+// Moves each read to the most urgent tape that has a healthy copy. The plain choice can't mend a
+// mirror that's read end to end for urgent files, if the other mirror's label comes first.
+fn on_urgent_tapes(restore: Restore, queue: [Job], reads: [Read]) -> List<Read> {
+  loaded_for = Map.of(queue, job => (job.tape, job.priority))
+  reads.map(item => {
+    loaded = restore.files[item.file].healthy_copies().filter(source => loaded_for.has(source.tape))
+    first = loaded.min_by(source => {
+      (loaded_for[source.tape], restore.tapes[source.tape][..], source.number)
+    })
+
+    Read { ..item, source: first else panic("the queue reads this file") }
+  })
+}
+
 // Takes the rival's copies wherever they save drive time. Tapes that would trade files form a
 // group, and each group is decided by itself, so that a gain in one can't hide waste in another.
-fn blend(edit router: Router, restore: Restore, reads: [Read], rival: [Read]) -> List<Read> {
+// Time that's added to a tape counts `delay_weight` times.
+fn blend(
+  edit router: Router,
+  restore: Restore,
+  reads: [Read],
+  rival: [Read],
+  delay_weight: Int = 1,
+) -> List<Read> {
   rival_of = Map.of(rival, item => (item.file, item))
   pairs = reads.map(item => (item, rival_of.get(item.file) else panic("both read the same files")))
   var groups = UnionFind.new()
@@ -49,7 +74,8 @@ fn blend(edit router: Router, restore: Restore, reads: [Read], rival: [Read]) ->
   before = jobs.tape_times(edit router, restore, reads)
   var extra_time = List.filled(restore.tapes.size, 0)
   for tape, after in jobs.tape_times(edit router, restore, rival) {
-    extra_time[groups.find(tape)] += after - before[tape]
+    change = after - before[tape]
+    extra_time[groups.find(tape)] += if change > 0 { delay_weight * change } else { change }
   }
 
   pairs.map(((ours, theirs)) => {

@@ -29,3 +29,15 @@ test "each pair of mirrors gets the choice that's quicker for it" {
   others = row_of("x", "C", 0) + row_of("y", "C", 900) + row_of("yz", "D", 0)
   expect selected([("ann", 1, "b e a d c x y z")], mirrors + others) == "A:abcd B:e C:x D:yz"
 }
+
+test "an urgent file stays off a tape that's loaded only for others, though that would be quicker" {
+  catalog = row_of("abc", "A", 0) + row_of("d", "B", 0) + row_of("b", "B", 900)
+  expect selected([("ann", 1, "a b c d")], catalog) == "A:abc B:d"
+  expect selected([("ann", 1, "b d"), ("bo", 2, "a c")], catalog) == "A:ac B:bd"
+}
+
+test "an urgent tape isn't held up for longer than the drives would save" {
+  // Reading b, c and d from B would save 2 s, and keep ann waiting 25 s longer.
+  catalog = row_of("bcdz", "A", 200) + row_of("bcda", "B", 0)
+  expect selected([("ann", 1, "a"), ("bo", 2, "z d c b")], catalog) == "A:bcdz B:a"
+}

@@ -28,6 +28,11 @@ def main():
     on_both = [("clinic", "f100"), ("clinic", "f300")]
     assert drive_time("urgent-on-both", ranked, EVERYTHING + on_both) < (2, 10, 0)
 
+    # The urgent customer needs only one tape, but wants every other file on it.
+    for tape, damaged in [("A1", 100), ("B1", 300)]:
+        half = [("clinic", f"f{n}") for n in range(2, FILES + 1, 2) if n % 400 != damaged]
+        assert drive_time(f"urgent-on-{tape}", ranked, EVERYTHING + half) < (2, 10, 0)
+
 
 if __name__ == "__main__":
     main()
