@@ -17,11 +17,15 @@ pub spec fn is_sound(restore: Restore, item: Read) -> Bool {
     and item.source.health == :healthy
 }
 
-pub fn choose_copies(library: Library, restore: Restore) -> List<Read> {
-  claim every item in result { is_sound(restore, item) }
-  claim every id, file in restore.files {
-    result.count(item => Int(item.file) == id) == Int(has_healthy_copy(file))
+// There's one sound read of each file that has a healthy copy, and no other.
+pub spec fn is_whole(restore: Restore, reads: [Read]) -> Bool {
+  (every item in reads { is_sound(restore, item) }) and every id, file in restore.files {
+    reads.count(item => Int(item.file) == id) == Int(has_healthy_copy(file))
   }
+}
+
+pub fn choose_copies(library: Library, restore: Restore) -> List<Read> {
+  claim is_whole(restore, result)
 
   var chooser = Chooser.new(library, restore), reads = List<Read>()
   for at, file in restore.files {

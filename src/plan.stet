@@ -1,6 +1,5 @@
 // Puts the steps together. The claims of `make` are the rules in NOTES.md.
 import ./choice { has_healthy_copy }
-import ./hurry
 import ./jobs { Job }
 import ./library { Library, Millis }
 import ./motion { Span }
@@ -61,7 +60,7 @@ pub fn make(library: Library, restore: Restore) -> Plan {
     }
   }
 
-  queue = hurry.hurried(library, restore, selection.queue(library, restore))
+  queue = selection.queue(library, restore)
   mounts = timetable.schedule(library, queue.map(job => read_order.duration(library, job.reads)))
   read_times = List.filled_by(queue.size, i => time_reads(library, queue[i], mounts[i]))
   ends = file_ends(queue, read_times)

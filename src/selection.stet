@@ -2,40 +2,66 @@
 // it may split neighbors between two mirrored tapes, and have both read nearly end to end.
 import graph { UnionFind }
 import ./choice { has_healthy_copy }
+import ./hurry
 import ./jobs { Job }
 import ./library { Library }
 import ./plain
 import ./read_order { Router }
 import ./restore { Read, Restore }
 
+// Returns the jobs in the order that they're loaded, with their reads in their final order.
 pub fn queue(library: Library, restore: Restore) -> List<Job> {
-  claim every job in result { job.is_sound(restore) }
-  claim every job in result { read_order.is_no_slower_than_by_number(library, job.reads) }
-  claim every id, file in restore.files {
-    jobs.times_read(result, id) == Int(has_healthy_copy(file))
-  }
-
-  claim jobs.have_different_tapes(result) and jobs.are_in_priority_order(result)
-  claim jobs.drive_time(library, result)
-    <= jobs.time_to_read(library, restore, plain.choose_copies(restore, result))
+  claim is_complete(library, restore, result)
+  claim if restore.has_one_priority() { is_no_slower_than_plain(library, restore, result) }
 
   var router = Router.new(library)
-  var reads = choice.choose_copies(library, restore)
+  reads = choice.choose_copies(library, restore)
   first = jobs.queue(edit router, restore, reads)
-  reads = blend(edit router, restore, reads, plain.choose_copies(restore, first))
+  revised = revise(edit router, restore, reads, first)
+  hurried = hurry.hurried(library, restore, revised)
+  if revised == first or hurried == revised { return hurried }
 
-  // This one makes urgent tapes take longer, so it has to save more time than it adds to them.
-  reads =
-    blend(edit router, restore, reads, on_urgent_tapes(restore, first, reads), delay_weight: 2)
-  var best = jobs.queue(edit router, restore, reads)
+  // Reading urgent files first may cost more drive time than the revision saved.
+  unrevised = hurry.hurried(library, restore, first)
+  is_slower = jobs.drive_time(library, hurried) > jobs.drive_time(library, unrevised)
+  if is_slower { unrevised } else { hurried }
+}
+
+// Every file that can be read is read once, by jobs that keep the rules of tapes and their order.
+pub spec fn is_complete(library: Library, restore: Restore, queue: [Job]) -> Bool {
+  (every id, file in restore.files { jobs.times_read(queue, id) == Int(has_healthy_copy(file)) })
+    and (every job in queue { job.is_sound(restore) })
+    and (every job in queue { read_order.is_no_slower_than_by_number(library, job.reads) })
+    and jobs.have_different_tapes(queue)
+    and jobs.are_in_priority_order(queue)
+}
+
+spec fn is_no_slower_than_plain(library: Library, restore: Restore, queue: [Job]) -> Bool {
+  jobs.drive_time(library, queue)
+    <= jobs.time_to_read(library, restore, plain.choose_copies(restore, queue))
+}
+
+// `first` is the queue for `chosen`. Only its tapes are used.
+fn revise(edit router: Router, restore: Restore, chosen: [Read], first: [Job]) -> List<Job> {
+  proved require choice.is_whole(restore, chosen) and is_complete(router.library, restore, first)
+  claim is_complete(router.library, restore, result)
+  claim is_no_slower_than_plain(router.library, restore, result)
+
+  plainer = blend(edit router, restore, chosen, plain.choose_copies(restore, first))
+
+  // This makes urgent tapes take longer, so it has to save more time than it adds to them.
+  gathered = on_urgent_tapes(restore, first, plainer)
+  var best = jobs.queue(
+    edit router,
+    restore,
+    blend(edit router, restore, plainer, gathered, delay_weight: 2),
+  )
 
   // The blends only propose, and this keeps the promise. Each round saves time, so it ends.
   loop {
     rival = plain.choose_copies(restore, best)
-    if jobs.tape_times(edit router, restore, rival).sum() >= jobs.drive_time(library, best) {
-      return best
-    }
-
+    rival_time = jobs.tape_times(edit router, restore, rival).sum()
+    if jobs.drive_time(router.library, best) <= rival_time { return best }
     best = jobs.queue(edit router, restore, rival)
   }
 }

@@ -41,3 +41,9 @@ test "an urgent tape isn't held up for longer than the drives would save" {
   catalog = row_of("bcdz", "A", 200) + row_of("bcda", "B", 0)
   expect selected([("ann", 1, "a"), ("bo", 2, "z d c b")], catalog) == "A:bcdz B:a"
 }
+
+test "other copies aren't read if hurrying would then cost more than they save" {
+  // Moving c and d to A would save time, but less than it would cost to read a ahead of them.
+  catalog = row_of("a.cd", "A", 1980) + row_of(".bcd", "B", 200)
+  expect selected([("ann", 1, "a"), ("bo", 2, "b c d")], catalog) == "A:a B:bcd"
+}
