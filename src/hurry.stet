@@ -12,6 +12,10 @@ pub fn hurried(library: Library, restore: Restore, queue: [Job]) -> List<Job> {
   proved require every job in queue { is_no_slower_than_by_number(library, job.reads) }
   claim every job in result { is_no_slower_than_by_number(library, job.reads) }
   claim result.size == queue.size
+  claim if restore.has_one_priority() and (every job in queue { job.is_sound(restore) }) {
+    result == queue
+  }
+
   claim every i, job in result { is_reordering(job, queue[i]) }
   claim every file: Int {
     jobs.times_read(result, file) == jobs.times_read(queue, file)
@@ -31,6 +35,7 @@ pub spec fn is_reordering(a: Job, b: Job) -> Bool {
 
 fn hurried_job(library: Library, restore: Restore, job: Job) -> Job {
   claim is_reordering(result, job)
+  claim if restore.has_one_priority() and job.is_sound(restore) { result == job }
   claim result == job or is_no_slower_than_by_number(library, result.reads)
 
   urgent = job.reads.filter(item => restore.files[item.file].priority == job.priority)

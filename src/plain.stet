@@ -16,6 +16,13 @@ spec fn comes_before(restore: Restore, a: FileCopy, b: FileCopy) -> Bool {
     or (restore.tapes[a.tape] == restore.tapes[b.tape] and a.number < b.number)
 }
 
+// A queue that reads a file has a usable copy of it.
+pub proof fn has_usable_copy(restore: Restore, queue: [Job], id: Int) {
+  require every job in queue { job.is_sound(restore) }
+  require 0 <= id < restore.files.size and jobs.times_read(queue, id) > 0
+  claim any source in restore.files[id].copies { is_usable(queue, restore.files[id], source) }
+}
+
 // Chooses among the tapes of this queue. With several priorities, a file passes over a tape that's
 // loaded only for less urgent ones.
 pub fn choose_copies(restore: Restore, queue: [Job]) -> List<Read> {

@@ -37,11 +37,15 @@ pub fn quickest(library: Library, reads: [Read]) -> List<Read> {
 // tapes whose reads have changed.
 pub type Router { pub readonly library: Library, known: Map<List<Read>, List<Read>> = Map() }
   claim every reads, order in @known { order == quickest(@library, reads) }
+  claim every reads, order in @known {
+    is_permutation(order, reads) and is_no_slower_than_by_number(@library, order)
+  }
 
 pub fn Router.new(library: Library) -> Router { Router { library } }
 
 pub fn Router.quickest(edit self, reads: [Read]) -> List<Read> {
   claim result == quickest(@library, reads) and @library == old @library
+  claim is_permutation(result, reads) and is_no_slower_than_by_number(@library, result)
 
   if @known.get(reads) is some(order) { return order }
   order = quickest(@library, reads)

@@ -59,7 +59,15 @@ fn revise(edit router: Router, restore: Restore, chosen: [Read], first: [Job]) -
 
   // The blends only propose, and this keeps the promise. Each round saves time, so it ends.
   loop {
+    invariant router.library == old router.library and is_complete(router.library, restore, best)
+
     rival = plain.choose_copies(restore, best)
+    prove every id, file in restore.files {
+      rival.count(item => Int(item.file) == id) == Int(has_healthy_copy(file))
+    } by {
+      if has_healthy_copy(file) { plain.has_usable_copy(restore, best, id) }
+    }
+
     rival_time = jobs.tape_times(edit router, restore, rival).sum()
     if jobs.drive_time(router.library, best) <= rival_time { return best }
     best = jobs.queue(edit router, restore, rival)
@@ -69,6 +77,9 @@ fn revise(edit router: Router, restore: Restore, chosen: [Read], first: [Job]) -
 // Moves each read to the most urgent tape that has a healthy copy. The plain choice can't mend a
 // mirror that's read end to end for urgent files, if the other mirror's label comes first.
 fn on_urgent_tapes(restore: Restore, queue: [Job], reads: [Read]) -> List<Read> {
+  proved require choice.is_whole(restore, reads)
+  claim choice.is_whole(restore, result)
+
   loaded_for = Map.of(queue, job => (job.tape, job.priority))
   reads.map(item => {
     loaded = restore.files[item.file].healthy_copies().filter(source => loaded_for.has(source.tape))
@@ -80,9 +91,8 @@ fn on_urgent_tapes(restore: Restore, queue: [Job], reads: [Read]) -> List<Read> 
   })
 }
 
-// Takes the rival's copies wherever they save drive time. Tapes that would trade files form a
-// group, and each group is decided by itself, so that a gain in one can't hide waste in another.
-// Time that's added to a tape counts `delay_weight` times.
+// Takes the rival's copies wherever they save drive time. Time that they add to a tape counts
+// `delay_weight` times.
 fn blend(
   edit router: Router,
   restore: Restore,
@@ -90,21 +100,29 @@ fn blend(
   rival: [Read],
   delay_weight: Int = 1,
 ) -> List<Read> {
+  proved require choice.is_whole(restore, reads)
+    and every item in rival { choice.is_sound(restore, item) }
+  claim choice.is_whole(restore, result) and router.library == old router.library
+
   rival_of = Map.of(rival, item => (item.file, item))
   pairs = reads.map(item => (item, rival_of.get(item.file) else panic("both read the same files")))
-  var groups = UnionFind.new()
-  for (ours, theirs) in pairs {
-    _ = groups.union(Int(ours.source.tape), Int(theirs.source.tape))
-  }
-
+  groups = trading_groups(restore, pairs)
   before = jobs.tape_times(edit router, restore, reads)
-  var extra_time = List.filled(restore.tapes.size, 0)
+  var extra_time = List.filled(groups.size, 0)
   for tape, after in jobs.tape_times(edit router, restore, rival) {
     change = after - before[tape]
-    extra_time[groups.find(tape)] += if change > 0 { delay_weight * change } else { change }
+    extra_time[groups[tape]] += if change > 0 { delay_weight * change } else { change }
   }
 
   pairs.map(((ours, theirs)) => {
-    if extra_time[groups.find(Int(ours.source.tape))] < 0 { theirs } else { ours }
+    if extra_time[groups[Int(ours.source.tape)]] < 0 { theirs } else { ours }
   })
+}
+
+// Gives each tape a number, which it shares with those that it would trade files with. Each group
+// is decided by itself, so that a gain in one can't hide waste in another.
+fn trading_groups(restore: Restore, trades: [(Read, Read)]) -> List<Size> {
+  var groups = UnionFind.new()
+  for (a, b) in trades { _ = groups.union(Int(a.source.tape), Int(b.source.tape)) }
+  groups.labels(restore.tapes.size)
 }
