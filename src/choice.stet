@@ -49,7 +49,7 @@ fn Chooser.new(library: Library, restore: Restore) -> Chooser {
   // The files that leave no choice come first, so that the others can fit in around them.
   var laps = SideTable<TapeId, Lap>.filled(restore.tapes, Lap {})
   for file in restore.files {
-    usable = file.healthy_copies().filter(source => is_in_time(needed_at, source.tape, file))
+    usable = copies_in_time(needed_at, file)
     if usable is [source] { laps[source.tape].add(library, source.extent) }
   }
 
@@ -119,8 +119,12 @@ fn first_needed(restore: Restore, tapes: Set<TapeId>) -> Map<TapeId, Priority> {
 }
 
 // Whether the tape will be loaded anyway, for this file's priority or a more urgent one.
-pub fn is_in_time(needed_at: Map<TapeId, Priority>, tape: TapeId, file: File) -> Bool {
+fn is_in_time(needed_at: Map<TapeId, Priority>, tape: TapeId, file: File) -> Bool {
   needed_at.get(tape) is some(priority) and priority <= file.priority
+}
+
+pub fn copies_in_time(needed_at: Map<TapeId, Priority>, file: File) -> List<FileCopy> {
+  file.healthy_copies().filter(source => is_in_time(needed_at, source.tape, file))
 }
 
 // The extents chosen so far on one tape, in the order that one lap would pass them. It's a rough

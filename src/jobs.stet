@@ -53,7 +53,10 @@ pub fn tape_times(edit router: Router, restore: Restore, reads: [Read]) -> List<
 
 pub fn queue(edit router: Router, restore: Restore, reads: [Read]) -> List<Job> {
   proved require every item in reads { is_sound(restore, item) }
-  claim every job in result { job.is_sound(restore) }
+  claim every job in result {
+    job.is_sound(restore) and every item in job.reads { reads.has(item) }
+  }
+
   claim every job in result {
     read_order.is_no_slower_than_by_number(router.library, job.reads)
   }
@@ -71,7 +74,10 @@ pub fn queue(edit router: Router, restore: Restore, reads: [Read]) -> List<Job> 
 
 fn gather(edit router: Router, restore: Restore, reads: [Read]) -> List<Job> {
   proved require every item in reads { is_sound(restore, item) }
-  claim every job in result { job.is_sound(restore) }
+  claim every job in result {
+    job.is_sound(restore) and every item in job.reads { reads.has(item) }
+  }
+
   claim every job in result {
     read_order.is_no_slower_than_by_number(router.library, job.reads)
   }

@@ -5,7 +5,7 @@ import ./jobs { Job }
 import ./restore { File, FileCopy, FileId, Priority, Read, Restore, TapeId }
 
 // The copy is healthy, and its tape is loaded for this file's priority or a more urgent one.
-spec fn is_usable(queue: [Job], file: File, source: FileCopy) -> Bool {
+pub spec fn is_usable(queue: [Job], file: File, source: FileCopy) -> Bool {
   file.copies.has(source)
     and source.health == :healthy
     and any job in queue { job.tape == source.tape and job.priority <= file.priority }
@@ -52,8 +52,7 @@ pub fn choose_copies(restore: Restore, queue: [Job]) -> List<Read> {
         == Int(id < at and any source in each.copies { is_usable(queue, each, source) })
     }
 
-    usable =
-      file.healthy_copies().filter(source => choice.is_in_time(loaded_for, source.tape, file))
+    usable = choice.copies_in_time(loaded_for, file)
     first = usable.min_by(source => (restore.tapes[source.tape][..], source.number)) else continue
     reads.push(Read { file: FileId(at), source: first })
   }

@@ -42,6 +42,9 @@ pub fn make(library: Library, restore: Restore) -> Plan {
       <= jobs.time_to_read(library, restore, plain.choose_copies(restore, result.jobs))
   }
 
+  // Saving drive time adds no tape, and makes no file wait for a tape of less urgent ones.
+  claim selection.needs_no_more(restore, choice.choose_copies(library, restore), result.jobs)
+
   claim jobs.are_in_priority_order(result.jobs) and timetable.are_fetched_in_order(result.mounts)
 
   claim result.read_times.size == result.jobs.size

@@ -7,11 +7,12 @@ import ./jobs { Job }
 import ./library { Library }
 import ./plain
 import ./read_order { Router }
-import ./restore { Read, Restore }
+import ./restore { Priority, Read, Restore, TapeId }
 
 // Returns the jobs in the order that they're loaded, with their reads in their final order.
 pub fn queue(library: Library, restore: Restore) -> List<Job> {
   claim is_complete(library, restore, result)
+  claim needs_no_more(restore, choice.choose_copies(library, restore), result)
   claim if restore.has_one_priority() { is_no_slower_than_plain(library, restore, result) }
 
   var router = Router.new(library)
@@ -36,6 +37,20 @@ pub spec fn is_complete(library: Library, restore: Restore, queue: [Job]) -> Boo
     and jobs.are_in_priority_order(queue)
 }
 
+// The chosen reads need this tape for this priority or a more urgent one.
+spec fn is_needed(restore: Restore, chosen: [Read], tape: TapeId, priority: Priority) -> Bool {
+  any item in chosen {
+    choice.is_sound(restore, item)
+      and item.source.tape == tape
+      and restore.files[item.file].priority <= priority
+  }
+}
+
+// The queue adds no tape, and makes no file wait for one that was needed only by less urgent files.
+pub spec fn needs_no_more(restore: Restore, chosen: [Read], queue: [Job]) -> Bool {
+  every job in queue { is_needed(restore, chosen, job.tape, job.priority) }
+}
+
 spec fn is_no_slower_than_plain(library: Library, restore: Restore, queue: [Job]) -> Bool {
   jobs.drive_time(library, queue)
     <= jobs.time_to_read(library, restore, plain.choose_copies(restore, queue))
@@ -44,7 +59,8 @@ spec fn is_no_slower_than_plain(library: Library, restore: Restore, queue: [Job]
 // `first` is the queue for `chosen`. Only its tapes are used.
 fn revise(edit router: Router, restore: Restore, chosen: [Read], first: [Job]) -> List<Job> {
   proved require choice.is_whole(restore, chosen) and is_complete(router.library, restore, first)
-  claim is_complete(router.library, restore, result)
+  proved require needs_no_more(restore, chosen, first)
+  claim is_complete(router.library, restore, result) and needs_no_more(restore, chosen, result)
   claim is_no_slower_than_plain(router.library, restore, result)
 
   plainer = blend(edit router, restore, chosen, plain.choose_copies(restore, first))
@@ -60,6 +76,7 @@ fn revise(edit router: Router, restore: Restore, chosen: [Read], first: [Job]) -
   // The blends only propose, and this keeps the promise. Each round saves time, so it ends.
   loop {
     invariant router.library == old router.library and is_complete(router.library, restore, best)
+    invariant needs_no_more(restore, chosen, best)
 
     rival = plain.choose_copies(restore, best)
     prove every id, file in restore.files {
@@ -79,11 +96,14 @@ fn revise(edit router: Router, restore: Restore, chosen: [Read], first: [Job]) -
 fn on_urgent_tapes(restore: Restore, queue: [Job], reads: [Read]) -> List<Read> {
   proved require choice.is_whole(restore, reads)
   claim choice.is_whole(restore, result)
+  claim every item in result {
+    plain.is_usable(queue, restore.files[item.file], item.source)
+  }
 
   loaded_for = Map.of(queue, job => (job.tape, job.priority))
   reads.map(item => {
-    loaded = restore.files[item.file].healthy_copies().filter(source => loaded_for.has(source.tape))
-    first = loaded.min_by(source => {
+    usable = choice.copies_in_time(loaded_for, restore.files[item.file])
+    first = usable.min_by(source => {
       (loaded_for[source.tape], restore.tapes[source.tape][..], source.number)
     })
 
@@ -102,6 +122,7 @@ fn blend(
 ) -> List<Read> {
   proved require choice.is_whole(restore, reads)
     and every item in rival { choice.is_sound(restore, item) }
+  claim every item in result { reads.has(item) or rival.has(item) }
   claim choice.is_whole(restore, result) and router.library == old router.library
 
   rival_of = Map.of(rival, item => (item.file, item))
