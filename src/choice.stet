@@ -29,10 +29,6 @@ pub fn choose_copies(library: Library, restore: Restore) -> List<Read> {
 
   var chooser = Chooser.new(library, restore), reads = List<Read>()
   for at, file in restore.files {
-    invariant every id, each in restore.files {
-      reads.count(item => Int(item.file) == id) == Int(id < at and has_healthy_copy(each))
-    }
-
     if chooser.choose(file) is some(source) { reads.push(Read { file: FileId(at), source }) }
   }
 

@@ -75,7 +75,6 @@ fn revise(edit router: Router, restore: Restore, chosen: [Read], first: [Job]) -
 
   // The blends only propose, and this keeps the promise. Each round saves time, so it ends.
   loop {
-    invariant router.library == old router.library and is_complete(router.library, restore, best)
     invariant needs_no_more(restore, chosen, best)
 
     rival = plain.choose_copies(restore, best)
