@@ -1,9 +1,7 @@
 # Notes
 
 ## Open questions
-- **Is a priority a rank or a weight?** It's taken as a rank: 1 goes before 2, however many customers wait at 2.
-- **May an urgent customer cost extra cartridge changes?** Taken as no. The fewest tapes are sought for the whole restore, and each is loaded once. Priority then decides among the copies on those tapes, and their order.
-- **Do the drives differ?** Taken as no. They share one set of timings, each reads every tape, and all tapes have one layout.
+- **May saving drive time make an urgent customer finish later?** Taken as yes, on a tape that they need anyway. The plain choice may put less urgent reads there, ahead of theirs or of their next tape. Moving yet more reads there has to save more drive time than it adds to that tape.
 
 ## Rules that must always hold
 1. Every requested file is read exactly once or listed as unavailable, and never both.
@@ -13,8 +11,15 @@
 5. No tape's planned order is slower than reading its chosen files by number.
 6. A customer is never given a finish time before their last file has been read.
 7. No tape is loaded ahead of one that a more urgent customer is waiting for.
+8. With one priority, a plan never takes more drive time than the plain choice among the tapes that it loads. README.md defines that choice.
+9. Saving drive time never makes an urgent file wait for a tape that's loaded only for less urgent ones.
 
 ## Other rules
+- A priority is a rank: 1 goes before 2, however many customers wait at 2.
+- Urgency costs no extra cartridge changes. The fewest tapes are sought for the whole restore, and each is loaded once. Priority then decides among the copies on those tapes, and their order.
+- The drives are alike. They share one set of timings, each reads every tape, and all tapes have one layout.
+- Labels are ordered byte by byte, so A10 comes before A9, and Z before a.
+- A tape that the plain choice leaves with nothing to read isn't loaded.
 - The restore begins with empty drives and a free arm, and ends with every cartridge back in its slot.
 - Among customers of one priority, whoever has the least tape time left is served first.
 - A second copy isn't loaded just to keep an idle drive busy.

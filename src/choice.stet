@@ -1,5 +1,5 @@
-// Chooses the copy of each file to read. It aims first for few tapes in all, then for few tapes
-// ahead of each priority's finish, and then for little winding.
+// Makes a first choice of each file's copy, which selection.stet revises. It aims first for few
+// tapes in all, then for few tapes ahead of each priority's finish, and then for little winding.
 import ./cover
 import ./library { Library, Millis }
 import ./motion { Extent }

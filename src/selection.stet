@@ -29,7 +29,7 @@ pub fn queue(library: Library, restore: Restore) -> List<Job> {
 }
 
 // Every file that can be read is read once, by jobs that keep the rules of tapes and their order.
-pub spec fn is_complete(library: Library, restore: Restore, queue: [Job]) -> Bool {
+spec fn is_complete(library: Library, restore: Restore, queue: [Job]) -> Bool {
   (every id, file in restore.files { jobs.times_read(queue, id) == Int(has_healthy_copy(file)) })
     and (every job in queue { job.is_sound(restore) })
     and (every job in queue { read_order.is_no_slower_than_by_number(library, job.reads) })
@@ -67,11 +67,8 @@ fn revise(edit router: Router, restore: Restore, chosen: [Read], first: [Job]) -
 
   // This makes urgent tapes take longer, so it has to save more time than it adds to them.
   gathered = on_urgent_tapes(restore, first, plainer)
-  var best = jobs.queue(
-    edit router,
-    restore,
-    blend(edit router, restore, plainer, gathered, delay_weight: 2),
-  )
+  proposed = blend(edit router, restore, plainer, gathered, delay_weight: 2)
+  var best = jobs.queue(edit router, restore, proposed)
 
   // The blends only propose, and this keeps the promise. Each round saves time, so it ends.
   loop {
