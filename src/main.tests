@@ -148,6 +148,39 @@ test "mirrored tapes aren't both read at length for two priorities" with scenari
   expect_summary(mirrored(6, 600, [0, 10_000], "A4 B6"), "clinic,1\nstudio,2\n", requests, stdout)
 }
 
+// Each tape has a label and its files, which lie back to back. f1, f2 and f3 have 15,000 MB, "far"
+// has 40,000 and the others have 600.
+fn back_to_back(tapes: [(Str, Str)]) -> Text {
+  var catalog = "file,tape,number,offset,size,health\n"
+  for (tape, files) in tapes {
+    var offset = 0
+    for i, file in files.words().list() {
+      size = mb * if file == "far" { 40_000 } else if file.starts_with("f") { 15_000 } else { 600 }
+      catalog.add("{file},{tape},{i + 1},{offset},{size},healthy\n")
+      offset += size
+    }
+  }
+
+  catalog
+}
+
+const busy_studio = "studio,f1\nstudio,f2\nstudio,f3\nstudio,g\n"
+
+test "an urgent customer's busy tape is loaded after their quick one" with scenarios {
+  catalog = back_to_back([("A", "u f1 f2 f3"), ("B", "g v")])
+  stdout = """
+    Reads 6 files from 2 tapes on 1 drive. Unavailable: 0.
+    Reading and winding take 0:04:15 of drive time, against 0:04:15 by number.
+    The last cartridge is put back after 0:06:17.
+
+    customer  priority  read  unavailable   finish
+    clinic           1     2            0  0:01:39
+    studio           2     4            0  0:04:09
+
+    """
+  expect_summary(catalog, "clinic,1\nstudio,2\n", "{busy_studio}clinic,u\nclinic,v\n", stdout)
+}
+
 test "a name with quotes, commas and line breaks is written as it was read" with scenarios {
   name = "\"=a,\"\"b\"\"\r\nc\""
   with_example(() => {

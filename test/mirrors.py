@@ -1,5 +1,8 @@
 #!/usr/bin/env python3
-"""Plans 40,000 files that are on two mirrored tapes, which mustn't both be read end to end."""
+"""Plans 40,000 files on mirrored tapes.
+
+Two mirrors mustn't both be read end to end, and an urgent customer mustn't wait out the busy one.
+"""
 import re
 
 from full_size import FILES, LIBRARY, MB, Copy, plan_and_audit
@@ -11,13 +14,20 @@ CATALOG = [
     for n in range(1, FILES + 1)
 ]
 EVERYTHING = [("studio", f"f{7919 * k % FILES + 1}") for k in range(FILES)]
+IN_ORDER = [("studio", f"f{n}") for n in range(1, FILES + 1)]
+
+
+def plan_times(name, priorities, requests):
+    """Returns the drive time and each customer's finish, as hours, minutes and seconds."""
+    summary = plan_and_audit(name, CATALOG, priorities, requests)
+    assert summary.startswith("Reads 40,000 files from 2 tapes"), summary
+    found = re.findall(r"^(\w+) .*?(\d+):(\d+):(\d+)", summary, re.MULTILINE)
+    times = {word: tuple(map(int, time)) for word, *time in found}
+    return times["Reading"], {customer: times[customer] for customer in priorities}
 
 
 def drive_time(name, priorities, requests):
-    """Returns the hours, minutes and seconds."""
-    summary = plan_and_audit(name, CATALOG, priorities, requests)
-    assert summary.startswith("Reads 40,000 files from 2 tapes"), summary
-    return tuple(map(int, re.search(r"take (\d+):(\d+):(\d+) of drive time", summary).groups()))
+    return plan_times(name, priorities, requests)[0]
 
 
 def main():
@@ -26,7 +36,9 @@ def main():
 
     ranked = {"clinic": 1, "studio": 2}
     on_both = [("clinic", "f100"), ("clinic", "f300")]
-    assert drive_time("urgent-on-both", ranked, EVERYTHING + on_both) < (2, 10, 0)
+    for name, requests in [("urgent-on-both", EVERYTHING), ("urgent-on-both-in-order", IN_ORDER)]:
+        driven, finish = plan_times(name, ranked, requests + on_both)
+        assert driven < (2, 10, 0) and finish["clinic"] < (0, 20, 0), (driven, finish)
 
     # The urgent customer needs only one tape, but wants every other file on it.
     for tape, damaged in [("A1", 100), ("B1", 300)]:
