@@ -1,4 +1,5 @@
 // What the tests of several modules share.
+import random
 import ./intake { CatalogRow, CustomerRow, Intake, RequestRow }
 import ./library { Arm, Drive, Layout, Library, Positive }
 import ./restore { Health, Restore }
@@ -39,4 +40,28 @@ pub fn restore_of(customers: [(Str, Int, Str)], catalog: [CatalogRow]) -> Restor
 
   for row in catalog { rows.add_copy(row) }
   rows.finish()
+}
+
+// Sixteen files of very different sizes on up to four tapes. About half of them have two copies.
+pub fn drawn_catalog(edit rng: random.Rng) -> List<CatalogRow> {
+  labels = ["B", "A9", "A10", "C"][..2 + rng.below(3)]
+  var ends_mb = labels.map(_ => rng.below(2) * rng.below(3000)), catalog = List<CatalogRow>()
+  for file in 0..16 {
+    size_mb = 1 + (rng.below(800) >> rng.below(8))
+    for _ in 0..=rng.below(2) {
+      tape = rng.below(labels.size)
+      health: Health = if rng.below(12) == 0 { :damaged } else { :healthy }
+      row = stored("f{file}", labels[tape], ends_mb[tape], health)
+      catalog.push(CatalogRow { ..row, size: size_mb * mb })
+      ends_mb[tape] += size_mb + if rng.below(4) == 0 { rng.below(2000) } else { 0 }
+    }
+  }
+
+  rng.shuffle(edit catalog)
+  catalog
+}
+
+// Requests for some of the files in `drawn_catalog`, which may repeat.
+pub fn drawn_files(edit rng: random.Rng, count: Size) -> Text {
+  List.filled_by(count, _ => "f{rng.below(16)}").join(" ")
 }

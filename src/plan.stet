@@ -1,6 +1,7 @@
 // Puts the steps together. The claims of `make` are the rules in NOTES.md.
 import ./choice { has_healthy_copy }
 import ./jobs { Job }
+import ./last_tape
 import ./library { Library, Millis }
 import ./motion { Span }
 import ./plain
@@ -46,6 +47,11 @@ pub fn make(library: Library, restore: Restore) -> Plan {
   claim selection.needs_no_more(restore, choice.choose_copies(library, restore), result.jobs)
 
   claim jobs.are_in_priority_order(result.jobs) and timetable.are_fetched_in_order(result.mounts)
+
+  // With one drive, no other order of the most urgent customer's tapes finishes them sooner.
+  claim if last_tape.is_promised(library, restore, result.jobs) {
+    last_tape.is_soonest(library, restore, result.jobs)
+  }
 
   claim result.read_times.size == result.jobs.size
   claim every i, spans in result.read_times {

@@ -1,5 +1,5 @@
 import random
-import ./fixtures { restore_of, small_library, stored }
+import ./fixtures { drawn_catalog, drawn_files, restore_of, small_library, stored }
 import ./intake { CatalogRow, CustomerRow, Intake, RequestRow }
 import ./library { Layout }
 import ./restore { Health }
@@ -107,6 +107,37 @@ test "with one priority, cutting the catalog down to the plain choice never save
   plainly = make(library, restore_of(customers, cut))
   expect plainly.unavailable == planned.unavailable
   expect jobs.drive_time(library, planned.jobs) <= jobs.drive_time(library, plainly.jobs)
+}
+
+// When the customer's last file is read, if the tapes are loaded in this order.
+fn finish_in(library: Library, order: [Job], customer: Customer) -> Millis? {
+  passes = order.map(job => motion.time_pass(library, read_order.extents(job.reads)))
+  var ends = List<Millis>()
+  for i, mount in timetable.schedule(library, passes.map(pass => pass.duration)) {
+    for k, item in order[i].reads {
+      if customer.files.has(item.file) { ends.push(mount.loaded_at + passes[i].reads[k].end) }
+    }
+  }
+
+  ends.max()
+}
+
+test "with one drive, no other order of the tapes finishes the most urgent customer sooner" (
+  seed: u64,
+) {
+  var rng = random.new(seed)
+  (anns, bos) = (drawn_files(edit rng, 4), drawn_files(edit rng, 1 + rng.below(30)))
+  customers = [("ann", 2, anns[..]), ("bo", 3, bos[..]), ("cy", 1 + rng.below(2), "lost")]
+  library = small_library(1)
+  wanted = restore_of(customers, drawn_catalog(edit rng))
+  planned = make(library, wanted)
+  finish = planned.finishes[0] else return
+
+  var order = copy planned.jobs
+  for _ in 0..50 {
+    rng.shuffle(edit order)
+    expect finish_in(library, order, wanted.customers[0]) is some(other) and finish <= other
+  }
 }
 
 // Offsets and sizes are often near the largest Int.

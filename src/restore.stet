@@ -18,6 +18,21 @@ pub spec fn Restore.has_one_priority(self) -> Bool {
   }
 }
 
+// This goes by the customers who ask for something, even if it's unavailable or a more urgent
+// customer wants it too.
+pub fn Restore.has_several_priorities(self) -> Bool {
+  asking = @customers.filter(customer => not customer.files.is_empty())
+  asking.any(customer => customer.priority != asking[0].priority)
+}
+
+// How many customers of this priority have a file that can be read.
+pub fn Restore.count_waiting(self, priority: Priority) -> Int {
+  @customers.count(customer => {
+    customer.priority == priority
+      and customer.files.any(file => not @files[file].healthy_copies().is_empty())
+  })
+}
+
 // 1 is the most urgent.
 pub type Priority = Positive
 
