@@ -34,6 +34,23 @@ spec fn finish(library: Library, restore: Restore, order: [Job]) -> Int {
     + urgent_end(library, restore, last)
 }
 
+// Ends the most urgent tapes with the one that has the most left to do after its urgent files.
+pub fn settled(library: Library, restore: Restore, queue: [Job]) -> List<Job> {
+  claim is_permutation(result, queue)
+  claim if is_promised(library, restore, result) { is_soonest(library, restore, result) }
+
+  var order = copy queue
+  if not is_promised(library, restore, queue) { return order }
+  tails = queue.filter(job => job.priority == queue[0].priority).map(job => {
+    read_order.duration(library, job.reads) - urgent_end(library, restore, job)
+  })
+
+  longest = tails.find_max_by(tail => tail) else panic("the first job is among them")
+  last = tails.size - 1
+  if tails[longest] > tails[last] { order.swap(longest, last) }
+  order
+}
+
 // The time from a tape's being loaded until its most urgent files have been read.
 fn urgent_end(library: Library, restore: Restore, job: Job) -> Millis {
   last = job.reads.find_last_where(item => restore.files[item.file].priority == job.priority)

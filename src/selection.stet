@@ -4,6 +4,7 @@ import graph { UnionFind }
 import ./choice { has_healthy_copy }
 import ./hurry
 import ./jobs { Job }
+import ./last_tape
 import ./library { Library }
 import ./plain
 import ./read_order { Router }
@@ -19,11 +20,11 @@ pub fn queue(library: Library, restore: Restore) -> List<Job> {
   reads = choice.choose_copies(library, restore)
   first = jobs.queue(edit router, restore, reads)
   revised = revise(edit router, restore, reads, first)
-  hurried = hurry.hurried(library, restore, revised)
+  hurried = last_tape.settled(library, restore, hurry.hurried(library, restore, revised))
   if revised == first or hurried == revised { return hurried }
 
   // Reading urgent files first may cost more drive time than the revision saved.
-  unrevised = hurry.hurried(library, restore, first)
+  unrevised = last_tape.settled(library, restore, hurry.hurried(library, restore, first))
   is_slower = jobs.drive_time(library, hurried) > jobs.drive_time(library, unrevised)
   if is_slower { unrevised } else { hurried }
 }
