@@ -1,11 +1,10 @@
 // Moves urgent files to the front of a tape that they share with less urgent ones. That costs
 // winding, so it's only done where their customers finish sooner for it.
+import ./forecast { Forecast, Level }
 import ./jobs { Job }
-import ./library { Library, Millis }
-import ./motion
+import ./library { Library }
 import ./read_order { is_no_slower_than_by_number }
-import ./restore { Customer, FileId, Read, Restore }
-import ./timetable { Mount }
+import ./restore { Restore }
 
 // Only the order of the reads within a job changes.
 pub fn hurried(library: Library, restore: Restore, queue: [Job]) -> List<Job> {
@@ -21,12 +20,9 @@ pub fn hurried(library: Library, restore: Restore, queue: [Job]) -> List<Job> {
     jobs.times_read(result, file) == jobs.times_read(queue, file)
   }
 
-  var reordered = copy queue
-  for at in worth_hurrying(library, restore, queue).keys() {
-    reordered[at] = hurried_job(library, restore, reordered[at])
-  }
-
-  reordered
+  versions = queue.map(job => hurried_job(library, restore, job))
+  chosen = to_hurry(library, restore, queue, versions)
+  List.filled_by(queue.size, i => if chosen.has(i) { versions[i] } else { queue[i] })
 }
 
 pub spec fn is_reordering(a: Job, b: Job) -> Bool {
@@ -45,79 +41,40 @@ fn hurried_job(library: Library, restore: Restore, job: Job) -> Job {
   Job { ..job, reads }
 }
 
-// Returns the indexes of the jobs to hurry. It only tries a priority's last job on each drive,
-// since a longer pass there can't hold up another tape of that priority or a more urgent one.
-fn worth_hurrying(library: Library, restore: Restore, queue: [Job]) -> Set<Size> {
+// Returns the indexes of the jobs that are better in their hurried versions.
+fn to_hurry(library: Library, restore: Restore, queue: [Job], versions: [Job]) -> Set<Size> {
   customers_at = restore.customers.group_by(customer => customer.priority)
-  var forecast = Forecast.new(library, queue), worthwhile = Set<Size>()
-  indexes = List.filled_by(queue.size, i => Size(i))
-  for level in indexes.chunks_by(i => queue[i].priority) {
-    customers =
-      customers_at.get(queue[level[0]].priority) else panic("a job's priority is a customer's")
-    count_before = worthwhile.size
-    for i in forecast.last_on_each_drive(level, customers) {
-      before = forecast.total_wait(customers)
-      forecast.set_reads(i, hurried_job(library, restore, queue[i]).reads)
-      if forecast.total_wait(customers) < before {
-        worthwhile.add(i)
-      } else {
-        forecast.set_reads(i, queue[i].reads)
-      }
+  var ahead = Forecast.new(library), chosen = Set<Size>(), start = 0
+  for usual in queue.chunks_by(job => job.priority) {
+    customers = customers_at.get(usual[0].priority) else panic("a job's priority is a customer's")
+    hurried = versions[start..start + usual.size]
+    order = List.filled_by(usual.size, i => Size(i))
+    worthwhile = worth_hurrying(ahead.level(customers, usual, hurried), order)
+    for i in order {
+      ahead.settle(if worthwhile.has(i) { hurried[i] } else { usual[i] })
     }
 
-    if worthwhile.size > count_before { forecast.reschedule() }
+    for i in worthwhile { chosen.add(start + i) }
+    start += usual.size
+  }
+
+  chosen
+}
+
+// The job that keeps the customers waiting longest is tried first, since hurrying another may gain
+// nothing until that one has been hurried.
+fn worth_hurrying(level: Level, order: [Size]) -> Set<Size> {
+  loads = level.loads(order)
+  latest_first =
+    order.filter(job => loads[job].is_last).sorted_by(job => -loads[job].at - level.last_end(job))
+  var worthwhile = Set<Size>(), least = level.total_wait(loads, _ => false)
+  for job in latest_first {
+    total = level.total_wait(loads, each => each == job or worthwhile.has(each))
+    if total < least {
+      worthwhile.add(job)
+      least = total
+    }
   }
 
   worthwhile
-}
-
-// When files would be read, with the orders that have been set so far.
-type Forecast {
-  library: Library,
-  passes: List<Millis>,
-  mounts: List<Mount> = [],
-  ends: Map<FileId, ReadEnd> = Map(),
-}
-
-data ReadEnd { job: Size, since_loaded: Millis }
-
-fn Forecast.new(library: Library, queue: [Job]) -> Forecast {
-  var forecast = Forecast { library, passes: List.filled(queue.size, 0) }
-  for i, job in queue { forecast.set_reads(i, job.reads) }
-  forecast.reschedule()
-  forecast
-}
-
-fn Forecast.set_reads(edit self, job: Size, reads: [Read]) {
-  pass = motion.time_pass(@library, read_order.extents(reads))
-  @passes[job] = pass.duration
-  for k, item in reads {
-    @ends[item.file] = ReadEnd { job, since_loaded: pass.reads[k].end }
-  }
-}
-
-fn Forecast.reschedule(edit self) { @mounts = timetable.schedule(@library, @passes) }
-
-fn Forecast.time_of(self, end: ReadEnd) -> Millis { @mounts[end.job].loaded_at + end.since_loaded }
-
-fn Forecast.ends_for(self, customer: Customer) -> List<ReadEnd> {
-  customer.files.filter_map(file => @ends.get(file))
-}
-
-// The sum of the customers' finish times.
-fn Forecast.total_wait(self, customers: [Customer]) -> i128 {
-  var total = i128(0)
-  for customer in customers {
-    if @ends_for(customer).map(end => @time_of(end)).max() is some(finish) { total += finish }
-  }
-
-  total
-}
-
-// The job that keeps the customers waiting longest comes first, since hurrying another may gain
-// nothing until that one has been hurried.
-fn Forecast.last_on_each_drive(self, level: [Size], customers: [Customer]) -> List<Size> {
-  last_jobs = Set.of(Map.of(level, i => (@mounts[i].drive, i)).values())
-  ends = customers.flat_map(customer => @ends_for(customer)).filter(end => last_jobs.has(end.job))
-  Set.of(ends.sorted_by(end => -@time_of(end)).map(end => end.job)).keys()
 }

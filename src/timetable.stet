@@ -76,6 +76,34 @@ pub fn schedule(library: Library, passes: [Millis]) -> List<Mount> {
   robot.stays.map(stay => stay.mount())
 }
 
+// Tells when `schedule` would load each tape. It keeps no history, so it's cheap to copy and try
+// another order on.
+pub type Drives {
+  pub readonly library: Library,
+  pub readonly turns: Size = 0,              // how many tapes it has loaded
+  ejections: Heap<(Millis, Size)> = Heap(),  // the time and the turn of each tape in a drive
+  arm_free_at: Millis = 0,
+}
+
+pub fn Drives.new(library: Library) -> Drives { Drives { library } }
+
+// Returns when the tape is loaded.
+pub fn Drives.load(edit self, pass: Millis) -> Millis {
+  if @turns >= @library.drives {
+    (ejected_at, _) = @ejections.pop((a, b) => a < b) else panic("a drive is loaded")
+    @arm_free_at = max(@arm_free_at, ejected_at) + @library.arm.return_seconds.units
+  }
+
+  @arm_free_at += @library.arm.fetch_seconds.units
+  loaded_at = @arm_free_at + @library.drive.load_seconds.units
+  @ejections.push((loaded_at + pass + @library.drive.unload_seconds.units, @turns), (a, b) => a < b)
+  @turns += 1
+  loaded_at
+}
+
+// The turn of each drive's latest tape, counted from 0.
+pub fn Drives.still_loaded(self) -> List<Size> { @ejections.unordered().map(entry => entry.1) }
+
 // A Mount that may not have ended yet.
 data Stay {
   drive: Size,

@@ -22,3 +22,15 @@ test "spare drives stay idle" {
   expect trips(Int.max_value(), [0]) == [(0, 0, 45)]
   expect trips(3, []).is_empty()
 }
+
+test "Drives agrees with the schedule" (extra_drives: u8, pass_seconds: List<u8>) {
+  library = small_library(1 + Int(extra_drives) % 4)
+  passes = pass_seconds.map(seconds => Int(seconds) * 1000)
+  mounts = schedule(library, passes)
+  var drives = Drives.new(library), latest = Map<Size, Size>()
+  for turn, mount in mounts {
+    expect drives.load(passes[turn]) == mount.loaded_at
+    latest[mount.drive] = turn
+    expect drives.still_loaded().sorted() == latest.values().sorted()
+  }
+}

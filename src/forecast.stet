@@ -1,0 +1,98 @@
+// Tells how long one priority's customers would wait, without planning the whole restore again. The
+// priorities are settled in turn, the most urgent first.
+import ./jobs { Job }
+import ./library { Library, Millis }
+import ./motion
+import ./read_order
+import ./restore { Customer, FileId }
+import ./timetable { Drives }
+
+// What the jobs that are settled so far will do.
+pub type Forecast { drives: Drives, read_at: Map<FileId, Millis> = Map() }
+
+pub fn Forecast.new(library: Library) -> Forecast { Forecast { drives: Drives.new(library) } }
+
+pub fn Forecast.settle(edit self, job: Job) {
+  pass = motion.time_pass(@drives.library, read_order.extents(job.reads))
+  loaded_at = @drives.load(pass.duration)
+  for k, item in job.reads { @read_at[item.file] = loaded_at + pass.reads[k].end }
+}
+
+// The jobs of the next priority, and its customers. Both are known by their indexes.
+pub type Level {
+  drives: Drives,
+  pub readonly passes: List<Millis>,
+  pub readonly waits: List<List<Wait>>,  // for each job
+  earlier: List<Millis>,                 // when each customer's files on settled jobs are read
+}
+
+// How long after a job is loaded a customer's files on it have been read.
+pub data Wait { customer: Size, usual: Millis, hurried: Millis }
+
+// `hurried` has the same jobs as `usual`, with their urgent files first.
+pub fn Forecast.level(self, customers: [Customer], usual: [Job], hurried: [Job]) -> Level {
+  usual_ends = read_ends(@drives.library, usual)
+  hurried_ends = read_ends(@drives.library, hurried)
+  var waits = List.filled(usual.size, List<Wait>())
+  for at, customer in customers {
+    var wait_on = Map<Size, Wait>()
+    for file in customer.files {
+      (job, end) = usual_ends.get(file) else continue
+      edit wait = wait_on.get_or_insert(job, Wait { customer: at, usual: 0, hurried: 0 })
+      wait.usual = max(wait.usual, end)
+      wait.hurried = max(wait.hurried, hurried_ends[file].1)
+    }
+
+    for job, wait in wait_on { waits[job].push(wait) }
+  }
+
+  Level {
+    drives: @drives,
+    passes: usual.map(job => read_order.duration(@drives.library, job.reads)),
+    waits,
+    earlier: customers.map(each => each.files.filter_map(file => @read_at.get(file)).max() else 0),
+  }
+}
+
+// Each file's job, and how long after that's loaded the file has been read.
+fn read_ends(library: Library, queue: [Job]) -> Map<FileId, (Size, Millis)> {
+  var ends = Map<FileId, (Size, Millis)>()
+  for i, job in queue {
+    pass = motion.time_pass(library, read_order.extents(job.reads))
+    for k, item in job.reads { ends[item.file] = (i, pass.reads[k].end) }
+  }
+
+  ends
+}
+
+// How long after the job is loaded the customers are done with it, unless it's hurried.
+pub fn Level.last_end(self, job: Size) -> Millis {
+  @waits[job].map(wait => wait.usual).max() else panic("a job has a file of its own priority")
+}
+
+// When each job is loaded, and whether it's the level's last on its drive. Only those may be
+// hurried, since a longer pass there can't hold up another of the level's tapes.
+pub data Load { at: Millis, is_last: Bool }
+
+pub fn Level.loads(self, order: [Size]) -> List<Load> {
+  var drives = copy @drives, loads = List.filled(order.size, Load { at: 0, is_last: false })
+  for job in order { loads[job].at = drives.load(@passes[job]) }
+  for turn in drives.still_loaded() {
+    if order.get(turn - @drives.turns) is some(job) { loads[job].is_last = true }
+  }
+
+  loads
+}
+
+// The sum of the customers' finish times.
+pub fn Level.total_wait(self, loads: [Load], is_hurried: fn(Size) -> Bool) -> i128 {
+  var finishes = copy @earlier
+  for job, waits in @waits {
+    for wait in waits {
+      end = loads[job].at + if is_hurried(job) { wait.hurried } else { wait.usual }
+      finishes[wait.customer] = max(finishes[wait.customer], end)
+    }
+  }
+
+  finishes.sum(finish => i128(finish))
+}
