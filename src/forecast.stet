@@ -29,6 +29,10 @@ pub type Level {
 // How long after a job is loaded a customer's files on it have been read.
 pub data Wait { customer: Size, usual: Millis, hurried: Millis }
 
+fn Wait.end(self, is_hurried: Bool) -> Millis {
+  if is_hurried { @hurried } else { @usual }
+}
+
 // `hurried` has the same jobs as `usual`, with their urgent files first.
 pub fn Forecast.level(self, customers: [Customer], usual: [Job], hurried: [Job]) -> Level {
   usual_ends = read_ends(@drives.library, usual)
@@ -65,9 +69,16 @@ fn read_ends(library: Library, queue: [Job]) -> Map<FileId, (Size, Millis)> {
   ends
 }
 
-// How long after the job is loaded the customers are done with it, unless it's hurried.
-pub fn Level.last_end(self, job: Size) -> Millis {
-  @waits[job].map(wait => wait.usual).max() else panic("a job has a file of its own priority")
+pub fn Level.as_queued(self) -> List<Size> { List.filled_by(@passes.size, job => Size(job)) }
+
+// How long after the job is loaded the customers are done with it.
+pub fn Level.last_end(self, job: Size, is_hurried: Bool) -> Millis {
+  @waits[job].map(wait => wait.end(is_hurried)).max()
+    else panic("a job has a file of its own priority")
+}
+
+pub fn Level.gains_by_hurrying(self, job: Size) -> Bool {
+  @waits[job].sum(wait => i128(wait.usual - wait.hurried)) > 0
 }
 
 // When each job is loaded, and whether it's the level's last on its drive. Only those may be
@@ -88,9 +99,9 @@ pub fn Level.loads(self, order: [Size]) -> List<Load> {
 pub fn Level.total_wait(self, loads: [Load], is_hurried: fn(Size) -> Bool) -> i128 {
   var finishes = copy @earlier
   for job, waits in @waits {
+    hurries = is_hurried(job)
     for wait in waits {
-      end = loads[job].at + if is_hurried(job) { wait.hurried } else { wait.usual }
-      finishes[wait.customer] = max(finishes[wait.customer], end)
+      finishes[wait.customer] = max(finishes[wait.customer], loads[job].at + wait.end(hurries))
     }
   }
 

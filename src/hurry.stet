@@ -1,28 +1,40 @@
-// Moves urgent files to the front of a tape that they share with less urgent ones. That costs
-// winding, so it's only done where their customers finish sooner for it.
+// Finishes urgent customers sooner, by the order of their tapes, and by moving their files to the
+// front of a tape that they share with less urgent ones. That costs winding, so it's only done
+// where they finish sooner for it.
 import ./forecast { Forecast, Level }
 import ./jobs { Job }
 import ./library { Library }
+import ./ranking
 import ./read_order { is_no_slower_than_by_number }
 import ./restore { Restore }
+import ./tape_order
 
-// Only the order of the reads within a job changes.
+// The searches for orders of tapes count their work, so that the same input gives the same plan.
+// The priorities share this much.
+const search_work = 1_000_000
+
+// Only the order of the jobs of one priority changes, and of the reads within a job.
 pub fn hurried(library: Library, restore: Restore, queue: [Job]) -> List<Job> {
   proved require every job in queue { is_no_slower_than_by_number(library, job.reads) }
   claim every job in result { is_no_slower_than_by_number(library, job.reads) }
   claim result.size == queue.size
   claim if restore.has_one_priority() and (every job in queue { job.is_sound(restore) }) {
-    result == queue
+    jobs.drive_time(library, result) == jobs.drive_time(library, queue)
   }
 
-  claim every i, job in result { is_reordering(job, queue[i]) }
+  claim every job in result {
+    any before in queue { is_reordering(job, before) }
+  }
+
   claim every file: Int {
     jobs.times_read(result, file) == jobs.times_read(queue, file)
   }
 
   versions = queue.map(job => hurried_job(library, restore, job))
-  chosen = to_hurry(library, restore, queue, versions)
-  List.filled_by(queue.size, i => if chosen.has(i) { versions[i] } else { queue[i] })
+  changes = find_changes(library, restore, queue, versions)
+  chosen =
+    List.filled_by(queue.size, i => if changes.hurried.has(i) { versions[i] } else { queue[i] })
+  ranking.arranged(chosen, changes.order).sorted_by(job => job.priority)
 }
 
 pub spec fn is_reordering(a: Job, b: Job) -> Bool {
@@ -41,40 +53,54 @@ fn hurried_job(library: Library, restore: Restore, job: Job) -> Job {
   Job { ..job, reads }
 }
 
-// Returns the indexes of the jobs that are better in their hurried versions.
-fn to_hurry(library: Library, restore: Restore, queue: [Job], versions: [Job]) -> Set<Size> {
+// The indexes of the jobs in the order to load them, and of those to hurry.
+data Changes { order: List<Size> = [], hurried: Set<Size> = Set() }
+
+fn find_changes(library: Library, restore: Restore, queue: [Job], versions: [Job]) -> Changes {
   customers_at = restore.customers.group_by(customer => customer.priority)
-  var ahead = Forecast.new(library), chosen = Set<Size>(), start = 0
+  priorities = Set.of(queue.map(job => job.priority))
+  least_urgent = restore.asked_priorities().max()
+  var ahead = Forecast.new(library), changes = Changes {}
   for usual in queue.chunks_by(job => job.priority) {
-    customers = customers_at.get(usual[0].priority) else panic("a job's priority is a customer's")
+    start = changes.order.size
     hurried = versions[start..start + usual.size]
-    order = List.filled_by(usual.size, i => Size(i))
-    worthwhile = worth_hurrying(ahead.level(customers, usual, hurried), order)
-    for i in order {
-      ahead.settle(if worthwhile.has(i) { hurried[i] } else { usual[i] })
+    customers = customers_at.get(usual[0].priority) else panic("a job's priority is a customer's")
+    level = ahead.level(customers, usual, hurried)
+
+    // The least urgent customers have nobody's reads to wait out, so they keep the queue's order.
+    var best = outcome_of(level, level.as_queued())
+    if usual[0].priority != least_urgent {
+      found = outcome_of(level, tape_order.find(level, search_work / priorities.size))
+      if found.total_wait < best.total_wait { best = found }
     }
 
-    for i in worthwhile { chosen.add(start + i) }
-    start += usual.size
+    for i in best.order {
+      changes.order.push(start + i)
+      if best.hurried.has(i) { changes.hurried.add(start + i) }
+      ahead.settle(if best.hurried.has(i) { hurried[i] } else { usual[i] })
+    }
   }
 
-  chosen
+  changes
 }
 
-// The job that keeps the customers waiting longest is tried first, since hurrying another may gain
-// nothing until that one has been hurried.
-fn worth_hurrying(level: Level, order: [Size]) -> Set<Size> {
+data Outcome { order: List<Size>, hurried: Set<Size>, total_wait: i128 }
+
+// Hurries the jobs that are worth it. The one that keeps the customers waiting longest is tried
+// first, since hurrying another may gain nothing until that one has been hurried.
+fn outcome_of(level: Level, order: [Size]) -> Outcome {
   loads = level.loads(order)
-  latest_first =
-    order.filter(job => loads[job].is_last).sorted_by(job => -loads[job].at - level.last_end(job))
-  var worthwhile = Set<Size>(), least = level.total_wait(loads, _ => false)
+  latest_first = order
+    .filter(job => loads[job].is_last)
+    .sorted_by(job => -loads[job].at - level.last_end(job, false))
+  var hurried = Set<Size>(), total_wait = level.total_wait(loads, _ => false)
   for job in latest_first {
-    total = level.total_wait(loads, each => each == job or worthwhile.has(each))
-    if total < least {
-      worthwhile.add(job)
-      least = total
+    total = level.total_wait(loads, each => each == job or hurried.has(each))
+    if total < total_wait {
+      hurried.add(job)
+      total_wait = total
     }
   }
 
-  worthwhile
+  Outcome { order, hurried, total_wait }
 }

@@ -37,7 +37,7 @@ test "but not if the tape would then be slower than by number" {
 }
 
 test "a tape isn't slowed down while another urgent one waits for its drive" {
-  expect orders(1, "c y", "a b d w x z", two_tapes()).starts_with("abcd y")
+  expect orders(1, "c y", "a b d w x z", two_tapes()).starts_with("wxyz c")
 }
 
 test "the last tapes of two drives are both hurried" {
@@ -45,5 +45,14 @@ test "the last tapes of two drives are both hurried" {
 }
 
 test "a tape isn't hurried if its customer would wait for another drive anyway" {
-  expect orders(2, "b y", "a c d w x z", two_tapes()).starts_with("abcd y")
+  expect orders(2, "b z", "a c d w x y", two_tapes()).ends_with(" abcd")
+}
+
+test "the tape whose urgent file takes longer to reach is fetched first" {
+  expect orders(2, "b y", "a c d w x z", two_tapes()) == "yzxw bcda"
+}
+
+test "the tape that can be hurried goes last, though its urgent file usually ends it" {
+  catalog = two_tapes()[..4] + [stored("v", "C", 0), stored("w", "C", 10), stored("x", "C", 20)]
+  expect orders(1, "d v", "a b c w x", catalog).starts_with("vwx d")
 }

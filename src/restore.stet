@@ -18,12 +18,14 @@ pub spec fn Restore.has_one_priority(self) -> Bool {
   }
 }
 
-// This goes by the customers who ask for something, even if it's unavailable or a more urgent
+// The priorities of the customers who ask for something, even if it's unavailable or a more urgent
 // customer wants it too.
-pub fn Restore.has_several_priorities(self) -> Bool {
+pub fn Restore.asked_priorities(self) -> List<Priority> {
   asking = @customers.filter(customer => not customer.files.is_empty())
-  asking.any(customer => customer.priority != asking[0].priority)
+  Set.of(asking.map(customer => customer.priority)).keys()
 }
+
+pub fn Restore.has_several_priorities(self) -> Bool { @asked_priorities().size > 1 }
 
 // How many customers of this priority have a file that can be read.
 pub fn Restore.count_waiting(self, priority: Priority) -> Int {
