@@ -13,8 +13,10 @@ import ./tape_order
 // The priorities share this much.
 const search_work = 1_000_000
 
-// Only the order of the jobs of one priority changes, and of the reads within a job.
-pub fn hurried(library: Library, restore: Restore, queue: [Job]) -> List<Job> {
+// Only the order of the jobs of one priority changes, and of the reads within a job. `versions` has
+// each job as it would be if it were hurried.
+pub fn hurried(library: Library, restore: Restore, queue: [Job], versions: [Job]) -> List<Job> {
+  proved require versions == queue.map(job => hurried_job(library, restore, job))
   proved require every job in queue { is_no_slower_than_by_number(library, job.reads) }
   claim every job in result { is_no_slower_than_by_number(library, job.reads) }
   claim result.size == queue.size
@@ -30,7 +32,6 @@ pub fn hurried(library: Library, restore: Restore, queue: [Job]) -> List<Job> {
     jobs.times_read(result, file) == jobs.times_read(queue, file)
   }
 
-  versions = queue.map(job => hurried_job(library, restore, job))
   changes = find_changes(library, restore, queue, versions)
   chosen =
     List.filled_by(queue.size, i => if changes.hurried.has(i) { versions[i] } else { queue[i] })
@@ -41,7 +42,7 @@ pub spec fn is_reordering(a: Job, b: Job) -> Bool {
   a.tape == b.tape and a.priority == b.priority and is_permutation(a.reads, b.reads)
 }
 
-fn hurried_job(library: Library, restore: Restore, job: Job) -> Job {
+pub fn hurried_job(library: Library, restore: Restore, job: Job) -> Job {
   claim is_reordering(result, job)
   claim if restore.has_one_priority() and job.is_sound(restore) { result == job }
   claim result == job or is_no_slower_than_by_number(library, result.reads)

@@ -8,7 +8,7 @@ fn orders(drives: Int, urgent: Str, others: Str, catalog: [CatalogRow]) -> Text 
   wanted = restore_of([("ann", 1, urgent), ("bo", 2, others)], catalog)
   var router = read_order.Router.new(library)
   queue = jobs.queue(edit router, wanted, choice.choose_copies(library, wanted))
-  hurried(library, wanted, queue)
+  hurried(library, wanted, queue, queue.map(job => hurried_job(library, wanted, job)))
     .map(job => job.reads.map(item => wanted.files[item.file].name).join(""))
     .join(" ")
 }

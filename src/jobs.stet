@@ -7,12 +7,16 @@ import ./restore { CustomerId, FileId, Priority, Read, Restore, TapeId }
 
 pub data Job { tape: TapeId, priority: Priority, reads: List<Read> }
 
-// Its reads are sound and on its tape, and its priority is that of its most urgent file.
+// Its reads are sound and on its tape, and its priority is right.
 pub spec fn Job.is_sound(self, restore: Restore) -> Bool {
+  (every item in @reads { is_sound(restore, item) and item.source.tape == @tape })
+    and @has_priority(restore)
+}
+
+// Its priority is that of its most urgent file.
+spec fn Job.has_priority(self, restore: Restore) -> Bool {
   (every item in @reads {
-    is_sound(restore, item)
-      and item.source.tape == @tape
-      and @priority <= restore.files[item.file].priority
+    Int(item.file) < restore.files.size and @priority <= restore.files[item.file].priority
   }) and any item in @reads { @priority == restore.files[item.file].priority }
 }
 
@@ -51,6 +55,12 @@ pub fn tape_times(edit router: Router, restore: Restore, reads: [Read]) -> List<
   by_tape(restore, reads).map(group => read_order.duration(router.library, router.quickest(group)))
 }
 
+// What `queue` returns, whatever its router remembers.
+pub spec fn usual_queue(library: Library, restore: Restore, reads: [Read]) -> List<Job> {
+  routes = by_tape(restore, reads).map(group => read_order.quickest(library, group))
+  queue_routes(library, restore, routes)
+}
+
 pub fn queue(edit router: Router, restore: Restore, reads: [Read]) -> List<Job> {
   proved require every item in reads { is_sound(restore, item) }
   claim every job in result {
@@ -66,44 +76,39 @@ pub fn queue(edit router: Router, restore: Restore, reads: [Read]) -> List<Job> 
   }
 
   claim have_different_tapes(result) and are_in_priority_order(result)
+  claim result == usual_queue(router.library, restore, reads)
 
-  jobs = gather(edit router, restore, reads)
-  ranking.arranged(jobs, loading_order(router.library, restore, jobs))
-    .sorted_by(job => job.priority)
+  routes = by_tape(restore, reads).map(group => router.quickest(group))
+  queue_routes(router.library, restore, routes)
 }
 
-fn gather(edit router: Router, restore: Restore, reads: [Read]) -> List<Job> {
-  proved require every item in reads { is_sound(restore, item) }
-  claim every job in result {
-    job.is_sound(restore) and every item in job.reads { reads.has(item) }
-  }
+// `routes` has each tape's reads, in order.
+fn queue_routes(library: Library, restore: Restore, routes: [List<Read>]) -> List<Job> {
+  jobs = gather(restore, routes)
+  ranking.arranged(jobs, loading_order(library, restore, jobs)).sorted_by(job => job.priority)
+}
 
+fn gather(restore: Restore, routes: [List<Read>]) -> List<Job> {
   claim every job in result {
-    read_order.is_no_slower_than_by_number(router.library, job.reads)
+    Int(job.tape) < routes.size and job.reads == routes[Int(job.tape)] and job.has_priority(restore)
   }
 
   claim every file: Int {
-    times_read(result, file) == reads.count(item => Int(item.file) == file)
+    times_read(result, file) == routes.sum(route => route.count(item => Int(item.file) == file))
   }
 
   claim have_different_tapes(result)
 
-  groups = by_tape(restore, reads)
   var jobs = List<Job>()
-  for tape, group in groups {
+  for tape, reads in routes {
     invariant every job in jobs { Int(job.tape) < tape }
     invariant every file: Int {
       times_read(jobs, file)
-        == groups[..tape].sum(each => each.count(item => Int(item.file) == file))
+        == routes[..tape].sum(route => route.count(item => Int(item.file) == file))
     }
 
-    ordered = router.quickest(group)
-    urgent = ordered.min_by(item => restore.files[item.file].priority) else continue
-    jobs.push(Job {
-      tape: TapeId(tape),
-      priority: restore.files[urgent.file].priority,
-      reads: ordered,
-    })
+    urgent = reads.min_by(item => restore.files[item.file].priority) else continue
+    jobs.push(Job { tape: TapeId(tape), priority: restore.files[urgent.file].priority, reads })
   }
 
   jobs

@@ -2,7 +2,7 @@ import random
 import ./fixtures { drawn_catalog, drawn_files, restore_of, small_library, stored }
 import ./intake { CatalogRow, CustomerRow, Intake, RequestRow }
 import ./library { Layout }
-import ./restore { Health }
+import ./restore { Customer, Health }
 
 test "a small restore, timed by hand" {
   customers = [("ann", 2, "a b lost"), ("bo", 1, "b"), ("cy", 1, "lost")]

@@ -2,10 +2,9 @@
 // it may split neighbors between two mirrored tapes, and have both read nearly end to end.
 import graph { UnionFind }
 import ./choice { has_healthy_copy }
-import ./hurry
 import ./jobs { Job }
-import ./last_tape
 import ./library { Library }
+import ./ordering { Orderer }
 import ./plain
 import ./read_order { Router }
 import ./restore { Priority, Read, Restore, TapeId }
@@ -20,11 +19,12 @@ pub fn queue(library: Library, restore: Restore) -> List<Job> {
   reads = choice.choose_copies(library, restore)
   first = jobs.queue(edit router, restore, reads)
   revised = revise(edit router, restore, reads, first)
-  hurried = last_tape.settled(library, restore, hurry.hurried(library, restore, revised))
+  var orderer = Orderer.new(router, restore)
+  hurried = orderer.finish(revised)
   if revised == first or hurried == revised { return hurried }
 
   // Reading urgent files first may cost more drive time than the revision saved.
-  unrevised = last_tape.settled(library, restore, hurry.hurried(library, restore, first))
+  unrevised = orderer.finish(first)
   is_slower = jobs.drive_time(library, hurried) > jobs.drive_time(library, unrevised)
   if is_slower { unrevised } else { hurried }
 }
