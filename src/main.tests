@@ -95,10 +95,11 @@ fn mirrored(count: Int, size_mb: Int, starts_mb: [Int; 2], damaged: Str) -> Text
 // The studio's requests for the files with these numbers.
 fn studio_wants(numbers: Str) -> Text { numbers.words().map(n => "studio,f{n}\n").join("") }
 
-// Plans with the example's timings and one drive.
-fn expect_summary(catalog: Str, customers: Str, requests: Str, stdout: Str) {
+// Plans with the example's timings.
+fn expect_summary(catalog: Str, customers: Str, requests: Str, stdout: Str, drives: Int = 1) {
   with_example(() => {
-    write_file("library.json", text_of("library.json").replace(`"drives": 2`, `"drives": 1`))
+    library = text_of("library.json").replace(`"drives": 2`, "\"drives\": {drives}")
+    write_file("library.json", library)
     write_file("catalog.csv", catalog)
     write_file("customers.csv", "customer,priority\n{customers}")
     write_file("requests.csv", "customer,file\n{requests}")
@@ -179,6 +180,67 @@ test "an urgent customer's busy tape is loaded after their quick one" with scena
 
     """
   expect_summary(catalog, "clinic,1\nstudio,2\n", "{busy_studio}clinic,u\nclinic,v\n", stdout)
+}
+
+test "an urgent file is read from the lighter of two loaded tapes" with scenarios {
+  catalog = back_to_back([("A", "f1 f2 f3 u"), ("B", "g x u")])
+  stdout = """
+    Reads 5 files from 2 tapes on 1 drive. Unavailable: 0.
+    Reading and winding take 0:04:15 of drive time, against 0:04:15 by number.
+    The last cartridge is put back after 0:06:17.
+
+    customer  priority  read  unavailable   finish
+    clinic           1     1            0  0:00:33
+    studio           2     4            0  0:04:11
+
+    """
+  expect_summary(catalog, "clinic,1\nstudio,2\n", "{busy_studio}clinic,u\n", stdout)
+}
+
+test "so is one that a less urgent customer wants too, with two drives" with scenarios {
+  catalog = back_to_back([("A", "f1 f2 f3 u"), ("B", "g x u")])
+  stdout = """
+    Reads 5 files from 2 tapes on 2 drives. Unavailable: 0.
+    Reading and winding take 0:04:15 of drive time, against 0:04:15 by number.
+    The last cartridge is put back after 0:05:16.
+
+    customer  priority  read  unavailable   finish
+    clinic           1     1            0  0:00:33
+    studio           2     5            0  0:03:09
+
+    """
+  expect_summary(catalog, "clinic,1\nstudio,2\n", "{busy_studio}studio,u\nclinic,u\n", stdout, 2)
+}
+
+test "an urgent file stays on a busy tape where it's read sooner" with scenarios {
+  catalog = back_to_back([("A", "u f1 f2 f3"), ("B", "g far u")])
+  stdout = """
+    Reads 5 files from 2 tapes on 1 drive. Unavailable: 0.
+    Reading and winding take 0:04:12 of drive time, against 0:04:12 by number.
+    The last cartridge is put back after 0:06:14.
+
+    customer  priority  read  unavailable   finish
+    clinic           1     1            0  0:00:29
+    studio           2     4            0  0:05:36
+
+    """
+  expect_summary(catalog, "clinic,1\nstudio,2\n", "{busy_studio}clinic,u\n", stdout)
+}
+
+test "neither a damaged copy nor an extra tape is read to serve an urgent file" with scenarios {
+  catalog = back_to_back([("A", "f1 f2 f3 u"), ("B", "g"), ("C", "u")])
+    + "u,B,2,600000000,600000000,damaged\n"
+  stdout = """
+    Reads 5 files from 2 tapes on 1 drive. Unavailable: 0.
+    Reading and winding take 0:04:12 of drive time, against 0:04:12 by number.
+    The last cartridge is put back after 0:06:14.
+
+    customer  priority  read  unavailable   finish
+    clinic           1     1            0  0:02:59
+    studio           2     4            0  0:05:36
+
+    """
+  expect_summary(catalog, "clinic,1\nstudio,2\n", "{busy_studio}clinic,u\n", stdout)
 }
 
 test "a name with quotes, commas and line breaks is written as it was read" with scenarios {

@@ -7,20 +7,28 @@ import re
 
 from full_size import FILES, LIBRARY, MB, Copy, plan_and_audit
 
-SIZE = 50 * MB
-CATALOG = [
-    Copy(f"f{n}", tape, n, (n - 1) * SIZE, SIZE, "damaged" if n % 400 == remainder else "healthy")
-    for tape, remainder in [("A1", 100), ("B1", 300)]
-    for n in range(1, FILES + 1)
-]
+
+def mirrored(pairs, size):
+    """Puts the files in order on A1 and B1, then on A2 and B2, and so on."""
+    catalog = []
+    for side, remainder in [("A", 100), ("B", 300)]:
+        for n in range(1, FILES + 1):
+            pair, place = divmod(n - 1, FILES // pairs)
+            health = "damaged" if n % 400 == remainder else "healthy"
+            catalog.append(Copy(f"f{n}", f"{side}{pair + 1}", place + 1, place * size, size, health))
+    return catalog
+
+
+ONE_PAIR, EIGHT_PAIRS = mirrored(1, 50 * MB), mirrored(8, 1000 * MB)
 EVERYTHING = [("studio", f"f{7919 * k % FILES + 1}") for k in range(FILES)]
 IN_ORDER = [("studio", f"f{n}") for n in range(1, FILES + 1)]
 
 
-def plan_times(name, priorities, requests):
+def plan_times(name, priorities, requests, catalog=ONE_PAIR):
     """Returns the drive time and each customer's finish, as hours, minutes and seconds."""
-    summary = plan_and_audit(name, CATALOG, priorities, requests)
-    assert summary.startswith("Reads 40,000 files from 2 tapes"), summary
+    summary = plan_and_audit(name, catalog, priorities, requests)
+    tapes = len({copy.tape for copy in catalog})
+    assert summary.startswith(f"Reads 40,000 files from {tapes} tapes"), summary
     found = re.findall(r"^(\w+) .*?(\d+):(\d+):(\d+)", summary, re.MULTILINE)
     times = {word: tuple(map(int, time)) for word, *time in found}
     return times["Reading"], {customer: times[customer] for customer in priorities}
@@ -44,6 +52,14 @@ def main():
     for tape, damaged in [("A1", 100), ("B1", 300)]:
         half = [("clinic", f"f{n}") for n in range(2, FILES + 1, 2) if n % 400 != damaged]
         assert drive_time(f"urgent-on-{tape}", ranked, EVERYTHING + half) < (2, 10, 0)
+
+    driven, finish = plan_times("urgent-at-the-end", ranked, IN_ORDER + [("clinic", "f40000")])
+    assert driven < (2, 10, 0) and finish["clinic"] == (0, 0, 33), (driven, finish)
+
+    LIBRARY["drives"] = 4
+    spread = [("clinic", f"f{n}") for n in range(2000, FILES + 1, 2000)]
+    driven, finish = plan_times("eight-pairs", ranked, IN_ORDER + spread, EIGHT_PAIRS)
+    assert driven < (37, 30, 0) and finish["clinic"] < (0, 15, 0), (driven, finish)
 
 
 if __name__ == "__main__":
