@@ -36,6 +36,12 @@ pub spec fn are_in_priority_order(jobs: [Job]) -> Bool {
   }
 }
 
+// The queue's choice of copies. A tape's route depends a little on the order that its reads are
+// given in, so every choice lists them by file.
+pub fn reads_by_file(jobs: [Job]) -> List<Read> {
+  jobs.flat_map(job => job.reads).sorted_by(item => Int(item.file))
+}
+
 // The time that the drives spend reading and winding.
 pub fn drive_time(library: Library, jobs: [Job]) -> Millis {
   jobs.sum(job => read_order.duration(library, job.reads))

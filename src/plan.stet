@@ -3,6 +3,7 @@ import ./choice { has_healthy_copy }
 import ./jobs { Job }
 import ./last_tape
 import ./library { Library, Millis }
+import ./light
 import ./motion { Span }
 import ./plain
 import ./read_order
@@ -43,6 +44,9 @@ pub fn make(library: Library, restore: Restore) -> Plan {
     jobs.drive_time(library, result.jobs)
       <= jobs.time_to_read(library, restore, plain.choose_copies(restore, result.jobs))
   }
+
+  // With several, the light choice never saves more urgent waiting than it adds in drive time.
+  claim if restore.has_several_priorities() { light.is_no_better(library, restore, result.jobs) }
 
   // Saving drive time adds no tape, and makes no file wait for a tape of less urgent ones.
   claim selection.needs_no_more(restore, choice.choose_copies(library, restore), result.jobs)

@@ -140,6 +140,61 @@ test "with one drive, no other order of the tapes finishes the most urgent custo
   }
 }
 
+// The catalog's rows for the light choice, worked out from the plan alone.
+fn light_rows(wanted: Restore, planned: Plan, catalog: [CatalogRow]) -> List<CatalogRow> {
+  reads = planned.jobs.flat_map(job => job.reads)
+  urgent = reads.map(item => wanted.files[item.file].priority).min()
+  var bytes_on = Map<Text, Int>()
+  for item in reads {
+    is_urgent = wanted.files[item.file].priority == urgent
+    bytes_on.get_or_insert(wanted.tapes[item.source.tape], 0) += if is_urgent {
+      0
+    } else {
+      item.source.extent.size
+    }
+  }
+
+  usable = catalog
+    .filter(row => row.health == :healthy and bytes_on.has(row.tape))
+    .sorted_by(row => (bytes_on[row.tape], row.tape[..], row.number))
+  reads.filter_map(item => {
+    file = wanted.files[item.file]
+    usable.filter(row => row.file == file.name).first_where(row => {
+      file.priority == urgent
+        or (row.tape == wanted.tapes[item.source.tape] and row.number == item.source.number)
+    })
+  })
+}
+
+test "cutting the catalog down to the light choice never saves more waiting than it costs" (
+  seed: u64,
+) {
+  var rng = random.new(seed)
+  catalog = drawn_catalog(edit rng)
+  files = [3, 2, 4, 1 + rng.below(30)].map(count => drawn_files(edit rng, count))
+  customers = [
+    ("ann", 1 + rng.below(2), if rng.below(4) == 0 { "lost" } else { files[0][..] }),
+    ("bo", 2, files[1][..]),
+    ("cy", 2 + rng.below(2), files[2][..]),
+    ("di", 4, files[3][..]),
+  ]
+
+  library = small_library(1 + rng.below(3))
+  wanted = restore_of(customers, catalog)
+  planned = make(library, wanted)
+  lightly = make(library, restore_of(customers, light_rows(wanted, planned, catalog)))
+  expect lightly.unavailable == planned.unavailable
+
+  var saved = 0
+  for id, customer in wanted.customers {
+    if customer.priority != planned.jobs.first()?.priority { continue }
+    saved += (planned.finishes[id] else 0) - (lightly.finishes[id] else 0)
+  }
+
+  added = jobs.drive_time(library, lightly.jobs) - jobs.drive_time(library, planned.jobs)
+  expect saved <= max(added, 0)
+}
+
 // Offsets and sizes are often near the largest Int.
 data Extreme { file: Few, tape: Few, offset: motion.ByteCount, size: motion.ByteCount }
 

@@ -3,7 +3,7 @@ import ./jobs { Job }
 import ./library { Library, Millis }
 import ./motion { Span }
 import ./read_order
-import ./restore { Customer, FileId, Restore }
+import ./restore { Customer, FileId, Priority, Restore }
 import ./timetable { Mount }
 
 // The fields are those of a Plan.
@@ -15,6 +15,16 @@ pub fn of(library: Library, restore: Restore, queue: [Job]) -> Timing {
   ends = file_ends(queue, read_times)
   finishes = restore.customers.map(customer => finish_of(customer, ends))
   Timing { mounts, read_times, finishes }
+}
+
+// The finish times of this priority's customers, added up.
+pub fn total_wait(library: Library, restore: Restore, queue: [Job], priority: Priority) -> i128 {
+  var total = i128(0)
+  for id, finish in of(library, restore, queue).finishes {
+    if restore.customers[id].priority == priority and finish is some(time) { total += time }
+  }
+
+  total
 }
 
 // The reads come one after another, while the tape is loaded.
