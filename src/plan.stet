@@ -48,8 +48,8 @@ pub fn make(library: Library, restore: Restore) -> Plan {
   // With several, the light choice never saves more urgent waiting than it adds in drive time.
   claim if restore.has_several_priorities() { light.is_no_better(library, restore, result.jobs) }
 
-  // Saving drive time adds no tape, and makes no file wait for a tape of less urgent ones.
-  claim selection.needs_no_more(restore, choice.choose_copies(library, restore), result.jobs)
+  // Neither saving drive time nor serving urgent files sooner adds a tape.
+  claim selection.adds_no_tape(choice.choose_copies(library, restore), result.jobs)
 
   claim jobs.are_in_priority_order(result.jobs) and timetable.are_fetched_in_order(result.mounts)
 

@@ -4,6 +4,8 @@ import graph { UnionFind }
 import ./choice { has_healthy_copy }
 import ./jobs { Job }
 import ./library { Library }
+import ./light
+import ./lighten
 import ./ordering { Orderer }
 import ./plain
 import ./read_order { Router }
@@ -12,20 +14,31 @@ import ./restore { Priority, Read, Restore, TapeId }
 // Returns the jobs in the order that they're loaded, with their reads in their final order.
 pub fn queue(library: Library, restore: Restore) -> List<Job> {
   claim is_complete(library, restore, result)
-  claim needs_no_more(restore, choice.choose_copies(library, restore), result)
+  claim adds_no_tape(choice.choose_copies(library, restore), result)
   claim if restore.has_one_priority() { is_no_slower_than_plain(library, restore, result) }
+  claim if restore.has_several_priorities() { light.is_no_better(library, restore, result) }
 
   var router = Router.new(library)
   reads = choice.choose_copies(library, restore)
   first = jobs.queue(edit router, restore, reads)
   revised = revise(edit router, restore, reads, first)
   var orderer = Orderer.new(router, restore)
+  quickest = quicker_when_finished(edit orderer, first, revised)
+  if restore.has_several_priorities() {
+    lighten.lightened(edit orderer, quickest)
+  } else {
+    quickest
+  }
+}
+
+// Reading urgent files first may cost more drive time than the revision saved.
+fn quicker_when_finished(edit orderer: Orderer, first: [Job], revised: [Job]) -> List<Job> {
   hurried = orderer.finish(revised)
   if revised == first or hurried == revised { return hurried }
 
-  // Reading urgent files first may cost more drive time than the revision saved.
   unrevised = orderer.finish(first)
-  is_slower = jobs.drive_time(library, hurried) > jobs.drive_time(library, unrevised)
+  is_slower =
+    jobs.drive_time(orderer.library, hurried) > jobs.drive_time(orderer.library, unrevised)
   if is_slower { unrevised } else { hurried }
 }
 
@@ -47,8 +60,14 @@ spec fn is_needed(restore: Restore, chosen: [Read], tape: TapeId, priority: Prio
   }
 }
 
+pub spec fn adds_no_tape(chosen: [Read], queue: [Job]) -> Bool {
+  every job in queue {
+    any item in chosen { item.source.tape == job.tape }
+  }
+}
+
 // The queue adds no tape, and makes no file wait for one that was needed only by less urgent files.
-pub spec fn needs_no_more(restore: Restore, chosen: [Read], queue: [Job]) -> Bool {
+spec fn needs_no_more(restore: Restore, chosen: [Read], queue: [Job]) -> Bool {
   every job in queue { is_needed(restore, chosen, job.tape, job.priority) }
 }
 
