@@ -4,10 +4,29 @@ import ./jobs { Job }
 import ./library { Library }
 import ./light
 import ./ordering { Orderer }
-import ./restore { Priority, Restore }
+import ./restore { Priority, Read, Restore }
 import ./timing
 
+// Each try orders the whole restore again, and searches the tapes that change. So the priorities
+// in between stop being tried at whichever limit comes first.
+const max_priorities = 30
+const max_searched_reads = 200_000
+
 pub fn lightened(edit orderer: Orderer, queue: [Job]) -> List<Job> {
+  claim light.is_no_better(orderer.library, orderer.restore, result)
+
+  var best = for_most_urgent(edit orderer, queue)
+  searched_before = orderer.searched_reads
+  for priority in in_between(orderer.restore, best).first_items(max_priorities) {
+    if orderer.searched_reads - searched_before > max_searched_reads { break }
+    best = for_in_between(edit orderer, best, priority)
+  }
+
+  // Those moves may have made other tapes the lightest.
+  for_most_urgent(edit orderer, best)
+}
+
+fn for_most_urgent(edit orderer: Orderer, queue: [Job]) -> List<Job> {
   claim light.is_no_better(orderer.library, orderer.restore, result)
 
   // Each round cuts the wait, so it ends. The second finds the same copies as the first.
@@ -18,6 +37,47 @@ pub fn lightened(edit orderer: Orderer, queue: [Job]) -> List<Job> {
     if not pays(orderer.library, orderer.restore, best, rival, priority) { return best }
     best = rival
   }
+}
+
+// The priorities between the first and the last that's read, if they have a file that could move.
+fn in_between(restore: Restore, queue: [Job]) -> List<Priority> {
+  loaded = Set.of(queue.map(job => job.tape))
+  var can_move = Map<Priority, Bool>()
+  for item in jobs.reads_by_file(queue) {
+    file = restore.files[item.file]
+    has_choice = file.healthy_copies().count(source => loaded.has(source.tape)) > 1
+    can_move[file.priority] = has_choice or can_move.get(file.priority) == true
+  }
+
+  priorities = can_move.keys().sorted()
+  if priorities.size < 3 { return [] }
+  priorities[1..priorities.size - 1].filter(priority => can_move[priority])
+}
+
+fn for_in_between(edit orderer: Orderer, queue: [Job], priority: Priority) -> List<Job> {
+  claim delays_nobody_above(orderer.library, orderer.restore, queue, result, priority)
+
+  reads = jobs.reads_by_file(queue)
+  moved = light.choose_copies(orderer.restore, queue, priority)
+  if moved == reads { return queue }
+  if tried(edit orderer, queue, moved, priority) is some(better) { return better }
+
+  // A move is likeliest to delay somebody if it adds to a more urgent tape.
+  more_urgent = Set.of(queue.filter(job => job.priority < priority).map(job => job.tape))
+  fewer = List.filled_by(reads.size, i => {
+    if more_urgent.has(moved[i].source.tape) { reads[i] } else { moved[i] }
+  })
+
+  if fewer == moved or fewer == reads { return queue }
+  tried(edit orderer, queue, fewer, priority) else queue
+}
+
+// Returns the jobs for these reads, if they pay for this priority and delay nobody more urgent.
+fn tried(edit orderer: Orderer, queue: [Job], reads: [Read], priority: Priority) -> List<Job>? {
+  rival = orderer.order(reads)
+  is_better = pays(orderer.library, orderer.restore, queue, rival, priority)
+    and delays_nobody_above(orderer.library, orderer.restore, queue, rival, priority)
+  if is_better { rival } else { none }
 }
 
 // Saving drive time isn't enough, since the rival may have urgent files wait for another tape.
@@ -31,4 +91,20 @@ fn pays(
   saved = timing.total_wait(library, restore, queue, priority)
     - timing.total_wait(library, restore, rival, priority)
   saved > 0 and saved >= jobs.drive_time(library, rival) - jobs.drive_time(library, queue)
+}
+
+fn delays_nobody_above(
+  library: Library,
+  restore: Restore,
+  queue: [Job],
+  rival: [Job],
+  priority: Priority,
+) -> Bool {
+  before = timing.of(library, restore, queue).finishes
+  for id, after in timing.of(library, restore, rival).finishes {
+    is_later = after is some(time) and before[id] is some(earlier) and time > earlier
+    if is_later and restore.customers[id].priority < priority { return false }
+  }
+
+  true
 }

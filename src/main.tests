@@ -243,6 +243,23 @@ test "neither a damaged copy nor an extra tape is read to serve an urgent file" 
   expect_summary(catalog, "clinic,1\nstudio,2\n", "{busy_studio}clinic,u\n", stdout)
 }
 
+test "a file of a priority in between is read from the lighter tape too" with scenarios {
+  catalog = back_to_back([("A", "f1 f2 f3 u"), ("B", "g x u"), ("C", "w")])
+  stdout = """
+    Reads 6 files from 3 tapes on 1 drive. Unavailable: 0.
+    Reading and winding take 0:04:21 of drive time, against 0:04:21 by number.
+    The last cartridge is put back after 0:07:24.
+
+    customer  priority  read  unavailable   finish
+    clinic           1     1            0  0:00:29
+    museum           2     1            0  0:01:40
+    studio           3     4            0  0:05:17
+
+    """
+  requests = "{busy_studio}museum,u\nclinic,w\n"
+  expect_summary(catalog, "clinic,1\nmuseum,2\nstudio,3\n", requests, stdout)
+}
+
 test "a name with quotes, commas and line breaks is written as it was read" with scenarios {
   name = "\"=a,\"\"b\"\"\r\nc\""
   with_example(() => {

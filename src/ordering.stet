@@ -20,6 +20,7 @@ spec fn finished(library: Library, restore: Restore, queue: [Job]) -> List<Job> 
 pub type Orderer {
   pub readonly library: Library,
   pub readonly restore: read Restore,
+  pub readonly searched_reads: Int = 0,  // in all the jobs that it has had to search
   router: Router,
   versions: Map<Job, Job> = Map(),
 }
@@ -51,5 +52,6 @@ fn Orderer.hurried_job(edit self, job: Job) -> Job {
   if @versions.get(job) is some(version) { return version }
   version = hurry.hurried_job(@library, @restore, job)
   @versions[job] = version
+  @searched_reads += job.reads.size
   version
 }

@@ -61,6 +61,16 @@ def main():
     driven, finish = plan_times("eight-pairs", ranked, IN_ORDER + spread, EIGHT_PAIRS)
     assert driven < (37, 30, 0) and finish["clinic"] < (0, 15, 0), (driven, finish)
 
+    # There are far more priorities than can be tried. The first eight each have a pair of their own,
+    # so they need two rounds of light tapes, which take under ten minutes each.
+    ladder = {f"rank{rank}": rank for rank in range(1, 2001)}
+    requests = IN_ORDER + [
+        (name, f"f{(5000 * rank - rank // 9 - 1) % FILES + 1}") for name, rank in ladder.items()
+    ]
+    _, finish = plan_times("in-between", {**ladder, "studio": 2001}, requests, EIGHT_PAIRS)
+    first_eight = [finish[f"rank{rank}"] for rank in range(1, 9)]
+    assert max(first_eight) < (0, 20, 0), first_eight
+
 
 if __name__ == "__main__":
     main()
