@@ -16,25 +16,34 @@ const search_work = 1_000_000
 // Only the order of the jobs of one priority changes, and of the reads within a job. `versions` has
 // each job as it would be if it were hurried.
 pub fn hurried(library: Library, restore: Restore, queue: [Job], versions: [Job]) -> List<Job> {
-  proved require versions == queue.map(job => hurried_job(library, restore, job))
-  proved require every job in queue { is_no_slower_than_by_number(library, job.reads) }
-  claim every job in result { is_no_slower_than_by_number(library, job.reads) }
-  claim result.size == queue.size
-  claim if restore.has_one_priority() and (every job in queue { job.is_sound(restore) }) {
-    jobs.drive_time(library, result) == jobs.drive_time(library, queue)
+  claim result.size == queue.size and jobs.are_in_priority_order(result)
+  claim every job in result { queue.has(job) or versions.has(job) }
+  claim if are_reorderings(versions, queue) and jobs.have_different_tapes(queue) {
+    jobs.have_different_tapes(result)
   }
 
-  claim every job in result {
-    any before in queue { is_reordering(job, before) }
-  }
-
-  claim every file: Int {
-    jobs.times_read(result, file) == jobs.times_read(queue, file)
+  claim if are_reorderings(versions, queue) {
+    every file: Int {
+      jobs.times_read(result, file) == jobs.times_read(queue, file)
+    }
   }
 
   changes = find_changes(library, restore, queue, versions)
   chosen =
     List.filled_by(queue.size, i => if changes.hurried.has(i) { versions[i] } else { queue[i] })
+  prove if are_reorderings(versions, queue) { are_reorderings(chosen, queue) }
+  prove if are_reorderings(chosen, queue) and jobs.have_different_tapes(queue) {
+    jobs.have_different_tapes(chosen)
+  }
+
+  prove every file: Int {
+    if are_reorderings(chosen, queue) {
+      jobs.times_read(chosen, file) == jobs.times_read(queue, file)
+    }
+  } by {
+    reads_as_often(chosen, queue, file)
+  }
+
   ranking.arranged(chosen, changes.order).sorted_by(job => job.priority)
 }
 
@@ -42,10 +51,29 @@ pub spec fn is_reordering(a: Job, b: Job) -> Bool {
   a.tape == b.tape and a.priority == b.priority and is_permutation(a.reads, b.reads)
 }
 
+pub spec fn are_reorderings(a: [Job], b: [Job]) -> Bool {
+  a.size == b.size and every i, job in a { is_reordering(job, b[i]) }
+}
+
+proof fn reads_as_often(a: [Job], b: [Job], file: Int) {
+  require are_reorderings(a, b)
+  claim jobs.times_read(a, file) == jobs.times_read(b, file)
+
+  if a.size > 0 {
+    reads_as_often(a[..a.size - 1], b[..b.size - 1], file)
+    prove is_permutation(a[a.size - 1].reads, b[b.size - 1].reads)
+  }
+}
+
+// A version has the job's reads, and breaks no rule that the job keeps.
+pub spec fn is_version(library: Library, version: Job, job: Job) -> Bool {
+  is_reordering(version, job)
+    and (version == job or is_no_slower_than_by_number(library, version.reads))
+}
+
 pub fn hurried_job(library: Library, restore: Restore, job: Job) -> Job {
-  claim is_reordering(result, job)
+  claim is_version(library, result, job)
   claim if restore.has_one_priority() and job.is_sound(restore) { result == job }
-  claim result == job or is_no_slower_than_by_number(library, result.reads)
 
   urgent = job.reads.filter(item => restore.files[item.file].priority == job.priority)
   others = job.reads.filter(item => restore.files[item.file].priority != job.priority)

@@ -1,5 +1,5 @@
 // Gathers the chosen reads into one job for each tape, and queues the jobs for loading.
-import ./choice { is_sound }
+import ./choice { has_healthy_copy, is_sound }
 import ./library { Library, Millis }
 import ./ranking
 import ./read_order { Router }
@@ -36,9 +36,43 @@ pub spec fn are_in_priority_order(jobs: [Job]) -> Bool {
   }
 }
 
+// Every file that can be read is read once, by sound jobs.
+pub spec fn are_whole(restore: Restore, jobs: [Job]) -> Bool {
+  (every id, file in restore.files { times_read(jobs, id) == Int(has_healthy_copy(file)) })
+    and every job in jobs { job.is_sound(restore) }
+}
+
+// The jobs are whole, and keep the rules of tapes and their order.
+pub spec fn is_complete(library: Library, restore: Restore, queue: [Job]) -> Bool {
+  are_whole(restore, queue)
+    and (every job in queue { read_order.is_no_slower_than_by_number(library, job.reads) })
+    and have_different_tapes(queue)
+    and are_in_priority_order(queue)
+}
+
+pub spec fn has_tapes_for(queue: [Job], reads: [Read]) -> Bool {
+  every item in reads {
+    any job in queue { job.tape == item.source.tape }
+  }
+}
+
+pub spec fn uses_tapes_of(queue: [Job], other: [Job]) -> Bool {
+  every job in queue {
+    any each in other { each.tape == job.tape }
+  }
+}
+
 // The queue's choice of copies. A tape's route depends a little on the order that its reads are
 // given in, so every choice lists them by file.
 pub fn reads_by_file(jobs: [Job]) -> List<Read> {
+  claim every item in result {
+    any job in jobs { job.reads.has(item) }
+  }
+
+  claim every file: Int {
+    result.count(item => Int(item.file) == file) == times_read(jobs, file)
+  }
+
   jobs.flat_map(job => job.reads).sorted_by(item => Int(item.file))
 }
 
@@ -84,26 +118,45 @@ pub fn queue(edit router: Router, restore: Restore, reads: [Read]) -> List<Job> 
   claim have_different_tapes(result) and are_in_priority_order(result)
   claim result == usual_queue(router.library, restore, reads)
 
-  routes = by_tape(restore, reads).map(group => router.quickest(group))
+  groups = by_tape(restore, reads)
+  routes = router.quickest_each(groups)
+  prove every file: Int {
+    routes.sum(route => route.count(item => Int(item.file) == file))
+      == groups.sum(group => group.count(item => Int(item.file) == file))
+  } by {
+    sums_agree(routes, groups, group => group.count(item => Int(item.file) == file))
+  }
+
+  prove every tape, route in routes {
+    every item in route { reads.has(item) and Int(item.source.tape) == tape }
+  }
+
   queue_routes(router.library, restore, routes)
 }
 
 // `routes` has each tape's reads, in order.
 fn queue_routes(library: Library, restore: Restore, routes: [List<Read>]) -> List<Job> {
+  claim are_jobs_for(restore, routes, result) and are_in_priority_order(result)
+
   jobs = gather(restore, routes)
   ranking.arranged(jobs, loading_order(library, restore, jobs)).sorted_by(job => job.priority)
 }
 
+// There's one job for each tape that has reads.
+spec fn are_jobs_for(restore: Restore, routes: [List<Read>], jobs: [Job]) -> Bool {
+  have_different_tapes(jobs)
+    and (every job in jobs {
+      Int(job.tape) < routes.size
+        and job.reads == routes[Int(job.tape)]
+        and job.has_priority(restore)
+    })
+    and every file: Int {
+      times_read(jobs, file) == routes.sum(route => route.count(item => Int(item.file) == file))
+    }
+}
+
 fn gather(restore: Restore, routes: [List<Read>]) -> List<Job> {
-  claim every job in result {
-    Int(job.tape) < routes.size and job.reads == routes[Int(job.tape)] and job.has_priority(restore)
-  }
-
-  claim every file: Int {
-    times_read(result, file) == routes.sum(route => route.count(item => Int(item.file) == file))
-  }
-
-  claim have_different_tapes(result)
+  claim are_jobs_for(restore, routes, result)
 
   var jobs = List<Job>()
   for tape, reads in routes {
@@ -178,4 +231,11 @@ fn jobs_by_customer(restore: Restore, jobs: [Job]) -> SideTable<CustomerId, List
     restore.customers,
     customer => Set.of(customer.files.filter_map(file => job_of.get(file))).keys(),
   )
+}
+
+pub proof fn sums_agree<T: Exact>(a: [T], b: [T], f: fn(T) -> Int) {
+  require a.size == b.size and every i, item in a { f(item) == f(b[i]) }
+  claim a.sum(f) == b.sum(f)
+
+  if a.size > 0 { sums_agree(a[..a.size - 1], b[..b.size - 1], f) }
 }

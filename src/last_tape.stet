@@ -14,9 +14,13 @@ pub fn is_promised(library: Library, restore: Restore, queue: [Job]) -> Bool {
     and restore.count_waiting(first.priority) == 1
 }
 
+pub spec fn is_settled(library: Library, restore: Restore, queue: [Job]) -> Bool {
+  not is_promised(library, restore, queue) or is_soonest(library, restore, queue)
+}
+
 // No other order of the most urgent tapes, each read as planned, has their files read sooner.
 pub spec fn is_soonest(library: Library, restore: Restore, queue: [Job]) -> Bool {
-  urgent = queue.filter(job => job.priority == queue[0].priority)
+  urgent = queue[..urgent_count(queue)]
   every other: List<Job> {
     if is_permutation(other, urgent) {
       finish(library, restore, urgent) <= finish(library, restore, other)
@@ -24,31 +28,86 @@ pub spec fn is_soonest(library: Library, restore: Restore, queue: [Job]) -> Bool
   }
 }
 
+// How many jobs at the front of the queue have its first priority.
+fn urgent_count(queue: [Job]) -> Size {
+  claim result <= queue.size
+  claim every i in 0..result { queue[i].priority == queue[0].priority }
+  claim result == queue.size or queue[result].priority != queue[0].priority
+
+  queue.find_where(job => job.priority != queue[0].priority) else queue.size
+}
+
 // When the last tape's urgent files have been read, if one drive takes the tapes in this order.
 spec fn finish(library: Library, restore: Restore, order: [Job]) -> Int {
   last = order.last() else return 0
-  loading = library.arm.fetch_seconds.units + library.drive.load_seconds.units
-  unloading = library.drive.unload_seconds.units + library.arm.return_seconds.units
-  order[..order.size - 1].sum(job => loading + read_order.duration(library, job.reads) + unloading)
-    + loading
+  order[..order.size - 1].sum(job => stay(library, job))
+    + library.arm.fetch_seconds.units
+    + library.drive.load_seconds.units
     + urgent_end(library, restore, last)
+}
+
+// From the start of a tape's fetch until it's back in its slot.
+spec fn stay(library: Library, job: Job) -> Int {
+  library.arm.fetch_seconds.units
+    + library.drive.load_seconds.units
+    + read_order.duration(library, job.reads)
+    + library.drive.unload_seconds.units
+    + library.arm.return_seconds.units
 }
 
 // Ends the most urgent tapes with the one that has the most left to do after its urgent files.
 pub fn settled(library: Library, restore: Restore, queue: [Job]) -> List<Job> {
   claim is_permutation(result, queue)
-  claim if is_promised(library, restore, result) { is_soonest(library, restore, result) }
+  claim if jobs.are_in_priority_order(queue) {
+    jobs.are_in_priority_order(result) and is_settled(library, restore, result)
+  }
 
   var order = copy queue
   if not is_promised(library, restore, queue) { return order }
-  tails = queue.filter(job => job.priority == queue[0].priority).map(job => {
+  last = urgent_count(queue) - 1
+  tails = queue[..last + 1].map(job => {
     read_order.duration(library, job.reads) - urgent_end(library, restore, job)
   })
 
-  longest = tails.find_max_by(tail => tail) else panic("the first job is among them")
-  last = tails.size - 1
+  longest = tails.find_max_by(time => time) else panic("the first job is among them")
   if tails[longest] > tails[last] { order.swap(longest, last) }
+  prove every i, job in order { job.priority == queue[i].priority }
+  prove urgent_count(order) == last + 1
+  spec urgent = order[..last + 1]
+  prove every job in urgent {
+    tail(library, restore, job) <= tail(library, restore, urgent[last])
+  }
+
+  prove every other: List<Job> {
+    if is_permutation(other, urgent) {
+      finish(library, restore, urgent) <= finish(library, restore, other)
+    }
+  } by {
+    longest_tail_is_best(library, restore, urgent, other)
+  }
+
   order
+}
+
+proof fn longest_tail_is_best(library: Library, restore: Restore, order: [Job], other: [Job]) {
+  require order.size > 0 and is_permutation(other, order)
+  require every job in order {
+    tail(library, restore, job) <= tail(library, restore, order[order.size - 1])
+  }
+
+  claim finish(library, restore, order) <= finish(library, restore, other)
+
+  permutation_sum(other, order, job => stay(library, job))
+  prove order.has(other[other.size - 1])
+  prove other.sum(job => stay(library, job))
+    == other[..other.size - 1].sum(job => stay(library, job)) + stay(library, other[other.size - 1])
+  prove order.sum(job => stay(library, job))
+    == order[..order.size - 1].sum(job => stay(library, job)) + stay(library, order[order.size - 1])
+}
+
+// How long a tape is still read and rewound after its most urgent files.
+spec fn tail(library: Library, restore: Restore, job: Job) -> Int {
+  read_order.duration(library, job.reads) - urgent_end(library, restore, job)
 }
 
 // The time from a tape's being loaded until its most urgent files have been read.

@@ -1,9 +1,10 @@
 // The light choice of copies, which is the yardstick for how long urgent customers may wait. It
 // moves their files to the loaded tapes that have the fewest bytes to read for less urgent files.
+import ./choice
 import ./jobs { Job }
 import ./library { Library }
 import ./ordering
-import ./restore { FileCopy, Priority, Read, Restore }
+import ./restore { Priority, Read, Restore }
 import ./timing
 
 // The light choice doesn't save the most urgent customers more waiting than it adds in drive time.
@@ -19,6 +20,9 @@ pub spec fn is_no_better(library: Library, restore: Restore, queue: [Job]) -> Bo
 // Starts from the queue's copies, and moves the files of this priority. Ties go to the first label,
 // and then the lowest number.
 pub fn choose_copies(restore: Restore, queue: [Job], priority: Priority) -> List<Read> {
+  claim if jobs.are_whole(restore, queue) { choice.is_whole(restore, result) }
+  claim if jobs.are_whole(restore, queue) { jobs.has_tapes_for(queue, result) }
+
   bytes_on = Map.of(queue, job => (job.tape, less_urgent_bytes(restore, job, priority)))
   jobs.reads_by_file(queue).map(item => {
     file = restore.files[item.file]

@@ -1,5 +1,6 @@
 // Reads urgent files from lighter tapes, where that saves their customers at least as much waiting
 // as it adds in drive time.
+import ./choice
 import ./jobs { Job }
 import ./library { Library }
 import ./light
@@ -13,6 +14,9 @@ const max_priorities = 30
 const max_searched_reads = 200_000
 
 pub fn lightened(edit orderer: Orderer, queue: [Job]) -> List<Job> {
+  proved require orderer.is_final(queue)
+  claim orderer.is_for(old orderer.library, old orderer.restore)
+  claim orderer.is_final(result) and jobs.uses_tapes_of(result, queue)
   claim light.is_no_better(orderer.library, orderer.restore, result)
 
   var best = for_most_urgent(edit orderer, queue)
@@ -27,6 +31,9 @@ pub fn lightened(edit orderer: Orderer, queue: [Job]) -> List<Job> {
 }
 
 fn for_most_urgent(edit orderer: Orderer, queue: [Job]) -> List<Job> {
+  proved require orderer.is_final(queue)
+  claim orderer.is_for(old orderer.library, old orderer.restore)
+  claim orderer.is_final(result) and jobs.uses_tapes_of(result, queue)
   claim light.is_no_better(orderer.library, orderer.restore, result)
 
   // Each round cuts the wait, so it ends. The second finds the same copies as the first.
@@ -55,25 +62,53 @@ fn in_between(restore: Restore, queue: [Job]) -> List<Priority> {
 }
 
 fn for_in_between(edit orderer: Orderer, queue: [Job], priority: Priority) -> List<Job> {
-  claim delays_nobody_above(orderer.library, orderer.restore, queue, result, priority)
+  proved require orderer.is_final(queue)
+  claim orderer.is_for(old orderer.library, old orderer.restore)
+  claim orderer.is_final(result) and jobs.uses_tapes_of(result, queue)
+  claim result == queue
+    or delays_nobody_above(orderer.library, orderer.restore, queue, result, priority)
 
   reads = jobs.reads_by_file(queue)
   moved = light.choose_copies(orderer.restore, queue, priority)
   if moved == reads { return queue }
   if tried(edit orderer, queue, moved, priority) is some(better) { return better }
 
-  // A move is likeliest to delay somebody if it adds to a more urgent tape.
-  more_urgent = Set.of(queue.filter(job => job.priority < priority).map(job => job.tape))
-  fewer = List.filled_by(reads.size, i => {
-    if more_urgent.has(moved[i].source.tape) { reads[i] } else { moved[i] }
-  })
-
+  fewer = off_more_urgent_tapes(orderer.restore, queue, moved, priority)
   if fewer == moved or fewer == reads { return queue }
   tried(edit orderer, queue, fewer, priority) else queue
 }
 
+// Undoes the moves that add to a more urgent tape, which are the likeliest to delay somebody.
+fn off_more_urgent_tapes(
+  restore: Restore,
+  queue: [Job],
+  moved: [Read],
+  priority: Priority,
+) -> List<Read> {
+  proved require jobs.are_whole(restore, queue)
+  proved require choice.is_whole(restore, moved) and jobs.has_tapes_for(queue, moved)
+  claim choice.is_whole(restore, result) and jobs.has_tapes_for(queue, result)
+
+  more_urgent = Set.of(queue.filter(job => job.priority < priority).map(job => job.tape))
+  unmoved = Map.of(jobs.reads_by_file(queue), item => (item.file, item))
+  moved.map(item => {
+    source = if more_urgent.has(item.source.tape) { unmoved[item.file].source } else { item.source }
+    Read { ..item, source }
+  })
+}
+
 // Returns the jobs for these reads, if they pay for this priority and delay nobody more urgent.
 fn tried(edit orderer: Orderer, queue: [Job], reads: [Read], priority: Priority) -> List<Job>? {
+  proved require choice.is_whole(orderer.restore, reads)
+  claim orderer.is_for(old orderer.library, old orderer.restore)
+  claim if result is some(rival) {
+    orderer.is_final(rival)
+      and (every job in rival {
+        any item in reads { item.source.tape == job.tape }
+      })
+      and delays_nobody_above(orderer.library, orderer.restore, queue, rival, priority)
+  }
+
   rival = orderer.order(reads)
   is_better = pays(orderer.library, orderer.restore, queue, rival, priority)
     and delays_nobody_above(orderer.library, orderer.restore, queue, rival, priority)

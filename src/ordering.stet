@@ -1,4 +1,5 @@
 // Puts a choice of copies in its final order of tapes and of reads.
+import ./choice
 import ./hurry
 import ./jobs { Job }
 import ./last_tape
@@ -22,16 +23,32 @@ pub type Orderer {
   pub readonly restore: read Restore,
   pub readonly searched_reads: Int = 0,  // in all the jobs that it has had to search
   router: Router,
-  versions: Map<Job, Job> = Map(),
+  known: Map<Job, Job> = Map(),
 }
   claim @router.library == @library
-  claim every job, version in @versions { version == hurry.hurried_job(@library, @restore, job) }
+  claim every job, version in @known { version == hurry.hurried_job(@library, @restore, job) }
+  claim every job, version in @known { hurry.is_version(@library, version, job) }
 
 pub fn Orderer.new(take router: Router, restore: Restore) -> Orderer {
   Orderer { library: router.library, restore, router }
 }
 
+pub spec fn Orderer.is_for(self, library: Library, restore: Restore) -> Bool {
+  @library == library and @restore == restore
+}
+
+// The queue keeps every rule that doesn't depend on which copies are chosen.
+pub spec fn Orderer.is_final(self, queue: [Job]) -> Bool {
+  jobs.is_complete(@library, @restore, queue) and last_tape.is_settled(@library, @restore, queue)
+}
+
 pub fn Orderer.order(edit self, reads: [Read]) -> List<Job> {
+  proved require choice.is_whole(@restore, reads)
+  claim @is_for(old @library, old @restore) and @is_final(result)
+  claim every job in result {
+    any item in reads { item.source.tape == job.tape }
+  }
+
   claim result == as_usual(@library, @restore, reads)
 
   queue = jobs.queue(edit @router, @restore, reads)
@@ -40,18 +57,42 @@ pub fn Orderer.order(edit self, reads: [Read]) -> List<Job> {
 
 // Takes what `jobs.queue` returned.
 pub fn Orderer.finish(edit self, queue: [Job]) -> List<Job> {
+  proved require jobs.is_complete(@library, @restore, queue)
+  claim @is_for(old @library, old @restore) and @is_final(result)
+  claim jobs.uses_tapes_of(result, queue)
   claim result == finished(@library, @restore, queue)
 
-  versions = queue.map(job => @hurried_job(job))
-  last_tape.settled(@library, @restore, hurry.hurried(@library, @restore, queue, versions))
+  versions = @versions_of(queue)
+  prove every job in versions {
+    job.is_sound(@restore) and read_order.is_no_slower_than_by_number(@library, job.reads)
+  }
+
+  hurried = hurry.hurried(@library, @restore, queue, versions)
+  prove jobs.is_complete(@library, @restore, hurried)
+  last_tape.settled(@library, @restore, hurried)
 }
 
-fn Orderer.hurried_job(edit self, job: Job) -> Job {
-  claim result == hurry.hurried_job(@library, @restore, job)
+fn Orderer.versions_of(edit self, queue: [Job]) -> List<Job> {
+  claim @is_for(old @library, old @restore)
+  claim result == queue.map(job => hurry.hurried_job(@library, @restore, job))
+  claim result.size == queue.size
+    and every i, job in queue { hurry.is_version(@library, result[i], job) }
 
-  if @versions.get(job) is some(version) { return version }
-  version = hurry.hurried_job(@library, @restore, job)
-  @versions[job] = version
-  @searched_reads += job.reads.size
-  version
+  var versions = List<Job>()
+  for at, job in queue {
+    invariant @is_for(old @library, old @restore) and versions.size == at
+    invariant every i, version in versions {
+      version == hurry.hurried_job(@library, @restore, queue[i])
+        and hurry.is_version(@library, version, queue[i])
+    }
+
+    if not @known.has(job) {
+      @known[job] = hurry.hurried_job(@library, @restore, job)
+      @searched_reads += job.reads.size
+    }
+
+    versions.push(@known[job])
+  }
+
+  versions
 }

@@ -53,6 +53,27 @@ pub fn Router.quickest(edit self, reads: [Read]) -> List<Read> {
   order
 }
 
+pub fn Router.quickest_each(edit self, tapes: [List<Read>]) -> List<List<Read>> {
+  claim result == tapes.map(reads => quickest(@library, reads)) and @library == old @library
+  claim result.size == tapes.size and every i, order in result {
+    is_permutation(order, tapes[i]) and is_no_slower_than_by_number(@library, order)
+  }
+
+  var orders = List<List<Read>>()
+  for at, reads in tapes {
+    invariant @library == old @library and orders.size == at
+    invariant every i, order in orders {
+      order == quickest(@library, tapes[i])
+        and is_permutation(order, tapes[i])
+        and is_no_slower_than_by_number(@library, order)
+    }
+
+    orders.push(@quickest(reads))
+  }
+
+  orders
+}
+
 // Reads the urgent files before the others. Returns none if that's slower than reading by number.
 pub fn urgent_first(library: Library, urgent: [Read], others: [Read]) -> List<Read>? {
   claim if result is some(reads) {

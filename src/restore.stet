@@ -12,10 +12,13 @@ pub type CustomerId = index of Restore.customers
 pub type FileId = index of Restore.files
 pub type TapeId = index of Restore.tapes
 
-pub spec fn Restore.has_one_priority(self) -> Bool {
-  every a in @files {
+// This goes by the files, so it also holds if the most urgent customers want them all.
+pub fn Restore.has_one_priority(self) -> Bool {
+  claim result == every a in @files {
     every b in @files { a.priority == b.priority }
   }
+
+  @files.all(file => file.priority == @files[0].priority)
 }
 
 // The priorities of the customers who ask for something, even if it's unavailable or a more urgent

@@ -2,7 +2,8 @@
 // it may split neighbors between two mirrored tapes, and have both read nearly end to end.
 import graph { UnionFind }
 import ./choice { has_healthy_copy }
-import ./jobs { Job }
+import ./jobs { Job, is_complete }
+import ./last_tape
 import ./library { Library }
 import ./light
 import ./lighten
@@ -17,22 +18,39 @@ pub fn queue(library: Library, restore: Restore) -> List<Job> {
   claim adds_no_tape(choice.choose_copies(library, restore), result)
   claim if restore.has_one_priority() { is_no_slower_than_plain(library, restore, result) }
   claim if restore.has_several_priorities() { light.is_no_better(library, restore, result) }
+  claim last_tape.is_settled(library, restore, result)
 
   var router = Router.new(library)
   reads = choice.choose_copies(library, restore)
   first = jobs.queue(edit router, restore, reads)
   revised = revise(edit router, restore, reads, first)
+  if not restore.has_several_priorities() { return revised }
+
   var orderer = Orderer.new(router, restore)
-  quickest = quicker_when_finished(edit orderer, first, revised)
-  if restore.has_several_priorities() {
-    lighten.lightened(edit orderer, quickest)
-  } else {
-    quickest
+  var best = quicker_when_finished(edit orderer, first, revised)
+  loop {
+    invariant orderer.is_for(library, restore)
+    invariant orderer.is_final(best) and adds_no_tape(reads, best)
+
+    best = lighten.lightened(edit orderer, best)
+    if not restore.has_one_priority() { return best }
+
+    // The most urgent customers want every file, so the plain choice is a yardstick too. It's then
+    // the same as the light choice, so this ends.
+    var plain_router = Router.new(library)
+    rival = quicker_plain_choice(edit plain_router, restore, best) else return best
+    best = orderer.order(rival)
   }
 }
 
 // Reading urgent files first may cost more drive time than the revision saved.
 fn quicker_when_finished(edit orderer: Orderer, first: [Job], revised: [Job]) -> List<Job> {
+  proved require is_complete(orderer.library, orderer.restore, first)
+  proved require is_complete(orderer.library, orderer.restore, revised)
+  claim orderer.is_for(old orderer.library, old orderer.restore)
+  claim orderer.is_final(result)
+  claim jobs.uses_tapes_of(result, first) or jobs.uses_tapes_of(result, revised)
+
   hurried = orderer.finish(revised)
   if revised == first or hurried == revised { return hurried }
 
@@ -40,15 +58,6 @@ fn quicker_when_finished(edit orderer: Orderer, first: [Job], revised: [Job]) ->
   is_slower =
     jobs.drive_time(orderer.library, hurried) > jobs.drive_time(orderer.library, unrevised)
   if is_slower { unrevised } else { hurried }
-}
-
-// Every file that can be read is read once, by jobs that keep the rules of tapes and their order.
-spec fn is_complete(library: Library, restore: Restore, queue: [Job]) -> Bool {
-  (every id, file in restore.files { jobs.times_read(queue, id) == Int(has_healthy_copy(file)) })
-    and (every job in queue { job.is_sound(restore) })
-    and (every job in queue { read_order.is_no_slower_than_by_number(library, job.reads) })
-    and jobs.have_different_tapes(queue)
-    and jobs.are_in_priority_order(queue)
 }
 
 // The chosen reads need this tape for this priority or a more urgent one.
@@ -94,17 +103,31 @@ fn revise(edit router: Router, restore: Restore, chosen: [Read], first: [Job]) -
   loop {
     invariant needs_no_more(restore, chosen, best)
 
-    rival = plain.choose_copies(restore, best)
-    prove every id, file in restore.files {
-      rival.count(item => Int(item.file) == id) == Int(has_healthy_copy(file))
-    } by {
-      if has_healthy_copy(file) { plain.has_usable_copy(restore, best, id) }
-    }
-
-    rival_time = jobs.tape_times(edit router, restore, rival).sum()
-    if jobs.drive_time(router.library, best) <= rival_time { return best }
+    rival = quicker_plain_choice(edit router, restore, best) else return best
     best = jobs.queue(edit router, restore, rival)
   }
+}
+
+// Returns the plain choice among the queue's tapes, if that takes less drive time.
+fn quicker_plain_choice(edit router: Router, restore: Restore, queue: [Job]) -> List<Read>? {
+  proved require is_complete(router.library, restore, queue)
+  claim router.library == old router.library
+  claim (result is none) == is_no_slower_than_plain(router.library, restore, queue)
+  claim if result is some(reads) {
+    choice.is_whole(restore, reads) and every item in reads {
+      plain.is_usable(queue, restore.files[item.file], item.source)
+    }
+  }
+
+  rival = plain.choose_copies(restore, queue)
+  prove every id, file in restore.files {
+    rival.count(item => Int(item.file) == id) == Int(has_healthy_copy(file))
+  } by {
+    if has_healthy_copy(file) { plain.has_usable_copy(restore, queue, id) }
+  }
+
+  rival_time = jobs.tape_times(edit router, restore, rival).sum()
+  if jobs.drive_time(router.library, queue) <= rival_time { none } else { rival }
 }
 
 // Moves each read to the most urgent tape that has a healthy copy. The plain choice can't mend a
