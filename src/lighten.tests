@@ -34,6 +34,21 @@ test "a lighter copy isn't read if it adds more drive time than it saves waiting
   expect planned(customers, catalog + [stored("u", "B", 200)]) == "B:xu A:abcdefghi"
 }
 
+test "an urgent file doesn't wait for a lighter tape just to save drive time" {
+  customers = [("ann", 1, "u v"), ("bo", 2, "p q x")]
+  catalog = row_of("vpq", "A") + row_of("xu", "B")
+  expect planned(customers, catalog + [stored("u", "A", 400)]) == "A:vpqu B:x"
+  expect planned(customers, catalog + [stored("u", "A", 900)]) == "B:xu A:vpq"
+}
+
+test "the order changes for a second priority that asks for anything, and never for one" {
+  // A has the longer pass, and the longer rewind.
+  catalog = [stored("a", "A", 500), stored("b", "B", 0)]
+  expect planned([("ann", 1, "a b")], catalog) == "A:a B:b"
+  expect planned([("ann", 1, "a b"), ("bo", 2, "")], catalog) == "A:a B:b"
+  expect planned([("ann", 1, "a b"), ("bo", 2, each("a", "lost"))], catalog) == "B:b A:a"
+}
+
 test "each priority in between gets its lighter tape" {
   customers = [("ann", 1, "w"), ("bo", 2, "u"), ("cy", 3, "v"), ("di", 4, "X Y x y")]
   catalog = row_of("w", "E")
