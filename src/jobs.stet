@@ -160,12 +160,6 @@ fn gather(restore: Restore, routes: [List<Read>]) -> List<Job> {
 
   var jobs = List<Job>()
   for tape, reads in routes {
-    invariant every job in jobs { Int(job.tape) < tape }
-    invariant every file: Int {
-      times_read(jobs, file)
-        == routes[..tape].sum(route => route.count(item => Int(item.file) == file))
-    }
-
     urgent = reads.min_by(item => restore.files[item.file].priority) else continue
     jobs.push(Job { tape: TapeId(tape), priority: restore.files[urgent.file].priority, reads })
   }

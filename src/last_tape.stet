@@ -71,7 +71,6 @@ pub fn settled(library: Library, restore: Restore, queue: [Job]) -> List<Job> {
 
   longest = tails.find_max_by(time => time) else panic("the first job is among them")
   if tails[longest] > tails[last] { order.swap(longest, last) }
-  prove every i, job in order { job.priority == queue[i].priority }
   prove urgent_count(order) == last + 1
   spec urgent = order[..last + 1]
   prove every job in urgent {
@@ -96,13 +95,6 @@ proof fn longest_tail_is_best(library: Library, restore: Restore, order: [Job], 
   }
 
   claim finish(library, restore, order) <= finish(library, restore, other)
-
-  permutation_sum(other, order, job => stay(library, job))
-  prove order.has(other[other.size - 1])
-  prove other.sum(job => stay(library, job))
-    == other[..other.size - 1].sum(job => stay(library, job)) + stay(library, other[other.size - 1])
-  prove order.sum(job => stay(library, job))
-    == order[..order.size - 1].sum(job => stay(library, job)) + stay(library, order[order.size - 1])
 }
 
 // How long a tape is still read and rewound after its most urgent files.

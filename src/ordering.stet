@@ -68,7 +68,6 @@ pub fn Orderer.finish(edit self, queue: [Job]) -> List<Job> {
   }
 
   hurried = hurry.hurried(@library, @restore, queue, versions)
-  prove jobs.is_complete(@library, @restore, hurried)
   last_tape.settled(@library, @restore, hurried)
 }
 

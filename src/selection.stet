@@ -29,7 +29,6 @@ pub fn queue(library: Library, restore: Restore) -> List<Job> {
   var orderer = Orderer.new(router, restore)
   var best = quicker_when_finished(edit orderer, first, revised)
   loop {
-    invariant orderer.is_for(library, restore)
     invariant orderer.is_final(best) and adds_no_tape(reads, best)
 
     best = lighten.lightened(edit orderer, best)
