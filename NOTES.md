@@ -1,7 +1,8 @@
 # Notes
 
 ## Open questions
-- **May saving drive time make an urgent customer finish later?** Taken as yes, on a tape that they need anyway. The plain choice may put less urgent reads there, ahead of theirs or of their next tape. Moving yet more reads there has to save more drive time than it adds to that tape.
+- **Should the light choice be read where it saves drive time, but no waiting?** Taken as no, even if it saves more than it delays. It may have an urgent file wait for another tape, which is only allowed to serve its customers sooner (rule 9).
+- **Are there several priorities if the less urgent customers only want files that the most urgent want too, or that are unavailable?** Taken as yes. A customer who asks for nothing doesn't count.
 
 ## Rules that must always hold
 1. Every requested file is read exactly once or listed as unavailable, and never both.
@@ -12,16 +13,21 @@
 6. A customer is never given a finish time before their last file has been read.
 7. No tape is loaded ahead of one that a more urgent customer is waiting for.
 8. With one priority, a plan never takes more drive time than the plain choice among the tapes that it loads. README.md defines that choice.
-9. Saving drive time never makes an urgent file wait for a tape that's loaded only for less urgent ones.
+9. Saving drive time never makes an urgent file wait for a tape that's loaded only for less urgent ones. Such a tape is only loaded earlier to serve urgent customers sooner.
+10. With several priorities, the light choice never saves the most urgent customers more waiting, added up, than it adds in drive time. README.md defines that choice.
+11. With one drive, several priorities and one most urgent customer, no other order of their tapes, each read as planned, finishes them sooner.
+12. Moving a file of a priority in between to a lighter tape never delays a more urgent customer.
 
 ## Other rules
 - A priority is a rank: 1 goes before 2, however many customers wait at 2.
 - Urgency costs no extra cartridge changes. The fewest tapes are sought for the whole restore, and each is loaded once. Priority then decides among the copies on those tapes, and their order.
 - The drives are alike. They share one set of timings, each reads every tape, and all tapes have one layout.
 - Labels are ordered byte by byte, so A10 comes before A9, and Z before a.
-- A tape that the plain choice leaves with nothing to read isn't loaded.
+- A tape that the plain or the light choice leaves with nothing to read isn't loaded.
 - The restore begins with empty drives and a free arm, and ends with every cartridge back in its slot.
-- Among customers of one priority, whoever has the least tape time left is served first.
+- Among customers of one priority, whoever has the least tape time left is served first. At any priority but the least urgent, another order is used if it cuts their finish times, added up, even if one of them finishes later.
+- The most urgent customers are those of the most urgent priority that's read, and only those for whom something is read.
+- A light choice that saves exactly as much waiting as it adds in drive time is read.
 - A second copy isn't loaded just to keep an idle drive busy.
 - A file that several customers want is read once, at the most urgent of their priorities. A repeated request counts once.
 - The same input always gives the same plan.

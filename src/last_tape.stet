@@ -88,6 +88,7 @@ pub fn settled(library: Library, restore: Restore, queue: [Job]) -> List<Job> {
   order
 }
 
+// Every order takes as long in all, and the customer doesn't wait for the last tape's tail.
 proof fn longest_tail_is_best(library: Library, restore: Restore, order: [Job], other: [Job]) {
   require order.size > 0 and is_permutation(other, order)
   require every job in order {

@@ -23,7 +23,7 @@ pub type Orderer {
   pub readonly restore: read Restore,
   pub readonly searched_reads: Int = 0,  // in all the jobs that it has had to search
   router: Router,
-  known: Map<Job, Job> = Map(),
+  known: Map<Job, Job> = Map(),  // each job's hurried version
 }
   claim @router.library == @library
   claim every job, version in @known { version == hurry.hurried_job(@library, @restore, job) }
@@ -33,6 +33,7 @@ pub fn Orderer.new(take router: Router, restore: Restore) -> Orderer {
   Orderer { library: router.library, restore, router }
 }
 
+// It's for this library and this restore, which nothing changes.
 pub spec fn Orderer.is_for(self, library: Library, restore: Restore) -> Bool {
   @library == library and @restore == restore
 }

@@ -1,5 +1,6 @@
 // Settles which copies are read, by timing whole choices. choice.stet takes one file at a time, so
-// it may split neighbors between two mirrored tapes, and have both read nearly end to end.
+// it may split neighbors between two mirrored tapes, and have both read nearly end to end. It
+// also doesn't know how busy a tape is, which lighten.stet makes up for.
 import graph { UnionFind }
 import ./choice { has_healthy_copy }
 import ./jobs { Job, is_complete }
