@@ -10,13 +10,14 @@ pub data Extent { offset: ByteCount, size: ByteCount }
 pub fn Extent.end(self) -> ByteCount { @offset + @size }
 
 // A physical place on the tape. `distance` is from the load point, in bytes of one wrap.
-data Spot { wrap: Int, distance: ByteCount, is_outward: Bool }
+pub type Spot { offset: ByteCount, wrap: Int, distance: ByteCount, is_outward: Bool }
 
-fn spot_at(layout: Layout, offset: ByteCount) -> Spot {
+pub fn spot_at(layout: Layout, offset: ByteCount) -> Spot {
   wrap = offset / layout.wrap_bytes
   along = offset % layout.wrap_bytes
   is_outward = wrap % 2 == 0
-  Spot { wrap, distance: if is_outward { along } else { layout.wrap_bytes - along }, is_outward }
+  distance = if is_outward { along } else { layout.wrap_bytes - along }
+  Spot { offset, wrap, distance, is_outward }
 }
 
 // Orders offsets as one lap of the tape would pass them, out and then back. It's the distance from
@@ -45,9 +46,12 @@ pub fn read_time(library: Library, size: ByteCount) -> Millis {
 pub fn seek_time(library: Library, head: ByteCount, target: ByteCount) -> Millis {
   claim result >= 0
 
+  time_between(library, spot_at(library.tape, head), spot_at(library.tape, target))
+}
+
+// `seek_time`, for a caller that tries the same places many times.
+pub fn time_between(library: Library, from: Spot, to: Spot) -> Millis {
   drive = library.drive
-  from = spot_at(library.tape, head)
-  to = spot_at(library.tape, target)
   winds_outward = if to.distance == from.distance {
     from.is_outward
   } else {
@@ -61,7 +65,8 @@ pub fn seek_time(library: Library, head: ByteCount, target: ByteCount) -> Millis
     + Int(from.wrap != to.wrap) * drive.wrap_change_seconds.units
 
   // A drive streams over a short gap instead of stopping to search.
-  if target >= head { min(search, read_time(library, target - head)) } else { search }
+  gap = to.offset - from.offset
+  if gap >= 0 { min(search, read_time(library, gap)) } else { search }
 }
 
 pub fn rewind_time(library: Library, head: ByteCount) -> Millis {

@@ -1,7 +1,7 @@
 // Searches for a quick order in which to read the extents of one tape. This is a traveling salesman
 // problem whose distances differ by direction, so the answer is good but not always the best.
 import ./library { Layout, Library, Millis }
-import ./motion { ByteCount, Extent }
+import ./motion { ByteCount, Extent, Spot }
 
 // Returns the indexes of the extents, in the order to read them when the head starts at `head`.
 pub fn find(library: Library, extents: [Extent], head: ByteCount = 0) -> List<Size> {
@@ -82,29 +82,45 @@ type Tour {
   library: Library,
   extents: [Extent],
   head: ByteCount,
+  starts: List<Spot>,  // where each extent begins
+  ends: List<Spot>,    // where the head is after each stop
   stops: List<Size>,
-  places: List<Size>,  // where each stop is in `stops`
+  places: List<Size>,   // where each stop is in `stops`
+  arrivals: List<Leg>,  // the leg that leads to each stop
 }
+
+data Leg { from: Size, time: Millis }
 
 fn Tour.new(library: Library, extents: [Extent], head: ByteCount, order: [Size]) -> Tour {
   var stops: List<Size> = [extents.size]
   stops.extend(order)
   var places = List.filled(stops.size, Size(0))
   for place, stop in stops { places[stop] = place }
-  Tour { library, extents, head, stops, places }
+
+  starts = extents.map(extent => motion.spot_at(library.tape, extent.offset))
+  var ends = extents.map(extent => motion.spot_at(library.tape, extent.end()))
+  ends.push(motion.spot_at(library.tape, head))
+  arrivals = List.filled(stops.size, Leg { from: 0, time: 0 })
+  var tour = Tour { library, extents, head, starts, ends, stops, places, arrivals }
+  for stop in 0..stops.size { tour.note_arrival(stop) }
+  tour
+}
+
+fn Tour.note_arrival(edit self, stop: Size) {
+  from = @stops[(@places[stop] - 1).floor_mod(@stops.size)]
+  @arrivals[stop] = Leg { from, time: @leg(from, stop) }
 }
 
 fn Tour.home(self) -> Size { @extents.size }
 
 fn Tour.order(self) -> List<Size> { copy @stops[1..] }
 
-fn Tour.next(self, stop: Size) -> Size { @stops[(@places[stop] + 1) % @stops.size] }
-
-fn Tour.previous(self, stop: Size) -> Size { @stops[(@places[stop] - 1).floor_mod(@stops.size)] }
+fn Tour.next(self, stop: Size) -> Size { @stops.get(@places[stop] + 1) else @home() }
 
 // How many stops the tour makes on its way from one to the other.
 fn Tour.steps(self, from: Size, to: Size) -> Int {
-  (@places[to] - @places[from]).floor_mod(@stops.size)
+  ahead = @places[to] - @places[from]
+  if ahead < 0 { ahead + @stops.size } else { ahead }
 }
 
 fn Tour.head_after(self, stop: Size) -> ByteCount {
@@ -113,11 +129,11 @@ fn Tour.head_after(self, stop: Size) -> ByteCount {
 
 fn Tour.leg(self, from: Size, to: Size) -> Millis {
   if to == @home() { return motion.rewind_time(@library, @head_after(from)) }
-  motion.seek_time(@library, @head_after(from), @extents[to].offset)
+  motion.time_between(@library, @ends[from], @starts[to])
 }
 
 // The time spent between reads. The reads themselves take as long in any order.
-fn Tour.duration(self) -> Millis { @stops.sum(stop => @leg(stop, @next(stop))) }
+fn Tour.duration(self) -> Millis { @arrivals.sum(leg => leg.time) }
 
 data Shortcut { to: Size, time: Millis }
 
@@ -151,18 +167,18 @@ fn Tour.improve(edit self, shortcuts: [List<Shortcut>]) {
 // a file can only be read one way. Returns the three destinations.
 fn Tour.find_exchange(self, a: Size, shortcuts: [List<Shortcut>]) -> [Size; 3]? {
   after_a = @next(a)
-  a_leg = @leg(a, after_a)
+  a_leg = @arrivals[after_a].time
   for first in shortcuts[a] {
     if first.time >= a_leg { break }
     after_b = first.to
-    b = @previous(after_b)
-    saved = a_leg - first.time + @leg(b, after_b)
+    b = @arrivals[after_b].from
+    saved = a_leg - first.time + @arrivals[after_b].time
     for second in shortcuts[b] {
       if second.time >= saved { break }
       after_c = second.to
       if @steps(after_a, after_c) <= @steps(after_a, after_b) { continue }
-      c = @previous(after_c)
-      if second.time + @leg(c, after_a) < saved + @leg(c, after_c) {
+      c_leg = @arrivals[after_c]
+      if second.time + @leg(c_leg.from, after_a) < saved + c_leg.time {
         return [after_a, after_b, after_c]
       }
     }
@@ -176,4 +192,5 @@ fn Tour.exchange(edit self, stops: [Size; 3]) {
   cuts = stops.map(stop => if stop == @home() { @stops.size } else { @places[stop] }).sorted()
   @stops[cuts[0]..cuts[2]].rotate_left(cuts[1] - cuts[0])
   for place in cuts[0]..cuts[2] { @places[@stops[place]] = place }
+  for stop in stops { @note_arrival(stop) }
 }
