@@ -92,7 +92,8 @@ pub fn tape_times(edit router: Router, restore: Restore, reads: [Read]) -> List<
   claim result.sum() == time_to_read(router.library, restore, reads)
   claim router.library == old router.library
 
-  by_tape(restore, reads).map(group => read_order.duration(router.library, router.quickest(group)))
+  routes = router.quickest_each(by_tape(restore, reads))
+  routes.map(route => read_order.duration(router.library, route))
 }
 
 // What `queue` returns, whatever its router remembers.

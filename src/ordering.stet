@@ -1,4 +1,5 @@
 // Puts a choice of copies in its final order of tapes and of reads.
+import parallel
 import ./choice
 import ./hurry
 import ./jobs { Job }
@@ -78,20 +79,12 @@ fn Orderer.versions_of(edit self, queue: [Job]) -> List<Job> {
   claim result.size == queue.size
     and every i, job in queue { hurry.is_version(@library, result[i], job) }
 
-  var versions = List<Job>()
+  versions =
+    parallel.map(queue, job => @known.get(job) else hurry.hurried_job(@library, @restore, job))
   for at, job in queue {
-    invariant @is_for(old @library, old @restore) and versions.size == at
-    invariant every i, version in versions {
-      version == hurry.hurried_job(@library, @restore, queue[i])
-        and hurry.is_version(@library, version, queue[i])
-    }
-
-    if not @known.has(job) {
-      @known[job] = hurry.hurried_job(@library, @restore, job)
-      @searched_reads += job.reads.size
-    }
-
-    versions.push(@known[job])
+    if @known.has(job) { continue }
+    @known[job] = versions[at]
+    @searched_reads += job.reads.size
   }
 
   versions

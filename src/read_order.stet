@@ -1,5 +1,6 @@
 // Orders the reads of one tape. A search proposes an order, which is only used if it's no slower
 // than reading by number.
+import parallel
 import ./library { Library, Millis }
 import ./motion { Extent }
 import ./ranking
@@ -43,32 +44,15 @@ pub type Router { pub readonly library: Library, known: Map<List<Read>, List<Rea
 
 pub fn Router.new(library: Library) -> Router { Router { library } }
 
-pub fn Router.quickest(edit self, reads: [Read]) -> List<Read> {
-  claim result == quickest(@library, reads) and @library == old @library
-  claim is_permutation(result, reads) and is_no_slower_than_by_number(@library, result)
-
-  if @known.get(reads) is some(order) { return order }
-  order = quickest(@library, reads)
-  @known[reads] = order
-  order
-}
-
 pub fn Router.quickest_each(edit self, tapes: [List<Read>]) -> List<List<Read>> {
   claim result == tapes.map(reads => quickest(@library, reads)) and @library == old @library
   claim result.size == tapes.size and every i, order in result {
     is_permutation(order, tapes[i]) and is_no_slower_than_by_number(@library, order)
   }
 
-  var orders = List<List<Read>>()
+  orders = parallel.map(tapes, reads => @known.get(reads) else quickest(@library, reads))
   for at, reads in tapes {
-    invariant @library == old @library and orders.size == at
-    invariant every i, order in orders {
-      order == quickest(@library, tapes[i])
-        and is_permutation(order, tapes[i])
-        and is_no_slower_than_by_number(@library, order)
-    }
-
-    orders.push(@quickest(reads))
+    if not @known.has(reads) { @known[reads] = orders[at] }
   }
 
   orders

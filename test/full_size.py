@@ -20,6 +20,7 @@ CAPACITY = WRAP * LIBRARY["tape"]["wraps"]
 MB = 10**6
 
 Copy = namedtuple("Copy", "file tape number offset size health")
+Run = namedtuple("Run", "summary seconds cpu_seconds")
 
 
 def ms(seconds):
@@ -170,18 +171,25 @@ def try_shape(rng, name, tapes_of, largest_mb=4000, customers=50, levels=3):
     plan_and_audit(name, catalog, priorities, requests)
 
 
-def plan_and_audit(name, catalog, priorities, requests):
-    """Saves the plan in the folder `name`, and returns its summary."""
+def run_planner(name, catalog, priorities, requests):
+    """Saves the plan in the folder `name`."""
     Path("library").write_text(json.dumps(LIBRARY))
     write_rows("catalog", Copy._fields, catalog)
     write_rows("customers", ["customer", "priority"], priorities.items())
     write_rows("requests", ["customer", "file"], requests)
     options = [f"--{each}={each}" for each in ["library", "catalog", "customers", "requests"]]
-    began = time.monotonic()
+    began, cpu_before = time.monotonic(), os.times().children_user
     summary = subprocess.check_output([os.environ["PROGRAM"], *options, "--out", name], text=True)
-    print(f"{name}: {time.monotonic() - began:.1f} s", *summary.splitlines()[:3], sep="\n  ", flush=True)
+    run = Run(summary, time.monotonic() - began, os.times().children_user - cpu_before)
+    print(f"{name}: {run.seconds:.1f} s, {run.cpu_seconds:.1f} s of CPU", flush=True)
+    return run
+
+
+def plan_and_audit(name, catalog, priorities, requests):
+    run = run_planner(name, catalog, priorities, requests)
+    print(*(f"  {line}" for line in run.summary.splitlines()[:3]), sep="\n", flush=True)
     audit(Path(name), catalog, priorities, requests)
-    return summary
+    return run
 
 
 def main():

@@ -26,7 +26,7 @@ IN_ORDER = [("studio", f"f{n}") for n in range(1, FILES + 1)]
 
 def plan_times(name, priorities, requests, catalog=ONE_PAIR):
     """Returns the drive time and each customer's finish, as hours, minutes and seconds."""
-    summary = plan_and_audit(name, catalog, priorities, requests)
+    summary = plan_and_audit(name, catalog, priorities, requests).summary
     tapes = len({copy.tape for copy in catalog})
     assert summary.startswith(f"Reads 40,000 files from {tapes} tapes"), summary
     found = re.findall(r"^(\w+) .*?(\d+):(\d+):(\d+)", summary, re.MULTILINE)

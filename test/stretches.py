@@ -1,0 +1,51 @@
+#!/usr/bin/env python3
+"""Plans 40,000 of 200,000 mirrored files, with each customer's from one stretch of the archive.
+
+Nearly every tape then has files of every priority, so other choices of copies take long to time.
+"""
+import random
+
+from full_size import FILES, LIBRARY, MB, WRAP, Copy, plan_and_audit
+
+ARCHIVE = 200_000
+
+
+def archive(pairs):
+    """Puts files of up to 1 GB on mirrored pairs, and makes the library's tapes hold them."""
+    rng, catalog = random.Random(1), []
+    for n in range(ARCHIVE):
+        pair, place = divmod(n, -(-ARCHIVE // pairs))
+        offset = catalog[-1].offset + catalog[-1].size if place else 0
+        size = rng.randrange(1, 1000 * MB)
+        for side in "AB":
+            health = "healthy" if rng.randrange(200) else "damaged"
+            catalog.append(Copy(f"f{n}", f"{side}{pair + 1}", place + 1, offset, size, health))
+    LIBRARY["tape"]["wraps"] = max(copy.offset + copy.size for copy in catalog) // WRAP + 1
+    return catalog
+
+
+def demand(customers, levels):
+    """Returns the priorities and the requests."""
+    rng, width = random.Random(2), ARCHIVE // customers
+    priorities = {f"customer-{i}": 1 + i % levels for i in range(customers)}
+    requests = [
+        (customer, f"f{n}")
+        for i, customer in enumerate(priorities)
+        for n in rng.sample(range(i * width, (i + 1) * width), FILES // customers)
+    ]
+    return priorities, requests
+
+
+def main():
+    catalog = archive(pairs=9)
+    one, five, fifty = (
+        plan_and_audit(f"{levels}-priorities", catalog, *demand(customers, levels)).cpu_seconds
+        for customers, levels in [(50, 1), (50, 5), (500, 50)]
+    )
+
+    # These are about 4 and 7 times on any machine. slow/speed.py has the limits in seconds.
+    assert five < 8 * one and fifty < 14 * one, (one, five, fifty)
+
+
+if __name__ == "__main__":
+    main()
