@@ -10,13 +10,13 @@ from full_size import FILES, LIBRARY, MB, WRAP, Copy, plan_and_audit
 ARCHIVE = 200_000
 
 
-def archive(pairs):
-    """Puts files of up to 1 GB on mirrored pairs, and makes the library's tapes hold them."""
+def archive(pairs, largest_mb=1000):
+    """Puts the files on mirrored pairs, and makes the library's tapes hold them."""
     rng, catalog = random.Random(1), []
     for n in range(ARCHIVE):
         pair, place = divmod(n, -(-ARCHIVE // pairs))
         offset = catalog[-1].offset + catalog[-1].size if place else 0
-        size = rng.randrange(1, 1000 * MB)
+        size = rng.randrange(1, largest_mb * MB)
         for side in "AB":
             health = "healthy" if rng.randrange(200) else "damaged"
             catalog.append(Copy(f"f{n}", f"{side}{pair + 1}", place + 1, offset, size, health))
