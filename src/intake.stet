@@ -2,7 +2,7 @@
 import csv
 import ./library { Layout }
 import ./motion { ByteCount, Extent }
-import ./restore { Customer, CustomerId, File, FileCopy, FileId, Health, Priority, Restore, TapeId }
+import ./restore { CustomerId, FileCopy, FileId, Health, Priority, Restore, TapeId }
 
 pub type Name = Text where not it.is_blank(), "can't be blank"
 pub type FileNumber = Int where it >= 0
@@ -35,7 +35,7 @@ pub table Conflict  | message: Str {
 // Add the customers first, then the requests, and then the catalog.
 pub type Intake {
   layout: Layout,
-  restore: Restore = Restore {},
+  restore: Restore = Restore.new(),
   customer_ids: Map<Text, CustomerId> = Map(),
   file_ids: Map<Text, FileId> = Map(),
   tape_ids: Map<Text, TapeId> = Map(),
@@ -48,21 +48,18 @@ pub fn Intake.new(layout: Layout) -> Intake { Intake { layout } }
 
 pub fn Intake.add_customer(edit self, row: CustomerRow) {
   if @customer_ids.has(row.customer) { fail Conflict.repeated_customer }
-  @customer_ids[row.customer] = CustomerId(@restore.customers.size)
-  @restore.customers.push(Customer { name: row.customer, priority: row.priority })
+  @customer_ids[row.customer] = @restore.add_customer(row.customer, row.priority)
 }
 
 pub fn Intake.add_request(edit self, row: RequestRow) {
   customer_id = @customer_ids.get(row.customer) else fail Conflict.unknown_customer
-  priority = @restore.customers[customer_id].priority
-  new_id = FileId(@restore.files.size)
-  file_id = @file_ids.get_or_insert(row.file, new_id)
-  if file_id == new_id { @restore.files.push(File { name: row.file, priority }) }
-
-  if not @requests.add((customer_id, file_id)) { return }
-  @restore.customers[customer_id].files.push(file_id)
-  edit file = @restore.files[file_id]
-  file.priority = min(file.priority, priority)
+  if @file_ids.get(row.file) is some(file_id) {
+    if @requests.add((customer_id, file_id)) { @restore.add_request(customer_id, file_id) }
+  } else {
+    file_id = @restore.add_file(customer_id, row.file)
+    @file_ids[row.file] = file_id
+    @requests.add((customer_id, file_id))
+  }
 }
 
 // Only the copies of requested files are kept, so the catalog may be larger than memory.
@@ -77,19 +74,12 @@ pub fn Intake.add_copy(edit self, row: CatalogRow) {
   // While this sum fits, so does any sum of read times.
   @total_bytes = @total_bytes.checked_add(row.size) else fail Conflict.too_many_bytes
   extent = Extent { offset: row.offset, size: row.size }
-  @restore.files[file_id].copies.push(FileCopy {
-    tape,
-    number: row.number,
-    extent,
-    health: row.health,
-  })
+  @restore.add_copy(file_id, FileCopy { tape, number: row.number, extent, health: row.health })
 }
 
 // If one cartridge were known by two spellings, it could be planned into two drives at once.
 fn Intake.tape_id(edit self, label: Str) -> TapeId {
-  new_id = TapeId(@restore.tapes.size)
-  id = @tape_ids.get_or_insert(label.trim().upper_ascii(), new_id)
-  if id == new_id { @restore.tapes.push(label) }
+  id = @tape_ids.get_or_insert_by(label.trim().upper_ascii(), () => @restore.add_tape(label))
   if @restore.tapes[id] != label { fail Conflict.respelled_tape }
   id
 }

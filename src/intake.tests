@@ -1,3 +1,5 @@
+import ./restore { File }
+
 // Ann, at priority 2, has asked for the file a. A tape holds 400 bytes.
 fn started(wrap_bytes: Int = 100) -> Intake {
   var intake = Intake.new(Layout { wraps: 4, wrap_bytes })
@@ -70,4 +72,26 @@ test "sizes whose sum overflows are refused" {
     tape: "T2",
     size: 1 << 62,
   }) fails :too_many_bytes
+}
+
+type Few = Int where 1 <= it <= 4
+
+test "each customer has just the files that their rows ask for, once each" (
+  requests: List<(Few, Few)>,
+) {
+  var intake = Intake.new(Layout { wraps: 1, wrap_bytes: 1 })
+  for priority in 1..=4 {
+    intake.add_customer(CustomerRow { customer: "{priority}", priority })
+  }
+
+  for (customer, file) in requests {
+    intake.add_request(RequestRow { customer: "{customer}", file: "{file}" })
+  }
+
+  result = intake.finish()
+  expect result.files.size == Set.of(requests.map(row => row.1)).size
+  for customer in result.customers {
+    asked = requests.filter(row => row.0 == customer.priority).map(row => "{row.1}")
+    expect customer.files.map(file => result.files[file].name) == Set.of(asked).keys()
+  }
 }

@@ -3,7 +3,7 @@ import ./choice { has_healthy_copy, is_sound }
 import ./library { Library, Millis }
 import ./ranking
 import ./read_order { Router }
-import ./restore { CustomerId, FileId, Priority, Read, Restore, TapeId }
+import ./restore { Customer, CustomerId, FileId, Priority, Read, Restore, TapeId }
 
 pub data Job { tape: TapeId, priority: Priority, reads: List<Read> }
 
@@ -34,6 +34,47 @@ pub spec fn are_in_priority_order(jobs: [Job]) -> Bool {
   every j in 0..jobs.size {
     every i in 0..j { jobs[i].priority <= jobs[j].priority }
   }
+}
+
+pub spec fn Job.serves(self, customer: Customer) -> Bool {
+  any item in @reads { customer.files.has(item.file) }
+}
+
+// The order of tapes as the customers see it, which doesn't rest on any file's or job's priority.
+pub spec fn let_nobody_jump(restore: Restore, jobs: [Job]) -> Bool {
+  opaque
+  every j in 0..jobs.size {
+    every i in 0..j {
+      every waiting in restore.customers {
+        if jobs[j].serves(waiting) {
+          any ahead in restore.customers {
+            jobs[i].serves(ahead) and ahead.priority <= waiting.priority
+          }
+        }
+      }
+    }
+  }
+}
+
+pub proof fn priority_order_is_fair(restore: Restore, jobs: [Job]) {
+  require are_in_priority_order(jobs) and every job in jobs { job.is_sound(restore) }
+  claim let_nobody_jump(restore, jobs)
+
+  prove every job in jobs { job.is_for_most_urgent(restore) } by {
+    has_customers_priority(restore, job)
+  }
+}
+
+// Its priority is that of the most urgent customer whom it serves.
+pub spec fn Job.is_for_most_urgent(self, restore: Restore) -> Bool {
+  (every customer in restore.customers {
+    if @serves(customer) { @priority <= customer.priority }
+  }) and any customer in restore.customers { @serves(customer) and @priority == customer.priority }
+}
+
+pub proof fn has_customers_priority(restore: Restore, job: Job) {
+  require job.is_sound(restore)
+  claim job.is_for_most_urgent(restore)
 }
 
 // Every file that can be read is read once, by sound jobs.

@@ -53,6 +53,9 @@ pub fn make(library: Library, restore: Restore) -> Plan {
 
   claim jobs.are_in_priority_order(result.jobs) and timetable.are_fetched_in_order(result.mounts)
 
+  // So whoever waits for a tape, each tape ahead of it has a customer who's at least as urgent.
+  claim jobs.let_nobody_jump(restore, result.jobs)
+
   // With one drive, no other order of the most urgent customer's tapes finishes them sooner.
   claim if last_tape.is_promised(library, restore, result.jobs) {
     last_tape.is_soonest(library, restore, result.jobs)
@@ -75,6 +78,7 @@ pub fn make(library: Library, restore: Restore) -> Plan {
   }
 
   queue = selection.queue(library, restore)
+  proof jobs.priority_order_is_fair(restore, queue)
   Timing { mounts, read_times, finishes } = timing.of(library, restore, queue)
   Plan { jobs: queue, mounts, read_times, finishes, unavailable: unavailable_files(restore) }
 }

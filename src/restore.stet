@@ -2,15 +2,62 @@
 import ./library { Positive }
 import ./motion { Extent }
 
-pub data Restore {
-  customers: List<Customer> = [],
-  files: List<File> = [],
-  tapes: List<Text> = [],  // their labels
+pub type Restore {
+  pub readonly customers: List<Customer> = [],
+  pub readonly files: List<File> = [],
+  pub readonly tapes: List<Text> = [],  // their labels
+}
+  claim are_ranked(@customers, @files)
+
+// Each file has the priority of the most urgent customer who wants it.
+pub spec fn are_ranked(customers: [Customer], files: [File]) -> Bool {
+  opaque
+  (every customer in customers {
+    every file in customer.files {
+      Int(file) < files.size and files[Int(file)].priority <= customer.priority
+    }
+  })
+    and every id, file in files {
+      any customer in customers { customer.priority == file.priority and customer.wants(id) }
+    }
+}
+
+pub spec fn Customer.wants(self, id: Int) -> Bool {
+  any file in @files { Int(file) == id }
 }
 
 pub type CustomerId = index of Restore.customers
 pub type FileId = index of Restore.files
 pub type TapeId = index of Restore.tapes
+
+pub fn Restore.new() -> Restore { Restore {} }
+
+pub fn Restore.add_customer(edit self, name: Str, priority: Priority) -> CustomerId {
+  @customers.push(Customer { name, priority })
+  CustomerId(@customers.size - 1)
+}
+
+// A file is added with its first request.
+pub fn Restore.add_file(edit self, customer: CustomerId, name: Str) -> FileId {
+  file = FileId(@files.size)
+  @files.push(File { name, priority: @customers[customer].priority })
+  @customers[customer].files.push(file)
+  file
+}
+
+pub fn Restore.add_request(edit self, customer: CustomerId, file: FileId) {
+  @files[file].priority = min(@files[file].priority, @customers[customer].priority)
+  @customers[customer].files.push(file)
+}
+
+pub fn Restore.add_tape(edit self, label: Str) -> TapeId {
+  @tapes.push(label)
+  TapeId(@tapes.size - 1)
+}
+
+pub fn Restore.add_copy(edit self, file: FileId, source: FileCopy) {
+  @files[file].copies.push(source)
+}
 
 // This goes by the files, so it also holds if the most urgent customers want them all.
 pub fn Restore.has_one_priority(self) -> Bool {
@@ -43,11 +90,7 @@ pub type Priority = Positive
 
 pub data Customer { name: Text, priority: Priority, files: List<FileId> = [] }
 
-pub data File {
-  name: Text,
-  priority: Priority,  // that of the most urgent customer who wants it
-  copies: List<FileCopy> = [],
-}
+pub data File { name: Text, priority: Priority, copies: List<FileCopy> = [] }
 
 // `number` is the copy's sequence number on its tape.
 pub data FileCopy { tape: TapeId, number: Int, extent: Extent, health: Health }
