@@ -1,6 +1,7 @@
 // Where bytes lie on a serpentine tape, and how long a drive takes to reach and read them. Wrap 0
 // runs outward from the load point, wrap 1 runs back, and so on.
 import ./library { Layout, Library, Millis }
+import ./model
 
 pub type ByteCount = Int where it >= 0
 
@@ -32,19 +33,21 @@ pub fn lap_position(layout: Layout, offset: ByteCount) -> Int {
 }
 
 fn wind_time(library: Library, distance: ByteCount) -> Millis {
+  claim result == model.wind(library, distance)
+
   library.drive.full_wind_seconds.units.mul_div(distance, library.tape.wrap_bytes, :up)
     else panic("no distance is longer than the tape")
 }
 
 pub fn read_time(library: Library, size: ByteCount) -> Millis {
-  claim result >= 0
+  claim result >= 0 and result == model.read(library, size)
 
   size.ceil_div(library.drive.read_mb_per_second.units)
 }
 
 // The time to bring the head from one offset to another, ready to read.
 pub fn seek_time(library: Library, head: ByteCount, target: ByteCount) -> Millis {
-  claim result >= 0
+  claim result >= 0 and result == model.search(library, head, target)
 
   time_between(library, spot_at(library.tape, head), spot_at(library.tape, target))
 }
@@ -70,7 +73,7 @@ pub fn time_between(library: Library, from: Spot, to: Spot) -> Millis {
 }
 
 pub fn rewind_time(library: Library, head: ByteCount) -> Millis {
-  claim result >= 0
+  claim result >= 0 and result == model.rewind(library, head)
 
   from = spot_at(library.tape, head)
   must_turn = from.is_outward and from.distance > 0
@@ -87,11 +90,17 @@ pub fn time_pass(library: Library, extents: [Extent]) -> Pass {
   claim result.reads.size == extents.size and result.duration >= 0
   claim every span in result.reads { 0 <= span.start <= span.end <= result.duration }
   claim every i in 1..result.reads.size { result.reads[i - 1].end <= result.reads[i].start }
+  claim model.are_read_times(library, extents, result.reads, 0)
+  claim result.duration == model.rewound_at(library, extents, result.reads, 0)
 
   var reads = List<Span>(), now = 0, head: ByteCount = 0
-  for extent in extents {
+  for at, extent in extents {
     // `now` is when the latest read ended.
     invariant now >= 0 and every span in reads { 0 <= span.start <= span.end <= now }
+    invariant reads.size == at
+      and head == model.head_after(extents, at)
+      and now == model.time_after(reads, at, 0)
+    invariant model.are_read_times(library, extents[..at], reads, 0)
 
     start = now + seek_time(library, head, extent.offset)
     now = start + read_time(library, extent.size)

@@ -66,6 +66,10 @@ pub fn make(library: Library, restore: Restore) -> Plan {
     spans.size == result.jobs[i].reads.size and are_in_turn_during(spans, result.mounts[i])
   }
 
+  claim every i, spans in result.read_times {
+    timing.follow_the_model(library, result.jobs[i], result.mounts[i], spans)
+  }
+
   claim result.finishes.size == restore.customers.size
   claim every id, customer in restore.customers {
     every i, job in result.jobs {

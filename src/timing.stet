@@ -1,6 +1,7 @@
 // Works out when each read happens and each customer finishes, for a queue of jobs.
 import ./jobs { Job }
 import ./library { Library, Millis }
+import ./model
 import ./motion { Span }
 import ./read_order
 import ./restore { Customer, FileId, Priority, Restore }
@@ -34,9 +35,20 @@ pub spec fn are_in_turn_during(spans: [Span], mount: Mount) -> Bool {
   }) and every k in 1..spans.size { spans[k - 1].end <= spans[k].start }
 }
 
+// The reads and the ejection come exactly when the model's searches, reads and rewind have them.
+pub spec fn follow_the_model(library: Library, job: Job, mount: Mount, spans: [Span]) -> Bool {
+  opaque
+  extents = job.reads.map(item => item.source.extent)
+  model.are_read_times(library, extents, spans, mount.loaded_at)
+    and mount.ejected_at
+      == model.rewound_at(library, extents, spans, mount.loaded_at)
+        + library.drive.unload_seconds.units
+}
+
 fn time_reads(library: Library, job: Job, mount: Mount) -> List<Span> {
   proved require mount.has_time_for(library, read_order.duration(library, job.reads))
   claim result.size == job.reads.size and are_in_turn_during(result, mount)
+  claim follow_the_model(library, job, mount, result)
 
   pass = motion.time_pass(library, read_order.extents(job.reads))
   pass.reads.map(span => Span {

@@ -1,0 +1,82 @@
+// The times of searches, reads and rewinds, as README.md gives them. Only claims use these, so that
+// a slip in the code that works them out isn't also in its yardstick.
+import ./library { Layout, Library }
+import ./motion { Extent, Span }
+
+// 1 on a wrap that runs out from the load point, and -1 on one that runs back.
+spec fn direction(layout: Layout, offset: Int) -> Int {
+  if offset / layout.wrap_bytes % 2 == 0 { 1 } else { -1 }
+}
+
+// From the load point, in bytes of one wrap.
+spec fn distance(layout: Layout, offset: Int) -> Int {
+  along = offset % layout.wrap_bytes
+  if direction(layout, offset) == 1 { along } else { layout.wrap_bytes - along }
+}
+
+pub spec fn wind(library: Library, bytes: Int) -> Int {
+  opaque
+  (library.drive.full_wind_seconds.units * bytes).ceil_div(library.tape.wrap_bytes)
+}
+
+pub spec fn read(library: Library, bytes: Int) -> Int {
+  opaque
+  bytes.ceil_div(library.drive.read_mb_per_second.units)
+}
+
+pub spec fn search(library: Library, head: Int, target: Int) -> Int {
+  opaque
+  (layout, drive) = (library.tape, library.drive)
+  outward = distance(layout, target) - distance(layout, head)
+  is_behind = if direction(layout, head) == 1 { outward < 0 } else { outward > 0 }
+  turns = if direction(layout, head) != direction(layout, target) {
+    drive.turn_seconds.units
+  } else if is_behind {
+    2 * drive.turn_seconds.units
+  } else {
+    0
+  }
+
+  changes_wrap = head / layout.wrap_bytes != target / layout.wrap_bytes
+  time = drive.locate_seconds.units
+    + wind(library, outward.abs())
+    + turns
+    + if changes_wrap { drive.wrap_change_seconds.units } else { 0 }
+  if target >= head { min(time, read(library, target - head)) } else { time }
+}
+
+pub spec fn rewind(library: Library, head: Int) -> Int {
+  opaque
+  must_turn = direction(library.tape, head) == 1 and distance(library.tape, head) > 0
+  wind(library, distance(library.tape, head))
+    + if must_turn { library.drive.turn_seconds.units } else { 0 }
+}
+
+// Where the head is after so many reads.
+pub spec fn head_after(extents: [Extent], count: Int) -> Int {
+  if 0 < count <= extents.size { extents[count - 1].offset + extents[count - 1].size } else { 0 }
+}
+
+// When so many reads have ended.
+pub spec fn time_after(spans: [Span], count: Int, loaded_at: Int) -> Int {
+  if 0 < count <= spans.size { spans[count - 1].end } else { loaded_at }
+}
+
+// Each read starts as soon as the drive has searched for it, and runs at the drive's speed.
+pub spec fn are_read_times(
+  library: Library,
+  extents: [Extent],
+  spans: [Span],
+  loaded_at: Int,
+) -> Bool {
+  spans.size == extents.size and every k, span in spans {
+    span.start
+        == time_after(spans, k, loaded_at)
+          + search(library, head_after(extents, k), extents[k].offset)
+      and span.end == span.start + read(library, extents[k].size)
+  }
+}
+
+pub spec fn rewound_at(library: Library, extents: [Extent], spans: [Span], loaded_at: Int) -> Int {
+  time_after(spans, spans.size, loaded_at) + rewind(library, head_after(extents, extents.size))
+}
