@@ -81,6 +81,10 @@ pub fn make(library: Library, restore: Restore) -> Plan {
     }
   }
 
+  claim every id, customer in restore.customers {
+    timing.is_finish(result.jobs, result.read_times, customer, result.finishes[id])
+  }
+
   queue = selection.queue(library, restore)
   proof jobs.priority_order_is_fair(restore, queue)
   Timing { mounts, read_times, finishes } = timing.of(library, restore, queue)

@@ -11,6 +11,17 @@ import ./timetable { Mount }
 pub data Timing { mounts: List<Mount>, read_times: List<List<Span>>, finishes: List<Millis?> }
 
 pub fn of(library: Library, restore: Restore, queue: [Job]) -> Timing {
+  claim result.mounts.size == queue.size and result.read_times.size == queue.size
+  claim every i, spans in result.read_times {
+    spans.size == queue[i].reads.size
+      and follow_the_model(library, queue[i], result.mounts[i], spans)
+  }
+
+  claim result.finishes.size == restore.customers.size
+  claim every id, customer in restore.customers {
+    is_finish(queue, result.read_times, customer, result.finishes[id])
+  }
+
   mounts = timetable.schedule(library, queue.map(job => read_order.duration(library, job.reads)))
   read_times = List.filled_by(queue.size, i => time_reads(library, queue[i], mounts[i]))
   ends = file_ends(queue, read_times)
@@ -18,10 +29,41 @@ pub fn of(library: Library, restore: Restore, queue: [Job]) -> Timing {
   Timing { mounts, read_times, finishes }
 }
 
+// It's the end of the customer's last read, or none if nothing is read for them.
+pub spec fn is_finish(
+  queue: [Job],
+  read_times: [List<Span>],
+  customer: Customer,
+  finish: Millis?,
+) -> Bool {
+  if read_times.size != queue.size { return false }
+  if any i, job in queue { read_times[i].size != job.reads.size } { return false }
+  time = finish else return every job in queue { not job.serves(customer) }
+  (every i, job in queue {
+    every k, item in job.reads {
+      if customer.files.has(item.file) { read_times[i][k].end <= time }
+    }
+  })
+    and any i, job in queue {
+      any k, item in job.reads {
+        customer.files.has(item.file) and read_times[i][k].end == time
+      }
+    }
+}
+
 // The finish times of this priority's customers, added up.
+pub spec fn added_up(customers: [Customer], finishes: [Millis?], priority: Int) -> Int {
+  range_list(0, min(customers.size, finishes.size)).sum(id => {
+    if customers[id].priority == priority { finishes[id] else 0 } else { 0 }
+  })
+}
+
 pub fn total_wait(library: Library, restore: Restore, queue: [Job], priority: Priority) -> i128 {
+  claim result == added_up(restore.customers, of(library, restore, queue).finishes, priority)
+
+  finishes = of(library, restore, queue).finishes
   var total = i128(0)
-  for id, finish in of(library, restore, queue).finishes {
+  for id, finish in finishes {
     if restore.customers[id].priority == priority and finish is some(time) { total += time }
   }
 
@@ -67,6 +109,12 @@ fn file_ends(queue: [Job], read_times: [List<Span>]) -> Map<FileId, Millis> {
     }
   }
 
+  claim every file, end in result {
+    any i, job in queue {
+      any k, item in job.reads { item.file == file and read_times[i][k].end == end }
+    }
+  }
+
   var ends = Map<FileId, Millis>()
   for i, job in queue {
     for k, item in job.reads {
@@ -81,6 +129,10 @@ fn file_ends(queue: [Job], read_times: [List<Span>]) -> Map<FileId, Millis> {
 fn finish_of(customer: Customer, ends: Map<FileId, Millis>) -> Millis? {
   claim every file in customer.files {
     if ends.get(file) is some(end) { result is some(finish) and finish >= end }
+  }
+
+  claim if result is some(finish) {
+    any file in customer.files { ends.get(file) == finish }
   }
 
   customer.files.filter_map(file => ends.get(file)).max()
