@@ -4,7 +4,8 @@ import ./choice
 import ./jobs { Job }
 import ./library { Library }
 import ./ordering
-import ./restore { Priority, Read, Restore }
+import ./plain
+import ./restore { File, FileCopy, Priority, Read, Restore, TapeId }
 import ./timing
 
 // The light choice doesn't save the most urgent customers more waiting than it adds in drive time.
@@ -17,25 +18,111 @@ pub spec fn is_no_better(library: Library, restore: Restore, queue: [Job]) -> Bo
   saved <= max(added, 0)
 }
 
-// Starts from the queue's copies, and moves the files of this priority. Ties go to the first label,
-// and then the lowest number.
-pub fn choose_copies(restore: Restore, queue: [Job], priority: Priority) -> List<Read> {
-  claim if jobs.are_whole(restore, queue) { choice.is_whole(restore, result) }
-  claim if jobs.are_whole(restore, queue) { jobs.has_tapes_for(queue, result) }
+// Orders the copies on loaded tapes. Ties go to the first label, and then the lowest number.
+spec fn is_lighter(
+  restore: Restore,
+  priority: Priority,
+  a: FileCopy,
+  on_a: Job,
+  b: FileCopy,
+  on_b: Job,
+) -> Bool {
+  (load_a, load_b) = (load(restore, on_a, priority), load(restore, on_b, priority))
+  if load_a != load_b { return load_a < load_b }
+  plain.comes_before(restore, a, b)
+}
 
-  bytes_on = Map.of(queue, job => (job.tape, less_urgent_bytes(restore, job, priority)))
-  jobs.reads_by_file(queue).map(item => {
-    file = restore.files[item.file]
-    if file.priority != priority { return item }
-    lightest = file.healthy_copies().filter(source => bytes_on.has(source.tape)).min_by(source => {
-      (bytes_on[source.tape], restore.tapes[source.tape][..], source.number)
-    })
-
-    Read { ..item, source: lightest else panic("the queue reads this file") }
+// The bytes that the job reads for files that are less urgent than this.
+spec fn load(restore: Restore, job: Job, priority: Priority) -> Int {
+  job.reads.sum(item => {
+    if restore.files.get(Int(item.file)) is some(file) and file.priority > priority {
+      item.source.extent.size
+    } else {
+      0
+    }
   })
 }
 
+// The read is from a loaded tape, and no healthy copy on one is lighter.
+spec fn is_lightest(restore: Restore, queue: [Job], priority: Priority, item: Read) -> Bool {
+  any job in queue {
+    job.tape == item.source.tape and every other in queue {
+      every source in restore.files[item.file].copies {
+        if source.health == :healthy and source.tape == other.tape {
+          not is_lighter(restore, priority, source, other, item.source, job)
+        }
+      }
+    }
+  }
+}
+
+// Starts from the queue's copies, and moves the files of this priority.
+pub fn choose_copies(restore: Restore, queue: [Job], priority: Priority) -> List<Read> {
+  claim if jobs.are_whole(restore, queue) { choice.is_whole(restore, result) }
+  claim if jobs.are_whole(restore, queue) { jobs.has_tapes_for(queue, result) }
+  claim every item in result {
+    restore.files[item.file].priority == priority or any job in queue { job.reads.has(item) }
+  }
+
+  claim if jobs.have_different_tapes(queue) {
+    every item in result {
+      if restore.files[item.file].priority == priority {
+        is_lightest(restore, queue, priority, item)
+      }
+    }
+  }
+
+  bytes_on = Map.of(queue, job => (job.tape, less_urgent_bytes(restore, job, priority)))
+  moved = jobs.reads_by_file(queue).map(item => {
+    file = restore.files[item.file]
+    if file.priority != priority { return item }
+    Read { ..item, source: lightest_copy(restore, bytes_on, file) }
+  })
+
+  prove if jobs.have_different_tapes(queue) {
+    every job in queue { bytes_on.get(job.tape) == load(restore, job, priority) }
+  }
+
+  prove every tape, _ in bytes_on {
+    any job in queue { job.tape == tape }
+  }
+
+  prove every item in moved {
+    if restore.files[item.file].priority == priority {
+      has_fewest_bytes(restore, bytes_on, restore.files[item.file], item.source)
+    }
+  }
+
+  moved
+}
+
+spec fn has_fewest_bytes(
+  restore: Restore,
+  bytes_on: Map<TapeId, Int>,
+  file: File,
+  best: FileCopy,
+) -> Bool {
+  bytes_on.has(best.tape) and every other in file.copies {
+    if other.health == :healthy and bytes_on.has(other.tape) {
+      bytes_on[best.tape] < bytes_on[other.tape]
+        or (bytes_on[best.tape] == bytes_on[other.tape]
+          and not plain.comes_before(restore, other, best))
+    }
+  }
+}
+
+fn lightest_copy(restore: Restore, bytes_on: Map<TapeId, Int>, file: File) -> FileCopy {
+  claim file.copies.has(result) and result.health == :healthy
+  claim has_fewest_bytes(restore, bytes_on, file, result)
+
+  file.healthy_copies().filter(source => bytes_on.has(source.tape)).min_by(source => {
+    (bytes_on[source.tape], restore.tapes[source.tape][..], source.number)
+  }) else panic("the queue reads this file")
+}
+
 fn less_urgent_bytes(restore: Restore, job: Job, priority: Priority) -> Int {
+  claim result == load(restore, job, priority)
+
   job.reads
     .filter(item => restore.files[item.file].priority > priority)
     .sum(item => Int(item.source.extent.size))

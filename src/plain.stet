@@ -11,7 +11,8 @@ pub spec fn is_usable(queue: [Job], file: File, source: FileCopy) -> Bool {
     and any job in queue { job.tape == source.tape and job.priority <= file.priority }
 }
 
-spec fn comes_before(restore: Restore, a: FileCopy, b: FileCopy) -> Bool {
+pub spec fn comes_before(restore: Restore, a: FileCopy, b: FileCopy) -> Bool {
+  if max(Int(a.tape), Int(b.tape)) >= restore.tapes.size { return false }
   restore.tapes[a.tape] < restore.tapes[b.tape]
     or (restore.tapes[a.tape] == restore.tapes[b.tape] and a.number < b.number)
 }

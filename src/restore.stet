@@ -75,7 +75,16 @@ pub fn Restore.asked_priorities(self) -> List<Priority> {
   Set.of(asking.map(customer => customer.priority)).keys()
 }
 
-pub fn Restore.has_several_priorities(self) -> Bool { @asked_priorities().size > 1 }
+pub fn Restore.has_several_priorities(self) -> Bool {
+  claim result == any a in @customers {
+    any b in @customers {
+      a.files.size > 0 and b.files.size > 0 and a.priority != b.priority
+    }
+  }
+
+  asking = @customers.filter(customer => not customer.files.is_empty())
+  asking.any(customer => customer.priority != asking[0].priority)
+}
 
 // How many customers of this priority have a file that can be read.
 pub fn Restore.count_waiting(self, priority: Priority) -> Int {
