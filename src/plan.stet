@@ -37,6 +37,7 @@ pub fn make(library: Library, restore: Restore) -> Plan {
     mount.has_time_for(library, read_order.duration(library, result.jobs[i].reads))
   }
 
+  claim if library.drives == 1 { timetable.leave_no_idle_time(result.mounts) }
   claim every job in result.jobs { read_order.is_no_slower_than_by_number(library, job.reads) }
 
   // With one priority, the plain choice among the plan's own tapes is never quicker.

@@ -49,6 +49,14 @@ pub spec fn are_fetched_in_order(mounts: [Mount]) -> Bool {
   }
 }
 
+// Each cartridge is put back as soon as it's ejected, and the next is then fetched at once.
+pub spec fn leave_no_idle_time(mounts: [Mount]) -> Bool {
+  every i, mount in mounts {
+    mount.put_back.start == mount.ejected_at
+      and mount.fetch.start == if i == 0 { 0 } else { mounts[i - 1].put_back.end }
+  }
+}
+
 // Returns a mount for each pass, which is how long a tape takes to read and rewind. When the drives
 // are full, the arm goes to the first to eject, puts that cartridge back and brings the next.
 pub fn schedule(library: Library, passes: [Millis]) -> List<Mount> {
@@ -57,11 +65,14 @@ pub fn schedule(library: Library, passes: [Millis]) -> List<Mount> {
   claim drives_hold_one_at_a_time(library, result)
   claim arm_carries_one_at_a_time(result)
   claim are_fetched_in_order(result)
+  claim if library.drives == 1 and passes.all(pass => pass >= 0) { leave_no_idle_time(result) }
 
   var robot = Robot { library }
+  spec is_one_drive = library.drives == 1 and every pass in passes { pass >= 0 }
   for at, pass in passes {
     invariant robot.library == library and robot.stays.size == at
     invariant every i, stay in robot.stays { stay.pass == passes[i] and stay.drive < at }
+    invariant if is_one_drive { robot.has_not_idled() and robot.loaded.size == min(at, 1) }
 
     drive = if at < library.drives { at } else { robot.put_back_first() }
     robot.fetch(drive, pass)
@@ -69,6 +80,7 @@ pub fn schedule(library: Library, passes: [Millis]) -> List<Mount> {
 
   while not robot.loaded.is_empty() {
     invariant robot.library == library and robot.stays.size == passes.size
+    invariant if is_one_drive { robot.has_not_idled() }
 
     _ = robot.put_back_first()
   }
@@ -169,8 +181,26 @@ spec fn Robot.is_free(self, drive: Int) -> Bool {
     and every stay in @stays { stay.drive != drive or stay.put_back is not none }
 }
 
+// `leave_no_idle_time` so far, for one drive.
+spec fn Robot.has_not_idled(self) -> Bool {
+  (every i, stay in @stays {
+    stay.pass >= 0
+      and (if stay.put_back is some(trip) {
+        trip.start == stay.ejected_at
+      } else {
+        i == @stays.size - 1
+      })
+      and stay.fetch.start == if i == 0 { 0 } else { @stays[i - 1].arm_done_at() }
+  }) and @arm_free_at == if @stays.last() is some(last) { last.arm_done_at() } else { 0 }
+}
+
+spec fn Stay.arm_done_at(self) -> Int { (@put_back else @fetch).end }
+
 fn Robot.fetch(edit self, drive: Size, pass: Millis) {
   proved require @is_free(drive)
+  claim if (old self).has_not_idled() and (old @loaded).is_empty() and pass >= 0 {
+    @has_not_idled()
+  }
 
   fetch = Span { start: @arm_free_at, end: @arm_free_at + @library.arm.fetch_seconds.units }
   loaded_at = fetch.end + @library.drive.load_seconds.units
@@ -183,6 +213,7 @@ fn Robot.fetch(edit self, drive: Size, pass: Millis) {
 // Puts back the cartridge that's ejected first, and returns the drive that it leaves free.
 fn Robot.put_back_first(edit self) -> Size {
   claim @is_free(result)
+  claim if (old self).has_not_idled() { @has_not_idled() }
 
   first = @loaded.find_min_by(i => @stays[i].ejected_at) else panic("a drive is loaded")
   edit stay = @stays[@loaded.remove(first)]

@@ -17,6 +17,7 @@ pub fn of(library: Library, restore: Restore, queue: [Job]) -> Timing {
       and follow_the_model(library, queue[i], result.mounts[i], spans)
   }
 
+  claim if library.drives == 1 { timetable.leave_no_idle_time(result.mounts) }
   claim result.finishes.size == restore.customers.size
   claim every id, customer in restore.customers {
     is_finish(queue, result.read_times, customer, result.finishes[id])
