@@ -1,6 +1,7 @@
 // Gathers the chosen reads into one job for each tape, and queues the jobs for loading.
 import ./choice { has_healthy_copy, is_sound }
 import ./library { Library, Millis }
+import ./motion { Extent }
 import ./ranking
 import ./read_order { Router }
 import ./restore { Customer, CustomerId, FileId, Priority, Read, Restore, TapeId }
@@ -35,6 +36,8 @@ pub spec fn are_in_priority_order(jobs: [Job]) -> Bool {
     every i in 0..j { jobs[i].priority <= jobs[j].priority }
   }
 }
+
+pub spec fn Job.extents(self) -> [Extent] { @reads.map(item => item.source.extent) }
 
 pub spec fn Job.serves(self, customer: Customer) -> Bool {
   any item in @reads { customer.files.has(item.file) }
@@ -81,6 +84,17 @@ pub proof fn has_customers_priority(restore: Restore, job: Job) {
 pub spec fn are_whole(restore: Restore, jobs: [Job]) -> Bool {
   (every id, file in restore.files { times_read(jobs, id) == Int(has_healthy_copy(file)) })
     and every job in jobs { job.is_sound(restore) }
+}
+
+pub proof fn serve_whoever_they_can(restore: Restore, jobs: [Job], customer: Customer) {
+  require are_whole(restore, jobs)
+  claim restore.can_serve(customer) == any job in jobs { job.serves(customer) }
+
+  prove every file in customer.files {
+    if times_read(jobs, Int(file)) > 0 {
+      any job in jobs { job.serves(customer) }
+    }
+  }
 }
 
 // The jobs are whole, and keep the rules of tapes and their order.

@@ -2,9 +2,14 @@
 // finish depends only on which tape that is.
 import ./jobs { Job }
 import ./library { Library, Millis }
+import ./model
 import ./motion
 import ./read_order
-import ./restore { Restore }
+import ./restore { Customer, Priority, Read, Restore }
+import ./timetable { Mount }
+import ./timing { Timing }
+
+part proofs/last_tape
 
 // There's one drive, several priorities and one most urgent customer.
 pub fn is_promised(library: Library, restore: Restore, queue: [Job]) -> Bool {
@@ -18,12 +23,42 @@ pub spec fn is_settled(library: Library, restore: Restore, queue: [Job]) -> Bool
   not is_promised(library, restore, queue) or is_soonest(library, restore, queue)
 }
 
-// No other order of the most urgent tapes, each read as planned, has their files read sooner.
+// No other order of the tapes, each read as planned, has the most urgent files read sooner.
 pub spec fn is_soonest(library: Library, restore: Restore, queue: [Job]) -> Bool {
-  urgent = queue[..urgent_count(queue)]
+  first = queue.first() else return true
   every other: List<Job> {
-    if is_permutation(other, urgent) {
-      finish(library, restore, urgent) <= finish(library, restore, other)
+    if is_permutation(other, queue) {
+      finish(library, restore, queue, first.priority)
+        <= finish(library, restore, other, first.priority)
+    }
+  }
+}
+
+// Something is read for this customer, and everyone else for whom anything is read is less urgent.
+pub spec fn is_alone_in_front(restore: Restore, queue: [Job], id: Int) -> Bool {
+  0 <= id < restore.customers.size
+    and (any job in queue { job.serves(restore.customers[id]) })
+    and every other, customer in restore.customers {
+      if other != id and any job in queue { job.serves(customer) } {
+        customer.priority > restore.customers[id].priority
+      }
+    }
+}
+
+// However else the tapes are ordered, `timing.of` gives this customer no sooner a finish.
+pub spec fn no_order_is_sooner(
+  library: Library,
+  restore: Restore,
+  queue: [Job],
+  finishes: [Millis?],
+  id: Int,
+) -> Bool {
+  opaque
+  0 <= id < finishes.size and finishes[id] is some(time) and every other: List<Job> {
+    every times: Timing {
+      if is_permutation(other, queue) and times.is_for(library, restore, other) {
+        id < times.finishes.size and times.finishes[id] is some(later) and time <= later
+      }
     }
   }
 }
@@ -37,20 +72,22 @@ fn urgent_count(queue: [Job]) -> Size {
   queue.find_where(job => job.priority != queue[0].priority) else queue.size
 }
 
-// When the last tape's urgent files have been read, if one drive takes the tapes in this order.
-spec fn finish(library: Library, restore: Restore, order: [Job]) -> Int {
-  last = order.last() else return 0
-  order[..order.size - 1].sum(job => stay(library, job))
+// When the files of the most urgent priority have been read, if one drive takes the tapes in this
+// order. `finish_is_given` shows that it's the time that their customer is given.
+spec fn finish(library: Library, restore: Restore, order: [Job], priority: Priority) -> Int {
+  opaque
+  last = order.find_last_where(job => job.priority == priority) else return 0
+  order[..last].sum(job => stay(library, job))
     + library.arm.fetch_seconds.units
     + library.drive.load_seconds.units
-    + urgent_end(library, restore, last)
+    + wait_on(library, restore, order[last])
 }
 
 // From the start of a tape's fetch until it's back in its slot.
 spec fn stay(library: Library, job: Job) -> Int {
   library.arm.fetch_seconds.units
     + library.drive.load_seconds.units
-    + read_order.duration(library, job.reads)
+    + model.pass(library, job.extents())
     + library.drive.unload_seconds.units
     + library.arm.return_seconds.units
 }
@@ -71,40 +108,50 @@ pub fn settled(library: Library, restore: Restore, queue: [Job]) -> List<Job> {
 
   longest = tails.find_max_by(time => time) else panic("the first job is among them")
   if tails[longest] > tails[last] { order.swap(longest, last) }
-  prove urgent_count(order) == last + 1
-  spec urgent = order[..last + 1]
-  prove every job in urgent {
-    tail(library, restore, job) <= tail(library, restore, urgent[last])
+  prove every i in 0..=last {
+    tail(library, restore, order[i]) <= tail(library, restore, order[last])
   }
 
-  prove every other: List<Job> {
-    if is_permutation(other, urgent) {
-      finish(library, restore, urgent) <= finish(library, restore, other)
+  prove if jobs.are_in_priority_order(queue) {
+    every other: List<Job> {
+      if is_permutation(other, order) {
+        finish(library, restore, order, order[0].priority)
+          <= finish(library, restore, other, order[0].priority)
+      }
     }
   } by {
-    longest_tail_is_best(library, restore, urgent, other)
+    prove every i, job in order { (job.priority == order[0].priority) == (i <= last) }
+    prove every other: List<Job> {
+      if is_permutation(other, order) {
+        finish(library, restore, order, order[0].priority)
+          <= finish(library, restore, other, order[0].priority)
+      }
+    } by {
+      longest_tail_is_best(library, restore, order, last, other)
+    }
   }
 
   order
 }
 
-// Every order takes as long in all, and the customer doesn't wait for the last tape's tail.
-proof fn longest_tail_is_best(library: Library, restore: Restore, order: [Job], other: [Job]) {
-  require order.size > 0 and is_permutation(other, order)
-  require every job in order {
-    tail(library, restore, job) <= tail(library, restore, order[order.size - 1])
-  }
-
-  claim finish(library, restore, order) <= finish(library, restore, other)
-}
-
 // How long a tape is still read and rewound after its most urgent files.
 spec fn tail(library: Library, restore: Restore, job: Job) -> Int {
-  read_order.duration(library, job.reads) - urgent_end(library, restore, job)
+  model.pass(library, job.extents()) - wait_on(library, restore, job)
 }
 
 // The time from a tape's being loaded until its most urgent files have been read.
+spec fn wait_on(library: Library, restore: Restore, job: Job) -> Int {
+  last = job.reads.find_last_where(item => is_urgent(restore, job, item)) else return 0
+  model.read_end(library, job.extents(), last + 1)
+}
+
+spec fn is_urgent(restore: Restore, job: Job, item: Read) -> Bool {
+  restore.files.get(Int(item.file)) is some(file) and file.priority == job.priority
+}
+
 fn urgent_end(library: Library, restore: Restore, job: Job) -> Millis {
+  claim result == wait_on(library, restore, job)
+
   last = job.reads.find_last_where(item => restore.files[item.file].priority == job.priority)
     else panic("a job has its most urgent file's priority")
   motion.time_pass(library, read_order.extents(job.reads)).reads[last].end

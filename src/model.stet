@@ -16,16 +16,25 @@ spec fn distance(layout: Layout, offset: Int) -> Int {
 
 pub spec fn wind(library: Library, bytes: Int) -> Int {
   opaque
+
+  claim if bytes >= 0 { result >= 0 }
+
   (library.drive.full_wind_seconds.units * bytes).ceil_div(library.tape.wrap_bytes)
 }
 
 pub spec fn read(library: Library, bytes: Int) -> Int {
   opaque
+
+  claim if bytes >= 0 { result >= 0 }
+
   bytes.ceil_div(library.drive.read_mb_per_second.units)
 }
 
 pub spec fn search(library: Library, head: Int, target: Int) -> Int {
   opaque
+
+  claim result >= 0
+
   (layout, drive) = (library.tape, library.drive)
   outward = distance(layout, target) - distance(layout, head)
   is_behind = if direction(layout, head) == 1 { outward < 0 } else { outward > 0 }
@@ -47,6 +56,9 @@ pub spec fn search(library: Library, head: Int, target: Int) -> Int {
 
 pub spec fn rewind(library: Library, head: Int) -> Int {
   opaque
+
+  claim if head >= 0 { result >= 0 }
+
   must_turn = direction(library.tape, head) == 1 and distance(library.tape, head) > 0
   wind(library, distance(library.tape, head))
     + if must_turn { library.drive.turn_seconds.units } else { 0 }
@@ -57,12 +69,28 @@ pub spec fn head_after(extents: [Extent], count: Int) -> Int {
   if 0 < count <= extents.size { extents[count - 1].offset + extents[count - 1].size } else { 0 }
 }
 
-// When so many reads have ended.
-pub spec fn time_after(spans: [Span], count: Int, loaded_at: Int) -> Int {
-  if 0 < count <= spans.size { spans[count - 1].end } else { loaded_at }
+// The time from a tape's being loaded until so many reads have ended.
+pub spec fn read_end(library: Library, extents: [Extent], count: Int) -> Int {
+  claim result >= 0
+
+  if not 0 < count <= extents.size { return 0 }
+  read_end(library, extents, count - 1)
+    + search(library, head_after(extents, count - 1), extents[count - 1].offset)
+    + read(library, extents[count - 1].size)
 }
 
-// Each read starts as soon as the drive has searched for it, and runs at the drive's speed.
+pub proof fn reads_end_in_turn(library: Library, extents: [Extent], earlier: Int, later: Int) {
+  require earlier <= later <= extents.size
+  claim read_end(library, extents, earlier) <= read_end(library, extents, later)
+}
+
+// The time from a tape's being loaded until it has been read and rewound.
+pub spec fn pass(library: Library, extents: [Extent]) -> Int {
+  claim result >= 0
+
+  read_end(library, extents, extents.size) + rewind(library, head_after(extents, extents.size))
+}
+
 pub spec fn are_read_times(
   library: Library,
   extents: [Extent],
@@ -70,13 +98,7 @@ pub spec fn are_read_times(
   loaded_at: Int,
 ) -> Bool {
   spans.size == extents.size and every k, span in spans {
-    span.start
-        == time_after(spans, k, loaded_at)
-          + search(library, head_after(extents, k), extents[k].offset)
-      and span.end == span.start + read(library, extents[k].size)
+    span.end == loaded_at + read_end(library, extents, k + 1)
+      and span.start == span.end - read(library, extents[k].size)
   }
-}
-
-pub spec fn rewound_at(library: Library, extents: [Extent], spans: [Span], loaded_at: Int) -> Int {
-  time_after(spans, spans.size, loaded_at) + rewind(library, head_after(extents, extents.size))
 }

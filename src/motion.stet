@@ -91,7 +91,7 @@ pub fn time_pass(library: Library, extents: [Extent]) -> Pass {
   claim every span in result.reads { 0 <= span.start <= span.end <= result.duration }
   claim every i in 1..result.reads.size { result.reads[i - 1].end <= result.reads[i].start }
   claim model.are_read_times(library, extents, result.reads, 0)
-  claim result.duration == model.rewound_at(library, extents, result.reads, 0)
+  claim result.duration == model.pass(library, extents)
 
   var reads = List<Span>(), now = 0, head: ByteCount = 0
   for at, extent in extents {
@@ -99,8 +99,11 @@ pub fn time_pass(library: Library, extents: [Extent]) -> Pass {
     invariant now >= 0 and every span in reads { 0 <= span.start <= span.end <= now }
     invariant reads.size == at
       and head == model.head_after(extents, at)
-      and now == model.time_after(reads, at, 0)
-    invariant model.are_read_times(library, extents[..at], reads, 0)
+      and now == model.read_end(library, extents, at)
+    invariant every k, span in reads {
+      span.end == model.read_end(library, extents, k + 1)
+        and span.start == span.end - model.read(library, extents[k].size)
+    }
 
     start = now + seek_time(library, head, extent.offset)
     now = start + read_time(library, extent.size)

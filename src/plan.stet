@@ -58,8 +58,12 @@ pub fn make(library: Library, restore: Restore) -> Plan {
   claim jobs.let_nobody_jump(restore, result.jobs)
 
   // With one drive, no other order of the most urgent customer's tapes finishes them sooner.
-  claim if last_tape.is_promised(library, restore, result.jobs) {
-    last_tape.is_soonest(library, restore, result.jobs)
+  claim if library.drives == 1 and restore.has_several_priorities() {
+    every id in 0..restore.customers.size {
+      if last_tape.is_alone_in_front(restore, result.jobs, id) {
+        last_tape.no_order_is_sooner(library, restore, result.jobs, result.finishes, id)
+      }
+    }
   }
 
   claim result.read_times.size == result.jobs.size
@@ -88,7 +92,9 @@ pub fn make(library: Library, restore: Restore) -> Plan {
 
   queue = selection.queue(library, restore)
   proof jobs.priority_order_is_fair(restore, queue)
-  Timing { mounts, read_times, finishes } = timing.of(library, restore, queue)
+  times = timing.of(library, restore, queue)
+  proof last_tape.settled_is_soonest(library, restore, queue, times)
+  Timing { mounts, read_times, finishes } = times
   Plan { jobs: queue, mounts, read_times, finishes, unavailable: unavailable_files(restore) }
 }
 

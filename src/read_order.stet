@@ -2,6 +2,7 @@
 // than reading by number.
 import parallel
 import ./library { Library, Millis }
+import ./model
 import ./motion { Extent }
 import ./ranking
 import ./restore { Read }
@@ -11,6 +12,8 @@ pub fn extents(reads: [Read]) -> List<Extent> { reads.map(item => item.source.ex
 
 // The time from a tape's being loaded until it has been read in this order and rewound.
 pub fn duration(library: Library, reads: [Read]) -> Millis {
+  claim result == model.pass(library, reads.map(item => item.source.extent))
+
   motion.time_pass(library, extents(reads)).duration
 }
 

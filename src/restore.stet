@@ -86,8 +86,17 @@ pub fn Restore.has_several_priorities(self) -> Bool {
   asking.any(customer => customer.priority != asking[0].priority)
 }
 
-// How many customers of this priority have a file that can be read.
+// The customer wants a file that has a healthy copy.
+pub spec fn Restore.can_serve(self, customer: Customer) -> Bool {
+  any id in customer.files {
+    @files.get(Int(id)) is some(file) and any source in file.copies { source.health == :healthy }
+  }
+}
+
 pub fn Restore.count_waiting(self, priority: Priority) -> Int {
+  claim result
+    == @customers.count(customer => customer.priority == priority and @can_serve(customer))
+
   @customers.count(customer => {
     customer.priority == priority
       and customer.files.any(file => not @files[file].healthy_copies().is_empty())

@@ -10,18 +10,24 @@ import ./timetable { Mount }
 // The fields are those of a Plan.
 pub data Timing { mounts: List<Mount>, read_times: List<List<Span>>, finishes: List<Millis?> }
 
-pub fn of(library: Library, restore: Restore, queue: [Job]) -> Timing {
-  claim result.mounts.size == queue.size and result.read_times.size == queue.size
-  claim every i, spans in result.read_times {
-    spans.size == queue[i].reads.size
-      and follow_the_model(library, queue[i], result.mounts[i], spans)
-  }
+// These are the times of this queue.
+pub spec fn Timing.is_for(self, library: Library, restore: Restore, queue: [Job]) -> Bool {
+  @mounts.size == queue.size
+    and @read_times.size == queue.size
+    and @finishes.size == restore.customers.size
+    and timetable.drives_hold_one_at_a_time(library, @mounts)
+    and (library.drives > 1 or timetable.leave_no_idle_time(@mounts))
+    and (every i, job in queue {
+      follow_the_model(library, job, @mounts[i], @read_times[i])
+        and are_in_turn_during(@read_times[i], @mounts[i])
+    })
+    and every id, customer in restore.customers {
+      is_finish(queue, @read_times, customer, @finishes[id])
+    }
+}
 
-  claim if library.drives == 1 { timetable.leave_no_idle_time(result.mounts) }
-  claim result.finishes.size == restore.customers.size
-  claim every id, customer in restore.customers {
-    is_finish(queue, result.read_times, customer, result.finishes[id])
-  }
+pub fn of(library: Library, restore: Restore, queue: [Job]) -> Timing {
+  claim result.is_for(library, restore, queue)
 
   mounts = timetable.schedule(library, queue.map(job => read_order.duration(library, job.reads)))
   read_times = List.filled_by(queue.size, i => time_reads(library, queue[i], mounts[i]))
@@ -80,18 +86,13 @@ pub spec fn are_in_turn_during(spans: [Span], mount: Mount) -> Bool {
 
 // The reads and the ejection come exactly when the model's searches, reads and rewind have them.
 pub spec fn follow_the_model(library: Library, job: Job, mount: Mount, spans: [Span]) -> Bool {
-  opaque
-  extents = job.reads.map(item => item.source.extent)
-  model.are_read_times(library, extents, spans, mount.loaded_at)
-    and mount.ejected_at
-      == model.rewound_at(library, extents, spans, mount.loaded_at)
-        + library.drive.unload_seconds.units
+  model.are_read_times(library, job.extents(), spans, mount.loaded_at)
+    and mount.has_time_for(library, model.pass(library, job.extents()))
 }
 
 fn time_reads(library: Library, job: Job, mount: Mount) -> List<Span> {
   proved require mount.has_time_for(library, read_order.duration(library, job.reads))
-  claim result.size == job.reads.size and are_in_turn_during(result, mount)
-  claim follow_the_model(library, job, mount, result)
+  claim follow_the_model(library, job, mount, result) and are_in_turn_during(result, mount)
 
   pass = motion.time_pass(library, read_order.extents(job.reads))
   pass.reads.map(span => Span {
