@@ -3,6 +3,7 @@
 import ./cover
 import ./library { Library, Millis }
 import ./motion { Extent }
+import ./needs { Needs, copies_in_time, is_in_time }
 import ./read_order
 import ./restore { File, FileCopy, FileId, Priority, Read, Restore, TapeId }
 
@@ -24,23 +25,81 @@ pub spec fn is_whole(restore: Restore, reads: [Read]) -> Bool {
   }
 }
 
+// The reads have this tape loaded for this priority or a more urgent one.
+pub spec fn is_loaded_for(
+  restore: Restore,
+  reads: [Read],
+  tape: TapeId,
+  priority: Priority,
+) -> Bool {
+  any item in reads {
+    is_sound(restore, item)
+      and item.source.tape == tape
+      and restore.files[item.file].priority <= priority
+  }
+}
+
+// No file has a tape loaded early. Each is read from one that a file at least as urgent can't do
+// without, since no other tape that's loaded as urgently has a healthy copy of that.
+pub spec fn loads_none_early(restore: Restore, reads: [Read]) -> Bool {
+  opaque
+  every item in reads {
+    is_sound(restore, item) and any file in restore.files {
+      file.priority <= restore.files[item.file].priority
+        and has_only(restore, reads, file, item.source.tape)
+    }
+  }
+}
+
+pub spec fn has_only(restore: Restore, reads: [Read], file: File, tape: TapeId) -> Bool {
+  has_healthy_copy(file) and every source in file.copies {
+    if source.health == :healthy and is_loaded_for(restore, reads, source.tape, file.priority) {
+      source.tape == tape
+    }
+  }
+}
+
 pub fn choose_copies(library: Library, restore: Restore) -> List<Read> {
-  claim is_whole(restore, result)
+  claim is_whole(restore, result) and loads_none_early(restore, result)
 
   var chooser = Chooser.new(library, restore), reads = List<Read>()
+  spec needed_at = chooser.needed_at
   for at, file in restore.files {
+    invariant identical(chooser.needed_at, needed_at)
+    invariant every item in reads {
+      is_sound(restore, item) and is_in_time(needed_at, item.source.tape, restore.files[item.file])
+    }
+
     if chooser.choose(file) is some(source) { reads.push(Read { file: FileId(at), source }) }
   }
 
+  proof in_time_is_never_early(restore, needed_at, reads)
   reads
 }
 
-type Chooser { library: Library, needed_at: Map<TapeId, Priority>, laps: SideTable<TapeId, Lap> }
+proof fn in_time_is_never_early(restore: Restore, needed_at: Needs, reads: [Read]) {
+  require every tape, priority in needed_at {
+    needs.is_essential(restore, needed_at, tape, priority)
+  }
+
+  require every item in reads {
+    is_sound(restore, item) and is_in_time(needed_at, item.source.tape, restore.files[item.file])
+  }
+
+  claim loads_none_early(restore, reads)
+}
+
+type Chooser { library: Library, needed_at: Needs, laps: SideTable<TapeId, Lap> }
 
 fn Chooser.new(library: Library, restore: Restore) -> Chooser {
+  claim needs.are_enough(restore, result.needed_at)
+  claim every tape, priority in result.needed_at {
+    needs.is_essential(restore, result.needed_at, tape, priority)
+  }
+
   var tapes = cover.few_tapes(restore.files.map(healthy_tapes).filter(each => not each.is_empty()))
   swap_for_quicker_tapes(library, restore, edit tapes)
-  needed_at = first_needed(restore, tapes)
+  needed_at = needs.tightened(restore, first_needed(restore, tapes))
 
   // The files that leave no choice come first, so that the others can fit in around them.
   var laps = SideTable<TapeId, Lap>.filled(restore.tapes, Lap {})
@@ -55,6 +114,11 @@ fn Chooser.new(library: Library, restore: Restore) -> Chooser {
 fn Chooser.choose(edit self, file: File) -> FileCopy? {
   claim (result is not none) == has_healthy_copy(file)
   claim if result is some(source) { file.copies.has(source) and source.health == :healthy }
+  claim if any source in file.copies { needs.can_use(@needed_at, file, source) } {
+    result is some(source) and is_in_time(@needed_at, source.tape, file)
+  }
+
+  claim identical(@needed_at, old @needed_at)
 
   healthy = file.healthy_copies()
   best = try healthy.min_by(source => {
@@ -101,8 +165,8 @@ fn time_to_read(library: Library, restore: Restore, files: [FileId], tape: TapeI
 }
 
 // Gives each tape the most urgent priority that needs it. Each priority adds as few as it can.
-fn first_needed(restore: Restore, tapes: Set<TapeId>) -> Map<TapeId, Priority> {
-  var needed_at = Map<TapeId, Priority>()
+fn first_needed(restore: Restore, tapes: Set<TapeId>) -> Needs {
+  var needed_at = Needs()
   by_priority = restore.files.sorted_by(file => file.priority)
   for files in by_priority.chunks_by(file => file.priority) {
     options = files
@@ -112,15 +176,6 @@ fn first_needed(restore: Restore, tapes: Set<TapeId>) -> Map<TapeId, Priority> {
   }
 
   needed_at
-}
-
-// Whether the tape will be loaded anyway, for this file's priority or a more urgent one.
-fn is_in_time(needed_at: Map<TapeId, Priority>, tape: TapeId, file: File) -> Bool {
-  needed_at.get(tape) is some(priority) and priority <= file.priority
-}
-
-pub fn copies_in_time(needed_at: Map<TapeId, Priority>, file: File) -> List<FileCopy> {
-  file.healthy_copies().filter(source => is_in_time(needed_at, source.tape, file))
 }
 
 // The extents chosen so far on one tape, in the order that one lap would pass them. It's a rough

@@ -1,7 +1,7 @@
 // The plain choice of copies, which is the yardstick for any other. Each file comes from the first
 // loaded tape, by label, that has a healthy copy, and from the lowest-numbered one there.
-import ./choice
 import ./jobs { Job }
+import ./needs
 import ./restore { File, FileCopy, FileId, Priority, Read, Restore, TapeId }
 
 // The copy is healthy, and its tape is loaded for this file's priority or a more urgent one.
@@ -53,7 +53,7 @@ pub fn choose_copies(restore: Restore, queue: [Job]) -> List<Read> {
         == Int(id < at and any source in each.copies { is_usable(queue, each, source) })
     }
 
-    usable = choice.copies_in_time(loaded_for, file)
+    usable = needs.copies_in_time(loaded_for, file)
     first = usable.min_by(source => (restore.tapes[source.tape][..], source.number)) else continue
     reads.push(Read { file: FileId(at), source: first })
   }

@@ -8,10 +8,11 @@ import ./last_tape
 import ./library { Library }
 import ./light
 import ./lighten
+import ./needs
 import ./ordering { Orderer }
 import ./plain
 import ./read_order { Router }
-import ./restore { Priority, Read, Restore, TapeId }
+import ./restore { Read, Restore }
 
 // Returns the jobs in the order that they're loaded, with their reads in their final order.
 pub fn queue(library: Library, restore: Restore) -> List<Job> {
@@ -60,15 +61,6 @@ fn quicker_when_finished(edit orderer: Orderer, first: [Job], revised: [Job]) ->
   if is_slower { unrevised } else { hurried }
 }
 
-// The chosen reads need this tape for this priority or a more urgent one.
-spec fn is_needed(restore: Restore, chosen: [Read], tape: TapeId, priority: Priority) -> Bool {
-  any item in chosen {
-    choice.is_sound(restore, item)
-      and item.source.tape == tape
-      and restore.files[item.file].priority <= priority
-  }
-}
-
 pub spec fn adds_no_tape(chosen: [Read], queue: [Job]) -> Bool {
   every job in queue {
     any item in chosen { item.source.tape == job.tape }
@@ -77,7 +69,9 @@ pub spec fn adds_no_tape(chosen: [Read], queue: [Job]) -> Bool {
 
 // The queue adds no tape, and makes no file wait for one that was needed only by less urgent files.
 spec fn needs_no_more(restore: Restore, chosen: [Read], queue: [Job]) -> Bool {
-  every job in queue { is_needed(restore, chosen, job.tape, job.priority) }
+  every job in queue {
+    choice.is_loaded_for(restore, chosen, job.tape, job.priority)
+  }
 }
 
 spec fn is_no_slower_than_plain(library: Library, restore: Restore, queue: [Job]) -> Bool {
@@ -141,7 +135,7 @@ fn on_urgent_tapes(restore: Restore, queue: [Job], reads: [Read]) -> List<Read> 
 
   loaded_for = Map.of(queue, job => (job.tape, job.priority))
   reads.map(item => {
-    usable = choice.copies_in_time(loaded_for, restore.files[item.file])
+    usable = needs.copies_in_time(loaded_for, restore.files[item.file])
     first = usable.min_by(source => {
       (loaded_for[source.tape], restore.tapes[source.tape][..], source.number)
     })
