@@ -105,6 +105,11 @@ pub spec fn is_complete(library: Library, restore: Restore, queue: [Job]) -> Boo
     and are_in_priority_order(queue)
 }
 
+// The queue has this tape loaded for this priority or a more urgent one.
+pub spec fn loads_for(queue: [Job], tape: TapeId, priority: Priority) -> Bool {
+  any job in queue { job.tape == tape and job.priority <= priority }
+}
+
 pub spec fn has_tapes_for(queue: [Job], reads: [Read]) -> Bool {
   every item in reads {
     any job in queue { job.tape == item.source.tape }

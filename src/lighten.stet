@@ -7,6 +7,7 @@ import ./light
 import ./ordering { Orderer }
 import ./restore { Priority, Read, Restore }
 import ./timing
+import ./urgency { is_no_worse }
 
 // Each try orders the whole restore again, and searches the tapes that change. So the priorities
 // in between stop being tried at whichever limit comes first.
@@ -18,16 +19,23 @@ pub fn lightened(edit orderer: Orderer, queue: [Job]) -> List<Job> {
   claim orderer.is_for(old orderer.library, old orderer.restore)
   claim orderer.is_final(result) and jobs.uses_tapes_of(result, queue)
   claim light.is_no_better(orderer.library, orderer.restore, result)
+  claim is_no_worse(orderer.library, orderer.restore, queue, result)
 
   var best = for_most_urgent(edit orderer, queue)
   searched_before = orderer.searched_reads
   for priority in in_between(orderer.restore, best).first_items(max_priorities) {
+    invariant is_no_worse(orderer.library, orderer.restore, queue, best)
+
     if orderer.searched_reads - searched_before > max_searched_reads { break }
-    best = for_in_between(edit orderer, best, priority)
+    next = for_in_between(edit orderer, best, priority)
+    proof urgency.no_worse_twice(orderer.library, orderer.restore, queue, best, next)
+    best = next
   }
 
   // Those moves may have made other tapes the lightest.
-  for_most_urgent(edit orderer, best)
+  last = for_most_urgent(edit orderer, best)
+  proof urgency.no_worse_twice(orderer.library, orderer.restore, queue, best, last)
+  last
 }
 
 fn for_most_urgent(edit orderer: Orderer, queue: [Job]) -> List<Job> {
@@ -35,13 +43,19 @@ fn for_most_urgent(edit orderer: Orderer, queue: [Job]) -> List<Job> {
   claim orderer.is_for(old orderer.library, old orderer.restore)
   claim orderer.is_final(result) and jobs.uses_tapes_of(result, queue)
   claim light.is_no_better(orderer.library, orderer.restore, result)
+  claim is_no_worse(orderer.library, orderer.restore, queue, result)
 
   // Each round cuts the wait, so it ends. The second finds the same copies as the first.
   var best = copy queue
   loop {
+    invariant is_no_worse(orderer.library, orderer.restore, queue, best)
+
     priority = best.first()?.priority else return best
     rival = orderer.order(light.choose_copies(orderer.restore, best, priority))
     if not pays(orderer.library, orderer.restore, best, rival, priority) { return best }
+    prove urgency.brings_none_above(best, rival, priority)
+    proof urgency.gain_for_first_is_no_worse(orderer.library, orderer.restore, best, rival)
+    proof urgency.no_worse_twice(orderer.library, orderer.restore, queue, best, rival)
     best = rival
   }
 }
@@ -67,6 +81,7 @@ fn for_in_between(edit orderer: Orderer, queue: [Job], priority: Priority) -> Li
   claim orderer.is_final(result) and jobs.uses_tapes_of(result, queue)
   claim result == queue
     or delays_nobody_above(orderer.library, orderer.restore, queue, result, priority)
+  claim is_no_worse(orderer.library, orderer.restore, queue, result)
 
   reads = jobs.reads_by_file(queue)
   moved = light.choose_copies(orderer.restore, queue, priority)
@@ -88,6 +103,9 @@ fn off_more_urgent_tapes(
   proved require jobs.are_whole(restore, queue)
   proved require choice.is_whole(restore, moved) and jobs.has_tapes_for(queue, moved)
   claim choice.is_whole(restore, result) and jobs.has_tapes_for(queue, result)
+  claim if moves_none_above(restore, queue, moved, priority) {
+    moves_none_above(restore, queue, result, priority)
+  }
 
   more_urgent = Set.of(queue.filter(job => job.priority < priority).map(job => job.tape))
   unmoved = Map.of(jobs.reads_by_file(queue), item => (item.file, item))
@@ -97,9 +115,23 @@ fn off_more_urgent_tapes(
   })
 }
 
+// Each more urgent file is read from a tape that the queue loads in time for it.
+spec fn moves_none_above(
+  restore: Restore,
+  queue: [Job],
+  reads: [Read],
+  priority: Priority,
+) -> Bool {
+  every item in reads {
+    restore.files.get(Int(item.file)) is some(file)
+      and (file.priority >= priority or jobs.loads_for(queue, item.source.tape, file.priority))
+  }
+}
+
 // Returns the jobs for these reads, if they pay for this priority and delay nobody more urgent.
 fn tried(edit orderer: Orderer, queue: [Job], reads: [Read], priority: Priority) -> List<Job>? {
   proved require choice.is_whole(orderer.restore, reads)
+  proved require moves_none_above(orderer.restore, queue, reads, priority)
   claim orderer.is_for(old orderer.library, old orderer.restore)
   claim if result is some(rival) {
     orderer.is_final(rival)
@@ -107,11 +139,25 @@ fn tried(edit orderer: Orderer, queue: [Job], reads: [Read], priority: Priority)
         any item in reads { item.source.tape == job.tape }
       })
       and delays_nobody_above(orderer.library, orderer.restore, queue, rival, priority)
+      and is_no_worse(orderer.library, orderer.restore, queue, rival)
   }
 
   rival = orderer.order(reads)
   is_better = pays(orderer.library, orderer.restore, queue, rival, priority)
     and delays_nobody_above(orderer.library, orderer.restore, queue, rival, priority)
+  spec (library, restore) = (orderer.library, orderer.restore)
+  prove urgency.brings_none_above(queue, rival, priority)
+  prove if is_better {
+    urgency.gains_at(
+      restore,
+      queue,
+      timing.of(library, restore, queue).finishes,
+      rival,
+      timing.of(library, restore, rival).finishes,
+      priority,
+    )
+  }
+
   if is_better { rival } else { none }
 }
 
@@ -135,9 +181,16 @@ fn delays_nobody_above(
   rival: [Job],
   priority: Priority,
 ) -> Bool {
+  claim result == urgency.delays_nobody_above(
+    restore,
+    timing.of(library, restore, queue).finishes,
+    timing.of(library, restore, rival).finishes,
+    priority,
+  )
+
   before = timing.of(library, restore, queue).finishes
   for id, after in timing.of(library, restore, rival).finishes {
-    is_later = after is some(time) and before[id] is some(earlier) and time > earlier
+    is_later = (after else 0) > (before[id] else 0)
     if is_later and restore.customers[id].priority < priority { return false }
   }
 

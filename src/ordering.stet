@@ -48,7 +48,7 @@ pub fn Orderer.order(edit self, reads: [Read]) -> List<Job> {
   proved require choice.is_whole(@restore, reads)
   claim @is_for(old @library, old @restore) and @is_final(result)
   claim every job in result {
-    any item in reads { item.source.tape == job.tape }
+    choice.is_loaded_for(@restore, reads, job.tape, job.priority)
   }
 
   claim result == as_usual(@library, @restore, reads)
@@ -61,7 +61,7 @@ pub fn Orderer.order(edit self, reads: [Read]) -> List<Job> {
 pub fn Orderer.finish(edit self, queue: [Job]) -> List<Job> {
   proved require jobs.is_complete(@library, @restore, queue)
   claim @is_for(old @library, old @restore) and @is_final(result)
-  claim jobs.uses_tapes_of(result, queue)
+  claim every job in result { jobs.loads_for(queue, job.tape, job.priority) }
   claim result == finished(@library, @restore, queue)
 
   versions = @versions_of(queue)

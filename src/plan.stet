@@ -11,6 +11,7 @@ import ./restore { FileId, Restore }
 import ./selection
 import ./timetable { Mount }
 import ./timing { Timing, are_in_turn_during }
+import ./urgency
 
 pub data Plan {
   jobs: List<Job>,               // in the order that their tapes are fetched
@@ -51,6 +52,15 @@ pub fn make(library: Library, restore: Restore) -> Plan {
 
   // Neither saving drive time nor serving urgent files sooner adds a tape.
   claim selection.adds_no_tape(choice.choose_copies(library, restore), result.jobs)
+
+  // A tape is only loaded before it's due if that serves urgent customers sooner than the draft, in
+  // which every tape is due.
+  claim urgency.are_due(restore, selection.draft(library, restore).queue)
+  claim if timing.of(library, restore, selection.draft(library, restore).queue) returns drafted {
+    urgency.is_justified(restore, result.jobs, result.finishes, drafted.finishes)
+  }
+
+  claim if restore.has_one_priority() { urgency.are_due(restore, result.jobs) }
 
   claim jobs.are_in_priority_order(result.jobs) and timetable.are_fetched_in_order(result.mounts)
 
@@ -94,6 +104,17 @@ pub fn make(library: Library, restore: Restore) -> Plan {
   proof jobs.priority_order_is_fair(restore, queue)
   times = timing.of(library, restore, queue)
   proof last_tape.settled_is_soonest(library, restore, queue, times)
+  spec draft = selection.draft(library, restore).queue
+  prove if timing.of(library, restore, draft) returns drafted {
+    urgency.is_justified(restore, queue, times.finishes, drafted.finishes)
+  } by {
+    if restore.has_one_priority() {
+      prove urgency.are_due(restore, queue)
+    } else {
+      urgency.no_worse_is_justified(library, restore, draft, queue)
+    }
+  }
+
   Timing { mounts, read_times, finishes } = times
   Plan { jobs: queue, mounts, read_times, finishes, unavailable: unavailable_files(restore) }
 }

@@ -13,6 +13,7 @@ import ./ordering { Orderer }
 import ./plain
 import ./read_order { Router }
 import ./restore { Read, Restore }
+import ./urgency
 
 // Returns the jobs in the order that they're loaded, with their reads in their final order.
 pub fn queue(library: Library, restore: Restore) -> List<Job> {
@@ -21,27 +22,52 @@ pub fn queue(library: Library, restore: Restore) -> List<Job> {
   claim if restore.has_one_priority() { is_no_slower_than_plain(library, restore, result) }
   claim if restore.has_several_priorities() { light.is_no_better(library, restore, result) }
   claim last_tape.is_settled(library, restore, result)
+  claim if restore.has_one_priority() {
+    urgency.are_due(restore, result)
+  } else {
+    urgency.is_no_worse(library, restore, draft(library, restore).queue, result)
+  }
 
-  var router = Router.new(library)
-  reads = choice.choose_copies(library, restore)
-  first = jobs.queue(edit router, restore, reads)
-  revised = revise(edit router, restore, reads, first)
-  if not restore.has_several_priorities() { return revised }
+  start = draft(library, restore)
+  if not restore.has_several_priorities() { return start.queue }
 
-  var orderer = Orderer.new(router, restore)
-  var best = quicker_when_finished(edit orderer, first, revised)
+  spec drafted = start.queue
+  var orderer = start.orderer, best = start.queue
   loop {
-    invariant orderer.is_final(best) and adds_no_tape(reads, best)
+    invariant orderer.is_for(library, restore) and orderer.is_final(best)
+    invariant jobs.uses_tapes_of(best, drafted)
+    invariant restore.has_one_priority() or best == drafted
 
     best = lighten.lightened(edit orderer, best)
     if not restore.has_one_priority() { return best }
 
     // The most urgent customers want every file, so the plain choice is a yardstick too. It's then
     // the same as the light choice, so this ends.
+    proof urgency.one_priority_stays_due(restore, drafted, best)
     var plain_router = Router.new(library)
     rival = quicker_plain_choice(edit plain_router, restore, best) else return best
     best = orderer.order(rival)
   }
+}
+
+// The plan before any file is moved to a lighter tape, and the searches that were made for it.
+pub type Draft { pub readonly queue: List<Job>, orderer: Orderer }
+
+pub fn draft(library: Library, restore: Restore) -> Draft {
+  claim result.orderer.is_for(library, restore) and result.orderer.is_final(result.queue)
+  claim adds_no_tape(choice.choose_copies(library, restore), result.queue)
+  claim urgency.are_due(restore, result.queue)
+  claim restore.has_several_priorities() or is_no_slower_than_plain(library, restore, result.queue)
+
+  var router = Router.new(library)
+  reads = choice.choose_copies(library, restore)
+  first = jobs.queue(edit router, restore, reads)
+  var best = revise(edit router, restore, reads, first)
+  var orderer = Orderer.new(router, restore)
+  if restore.has_several_priorities() { best = quicker_when_finished(edit orderer, first, best) }
+  prove needs_no_more(restore, reads, best)
+  proof urgency.due_as_chosen(restore, reads, best)
+  Draft { queue: best, orderer }
 }
 
 // Reading urgent files first may cost more drive time than the revision saved.
@@ -50,7 +76,9 @@ fn quicker_when_finished(edit orderer: Orderer, first: [Job], revised: [Job]) ->
   proved require is_complete(orderer.library, orderer.restore, revised)
   claim orderer.is_for(old orderer.library, old orderer.restore)
   claim orderer.is_final(result)
-  claim jobs.uses_tapes_of(result, first) or jobs.uses_tapes_of(result, revised)
+  claim every job in result {
+    jobs.loads_for(first, job.tape, job.priority) or jobs.loads_for(revised, job.tape, job.priority)
+  }
 
   hurried = orderer.finish(revised)
   if revised == first or hurried == revised { return hurried }
