@@ -1,6 +1,7 @@
 // Gathers the chosen reads into one job for each tape, and queues the jobs for loading.
 import ./choice { has_healthy_copy, is_sound }
 import ./library { Library, Millis }
+import ./model
 import ./motion { Extent }
 import ./ranking
 import ./read_order { Router }
@@ -138,6 +139,8 @@ pub fn reads_by_file(jobs: [Job]) -> List<Read> {
 
 // The time that the drives spend reading and winding.
 pub fn drive_time(library: Library, jobs: [Job]) -> Millis {
+  claim result == jobs.sum(job => model.pass(library, job.extents()))
+
   jobs.sum(job => read_order.duration(library, job.reads))
 }
 
