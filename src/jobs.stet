@@ -63,10 +63,6 @@ pub spec fn let_nobody_jump(restore: Restore, jobs: [Job]) -> Bool {
 pub proof fn priority_order_is_fair(restore: Restore, jobs: [Job]) {
   require are_in_priority_order(jobs) and every job in jobs { job.is_sound(restore) }
   claim let_nobody_jump(restore, jobs)
-
-  prove every job in jobs { job.is_for_most_urgent(restore) } by {
-    has_customers_priority(restore, job)
-  }
 }
 
 // Its priority is that of the most urgent customer whom it serves.
@@ -90,12 +86,6 @@ pub spec fn are_whole(restore: Restore, jobs: [Job]) -> Bool {
 pub proof fn serve_whoever_they_can(restore: Restore, jobs: [Job], customer: Customer) {
   require are_whole(restore, jobs)
   claim restore.can_serve(customer) == any job in jobs { job.serves(customer) }
-
-  prove every file in customer.files {
-    if times_read(jobs, Int(file)) > 0 {
-      any job in jobs { job.serves(customer) }
-    }
-  }
 }
 
 // The jobs are whole, and keep the rules of tapes and their order.

@@ -108,27 +108,14 @@ pub fn settled(library: Library, restore: Restore, queue: [Job]) -> List<Job> {
 
   longest = tails.find_max_by(time => time) else panic("the first job is among them")
   if tails[longest] > tails[last] { order.swap(longest, last) }
-  prove every i in 0..=last {
-    tail(library, restore, order[i]) <= tail(library, restore, order[last])
-  }
 
-  prove if jobs.are_in_priority_order(queue) {
-    every other: List<Job> {
-      if is_permutation(other, order) {
-        finish(library, restore, order, order[0].priority)
-          <= finish(library, restore, other, order[0].priority)
-      }
+  prove every other: List<Job> {
+    if jobs.are_in_priority_order(queue) and is_permutation(other, order) {
+      finish(library, restore, order, order[0].priority)
+        <= finish(library, restore, other, order[0].priority)
     }
   } by {
-    prove every i, job in order { (job.priority == order[0].priority) == (i <= last) }
-    prove every other: List<Job> {
-      if is_permutation(other, order) {
-        finish(library, restore, order, order[0].priority)
-          <= finish(library, restore, other, order[0].priority)
-      }
-    } by {
-      longest_tail_is_best(library, restore, order, last, other)
-    }
+    longest_tail_is_best(library, restore, order, last, other)
   }
 
   order

@@ -24,8 +24,6 @@ pub fn lightened(edit orderer: Orderer, queue: [Job]) -> List<Job> {
   var best = for_most_urgent(edit orderer, queue)
   searched_before = orderer.searched_reads
   for priority in in_between(orderer.restore, best).first_items(max_priorities) {
-    invariant is_no_worse(orderer.library, orderer.restore, queue, best)
-
     if orderer.searched_reads - searched_before > max_searched_reads { break }
     next = for_in_between(edit orderer, best, priority)
     proof urgency.no_worse_twice(orderer.library, orderer.restore, queue, best, next)
@@ -33,9 +31,7 @@ pub fn lightened(edit orderer: Orderer, queue: [Job]) -> List<Job> {
   }
 
   // Those moves may have made other tapes the lightest.
-  last = for_most_urgent(edit orderer, best)
-  proof urgency.no_worse_twice(orderer.library, orderer.restore, queue, best, last)
-  last
+  for_most_urgent(edit orderer, best)
 }
 
 fn for_most_urgent(edit orderer: Orderer, queue: [Job]) -> List<Job> {
@@ -145,18 +141,7 @@ fn tried(edit orderer: Orderer, queue: [Job], reads: [Read], priority: Priority)
   rival = orderer.order(reads)
   is_better = pays(orderer.library, orderer.restore, queue, rival, priority)
     and delays_nobody_above(orderer.library, orderer.restore, queue, rival, priority)
-  spec (library, restore) = (orderer.library, orderer.restore)
   prove urgency.brings_none_above(queue, rival, priority)
-  prove if is_better {
-    urgency.gains_at(
-      restore,
-      queue,
-      timing.of(library, restore, queue).finishes,
-      rival,
-      timing.of(library, restore, rival).finishes,
-      priority,
-    )
-  }
 
   if is_better { rival } else { none }
 }

@@ -79,11 +79,6 @@ pub spec fn read_end(library: Library, extents: [Extent], count: Int) -> Int {
     + read(library, extents[count - 1].size)
 }
 
-pub proof fn reads_end_in_turn(library: Library, extents: [Extent], earlier: Int, later: Int) {
-  require earlier <= later <= extents.size
-  claim read_end(library, extents, earlier) <= read_end(library, extents, later)
-}
-
 // The time from a tape's being loaded until it has been read and rewound.
 pub spec fn pass(library: Library, extents: [Extent]) -> Int {
   claim result >= 0

@@ -10,7 +10,7 @@ pub data Extent { offset: ByteCount, size: ByteCount }
 
 pub fn Extent.end(self) -> ByteCount { @offset + @size }
 
-// A physical place on the tape. `distance` is from the load point, in bytes of one wrap.
+// Where an offset physically lies. `distance` is from the load point, in bytes of one wrap.
 pub type Spot { offset: ByteCount, wrap: Int, distance: ByteCount, is_outward: Bool }
 
 pub fn spot_at(layout: Layout, offset: ByteCount) -> Spot {
@@ -100,10 +100,6 @@ pub fn time_pass(library: Library, extents: [Extent]) -> Pass {
     invariant reads.size == at
       and head == model.head_after(extents, at)
       and now == model.read_end(library, extents, at)
-    invariant every k, span in reads {
-      span.end == model.read_end(library, extents, k + 1)
-        and span.start == span.end - model.read(library, extents[k].size)
-    }
 
     start = now + seek_time(library, head, extent.offset)
     now = start + read_time(library, extent.size)

@@ -57,7 +57,6 @@ pub fn tightened(restore: Restore, proposed: Needs) -> Needs {
   tapes = proposed.keys()
   var needed_at = copy proposed
   for at, tape in tapes {
-    invariant are_enough(restore, needed_at)
     invariant every each, priority in needed_at {
       tapes[at..].has(each) or is_essential(restore, needed_at, each, priority)
     }
@@ -83,7 +82,6 @@ fn put_off(restore: Restore, edit needed_at: Needs, tape: TapeId, files: [FileId
   dependent = files.filter(
     id => copies_in_time(needed_at, restore.files[id]).all(source => source.tape == tape)
   )
-  prove every id in dependent { depends_on(needed_at, restore.files[id], tape) }
   prove every id, file in restore.files {
     if depends_on(needed_at, file, tape) {
       any each in dependent { Int(each) == id }

@@ -108,9 +108,7 @@ pub fn make(library: Library, restore: Restore) -> Plan {
   prove if timing.of(library, restore, draft) returns drafted {
     urgency.is_justified(restore, queue, times.finishes, drafted.finishes)
   } by {
-    if restore.has_one_priority() {
-      prove urgency.are_due(restore, queue)
-    } else {
+    if not restore.has_one_priority() {
       urgency.no_worse_is_justified(library, restore, draft, queue)
     }
   }

@@ -34,8 +34,6 @@ pub fn queue(library: Library, restore: Restore) -> List<Job> {
   spec drafted = start.queue
   var orderer = start.orderer, best = start.queue
   loop {
-    invariant orderer.is_for(library, restore) and orderer.is_final(best)
-    invariant jobs.uses_tapes_of(best, drafted)
     invariant restore.has_one_priority() or best == drafted
 
     best = lighten.lightened(edit orderer, best)
@@ -65,7 +63,6 @@ pub fn draft(library: Library, restore: Restore) -> Draft {
   var best = revise(edit router, restore, reads, first)
   var orderer = Orderer.new(router, restore)
   if restore.has_several_priorities() { best = quicker_when_finished(edit orderer, first, best) }
-  prove needs_no_more(restore, reads, best)
   proof urgency.due_as_chosen(restore, reads, best)
   Draft { queue: best, orderer }
 }

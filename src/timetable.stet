@@ -72,14 +72,12 @@ pub fn schedule(library: Library, passes: [Millis]) -> List<Mount> {
   for at, pass in passes {
     invariant robot.library == library and robot.stays.size == at
     invariant every i, stay in robot.stays { stay.pass == passes[i] and stay.drive < at }
-    invariant if is_one_drive { robot.has_not_idled() and robot.loaded.size == min(at, 1) }
 
     drive = if at < library.drives { at } else { robot.put_back_first() }
     robot.fetch(drive, pass)
   }
 
   while not robot.loaded.is_empty() {
-    invariant robot.library == library and robot.stays.size == passes.size
     invariant if is_one_drive { robot.has_not_idled() }
 
     _ = robot.put_back_first()

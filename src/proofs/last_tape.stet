@@ -19,14 +19,9 @@ proof fn longest_tail_is_best(
     <= finish(library, restore, other, order[0].priority)
 
   priority = order[0].priority
-  prove other.has(order[0])
-  prove order.find_last_where(job => job.priority == priority) == last
   if other.find_last_where(job => job.priority == priority) is some(end) {
-    prove order.has(other[end])
-    prove tail(library, restore, other[end]) <= tail(library, restore, order[last])
     urgent_stays(library, order, priority, last)
     urgent_stays(library, other, priority, end)
-    permutation_sum(order, other, job => urgent_stay(library, job, priority))
   }
 }
 
@@ -45,7 +40,6 @@ proof fn urgent_stays(library: Library, order: [Job], priority: Priority, last: 
       == order[..last].sum(job => stay(library, job)) + stay(library, order[last])
   }
 
-  prove order[last + 1..].sum(job => urgent_stay(library, job, priority)) == 0
   prove order[..last].sum(job => urgent_stay(library, job, priority))
     <= order[..last].sum(job => stay(library, job))
 }
@@ -85,31 +79,15 @@ proof fn finish_is_given(library: Library, restore: Restore, order: [Job], times
   if order.find_last_where(job => job.priority == customer.priority) is some(last) {
     loads_follow_stays(library, order, times.mounts, last)
     end = times.mounts[last].loaded_at + wait_on(library, restore, order[last])
-    prove end == finish(library, restore, order, customer.priority)
-    prove every earlier in 0..=order[last].reads.size {
-      every later in earlier..=order[last].reads.size {
-        model.read_end(library, order[last].extents(), earlier)
-          <= model.read_end(library, order[last].extents(), later)
-      }
-    } by {
-      model.reads_end_in_turn(library, order[last].extents(), earlier, later)
-    }
 
+    // The customer's last read is on the last urgent tape, and this is when it ends.
+    prove end == finish(library, restore, order, customer.priority)
     prove any k, item in order[last].reads {
       customer.files.has(item.file) and times.read_times[last][k].end == end
     }
 
     prove every k, item in order[last].reads {
       if customer.files.has(item.file) { times.read_times[last][k].end <= end }
-    }
-
-    prove times.mounts[last].loaded_at <= end
-    prove every i in 0..last { times.mounts[i].ejected_at <= end }
-    prove every i in last + 1..order.size { not order[i].serves(customer) }
-    prove every i, job in order {
-      every k, item in job.reads {
-        if customer.files.has(item.file) { times.read_times[i][k].end <= end }
-      }
     }
 
     prove timing.is_finish(order, times.read_times, customer, times.finishes[id])
@@ -127,7 +105,6 @@ proof fn lone_customer_is_promised(library: Library, restore: Restore, queue: [J
     jobs.has_customers_priority(restore, job)
   }
 
-  prove every job in queue { customer.priority <= job.priority }
   prove every other in restore.customers {
     restore.can_serve(other) == any job in queue { job.serves(other) }
   } by {
@@ -170,7 +147,6 @@ proof fn soonest_as_given(
   require queue.size > 0 and queue[0].priority == restore.customers[id].priority
   claim no_order_is_sooner(library, restore, queue, times.finishes, id)
 
-  finish_is_given(library, restore, queue, times, id)
   prove every other: List<Job> {
     every other_times: Timing {
       if is_permutation(other, queue) and other_times.is_for(library, restore, other) {
@@ -179,8 +155,6 @@ proof fn soonest_as_given(
       }
     }
   } by {
-    prove every job in other { queue.has(job) }
-    prove other.has(queue[0])
     finish_is_given(library, restore, other, other_times, id)
   }
 }

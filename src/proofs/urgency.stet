@@ -14,6 +14,7 @@ proof fn gains_add_up(
   require gains_at(restore, a, at_a, b, at_b, first) and gains_at(restore, b, at_b, c, at_c, second)
   claim gains_at(restore, a, at_a, c, at_c, min(first, second))
 
+  // The move for the less urgent of the two priorities leaves the other's gain alone.
   if first < second { nobody_waits_more(restore, at_b, at_c, first, second) }
   if second < first { nobody_waits_more(restore, at_a, at_b, second, first) }
 }
@@ -79,8 +80,6 @@ pub proof fn one_priority_stays_due(restore: Restore, before: [Job], after: [Job
   claim every job in after { is_due(restore, after, job) } by {
     stays_due(restore, before, after, job)
   }
-
-  prove every job in after { loads_for(before, job.tape, job.priority) }
 }
 
 pub proof fn no_worse_is_justified(
@@ -96,16 +95,6 @@ pub proof fn no_worse_is_justified(
     timing.of(library, restore, after).finishes,
     timing.of(library, restore, before).finishes,
   )
-
-  prove every priority: Priority {
-    every job in after {
-      if brings_none_above(before, after, priority) and job.priority < priority {
-        is_due(restore, after, job)
-      }
-    }
-  } by {
-    stays_due(restore, before, after, job)
-  }
 }
 
 // Nothing is read for anyone who's more urgent than the first job.
@@ -122,10 +111,6 @@ proof fn nobody_is_above_first(
     and jobs.are_whole(restore, after)
   require finished.is_for(library, restore, before) and finishes.is_for(library, restore, after)
   claim delays_nobody_above(restore, finished.finishes, finishes.finishes, before[0].priority)
-
-  prove every job in before { job.is_for_most_urgent(restore) } by {
-    jobs.has_customers_priority(restore, job)
-  }
 
   prove every customer in restore.customers {
     if customer.priority < before[0].priority {
@@ -157,5 +142,4 @@ pub proof fn gain_for_first_is_no_worse(
   finished = timing.of(library, restore, before)
   finishes = timing.of(library, restore, after)
   nobody_is_above_first(library, restore, before, finished, after, finishes)
-  prove gains_at(restore, before, finished.finishes, after, finishes.finishes, before[0].priority)
 }
