@@ -10,10 +10,10 @@
 3. A cartridge is never in two drives, and a drive never holds two cartridges.
 4. The arm carries one cartridge at a time.
 5. No tape's planned order is slower than reading its chosen files by number.
-6. A customer is never given a finish time before their last file has been read.
+6. A customer is never given a finish time before their last file has been read. It's exactly the end of that read, or empty if nothing is read for them.
 7. No tape is loaded ahead of one that a more urgent customer is waiting for.
 8. With one priority, a plan never takes more drive time than the plain choice among the tapes that it loads. README.md defines that choice.
-9. Saving drive time never makes an urgent file wait for a tape that's loaded only for less urgent ones. Such a tape is only loaded earlier to serve urgent customers sooner.
+9. Saving drive time never makes an urgent file wait for a tape that's loaded only for less urgent ones. Such a tape is only loaded earlier to serve urgent customers sooner. README.md defines when a tape is due, and the draft that "sooner" is measured against.
 10. With several priorities, the light choice never saves the most urgent customers more waiting, added up, than it adds in drive time. README.md defines that choice.
 11. With one drive, several priorities and one most urgent customer, no other order of their tapes, each read as planned, finishes them sooner.
 12. Moving a file of a priority in between to a lighter tape never delays a more urgent customer.
@@ -30,7 +30,7 @@
 - A light choice that saves exactly as much waiting as it adds in drive time is read.
 - A second copy isn't loaded just to keep an idle drive busy.
 - A file that several customers want is read once, at the most urgent of their priorities. A repeated request counts once.
-- The same input always gives the same plan.
+- The same input always gives the same plan, on any number of cores.
 - Names of files and customers are matched and written exactly, even if a spreadsheet would take one for a formula.
 - These are refused: a blank name, a customer who's listed twice, a request from one who isn't listed, a file with no header, and a copy that runs past the end of its tape.
 - Among the copies of requested files, these are refused too: two with one number on one tape, tape labels that differ only by case or surrounding spaces, and sizes that add up to 2^63 bytes. Offsets are trusted, even where copies overlap.
