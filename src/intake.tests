@@ -64,6 +64,15 @@ test "a copy can't be both healthy and damaged, nor a tape have two spellings" {
   }) fails :respelled_tape
 }
 
+test "a label's case and spaces needn't be ASCII to make a second spelling" {
+  var intake = started()
+  intake.add_copy(CatalogRow { ..copy_of_a(), tape: "É1" })
+  intake.add_copy(CatalogRow { ..copy_of_a(), tape: "E1" })
+  respelled = each("é1", "E\u{301}1", "E1\u{a0}", "\u{3000}E1")
+  row = CatalogRow { ..copy_of_a(), tape: respelled, number: 8 }
+  expect intake.add_copy(row) fails :respelled_tape
+}
+
 test "sizes whose sum overflows are refused" {
   var intake = started(wrap_bytes: 1 << 62)
   intake.add_copy(CatalogRow { ..copy_of_a(), size: 1 << 62 })
