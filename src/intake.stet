@@ -1,5 +1,6 @@
 // Builds a Restore from the rows of the input files, and refuses rows that contradict each other.
 import csv
+import unicode
 import ./library { Layout }
 import ./motion { ByteCount, Extent }
 import ./restore { CustomerId, FileCopy, FileId, Health, Priority, Restore, TapeId }
@@ -79,7 +80,7 @@ pub fn Intake.add_copy(edit self, row: CatalogRow) {
 
 // If one cartridge were known by two spellings, it could be planned into two drives at once.
 fn Intake.tape_id(edit self, label: Str) -> TapeId {
-  id = @tape_ids.get_or_insert_by(label.trim().upper_ascii(), () => @restore.add_tape(label))
+  id = @tape_ids.get_or_insert_by(unicode.name_key(label), () => @restore.add_tape(label))
   if @restore.tapes[id] != label { fail Conflict.respelled_tape }
   id
 }
