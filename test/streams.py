@@ -1,0 +1,36 @@
+#!/usr/bin/env python3
+"""Plans the example with $PROGRAM, when one of its streams misbehaves."""
+import os
+import subprocess
+from pathlib import Path
+
+EXAMPLE = Path(__file__).resolve().parent.parent / "example"
+MIB = 1 << 20
+
+
+def command(out, **replaced):
+    inputs = {path.stem: path for path in EXAMPLE.iterdir()} | replaced
+    options = [f"--{name}={path}" for name, path in inputs.items()]
+    return [os.environ["PROGRAM"], *options, f"--out={out}"]
+
+
+def refusal(name, start, repeated):
+    """Feeds one input without end, and returns the message. It has to come within a few MiB."""
+    arguments = command("refused", **{name: "/dev/stdin"})
+    with subprocess.Popen(arguments, 0, stdin=subprocess.PIPE, stderr=subprocess.PIPE) as tool:
+        try:
+            tool.stdin.write(start)
+            for _ in range(8):
+                tool.stdin.write(repeated * (MIB // len(repeated)))
+        except BrokenPipeError:
+            assert tool.wait() == 2 and not os.path.exists("refused"), (name, start, repeated)
+            return tool.stderr.read().decode().removeprefix("tape-restore: /dev/stdin: ")
+        raise AssertionError(f"--{name} is still being read after 8 MiB of {repeated}")
+
+
+def main():
+    assert refusal("catalog", b"", b"a,T,1,0,1,healthy\r") == "line 1: a row is too long\n"
+
+
+if __name__ == "__main__":
+    main()
