@@ -28,8 +28,20 @@ def refusal(name, start, repeated):
         raise AssertionError(f"--{name} is still being read after 8 MiB of {repeated}")
 
 
-def main():
+def endless_input_is_refused():
+    assert refusal("library", b"{", b" ") == "it's too large\n"
     assert refusal("catalog", b"", b"a,T,1,0,1,healthy\r") == "line 1: a row is too long\n"
+    for name in ["customers", "requests", "catalog"]:
+        rows = (EXAMPLE / f"{name}.csv").read_bytes()
+        for before in [b"", rows]:
+            line = before.count(b"\n") + 1
+            for start, repeated in [(b"", b"a"), (b"", b","), (b'"', b"a"), (b'"', b"a" * 99 + b"\n")]:
+                message = refusal(name, before + start, repeated)
+                assert message == f"line {line}: a row is too long\n", (name, repeated, message)
+
+
+def main():
+    endless_input_is_refused()
 
 
 if __name__ == "__main__":
