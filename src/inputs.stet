@@ -7,6 +7,10 @@ import ./intake { CatalogRow, Conflict, CustomerRow, Intake, RequestRow }
 import ./library { Layout, Library }
 import ./restore { Restore }
 
+// Nothing longer is read into memory, since it may be a whole catalog in the wrong place or format.
+const max_library_bytes = 1 << 20
+const max_row_bytes = 1 << 20
+
 // The message names the file, and the place in it.
 pub data BadInput { message: Text }
 
@@ -14,10 +18,14 @@ fn bad_input(file: cli.File, problem: Str) -> BadInput {
   BadInput { message: "{file.text()}: {problem}" }
 }
 
+fn invalid_line(file: cli.File, line: Int, kind: csv.ErrorKind) -> BadInput {
+  bad_input(file, "line {line}: {kind.message()}")
+}
+
 fn unreadable(e: io.Error) -> BadInput { BadInput { message: "{e.unquoted()}" } }
 
 pub fn read_library(file: cli.File) -> Library {
-  bytes = io.read(file.path()) catch e { fail unreadable(e) }
+  bytes = io.read(file.path(), max_bytes: max_library_bytes) catch e { fail unreadable(e) }
   json.decode_strict<Library>(bytes) catch e { fail bad_input(file, "{e}") }
 }
 
@@ -37,13 +45,18 @@ pub fn read_restore(
 // Holds only one row in memory at a time.
 fn each_row<T: csv.Csv + Owned>(file: cli.File, add: fn(T) fails Conflict) {
   var input = io.reader(file.path()) catch e { fail unreadable(e) }
-  var rows = csv.named_line_reader(',')
+  var rows = csv.named_line_reader_with(csv.Options { max_row_bytes }), line_number = 0
   loop {
-    line = input.read_until('\n') catch e { fail unreadable(e) }
+    line_number += 1
+    line = input.read_until('\n', max_row_bytes) catch e {
+      if e.reason is :too_large { fail invalid_line(file, line_number, :row_too_long) }
+      fail unreadable(e)
+    }
+
     outcome = if line is some(bytes) { rows.add_line(concat([bytes, "\n"])) } else { rows.end() }
     match outcome {
       :need_input => {}
-      :invalid(kind) => fail bad_input(file, "line {rows.error_line()}: {kind.message()}")
+      :invalid(kind) => fail invalid_line(file, rows.error_line(), kind)
       :row => {
         row = rows.decode<T>() catch e { fail bad_input(file, e.text()) }
         add(row) catch conflict { fail bad_input(file, "line {rows.line}: {conflict.message}") }
