@@ -40,8 +40,24 @@ def endless_input_is_refused():
                 assert message == f"line {line}: a row is too long\n", (name, repeated, message)
 
 
+def a_saved_plan_exits_with_0():
+    """The summary goes to a full disk, or to a reader that has stopped, as `head` does."""
+    reader, closed = os.pipe()
+    os.close(reader)
+    full = os.open("/dev/full", os.O_WRONLY)
+    warning = b"tape-restore: the plan is saved, but its summary couldn't be printed: "
+    for out, stdout, stderr in [("a", closed, None), ("b", full, None), ("c", full, full)]:
+        tool = subprocess.run(command(out), stdout=stdout, stderr=stderr or subprocess.PIPE)
+        assert tool.returncode == 0 and os.path.exists(f"{out}/arm.csv"), tool
+        if stdout == closed:
+            assert tool.stderr == b"", tool
+        elif stderr is None:
+            assert tool.stderr.startswith(warning), tool
+
+
 def main():
     endless_input_is_refused()
+    a_saved_plan_exits_with_0()
 
 
 if __name__ == "__main__":
