@@ -37,6 +37,10 @@ fn save(folder: cli.File, files: [Report]) {
 }
 
 fn run(options: Options) {
+  // Nothing fails once the plan is saved. Any other way to print ends the program if it can't.
+  claim if save returned _ { succeeds }
+  claim never uses Stdout except [io.write_stdout]
+
   library = inputs.read_library(options.library)
   restore = inputs.read_restore(library.tape, options.customers, options.requests, options.catalog)
   planned = plan.make(library, restore)
