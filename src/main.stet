@@ -45,7 +45,16 @@ fn run(options: Options) {
   restore = inputs.read_restore(library.tape, options.customers, options.requests, options.catalog)
   planned = plan.make(library, restore)
   save(options.out, reports.all(restore, planned))
-  Console.print(summary.text(library, restore, planned).trim_end())
+  print_summary(summary.text(library, restore, planned))
+}
+
+// A reader that has stopped, as `head` does, needs no warning.
+fn print_summary(text: Str) {
+  io.write_stdout(text) catch e {
+    if e.reason is not :closed {
+      io.print_error("tape-restore: the plan is saved, but its summary couldn't be printed: {e}")
+    }
+  }
 }
 
 fn report_error(exit_code: u8, message: Str) -> u8 {
