@@ -271,6 +271,13 @@ test "a name with quotes, commas and line breaks is written as it was read" with
   })
 }
 
+test "two columns that aren't used may have one name" with scenarios {
+  with_example(() => {
+    write_file("requests.csv", "id,customer,id,file\n1,clinic,2,scans/jan.tar\n")
+    expect run_tool().stdout.starts_with("Reads 1 file from 1 tape on 1 drive. Unavailable: 0.")
+  })
+}
+
 test "with nothing to read, no customer has a finish time" with scenarios {
   with_example(() => {
     write_file("requests.csv", "customer,file\nclinic,gone\n")
