@@ -278,6 +278,33 @@ test "two columns that aren't used may have one name" with scenarios {
   })
 }
 
+type Column = id | note | customer | priority | file | tape | health
+
+test "added columns change nothing, unless they repeat one that's used, which is refused" (
+  added: List<(Column, u8)>,
+) with scenarios {
+  name = each("customers.csv", "requests.csv", "catalog.csv")
+  with_example(() => {
+    expected = run_command(arguments.replace("--out plan", "--out usual"))
+    var rows = text_of(name).lines().map(line => line.split(',').map(cell => Text(cell)))
+    used = rows[0]
+    for (column, position) in added {
+      place = Int(position) % (rows[0].size + 1)
+      for i, edit row in rows {
+        row.insert(place, if i == 0 { column.name } else { "7" })
+      }
+    }
+
+    write_file(name, rows.map(row => row.join(",")).join("\n"))
+    if used.first_where(column => rows[0].count(other => other == column) > 1) is some(repeated) {
+      stderr = "tape-restore: {name}: the header has more than one column \"{repeated}\"\n"
+      expect run_tool() == CommandResult { exit_code: 2, stderr }
+    } else {
+      expect run_tool() == expected
+    }
+  })
+}
+
 test "with nothing to read, no customer has a finish time" with scenarios {
   with_example(() => {
     write_file("requests.csv", "customer,file\nclinic,gone\n")
