@@ -45,7 +45,9 @@ pub fn read_restore(
 // Holds only one row in memory at a time.
 fn each_row<T: csv.Csv + Owned>(file: cli.File, add: fn(T) fails Conflict) {
   var input = io.reader(file.path()) catch e { fail unreadable(e) }
-  var rows = csv.named_line_reader_with(csv.Options { max_row_bytes }), line_number = 0
+  header_rules = csv.HeaderRules { duplicate_names: :first }
+  var rows = csv.named_line_reader_with(csv.Options { header_rules, max_row_bytes })
+  var line_number = 0
   loop {
     line_number += 1
     line = input.read_until('\n', max_row_bytes) catch e {
@@ -53,7 +55,9 @@ fn each_row<T: csv.Csv + Owned>(file: cli.File, add: fn(T) fails Conflict) {
       fail unreadable(e)
     }
 
+    had_header = not rows.names.is_empty()
     outcome = if line is some(bytes) { rows.add_line(concat([bytes, "\n"])) } else { rows.end() }
+    if not had_header { refuse_repeated_columns<T>(file, rows.names) }
     match outcome {
       :need_input => {}
       :invalid(kind) => fail invalid_line(file, rows.error_line(), kind)
@@ -69,5 +73,14 @@ fn each_row<T: csv.Csv + Owned>(file: cli.File, add: fn(T) fails Conflict) {
   // An export that failed and left an empty file mustn't pass for an empty list.
   for name in csv.column_names<T>() {
     if not rows.names.has(name) { fail bad_input(file, "the header has no column \"{name}\"") }
+  }
+}
+
+// Only the columns that aren't used may share a name.
+fn refuse_repeated_columns<T: csv.Csv>(file: cli.File, header: [Text]) {
+  for name in csv.column_names<T>() {
+    if header.count(other => other == name) > 1 {
+      fail bad_input(file, "the header has more than one column \"{name}\"")
+    }
   }
 }
