@@ -1,4 +1,4 @@
-import ./fixtures { restore_of, small_library, stored }
+import ./fixtures { mb, restore_of, small_library, stored }
 import ./intake { CatalogRow }
 
 // Each tape and its files, as in "A:abc B:d", by label and name.
@@ -46,4 +46,26 @@ test "other copies aren't read if hurrying would then cost more than they save" 
   // Moving c and d to A would save time, but less than it would cost to read a ahead of them.
   catalog = row_of("a.cd", "A", 1980) + row_of(".bcd", "B", 200)
   expect selected([("ann", 1, "a"), ("bo", 2, "b c d")], catalog) == "A:a B:bcd"
+}
+
+test "nor if hurrying the first choice would have saved more than they do" {
+  // Moving g to A saves time at first. Without g, A is quicker still with ann's files in front.
+  copies = [
+    ("a", "A", 0, 798),
+    ("b", "A", 1019, 2),
+    ("c", "A", 1060, 754),
+    ("g", "A", 2765, 76),
+    ("d", "A", 2841, 374),
+    ("f", "A", 4110, 49),
+    ("e", "A", 4159, 730),
+    ("h", "B", 804, 11),
+    ("g", "B", 2661, 76),
+    ("i", "B", 4006, 157),
+  ]
+
+  catalog = copies.map(((file, tape, offset_mb, size_mb)) => {
+    CatalogRow { ..stored(file, tape, offset_mb), size: size_mb * mb }
+  })
+
+  expect selected([("ann", 1, "d e c b a"), ("bo", 2, "i f h g")], catalog) == "A:abcdef B:ghi"
 }
