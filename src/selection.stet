@@ -57,6 +57,12 @@ pub fn draft(library: Library, restore: Restore) -> Draft {
   claim urgency.are_due(restore, result.queue)
   claim restore.has_several_priorities() or is_no_slower_than_plain(library, restore, result.queue)
 
+  // Revising the first choice never costs drive time, once both are in their final order.
+  claim if restore.has_several_priorities() {
+    unrevised = ordering.as_usual(library, restore, choice.choose_copies(library, restore))
+    jobs.drive_time(library, result.queue) <= jobs.drive_time(library, unrevised)
+  }
+
   var router = Router.new(library)
   reads = choice.choose_copies(library, restore)
   first = jobs.queue(edit router, restore, reads)
@@ -76,6 +82,9 @@ fn quicker_when_finished(edit orderer: Orderer, first: [Job], revised: [Job]) ->
   claim every job in result {
     jobs.loads_for(first, job.tape, job.priority) or jobs.loads_for(revised, job.tape, job.priority)
   }
+
+  claim jobs.drive_time(orderer.library, result)
+    <= jobs.drive_time(orderer.library, ordering.finished(orderer.library, orderer.restore, first))
 
   hurried = orderer.finish(revised)
   if revised == first or hurried == revised { return hurried }
