@@ -13,7 +13,7 @@ pub spec fn as_usual(library: Library, restore: Restore, reads: [Read]) -> List<
   finished(library, restore, jobs.usual_queue(library, restore, reads))
 }
 
-pub spec fn finished(library: Library, restore: Restore, queue: [Job]) -> List<Job> {
+spec fn finished(library: Library, restore: Restore, queue: [Job]) -> List<Job> {
   versions = queue.map(job => hurry.hurried_job(library, restore, job))
   last_tape.settled(library, restore, hurry.hurried(library, restore, queue, versions))
 }

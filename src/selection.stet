@@ -68,31 +68,16 @@ pub fn draft(library: Library, restore: Restore) -> Draft {
   first = jobs.queue(edit router, restore, reads)
   var best = revise(edit router, restore, reads, first)
   var orderer = Orderer.new(router, restore)
-  if restore.has_several_priorities() { best = quicker_when_finished(edit orderer, first, best) }
-  proof urgency.due_as_chosen(restore, reads, best)
-  Draft { queue: best, orderer }
-}
-
-// Reading urgent files first may cost more drive time than the revision saved.
-fn quicker_when_finished(edit orderer: Orderer, first: [Job], revised: [Job]) -> List<Job> {
-  proved require is_complete(orderer.library, orderer.restore, first)
-  proved require is_complete(orderer.library, orderer.restore, revised)
-  claim orderer.is_for(old orderer.library, old orderer.restore)
-  claim orderer.is_final(result)
-  claim every job in result {
-    jobs.loads_for(first, job.tape, job.priority) or jobs.loads_for(revised, job.tape, job.priority)
+  if restore.has_several_priorities() {
+    // Reading urgent files first changes both drive times, and may undo what the revision saved.
+    unrevised = orderer.order(reads)
+    revised = if best == first { unrevised } else { orderer.finish(best) }
+    is_slower = jobs.drive_time(library, revised) > jobs.drive_time(library, unrevised)
+    best = if is_slower { unrevised } else { revised }
   }
 
-  claim jobs.drive_time(orderer.library, result)
-    <= jobs.drive_time(orderer.library, ordering.finished(orderer.library, orderer.restore, first))
-
-  hurried = orderer.finish(revised)
-  if revised == first or hurried == revised { return hurried }
-
-  unrevised = orderer.finish(first)
-  is_slower =
-    jobs.drive_time(orderer.library, hurried) > jobs.drive_time(orderer.library, unrevised)
-  if is_slower { unrevised } else { hurried }
+  proof urgency.due_as_chosen(restore, reads, best)
+  Draft { queue: best, orderer }
 }
 
 pub spec fn adds_no_tape(chosen: [Read], queue: [Job]) -> Bool {
