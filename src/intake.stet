@@ -28,7 +28,7 @@ pub table Conflict  | message: Str {
   repeated_customer | "this customer is listed twice"
   unknown_customer  | "this customer isn't in the customers file"
   past_end_of_tape  | "this copy runs past the end of the tape"
-  respelled_tape    | "this tape's label differs from an earlier one only by case or spaces"
+  respelled_tape    | "this tape's label differs from an earlier one only in case, spaces or encoding"
   repeated_number   | "this tape already has a file with this number"
   too_many_bytes    | "the sizes add up to 2^63 bytes or more"
 }
