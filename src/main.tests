@@ -150,13 +150,15 @@ test "mirrored tapes aren't both read at length for two priorities" with scenari
 }
 
 // Each tape has a label and its files, which lie back to back. f1, f2 and f3 have 15,000 MB, "far"
-// has 40,000 and the others have 600.
+// has 40,000 and the others have 600, unless a size is given, as in g:3000.
 fn back_to_back(tapes: [(Str, Str)]) -> Text {
   var catalog = "file,tape,number,offset,size,health\n"
   for (tape, files) in tapes {
     var offset = 0
-    for i, file in files.words().list() {
-      size = mb * if file == "far" { 40_000 } else if file.starts_with("f") { 15_000 } else { 600 }
+    for i, word in files.words().list() {
+      (file, size_mb) = word.cut(':')
+      usual_mb = if file == "far" { 40_000 } else if file.starts_with("f") { 15_000 } else { 600 }
+      size = mb * (size_mb?.to_int() else usual_mb)
       catalog.add("{file},{tape},{i + 1},{offset},{size},healthy\n")
       offset += size
     }
@@ -258,6 +260,108 @@ test "a file of a priority in between is read from the lighter tape too" with sc
     """
   requests = "{busy_studio}museum,u\nclinic,w\n"
   expect_summary(catalog, "clinic,1\nmuseum,2\nstudio,3\n", requests, stdout)
+}
+
+const busy_studio_and_clinic = "{busy_studio}studio,h\nclinic,u\nclinic,v\n"
+
+test "an urgent customer doesn't wait for a lighter tape that they don't need" with scenarios {
+  catalog = back_to_back([("A", "f1 f2 f3 u v"), ("B", "u v g:3000"), ("C", "v h")])
+  stdout = """
+    Reads 7 files from 3 tapes on 1 drive. Unavailable: 0.
+    Reading and winding take 0:04:37 of drive time, against 0:04:37 by number.
+    The last cartridge is put back after 0:07:40.
+
+    customer  priority  read  unavailable   finish
+    clinic           1     2            0  0:00:31
+    studio           2     5            0  0:07:01
+
+    """
+  expect_summary(catalog, "clinic,1\nstudio,2\n", busy_studio_and_clinic, stdout)
+}
+
+test "nor with two drives" with scenarios {
+  catalog = back_to_back([("A", "f1 f2 f3 u v"), ("B", "u v g:12000"), ("C", "h:9000 v")])
+  stdout = """
+    Reads 7 files from 3 tapes on 2 drives. Unavailable: 0.
+    Reading and winding take 0:06:06 of drive time, against 0:06:06 by number.
+    The last cartridge is put back after 0:05:16.
+
+    customer  priority  read  unavailable   finish
+    clinic           1     2            0  0:00:31
+    studio           2     5            0  0:03:11
+
+    """
+  expect_summary(catalog, "clinic,1\nstudio,2\n", busy_studio_and_clinic, stdout, 2)
+}
+
+test "two needless tapes both go back" with scenarios {
+  catalog =
+    back_to_back([("A", "f1 f2 f3 u v w"), ("B", "u v w g:3000"), ("C", "v h"), ("D", "w k:1200")])
+  stdout = """
+    Reads 9 files from 4 tapes on 1 drive. Unavailable: 0.
+    Reading and winding take 0:04:52 of drive time, against 0:04:52 by number.
+    The last cartridge is put back after 0:08:56.
+
+    customer  priority  read  unavailable   finish
+    clinic           1     3            0  0:00:33
+    studio           2     6            0  0:08:17
+
+    """
+  requests = "{busy_studio}studio,h\nstudio,k\nclinic,u\nclinic,v\nclinic,w\n"
+  expect_summary(catalog, "clinic,1\nstudio,2\n", requests, stdout)
+}
+
+test "a tape that's put back is loaded when its remaining files call for it" with scenarios {
+  catalog = back_to_back([("A", "f1 f2 f3 u v"), ("B", "u v g:3000"), ("C", "v h")])
+  stdout = """
+    Reads 7 files from 3 tapes on 1 drive. Unavailable: 0.
+    Reading and winding take 0:04:37 of drive time, against 0:04:37 by number.
+    The last cartridge is put back after 0:07:40.
+
+    customer  priority  read  unavailable   finish
+    clinic           1     2            0  0:00:31
+    museum           2     1            0  0:01:57
+    studio           3     4            0  0:05:33
+
+    """
+  requests = "{busy_studio}museum,h\nclinic,u\nclinic,v\n"
+  expect_summary(catalog, "clinic,1\nmuseum,2\nstudio,3\n", requests, stdout)
+}
+
+test "an early tape stays if the other urgent tape's copy is damaged" with scenarios {
+  catalog = back_to_back([("A", "f1 f2 f3 u v"), ("B", "u v g:3000"), ("C", "v h")])
+    .replace("v,B,2,600000000,600000000,healthy", "v,B,2,600000000,600000000,damaged")
+  stdout = """
+    Reads 7 files from 3 tapes on 1 drive. Unavailable: 0.
+    Reading and winding take 0:04:37 of drive time, against 0:04:37 by number.
+    The last cartridge is put back after 0:07:40.
+
+    customer  priority  read  unavailable   finish
+    clinic           1     2            0  0:01:39
+    studio           2     5            0  0:05:33
+
+    """
+  expect_summary(catalog, "clinic,1\nstudio,2\n", busy_studio_and_clinic, stdout)
+}
+
+test "an early tape that helps stays early" with scenarios {
+  catalog = back_to_back([
+    ("A", "f1:20000 f2:10000 u:9000 v:9000"),
+    ("B", "u:9000 v:9000 g:3000"),
+    ("C", "v:9000 h"),
+  ])
+  stdout = """
+    Reads 6 files from 3 tapes on 2 drives. Unavailable: 0.
+    Reading and winding take 0:05:21 of drive time, against 0:05:21 by number.
+    The last cartridge is put back after 0:05:51.
+
+    customer  priority  read  unavailable   finish
+    clinic           1     2            0  0:01:09
+    studio           2     4            0  0:04:14
+
+    """
+  requests = busy_studio_and_clinic.replace("studio,f3\n", "")
+  expect_summary(catalog, "clinic,1\nstudio,2\n", requests, stdout, 2)
 }
 
 test "a name with quotes, commas and line breaks is written as it was read" with scenarios {

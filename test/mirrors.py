@@ -27,8 +27,8 @@ IN_ORDER = [("studio", f"f{n}") for n in range(1, FILES + 1)]
 def plan_times(name, priorities, requests, catalog=ONE_PAIR):
     """Returns the drive time and each customer's finish, as hours, minutes and seconds."""
     summary = plan_and_audit(name, catalog, priorities, requests).summary
-    tapes = len({copy.tape for copy in catalog})
-    assert summary.startswith(f"Reads 40,000 files from {tapes} tapes"), summary
+    files, tapes = len({copy.file for copy in catalog}), len({copy.tape for copy in catalog})
+    assert summary.startswith(f"Reads {files:,} files from {tapes} tapes"), summary
     found = re.findall(r"^(\w+) .*?(\d+):(\d+):(\d+)", summary, re.MULTILINE)
     times = {word: tuple(map(int, time)) for word, *time in found}
     return times["Reading"], {customer: times[customer] for customer in priorities}

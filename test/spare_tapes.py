@@ -1,0 +1,43 @@
+#!/usr/bin/env python3
+"""Plans 40,000 files, where lighter tapes hold copies that an urgent customer has no need of."""
+from full_size import LIBRARY, MB, Copy
+from mirrors import plan_times
+
+SIZE = 100 * MB
+
+
+def bulk(tape, count):
+    """Names files of the studio's that are only on this tape."""
+    return [f"studio-{tape}-{n}" for n in range(count)]
+
+
+def restore(tapes):
+    """Returns the priorities, the requests and the catalog. Each tape's files lie back to back."""
+    catalog = [
+        Copy(file, tape, place + 1, place * SIZE, SIZE, "healthy")
+        for tape, files in tapes.items()
+        for place, file in enumerate(files)
+    ]
+    files = dict.fromkeys(copy.file for copy in catalog)
+    requests = [("studio" if file.startswith("studio") else "clinic", file) for file in files]
+    return {"clinic": 1, "studio": 2}, requests, catalog
+
+
+def three_tapes(place):
+    """The clinic's files come after so many of the studio's on the busy tape."""
+    busy = bulk("A1", 20_000)
+    return restore({
+        "A1": busy[:place] + ["u", "v"] + busy[place:],
+        "B1": ["u", "v"] + bulk("B1", 12_000),
+        "C1": ["v"] + bulk("C1", 8_000),
+    })
+
+
+def main():
+    LIBRARY["drives"] = 1
+    driven, finish = plan_times("loaded-first", *three_tapes(20_000))
+    assert driven == (3, 42, 47) and finish["clinic"] == (0, 0, 28), (driven, finish)
+
+
+if __name__ == "__main__":
+    main()
