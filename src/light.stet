@@ -12,8 +12,19 @@ import ./timing
 pub spec fn is_no_better(library: Library, restore: Restore, queue: [Job]) -> Bool {
   first = queue.first() else return true
   rival = ordering.as_usual(library, restore, choose_copies(restore, queue, first.priority))
-  saved = timing.total_wait(library, restore, queue, first.priority)
-    - timing.total_wait(library, restore, rival, first.priority)
+  gains_nothing(library, restore, queue, rival, first.priority)
+}
+
+// The rival doesn't save this priority's customers more waiting than it adds in drive time.
+pub spec fn gains_nothing(
+  library: Library,
+  restore: Restore,
+  queue: [Job],
+  rival: [Job],
+  priority: Priority,
+) -> Bool {
+  saved = timing.total_wait(library, restore, queue, priority)
+    - timing.total_wait(library, restore, rival, priority)
   added = jobs.drive_time(library, rival) - jobs.drive_time(library, queue)
   saved <= max(added, 0)
 }
@@ -96,6 +107,31 @@ pub fn choose_copies(restore: Restore, queue: [Job], priority: Priority) -> List
   moved
 }
 
+// Starts from the queue's copies, and moves this priority's files off a spare tape. Each goes to
+// the lightest of the other tapes that are loaded for that priority.
+pub fn put_back(restore: Restore, queue: [Job], priority: Priority, tape: TapeId) -> List<Read> {
+  claim if jobs.are_whole(restore, queue) { choice.is_whole(restore, result) }
+  claim result.size == jobs.reads_by_file(queue).size
+  claim if jobs.have_different_tapes(queue) {
+    urgent = queue.filter(job => job.priority == priority and job.tape != tape)
+    every i, item in jobs.reads_by_file(queue) {
+      if item.source.tape == tape and restore.files[item.file].priority == priority {
+        result[i].file == item.file and is_lightest(restore, urgent, priority, result[i])
+      } else {
+        result[i] == item
+      }
+    }
+  }
+
+  others = queue.filter(job => job.priority == priority and job.tape != tape)
+  bytes_on = Map.of(others, job => (job.tape, less_urgent_bytes(restore, job, priority)))
+  jobs.reads_by_file(queue).map(item => {
+    file = restore.files[item.file]
+    if item.source.tape != tape or file.priority != priority { return item }
+    Read { ..item, source: lightest_copy(restore, bytes_on, file) }
+  })
+}
+
 spec fn has_fewest_bytes(
   restore: Restore,
   bytes_on: Map<TapeId, Int>,
@@ -117,7 +153,7 @@ fn lightest_copy(restore: Restore, bytes_on: Map<TapeId, Int>, file: File) -> Fi
 
   file.healthy_copies().filter(source => bytes_on.has(source.tape)).min_by(source => {
     (bytes_on[source.tape], restore.tapes[source.tape][..], source.number)
-  }) else panic("the queue reads this file")
+  }) else panic("one of these tapes has a healthy copy")
 }
 
 fn less_urgent_bytes(restore: Restore, job: Job, priority: Priority) -> Int {

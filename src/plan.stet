@@ -9,6 +9,7 @@ import ./plain
 import ./read_order
 import ./restore { FileId, Restore }
 import ./selection
+import ./spare
 import ./timetable { Mount }
 import ./timing { Timing, are_in_turn_during }
 import ./urgency
@@ -49,6 +50,11 @@ pub fn make(library: Library, restore: Restore) -> Plan {
 
   // With several, the light choice never saves more urgent waiting than it adds in drive time.
   claim if restore.has_several_priorities() { light.is_no_better(library, restore, result.jobs) }
+
+  // Nor does putting back one spare tape, where there are at most 20.
+  claim if restore.has_several_priorities() {
+    spare.none_is_needless(library, restore, result.jobs, 20)
+  }
 
   // Neither saving drive time nor serving urgent files sooner adds a tape.
   claim selection.adds_no_tape(choice.choose_copies(library, restore), result.jobs)

@@ -1,5 +1,5 @@
 import random
-import ./fixtures { drawn_catalog, drawn_files, restore_of, small_library, stored }
+import ./fixtures { drawn_catalog, drawn_files, mb, restore_of, small_library, stored }
 import ./intake { CatalogRow, CustomerRow, Intake, RequestRow }
 import ./library { Layout }
 import ./restore { Customer, Health }
@@ -140,30 +140,66 @@ test "with one drive, no other order of the tapes finishes the most urgent custo
   }
 }
 
-// The catalog's rows for the light choice, worked out from the plan alone.
-fn light_rows(wanted: Restore, planned: Plan, catalog: [CatalogRow]) -> List<CatalogRow> {
+// A choice of copies as rows of the catalog, worked out apart from the planner.
+data Rows { urgent: List<CatalogRow>, others: List<CatalogRow> }
+
+fn rows_of(wanted: Restore, planned: Plan, catalog: [CatalogRow]) -> Rows {
+  var rows = Rows { urgent: [], others: [] }
   reads = planned.jobs.flat_map(job => job.reads)
-  urgent = reads.map(item => wanted.files[item.file].priority).min()
-  var bytes_on = Map<Text, Int>()
+  first = reads.map(item => wanted.files[item.file].priority).min()
   for item in reads {
-    is_urgent = wanted.files[item.file].priority == urgent
-    bytes_on.get_or_insert(wanted.tapes[item.source.tape], 0) += if is_urgent {
-      0
-    } else {
-      item.source.extent.size
-    }
+    tape = wanted.tapes[item.source.tape]
+    row = catalog.first_where(row => row.tape == tape and row.number == item.source.number)
+      else panic("the catalog has this copy")
+    edit list = if wanted.files[item.file].priority == first { rows.urgent } else { rows.others }
+    list.push(row)
   }
 
-  usable = catalog
-    .filter(row => row.health == :healthy and bytes_on.has(row.tape))
-    .sorted_by(row => (bytes_on[row.tape], row.tape[..], row.number))
-  reads.filter_map(item => {
-    file = wanted.files[item.file]
-    usable.filter(row => row.file == file.name).first_where(row => {
-      file.priority == urgent
-        or (row.tape == wanted.tapes[item.source.tape] and row.number == item.source.number)
-    })
+  rows
+}
+
+// The file's healthy copy on the lightest of these tapes.
+fn Rows.lightest(self, catalog: [CatalogRow], file: Str, tapes: [Text]) -> CatalogRow? {
+  usable =
+    catalog.filter(row => row.file == file and row.health == :healthy and tapes.has(row.tape))
+  usable.min_by(row => {
+    bytes = @others.filter(other => other.tape == row.tape).sum(other => Int(other.size))
+    (bytes, row.tape[..], row.number)
   })
+}
+
+fn Rows.light(self, catalog: [CatalogRow]) -> Rows {
+  loaded = (@urgent + @others).map(row => row.tape)
+  Rows { ..self, urgent: @urgent.filter_map(row => @lightest(catalog, row.file, loaded)) }
+}
+
+// One choice for each spare tape.
+fn Rows.put_backs(self, catalog: [CatalogRow]) -> List<Rows> {
+  tapes = Set.of(@urgent.map(row => row.tape)).keys()
+  tapes.filter_map(tape => {
+    rest = tapes.filter(other => other != tape)
+    urgent = @urgent.filter_map(row => {
+      if row.tape == tape { @lightest(catalog, row.file, rest) } else { row }
+    })
+
+    if urgent.size == @urgent.size { Rows { ..self, urgent } } else { none }
+  })
+}
+
+// Plans again, with the catalog cut down to the rival's copies.
+fn expect_no_gain(library: Library, customers: [(Str, Int, Str)], planned: Plan, rival: Rows) {
+  wanted = restore_of(customers, rival.urgent + rival.others)
+  other = make(library, wanted)
+  expect other.unavailable == planned.unavailable
+
+  var saved = 0
+  for id, customer in wanted.customers {
+    if customer.priority != planned.jobs.first()?.priority { continue }
+    saved += (planned.finishes[id] else 0) - (other.finishes[id] else 0)
+  }
+
+  added = jobs.drive_time(library, other.jobs) - jobs.drive_time(library, planned.jobs)
+  expect saved <= max(added, 0)
 }
 
 test "cutting the catalog down to the light choice never saves more waiting than it costs" (
@@ -182,17 +218,53 @@ test "cutting the catalog down to the light choice never saves more waiting than
   library = small_library(1 + rng.below(3))
   wanted = restore_of(customers, catalog)
   planned = make(library, wanted)
-  lightly = make(library, restore_of(customers, light_rows(wanted, planned, catalog)))
-  expect lightly.unavailable == planned.unavailable
+  expect_no_gain(library, customers, planned, rows_of(wanted, planned, catalog).light(catalog))
+}
 
-  var saved = 0
-  for id, customer in wanted.customers {
-    if customer.priority != planned.jobs.first()?.priority { continue }
-    saved += (planned.finishes[id] else 0) - (lightly.finishes[id] else 0)
+// Up to six tapes. Each has one of the files b0 to b5, so it has to be loaded, and many of u0 to
+// u4. The sizes often tie, and a tape may have two copies of a file.
+fn overlapping_catalog(edit rng: random.Rng) -> List<CatalogRow> {
+  var catalog = List<CatalogRow>()
+  sizes_mb = List.filled_by(5, _ => 1 << rng.below(8))
+  for at, tape in ["B", "A9", "A10", "C", "a", "Z"][..3 + rng.below(4)] {
+    var files = List<(Text, Int)>(), offset_mb = 0
+    files.push(("b{at}", 1 << rng.below(11)))
+    for _ in 0..=rng.below(8) {
+      file = rng.below(5)
+      files.push(("u{file}", sizes_mb[file]))
+    }
+
+    rng.shuffle(edit files)
+    for (file, size_mb) in files {
+      health: Health = if rng.below(12) == 0 { :damaged } else { :healthy }
+      catalog.push(CatalogRow { ..stored(file, tape, offset_mb, health), size: size_mb * mb })
+      offset_mb += size_mb + if rng.below(8) == 0 { rng.below(2000) } else { 0 }
+    }
   }
 
-  added = jobs.drive_time(library, lightly.jobs) - jobs.drive_time(library, planned.jobs)
-  expect saved <= max(added, 0)
+  rng.shuffle(edit catalog)
+  catalog
+}
+
+test "nor does putting back any one spare tape" (seed: u64) {
+  var rng = random.new(seed)
+  catalog = overlapping_catalog(edit rng)
+  customers = [
+    ("ann", 2, "u0 u1 u2"),
+    ("bo", 2 + rng.below(2), "u3 u2"),
+    ("cy", 2 + rng.below(3), if rng.below(4) == 0 { "u4 b0" } else { "u4" }),
+    ("di", 3 + rng.below(2), "b1 b2"),
+    ("ed", 4, "b0 b3 b4 b5 u0"),
+    ("flo", 1, "lost"),
+  ]
+
+  library = small_library(1 + rng.below(3))
+  wanted = restore_of(customers, catalog)
+  planned = make(library, wanted)
+  chosen = rows_of(wanted, planned, catalog)
+  for rival in [chosen.light(catalog)] + chosen.put_backs(catalog) {
+    expect_no_gain(library, customers, planned, rival)
+  }
 }
 
 // Offsets and sizes are often near the largest Int.
