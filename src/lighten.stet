@@ -1,11 +1,12 @@
 // Reads urgent files from lighter tapes, where that saves their customers at least as much waiting
-// as it adds in drive time.
+// as it adds in drive time, and puts spare tapes back on the same terms.
 import ./choice
 import ./jobs { Job }
 import ./library { Library }
 import ./light
 import ./ordering { Orderer }
 import ./restore { Priority, Read, Restore }
+import ./spare
 import ./timing
 import ./urgency { is_no_worse }
 
@@ -13,6 +14,9 @@ import ./urgency { is_no_worse }
 // in between stop being tried at whichever limit comes first.
 const max_priorities = 30
 const max_searched_reads = 200_000
+
+// No more of one choice's spare tapes are tried.
+const max_spare_tapes = 20
 
 pub fn lightened(edit orderer: Orderer, queue: [Job]) -> List<Job> {
   proved require orderer.is_final(queue)
@@ -41,19 +45,34 @@ fn for_most_urgent(edit orderer: Orderer, queue: [Job]) -> List<Job> {
   claim light.is_no_better(orderer.library, orderer.restore, result)
   claim is_no_worse(orderer.library, orderer.restore, queue, result)
 
-  // Each round cuts the wait, so it ends. The second finds the same copies as the first.
+  // Each round cuts the wait, so it ends.
   var best = copy queue
   loop {
     invariant is_no_worse(orderer.library, orderer.restore, queue, best)
 
     priority = best.first()?.priority else return best
-    rival = orderer.order(light.choose_copies(orderer.restore, best, priority))
-    if not pays(orderer.library, orderer.restore, best, rival, priority) { return best }
+    lightest = orderer.order(light.choose_copies(orderer.restore, best, priority))
+    rival = if pays(orderer.library, orderer.restore, best, lightest, priority) {
+      lightest
+    } else {
+      with_tape_put_back(edit orderer, best, priority) else return best
+    }
+
     prove urgency.brings_none_above(best, rival, priority)
     proof urgency.gain_for_first_is_no_worse(orderer.library, orderer.restore, best, rival)
     proof urgency.no_worse_twice(orderer.library, orderer.restore, queue, best, rival)
     best = rival
   }
+}
+
+// Returns none if there's no spare tape that it pays to put back.
+fn with_tape_put_back(edit orderer: Orderer, queue: [Job], priority: Priority) -> List<Job>? {
+  for tape in spare.tapes(orderer.restore, queue, priority).first_items(max_spare_tapes) {
+    rival = orderer.order(light.put_back(orderer.restore, queue, priority, tape))
+    if pays(orderer.library, orderer.restore, queue, rival, priority) { return rival }
+  }
+
+  none
 }
 
 // The priorities between the first and the last that's read, if they have a file that could move.
