@@ -294,6 +294,21 @@ test "nor with two drives" with scenarios {
   expect_summary(catalog, "clinic,1\nstudio,2\n", busy_studio_and_clinic, stdout, 2)
 }
 
+test "a needless tape in the light choice doesn't keep a customer on the busy one" with scenarios {
+  catalog = back_to_back([("A", "f1 f2 f3 u v"), ("B", "u v g:24000"), ("C", "v h:21000")])
+  stdout = """
+    Reads 7 files from 3 tapes on 1 drive. Unavailable: 0.
+    Reading and winding take 0:08:18 of drive time, against 0:08:18 by number.
+    The last cartridge is put back after 0:11:21.
+
+    customer  priority  read  unavailable   finish
+    clinic           1     2            0  0:00:31
+    studio           2     5            0  0:10:01
+
+    """
+  expect_summary(catalog, "clinic,1\nstudio,2\n", busy_studio_and_clinic, stdout)
+}
+
 test "two needless tapes both go back" with scenarios {
   catalog =
     back_to_back([("A", "f1 f2 f3 u v w"), ("B", "u v w g:3000"), ("C", "v h"), ("D", "w k:1200")])

@@ -38,6 +38,9 @@ def main():
     driven, finish = plan_times("loaded-first", *three_tapes(20_000))
     assert driven == (3, 42, 47) and finish["clinic"] == (0, 0, 28), (driven, finish)
 
+    driven, finish = plan_times("kept-on-the-busy-tape", *three_tapes(6_000))
+    assert driven == (3, 42, 51) and finish["clinic"] == (0, 0, 28), (driven, finish)
+
 
 if __name__ == "__main__":
     main()
