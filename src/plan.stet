@@ -51,7 +51,7 @@ pub fn make(library: Library, restore: Restore) -> Plan {
   // With several, the light choice never saves more urgent waiting than it adds in drive time.
   claim if restore.has_several_priorities() { light.is_no_better(library, restore, result.jobs) }
 
-  // Nor does putting back one spare tape, where there are at most 20.
+  // Nor does putting back one spare tape, in the plan or its light choice, if each has at most 20.
   claim if restore.has_several_priorities() {
     spare.none_is_needless(library, restore, result.jobs, 20)
   }

@@ -246,7 +246,7 @@ fn overlapping_catalog(edit rng: random.Rng) -> List<CatalogRow> {
   catalog
 }
 
-test "nor does putting back any one spare tape" (seed: u64) {
+test "nor does putting back any one spare tape, in the plan or its light choice" (seed: u64) {
   var rng = random.new(seed)
   catalog = overlapping_catalog(edit rng)
   customers = [
@@ -262,7 +262,8 @@ test "nor does putting back any one spare tape" (seed: u64) {
   wanted = restore_of(customers, catalog)
   planned = make(library, wanted)
   chosen = rows_of(wanted, planned, catalog)
-  for rival in [chosen.light(catalog)] + chosen.put_backs(catalog) {
+  lightest = chosen.light(catalog)
+  for rival in [lightest] + chosen.put_backs(catalog) + lightest.put_backs(catalog) {
     expect_no_gain(library, customers, planned, rival)
   }
 }

@@ -6,15 +6,16 @@ import ./light
 import ./ordering
 import ./restore { Priority, Restore, TapeId }
 
-// Putting back one spare tape never saves the most urgent customers more waiting than it adds in
-// drive time, if the queue and its light choice each have at most `limit` of them.
+// Putting back one spare tape, in the queue or its light choice, never saves the most urgent
+// customers more waiting than it adds in drive time, if each has at most `limit` of them.
 pub spec fn none_is_needless(library: Library, restore: Restore, queue: [Job], limit: Int) -> Bool {
   first = queue.first() else return true
   lightest =
     ordering.as_usual(library, restore, light.choose_copies(restore, queue, first.priority))
   tapes(restore, queue, first.priority).size > limit
     or tapes(restore, lightest, first.priority).size > limit
-    or none_gains(library, restore, queue, queue, first.priority)
+    or (none_gains(library, restore, queue, queue, first.priority)
+      and none_gains(library, restore, queue, lightest, first.priority))
 }
 
 // Each spare tape of `start` is put back by itself, and weighed against the queue.
