@@ -55,7 +55,9 @@ fn for_most_urgent(edit orderer: Orderer, queue: [Job]) -> List<Job> {
     rival = if pays(orderer.library, orderer.restore, best, lightest, priority) {
       lightest
     } else {
-      with_tape_put_back(edit orderer, best, priority) else return best
+      with_tape_put_back(edit orderer, best, best, priority)
+        else with_tape_put_back(edit orderer, best, lightest, priority)
+        else return best
     }
 
     prove urgency.brings_none_above(best, rival, priority)
@@ -65,10 +67,15 @@ fn for_most_urgent(edit orderer: Orderer, queue: [Job]) -> List<Job> {
   }
 }
 
-// Returns none if there's no spare tape that it pays to put back.
-fn with_tape_put_back(edit orderer: Orderer, queue: [Job], priority: Priority) -> List<Job>? {
-  for tape in spare.tapes(orderer.restore, queue, priority).first_items(max_spare_tapes) {
-    rival = orderer.order(light.put_back(orderer.restore, queue, priority, tape))
+// Puts back a spare tape of `start`. Returns none if none of them pays against the queue.
+fn with_tape_put_back(
+  edit orderer: Orderer,
+  queue: [Job],
+  start: [Job],
+  priority: Priority,
+) -> List<Job>? {
+  for tape in spare.tapes(orderer.restore, start, priority).first_items(max_spare_tapes) {
+    rival = orderer.order(light.put_back(orderer.restore, start, priority, tape))
     if pays(orderer.library, orderer.restore, queue, rival, priority) { return rival }
   }
 
