@@ -188,6 +188,18 @@ pub fn queue(edit router: Router, restore: Restore, reads: [Read]) -> List<Job> 
   queue_routes(router.library, restore, routes)
 }
 
+// The same queue, but the router remembers nothing new.
+pub fn preview(router: Router, restore: Restore, reads: [Read]) -> List<Job> {
+  claim result == usual_queue(router.library, restore, reads)
+
+  queue_routes(router.library, restore, router.preview(by_tape(restore, reads)))
+}
+
+// The jobs for a choice of copies, with neither tapes nor reads put in order.
+pub fn unordered(restore: Restore, reads: [Read]) -> List<Job> {
+  gather(restore, by_tape(restore, reads))
+}
+
 // `routes` has each tape's reads, in order.
 fn queue_routes(library: Library, restore: Restore, routes: [List<Read>]) -> List<Job> {
   claim are_jobs_for(restore, routes, result) and are_in_priority_order(result)

@@ -1,12 +1,13 @@
 // Reads urgent files from lighter tapes, where that saves their customers at least as much waiting
 // as it adds in drive time, and puts spare tapes back on the same terms.
 import ./choice
+import ./cost { pays }
 import ./jobs { Job }
 import ./library { Library }
 import ./light
 import ./ordering { Orderer }
+import ./put_back { Trials }
 import ./restore { Priority, Read, Restore }
-import ./spare
 import ./timing
 import ./urgency { is_no_worse }
 
@@ -15,9 +16,6 @@ import ./urgency { is_no_worse }
 const max_priorities = 30
 const max_searched_reads = 200_000
 
-// No more of one choice's spare tapes are tried.
-const max_spare_tapes = 20
-
 pub fn lightened(edit orderer: Orderer, queue: [Job]) -> List<Job> {
   proved require orderer.is_final(queue)
   claim orderer.is_for(old orderer.library, old orderer.restore)
@@ -25,7 +23,8 @@ pub fn lightened(edit orderer: Orderer, queue: [Job]) -> List<Job> {
   claim light.is_no_better(orderer.library, orderer.restore, result)
   claim is_no_worse(orderer.library, orderer.restore, queue, result)
 
-  var best = for_most_urgent(edit orderer, queue)
+  first = for_most_urgent(edit orderer, queue)
+  var best = copy first
   searched_before = orderer.searched_reads
   for priority in in_between(orderer.restore, best).first_items(max_priorities) {
     if orderer.searched_reads - searched_before > max_searched_reads { break }
@@ -35,7 +34,7 @@ pub fn lightened(edit orderer: Orderer, queue: [Job]) -> List<Job> {
   }
 
   // Those moves may have made other tapes the lightest.
-  for_most_urgent(edit orderer, best)
+  if best == first { first } else { for_most_urgent(edit orderer, best) }
 }
 
 fn for_most_urgent(edit orderer: Orderer, queue: [Job]) -> List<Job> {
@@ -46,7 +45,7 @@ fn for_most_urgent(edit orderer: Orderer, queue: [Job]) -> List<Job> {
   claim is_no_worse(orderer.library, orderer.restore, queue, result)
 
   // Each round cuts the wait, so it ends.
-  var best = copy queue
+  var best = copy queue, of_light = Trials.new()
   loop {
     invariant is_no_worse(orderer.library, orderer.restore, queue, best)
 
@@ -55,9 +54,10 @@ fn for_most_urgent(edit orderer: Orderer, queue: [Job]) -> List<Job> {
     rival = if pays(orderer.library, orderer.restore, best, lightest, priority) {
       lightest
     } else {
-      with_tape_put_back(edit orderer, best, best, priority)
-        else with_tape_put_back(edit orderer, best, lightest, priority)
-        else return best
+      // The light choice seldom changes from one round to the next.
+      if of_light.start != lightest { of_light = Trials.of(orderer, lightest, priority) }
+      reads = put_back.better_choice(orderer, best, of_light, priority) else return best
+      orderer.order(reads)
     }
 
     prove urgency.brings_none_above(best, rival, priority)
@@ -65,21 +65,6 @@ fn for_most_urgent(edit orderer: Orderer, queue: [Job]) -> List<Job> {
     proof urgency.no_worse_twice(orderer.library, orderer.restore, queue, best, rival)
     best = rival
   }
-}
-
-// Puts back a spare tape of `start`. Returns none if none of them pays against the queue.
-fn with_tape_put_back(
-  edit orderer: Orderer,
-  queue: [Job],
-  start: [Job],
-  priority: Priority,
-) -> List<Job>? {
-  for tape in spare.tapes(orderer.restore, start, priority).first_items(max_spare_tapes) {
-    rival = orderer.order(light.put_back(orderer.restore, start, priority, tape))
-    if pays(orderer.library, orderer.restore, queue, rival, priority) { return rival }
-  }
-
-  none
 }
 
 // The priorities between the first and the last that's read, if they have a file that could move.
@@ -170,19 +155,6 @@ fn tried(edit orderer: Orderer, queue: [Job], reads: [Read], priority: Priority)
   prove urgency.brings_none_above(queue, rival, priority)
 
   if is_better { rival } else { none }
-}
-
-// Saving drive time isn't enough, since the rival may have urgent files wait for another tape.
-fn pays(
-  library: Library,
-  restore: Restore,
-  queue: [Job],
-  rival: [Job],
-  priority: Priority,
-) -> Bool {
-  saved = timing.total_wait(library, restore, queue, priority)
-    - timing.total_wait(library, restore, rival, priority)
-  saved > 0 and saved >= jobs.drive_time(library, rival) - jobs.drive_time(library, queue)
 }
 
 fn delays_nobody_above(

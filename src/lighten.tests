@@ -1,11 +1,12 @@
 import ./fixtures { mb, restore_of, small_library, stored }
 import ./intake { CatalogRow }
+import ./library { Positive }
 import ./selection
 
-// Each tape and its files, as in "B:ba A:c", in the order that one drive reads them.
-fn planned(customers: [(Str, Int, Str)], catalog: [CatalogRow]) -> Text {
+// Each tape and its files, as in "B:ba A:c", in the order that they're loaded and read.
+fn planned(customers: [(Str, Int, Str)], catalog: [CatalogRow], drives: Positive = 1) -> Text {
   wanted = restore_of(customers, catalog)
-  selection.queue(small_library(1), wanted)
+  selection.queue(small_library(drives), wanted)
     .map(job => {
       names = job.reads.map(item => wanted.files[item.file].name)
       "{wanted.tapes[job.tape]}:{names.join("")}"
@@ -69,4 +70,19 @@ test "its customer's other files still move, where that delays nobody" {
   customers = [("ann", 1, "w"), ("bo", 2, "u v"), ("cy", 3, "X Y x y")]
   catalog = row_of("Xuw", "A") + row_of("xuw", "B") + row_of("Yv", "C") + row_of("y..v", "D")
   expect planned(customers, catalog) == "B:xw D:yv A:Xu C:Y"
+}
+
+test "the tape that saves most goes back first, and the next stays if it helps by then" {
+  // Ann would finish at 55 s with one tape or three, at 48 s with B and C, and at 45 s with B and
+  // D.
+  customers = [("ann", 1, "u v w"), ("bo", 2, "X y z")]
+  catalog = row_of("vuwX", "B") + row_of("vy", "C") + row_of("wz", "D")
+  expect planned(customers, catalog, 3) == "B:vuX D:wz C:y"
+}
+
+test "a tape stays once the tape that made it spare has gone back" {
+  // In the light choice, B and C are both spare, but w is on no other urgent tape.
+  customers = [("ann", 1, "t u v w"), ("bo", 2, "W X Y Z a b c d")]
+  catalog = row_of("XYZtuvw", "A") + row_of("tuvW", "E") + row_of("uwa", "B") + row_of("vwbcd", "C")
+  expect planned(customers, catalog) == "B:uwa E:tvW A:XYZ C:bcd"
 }

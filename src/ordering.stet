@@ -57,6 +57,15 @@ pub fn Orderer.order(edit self, reads: [Read]) -> List<Job> {
   @finish(queue)
 }
 
+// The same jobs, but it remembers nothing new, so several choices can be ordered side by side.
+pub fn Orderer.preview(self, reads: [Read]) -> List<Job> {
+  claim result == as_usual(@library, @restore, reads)
+
+  queue = jobs.preview(@router, @restore, reads)
+  hurried = hurry.hurried(@library, @restore, queue, @preview_versions(queue))
+  last_tape.settled(@library, @restore, hurried)
+}
+
 // Takes what `jobs.queue` returned.
 pub fn Orderer.finish(edit self, queue: [Job]) -> List<Job> {
   proved require jobs.is_complete(@library, @restore, queue)
@@ -79,8 +88,7 @@ fn Orderer.versions_of(edit self, queue: [Job]) -> List<Job> {
   claim result.size == queue.size
     and every i, job in queue { hurry.is_version(@library, result[i], job) }
 
-  versions =
-    parallel.map(queue, job => @known.get(job) else hurry.hurried_job(@library, @restore, job))
+  versions = @preview_versions(queue)
   for at, job in queue {
     if @known.has(job) { continue }
     @known[job] = versions[at]
@@ -88,4 +96,8 @@ fn Orderer.versions_of(edit self, queue: [Job]) -> List<Job> {
   }
 
   versions
+}
+
+fn Orderer.preview_versions(self, queue: [Job]) -> List<Job> {
+  parallel.map(queue, job => @known.get(job) else hurry.hurried_job(@library, @restore, job))
 }

@@ -53,12 +53,17 @@ pub fn Router.quickest_each(edit self, tapes: [List<Read>]) -> List<List<Read>> 
     is_permutation(order, tapes[i]) and is_no_slower_than_by_number(@library, order)
   }
 
-  orders = parallel.map(tapes, reads => @known.get(reads) else quickest(@library, reads))
+  orders = @preview(tapes)
   for at, reads in tapes {
     if not @known.has(reads) { @known[reads] = orders[at] }
   }
 
   orders
+}
+
+// The same orders, but it remembers nothing new.
+pub fn Router.preview(self, tapes: [List<Read>]) -> List<List<Read>> {
+  parallel.map(tapes, reads => @known.get(reads) else quickest(@library, reads))
 }
 
 // Reads the urgent files before the others. Returns none if that's slower than reading by number.

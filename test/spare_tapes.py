@@ -33,6 +33,17 @@ def three_tapes(place):
     })
 
 
+def many_tapes(count):
+    """B1 has all of the clinic's files, and each of so many light tapes has one of them."""
+    wanted = [f"v{n}" for n in range(count)]
+    light = {f"C{n}": [file] + bulk(f"C{n}", 1 + n % 7) for n, file in enumerate(wanted)}
+    return restore({
+        "A1": bulk("A1", 20_000) + ["u"] + wanted,
+        "B1": ["u"] + wanted + bulk("B1", 19_000),
+        **light,
+    })
+
+
 def main():
     LIBRARY["drives"] = 1
     driven, finish = plan_times("loaded-first", *three_tapes(20_000))
@@ -40,6 +51,10 @@ def main():
 
     driven, finish = plan_times("kept-on-the-busy-tape", *three_tapes(6_000))
     assert driven == (3, 42, 51) and finish["clinic"] == (0, 0, 28), (driven, finish)
+
+    # B1 is loaded in 27 s, and each of the 21 files takes 0.334 s.
+    _, finish = plan_times("twenty", *many_tapes(20))
+    assert finish["clinic"] == (0, 0, 35), finish
 
 
 if __name__ == "__main__":
