@@ -11,6 +11,10 @@ import ./spare
 // No more of one choice's spare tapes are tried at a time.
 const max_spare_tapes = 20
 
+pub fn can_try_all(restore: Restore, queue: [Job], priority: Priority) -> Bool {
+  spare.tapes(restore, queue, priority).size <= max_spare_tapes
+}
+
 // What it would cost to put back each spare tape of `start`, by itself.
 pub type Trials { pub readonly start: List<Job> = [], each: List<Trial> = [] }
 

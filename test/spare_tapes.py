@@ -1,6 +1,6 @@
 #!/usr/bin/env python3
 """Plans 40,000 files, where lighter tapes hold copies that an urgent customer has no need of."""
-from full_size import LIBRARY, MB, Copy
+from full_size import LIBRARY, MB, Copy, ms, plan_and_audit, read_rows, read_time, step
 from mirrors import plan_times
 
 SIZE = 100 * MB
@@ -33,15 +33,19 @@ def three_tapes(place):
     })
 
 
-def many_tapes(count):
-    """B1 has all of the clinic's files, and each of so many light tapes has one of them."""
+def plan_many(count):
+    """B1 has all of the clinic's files, and each of so many light tapes has one of them.
+
+    Returns the clinic's finish, and the CPU time that planning took.
+    """
     wanted = [f"v{n}" for n in range(count)]
-    light = {f"C{n}": [file] + bulk(f"C{n}", 1 + n % 7) for n, file in enumerate(wanted)}
-    return restore({
-        "A1": bulk("A1", 20_000) + ["u"] + wanted,
-        "B1": ["u"] + wanted + bulk("B1", 19_000),
-        **light,
+    priorities, requests, catalog = restore({
+        "A1": bulk("A1", 30_000) + ["u"] + wanted,
+        "B1": ["u"] + wanted + bulk("B1", 9_000),
+        **{f"C{n}": [file] + bulk(f"C{n}", 1 + n % 7) for n, file in enumerate(wanted)},
     })
+    run = plan_and_audit(f"{count}-spare", catalog, priorities, requests)
+    return ms(read_rows(f"{count}-spare/finish-times.csv")[0]["finish"]), run.cpu_seconds
 
 
 def main():
@@ -52,9 +56,12 @@ def main():
     driven, finish = plan_times("kept-on-the-busy-tape", *three_tapes(6_000))
     assert driven == (3, 42, 51) and finish["clinic"] == (0, 0, 28), (driven, finish)
 
-    # B1 is loaded in 27 s, and each of the 21 files takes 0.334 s.
-    _, finish = plan_times("twenty", *many_tapes(20))
-    assert finish["clinic"] == (0, 0, 35), finish
+    # Beyond the limit of twenty, forty still go back, and any more don't add to the planning.
+    LIBRARY["drives"] = 4
+    (twenty, _), (forty, usual), (_, longest) = (plan_many(count) for count in [20, 40, 200])
+    loaded = step("fetch") + step("load")
+    assert (twenty, forty) == (loaded + 21 * read_time(SIZE), loaded + 41 * read_time(SIZE))
+    assert longest < 2.5 * usual, (usual, longest)
 
 
 if __name__ == "__main__":
