@@ -130,7 +130,7 @@ fn Chooser.choose(edit self, file: File) -> FileCopy? {
   best
 }
 
-fn healthy_tapes(file: File) -> List<TapeId> {
+pub fn healthy_tapes(file: File) -> List<TapeId> {
   Set.of(file.healthy_copies().map(source => source.tape)).keys()
 }
 

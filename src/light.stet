@@ -107,27 +107,32 @@ pub fn choose_copies(restore: Restore, queue: [Job], priority: Priority) -> List
   moved
 }
 
-// Starts from the queue's copies, and moves this priority's files off a spare tape. Each goes to
-// the lightest of the other tapes that are loaded for that priority.
+// Moves this priority's files off a spare tape, to the others that are loaded for that priority.
 pub fn put_back(restore: Restore, queue: [Job], priority: Priority, tape: TapeId) -> List<Read> {
+  others = queue.filter(job => job.priority == priority and job.tape != tape)
+  gathered_on(restore, queue, priority, others)
+}
+
+// Starts from the queue's copies. Each file of this priority that isn't read from one of the kept
+// tapes moves to the lightest of them.
+pub fn gathered_on(restore: Restore, queue: [Job], priority: Priority, kept: [Job]) -> List<Read> {
   claim if jobs.are_whole(restore, queue) { choice.is_whole(restore, result) }
   claim result.size == jobs.reads_by_file(queue).size
-  claim if jobs.have_different_tapes(queue) {
-    urgent = queue.filter(job => job.priority == priority and job.tape != tape)
+  claim if jobs.have_different_tapes(kept) {
     every i, item in jobs.reads_by_file(queue) {
-      if item.source.tape == tape and restore.files[item.file].priority == priority {
-        result[i].file == item.file and is_lightest(restore, urgent, priority, result[i])
+      if restore.files[item.file].priority == priority
+          and every job in kept { job.tape != item.source.tape } {
+        result[i].file == item.file and is_lightest(restore, kept, priority, result[i])
       } else {
         result[i] == item
       }
     }
   }
 
-  others = queue.filter(job => job.priority == priority and job.tape != tape)
-  bytes_on = Map.of(others, job => (job.tape, less_urgent_bytes(restore, job, priority)))
+  bytes_on = Map.of(kept, job => (job.tape, less_urgent_bytes(restore, job, priority)))
   jobs.reads_by_file(queue).map(item => {
     file = restore.files[item.file]
-    if item.source.tape != tape or file.priority != priority { return item }
+    if file.priority != priority or bytes_on.has(item.source.tape) { return item }
     Read { ..item, source: lightest_copy(restore, bytes_on, file) }
   })
 }

@@ -6,7 +6,7 @@ import ./jobs { Job }
 import ./library { Library }
 import ./light
 import ./ordering { Orderer }
-import ./put_back { Trials }
+import ./put_back
 import ./restore { Priority, Read, Restore }
 import ./timing
 import ./urgency { is_no_worse }
@@ -15,10 +15,6 @@ import ./urgency { is_no_worse }
 // in between stop being tried at whichever limit comes first.
 const max_priorities = 30
 const max_searched_reads = 200_000
-
-// Where there are too many spare tapes to try them all, putting them back stops after this many
-// rounds.
-const max_rounds = 2
 
 pub fn lightened(edit orderer: Orderer, queue: [Job]) -> List<Job> {
   proved require orderer.is_final(queue)
@@ -49,7 +45,7 @@ fn for_most_urgent(edit orderer: Orderer, queue: [Job]) -> List<Job> {
   claim is_no_worse(orderer.library, orderer.restore, queue, result)
 
   // Each round cuts the wait, so it ends.
-  var best = copy queue, of_light = Trials.new(), rounds = 0
+  var best = copy queue, search = put_back.Search.new()
   loop {
     invariant is_no_worse(orderer.library, orderer.restore, queue, best)
 
@@ -58,14 +54,7 @@ fn for_most_urgent(edit orderer: Orderer, queue: [Job]) -> List<Job> {
     rival = if pays(orderer.library, orderer.restore, best, lightest, priority) {
       lightest
     } else {
-      is_promised = put_back.can_try_all(orderer.restore, best, priority)
-        and put_back.can_try_all(orderer.restore, lightest, priority)
-      if not is_promised and rounds >= max_rounds { return best }
-      rounds += 1
-
-      // The light choice seldom changes from one round to the next.
-      if of_light.start != lightest { of_light = Trials.of(orderer, lightest, priority) }
-      reads = put_back.better_choice(orderer, best, of_light, priority) else return best
+      reads = search.better_choice(orderer, best, lightest, priority) else return best
       orderer.order(reads)
     }
 

@@ -56,12 +56,13 @@ def main():
     driven, finish = plan_times("kept-on-the-busy-tape", *three_tapes(6_000))
     assert driven == (3, 42, 51) and finish["clinic"] == (0, 0, 28), (driven, finish)
 
-    # Beyond the limit of twenty, forty still go back, and any more don't add to the planning.
+    # The light tapes all go back. Beyond the limit of twenty, more of them don't add to the planning.
     LIBRARY["drives"] = 4
-    (twenty, _), (forty, usual), (_, longest) = (plan_many(count) for count in [20, 40, 200])
-    loaded = step("fetch") + step("load")
-    assert (twenty, forty) == (loaded + 21 * read_time(SIZE), loaded + 41 * read_time(SIZE))
-    assert longest < 2.5 * usual, (usual, longest)
+    seconds = {}
+    for count in [20, 40, 200]:
+        finish, seconds[count] = plan_many(count)
+        assert finish == step("fetch") + step("load") + (count + 1) * read_time(SIZE), (count, finish)
+    assert seconds[200] < 2.5 * seconds[40], seconds
 
 
 if __name__ == "__main__":
