@@ -8,6 +8,10 @@ import ./timing
 pub data Cost { wait: i128, drive_time: Millis }
 
 pub fn of(library: Library, restore: Restore, queue: [Job], priority: Priority) -> Cost {
+  claim timing.of(library, restore, queue) returns _
+  claim result.wait == timing.total_wait(library, restore, queue, priority)
+  claim result.drive_time == jobs.drive_time(library, queue)
+
   Cost {
     wait: timing.total_wait(library, restore, queue, priority),
     drive_time: jobs.drive_time(library, queue),

@@ -96,6 +96,25 @@ pub spec fn is_complete(library: Library, restore: Restore, queue: [Job]) -> Boo
     and are_in_priority_order(queue)
 }
 
+// Whichever copies are chosen, the first tape is loaded for the most urgent file that can be read.
+pub proof fn begin_alike(library: Library, restore: Restore, a: [Job], b: [Job]) {
+  require is_complete(library, restore, a) and is_complete(library, restore, b) and a.size > 0
+  claim b.size > 0 and b[0].priority == a[0].priority
+
+  begins_no_later(library, restore, a, b)
+  begins_no_later(library, restore, b, a)
+}
+
+proof fn begins_no_later(library: Library, restore: Restore, a: [Job], b: [Job]) {
+  require is_complete(library, restore, a) and is_complete(library, restore, b) and a.size > 0
+  claim b.size > 0 and b[0].priority <= a[0].priority
+
+  prove every item in a[0].reads { times_read(b, Int(item.file)) > 0 }
+  prove every item in a[0].reads {
+    any job in b { job.priority <= restore.files[item.file].priority }
+  }
+}
+
 // The queue has this tape loaded for this priority or a more urgent one.
 pub spec fn loads_for(queue: [Job], tape: TapeId, priority: Priority) -> Bool {
   any job in queue { job.tape == tape and job.priority <= priority }
@@ -197,6 +216,12 @@ pub fn preview(router: Router, restore: Restore, reads: [Read]) -> List<Job> {
 
 // The jobs for a choice of copies, with neither tapes nor reads put in order.
 pub fn unordered(restore: Restore, reads: [Read]) -> List<Job> {
+  proved require choice.is_whole(restore, reads)
+  claim are_whole(restore, result)
+  claim every job in result {
+    any item in reads { item.source.tape == job.tape }
+  }
+
   gather(restore, by_tape(restore, reads))
 }
 

@@ -1,12 +1,12 @@
 // The light choice of copies, which is the yardstick for how long urgent customers may wait. It
 // moves their files to the loaded tapes that have the fewest bytes to read for less urgent files.
 import ./choice
+import ./cost
 import ./jobs { Job }
 import ./library { Library }
 import ./ordering
 import ./plain
 import ./restore { File, FileCopy, Priority, Read, Restore, TapeId }
-import ./timing
 
 // The light choice doesn't save the most urgent customers more waiting than it adds in drive time.
 pub spec fn is_no_better(library: Library, restore: Restore, queue: [Job]) -> Bool {
@@ -23,10 +23,9 @@ pub spec fn gains_nothing(
   rival: [Job],
   priority: Priority,
 ) -> Bool {
-  saved = timing.total_wait(library, restore, queue, priority)
-    - timing.total_wait(library, restore, rival, priority)
-  added = jobs.drive_time(library, rival) - jobs.drive_time(library, queue)
-  saved <= max(added, 0)
+  before = cost.of(library, restore, queue, priority)
+  after = cost.of(library, restore, rival, priority)
+  before.wait - after.wait <= max(after.drive_time - before.drive_time, 0)
 }
 
 // Orders the copies on loaded tapes. Ties go to the first label, and then the lowest number.
@@ -65,6 +64,11 @@ spec fn is_lightest(restore: Restore, queue: [Job], priority: Priority, item: Re
       }
     }
   }
+}
+
+// The reads are a choice of copies, and add no tape to the queue.
+pub spec fn is_choice_among(restore: Restore, queue: [Job], reads: [Read]) -> Bool {
+  choice.is_whole(restore, reads) and jobs.has_tapes_for(queue, reads)
 }
 
 // Starts from the queue's copies, and moves the files of this priority.
@@ -109,6 +113,8 @@ pub fn choose_copies(restore: Restore, queue: [Job], priority: Priority) -> List
 
 // Moves this priority's files off a spare tape, to the others that are loaded for that priority.
 pub fn put_back(restore: Restore, queue: [Job], priority: Priority, tape: TapeId) -> List<Read> {
+  claim if jobs.are_whole(restore, queue) { is_choice_among(restore, queue, result) }
+
   others = queue.filter(job => job.priority == priority and job.tape != tape)
   gathered_on(restore, queue, priority, others)
 }
@@ -117,6 +123,10 @@ pub fn put_back(restore: Restore, queue: [Job], priority: Priority, tape: TapeId
 // tapes moves to the lightest of them.
 pub fn gathered_on(restore: Restore, queue: [Job], priority: Priority, kept: [Job]) -> List<Read> {
   claim if jobs.are_whole(restore, queue) { choice.is_whole(restore, result) }
+  claim if jobs.uses_tapes_of(kept, queue) and jobs.are_whole(restore, queue) {
+    jobs.has_tapes_for(queue, result)
+  }
+
   claim result.size == jobs.reads_by_file(queue).size
   claim if jobs.have_different_tapes(kept) {
     every i, item in jobs.reads_by_file(queue) {
@@ -130,6 +140,14 @@ pub fn gathered_on(restore: Restore, queue: [Job], priority: Priority, kept: [Jo
   }
 
   bytes_on = Map.of(kept, job => (job.tape, less_urgent_bytes(restore, job, priority)))
+  prove if jobs.have_different_tapes(kept) {
+    every job in kept { bytes_on.get(job.tape) == load(restore, job, priority) }
+  }
+
+  prove every tape, _ in bytes_on {
+    any job in kept { job.tape == tape }
+  }
+
   jobs.reads_by_file(queue).map(item => {
     file = restore.files[item.file]
     if file.priority != priority or bytes_on.has(item.source.tape) { return item }

@@ -6,8 +6,9 @@ import ./jobs { Job }
 import ./library { Library }
 import ./light
 import ./ordering { Orderer }
-import ./put_back
+import ./put_back { max_spare_tapes }
 import ./restore { Priority, Read, Restore }
+import ./spare
 import ./timing
 import ./urgency { is_no_worse }
 
@@ -21,6 +22,7 @@ pub fn lightened(edit orderer: Orderer, queue: [Job]) -> List<Job> {
   claim orderer.is_for(old orderer.library, old orderer.restore)
   claim orderer.is_final(result) and jobs.uses_tapes_of(result, queue)
   claim light.is_no_better(orderer.library, orderer.restore, result)
+  claim spare.none_is_needless(orderer.library, orderer.restore, result, max_spare_tapes)
   claim is_no_worse(orderer.library, orderer.restore, queue, result)
 
   first = for_most_urgent(edit orderer, queue)
@@ -42,27 +44,55 @@ fn for_most_urgent(edit orderer: Orderer, queue: [Job]) -> List<Job> {
   claim orderer.is_for(old orderer.library, old orderer.restore)
   claim orderer.is_final(result) and jobs.uses_tapes_of(result, queue)
   claim light.is_no_better(orderer.library, orderer.restore, result)
+  claim spare.none_is_needless(orderer.library, orderer.restore, result, max_spare_tapes)
   claim is_no_worse(orderer.library, orderer.restore, queue, result)
 
-  // Each round cuts the wait, so it ends.
-  var best = copy queue, search = put_back.Search.new()
-  loop {
-    invariant is_no_worse(orderer.library, orderer.restore, queue, best)
+  // However many moves it makes, they add no more drive time than they save in waiting.
+  claim result == queue
+    or (queue.size > 0
+      and is_worth_it(orderer.library, orderer.restore, queue, result, queue[0].priority))
 
-    priority = best.first()?.priority else return best
+  // Each round cuts the wait, so it ends.
+  priority = queue.first()?.priority else return queue
+  var best = copy queue, search = put_back.Search.new()
+  var least = cost.of(orderer.library, orderer.restore, queue, priority)
+  loop {
+    invariant orderer.is_final(best) and jobs.uses_tapes_of(best, queue)
+    invariant best.size > 0 and best[0].priority == priority
+    invariant is_no_worse(orderer.library, orderer.restore, queue, best)
+    invariant best == queue or is_worth_it(orderer.library, orderer.restore, queue, best, priority)
+    invariant timing.of(orderer.library, orderer.restore, best) returns _
+    invariant least == cost.of(orderer.library, orderer.restore, best, priority)
+    invariant least.wait == timing.total_wait(orderer.library, orderer.restore, best, priority)
+    invariant search.is_for(orderer.library, orderer.restore, priority)
+
     lightest = orderer.order(light.choose_copies(orderer.restore, best, priority))
-    rival = if pays(orderer.library, orderer.restore, best, lightest, priority) {
+    rival = if cost.of(orderer.library, orderer.restore, lightest, priority).beats(least) {
       lightest
     } else {
       reads = search.better_choice(orderer, best, lightest, priority) else return best
       orderer.order(reads)
     }
 
+    least = cost.of(orderer.library, orderer.restore, rival, priority)
+    proof jobs.begin_alike(orderer.library, orderer.restore, best, rival)
     prove urgency.brings_none_above(best, rival, priority)
     proof urgency.gain_for_first_is_no_worse(orderer.library, orderer.restore, best, rival)
     proof urgency.no_worse_twice(orderer.library, orderer.restore, queue, best, rival)
     best = rival
   }
+}
+
+spec fn is_worth_it(
+  library: Library,
+  restore: Restore,
+  queue: [Job],
+  rival: [Job],
+  priority: Priority,
+) -> Bool {
+  before = cost.of(library, restore, queue, priority)
+  after = cost.of(library, restore, rival, priority)
+  after.wait < before.wait and after.wait + after.drive_time <= before.wait + before.drive_time
 }
 
 // The priorities between the first and the last that's read, if they have a file that could move.

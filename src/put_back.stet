@@ -5,20 +5,25 @@ import ./choice
 import ./cost { Cost }
 import ./cover
 import ./jobs { Job }
-import ./light
+import ./library { Library }
+import ./light { is_choice_among }
 import ./ordering { Orderer }
 import ./restore { Priority, Read, Restore, TapeId }
 import ./spare
 
 // A round tries at most this many spare tapes of one choice. While the plan or its light choice has
 // more, nothing is promised, and the rounds are limited too.
-const max_spare_tapes = 20
+pub const max_spare_tapes = 20
 const max_rounds = 2
 
 // The light choice seldom changes from one round to the next, so its trials are kept.
 pub type Search { rounds: Int = 0, of_light: Trials = Trials {} }
 
 pub fn Search.new() -> Search { Search {} }
+
+pub spec fn Search.is_for(self, library: Library, restore: Restore, priority: Priority) -> Bool {
+  @of_light.start.is_empty() or @of_light.are_right(library, restore, priority)
+}
 
 // Puts back spare tapes of the queue or of `lightest`, which is its light choice. Returns none if
 // that doesn't pay.
@@ -29,6 +34,25 @@ pub fn Search.better_choice(
   lightest: [Job],
   priority: Priority,
 ) -> List<Read>? {
+  spec library = orderer.library
+  spec restore = orderer.restore
+  proved require @is_for(library, restore, priority) and lightest.size > 0
+  proved require jobs.are_whole(restore, queue) and jobs.are_whole(restore, lightest)
+  proved require jobs.uses_tapes_of(lightest, queue)
+  claim @is_for(library, restore, priority)
+  claim if result is some(reads) {
+    is_choice_among(restore, queue, reads)
+      and usual_cost(library, restore, reads, priority)
+        .beats(cost.of(library, restore, queue, priority))
+  }
+
+  claim if result is none {
+    spare.tapes(restore, queue, priority).size > max_spare_tapes
+      or spare.tapes(restore, lightest, priority).size > max_spare_tapes
+      or (spare.none_gains(library, restore, queue, queue, priority)
+        and spare.none_gains(library, restore, queue, lightest, priority))
+  }
+
   now = cost.of(orderer.library, orderer.restore, queue, priority)
   is_promised = spare.tapes(orderer.restore, queue, priority).size <= max_spare_tapes
     and spare.tapes(orderer.restore, lightest, priority).size <= max_spare_tapes
@@ -36,9 +60,11 @@ pub fn Search.better_choice(
     @rounds += 1
     if @of_light.start != lightest { @of_light = Trials.of(orderer, lightest, priority) }
     if in_turn(orderer, @of_light, now, priority) is some(reads) { return reads }
+    proof if is_promised { none_gains(library, restore, queue, @of_light, priority) }
     if queue != lightest {
       own = Trials.of(orderer, queue, priority)
       if in_turn(orderer, own, now, priority) is some(reads) { return reads }
+      proof if is_promised { none_gains(library, restore, queue, own, priority) }
     }
   }
 
@@ -51,7 +77,39 @@ pub fn Search.better_choice(
 data Trials { start: List<Job> = [], each: List<Trial> = [] }
 data Trial { tape: TapeId, cost: Cost }
 
+spec fn Trials.are_right(self, library: Library, restore: Restore, priority: Priority) -> Bool {
+  tapes = spare.tapes(restore, @start, priority)
+  @each.size == min(tapes.size, max_spare_tapes) and every i, trial in @each {
+    reads = light.put_back(restore, @start, priority, trial.tape)
+    trial.tape == tapes[i] and trial.cost == usual_cost(library, restore, reads, priority)
+  }
+}
+
+spec fn Trials.all_lose_to(self, now: Cost) -> Bool {
+  every trial in @each { not trial.cost.beats(now) }
+}
+
+proof fn none_gains(
+  library: Library,
+  restore: Restore,
+  queue: List<Job>,
+  trials: Trials,
+  priority: Priority,
+) {
+  require trials.are_right(library, restore, priority)
+  require spare.tapes(restore, trials.start, priority).size <= max_spare_tapes
+  require trials.all_lose_to(cost.of(library, restore, queue, priority))
+  claim spare.none_gains(library, restore, queue, trials.start, priority)
+
+  prove every i, tape in spare.tapes(restore, trials.start, priority) {
+    trials.each[i].tape == tape
+      and not trials.each[i].cost.beats(cost.of(library, restore, queue, priority))
+  }
+}
+
 fn Trials.of(orderer: Orderer, start: [Job], priority: Priority) -> Trials {
+  claim result.start == start and result.are_right(orderer.library, orderer.restore, priority)
+
   tapes = spare.tapes(orderer.restore, start, priority).first_items(max_spare_tapes)
   each = parallel.map(tapes, tape => {
     reads = light.put_back(orderer.restore, start, priority, tape)
@@ -61,18 +119,40 @@ fn Trials.of(orderer: Orderer, start: [Job], priority: Priority) -> Trials {
   Trials { start, each }
 }
 
+pub spec fn usual_cost(
+  library: Library,
+  restore: Restore,
+  reads: [Read],
+  priority: Priority,
+) -> Cost {
+  cost.of(library, restore, ordering.as_usual(library, restore, reads), priority)
+}
+
 fn cost_of(orderer: Orderer, reads: [Read], priority: Priority) -> Cost {
+  claim result == usual_cost(orderer.library, orderer.restore, reads, priority)
+
   cost.of(orderer.library, orderer.restore, orderer.preview(reads), priority)
 }
 
 // Takes the tapes that would pay by themselves, with the least waiting first. It stops at one that
 // doesn't pay once those before it are back, since that one helps by then.
 fn in_turn(orderer: Orderer, trials: Trials, now: Cost, priority: Priority) -> List<Read>? {
+  proved require trials.are_right(orderer.library, orderer.restore, priority)
+  proved require jobs.are_whole(orderer.restore, trials.start)
+  claim if result is none { trials.all_lose_to(now) }
+  claim if result is some(reads) {
+    is_choice_among(orderer.restore, trials.start, reads)
+      and usual_cost(orderer.library, orderer.restore, reads, priority).beats(now)
+  }
+
   paying = trials.each.filter(trial => trial.cost.beats(now)).sorted_by(trial => trial.cost.wait)
   first = try paying.first()
   var best = light.put_back(orderer.restore, trials.start, priority, first.tape), least = first.cost
   steps = steps_from(orderer.restore, best, paying[1..].map(trial => trial.tape), priority)
   for at, next in parallel.map(steps, reads => cost_of(orderer, reads, priority)) {
+    invariant is_choice_among(orderer.restore, trials.start, best) and least.beats(now)
+    invariant least == usual_cost(orderer.library, orderer.restore, best, priority)
+
     if not next.beats(least) { break }
     best = steps[at]
     least = next
@@ -88,8 +168,18 @@ fn steps_from(
   tapes: [TapeId],
   priority: Priority,
 ) -> List<List<Read>> {
+  proved require choice.is_whole(restore, reads)
+  claim every step in result { choice.is_whole(restore, step) and adds_no_tape(reads, step) }
+
   var steps = List<List<Read>>(), latest = jobs.unordered(restore, reads)
   for tape in tapes {
+    invariant jobs.are_whole(restore, latest)
+    invariant every job in latest {
+      any item in reads { item.source.tape == job.tape }
+    }
+
+    invariant every step in steps { choice.is_whole(restore, step) and adds_no_tape(reads, step) }
+
     if not spare.tapes(restore, latest, priority).has(tape) { continue }
     step = light.put_back(restore, latest, priority, tape)
     latest = jobs.unordered(restore, step)
@@ -99,8 +189,16 @@ fn steps_from(
   steps
 }
 
+spec fn adds_no_tape(before: [Read], after: [Read]) -> Bool {
+  every item in after {
+    any other in before { other.source.tape == item.source.tape }
+  }
+}
+
 // Keeps as few of the urgent tapes as it can, and puts back the rest.
 fn all_at_once(restore: Restore, queue: [Job], priority: Priority) -> List<Read> {
+  claim if jobs.are_whole(restore, queue) { is_choice_among(restore, queue, result) }
+
   urgent = Set.of(queue.filter(job => job.priority == priority).map(job => job.tape))
   options = restore.files
     .filter(file => file.priority == priority)

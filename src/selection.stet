@@ -11,8 +11,10 @@ import ./lighten
 import ./needs
 import ./ordering { Orderer }
 import ./plain
+import ./put_back { max_spare_tapes }
 import ./read_order { Router }
 import ./restore { Read, Restore }
+import ./spare
 import ./urgency
 
 // Returns the jobs in the order that they're loaded, with their reads in their final order.
@@ -21,6 +23,10 @@ pub fn queue(library: Library, restore: Restore) -> List<Job> {
   claim adds_no_tape(choice.choose_copies(library, restore), result)
   claim if restore.has_one_priority() { is_no_slower_than_plain(library, restore, result) }
   claim if restore.has_several_priorities() { light.is_no_better(library, restore, result) }
+  claim if restore.has_several_priorities() {
+    spare.none_is_needless(library, restore, result, max_spare_tapes)
+  }
+
   claim last_tape.is_settled(library, restore, result)
   claim if restore.has_one_priority() {
     urgency.are_due(restore, result)

@@ -33,6 +33,7 @@ pub spec fn none_gains(
 }
 
 spec fn is_spare(restore: Restore, queue: [Job], priority: Priority, job: Job) -> Bool {
+  opaque
   job.priority == priority and every item in job.reads {
     if restore.files.get(Int(item.file)) is some(file) and file.priority == priority {
       any source in file.copies {
@@ -46,17 +47,36 @@ spec fn is_spare(restore: Restore, queue: [Job], priority: Priority, job: Job) -
 
 // The queue's spare tapes. `priority` is the most urgent that's read.
 pub fn tapes(restore: Restore, queue: [Job], priority: Priority) -> List<TapeId> {
-  claim result == queue.filter(job => is_spare(restore, queue, priority, job)).map(job => job.tape)
+  claim result.size == queue.count(job => is_spare(restore, queue, priority, job))
+  claim every tape: TapeId {
+    result.has(tape)
+      == any job in queue { job.tape == tape and is_spare(restore, queue, priority, job) }
+  }
 
   urgent = Set.of(queue.filter(job => job.priority == priority).map(job => job.tape))
-  spare = queue.filter(job => {
-    job.priority == priority and job.reads.all(item => {
+  prove every tape: TapeId {
+    urgent.has(tape) == any other in queue { other.tape == tape and other.priority == priority }
+  }
+
+  var spare = List<TapeId>()
+  for at, job in queue {
+    invariant spare.size == queue[..at].count(each => is_spare(restore, queue, priority, each))
+    invariant every tape: TapeId {
+      spare.has(tape) == any each in queue[..at] {
+        each.tape == tape and is_spare(restore, queue, priority, each)
+      }
+    }
+
+    can_go = job.priority == priority and job.reads.all(item => {
       file = restore.files[item.file]
       file.priority != priority or file.copies.any(source => {
         source.health == :healthy and source.tape != job.tape and urgent.has(source.tape)
       })
     })
-  })
 
-  spare.map(job => job.tape)
+    prove can_go == is_spare(restore, queue, priority, job)
+    if can_go { spare.push(job.tape) }
+  }
+
+  spare
 }
