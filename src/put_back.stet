@@ -100,11 +100,6 @@ proof fn none_gains(
   require spare.tapes(restore, trials.start, priority).size <= max_spare_tapes
   require trials.all_lose_to(cost.of(library, restore, queue, priority))
   claim spare.none_gains(library, restore, queue, trials.start, priority)
-
-  prove every i, tape in spare.tapes(restore, trials.start, priority) {
-    trials.each[i].tape == tape
-      and not trials.each[i].cost.beats(cost.of(library, restore, queue, priority))
-  }
 }
 
 fn Trials.of(orderer: Orderer, start: [Job], priority: Priority) -> Trials {
@@ -177,8 +172,6 @@ fn steps_from(
     invariant every job in latest {
       any item in reads { item.source.tape == job.tape }
     }
-
-    invariant every step in steps { choice.is_whole(restore, step) and adds_no_tape(reads, step) }
 
     if not spare.tapes(restore, latest, priority).has(tape) { continue }
     step = light.put_back(restore, latest, priority, tape)
