@@ -114,6 +114,18 @@ pub fn choose_copies(restore: Restore, queue: [Job], priority: Priority) -> List
 // Moves this priority's files off a spare tape, to the others that are loaded for that priority.
 pub fn put_back(restore: Restore, queue: [Job], priority: Priority, tape: TapeId) -> List<Read> {
   claim if jobs.are_whole(restore, queue) { is_choice_among(restore, queue, result) }
+  claim result.size == jobs.reads_by_file(queue).size
+  claim if jobs.have_different_tapes(queue)
+      and every job in queue { job.is_sound(restore) and job.priority >= priority } {
+    other_urgent = queue.filter(job => job.priority == priority and job.tape != tape)
+    every i, item in jobs.reads_by_file(queue) {
+      if item.source.tape == tape and restore.files[item.file].priority == priority {
+        result[i].file == item.file and is_lightest(restore, other_urgent, priority, result[i])
+      } else {
+        result[i] == item
+      }
+    }
+  }
 
   others = queue.filter(job => job.priority == priority and job.tape != tape)
   gathered_on(restore, queue, priority, others)

@@ -11,6 +11,8 @@ import ./ordering { Orderer }
 import ./restore { Priority, Read, Restore, TapeId }
 import ./spare
 
+part proofs/put_back
+
 // A round tries at most this many spare tapes of one choice. While the plan or its light choice has
 // more, nothing is promised, and the rounds are limited too.
 pub const max_spare_tapes = 20
@@ -76,31 +78,6 @@ pub fn Search.better_choice(
 // What it would cost to put back each spare tape of `start`, by itself.
 data Trials { start: List<Job> = [], each: List<Trial> = [] }
 data Trial { tape: TapeId, cost: Cost }
-
-spec fn Trials.are_right(self, library: Library, restore: Restore, priority: Priority) -> Bool {
-  tapes = spare.tapes(restore, @start, priority)
-  @each.size == min(tapes.size, max_spare_tapes) and every i, trial in @each {
-    reads = light.put_back(restore, @start, priority, trial.tape)
-    trial.tape == tapes[i] and trial.cost == usual_cost(library, restore, reads, priority)
-  }
-}
-
-spec fn Trials.all_lose_to(self, now: Cost) -> Bool {
-  every trial in @each { not trial.cost.beats(now) }
-}
-
-proof fn none_gains(
-  library: Library,
-  restore: Restore,
-  queue: List<Job>,
-  trials: Trials,
-  priority: Priority,
-) {
-  require trials.are_right(library, restore, priority)
-  require spare.tapes(restore, trials.start, priority).size <= max_spare_tapes
-  require trials.all_lose_to(cost.of(library, restore, queue, priority))
-  claim spare.none_gains(library, restore, queue, trials.start, priority)
-}
 
 fn Trials.of(orderer: Orderer, start: [Job], priority: Priority) -> Trials {
   claim result.start == start and result.are_right(orderer.library, orderer.restore, priority)
@@ -180,12 +157,6 @@ fn steps_from(
   }
 
   steps
-}
-
-spec fn adds_no_tape(before: [Read], after: [Read]) -> Bool {
-  every item in after {
-    any other in before { other.source.tape == item.source.tape }
-  }
 }
 
 // Keeps as few of the urgent tapes as it can, and puts back the rest.

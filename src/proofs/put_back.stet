@@ -1,0 +1,32 @@
+part of put_back
+
+spec fn Trials.are_right(self, library: Library, restore: Restore, priority: Priority) -> Bool {
+  tapes = spare.tapes(restore, @start, priority)
+  @each.size == min(tapes.size, max_spare_tapes) and every i, trial in @each {
+    reads = light.put_back(restore, @start, priority, trial.tape)
+    trial.tape == tapes[i] and trial.cost == usual_cost(library, restore, reads, priority)
+  }
+}
+
+spec fn Trials.all_lose_to(self, now: Cost) -> Bool {
+  every trial in @each { not trial.cost.beats(now) }
+}
+
+proof fn none_gains(
+  library: Library,
+  restore: Restore,
+  queue: List<Job>,
+  trials: Trials,
+  priority: Priority,
+) {
+  require trials.are_right(library, restore, priority)
+  require spare.tapes(restore, trials.start, priority).size <= max_spare_tapes
+  require trials.all_lose_to(cost.of(library, restore, queue, priority))
+  claim spare.none_gains(library, restore, queue, trials.start, priority)
+}
+
+spec fn adds_no_tape(before: [Read], after: [Read]) -> Bool {
+  every item in after {
+    any other in before { other.source.tape == item.source.tape }
+  }
+}
