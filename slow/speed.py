@@ -10,6 +10,7 @@ from pathlib import Path
 
 sys.path.insert(0, str(Path(__file__).resolve().parent.parent / "test"))
 from full_size import run_planner
+from spare_tapes import many_tapes
 from stretches import archive, demand
 
 # For so many mirrored pairs and files of up to so many MB: customers, priorities and seconds.
@@ -23,6 +24,10 @@ def main():
     os.environ["PROGRAM"] = os.path.abspath(os.environ["PROGRAM"])
     with tempfile.TemporaryDirectory() as folder:
         os.chdir(folder)
+        for count in [20, 200]:
+            priorities, requests, catalog = many_tapes(count)
+            assert run_planner(f"{count}-spare", catalog, priorities, requests).seconds < 8, count
+
         for (pairs, largest_mb), limits in LIMITS.items():
             catalog = archive(pairs, largest_mb)
             for customers, levels, seconds in limits:

@@ -33,19 +33,14 @@ def three_tapes(place):
     })
 
 
-def plan_many(count):
-    """B1 has all of the clinic's files, and each of so many light tapes has one of them.
-
-    Returns the clinic's finish, and the CPU time that planning took.
-    """
+def many_tapes(count):
+    """B1 has all of the clinic's files, and each of so many light tapes has one of them."""
     wanted = [f"v{n}" for n in range(count)]
-    priorities, requests, catalog = restore({
+    return restore({
         "A1": bulk("A1", 30_000) + ["u"] + wanted,
         "B1": ["u"] + wanted + bulk("B1", 9_000),
         **{f"C{n}": [file] + bulk(f"C{n}", 1 + n % 7) for n, file in enumerate(wanted)},
     })
-    run = plan_and_audit(f"{count}-spare", catalog, priorities, requests)
-    return ms(read_rows(f"{count}-spare/finish-times.csv")[0]["finish"]), run.cpu_seconds
 
 
 def main():
@@ -60,7 +55,9 @@ def main():
     LIBRARY["drives"] = 4
     seconds = {}
     for count in [20, 40, 200]:
-        finish, seconds[count] = plan_many(count)
+        priorities, requests, catalog = many_tapes(count)
+        seconds[count] = plan_and_audit(f"{count}-spare", catalog, priorities, requests).cpu_seconds
+        finish = ms(read_rows(f"{count}-spare/finish-times.csv")[0]["finish"])
         assert finish == step("fetch") + step("load") + (count + 1) * read_time(SIZE), (count, finish)
     assert seconds[200] < 2.5 * seconds[40], seconds
 
