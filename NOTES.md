@@ -2,11 +2,6 @@
 
 ## Open questions
 - **Must each tape that's loaded early help?** Taken as no: the light choice is weighed as a whole (rule 9). Say that a clinic wants u and v, which are both on the busy tape A and the light tape B, and v is also on the even lighter C. With one drive, the plan may load C and then B, and finish the clinic at 1:38. B alone would finish it at 0:31, in the same drive time. The alternative is to try putting each early tape back, which takes longer to plan.
-- **Should a catalog that contradicts itself be refused in more cases?** Taken as no. A healthy copy is read even if a damaged one overlaps it, or if a file that nobody requested has its number on that tape. The alternative is to refuse both, which would also refuse files that are listed with their container's offset.
-- **Should a name that isn't UTF-8 stop the restore, even if nobody requested that file?** Taken as yes, with its line. The alternative is to skip such rows.
-- **Should the search for a tape's order stop after a fixed amount of work?** Taken as no, so the cases under "How long it takes" in README.md take minutes. A limit would bound that, at some cost in drive time.
-- **Should the light choice be read where it saves drive time, but no waiting?** Taken as no, even if it saves more than it delays. It may have an urgent file wait for another tape, which is only allowed to serve its customers sooner (rule 9).
-- **Are there several priorities if the less urgent customers only want files that the most urgent want too, or that are unavailable?** Taken as yes. A customer who asks for nothing doesn't count.
 
 ## Rules that must always hold
 1. Every requested file is read exactly once or listed as unavailable, and never both.
@@ -31,12 +26,16 @@
 - The restore begins with empty drives and a free arm, and ends with every cartridge back in its slot.
 - Among customers of one priority, whoever has the least tape time left is served first. At any priority but the least urgent, another order is used if it cuts their finish times, added up, even if one of them finishes later.
 - The most urgent customers are those of the most urgent priority that's read, and only those for whom something is read.
-- A light choice that saves exactly as much waiting as it adds in drive time is read.
+- There are several priorities even if the less urgent customers only want files that the most urgent want too, or that are unavailable. A customer who asks for nothing doesn't count.
+- A light choice that saves exactly as much waiting as it adds in drive time is read. One that saves no waiting isn't, whatever drive time it saves.
+- The search for a tape's order has no limit on its work, even where it takes minutes.
 - A second copy isn't loaded just to keep an idle drive busy.
 - A file that several customers want is read once, at the most urgent of their priorities. A repeated request counts once.
 - The same input always gives the same plan, on any number of cores.
 - Names of files and customers are matched and written exactly, even if a spreadsheet would take one for a formula.
 - These are refused: a blank name, a customer who's listed twice, a request from one who isn't listed, a file that isn't UTF-8, one with no header or with two columns of a name that's used, and a copy that runs past the end of its tape.
 - Among the copies of requested files, these are refused too: two with one number on one tape, tape labels that differ only by case, by surrounding spaces of any kind or by how an accent is encoded, and sizes that add up to 2^63 bytes. Offsets are trusted, even where copies overlap.
+- A healthy copy is read even if a damaged one overlaps it, or if a file that nobody requested has its number on that tape.
+- A name that isn't UTF-8 stops the restore, with its line, even if nobody requested that file.
 - A timing is from 0 to 86,400 seconds, with at most three decimals, and the read speed is at least 1 MB a second. A CSV row is at most 1 MiB, and so is the library's file.
 - The folder above `--out` has to exist. An empty `--out` is replaced by a new folder, so it can't be `.` or a link, and may lose permissions such as its group's right to write.
