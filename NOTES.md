@@ -1,7 +1,7 @@
 # Notes
 
 ## Open questions
-- **Must each tape that's loaded early help?** Taken as no: the light choice is weighed as a whole (rule 9). Say that a clinic wants u and v, which are both on the busy tape A and the light tape B, and v is also on the even lighter C. With one drive, the plan may load C and then B, and finish the clinic at 1:38. B alone would finish it at 0:31, in the same drive time. The alternative is to try putting each early tape back, which takes longer to plan.
+- **Should several spare tapes go back together, where no one of them pays by itself?** Taken as no within the limit of 20, since rule 13 speaks of one tape. Say that a clinic's u, v and w are 6,000 files into the busy tape A and at the front of B, and that the lighter C and D, of 8,000 files each, have v and w. With one drive, putting back only C or only D is slower than reading from A, so the clinic finishes at 0:33:53. B alone would finish it at 0:00:29. The alternative is to always make the one try that's now made beyond the limit, which puts back as many as it can at once.
 
 ## Rules that must always hold
 1. Every requested file is read exactly once or listed as unavailable, and never both.
@@ -16,6 +16,7 @@
 10. With several priorities, the light choice never saves the most urgent customers more waiting, added up, than it adds in drive time. README.md defines that choice.
 11. With one drive, several priorities and one most urgent customer, no other order of their tapes, each read as planned, finishes them sooner.
 12. Moving a file of a priority in between to a lighter tape never delays a more urgent customer.
+13. With several priorities, putting back one spare tape, in the plan or its light choice, never saves the most urgent customers more waiting, added up, than it adds in drive time. This holds where each of the two has at most 20 spare tapes. README.md defines those, and putting one back.
 
 ## Other rules
 - A priority is a rank: 1 goes before 2, however many customers wait at 2.
@@ -27,7 +28,8 @@
 - Among customers of one priority, whoever has the least tape time left is served first. At any priority but the least urgent, another order is used if it cuts their finish times, added up, even if one of them finishes later.
 - The most urgent customers are those of the most urgent priority that's read, and only those for whom something is read.
 - There are several priorities even if the less urgent customers only want files that the most urgent want too, or that are unavailable. A customer who asks for nothing doesn't count.
-- A light choice that saves exactly as much waiting as it adds in drive time is read. One that saves no waiting isn't, whatever drive time it saves.
+- A light choice that saves exactly as much waiting as it adds in drive time is read. One that saves no waiting isn't, whatever drive time it saves. A spare tape goes back on the same terms.
+- Where it pays to put back any of several spare tapes, the light choice's are taken before the plan's own, and the one that saves the most waiting goes first.
 - The search for a tape's order has no limit on its work, even where it takes minutes.
 - A second copy isn't loaded just to keep an idle drive busy.
 - A file that several customers want is read once, at the most urgent of their priorities. A repeated request counts once.
