@@ -1,26 +1,32 @@
 # Notes
 
 ## Open questions
-- **Should several spare tapes go back together, where no one of them pays by itself?** Taken as no within the limit of 20, since rule 13 speaks of one tape. Say that a clinic's u, v and w are 6,000 files into the busy tape A and at the front of B, and that the lighter C and D, of 8,000 files each, have v and w. With one drive, putting back only C or only D is slower than reading from A, so the clinic finishes at 0:33:53. B alone would finish it at 0:00:29. The alternative is to always make the one try that's now made beyond the limit, which puts back as many as it can at once.
+- **With `--express`, should a lone customer in front get the best order of tapes if no round is express?** Taken as only where the last round has several priorities of its own, since the ticket says exactly what that round is. Say that the clinic, at 1, only asks for unavailable files, and the studio, at 2, is the only other customer. Without the option, the clinic's requests make for several priorities, so rule 11 covers the studio. `--express 1` leaves those requests out, so the studio's longest tapes go first, and it may finish later. `--express 2` gives it the best order.
 
 ## Rules that must always hold
 1. Every requested file is read exactly once or listed as unavailable, and never both.
 2. A file is only read from a healthy copy, and is only called unavailable if it has none.
-3. A cartridge is never in two drives, and a drive never holds two cartridges.
+3. However many passes it has, a cartridge is never in two drives, and a drive never holds two cartridges.
 4. The arm carries one cartridge at a time.
-5. No tape's planned order is slower than reading its chosen files by number.
+5. No pass's planned order is slower than reading its chosen files by number.
 6. A customer is never given a finish time before their last file has been read. It's exactly the end of that read, or empty if nothing is read for them.
-7. No tape is loaded ahead of one that a more urgent customer is waiting for.
+7. No pass is given out, and no tape is loaded for it, ahead of one that a more urgent customer is waiting for.
 8. With one priority, a plan never takes more drive time than the plain choice among the tapes that it loads. README.md defines that choice.
 9. Saving drive time never makes an urgent file wait for a tape that's loaded only for less urgent ones. Such a tape is only loaded earlier to serve urgent customers sooner. README.md defines when a tape is due, and the draft that "sooner" is measured against.
 10. With several priorities, the light choice never saves the most urgent customers more waiting, added up, than it adds in drive time. README.md defines that choice.
-11. With one drive, several priorities and one most urgent customer, no other order of their tapes, each read as planned, finishes them sooner.
+11. With one drive, several priorities and one most urgent customer, no other order of their tapes, each read as planned, finishes them sooner. With `--express`, that holds of the first round, and an express one needn't have other priorities behind it.
 12. Moving a file of a priority in between to a lighter tape never delays a more urgent customer.
 13. With several priorities, putting back one spare tape, in the plan or its light choice, never saves the most urgent customers more waiting, added up, than it adds in drive time. This holds where each of the two has at most 20 spare tapes. README.md defines those, and putting one back.
+14. With `--express`, what less urgent customers ask for never changes an express customer's finish time.
+15. With `--express`, each express priority's files are read in a round of their own, most urgent first, and all others in one last round. A tape has at most one pass in each round.
+16. The last round's passes, and their order, are those of the plan without `--express`, with every request for an express customer's files left out.
+17. A cartridge that's still in a drive stays there for its next pass. It's only put back to make room for a fetch, or once every pass has been given out.
+
+With `--express`, rules 8 to 10, 12 and 13 hold within each round, as if its files were the whole restore.
 
 ## Other rules
 - A priority is a rank: 1 goes before 2, however many customers wait at 2.
-- Urgency costs no extra cartridge changes. The fewest tapes are sought for the whole restore, and each is loaded once. Priority then decides among the copies on those tapes, and their order.
+- Without `--express`, urgency costs no extra cartridge changes. The fewest tapes are sought for the whole restore, and each is loaded once. Priority then decides among the copies on those tapes, and their order.
 - The drives are alike. They share one set of timings, each reads every tape, and all tapes have one layout.
 - Labels are ordered byte by byte, so A10 comes before A9, and Z before a.
 - A tape that the plain or the light choice leaves with nothing to read isn't loaded.
@@ -30,6 +36,10 @@
 - There are several priorities even if the less urgent customers only want files that the most urgent want too, or that are unavailable. A customer who asks for nothing doesn't count.
 - A light choice that saves exactly as much waiting as it adds in drive time is read. One that saves no waiting isn't, whatever drive time it saves. A spare tape goes back on the same terms.
 - Where it pays to put back any of several spare tapes, the light choice's are taken before the plan's own, and the one that saves the most waiting goes first.
+- Spare tapes are weighed one at a time, and needn't go back together where no one of them pays by itself. `--express` serves a customer whom that keeps waiting.
+- An express round's copies are those of a restore that has only its own customers' requests for its files. They take no account of which cartridges are in the drives, though the order of its passes does.
+- An express customer's files include the unavailable ones, so requests for those are left out of the last round too.
+- If two drives eject at the same time, the one whose cartridge was fetched first is free first, however many passes each has had.
 - The search for a tape's order has no limit on its work, even where it takes minutes.
 - A second copy isn't loaded just to keep an idle drive busy.
 - A file that several customers want is read once, at the most urgent of their priorities. A repeated request counts once.
