@@ -10,13 +10,14 @@ import ./read_order
 import ./restore { FileId, Restore }
 import ./selection
 import ./spare
-import ./timetable { Mount }
+import ./timetable { Mount, Turn }
 import ./timing { Timing, are_in_turn_during }
 import ./urgency
 
 pub data Plan {
-  jobs: List<Job>,               // in the order that their tapes are fetched
-  mounts: List<Mount>,           // one for each job
+  jobs: List<Job>,               // the passes, in the order that they're given out
+  mounts: List<Mount>,           // in the order that they're fetched
+  turns: List<Turn>,             // one for each job
   read_times: List<List<Span>>,  // one for each read of each job
   finishes: List<Millis?>,       // one for each customer, or none if nothing is read for them
   unavailable: List<FileId>,
@@ -33,6 +34,12 @@ pub fn make(library: Library, restore: Restore) -> Plan {
 
   // A cartridge has only one mount, so it's never in two drives.
   claim jobs.have_different_tapes(result.jobs) and result.mounts.size == result.jobs.size
+  claim result.turns.size == result.jobs.size and every i, mount in result.mounts {
+    mount.tape == result.jobs[i].tape
+      and result.turns[i].mount == i
+      and result.turns[i].start == mount.loaded_at
+  }
+
   claim timetable.drives_hold_one_at_a_time(library, result.mounts)
   claim timetable.arm_carries_one_at_a_time(result.mounts)
   claim every i, mount in result.mounts {
@@ -88,7 +95,7 @@ pub fn make(library: Library, restore: Restore) -> Plan {
   }
 
   claim every i, spans in result.read_times {
-    timing.follow_the_model(library, result.jobs[i], result.mounts[i], spans)
+    timing.follow_the_model(library, result.jobs[i], result.turns[i], spans)
   }
 
   claim result.finishes.size == restore.customers.size
@@ -119,8 +126,8 @@ pub fn make(library: Library, restore: Restore) -> Plan {
     }
   }
 
-  Timing { mounts, read_times, finishes } = times
-  Plan { jobs: queue, mounts, read_times, finishes, unavailable: unavailable_files(restore) }
+  Timing { mounts, turns, read_times, finishes } = times
+  Plan { jobs: queue, mounts, turns, read_times, finishes, unavailable: unavailable_files(restore) }
 }
 
 fn unavailable_files(restore: Restore) -> List<FileId> {

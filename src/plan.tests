@@ -113,7 +113,12 @@ test "with one priority, cutting the catalog down to the plain choice never save
 fn finish_in(library: Library, order: [Job], customer: Customer) -> Millis? {
   passes = order.map(job => motion.time_pass(library, read_order.extents(job.reads)))
   var ends = List<Millis>()
-  for i, mount in timetable.schedule(library, passes.map(pass => pass.duration)) {
+  queue = List.filled_by(order.size, i => timetable.Pass {
+    tape: order[i].tape,
+    duration: passes[i].duration,
+  })
+
+  for i, mount in timetable.schedule(library, queue).mounts {
     for k, item in order[i].reads {
       if customer.files.has(item.file) { ends.push(mount.loaded_at + passes[i].reads[k].end) }
     }

@@ -26,7 +26,7 @@ pub fn all(restore: Restore, plan: Plan) -> List<Report> {
 fn read_lists(restore: Restore, plan: Plan) -> List<Report> {
   var by_drive = Map<Size, List<ReadRow>>()
   for i, job in plan.jobs {
-    edit rows = by_drive.get_or_insert(plan.mounts[i].drive, [])
+    edit rows = by_drive.get_or_insert(plan.mounts[plan.turns[i].mount].drive, [])
     for k, item in job.reads {
       span = plan.read_times[i][k]
       rows.push(ReadRow {
@@ -44,11 +44,11 @@ fn read_lists(restore: Restore, plan: Plan) -> List<Report> {
 
 fn arm_rows(restore: Restore, plan: Plan) -> List<ArmRow> {
   var rows = List<ArmRow>()
-  for i, mount in plan.mounts {
+  for mount in plan.mounts {
     for (action, trip) in [("fetch", mount.fetch), ("return", mount.put_back)] {
       rows.push(ArmRow {
         action,
-        tape: restore.tapes[plan.jobs[i].tape],
+        tape: restore.tapes[mount.tape],
         drive: mount.drive + 1,
         start: Seconds.units(trip.start),
         end: Seconds.units(trip.end),

@@ -1,9 +1,17 @@
-// Shares the drives and the arm among a queue of cartridges.
+// Shares the drives and the arm among a queue of passes.
 import ./library { Library, Millis }
 import ./motion { Span }
+import ./restore { TapeId }
+
+// `duration` is how long it takes to read and rewind the tape.
+pub data Pass { tape: TapeId, duration: Millis }
+
+// When a pass leaves the load point and is back there. `mount` is an index of the mounts.
+pub data Turn { mount: Size, start: Millis, end: Millis }
 
 // One cartridge's stay in a drive.
 pub data Mount {
+  tape: TapeId,
   drive: Size,  // counted from 0
   fetch: Span,  // the arm's trip from the slot to the drive
   loaded_at: Millis,
@@ -11,14 +19,17 @@ pub data Mount {
   put_back: Span,  // the arm's trip back to the slot
 }
 
+// The mounts are in the order that they're fetched, and there's a turn for each pass.
+pub data Timetable { mounts: List<Mount>, turns: List<Turn> }
+
 pub spec fn are_apart(a: Span, b: Span) -> Bool { a.end <= b.start or b.end <= a.start }
 
-// Every step is given its full time, including `pass` to read and rewind the tape.
-pub spec fn Mount.has_time_for(self, library: Library, pass: Millis) -> Bool {
+// Every step is given its full time, including `passes` to read and rewind the tape.
+pub spec fn Mount.has_time_for(self, library: Library, passes: Int) -> Bool {
   0 <= @fetch.start
     and @fetch.end == @fetch.start + library.arm.fetch_seconds.units
     and @loaded_at == @fetch.end + library.drive.load_seconds.units
-    and @ejected_at == @loaded_at + pass + library.drive.unload_seconds.units
+    and @ejected_at == @loaded_at + passes + library.drive.unload_seconds.units
     and @ejected_at <= @put_back.start
     and @put_back.end == @put_back.start + library.arm.return_seconds.units
 }
@@ -27,6 +38,15 @@ pub spec fn drives_hold_one_at_a_time(library: Library, mounts: [Mount]) -> Bool
   (every mount in mounts { mount.drive < library.drives }) and every j in 0..mounts.size {
     every i in 0..j {
       if mounts[i].drive == mounts[j].drive { mounts[i].put_back.end <= mounts[j].fetch.start }
+    }
+  }
+}
+
+// A cartridge is back in its slot before it's fetched again.
+pub spec fn none_is_in_two_drives(mounts: [Mount]) -> Bool {
+  every j in 0..mounts.size {
+    every i in 0..j {
+      if mounts[i].tape == mounts[j].tape { mounts[i].put_back.end <= mounts[j].fetch.start }
     }
   }
 }
@@ -57,33 +77,46 @@ pub spec fn leave_no_idle_time(mounts: [Mount]) -> Bool {
   }
 }
 
-// Returns a mount for each pass, which is how long a tape takes to read and rewind. When the drives
-// are full, the arm goes to the first to eject, puts that cartridge back and brings the next.
-pub fn schedule(library: Library, passes: [Millis]) -> List<Mount> {
-  claim result.size == passes.size
-  claim every i, mount in result { mount.has_time_for(library, passes[i]) }
-  claim drives_hold_one_at_a_time(library, result)
-  claim arm_carries_one_at_a_time(result)
-  claim are_fetched_in_order(result)
-  claim if library.drives == 1 and passes.all(pass => pass >= 0) { leave_no_idle_time(result) }
+// How long these turns keep one mount's drive busy.
+pub spec fn time_in(turns: [Turn], mount: Int) -> Int {
+  turns.sum(turn => if turn.mount == mount { turn.end - turn.start } else { 0 })
+}
 
-  var robot = Robot { library }
-  spec is_one_drive = library.drives == 1 and every pass in passes { pass >= 0 }
-  for at, pass in passes {
-    invariant robot.library == library and robot.stays.size == at
-    invariant every i, stay in robot.stays { stay.pass == passes[i] and stay.drive < at }
+// A mount's passes run back to back from when it's loaded, and it's unloaded after the last.
+pub spec fn fill_their_mounts(library: Library, turns: [Turn], mounts: [Mount]) -> Bool {
+  (every i, turn in turns {
+    turn.mount < mounts.size
+      and turn.start == mounts[turn.mount].loaded_at + time_in(turns[..i], turn.mount)
+  }) and every m, mount in mounts { mount.has_time_for(library, time_in(turns, m)) }
+}
 
-    drive = if at < library.drives { at } else { robot.put_back_first() }
-    robot.fetch(drive, pass)
+// Gives out the passes in order. One whose cartridge is still in a drive follows on there. For any
+// other, if the drives are full, the arm goes to the first to eject, and puts that cartridge back.
+pub fn schedule(library: Library, passes: [Pass]) -> Timetable {
+  proved require every pass in passes { pass.duration >= 0 }
+  claim result.turns.size == passes.size and fill_their_mounts(library, result.turns, result.mounts)
+  claim every i, turn in result.turns {
+    result.mounts[turn.mount].tape == passes[i].tape and turn.end == turn.start + passes[i].duration
+  }
+
+  claim drives_hold_one_at_a_time(library, result.mounts) and none_is_in_two_drives(result.mounts)
+  claim arm_carries_one_at_a_time(result.mounts)
+  claim are_fetched_in_order(result.mounts)
+  claim if library.drives == 1 { leave_no_idle_time(result.mounts) }
+
+  var robot = Robot { library }, turns = List<Turn>()
+  for pass in passes {
+    mount = robot.holding(pass.tape) else robot.bring(pass.tape)
+    turns.push(robot.run(mount, pass.duration))
   }
 
   while not robot.loaded.is_empty() {
-    invariant if is_one_drive { robot.has_not_idled() }
+    invariant if library.drives == 1 { robot.has_not_idled() }
 
     _ = robot.put_back_first()
   }
 
-  robot.stays.map(stay => stay.mount())
+  Timetable { mounts: robot.stays.map(stay => stay.mount()), turns }
 }
 
 // Tells when `schedule` would load each tape. It keeps no history, so it's cheap to copy and try
@@ -116,8 +149,9 @@ pub fn Drives.still_loaded(self) -> List<Size> { @ejections.unordered().map(entr
 
 // A Mount that may not have ended yet.
 data Stay {
+  tape: TapeId,
   drive: Size,
-  pass: Millis,
+  passes: Millis = 0,  // how long those that it has been given take
   fetch: Span,
   loaded_at: Millis,
   ejected_at: Millis,
@@ -126,7 +160,14 @@ data Stay {
 
 fn Stay.mount(self) -> Mount {
   put_back = @put_back else panic("every cartridge has been put back")
-  Mount { drive: @drive, fetch: @fetch, loaded_at: @loaded_at, ejected_at: @ejected_at, put_back }
+  Mount {
+    tape: @tape,
+    drive: @drive,
+    fetch: @fetch,
+    loaded_at: @loaded_at,
+    ejected_at: @ejected_at,
+    put_back,
+  }
 }
 
 type Robot {
@@ -149,7 +190,7 @@ type Robot {
       and stay.fetch.end == stay.fetch.start + @library.arm.fetch_seconds.units
       and stay.fetch.end <= @arm_free_at
       and stay.loaded_at == stay.fetch.end + @library.drive.load_seconds.units
-      and stay.ejected_at == stay.loaded_at + stay.pass + @library.drive.unload_seconds.units
+      and stay.ejected_at == stay.loaded_at + stay.passes + @library.drive.unload_seconds.units
   }
   claim every stay in @stays {
     if stay.put_back is some(trip) {
@@ -165,9 +206,9 @@ type Robot {
 spec fn may_follow(earlier: Stay, later: Stay) -> Bool {
   if earlier.fetch.end > later.fetch.start { return false }
   if later.put_back is some(trip) and earlier.fetch.end > trip.start { return false }
-  left = earlier.put_back else return earlier.drive != later.drive
+  left = earlier.put_back else return earlier.drive != later.drive and earlier.tape != later.tape
   if later.put_back is some(trip) and not are_apart(left, trip) { return false }
-  if earlier.drive == later.drive {
+  if earlier.drive == later.drive or earlier.tape == later.tape {
     left.end <= later.fetch.start
   } else {
     are_apart(left, later.fetch)
@@ -182,7 +223,7 @@ spec fn Robot.is_free(self, drive: Int) -> Bool {
 // `leave_no_idle_time` so far, for one drive.
 spec fn Robot.has_not_idled(self) -> Bool {
   (every i, stay in @stays {
-    stay.pass >= 0
+    stay.passes >= 0
       and (if stay.put_back is some(trip) {
         trip.start == stay.ejected_at
       } else {
@@ -194,18 +235,35 @@ spec fn Robot.has_not_idled(self) -> Bool {
 
 spec fn Stay.arm_done_at(self) -> Int { (@put_back else @fetch).end }
 
-fn Robot.fetch(edit self, drive: Size, pass: Millis) {
+// The index of the tape's stay, if it's still in a drive.
+fn Robot.holding(self, tape: TapeId) -> Size? { @loaded.first_where(i => @stays[i].tape == tape) }
+
+// Fetches the cartridge to the first drive that's free, and returns the index of its stay.
+fn Robot.bring(edit self, tape: TapeId) -> Size {
+  drive = if @stays.size < @library.drives { @stays.size } else { @put_back_first() }
+  @fetch(drive, tape)
+  @stays.size - 1
+}
+
+fn Robot.fetch(edit self, drive: Size, tape: TapeId) {
   proved require @is_free(drive)
-  claim if (old self).has_not_idled() and (old @loaded).is_empty() and pass >= 0 {
-    @has_not_idled()
-  }
+  claim if (old self).has_not_idled() and (old @loaded).is_empty() { @has_not_idled() }
 
   fetch = Span { start: @arm_free_at, end: @arm_free_at + @library.arm.fetch_seconds.units }
   loaded_at = fetch.end + @library.drive.load_seconds.units
-  ejected_at = loaded_at + pass + @library.drive.unload_seconds.units
+  ejected_at = loaded_at + @library.drive.unload_seconds.units
   @loaded.push(@stays.size)
-  @stays.push(Stay { drive, pass, fetch, loaded_at, ejected_at })
+  @stays.push(Stay { tape, drive, fetch, loaded_at, ejected_at })
   @arm_free_at = fetch.end
+}
+
+// Adds a pass to a stay, after any that it has.
+fn Robot.run(edit self, mount: Size, duration: Millis) -> Turn {
+  edit stay = @stays[mount]
+  start = stay.loaded_at + stay.passes
+  stay.passes += duration
+  stay.ejected_at += duration
+  Turn { mount, start, end: start + duration }
 }
 
 // Puts back the cartridge that's ejected first, and returns the drive that it leaves free.

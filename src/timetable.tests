@@ -1,8 +1,13 @@
 import ./fixtures { small_library }
 
+// Each pass is on a tape of its own.
+fn on_own_tapes(pass_seconds: [Int]) -> List<Pass> {
+  List.filled_by(pass_seconds.size, i => Pass { tape: TapeId(i), duration: pass_seconds[i] * 1000 })
+}
+
 // Each mount's drive, and the seconds at which its fetch and its return begin.
 fn trips(drives: Int, pass_seconds: [Int]) -> List<(Int, Int, Int)> {
-  schedule(small_library(drives), pass_seconds.map(seconds => seconds * 1000))
+  schedule(small_library(drives), on_own_tapes(pass_seconds)).mounts
     .map(mount => (Int(mount.drive), mount.fetch.start / 1000, mount.put_back.start / 1000))
 }
 
@@ -23,13 +28,42 @@ test "spare drives stay idle" {
   expect trips(3, []).is_empty()
 }
 
+// Each pass has a tape and its seconds. Returns its mount, its drive and the second that it starts.
+fn starts(drives: Int, passes: [(Size, Int)]) -> List<(Int, Int, Int)> {
+  queue = passes.map(((tape, seconds)) => Pass { tape: TapeId(tape), duration: seconds * 1000 })
+  Timetable { mounts, turns } = schedule(small_library(drives), queue)
+  turns.map(turn => (Int(turn.mount), Int(mounts[turn.mount].drive), turn.start / 1000))
+}
+
+test "a cartridge that's still in a drive goes straight on to its next pass" {
+  expect starts(1, [(0, 100), (0, 50), (1, 5)]) == [(0, 0, 25), (0, 0, 125), (1, 0, 228)]
+}
+
+test "it stays even if another drive is free, and later passes are given out meanwhile" {
+  expect starts(3, [(0, 100), (0, 50), (1, 5)]) == [(0, 0, 25), (0, 0, 125), (1, 1, 35)]
+}
+
+test "a drive isn't free until the last of its passes is over" {
+  expect starts(2, [(0, 10), (1, 100), (0, 500), (2, 5)])
+    == [(0, 0, 25), (1, 1, 35), (0, 0, 35), (2, 1, 188)]
+}
+
+test "a cartridge that made room for another is fetched again, to the first drive that's free" {
+  expect starts(2, [(0, 10), (1, 100), (2, 500), (0, 5)])
+    == [(0, 0, 25), (1, 1, 35), (2, 0, 88), (3, 1, 188)]
+}
+
+test "if two drives eject at once, the cartridge that was fetched first makes room" {
+  expect starts(2, [(0, 10), (1, 100), (0, 100), (2, 5)])[3] == (2, 0, 188)
+}
+
 test "Drives agrees with the schedule" (extra_drives: u8, pass_seconds: List<u8>) {
   library = small_library(1 + Int(extra_drives) % 4)
-  passes = pass_seconds.map(seconds => Int(seconds) * 1000)
-  mounts = schedule(library, passes)
+  passes = on_own_tapes(pass_seconds.map(seconds => Int(seconds)))
+  mounts = schedule(library, passes).mounts
   var drives = Drives.new(library), latest = Map<Size, Size>()
   for turn, mount in mounts {
-    expect drives.load(passes[turn]) == mount.loaded_at
+    expect drives.load(passes[turn].duration) == mount.loaded_at
     latest[mount.drive] = turn
     expect drives.still_loaded().sorted() == latest.values().sorted()
   }

@@ -5,21 +5,28 @@ import ./model
 import ./motion { Span }
 import ./read_order
 import ./restore { Customer, FileId, Priority, Restore }
-import ./timetable { Mount }
+import ./timetable { Mount, Pass, Timetable, Turn }
 
 // The fields are those of a Plan.
-pub data Timing { mounts: List<Mount>, read_times: List<List<Span>>, finishes: List<Millis?> }
+pub data Timing {
+  mounts: List<Mount>,
+  turns: List<Turn>,
+  read_times: List<List<Span>>,
+  finishes: List<Millis?>,
+}
 
 // These are the times of this queue.
 pub spec fn Timing.is_for(self, library: Library, restore: Restore, queue: [Job]) -> Bool {
-  @mounts.size == queue.size
+  @turns.size == queue.size
     and @read_times.size == queue.size
     and @finishes.size == restore.customers.size
+    and timetable.fill_their_mounts(library, @turns, @mounts)
     and timetable.drives_hold_one_at_a_time(library, @mounts)
     and (library.drives > 1 or timetable.leave_no_idle_time(@mounts))
     and (every i, job in queue {
-      follow_the_model(library, job, @mounts[i], @read_times[i])
-        and are_in_turn_during(@read_times[i], @mounts[i])
+      @mounts[@turns[i].mount].tape == job.tape
+        and follow_the_model(library, job, @turns[i], @read_times[i])
+        and are_in_turn_during(@read_times[i], @mounts[@turns[i].mount])
     })
     and every id, customer in restore.customers {
       is_finish(queue, @read_times, customer, @finishes[id])
@@ -29,11 +36,13 @@ pub spec fn Timing.is_for(self, library: Library, restore: Restore, queue: [Job]
 pub fn of(library: Library, restore: Restore, queue: [Job]) -> Timing {
   claim result.is_for(library, restore, queue)
 
-  mounts = timetable.schedule(library, queue.map(job => read_order.duration(library, job.reads)))
-  read_times = List.filled_by(queue.size, i => time_reads(library, queue[i], mounts[i]))
+  passes =
+    queue.map(job => Pass { tape: job.tape, duration: read_order.duration(library, job.reads) })
+  Timetable { mounts, turns } = timetable.schedule(library, passes)
+  read_times = List.filled_by(queue.size, i => time_reads(library, queue[i], turns[i]))
   ends = file_ends(queue, read_times)
   finishes = restore.customers.map(customer => finish_of(customer, ends))
-  Timing { mounts, read_times, finishes }
+  Timing { mounts, turns, read_times, finishes }
 }
 
 // It's the end of the customer's last read, or none if nothing is read for them.
@@ -84,21 +93,20 @@ pub spec fn are_in_turn_during(spans: [Span], mount: Mount) -> Bool {
   }) and every k in 1..spans.size { spans[k - 1].end <= spans[k].start }
 }
 
-// The reads and the ejection come exactly when the model's searches, reads and rewind have them.
-pub spec fn follow_the_model(library: Library, job: Job, mount: Mount, spans: [Span]) -> Bool {
-  model.are_read_times(library, job.extents(), spans, mount.loaded_at)
-    and mount.has_time_for(library, model.pass(library, job.extents()))
+// The reads and the rewind end exactly when the model has them.
+pub spec fn follow_the_model(library: Library, job: Job, turn: Turn, spans: [Span]) -> Bool {
+  model.are_read_times(library, job.extents(), spans, turn.start)
+    and turn.end == turn.start + model.pass(library, job.extents())
 }
 
-fn time_reads(library: Library, job: Job, mount: Mount) -> List<Span> {
-  proved require mount.has_time_for(library, read_order.duration(library, job.reads))
-  claim follow_the_model(library, job, mount, result) and are_in_turn_during(result, mount)
+fn time_reads(library: Library, job: Job, turn: Turn) -> List<Span> {
+  proved require turn.end == turn.start + read_order.duration(library, job.reads)
+  claim follow_the_model(library, job, turn, result)
+  claim every span in result { turn.start <= span.start <= span.end <= turn.end }
+  claim every k in 1..result.size { result[k - 1].end <= result[k].start }
 
   pass = motion.time_pass(library, read_order.extents(job.reads))
-  pass.reads.map(span => Span {
-    start: mount.loaded_at + span.start,
-    end: mount.loaded_at + span.end,
-  })
+  pass.reads.map(span => Span { start: turn.start + span.start, end: turn.start + span.end })
 }
 
 // When each file has been read.

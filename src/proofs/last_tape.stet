@@ -78,7 +78,7 @@ proof fn finish_is_given(library: Library, restore: Restore, order: [Job], times
   customer = restore.customers[id]
   if order.find_last_where(job => job.priority == customer.priority) is some(last) {
     loads_follow_stays(library, order, times.mounts, last)
-    end = times.mounts[last].loaded_at + wait_on(library, restore, order[last])
+    end = times.turns[last].start + wait_on(library, restore, order[last])
 
     // The customer's last read is on the last urgent tape, and this is when it ends.
     prove end == finish(library, restore, order, customer.priority)
