@@ -75,7 +75,8 @@ pub fn Intake.add_copy(edit self, row: CatalogRow) {
   // While this sum fits, so does any sum of read times.
   @total_bytes = @total_bytes.checked_add(row.size) else fail Conflict.too_many_bytes
   extent = Extent { offset: row.offset, size: row.size }
-  @restore.add_copy(file_id, FileCopy { tape, number: row.number, extent, health: row.health })
+  source = FileCopy { tape, number: row.number, extent, health: row.health, row: @numbers.size }
+  @restore.add_copy(file_id, source)
 }
 
 // If one cartridge were known by two spellings, it could be planned into two drives at once.

@@ -34,6 +34,7 @@ test "only the copies of requested files are kept" {
       number: 7,
       extent: Extent { offset: 10, size: 5 },
       health: :healthy,
+      row: 2,
     },
   ]
 }

@@ -7,7 +7,7 @@ fn reads_at(offsets_mb: [Size]) -> List<Read> {
     extent = Extent { offset: offsets_mb[number] * mb, size: 10 * mb }
     Read {
       file: FileId(number),
-      source: FileCopy { tape: TapeId(0), number, extent, health: :healthy },
+      source: FileCopy { tape: TapeId(0), number, extent, health: :healthy, row: number },
     }
   })
 }

@@ -59,6 +59,23 @@ pub fn Restore.add_copy(edit self, file: FileId, source: FileCopy) {
   @files[file].copies.push(source)
 }
 
+// Only these customers, files and tapes, each in the order given.
+pub fn Restore.cut_down(self, customers: [Customer], files: [FileId], tapes: [TapeId]) -> Restore {
+  file_ids = Map.of_pairs(List.filled_by(files.size, at => (files[at], FileId(at))))
+  tape_ids = Map.of_pairs(List.filled_by(tapes.size, at => (tapes[at], TapeId(at))))
+  Restore {
+    customers: customers.map(each => Customer {
+      ..each,
+      files: each.files.filter_map(id => file_ids.get(id)),
+    }),
+    files: files.map(id => {
+      copies = @files[id].copies.map(source => FileCopy { ..source, tape: tape_ids[source.tape] })
+      File { ..@files[id], copies }
+    }),
+    tapes: tapes.map(id => @tapes[id]),
+  }
+}
+
 // This goes by the files, so it also holds if the most urgent customers want them all.
 pub fn Restore.has_one_priority(self) -> Bool {
   claim result == every a in @files {
@@ -110,8 +127,8 @@ pub data Customer { name: Text, priority: Priority, files: List<FileId> = [] }
 
 pub data File { name: Text, priority: Priority, copies: List<FileCopy> = [] }
 
-// `number` is the copy's sequence number on its tape.
-pub data FileCopy { tape: TapeId, number: Int, extent: Extent, health: Health }
+// `number` is the copy's sequence number on its tape, and `row` gives the catalog's order.
+pub data FileCopy { tape: TapeId, number: Int, extent: Extent, health: Health, row: Size }
 
 pub type Health = healthy | damaged
 
