@@ -54,10 +54,11 @@ pub fn Intake.add_customer(edit self, row: CustomerRow) {
 
 pub fn Intake.add_request(edit self, row: RequestRow) {
   customer_id = @customer_ids.get(row.customer) else fail Conflict.unknown_customer
+  place = @requests.size
   if @file_ids.get(row.file) is some(file_id) {
-    if @requests.add((customer_id, file_id)) { @restore.add_request(customer_id, file_id) }
+    if @requests.add((customer_id, file_id)) { @restore.add_request(customer_id, file_id, place) }
   } else {
-    file_id = @restore.add_file(customer_id, row.file)
+    file_id = @restore.add_file(customer_id, row.file, place)
     @file_ids[row.file] = file_id
     @requests.add((customer_id, file_id))
   }

@@ -17,7 +17,7 @@ test "a file that's requested several times is one file, at the most urgent prio
   var intake = started()
   for customer in ["bo", "ann"] { intake.add_request(RequestRow { customer, file: "a" }) }
   result = intake.finish()
-  expect result.files == [File { name: "a", priority: 1 }]
+  expect result.files == [File { name: "a", priority: 1, asked_at: 1 }]
   expect result.customers.all(customer => customer.files == [FileId(0)])
 }
 

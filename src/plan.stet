@@ -7,7 +7,8 @@ import ./light
 import ./motion { Span }
 import ./plain
 import ./read_order
-import ./restore { FileId, Restore }
+import ./restore { FileId, Priority, Restore }
+import ./rounds
 import ./selection
 import ./spare
 import ./timetable { Mount, Turn }
@@ -127,6 +128,13 @@ pub fn make(library: Library, restore: Restore) -> Plan {
   }
 
   Timing { mounts, turns, read_times, finishes } = times
+  Plan { jobs: queue, mounts, turns, read_times, finishes, unavailable: unavailable_files(restore) }
+}
+
+// Priorities 1 to `express` each get a round of their own.
+pub fn make_express(library: Library, restore: Restore, express: Priority) -> Plan {
+  queue = rounds.queue(library, restore, express)
+  Timing { mounts, turns, read_times, finishes } = timing.of(library, restore, queue)
   Plan { jobs: queue, mounts, turns, read_times, finishes, unavailable: unavailable_files(restore) }
 }
 

@@ -37,16 +37,20 @@ pub fn Restore.add_customer(edit self, name: Str, priority: Priority) -> Custome
   CustomerId(@customers.size - 1)
 }
 
-// A file is added with its first request.
-pub fn Restore.add_file(edit self, customer: CustomerId, name: Str) -> FileId {
+// A file is added with its first request. `row` gives the requests' order.
+pub fn Restore.add_file(edit self, customer: CustomerId, name: Str, row: Size) -> FileId {
   file = FileId(@files.size)
-  @files.push(File { name, priority: @customers[customer].priority })
+  @files.push(File { name, priority: @customers[customer].priority, asked_at: row })
   @customers[customer].files.push(file)
   file
 }
 
-pub fn Restore.add_request(edit self, customer: CustomerId, file: FileId) {
-  @files[file].priority = min(@files[file].priority, @customers[customer].priority)
+pub fn Restore.add_request(edit self, customer: CustomerId, file: FileId, row: Size) {
+  if @customers[customer].priority < @files[file].priority {
+    @files[file].priority = @customers[customer].priority
+    @files[file].asked_at = row
+  }
+
   @customers[customer].files.push(file)
 }
 
@@ -125,7 +129,8 @@ pub type Priority = Positive
 
 pub data Customer { name: Text, priority: Priority, files: List<FileId> = [] }
 
-pub data File { name: Text, priority: Priority, copies: List<FileCopy> = [] }
+// `asked_at` is the row of the first request for it at that priority.
+pub data File { name: Text, priority: Priority, asked_at: Size, copies: List<FileCopy> = [] }
 
 // `number` is the copy's sequence number on its tape, and `row` gives the catalog's order.
 pub data FileCopy { tape: TapeId, number: Int, extent: Extent, health: Health, row: Size }
