@@ -5,7 +5,7 @@ import ./library { Library, Millis }
 import ./motion
 import ./read_order
 import ./restore { Customer, FileId }
-import ./timetable { Drives }
+import ./timetable { Drives, Pass }
 
 // What the jobs that are settled so far will do.
 pub type Forecast { drives: Drives, read_at: Map<FileId, Millis> = Map() }
@@ -14,14 +14,16 @@ pub fn Forecast.new(library: Library) -> Forecast { Forecast { drives: Drives.ne
 
 pub fn Forecast.settle(edit self, job: Job) {
   pass = motion.time_pass(@drives.library, read_order.extents(job.reads))
-  loaded_at = @drives.load(pass.duration)
-  for k, item in job.reads { @read_at[item.file] = loaded_at + pass.reads[k].end }
+  start = @drives.give_out(Pass { tape: job.tape, duration: pass.duration })
+  for k, item in job.reads { @read_at[item.file] = start + pass.reads[k].end }
 }
 
 // The jobs of the next priority, and its customers. Both are known by their indexes.
 pub type Level {
   drives: Drives,
-  pub readonly passes: List<Millis>,
+  pub readonly passes: List<Pass>,
+  // whether an earlier round has left each job's tape in a drive
+  pub readonly in_drives: List<Bool>,
   pub readonly waits: List<List<Wait>>,  // for each job
   earlier: List<Millis>,                 // when each customer's files on settled jobs are read
 }
@@ -52,7 +54,11 @@ pub fn Forecast.level(self, customers: [Customer], usual: [Job], hurried: [Job])
 
   Level {
     drives: @drives,
-    passes: usual.map(job => read_order.duration(@drives.library, job.reads)),
+    passes: usual.map(job => Pass {
+      tape: job.tape,
+      duration: read_order.duration(@drives.library, job.reads),
+    }),
+    in_drives: usual.map(job => @drives.holds(job.tape)),
     waits,
     earlier: customers.map(each => each.files.filter_map(file => @read_at.get(file)).max() else 0),
   }
@@ -87,7 +93,15 @@ pub data Load { at: Millis, is_last: Bool }
 
 pub fn Level.loads(self, order: [Size]) -> List<Load> {
   var drives = copy @drives, loads = List.filled(order.size, Load { at: 0, is_last: false })
-  for job in order { loads[job].at = drives.load(@passes[job]) }
+  for job in order {
+    // This is the search's inner loop, so it only looks for a tape that may be in a drive.
+    loads[job].at = if @in_drives[job] {
+      drives.give_out(@passes[job])
+    } else {
+      drives.load(@passes[job])
+    }
+  }
+
   for turn in drives.still_loaded() {
     if order.get(turn - @drives.turns) is some(job) { loads[job].is_last = true }
   }

@@ -6,7 +6,7 @@ import ./jobs { Job }
 import ./library { Library }
 import ./ranking
 import ./read_order { is_no_slower_than_by_number }
-import ./restore { Restore }
+import ./restore { Customer, Restore }
 import ./tape_order
 
 // The searches for orders of tapes count their work, so that the same input gives the same plan.
@@ -111,6 +111,23 @@ fn find_changes(library: Library, restore: Restore, queue: [Job], versions: [Job
   }
 
   changes
+}
+
+// Orders the passes of an express round, which follow those that `ahead` has settled. `customers`
+// are the round's own. The work is shared only among the `rounds` so far, since how many come later
+// mustn't change these customers' finish times.
+pub fn in_express_order(
+  ahead: Forecast,
+  customers: [Customer],
+  passes: [Job],
+  rounds: Int,
+) -> List<Job> {
+  claim is_permutation(result, passes)
+
+  ranking.arranged(
+    passes,
+    tape_order.find(ahead.level(customers, passes, passes), search_work / rounds),
+  )
 }
 
 data Outcome { order: List<Size>, hurried: Set<Size>, total_wait: i128 }

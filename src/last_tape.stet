@@ -13,8 +13,12 @@ part proofs/last_tape
 
 // There's one drive, several priorities and one most urgent customer.
 pub fn is_promised(library: Library, restore: Restore, queue: [Job]) -> Bool {
+  restore.has_several_priorities() and has_lone_customer(library, restore, queue)
+}
+
+// There's one drive and one most urgent customer.
+pub fn has_lone_customer(library: Library, restore: Restore, queue: [Job]) -> Bool {
   library.drives == 1
-    and restore.has_several_priorities()
     and queue.first() is some(first)
     and restore.count_waiting(first.priority) == 1
 }
@@ -92,15 +96,24 @@ spec fn stay(library: Library, job: Job) -> Int {
     + library.arm.return_seconds.units
 }
 
-// Ends the most urgent tapes with the one that has the most left to do after its urgent files.
 pub fn settled(library: Library, restore: Restore, queue: [Job]) -> List<Job> {
   claim is_permutation(result, queue)
   claim if jobs.are_in_priority_order(queue) {
     jobs.are_in_priority_order(result) and is_settled(library, restore, result)
   }
 
+  if is_promised(library, restore, queue) { soonest(library, restore, queue) } else { queue }
+}
+
+// Ends the most urgent tapes with the one that has the most left to do after its urgent files.
+pub fn soonest(library: Library, restore: Restore, queue: [Job]) -> List<Job> {
+  require queue.size > 0
+  claim is_permutation(result, queue)
+  claim if jobs.are_in_priority_order(queue) {
+    jobs.are_in_priority_order(result) and is_soonest(library, restore, result)
+  }
+
   var order = copy queue
-  if not is_promised(library, restore, queue) { return order }
   last = urgent_count(queue) - 1
   tails = queue[..last + 1].map(job => {
     read_order.duration(library, job.reads) - urgent_end(library, restore, job)

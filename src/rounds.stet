@@ -2,6 +2,9 @@
 // Nothing about an express round may depend on what less urgent customers ask for.
 import parallel
 import ./excerpt { Excerpt }
+import ./forecast { Forecast }
+import ./hurry
+import ./last_tape
 import ./jobs { Job }
 import ./library { Library }
 import ./restore { Customer, FileId, Priority, Restore }
@@ -21,7 +24,24 @@ pub fn queue(library: Library, restore: Restore, express: Priority) -> List<Job>
     by_itself(library, restore, customers_in[round], files)
   })
 
-  chosen.flat_map(passes => passes)
+  var given = List<Job>(), ahead = Forecast.new(library), so_far = 0
+  for at, passes in chosen {
+    if rounds[at] == express or passes.is_empty() {
+      given.extend(passes)
+      continue
+    }
+
+    so_far += 1
+    var order = hurry.in_express_order(ahead, customers_in[rounds[at]], passes, so_far)
+    if given.is_empty() and last_tape.has_lone_customer(library, restore, order) {
+      order = last_tape.soonest(library, restore, order)
+    }
+
+    for job in order { ahead.settle(job) }
+    given.extend(order)
+  }
+
+  given
 }
 
 // The files' own order won't do for an express round, since a less urgent customer may have been

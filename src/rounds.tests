@@ -1,8 +1,9 @@
 import random
-import ./fixtures { drawn_catalog, small_library, stored }
+import ./fixtures { drawn_catalog, mb, restore_of, small_library, stored }
 import ./intake { CatalogRow, CustomerRow, Intake, RequestRow }
 import ./plan
 import ./restore { Health }
+import ./timing
 
 // The rows of a restore's input. Customer "c3" has the priority at index 3.
 data Input { priorities: List<Priority>, requests: List<(Size, Text)>, catalog: List<CatalogRow> }
@@ -115,4 +116,58 @@ test "the largest priority can be express" {
     expect named(input.read(), queue(small_library(), input.read(), express))
       == [("A", [10]), ("A", [0])]
   }
+}
+
+test "with one drive, no other order of the passes finishes a lone express customer sooner" (
+  seed: u64,
+) {
+  var rng = random.new(seed), input = drawn_input(edit rng)
+  input.priorities = List.filled_by(6, id => Priority(1 + id))
+  library = small_library(1)
+  wanted = input.keeping((priority, _) => priority <= 1 + Int(seed % 3)).read()
+  planned = plan.make_express(library, wanted, 1 + rng.below(3))
+  finish = planned.finishes[0] else return
+
+  var order = copy planned.jobs
+  for _ in 0..50 {
+    rng.shuffle(edit order)
+    expect timing.of(library, wanted, order).finishes[0] is some(other) and finish <= other
+  }
+}
+
+// The tapes of the passes, in order, with both priorities express.
+fn tapes_in_order(drives: Int, customers: [(Str, Int, Str)], catalog: [CatalogRow]) -> Text {
+  wanted = restore_of(customers, catalog)
+  queue(small_library(drives), wanted, 2).map(job => wanted.tapes[job.tape]).join(" ")
+}
+
+test "an express round ends with its long rewind, even if nobody is less urgent" {
+  catalog = [stored("a", "A", 900), stored("b", "B", 0), stored("c", "C", 0)]
+  expect tapes_in_order(1, [("ann", 1, "a b")], catalog) == "B A"
+  expect tapes_in_order(1, [("ann", 1, "c"), ("bo", 2, "a b")], catalog) == "C B A"
+}
+
+test "a round begins with the cartridge that's in the drive, unless its rewind costs more" {
+  customers = [("ann", 1, "u"), ("bo", 2, "a b")]
+  catalog = [stored("u", "A", 0), stored("b", "B", 0)]
+  expect tapes_in_order(1, customers, catalog + [stored("a", "A", 300)]) == "A A B"
+  expect tapes_in_order(1, customers, catalog + [stored("a", "A", 900)]) == "A B A"
+}
+
+test "it does so among more tapes than the search can try" {
+  files = List.filled_by(400, i => "f{i}")
+  catalog = List.filled_by(400, i => stored(files[i], "T{i}", 10 + i)) + [stored("u", "T200", 0)]
+  bos = files.join(" ")
+  order = tapes_in_order(1, [("ann", 1, "u"), ("bo", 2, bos[..])], catalog)
+  expect order.starts_with("T200 T200 ") and order.ends_with(" T399")
+}
+
+test "a round's order allows for a customer who's still waiting on an earlier one" {
+  // Bo waits a quarter of an hour for u in the other drive, so Cy's longer tape goes first.
+  catalog = [
+    CatalogRow { ..stored("u", "A", 0), size: 900 * mb },
+    stored("b", "B", 0),
+    stored("c", "C", 300),
+  ]
+  expect tapes_in_order(2, [("ann", 1, "u"), ("bo", 2, "u b"), ("cy", 2, "c")], catalog) == "A C B"
 }

@@ -5,10 +5,18 @@ import ./forecast { Level }
 // Returns the indexes of the level's jobs. `work` is about how many jobs and waits it may look at.
 pub fn find(level: Level, work: Int) -> List<Size> {
   queued = level.as_queued()
-  starts = [queued, busy_tapes_last(level), queued.sorted_by(job => level.passes[job])]
+  var starts: List<List<Size>> = [
+    queued,
+    busy_tapes_last(level),
+    queued.sorted_by(job => level.passes[job].duration),
+  ]
+  if level.in_drives.has(true) {
+    starts += starts.map(start => start.sorted_by(job => not level.in_drives[job]))
+  }
+
   tries = work / starts.size / (queued.size + level.waits.sum(waits => waits.size))
   starts.map(start => improved(level, start, tries)).min_by(order => estimate(level, order))
-    else panic("there are three starts")
+    else panic("there are at least three starts")
 }
 
 // The customers' total wait, if each drive's last tape is hurried wherever that helps on the tape.
@@ -28,7 +36,7 @@ fn busy_tapes_last(level: Level) -> List<Size> {
   level.as_queued().sorted_by(job => {
     turn = level.waits[job].map(wait => last_job_of[wait.customer]).min()
     before = level.last_end(job, level.gains_by_hurrying(job))
-    after = level.passes[job] - before
+    after = level.passes[job].duration - before
     (turn else panic("a job has a file of its own priority"), after - before)
   })
 }

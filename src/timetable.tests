@@ -63,8 +63,19 @@ test "Drives agrees with the schedule" (extra_drives: u8, pass_seconds: List<u8>
   mounts = schedule(library, passes).mounts
   var drives = Drives.new(library), latest = Map<Size, Size>()
   for turn, mount in mounts {
-    expect drives.load(passes[turn].duration) == mount.loaded_at
+    expect drives.load(passes[turn]) == mount.loaded_at
     latest[mount.drive] = turn
     expect drives.still_loaded().sorted() == latest.values().sorted()
   }
+}
+
+test "it does so too where tapes have several passes" (extra_drives: u8, drawn: List<(u8, u8)>) {
+  library = small_library(1 + Int(extra_drives) % 4)
+  passes = drawn.map(((tape, tens)) => Pass {
+    tape: TapeId(Int(tape) % 6),
+    duration: Int(tens) % 8 * 10_000,
+  })
+
+  var drives = Drives.new(library)
+  for i, turn in schedule(library, passes).turns { expect drives.give_out(passes[i]) == turn.start }
 }
