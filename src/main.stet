@@ -5,6 +5,7 @@ import system
 import ./inputs
 import ./plan
 import ./reports { Report }
+import ./restore { Priority }
 import ./summary
 
 // Plans a restore from tape: which copy of each file to read, on which drive and in what order.
@@ -14,9 +15,27 @@ data Options {
   customers: cli.File,  // CSV with customer, priority (1 is the most urgent)
   requests: cli.File,   // CSV with customer, file
   out: cli.File,        // a new or empty folder for the plan
+  express: Express?,    // give each priority from 1 to P a round of its own, ahead of the rest
 }
 
-Options is cli.Cli
+Options is cli.Cli { express as "--express P" }
+
+data Express { up_to: Priority }
+
+Express is Shown {
+  fn text(self) -> Text { "{@up_to}" }
+}
+
+Express is FromText {
+  misfit = "must be a whole number from 1 up"
+
+  fn read(text: Str) -> Express? {
+    // No priority is above the largest Int, so any number that's larger means the same.
+    is_digits = not text.is_empty() and text.bytes.all(byte => byte.is_digit())
+    number = try if is_digits { text.to_int() else Int.max_value() } else { text.to_int() }
+    Express { up_to: try Priority.of(number) }
+  }
+}
 
 data NotSaved { message: Text }
 
@@ -43,9 +62,15 @@ fn run(options: Options) {
 
   library = inputs.read_library(options.library)
   restore = inputs.read_restore(library.tape, options.customers, options.requests, options.catalog)
-  planned = plan.make(library, restore)
-  save(options.out, reports.all(restore, planned))
-  print_summary(summary.text(library, restore, planned))
+  usual = plan.make(library, restore)
+  if options.express is some(express) {
+    planned = plan.make_express(library, restore, express.up_to)
+    save(options.out, reports.all(restore, planned, has_passes: true))
+    print_summary(summary.text(library, restore, planned, without: usual))
+  } else {
+    save(options.out, reports.all(restore, usual, has_passes: false))
+    print_summary(summary.text(library, restore, usual, without: none))
+  }
 }
 
 // A reader that has stopped, as `head` does, needs no warning.

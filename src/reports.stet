@@ -8,38 +8,49 @@ import ./summary
 pub data Report { name: Text, contents: Text }
 
 data ReadRow { tape: Text, number: Int, file: Text, start: Seconds, end: Seconds }
+data PassRow { tape: Text, number: Int, file: Text, start: Seconds, end: Seconds, pass: Int }
 data ArmRow { action: Text, tape: Text, drive: Int, start: Seconds, end: Seconds }
 data UnavailableRow { file: Text, reason: Text }
 
 ReadRow is csv.Csv
+PassRow is csv.Csv
 ArmRow is csv.Csv
 UnavailableRow is csv.Csv
 
-pub fn all(restore: Restore, plan: Plan) -> List<Report> {
-  read_lists(restore, plan) + [
+// With `has_passes`, the read lists number the passes.
+pub fn all(restore: Restore, plan: Plan, has_passes: Bool) -> List<Report> {
+  read_lists(restore, plan, has_passes) + [
     report("arm.csv", arm_rows(restore, plan)),
     report("finish-times.csv", summary.outcomes(restore, plan)),
     report("unavailable.csv", unavailable_rows(restore, plan)),
   ]
 }
 
-fn read_lists(restore: Restore, plan: Plan) -> List<Report> {
-  var by_drive = Map<Size, List<ReadRow>>()
+fn read_lists(restore: Restore, plan: Plan, has_passes: Bool) -> List<Report> {
+  var by_drive = Map<Size, List<PassRow>>()
   for i, job in plan.jobs {
     edit rows = by_drive.get_or_insert(plan.mounts[plan.turns[i].mount].drive, [])
     for k, item in job.reads {
       span = plan.read_times[i][k]
-      rows.push(ReadRow {
+      rows.push(PassRow {
         tape: restore.tapes[job.tape],
         number: item.source.number,
         file: restore.files[item.file].name,
         start: Seconds.units(span.start),
         end: Seconds.units(span.end),
+        pass: i + 1,
       })
     }
   }
 
-  by_drive.map((drive, rows) => report("drive-{drive + 1}.csv", rows))
+  by_drive.map((drive, rows) => {
+    name = "drive-{drive + 1}.csv"
+    if has_passes { report(name, rows) } else { report(name, rows.map(without_pass)) }
+  })
+}
+
+fn without_pass(row: PassRow) -> ReadRow {
+  ReadRow { tape: row.tape, number: row.number, file: row.file, start: row.start, end: row.end }
 }
 
 fn arm_rows(restore: Restore, plan: Plan) -> List<ArmRow> {

@@ -36,24 +36,34 @@ pub fn outcomes(restore: Restore, plan: Plan) -> List<Outcome> {
   all.sorted_by(outcome => (outcome.priority, outcome.finish is none, outcome.finish else 0))
 }
 
-pub fn text(library: Library, restore: Restore, plan: Plan) -> Text {
+// For an express plan, `without` is the usual one.
+pub fn text(library: Library, restore: Restore, plan: Plan, without: read Plan?) -> Text {
   files = plan.jobs.sum(job => job.reads.size).with_noun("file", "files")
-  tapes = plan.jobs.size.with_noun("tape", "tapes")
+  tapes = Set.of(plan.jobs.map(job => job.tape)).size.with_noun("tape", "tapes")
   drives = Set.of(plan.mounts.map(mount => mount.drive)).size.with_noun("drive", "drives")
   planned = jobs.drive_time(library, plan.jobs)
   numbered = plan.jobs.sum(job => read_order.duration(library, read_order.by_number(job.reads)))
-  end = plan.mounts.map(mount => mount.put_back.end).max() else 0
 
   var out =
     "Reads {files} from {tapes} on {drives}. Unavailable: {plan.unavailable.size.with_commas()}.\n"
   out.add(
     "Reading and winding take {clock(planned)} of drive time, against {clock(numbered)} by number.\n"
   )
-  out.add("The last cartridge is put back after {clock(end)}.\n\n")
-  out + customer_table(outcomes(restore, plan))
+  out.add("The last cartridge is put back after {clock(end_of(plan))}.\n")
+  if without is some(usual) {
+    passes = plan.jobs.size.with_noun("pass", "passes")
+    loads = plan.mounts.size.with_noun("load", "loads")
+    out.add("Express makes {passes} in {loads}. ")
+    out.add("Without it, the last cartridge is put back after {clock(end_of(usual))}.\n")
+  }
+
+  out + "\n" + customer_table(restore, plan, without)
 }
 
-fn customer_table(all: [Outcome]) -> Text {
+fn end_of(plan: Plan) -> Millis { plan.mounts.map(mount => mount.put_back.end).max() else 0 }
+
+fn customer_table(restore: Restore, plan: Plan, without: read Plan?) -> Text {
+  all = outcomes(restore, plan)
   var rows: List<List<Text>> = [["customer", "priority", "read", "unavailable", "finish"]]
   for outcome in all {
     rows.push([
@@ -61,12 +71,20 @@ fn customer_table(all: [Outcome]) -> Text {
       "{outcome.priority}",
       outcome.files_read.with_commas(),
       outcome.files_unavailable.with_commas(),
-      outcome.finish.map(time => clock(time.units)) else "-",
+      finish_cell(outcome),
     ])
   }
 
-  unicode.format_table(rows, [:left, :right, :right, :right, :right])
+  if without is some(usual) {
+    cells = Map.of(outcomes(restore, usual), outcome => (outcome.customer, finish_cell(outcome)))
+    rows[0].push("without")
+    for i, outcome in all { rows[i + 1].push(cells[outcome.customer]) }
+  }
+
+  unicode.format_table(rows, [:left, :right, :right, :right, :right, :right])
 }
+
+fn finish_cell(outcome: Outcome) -> Text { outcome.finish.map(time => clock(time.units)) else "-" }
 
 // Rounds up, so that nobody is promised too early a time.
 fn clock(time: Millis) -> Text {
