@@ -119,7 +119,11 @@ def audit_reads(plan, catalog, stays):
 
 def audit(plan, catalog, priorities, requests):
     stays = audit_arm(plan)
-    done = audit_reads(plan, catalog, stays)
+    audit_customers(plan, catalog, priorities, requests, stays, audit_reads(plan, catalog, stays))
+
+
+def audit_customers(plan, catalog, priorities, requests, passes, done):
+    """`passes` are in the order given out. `done` has each file's pass, and when it has been read."""
     wanted = {file for _, file in requests}
     healthy = {copy.file for copy in catalog if copy.health == "healthy"}
     unavailable = [row["file"] for row in read_rows(plan / "unavailable.csv")]
@@ -128,12 +132,12 @@ def audit(plan, catalog, priorities, requests):
     ends, missing, waiting = defaultdict(list), defaultdict(int), defaultdict(list)
     for customer, file in set(requests):
         if file in done:
-            tape, end = done[file]
+            its_pass, end = done[file]
             ends[customer].append(end)
-            waiting[tape].append(priorities[customer])
+            waiting[its_pass].append(priorities[customer])
         else:
             missing[customer] += 1
-    urgencies = [min(waiting[tape]) for tape in stays]
+    urgencies = [min(waiting[each]) for each in passes]
     assert urgencies == sorted(urgencies)
 
     rows = read_rows(plan / "finish-times.csv")
@@ -162,22 +166,33 @@ def make_catalog(rng, tapes_of, largest_mb):
     return catalog
 
 
-def try_shape(rng, name, tapes_of, largest_mb=4000, customers=50, levels=3):
+def draw_shape(rng, tapes_of, largest_mb=4000, customers=50, levels=3):
     catalog = make_catalog(rng, tapes_of, largest_mb)
     priorities = {f"customer-{i}": rng.randint(1, levels) for i in range(customers)}
     requests = [(f"customer-{i * customers // FILES}", f"file-{i}") for i in range(FILES)]
     for file in ["unknown", *(f"file-{rng.randrange(FILES)}" for _ in range(20))]:
         requests.append((f"customer-{rng.randrange(customers)}", file))
-    plan_and_audit(name, catalog, priorities, requests)
+    return catalog, priorities, requests
 
 
-def run_planner(name, catalog, priorities, requests):
+def shapes():
+    """Yields each shape's name, and its catalog, priorities and requests."""
+    rng = random.Random(1)
+    yield "two-pools", draw_shape(rng, lambda i: [f"A{i // 100}", f"B{i // 130}"])
+    yield "scattered", draw_shape(rng, lambda _: [f"T{rng.randrange(2000)}" for _ in range(3)])
+    yield "one-tape", draw_shape(rng, lambda _: ["T"], largest_mb=400)
+    yield "a-tape-each", draw_shape(rng, lambda i: [f"T{i}", f"T{i + 1}"], customers=FILES, levels=FILES)
+
+
+def run_planner(name, catalog, priorities, requests, express=None):
     """Saves the plan in the folder `name`."""
     Path("library").write_text(json.dumps(LIBRARY))
     write_rows("catalog", Copy._fields, catalog)
     write_rows("customers", ["customer", "priority"], priorities.items())
     write_rows("requests", ["customer", "file"], requests)
     options = [f"--{each}={each}" for each in ["library", "catalog", "customers", "requests"]]
+    if express:
+        options.append(f"--express={express}")
     began, cpu_before = time.monotonic(), os.times().children_user
     summary = subprocess.check_output([os.environ["PROGRAM"], *options, "--out", name], text=True)
     run = Run(summary, time.monotonic() - began, os.times().children_user - cpu_before)
@@ -193,11 +208,8 @@ def plan_and_audit(name, catalog, priorities, requests):
 
 
 def main():
-    rng = random.Random(1)
-    try_shape(rng, "two-pools", lambda i: [f"A{i // 100}", f"B{i // 130}"])
-    try_shape(rng, "scattered", lambda _: [f"T{rng.randrange(2000)}" for _ in range(3)])
-    try_shape(rng, "one-tape", lambda _: ["T"], largest_mb=400)
-    try_shape(rng, "a-tape-each", lambda i: [f"T{i}", f"T{i + 1}"], customers=FILES, levels=FILES)
+    for name, restore in shapes():
+        plan_and_audit(name, *restore)
 
 
 if __name__ == "__main__":

@@ -1,0 +1,34 @@
+#!/usr/bin/env python3
+"""Plans 40,000 files with --express, in up to tens of thousands of rounds, and audits the plans."""
+from express import expect_unmoved, plan_both
+from full_size import FILES, LIBRARY, MB, Copy, shapes
+
+
+def eight_tapes():
+    """The studio wants all of eight full tapes, and the clinic the first file on each."""
+    size = 1000 * MB
+    catalog = [Copy(f"f{t}-{n}", f"T{t}", n + 1, n * size, size, "healthy") for t in range(8) for n in range(5000)]
+    requests = [("studio", copy.file) for copy in catalog] + [("clinic", f"f{t}-0") for t in range(8)]
+    return catalog, {"clinic": 1, "studio": 2}, requests
+
+
+def main():
+    LIBRARY["drives"] = 2
+    lines = plan_both("eight-tapes", *eight_tapes(), 1)[1].summary.splitlines()
+    assert lines[3] == (
+        "Express makes 16 passes in 16 loads. Without it, the last cartridge is put back after 18:35:48."
+    ), lines
+    assert lines[6].split() == ["clinic", "1", "8", "0", "0:04:21", "13:57:28"], lines
+
+    # Here the searches for orders of tapes run out of work, so more rounds mustn't leave them less.
+    LIBRARY["drives"] = 4
+    for (name, restore), express in zip(shapes(), [3, 2, 1, FILES]):
+        usual, run = plan_both(name, *restore, express)
+        expect_unmoved(name, *restore, express, 1 + express // 100)
+
+        # It's about twice on any machine. slow/speed.py has the limits in seconds.
+        assert run.cpu_seconds < 4 * usual.cpu_seconds, (usual.cpu_seconds, run.cpu_seconds)
+
+
+if __name__ == "__main__":
+    main()
