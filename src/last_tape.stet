@@ -6,7 +6,7 @@ import ./model
 import ./motion
 import ./read_order
 import ./restore { Customer, Priority, Read, Restore }
-import ./timetable { Mount }
+import ./timetable { Turn }
 import ./timing { Timing }
 
 part proofs/last_tape
@@ -25,6 +25,19 @@ pub fn has_lone_customer(library: Library, restore: Restore, queue: [Job]) -> Bo
 
 pub spec fn is_settled(library: Library, restore: Restore, queue: [Job]) -> Bool {
   not is_promised(library, restore, queue) or is_soonest(library, restore, queue)
+}
+
+// The jobs that have the queue's first priority.
+pub spec fn front(queue: [Job]) -> [Job] {
+  queue[..queue.find_where(job => job.priority != queue[0].priority) else queue.size]
+}
+
+// The same promise for a first round that's express, whatever comes after it.
+pub spec fn is_front_settled(library: Library, restore: Restore, queue: [Job]) -> Bool {
+  first = queue.first() else return true
+  library.drives > 1
+    or restore.count_waiting(first.priority) != 1
+    or is_soonest(library, restore, front(queue))
 }
 
 // No other order of the tapes, each read as planned, has the most urgent files read sooner.

@@ -1,4 +1,4 @@
-// Puts the steps together. The claims of `make` are the rules in NOTES.md.
+// Puts the steps together. The claims of `make` and `make_express` are the rules in NOTES.md.
 import ./choice { has_healthy_copy }
 import ./jobs { Job }
 import ./last_tape
@@ -133,8 +133,66 @@ pub fn make(library: Library, restore: Restore) -> Plan {
 
 // Priorities 1 to `express` each get a round of their own.
 pub fn make_express(library: Library, restore: Restore, express: Priority) -> Plan {
+  // However many rounds there are, a file with a healthy copy is read once, from a healthy copy.
+  claim every id, file in restore.files {
+    jobs.times_read(result.jobs, id) == Int(has_healthy_copy(file))
+      and result.unavailable.count(each => Int(each) == id) == Int(not has_healthy_copy(file))
+  }
+
+  claim every job in result.jobs {
+    job.is_sound(restore) and read_order.is_no_slower_than_by_number(library, job.reads)
+  }
+
+  claim rounds.are_kept_apart(restore, express, result.jobs)
+  claim jobs.are_in_priority_order(result.jobs) and jobs.let_nobody_jump(restore, result.jobs)
+
+  // However many passes a cartridge has, it's never in two drives, and the arm carries one at a
+  // time.
+  claim timetable.none_is_in_two_drives(result.mounts)
+  claim timetable.drives_hold_one_at_a_time(library, result.mounts)
+  claim timetable.arm_carries_one_at_a_time(result.mounts)
+  claim timetable.are_fetched_in_order(result.mounts)
+    and timetable.are_fetched_as_needed(result.turns, result.mounts.size)
+
+  // Each pass runs while its own tape is loaded, and the reads and finishes are timed as usual.
+  claim Timing {
+    mounts: result.mounts,
+    turns: result.turns,
+    read_times: result.read_times,
+    finishes: result.finishes,
+  }.is_for(library, restore, result.jobs)
+
+  // With one drive, no other order of a lone express customer's first round finishes them sooner.
+  claim if library.drives == 1 {
+    every id, customer in restore.customers {
+      if customer.priority <= express and last_tape.is_alone_in_front(restore, result.jobs, id) {
+        last_tape.no_order_is_sooner(
+          library,
+          restore,
+          last_tape.front(result.jobs),
+          result.finishes,
+          id,
+        )
+      }
+    }
+  }
+
   queue = rounds.queue(library, restore, express)
-  Timing { mounts, turns, read_times, finishes } = timing.of(library, restore, queue)
+  proof jobs.priority_order_is_fair(restore, queue)
+  times = timing.of(library, restore, queue)
+  prove every id, customer in restore.customers {
+    if library.drives == 1
+        and customer.priority <= express
+        and last_tape.is_alone_in_front(restore, queue, id) {
+      last_tape.no_order_is_sooner(library, restore, last_tape.front(queue), times.finishes, id)
+    }
+  } by {
+    prove queue[0].priority <= express
+    prove jobs.have_different_tapes(last_tape.front(queue))
+    last_tape.front_is_soonest(library, restore, queue, times, id)
+  }
+
+  Timing { mounts, turns, read_times, finishes } = times
   Plan { jobs: queue, mounts, turns, read_times, finishes, unavailable: unavailable_files(restore) }
 }
 

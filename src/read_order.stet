@@ -8,6 +8,8 @@ import ./ranking
 import ./restore { Read }
 import ./route
 
+part proofs/read_order
+
 pub fn extents(reads: [Read]) -> List<Extent> { reads.map(item => item.source.extent) }
 
 // The time from a tape's being loaded until it has been read in this order and rewound.
@@ -20,12 +22,21 @@ pub fn duration(library: Library, reads: [Read]) -> Millis {
 pub fn by_number(reads: [Read]) -> List<Read> {
   claim is_permutation(result, reads)
   claim every i in 1..result.size { result[i - 1].source.number <= result[i].source.number }
+  claim result == in_number_order(reads) and result == in_number_order(result)
 
-  reads.sorted_by(item => item.source.number)
+  sorted = reads.sorted_by(item => item.source.number)
+  proof is_numbered(reads, sorted)
+  sorted
+}
+
+spec fn in_number_order(reads: [Read]) -> [Read] {
+  order_of(reads.map(item => item.source.number)).map(at => reads[at])
 }
 
 pub spec fn is_no_slower_than_by_number(library: Library, reads: [Read]) -> Bool {
-  duration(library, reads) <= duration(library, by_number(reads))
+  opaque
+  model.pass(library, reads.map(item => item.source.extent))
+    <= model.pass(library, in_number_order(reads).map(item => item.source.extent))
 }
 
 pub fn quickest(library: Library, reads: [Read]) -> List<Read> {

@@ -63,10 +63,48 @@ pub fn Restore.add_copy(edit self, file: FileId, source: FileCopy) {
   @files[file].copies.push(source)
 }
 
+pub spec fn has_no_repeats<T: Exact + Equal>(items: [T]) -> Bool {
+  every j in 0..items.size {
+    every i in 0..j { items[i] != items[j] }
+  }
+}
+
+// They're some of this restore's, and each file has a customer of its own priority among them.
+pub spec fn Restore.can_cut_to(self, customers: [Customer], files: [FileId]) -> Bool {
+  has_no_repeats(files)
+    and (every customer in customers { @customers.has(customer) })
+    and every id in files {
+      Int(id) < @files.size and any customer in customers {
+        customer.priority == @files[id].priority and customer.files.has(id)
+      }
+    }
+}
+
+// `local` is the same copy, but its tape is an index of `tapes`.
+pub spec fn is_same_copy(tapes: [TapeId], source: FileCopy, local: FileCopy) -> Bool {
+  tapes.get(Int(local.tape)) == source.tape and local == FileCopy { ..source, tape: local.tape }
+}
+
+// It has these files of `whole`, with their priorities and all their copies.
+pub spec fn Restore.is_cut_from(self, whole: Restore, files: [FileId], tapes: [TapeId]) -> Bool {
+  @files.size == files.size and every at, local in @files {
+    whole.files.get(Int(files[at])) is some(file)
+      and local.priority == file.priority
+      and local.copies.size == file.copies.size
+      and every k, source in file.copies { is_same_copy(tapes, source, local.copies[k]) }
+  }
+}
+
 // Only these customers, files and tapes, each in the order given.
 pub fn Restore.cut_down(self, customers: [Customer], files: [FileId], tapes: [TapeId]) -> Restore {
+  proved require @can_cut_to(customers, files)
+  claim result.is_cut_from(self, files, tapes)
+
   file_ids = Map.of_pairs(List.filled_by(files.size, at => (files[at], FileId(at))))
   tape_ids = Map.of_pairs(List.filled_by(tapes.size, at => (tapes[at], TapeId(at))))
+  prove every id, at in file_ids { files.get(Int(at)) == id }
+  prove every at, id in files { file_ids.get(id) is some(local) and Int(local) == at }
+  prove every id, at in tape_ids { tapes.get(Int(at)) == id }
   Restore {
     customers: customers.map(each => Customer {
       ..each,

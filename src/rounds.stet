@@ -1,62 +1,174 @@
 // Plans in rounds: one for each of the priorities from 1 to `express`, and a last for all the rest.
 // Nothing about an express round may depend on what less urgent customers ask for.
 import parallel
+import ./choice { has_healthy_copy }
 import ./excerpt { Excerpt }
 import ./forecast { Forecast }
 import ./hurry
-import ./last_tape
 import ./jobs { Job }
+import ./last_tape
 import ./library { Library }
-import ./restore { Customer, FileId, Priority, Restore }
+import ./read_order
+import ./restore { Customer, FileId, Priority, Restore, has_no_repeats }
 import ./selection
 
+part proofs/rounds
+
 // Counted from 0, so the last is `express`.
-pub fn round_of(priority: Priority, express: Priority) -> Int { min(priority - 1, express) }
+fn round_of(priority: Priority, express: Priority) -> Int { min(priority - 1, express) }
+
+// A pass reads one round's files, and a tape has at most one pass in each round.
+pub spec fn are_kept_apart(restore: Restore, express: Priority, queue: [Job]) -> Bool {
+  (every job in queue {
+    every item in job.reads {
+      restore.files.get(Int(item.file)) is some(file)
+        and share_a_round(file.priority, job.priority, express)
+    }
+  })
+    and every j in 0..queue.size {
+      every i in 0..j {
+        if queue[i].tape == queue[j].tape {
+          not share_a_round(queue[i].priority, queue[j].priority, express)
+        }
+      }
+    }
+}
+
+spec fn share_a_round(a: Priority, b: Priority, express: Priority) -> Bool {
+  a == b or (a > express and b > express)
+}
+
+pub spec fn keep_the_rules(
+  library: Library,
+  restore: Restore,
+  express: Priority,
+  queue: [Job],
+) -> Bool {
+  (every job in queue {
+    job.is_sound(restore) and read_order.is_no_slower_than_by_number(library, job.reads)
+  })
+    and jobs.are_in_priority_order(queue)
+    and are_kept_apart(restore, express, queue)
+}
+
+// If the first round is express, its passes are in the best order for a lone customer on one drive.
+pub spec fn begins_soonest(
+  library: Library,
+  restore: Restore,
+  express: Priority,
+  queue: [Job],
+) -> Bool {
+  first = queue.first() else return true
+  first.priority > express or last_tape.is_front_settled(library, restore, queue)
+}
 
 // Returns the passes in the order that they're given out.
 pub fn queue(library: Library, restore: Restore, express: Priority) -> List<Job> {
-  customers_in = restore.customers.group_by(customer => round_of(customer.priority, express))
-  ids = List.filled_by(restore.files.size, id => FileId(id))
-  files_in = ids.group_by(id => round_of(restore.files[id].priority, express))
-  rounds = files_in.keys().sorted()
-  chosen = parallel.map(rounds, round => {
-    files = if round == express { files_in[round] } else { as_asked(restore, files_in[round]) }
-    by_itself(library, restore, customers_in[round], files)
-  })
+  claim jobs.are_whole(restore, result) and keep_the_rules(library, restore, express, result)
+  claim begins_soonest(library, restore, express, result)
 
+  rounds = split(restore, express)
+  chosen = parallel.map(rounds, round => by_itself(library, restore, round))
   var given = List<Job>(), ahead = Forecast.new(library), so_far = 0
-  for at, passes in chosen {
-    if rounds[at] == express or passes.is_empty() {
-      given.extend(passes)
-      continue
+  for at, round in rounds {
+    invariant are_rounds(
+      library,
+      restore,
+      express,
+      given,
+      0,
+      if at == 0 { 0 } else { rounds[at - 1].number + 1 },
+    )
+    invariant begins_soonest(library, restore, express, given)
+
+    var passes = copy chosen[at]
+    proof is_one_round(library, restore, express, round, passes)
+    if round.number < express and not passes.is_empty() {
+      so_far += 1
+      passes = hurry.in_express_order(ahead, round.customers, passes, so_far)
+      proof any_order_will_do(library, restore, express, round.number, chosen[at], passes)
+      if given.is_empty() and last_tape.has_lone_customer(library, restore, passes) {
+        passes = last_tape.soonest(library, restore, passes)
+        proof any_order_will_do(library, restore, express, round.number, chosen[at], passes)
+      }
+
+      for job in passes { ahead.settle(job) }
     }
 
-    so_far += 1
-    var order = hurry.in_express_order(ahead, customers_in[rounds[at]], passes, so_far)
-    if given.is_empty() and last_tape.has_lone_customer(library, restore, order) {
-      order = last_tape.soonest(library, restore, order)
+    proof rounds_join(
+      library,
+      restore,
+      express,
+      given,
+      if at == 0 { 0 } else { rounds[at - 1].number + 1 },
+      passes,
+      round.number,
+    )
+    prove if given.is_empty() and passes.size > 0 and passes[0].priority <= express {
+      last_tape.front(passes) == passes
     }
 
-    for job in order { ahead.settle(job) }
-    given.extend(order)
+    prove if given.is_empty() { begins_soonest(library, restore, express, passes) }
+    prove if given.size > 0 { last_tape.front(given + passes) == last_tape.front(given) }
+    given.extend(passes)
   }
 
   given
 }
 
-// The files' own order won't do for an express round, since a less urgent customer may have been
-// the first to request one.
-fn as_asked(restore: Restore, files: [FileId]) -> List<FileId> {
-  files.sorted_by(id => restore.files[id].asked_at)
+// The files are in the order that these customers first requested them.
+data Round { number: Int, customers: List<Customer>, files: List<FileId> }
+
+// The rounds that have a file, even if it's unavailable.
+fn split(restore: Restore, express: Priority) -> List<Round> {
+  claim every round in result {
+    0 <= round.number <= express and round.is_right(restore, express)
+  }
+
+  claim every j in 0..result.size {
+    every i in 0..j { result[i].number < result[j].number }
+  }
+
+  claim every file in restore.files {
+    any round in result { round.number == round_of(file.priority, express) }
+  }
+
+  customers_in = restore.customers.group_by(customer => round_of(customer.priority, express))
+  ids = List.filled_by(restore.files.size, id => FileId(id))
+  files_in = ids.group_by(id => round_of(restore.files[id].priority, express))
+  numbers = files_in.keys().sorted()
+  prove has_no_repeats(numbers)
+  prove every j in 0..numbers.size {
+    every i in 0..j { numbers[i] < numbers[j] }
+  }
+
+  prove every at, file in restore.files {
+    files_in.has(round_of(file.priority, express)) and Int(ids[at]) == at
+  }
+
+  prove every file in restore.files { numbers.has(round_of(file.priority, express)) }
+  rounds = numbers.map(number => {
+    // The ids' order won't do for an express round, since a less urgent customer may have been the
+    // first to request a file.
+    var files = copy files_in[number]
+    if number < express { files.sort_by(id => restore.files[id].asked_at) }
+    round = Round { number, customers: customers_in[number], files }
+    proof has_its_own(restore, express, ids, round)
+    round
+  })
+
+  prove every i, round in rounds { round.number == numbers[i] }
+  rounds
 }
 
-// The usual plan, if these were the only customers and files.
-fn by_itself(
-  library: Library,
-  restore: Restore,
-  customers: [Customer],
-  files: [FileId],
-) -> List<Job> {
-  alone = Excerpt(restore, customers, files)
-  alone.in_whole(selection.queue(library, alone.restore))
+// The usual plan, if the round were the whole restore.
+fn by_itself(library: Library, restore: Restore, round: Round) -> List<Job> {
+  proved require restore.can_cut_to(round.customers, round.files)
+  claim excerpt.is_complete_for(library, restore, round.files, result)
+
+  alone = Excerpt(restore, round.customers, round.files)
+  local = selection.queue(library, alone.restore)
+  passes = alone.in_whole(local)
+  proof excerpt.stays_complete(library, restore, round.files, alone, passes, local)
+  passes
 }

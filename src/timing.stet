@@ -22,11 +22,13 @@ pub spec fn Timing.is_for(self, library: Library, restore: Restore, queue: [Job]
     and @finishes.size == restore.customers.size
     and timetable.fill_their_mounts(library, @turns, @mounts)
     and timetable.drives_hold_one_at_a_time(library, @mounts)
-    and (library.drives > 1 or timetable.leave_no_idle_time(@mounts))
+    and (library.drives > 1
+      or (timetable.leave_no_idle_time(@mounts) and timetable.follow_at_once(library, @turns)))
     and (every i, job in queue {
       @mounts[@turns[i].mount].tape == job.tape
         and follow_the_model(library, job, @turns[i], @read_times[i])
         and are_in_turn_during(@read_times[i], @mounts[@turns[i].mount])
+        and every span in @read_times[i] { span.end <= @turns[i].end }
     })
     and every id, customer in restore.customers {
       is_finish(queue, @read_times, customer, @finishes[id])

@@ -53,17 +53,30 @@ spec fn wants_the_most_urgent(restore: Restore, order: [Job], customer: Customer
   }
 }
 
-proof fn loads_follow_stays(library: Library, order: [Job], mounts: [Mount], at: Int) {
-  require mounts.size == order.size
+proof fn loads_follow_stays(library: Library, order: [Job], turns: [Turn], at: Int) {
+  require turns.size == order.size
     and 0 <= at < order.size
-    and timetable.leave_no_idle_time(mounts)
-  require every i, mount in mounts {
-    mount.has_time_for(library, model.pass(library, order[i].extents()))
+    and timetable.follow_at_once(library, turns)
+  require every i, turn in turns {
+    turn.end == turn.start + model.pass(library, order[i].extents())
   }
 
-  claim mounts[at].fetch.start == order[..at].sum(job => stay(library, job))
+  require every i in 0..at { turns[i].mount != turns[i + 1].mount }
+  claim turns[at].start
+    == order[..at].sum(job => stay(library, job))
+      + library.arm.fetch_seconds.units
+      + library.drive.load_seconds.units
 
-  if at > 0 { loads_follow_stays(library, order, mounts, at - 1) }
+  if at > 0 { loads_follow_stays(library, order, turns, at - 1) }
+}
+
+proof fn turns_are_in_order(library: Library, turns: [Turn], i: Int, j: Int) {
+  require timetable.follow_at_once(library, turns)
+    and every turn in turns { turn.start <= turn.end }
+  require 0 <= i < j < turns.size
+  claim turns[i].end <= turns[j].start
+
+  if i < j - 1 { turns_are_in_order(library, turns, i, j - 1) }
 }
 
 // The formula in `finish` is the time that the customer is given, in any order of the tapes.
@@ -72,12 +85,23 @@ proof fn finish_is_given(library: Library, restore: Restore, order: [Job], times
   require 0 <= id < restore.customers.size
     and wants_the_most_urgent(restore, order, restore.customers[id])
   require any job in order { job.priority == restore.customers[id].priority }
+  require every j, job in order {
+    if job.priority == restore.customers[id].priority {
+      every i in 0..j { order[i].tape != order[i + 1].tape }
+    }
+  }
+
   claim times.finishes[id] is some(time)
     and time == finish(library, restore, order, restore.customers[id].priority)
 
   customer = restore.customers[id]
   if order.find_last_where(job => job.priority == customer.priority) is some(last) {
-    loads_follow_stays(library, order, times.mounts, last)
+    prove every i, turn in times.turns {
+      turn.end == turn.start + model.pass(library, order[i].extents())
+    }
+
+    prove every i in 0..last { times.turns[i].mount != times.turns[i + 1].mount }
+    loads_follow_stays(library, order, times.turns, last)
     end = times.turns[last].start + wait_on(library, restore, order[last])
 
     // The customer's last read is on the last urgent tape, and this is when it ends.
@@ -90,12 +114,22 @@ proof fn finish_is_given(library: Library, restore: Restore, order: [Job], times
       if customer.files.has(item.file) { times.read_times[last][k].end <= end }
     }
 
+    prove every i in 0..last { times.turns[i].end <= times.turns[last].start } by {
+      turns_are_in_order(library, times.turns, i, last)
+    }
+
+    prove every i in 0..last {
+      every span in times.read_times[i] { span.end <= end }
+    }
+
     prove timing.is_finish(order, times.read_times, customer, times.finishes[id])
   }
 }
 
-proof fn lone_customer_is_promised(library: Library, restore: Restore, queue: [Job], id: Int) {
-  require jobs.is_complete(library, restore, queue) and is_alone_in_front(restore, queue, id)
+proof fn lone_customer_is_promised(restore: Restore, queue: [Job], id: Int) {
+  require jobs.are_whole(restore, queue)
+    and jobs.are_in_priority_order(queue)
+    and is_alone_in_front(restore, queue, id)
   claim wants_the_most_urgent(restore, queue, restore.customers[id])
   claim queue.size > 0 and queue[0].priority == restore.customers[id].priority
   claim restore.count_waiting(queue[0].priority) == 1
@@ -127,25 +161,57 @@ pub proof fn settled_is_soonest(library: Library, restore: Restore, queue: [Job]
       no_order_is_sooner(library, restore, queue, times.finishes, id)
     }
   } by {
-    lone_customer_is_promised(library, restore, queue, id)
-    soonest_as_given(library, restore, queue, times, id)
+    lone_customer_is_promised(restore, queue, id)
+    finish_is_given(library, restore, queue, times, id)
+    soonest_as_given(library, restore, queue, times.finishes, id)
   }
 }
 
-proof fn soonest_as_given(
+// The same for a first round that's express. Later passes may be on its tapes.
+pub proof fn front_is_soonest(
   library: Library,
   restore: Restore,
   queue: [Job],
   times: Timing,
   id: Int,
 ) {
+  require jobs.are_whole(restore, queue) and jobs.are_in_priority_order(queue)
   require library.drives == 1
     and times.is_for(library, restore, queue)
-    and is_soonest(library, restore, queue)
+    and is_alone_in_front(restore, queue, id)
+  require is_front_settled(library, restore, queue) and jobs.have_different_tapes(front(queue))
+  claim no_order_is_sooner(library, restore, front(queue), times.finishes, id)
+
+  lone_customer_is_promised(restore, queue, id)
+  prove every j, job in queue {
+    (job.priority == queue[0].priority) == (j < front(queue).size)
+  }
+
+  finish_is_given(library, restore, queue, times, id)
+  prove queue.find_last_where(job => job.priority == queue[0].priority) == front(queue).size - 1
+  prove front(queue).find_last_where(job => job.priority == queue[0].priority)
+    == front(queue).size - 1
+  prove finish(library, restore, queue, queue[0].priority)
+    == finish(library, restore, front(queue), queue[0].priority)
+  soonest_as_given(library, restore, front(queue), times.finishes, id)
+}
+
+proof fn soonest_as_given(
+  library: Library,
+  restore: Restore,
+  queue: [Job],
+  finishes: [Millis?],
+  id: Int,
+) {
+  require library.drives == 1 and is_soonest(library, restore, queue)
   require 0 <= id < restore.customers.size
     and wants_the_most_urgent(restore, queue, restore.customers[id])
   require queue.size > 0 and queue[0].priority == restore.customers[id].priority
-  claim no_order_is_sooner(library, restore, queue, times.finishes, id)
+  require jobs.have_different_tapes(queue)
+  require id < finishes.size
+    and finishes[id] is some(time)
+    and time == finish(library, restore, queue, queue[0].priority)
+  claim no_order_is_sooner(library, restore, queue, finishes, id)
 
   prove every other: List<Job> {
     every other_times: Timing {

@@ -1,0 +1,114 @@
+part of rounds
+
+// It has each of the round's files once, and no others.
+spec fn Round.is_right(self, restore: Restore, express: Priority) -> Bool {
+  restore.can_cut_to(@customers, @files) and every id, file in restore.files {
+    (any each in @files { Int(each) == id }) == (round_of(file.priority, express) == @number)
+  }
+}
+
+proof fn has_its_own(restore: Restore, express: Priority, ids: [FileId], round: Round) {
+  require ids.size == restore.files.size and every at, id in ids { Int(id) == at }
+  require is_permutation(
+    round.files,
+    ids.filter(id => round_of(restore.files[id].priority, express) == round.number),
+  )
+  require round.customers
+    == restore.customers.filter(customer => round_of(customer.priority, express) == round.number)
+  claim round.is_right(restore, express)
+
+  prove has_no_repeats(
+    ids.filter(id => round_of(restore.files[id].priority, express) == round.number)
+  )
+  prove has_no_repeats(round.files)
+  prove every id in round.files {
+    Int(id) < restore.files.size and round_of(restore.files[id].priority, express) == round.number
+  }
+
+  prove every id in ids {
+    if round_of(restore.files[id].priority, express) == round.number { round.files.has(id) }
+  }
+
+  prove restore.can_cut_to(round.customers, round.files)
+}
+
+// The queue is right for the rounds from `first` until just before `end`, and has no others.
+spec fn are_rounds(
+  library: Library,
+  restore: Restore,
+  express: Priority,
+  queue: [Job],
+  first: Int,
+  end: Int,
+) -> Bool {
+  opaque
+  (every id, file in restore.files {
+    jobs.times_read(queue, id)
+      == Int(has_healthy_copy(file) and first <= round_of(file.priority, express) < end)
+  })
+    and (every job in queue { first <= round_of(job.priority, express) < end })
+    and keep_the_rules(library, restore, express, queue)
+}
+
+proof fn is_one_round(
+  library: Library,
+  restore: Restore,
+  express: Priority,
+  round: Round,
+  passes: [Job],
+) {
+  require round.is_right(restore, express)
+    and excerpt.is_complete_for(library, restore, round.files, passes)
+  claim are_rounds(library, restore, express, passes, round.number, round.number + 1)
+
+  prove every job in passes {
+    every item in job.reads {
+      round_of(restore.files[item.file].priority, express) == round.number
+    }
+  }
+
+  prove every job in passes { round_of(job.priority, express) == round.number }
+  prove every id, file in restore.files {
+    if round_of(file.priority, express) != round.number { jobs.times_read(passes, id) == 0 }
+  }
+}
+
+// An express round has only one priority, so its passes may come in any order.
+proof fn any_order_will_do(
+  library: Library,
+  restore: Restore,
+  express: Priority,
+  number: Int,
+  passes: [Job],
+  order: [Job],
+) {
+  require number < express and are_rounds(library, restore, express, passes, number, number + 1)
+  require is_permutation(order, passes)
+  claim are_rounds(library, restore, express, order, number, number + 1)
+
+  prove jobs.have_different_tapes(passes)
+  prove jobs.have_different_tapes(order)
+  prove every job in order { job.priority == number + 1 }
+}
+
+proof fn rounds_join(
+  library: Library,
+  restore: Restore,
+  express: Priority,
+  given: [Job],
+  end: Int,
+  passes: [Job],
+  number: Int,
+) {
+  require are_rounds(library, restore, express, given, 0, end) and 0 <= end <= number
+  require are_rounds(library, restore, express, passes, number, number + 1)
+  require every file in restore.files { not end <= round_of(file.priority, express) < number }
+  claim are_rounds(library, restore, express, given + passes, 0, number + 1)
+  claim every a in given {
+    every b in passes { a.priority < b.priority }
+  }
+
+  prove every id, _ in restore.files {
+    jobs.times_read(given + passes, id) == jobs.times_read(given, id) + jobs.times_read(passes, id)
+  }
+}
