@@ -187,8 +187,6 @@ pub fn make_express(library: Library, restore: Restore, express: Priority) -> Pl
       last_tape.no_order_is_sooner(library, restore, last_tape.front(queue), times.finishes, id)
     }
   } by {
-    prove queue[0].priority <= express
-    prove jobs.have_different_tapes(last_tape.front(queue))
     last_tape.front_is_soonest(library, restore, queue, times, id)
   }
 

@@ -103,7 +103,6 @@ pub fn Restore.cut_down(self, customers: [Customer], files: [FileId], tapes: [Ta
   file_ids = Map.of_pairs(List.filled_by(files.size, at => (files[at], FileId(at))))
   tape_ids = Map.of_pairs(List.filled_by(tapes.size, at => (tapes[at], TapeId(at))))
   prove every id, at in file_ids { files.get(Int(at)) == id }
-  prove every at, id in files { file_ids.get(id) is some(local) and Int(local) == at }
   prove every id, at in tape_ids { tapes.get(Int(at)) == id }
   Restore {
     customers: customers.map(each => Customer {

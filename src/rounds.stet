@@ -70,16 +70,11 @@ pub fn queue(library: Library, restore: Restore, express: Priority) -> List<Job>
   rounds = split(restore, express)
   chosen = parallel.map(rounds, round => by_itself(library, restore, round))
   var given = List<Job>(), ahead = Forecast.new(library), so_far = 0
+  spec var done = 0
   for at, round in rounds {
-    invariant are_rounds(
-      library,
-      restore,
-      express,
-      given,
-      0,
-      if at == 0 { 0 } else { rounds[at - 1].number + 1 },
-    )
-    invariant begins_soonest(library, restore, express, given)
+    // What has been given out is right for all the rounds before `done`.
+    invariant done == if at == 0 { 0 } else { rounds[at - 1].number + 1 }
+    invariant are_rounds(library, restore, express, given, 0, done)
 
     var passes = copy chosen[at]
     proof is_one_round(library, restore, express, round, passes)
@@ -95,15 +90,7 @@ pub fn queue(library: Library, restore: Restore, express: Priority) -> List<Job>
       for job in passes { ahead.settle(job) }
     }
 
-    proof rounds_join(
-      library,
-      restore,
-      express,
-      given,
-      if at == 0 { 0 } else { rounds[at - 1].number + 1 },
-      passes,
-      round.number,
-    )
+    proof rounds_join(library, restore, express, given, done, passes, round.number)
     prove if given.is_empty() and passes.size > 0 and passes[0].priority <= express {
       last_tape.front(passes) == passes
     }
@@ -111,6 +98,7 @@ pub fn queue(library: Library, restore: Restore, express: Priority) -> List<Job>
     prove if given.is_empty() { begins_soonest(library, restore, express, passes) }
     prove if given.size > 0 { last_tape.front(given + passes) == last_tape.front(given) }
     given.extend(passes)
+    spec done = round.number + 1
   }
 
   given

@@ -16,18 +16,6 @@ pub spec fn Excerpt.are_same_jobs(self, queue: [Job], local: [Job]) -> Bool {
   queue.size == local.size and every i, job in queue { @is_same_job(job, local[i]) }
 }
 
-proof fn is_read_as_often(excerpt: Excerpt, reads: [Read], local: [Read], at: Int) {
-  require has_no_repeats(excerpt.files) and 0 <= at < excerpt.files.size
-  require reads.size == local.size
-    and every k, item in reads { excerpt.is_same_read(item, local[k]) }
-  claim reads.count(item => Int(item.file) == Int(excerpt.files[at]))
-    == local.count(item => Int(item.file) == at)
-
-  if reads.size > 0 {
-    is_read_as_often(excerpt, reads[..reads.size - 1], local[..local.size - 1], at)
-  }
-}
-
 proof fn are_read_as_often(excerpt: Excerpt, queue: [Job], local: [Job], at: Int) {
   require has_no_repeats(excerpt.files) and 0 <= at < excerpt.files.size
   require excerpt.are_same_jobs(queue, local)
@@ -36,7 +24,6 @@ proof fn are_read_as_often(excerpt: Excerpt, queue: [Job], local: [Job], at: Int
   if queue.size > 0 {
     last = queue.size - 1
     are_read_as_often(excerpt, queue[..last], local[..last], at)
-    is_read_as_often(excerpt, queue[last].reads, local[last].reads, at)
   }
 }
 
@@ -44,14 +31,6 @@ proof fn stays_sound(whole: Restore, excerpt: Excerpt, job: Job, local: Job) {
   require excerpt.is_of(whole, excerpt.files) and excerpt.is_same_job(job, local)
   require local.is_sound(excerpt.restore)
   claim job.is_sound(whole)
-
-  prove every k, item in job.reads {
-    choice.is_sound(excerpt.restore, local.reads[k]) and choice.is_sound(whole, item)
-  }
-
-  prove every k, item in job.reads {
-    whole.files[item.file].priority == excerpt.restore.files[local.reads[k].file].priority
-  }
 }
 
 // What `selection.queue` promises of the excerpt's jobs holds of them in the whole restore.
@@ -75,14 +54,9 @@ pub proof fn stays_complete(
     read_order.goes_by_places(library, job.reads, local[i].reads)
   }
 
-  prove every job in queue {
-    every item in job.reads { files.has(item.file) }
-  }
-
   prove every at, id in files {
     jobs.times_read(queue, Int(id)) == Int(has_healthy_copy(whole.files[id]))
   } by {
     are_read_as_often(excerpt, queue, local, at)
-    prove has_healthy_copy(whole.files[id]) == has_healthy_copy(excerpt.restore.files[at])
   }
 }

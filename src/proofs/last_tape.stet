@@ -39,9 +39,6 @@ proof fn urgent_stays(library: Library, order: [Job], priority: Priority, last: 
     order.sum(job => urgent_stay(library, job, priority))
       == order[..last].sum(job => stay(library, job)) + stay(library, order[last])
   }
-
-  prove order[..last].sum(job => urgent_stay(library, job, priority))
-    <= order[..last].sum(job => stay(library, job))
 }
 
 // The customer wants all the files of their priority that are read, and none is more urgent.
@@ -96,11 +93,6 @@ proof fn finish_is_given(library: Library, restore: Restore, order: [Job], times
 
   customer = restore.customers[id]
   if order.find_last_where(job => job.priority == customer.priority) is some(last) {
-    prove every i, turn in times.turns {
-      turn.end == turn.start + model.pass(library, order[i].extents())
-    }
-
-    prove every i in 0..last { times.turns[i].mount != times.turns[i + 1].mount }
     loads_follow_stays(library, order, times.turns, last)
     end = times.turns[last].start + wait_on(library, restore, order[last])
 
@@ -118,10 +110,6 @@ proof fn finish_is_given(library: Library, restore: Restore, order: [Job], times
       turns_are_in_order(library, times.turns, i, last)
     }
 
-    prove every i in 0..last {
-      every span in times.read_times[i] { span.end <= end }
-    }
-
     prove timing.is_finish(order, times.read_times, customer, times.finishes[id])
   }
 }
@@ -134,7 +122,7 @@ proof fn lone_customer_is_promised(restore: Restore, queue: [Job], id: Int) {
   claim queue.size > 0 and queue[0].priority == restore.customers[id].priority
   claim restore.count_waiting(queue[0].priority) == 1
 
-  customer = restore.customers[id]
+  // A job has the priority of the most urgent customer whom it serves, so the first has this one's.
   prove every job in queue { job.is_for_most_urgent(restore) } by {
     jobs.has_customers_priority(restore, job)
   }
@@ -143,10 +131,6 @@ proof fn lone_customer_is_promised(restore: Restore, queue: [Job], id: Int) {
     restore.can_serve(other) == any job in queue { job.serves(other) }
   } by {
     jobs.serve_whoever_they_can(restore, queue, other)
-  }
-
-  prove every at, other in restore.customers {
-    (other.priority == customer.priority and restore.can_serve(other)) == (at == id)
   }
 }
 
@@ -183,16 +167,7 @@ pub proof fn front_is_soonest(
   claim no_order_is_sooner(library, restore, front(queue), times.finishes, id)
 
   lone_customer_is_promised(restore, queue, id)
-  prove every j, job in queue {
-    (job.priority == queue[0].priority) == (j < front(queue).size)
-  }
-
   finish_is_given(library, restore, queue, times, id)
-  prove queue.find_last_where(job => job.priority == queue[0].priority) == front(queue).size - 1
-  prove front(queue).find_last_where(job => job.priority == queue[0].priority)
-    == front(queue).size - 1
-  prove finish(library, restore, queue, queue[0].priority)
-    == finish(library, restore, front(queue), queue[0].priority)
   soonest_as_given(library, restore, front(queue), times.finishes, id)
 }
 

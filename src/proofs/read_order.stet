@@ -30,9 +30,6 @@ proof fn is_numbered(reads: [Read], sorted: [Read]) {
   claim sorted == in_number_order(reads) and sorted == in_number_order(sorted)
 
   order = order_of(reads.map(item => item.source.number))
-  prove sorted.map(item => item.source.number).sorted((a, b) => a < b)
-  prove sorted == in_number_order(sorted)
-  prove is_order_of(reads.map(item => item.source.number), order)
   prove every j in 0..order.size {
     every i in 0..j { order[i] != order[j] }
   }

@@ -20,16 +20,6 @@ proof fn has_its_own(restore: Restore, express: Priority, ids: [FileId], round: 
   prove has_no_repeats(
     ids.filter(id => round_of(restore.files[id].priority, express) == round.number)
   )
-  prove has_no_repeats(round.files)
-  prove every id in round.files {
-    Int(id) < restore.files.size and round_of(restore.files[id].priority, express) == round.number
-  }
-
-  prove every id in ids {
-    if round_of(restore.files[id].priority, express) == round.number { round.files.has(id) }
-  }
-
-  prove restore.can_cut_to(round.customers, round.files)
 }
 
 // The queue is right for the rounds from `first` until just before `end`, and has no others.
@@ -66,11 +56,6 @@ proof fn is_one_round(
       round_of(restore.files[item.file].priority, express) == round.number
     }
   }
-
-  prove every job in passes { round_of(job.priority, express) == round.number }
-  prove every id, file in restore.files {
-    if round_of(file.priority, express) != round.number { jobs.times_read(passes, id) == 0 }
-  }
 }
 
 // An express round has only one priority, so its passes may come in any order.
@@ -85,10 +70,6 @@ proof fn any_order_will_do(
   require number < express and are_rounds(library, restore, express, passes, number, number + 1)
   require is_permutation(order, passes)
   claim are_rounds(library, restore, express, order, number, number + 1)
-
-  prove jobs.have_different_tapes(passes)
-  prove jobs.have_different_tapes(order)
-  prove every job in order { job.priority == number + 1 }
 }
 
 proof fn rounds_join(
@@ -106,9 +87,5 @@ proof fn rounds_join(
   claim are_rounds(library, restore, express, given + passes, 0, number + 1)
   claim every a in given {
     every b in passes { a.priority < b.priority }
-  }
-
-  prove every id, _ in restore.files {
-    jobs.times_read(given + passes, id) == jobs.times_read(given, id) + jobs.times_read(passes, id)
   }
 }
