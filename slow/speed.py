@@ -32,7 +32,11 @@ def main():
             catalog = archive(pairs, largest_mb)
             for customers, levels, seconds in limits:
                 name = f"{pairs}-pairs-{levels}-priorities"
-                assert run_planner(name, catalog, *demand(customers, levels)).seconds < seconds, name
+                restore = (catalog, *demand(customers, levels))
+                assert run_planner(name, *restore).seconds < seconds, name
+                for express in {1, levels}:
+                    run = run_planner(f"{name}-express-{express}", *restore, express)
+                    assert run.seconds < 2 * seconds, (name, express)
 
 
 if __name__ == "__main__":

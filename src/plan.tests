@@ -293,5 +293,8 @@ test "no timings or sizes that are accepted overflow" (
     accepted.add(file)
   }
 
-  expect make(library, rows.finish()).jobs.sum(job => job.reads.size) == accepted.size
+  wanted = rows.finish()
+  for planned in [make(library, wanted), make_express(library, wanted, 2)] {
+    expect planned.jobs.sum(job => job.reads.size) == accepted.size
+  }
 }

@@ -2,6 +2,7 @@
 """Plans 40,000 files with --express, in up to tens of thousands of rounds, and audits the plans."""
 from express import expect_unmoved, plan_both
 from full_size import FILES, LIBRARY, MB, Copy, shapes
+from spare_tapes import bulk, restore
 
 
 def eight_tapes():
@@ -12,7 +13,23 @@ def eight_tapes():
     return catalog, {"clinic": 1, "studio": 2}, requests
 
 
+def two_needless_tapes():
+    """Putting back only C or only D doesn't pay, so without express the clinic stays on the busy A."""
+    busy = bulk("A", 12_000)
+    priorities, requests, catalog = restore({
+        "A": busy[:6000] + ["u", "v", "w"] + busy[6000:],
+        "B": ["u", "v", "w"] + bulk("B", 11_000),
+        "C": ["v"] + bulk("C", 8000),
+        "D": ["w"] + bulk("D", 8000),
+    })
+    return catalog, priorities, requests
+
+
 def main():
+    LIBRARY["drives"] = 1
+    lines = plan_both("needless-tapes", *two_needless_tapes(), 1)[1].summary.splitlines()
+    assert lines[6].split() == ["clinic", "1", "3", "0", "0:00:29", "0:33:53"], lines
+
     LIBRARY["drives"] = 2
     lines = plan_both("eight-tapes", *eight_tapes(), 1)[1].summary.splitlines()
     assert lines[3] == (
@@ -22,9 +39,9 @@ def main():
 
     # Here the searches for orders of tapes run out of work, so more rounds mustn't leave them less.
     LIBRARY["drives"] = 4
-    for (name, restore), express in zip(shapes(), [3, 2, 1, FILES]):
-        usual, run = plan_both(name, *restore, express)
-        expect_unmoved(name, *restore, express, 1 + express // 100)
+    for (name, shape), express in zip(shapes(), [3, 2, 1, FILES]):
+        usual, run = plan_both(name, *shape, express)
+        expect_unmoved(name, *shape, express, 1 + express // 100)
 
         # It's about twice on any machine. slow/speed.py has the limits in seconds.
         assert run.cpu_seconds < 4 * usual.cpu_seconds, (usual.cpu_seconds, run.cpu_seconds)
