@@ -1,11 +1,11 @@
 # Notes
 
 ## Open questions
-- **With `--express`, should a lone customer in front get the best order of tapes if no round is express?** Taken as only where the last round has several priorities of its own, since the ticket says exactly what that round is. Say that the clinic, at 1, only asks for unavailable files, and the studio, at 2, is the only other customer. Without the option, the clinic's requests make for several priorities, so rule 11 covers the studio. `--express 1` leaves those requests out, so the studio's longest tapes go first, and it may finish later. `--express 2` gives it the best order.
+- **What should `--avoid` do if a requested file's only healthy copies are on avoided cartridges?** The ticket doesn't say, and leaving them all in their slots would break rule 1 or 2. Taken as: the file is still read, from an avoided cartridge. Only such files are read from it, a warning on standard error names it, and the exit code is 0. So an operator who must not load it has to heed the warning. The other way to keep those rules is to refuse the whole restore, but then one such file would stop the operator from steering any other away from that cartridge.
 
 ## Rules that must always hold
 1. Every requested file is read exactly once or listed as unavailable, and never both.
-2. A file is only read from a healthy copy, and is only called unavailable if it has none.
+2. A file is only read from a healthy copy, and is only called unavailable if it has none, even on an avoided cartridge.
 3. However many passes it has, a cartridge is never in two drives, and a drive never holds two cartridges.
 4. The arm carries one cartridge at a time.
 5. No pass's planned order is slower than reading its chosen files by number.
@@ -21,8 +21,10 @@
 15. With `--express`, each express priority's files are read in a round of their own, most urgent first, and all others in one last round. A tape has at most one pass in each round.
 16. The last round's passes, and their order, are those of the plan without `--express`, with every request for an express customer's files left out.
 17. A cartridge that's still in a drive stays there for its next pass. It's only put back to make room for a fetch, or once every pass has been given out.
+18. A file is never read from an avoided cartridge if one that isn't avoided has a healthy copy, whatever that costs in tapes or time. That holds in every round, and in the plan that the summary compares with.
+19. The order in which the avoided labels are given never changes the plan, and nor does giving one twice.
 
-With `--express`, rules 8 to 10, 12 and 13 hold within each round, as if its files were the whole restore.
+With `--express`, rules 8 to 10, 12 and 13 hold within each round, as if its files were the whole restore. With `--avoid`, they only weigh the copies that rule 18 allows.
 
 ## Other rules
 - A priority is a rank: 1 goes before 2, however many customers wait at 2.
@@ -39,6 +41,9 @@ With `--express`, rules 8 to 10, 12 and 13 hold within each round, as if its fil
 - Spare tapes are weighed one at a time, and needn't go back together where no one of them pays by itself. `--express` serves a customer whom that keeps waiting.
 - An express round's copies are those of a restore that has only its own customers' requests for its files. They take no account of which cartridges are in the drives, though the order of its passes does.
 - An express customer's files include the unavailable ones, so requests for those are left out of the last round too.
+- A lone customer in front in the last round only gets the best order of tapes if that round has several priorities of its own. Express customers who only ask for unavailable files don't count towards those. A larger P serves that customer.
+- An avoided label is matched exactly. One that no row of the catalog has is bad input, but any row will do, even a damaged copy or one of a file that nobody requested. The message gives every such label.
+- An avoided cartridge's rows are checked, and refused, like any others.
 - If two drives eject at the same time, the one whose cartridge was fetched first is free first, however many passes each has had.
 - The search for a tape's order has no limit on its work, even where it takes minutes.
 - A second copy isn't loaded just to keep an idle drive busy.
