@@ -34,12 +34,24 @@ pub fn read_restore(
   customers: cli.File,
   requests: cli.File,
   catalog: cli.File,
+  avoided: Set<Text>,
 ) -> Restore {
-  var rows = Intake.new(layout)
+  var rows = Intake.new(layout), unseen = copy avoided
   each_row<CustomerRow>(customers, row => rows.add_customer(row))
   each_row<RequestRow>(requests, row => rows.add_request(row))
-  each_row<CatalogRow>(catalog, row => rows.add_copy(row))
-  rows.finish()
+  each_row<CatalogRow>(catalog, row => {
+    unseen.swap_remove(row.tape)
+    rows.add_copy(row)
+  })
+
+  if not unseen.is_empty() {
+    labels = unseen.keys().sorted().map(label => "\"{label}\"").join(" or ")
+    fail bad_input(catalog, "no row has the tape {labels}, given to --avoid")
+  }
+
+  var wanted = rows.finish()
+  wanted.avoid(avoided)
+  wanted
 }
 
 // Holds only one row in memory at a time.

@@ -10,15 +10,16 @@ import ./summary
 
 // Plans a restore from tape: which copy of each file to read, on which drive and in what order.
 data Options {
-  library: cli.File,    // JSON with the number of drives, the timings and the tapes' layout
-  catalog: cli.File,    // CSV with file, tape, number, offset, size, health
+  library: cli.File,  // JSON with the number of drives, the timings and the tapes' layout
+  catalog: cli.File,  // CSV with file, tape, number, offset, size, health
   customers: cli.File,  // CSV with customer, priority (1 is the most urgent)
-  requests: cli.File,   // CSV with customer, file
-  out: cli.File,        // a new or empty folder for the plan
-  express: Express?,    // give each priority from 1 to P a round of its own, ahead of the rest
+  requests: cli.File,  // CSV with customer, file
+  out: cli.File,  // a new or empty folder for the plan
+  express: Express?,  // give each priority from 1 to P a round of its own, ahead of the rest
+  avoid: List<Text>,  // leave this cartridge in its slot, unless a file needs it (may be repeated)
 }
 
-Options is cli.Cli { express as "--express P" }
+Options is cli.Cli { express as "--express P", avoid as "--avoid LABEL" }
 
 data Express { up_to: Priority }
 
@@ -61,7 +62,9 @@ fn run(options: Options) {
   claim never uses Stdout except [io.write_stdout]
 
   library = inputs.read_library(options.library)
-  restore = inputs.read_restore(library.tape, options.customers, options.requests, options.catalog)
+  avoided = Set.of(options.avoid)
+  restore =
+    inputs.read_restore(library.tape, options.customers, options.requests, options.catalog, avoided)
   usual = plan.make(library, restore)
   if options.express is some(express) {
     planned = plan.make_express(library, restore, express.up_to)

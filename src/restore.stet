@@ -63,6 +63,17 @@ pub fn Restore.add_copy(edit self, file: FileId, source: FileCopy) {
   @files[file].copies.push(source)
 }
 
+// Has the planner pass over the copies on the tapes with these labels, as it does damaged ones. A
+// file with no healthy copy elsewhere keeps its own, since it mustn't be called unavailable.
+pub fn Restore.avoid(edit self, labels: Set<Text>) {
+  for edit file in @files {
+    if file.healthy_copies().all(source => labels.has(@tapes[source.tape])) { continue }
+    for edit source in file.copies {
+      if labels.has(@tapes[source.tape]) { source.health = :damaged }
+    }
+  }
+}
+
 pub spec fn has_no_repeats<T: Exact + Equal>(items: [T]) -> Bool {
   every j in 0..items.size {
     every i in 0..j { items[i] != items[j] }
