@@ -10,13 +10,13 @@ import ./summary
 
 // Plans a restore from tape: which copy of each file to read, on which drive and in what order.
 data Options {
-  library: cli.File,  // JSON with the number of drives, the timings and the tapes' layout
-  catalog: cli.File,  // CSV with file, tape, number, offset, size, health
+  library: cli.File,    // JSON with the number of drives, the timings and the tapes' layout
+  catalog: cli.File,    // CSV with file, tape, number, offset, size, health
   customers: cli.File,  // CSV with customer, priority (1 is the most urgent)
-  requests: cli.File,  // CSV with customer, file
-  out: cli.File,  // a new or empty folder for the plan
-  express: Express?,  // give each priority from 1 to P a round of its own, ahead of the rest
-  avoid: List<Text>,  // leave this cartridge in its slot, unless a file needs it (may be repeated)
+  requests: cli.File,   // CSV with customer, file
+  out: cli.File,        // a new or empty folder for the plan
+  express: Express?,    // give each priority from 1 to P a round of its own, ahead of the rest
+  avoid: List<Text>,    // don't load this cartridge, unless a file can't be read otherwise
 }
 
 Options is cli.Cli { express as "--express P", avoid as "--avoid LABEL" }
@@ -70,9 +70,11 @@ fn run(options: Options) {
     planned = plan.make_express(library, restore, express.up_to)
     save(options.out, reports.all(restore, planned, has_passes: true))
     print_summary(summary.text(library, restore, planned, without: usual))
+    print_warnings(summary.warnings(restore, planned, avoided))
   } else {
     save(options.out, reports.all(restore, usual, has_passes: false))
     print_summary(summary.text(library, restore, usual, without: none))
+    print_warnings(summary.warnings(restore, usual, avoided))
   }
 }
 
@@ -83,6 +85,10 @@ fn print_summary(text: Str) {
       io.print_error("tape-restore: the plan is saved, but its summary couldn't be printed: {e}")
     }
   }
+}
+
+fn print_warnings(warnings: [Text]) {
+  for warning in warnings { Log.line("tape-restore: {system.unquoted_line(warning)}") }
 }
 
 fn report_error(exit_code: u8, message: Str) -> u8 {

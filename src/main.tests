@@ -777,14 +777,31 @@ test "an avoided cartridge's rows are refused as usual" with scenarios {
   })
 }
 
+fn warning(label: Str, files: Str) -> Text {
+  "tape-restore: \"{label}\" is loaded despite --avoid, for {files} with healthy copies only on avoided cartridges\n"
+}
+
 test "a file whose only healthy copy is on an avoided cartridge is still read, alone"
     with scenarios {
   catalog = back_to_back([("A", "a b"), ("B", "b")]) + "a,B,2,600000000,600000000,damaged\n"
   with_catalog(catalog, () => {
-    expect run_command(arguments + " --avoid A").exit_code == 0
+    result = run_command(arguments + " --avoid A")
+    expect result.exit_code == 0 and result.stderr == warning("A", "1 file")
     expect text_of("plan/drive-1.csv") == "tape,number,file,start,end\nA,1,a,27.000,29.000\n"
     expect text_of("plan/drive-2.csv") == "tape,number,file,start,end\nB,1,b,39.000,41.000\n"
     expect text_of("plan/unavailable.csv") == "file,reason\n"
+  })
+}
+
+test "if all are avoided, the plan is the usual one, with a warning for each that it loads"
+    with scenarios {
+  express = each("", " --express 1")
+  with_example(() => {
+    usual = run_command(arguments.replace("--out plan", "--out usual") + express)
+    all = " --avoid A00004 --avoid A00003 --avoid A00002 --avoid A00001"
+    stderr =
+      warning("A00001", "3 files") + warning("A00004", "1 file") + warning("A00003", "2 files")
+    expect run_command(arguments + express + all) == CommandResult { ..usual, stderr }
   })
 }
 

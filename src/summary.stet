@@ -60,6 +60,20 @@ pub fn text(library: Library, restore: Restore, plan: Plan, without: read Plan?)
   out + "\n" + customer_table(restore, plan, without)
 }
 
+// A line for each avoided cartridge that has to be loaded after all.
+pub fn warnings(restore: Restore, plan: Plan, avoided: Set<Text>) -> List<Text> {
+  var reads_from = Map<Text, Int>()
+  for job in plan.jobs {
+    label = restore.tapes[job.tape]
+    if avoided.has(label) { reads_from.get_or_insert(label, 0) += job.reads.size }
+  }
+
+  reads_from.map((label, count) => {
+    files = count.with_noun("file", "files")
+    "\"{label}\" is loaded despite --avoid, for {files} with healthy copies only on avoided cartridges"
+  })
+}
+
 fn end_of(plan: Plan) -> Millis { plan.mounts.map(mount => mount.put_back.end).max() else 0 }
 
 fn customer_table(restore: Restore, plan: Plan, without: read Plan?) -> Text {

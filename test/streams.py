@@ -55,9 +55,19 @@ def a_saved_plan_exits_with_0():
             assert tool.stderr.startswith(warning), tool
 
 
+def a_lost_warning_changes_nothing():
+    """Only A00004 has the museum's map, so it's loaded with a warning."""
+    reader, closed = os.pipe()
+    os.close(reader)
+    for out, stderr in [("d", closed), ("e", os.open("/dev/full", os.O_WRONLY))]:
+        tool = subprocess.run([*command(out), "--avoid=A00004"], stdout=subprocess.PIPE, stderr=stderr)
+        assert tool.returncode == 0 and tool.stdout.startswith(b"Reads 6 files"), tool
+
+
 def main():
     endless_input_is_refused()
     a_saved_plan_exits_with_0()
+    a_lost_warning_changes_nothing()
 
 
 if __name__ == "__main__":
