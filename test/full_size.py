@@ -20,7 +20,7 @@ CAPACITY = WRAP * LIBRARY["tape"]["wraps"]
 MB = 10**6
 
 Copy = namedtuple("Copy", "file tape number offset size health")
-Run = namedtuple("Run", "summary seconds cpu_seconds")
+Run = namedtuple("Run", "summary warnings seconds cpu_seconds")
 
 
 def ms(seconds):
@@ -184,7 +184,7 @@ def shapes():
     yield "a-tape-each", draw_shape(rng, lambda i: [f"T{i}", f"T{i + 1}"], customers=FILES, levels=FILES)
 
 
-def run_planner(name, catalog, priorities, requests, express=None):
+def run_planner(name, catalog, priorities, requests, express=None, avoid=()):
     """Saves the plan in the folder `name`."""
     Path("library").write_text(json.dumps(LIBRARY))
     write_rows("catalog", Copy._fields, catalog)
@@ -193,9 +193,11 @@ def run_planner(name, catalog, priorities, requests, express=None):
     options = [f"--{each}={each}" for each in ["library", "catalog", "customers", "requests"]]
     if express:
         options.append(f"--express={express}")
+    options += [f"--avoid={label}" for label in avoid]
     began, cpu_before = time.monotonic(), os.times().children_user
-    summary = subprocess.check_output([os.environ["PROGRAM"], *options, "--out", name], text=True)
-    run = Run(summary, time.monotonic() - began, os.times().children_user - cpu_before)
+    tool = subprocess.run([os.environ["PROGRAM"], *options, "--out", name], capture_output=True, text=True)
+    assert tool.returncode == 0, tool.stderr
+    run = Run(tool.stdout, tool.stderr, time.monotonic() - began, os.times().children_user - cpu_before)
     print(f"{name}: {run.seconds:.1f} s, {run.cpu_seconds:.1f} s of CPU", flush=True)
     return run
 
