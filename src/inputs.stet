@@ -49,9 +49,7 @@ pub fn read_restore(
     fail bad_input(catalog, "no row has the tape {labels}, given to --avoid")
   }
 
-  var wanted = rows.finish()
-  wanted.avoid(avoided)
-  wanted
+  rows.finish().avoiding(avoided)
 }
 
 // Holds only one row in memory at a time.

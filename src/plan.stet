@@ -7,13 +7,15 @@ import ./light
 import ./motion { Span }
 import ./plain
 import ./read_order
-import ./restore { FileId, Priority, Restore }
+import ./restore { FileId, Priority, Restore, is_passed_over }
 import ./rounds
 import ./selection
 import ./spare
 import ./timetable { Mount, Turn }
 import ./timing { Timing, are_in_turn_during }
 import ./urgency
+
+part proofs/avoiding
 
 pub data Plan {
   jobs: List<Job>,               // the passes, in the order that they're given out

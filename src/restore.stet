@@ -63,14 +63,69 @@ pub fn Restore.add_copy(edit self, file: FileId, source: FileCopy) {
   @files[file].copies.push(source)
 }
 
-// Has the planner pass over the copies on the tapes with these labels, as it does damaged ones. A
-// file with no healthy copy elsewhere keeps its own, since it mustn't be called unavailable.
-pub fn Restore.avoid(edit self, labels: Set<Text>) {
-  for edit file in @files {
-    if file.healthy_copies().all(source => labels.has(@tapes[source.tape])) { continue }
-    for edit source in file.copies {
-      if labels.has(@tapes[source.tape]) { source.health = :damaged }
+spec fn is_avoided(tapes: [Text], labels: Set<Text>, tape: TapeId) -> Bool {
+  tapes.get(Int(tape)) is some(label) and labels.has(label)
+}
+
+// The copy is on an avoided tape, and one that isn't avoided has a healthy copy of its file.
+pub spec fn is_passed_over(tapes: [Text], labels: Set<Text>, file: File, source: FileCopy) -> Bool {
+  is_avoided(tapes, labels, source.tape) and any other in file.copies {
+    other.health == :healthy and not is_avoided(tapes, labels, other.tape)
+  }
+}
+
+spec fn File.is_marked(self, tapes: [Text], labels: Set<Text>, listed: File) -> Bool {
+  self == File { ..listed, copies: @copies }
+    and @copies.size == listed.copies.size
+    and every k, source in listed.copies {
+      health: Health = if is_passed_over(tapes, labels, listed, source) {
+        :damaged
+      } else {
+        source.health
+      }
+
+      @copies[k] == FileCopy { ..source, health }
     }
+}
+
+// It's `listed`, but with just the copies that are passed over marked as damaged.
+pub spec fn Restore.is_marked(self, labels: Set<Text>, listed: Restore) -> Bool {
+  @customers == listed.customers
+    and @tapes == listed.tapes
+    and @files.size == listed.files.size
+    and every id, file in @files { file.is_marked(@tapes, labels, listed.files[id]) }
+}
+
+// Marks the copies on the tapes with these labels as damaged, so that the planner passes them over.
+// A file with no healthy copy elsewhere keeps its own, since it mustn't be called unavailable.
+pub fn Restore.avoiding(take self, labels: Set<Text>) -> Restore {
+  claim if labels.is_empty() { identical(result, self) }
+  claim result.is_marked(labels, self)
+
+  if labels.is_empty() { return self }
+  Restore { ..self, files: @files.map(file => file.avoiding(@tapes, labels)) }
+}
+
+fn File.avoiding(self, tapes: [Text], labels: Set<Text>) -> File {
+  claim result.is_marked(tapes, labels, self)
+
+  if @healthy_copies().all(source => labels.has(tapes[Int(source.tape)])) { return self }
+  copies = @copies.map(source => {
+    if labels.has(tapes[Int(source.tape)]) {
+      FileCopy { ..source, health: :damaged }
+    } else {
+      source
+    }
+  })
+
+  File { ..self, copies }
+}
+
+// Neither the labels' order nor a repeat changes what the planner is given.
+pub proof fn only_the_labels_matter(restore: Restore, a: [Text], b: [Text]) {
+  require (every label in a { b.has(label) }) and every label in b { a.has(label) }
+  claim if restore.avoiding(Set.of(a)) returns first {
+    if restore.avoiding(Set.of(b)) returns second { identical(first, second) }
   }
 }
 
