@@ -58,10 +58,6 @@ proof fn holds_as_listed(listed: Restore, labels: Set<Text>, restore: Restore, p
   require every job in plan.jobs { job.is_sound(restore) }
   claim plan.avoids(listed, labels)
 
-  prove every id, file in listed.files {
-    has_healthy_copy(restore.files[id]) == has_healthy_copy(file)
-  }
-
   prove every job in plan.jobs { job.is_sound(listed) and passes_over(listed, labels, job) } by {
     stays_sound(listed, labels, restore, job)
   }
