@@ -823,6 +823,23 @@ test "two columns that aren't used may have one name" with scenarios {
   })
 }
 
+test "a second list of requests doesn't replace the first, and nor is --express given twice"
+    with scenarios {
+  (options, name) =
+    each((" --requests more.csv", "--requests"), (" --express 1 --express 1", "--express"))
+  with_example(() => {
+    write_file("more.csv", "customer,file\nstudio,scans/jan.tar\n")
+    expect_refused_twice(arguments + options, name)
+  })
+}
+
+fn expect_refused_twice(command: Str, option: Str) {
+  result = run_command(command)
+  expect result.exit_code == 2 and result.stdout == ""
+  expect result.stderr.lines()[0] == "tape-restore: {option} was given twice"
+  expect read_file("plan/arm.csv") is none
+}
+
 type Column = id | note | customer | priority | file | tape | health
 
 test "added columns change nothing, unless they repeat one that's used, which is refused" (
