@@ -833,6 +833,22 @@ test "a second list of requests doesn't replace the first, and nor is --express 
   })
 }
 
+// The options come from the help, so one that's added later is tried too.
+test "no option's value is dropped: all but --avoid are refused if they're given twice"
+    with scenarios {
+  (second, joiner) = (each("1", "2"), each(" ", "="))
+  with_example(() => {
+    lines = run_command("--help").stdout.lines().filter(line => line.starts_with("  --"))
+    options = lines.filter_map(line => line.words().first()).filter(name => name != "--avoid")
+    expect options.size >= 6
+    for option in options {
+      first = if arguments.contains("{option} ") { "" } else { " {option} 1" }
+      expect_refused_twice("{arguments}{first} {option}{joiner}{second}", option)
+      expect_refused_twice("{option}{joiner}{second} {arguments}{first}", option)
+    }
+  })
+}
+
 fn expect_refused_twice(command: Str, option: Str) {
   result = run_command(command)
   expect result.exit_code == 2 and result.stdout == ""
