@@ -23,6 +23,7 @@
 17. A cartridge that's still in a drive stays there for its next pass. It's only put back to make room for a fetch, or once every pass has been given out.
 18. A file is never read from an avoided cartridge if one that isn't avoided has a healthy copy, whatever that costs in tapes or time. That holds in every round, and in the plan that the summary compares with.
 19. The order in which the avoided labels are given never changes the plan, and nor does giving one twice.
+20. No option's value is silently dropped.
 
 With `--express`, rules 8 to 10, 12 and 13 hold within each round, as if its files were the whole restore. With `--avoid`, they only weigh the copies that rule 18 allows.
 

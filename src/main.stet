@@ -96,7 +96,7 @@ fn report_error(exit_code: u8, message: Str) -> u8 {
 }
 
 fn main() -> u8 {
-  options = cli.read<Options>("tape-restore") catch e { return cli.report(e) }
+  options = cli.read<Options>("tape-restore", reject_repeats: true) catch e { return cli.report(e) }
   run(options) catch failure {
     return match failure {
       inputs.BadInput(e) => report_error(2, e.message)

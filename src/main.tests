@@ -850,9 +850,8 @@ test "no option's value is dropped: all but --avoid are refused if they're given
 }
 
 fn expect_refused_twice(command: Str, option: Str) {
-  result = run_command(command)
-  expect result.exit_code == 2 and result.stdout == ""
-  expect result.stderr.lines()[0] == "tape-restore: {option} was given twice"
+  stderr = "tape-restore: {option} was given twice (see --help)\n"
+  expect run_command(command) == CommandResult { exit_code: 2, stderr }
   expect read_file("plan/arm.csv") is none
 }
 
