@@ -777,6 +777,21 @@ test "an avoided cartridge's rows are refused as usual" with scenarios {
   })
 }
 
+test "an invisible character doesn't make a second cartridge" with scenarios {
+  label = each("T1\u{200b}", "t\u{ad}1 \u{2060}")
+  catalog = """
+    file,tape,number,offset,size,health
+    a,T1,1,0,1000000000,healthy
+    b,{label},2,1000000000,1000000000,healthy
+
+    """
+  with_catalog(catalog, () => {
+    stderr = "tape-restore: catalog.csv: line 3: this tape's label differs from an earlier one only in case, spaces or encoding\n"
+    expect run_tool() == CommandResult { exit_code: 2, stderr }
+    expect read_file("plan/arm.csv") is none
+  })
+}
+
 fn warning(label: Str, files: Str) -> Text {
   "tape-restore: \"{label}\" is loaded despite --avoid, for {files} with healthy copies only on avoided cartridges\n"
 }
