@@ -1,3 +1,4 @@
+import random
 import ./restore { File }
 
 // Ann, at priority 2, has asked for the file a. A tape holds 400 bytes.
@@ -72,6 +73,62 @@ test "a label's case and spaces needn't be ASCII to make a second spelling" {
   respelled = each("é1", "E\u{301}1", "E1\u{a0}", "\u{3000}E1")
   row = CatalogRow { ..copy_of_a(), tape: respelled, number: 8 }
   expect intake.add_copy(row) fails :respelled_tape
+}
+
+// Unicode's Default_Ignorable_Code_Point, as the first and last of each range.
+const ignorable: List<(Int, Int)> = [
+  (0xad, 0xad),
+  (0x34f, 0x34f),
+  (0x61c, 0x61c),
+  (0x115f, 0x1160),
+  (0x17b4, 0x17b5),
+  (0x180b, 0x180f),
+  (0x200b, 0x200f),
+  (0x202a, 0x202e),
+  (0x2060, 0x206f),
+  (0x3164, 0x3164),
+  (0xfe00, 0xfe0f),
+  (0xfeff, 0xfeff),
+  (0xffa0, 0xffa0),
+  (0xfff0, 0xfff8),
+  (0x1bca0, 0x1bca3),
+  (0x1d173, 0x1d17a),
+  (0xe0000, 0xe0fff),
+]
+
+// Ways to write the same thing. No two of the lists look alike.
+const glyphs: List<List<Text>> = [["É", "é", "E\u{301}"], ["E", "e"], ["1"], ["- -"], ["--"]]
+
+// Spaces may surround the label, and invisible characters may stand anywhere.
+fn drawn_spelling(edit rng: random.Rng, look: [Int]) -> Text {
+  var visible = " ".repeat(rng.below(2)), label = ""
+  for glyph in look { visible.add(glyphs[glyph][rng.below(glyphs[glyph].size)]) }
+  visible.add("\u{a0}".repeat(rng.below(2)))
+
+  var chars = visible.char_list()
+  for _ in 0..rng.below(4) {
+    (first, last) = ignorable[rng.below(ignorable.size)]
+    invisible = Char.of(u32(first + rng.below(last - first + 1))) else panic("it's no surrogate")
+    chars.insert(rng.below(chars.size + 1), invisible)
+  }
+
+  for char in chars { label.push_char(char) }
+  label
+}
+
+test "labels that look alike are never two tapes, and all others are kept exactly" (seed: u64) {
+  var rng = random.new(seed), intake = started(), spelling_of = Map<List<Int>, Text>()
+  for number in 0..40 {
+    look = List.filled_by(1 + rng.below(2), _ => Int(rng.below(glyphs.size)))
+    row = CatalogRow { ..copy_of_a(), tape: drawn_spelling(edit rng, look), number }
+    if spelling_of.get_or_insert(look, row.tape) == row.tape {
+      intake.add_copy(row)
+    } else {
+      expect intake.add_copy(row) fails :respelled_tape
+    }
+  }
+
+  expect intake.finish().tapes == spelling_of.values()
 }
 
 test "sizes whose sum overflows are refused" {
