@@ -50,9 +50,9 @@ With `--express`, rules 8 to 10, 12 and 13 hold within each round, as if its fil
 - A second copy isn't loaded just to keep an idle drive busy.
 - A file that several customers want is read once, at the most urgent of their priorities. A repeated request counts once.
 - The same input always gives the same plan, on any number of cores.
-- Names of files and customers are matched and written exactly, even if a spreadsheet would take one for a formula.
+- Labels, and names of files and customers, are matched and written exactly, even if a spreadsheet would take one for a formula.
 - These are refused: a blank name, a customer who's listed twice, a request from one who isn't listed, a file that isn't UTF-8, one with no header or with two columns of a name that's used, and a copy that runs past the end of its tape.
-- Among the copies of requested files, these are refused too: two with one number on one tape, tape labels that differ only by case, by surrounding spaces of any kind or by how an accent is encoded, and sizes that add up to 2^63 bytes. Offsets are trusted, even where copies overlap.
+- Among the copies of requested files, these are refused too: two with one number on one tape, tape labels that differ only by case, by surrounding spaces of any kind, by how an accent is encoded or by Unicode's default-ignorable characters, wherever they stand, and sizes that add up to 2^63 bytes. Offsets are trusted, even where copies overlap.
 - A healthy copy is read even if a damaged one overlaps it, or if a file that nobody requested has its number on that tape.
 - A name that isn't UTF-8 stops the restore, with its line, even if nobody requested that file.
 - A timing is from 0 to 86,400 seconds, with at most three decimals, and the read speed is at least 1 MB a second. A CSV row is at most 1 MiB, and so is the library's file.

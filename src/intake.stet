@@ -82,9 +82,14 @@ pub fn Intake.add_copy(edit self, row: CatalogRow) {
 
 // If one cartridge were known by two spellings, it could be planned into two drives at once.
 fn Intake.tape_id(edit self, label: Str) -> TapeId {
-  id = @tape_ids.get_or_insert_by(unicode.name_key(label), () => @restore.add_tape(label))
+  id = @tape_ids.get_or_insert_by(spelling_key(label), () => @restore.add_tape(label))
   if @restore.tapes[id] != label { fail Conflict.respelled_tape }
   id
+}
+
+// Invisible characters go first, since one could shield a space or part a letter from its accent.
+fn spelling_key(label: Str) -> Text {
+  unicode.name_key(unicode.split_where(label, unicode.is_default_ignorable).join(""))
 }
 
 pub fn Intake.finish(take self) -> Restore { @restore }
