@@ -141,6 +141,68 @@ test "mirrored tapes aren't both read at length, in any order of the requests" w
   expect_summary(catalog, "studio,1\n", studio_wants(numbers), stdout)
 }
 
+test "a pair of mirrors is read the quicker way round, though that's against its labels"
+    with scenarios {
+  catalog = """
+    file,tape,number,offset,size,health
+    f1,A1,1,10000000000,600000000,healthy
+    f2,A1,2,10600000000,900000000,healthy
+    f3,A1,3,11500000000,300000000,healthy
+    f4,A1,4,11800000000,300000000,healthy
+    f5,A1,5,12100000000,900000000,healthy
+    f6,A1,6,13000000000,600000000,damaged
+    f1,B1,1,0,600000000,healthy
+    f2,B1,2,600000000,900000000,damaged
+    f3,B1,3,1500000000,300000000,healthy
+    f4,B1,4,1800000000,300000000,healthy
+    f5,B1,5,2100000000,900000000,healthy
+    f6,B1,6,3000000000,600000000,healthy
+
+    """
+  stdout = """
+    Reads 6 files from 2 tapes on 1 drive. Unavailable: 0.
+    Reading and winding take 0:01:14 of drive time, against 0:01:14 by number.
+    The last cartridge is put back after 0:03:16.
+
+    customer  priority  read  unavailable   finish
+    studio           1     6            0  0:02:32
+
+    """
+  expect_summary(catalog, "studio,1\n", studio_wants("1 2 3 4 5 6"), stdout)
+}
+
+test "so are three tapes that only share files through one of them" with scenarios {
+  catalog = """
+    file,tape,number,offset,size,health
+    f1,A1,1,0,300000000,healthy
+    f2,A1,2,300000000,600000000,damaged
+    f3,A1,3,900000000,900000000,damaged
+    f4,A1,4,1800000000,1800000000,damaged
+    f5,A1,5,3600000000,300000000,healthy
+    f1,B1,1,10000000000,300000000,damaged
+    f2,B1,2,10300000000,600000000,healthy
+    f3,B1,3,10900000000,900000000,damaged
+    f4,B1,4,11800000000,1800000000,healthy
+    f5,B1,5,13600000000,300000000,healthy
+    f1,C1,1,3000000000,300000000,damaged
+    f2,C1,2,3300000000,600000000,damaged
+    f3,C1,3,3900000000,900000000,healthy
+    f4,C1,4,4800000000,1800000000,healthy
+    f5,C1,5,6600000000,300000000,damaged
+
+    """
+  stdout = """
+    Reads 5 files from 3 tapes on 1 drive. Unavailable: 0.
+    Reading and winding take 0:01:34 of drive time, against 0:01:34 by number.
+    The last cartridge is put back after 0:04:37.
+
+    customer  priority  read  unavailable   finish
+    studio           1     5            0  0:04:00
+
+    """
+  expect_summary(catalog, "studio,1\n", studio_wants("1 2 3 4 5"), stdout)
+}
+
 test "mirrored tapes aren't both read at length for two priorities" with scenarios {
   requests = "clinic,f5\nstudio,f3\nclinic,f4\n" + studio_wants("2 6 1")
   stdout = """

@@ -1,0 +1,55 @@
+#!/usr/bin/env python3
+"""Plans 40,000 files on mirrors that are unevenly damaged.
+
+One long pass over the files will do, whatever the tapes are called.
+"""
+from full_size import FILES, LIBRARY, MB, Copy
+from mirrors import IN_ORDER, plan_times
+
+SIZE = 50 * MB
+ONE_PASS, SOON = (1, 55, 0), (0, 2, 0)
+
+
+def pool(labels, damaged):
+    """Puts the files in order on these tapes, back to back, with as many on each."""
+    catalog = []
+    for n in range(1, FILES + 1):
+        tape, place = divmod(n - 1, FILES // len(labels))
+        health = "damaged" if n in damaged else "healthy"
+        catalog.append(Copy(f"f{n}", labels[tape], place + 1, place * SIZE, SIZE, health))
+    return catalog
+
+
+def every(step):
+    return range(step, FILES + 1, step)
+
+
+def expect_one_pass(name, priorities, requests, catalog):
+    driven, finish = plan_times(name, priorities, requests, catalog)
+    assert driven < ONE_PASS, (name, driven)
+    if "clinic" in priorities:
+        assert finish["clinic"] < SOON, (name, finish)
+
+
+def worn_pair():
+    for worn in ["A1", "C1"]:
+        catalog = pool([worn], every(20)) + pool(["B1"], {7})
+        requests = [("clinic", "f7"), ("clinic", "f20")] + IN_ORDER
+        expect_one_pass(f"{worn}-worn", {"clinic": 1, "studio": 2}, requests, catalog)
+        expect_one_pass(f"{worn}-worn-alone", {"studio": 2}, IN_ORDER, catalog)
+
+
+def worn_pool():
+    catalog = pool(["A1", "A2", "A3", "A4"], every(20))
+    catalog += pool(["B1", "B2", "B3", "B4", "B5"], {7, 10007, 20007, 30007})
+    expect_one_pass("worn-pool", {"studio": 2}, IN_ORDER, catalog)
+
+
+def main():
+    LIBRARY["drives"] = 1
+    worn_pair()
+    worn_pool()
+
+
+if __name__ == "__main__":
+    main()
