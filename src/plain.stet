@@ -60,3 +60,14 @@ pub fn choose_copies(restore: Restore, queue: [Job]) -> List<Read> {
 
   reads
 }
+
+// The plain choice for the files that these jobs read, if their tapes' labels were in this order.
+pub fn in_order(restore: Restore, order: [Job]) -> List<Read> {
+  loaded_for = Map.of(order, job => (job.tape, job.priority))
+  place_of = Map.of_pairs(List.filled_by(order.size, place => (order[place].tape, place)))
+  jobs.reads_by_file(order).map(item => {
+    usable = needs.copies_in_time(loaded_for, restore.files[item.file])
+    first = usable.min_by(source => (place_of[source.tape], source.number))
+    Read { ..item, source: first else panic("one of the jobs reads this file") }
+  })
+}

@@ -4,6 +4,7 @@ import ./jobs { Job }
 import ./last_tape
 import ./library { Library, Millis }
 import ./light
+import ./mirrors
 import ./motion { Span }
 import ./plain
 import ./read_order
@@ -56,6 +57,12 @@ pub fn make(library: Library, restore: Restore) -> Plan {
   claim if restore.has_one_priority() {
     jobs.drive_time(library, result.jobs)
       <= jobs.time_to_read(library, restore, plain.choose_copies(restore, result.jobs))
+  }
+
+  // If everyone who asks has one priority, nor is that of any two or three mirrors, whatever the
+  // order of their labels.
+  claim if not restore.has_several_priorities() {
+    mirrors.are_no_slower_than_plain(library, restore, result.jobs)
   }
 
   // With several, the light choice never saves more urgent waiting than it adds in drive time.

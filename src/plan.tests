@@ -109,6 +109,59 @@ test "with one priority, cutting the catalog down to the plain choice never save
   expect jobs.drive_time(library, planned.jobs) <= jobs.drive_time(library, plainly.jobs)
 }
 
+// The sets of these tapes that share healthy copies, worked out apart from the planner.
+fn sets_among(tapes: [Text], healthy: [CatalogRow]) -> List<List<Text>> {
+  var sets: List<List<Text>> = tapes.map(tape => [tape])
+  for _, rows in healthy.group_by(row => row.file) {
+    joined = sets.filter(set => rows.any(row => set.has(row.tape)))
+    sets = sets.filter(set => not joined.has(set)) + [joined.flat_map(set => set)]
+  }
+
+  sets
+}
+
+fn time_on(library: Library, wanted: Restore, passes: [Job], set: [Text]) -> Millis {
+  jobs.drive_time(library, passes.filter(job => set.has(wanted.tapes[job.tape])))
+}
+
+// With an express round, a less urgent customer wants other files on the same tapes.
+test "with one priority, no order of their labels would make two or three mirrors quicker" (
+  seed: u64,
+  is_express: Bool,
+) {
+  var rng = random.new(seed), files = List<Text>(), catalog = List<CatalogRow>()
+  for shelf in 0..3 {
+    names = List.filled_by(12, i => "f{shelf}-{i}")
+    rows = mirrored_catalog(edit rng, names)
+    catalog += rows.map(row => CatalogRow { ..row, tape: "{row.tape}-{shelf}" })
+    files += names
+  }
+
+  rng.shuffle(edit files)
+  (anns, bos) = (files[..30].join(" "), if is_express { files[25..].join(" ") } else { "" })
+  customers = [("ann", 2, anns[..]), ("bo", 3, bos[..])]
+  library = small_library()
+  wanted = restore_of(customers, catalog)
+  planned = if is_express { make_express(library, wanted, 2) } else { make(library, wanted) }
+  passes = planned.jobs.filter(job => job.priority == 2)
+
+  loaded = passes.map(job => wanted.tapes[job.tape])
+  healthy = catalog.filter(
+    row => row.health == :healthy and loaded.has(row.tape) and files[..30].has(row.file)
+  )
+  for set in sets_among(loaded, healthy).filter(each => each.size > 1) {
+    for first in set {
+      for last in set.filter(tape => tape != first) {
+        var cut = healthy.filter(row => set.has(row.tape))
+        cut.sort_by(row => (row.file[..], row.tape != first, row.tape == last, row.number))
+        cut.dedup_by(row => row.file[..])
+        plainly = make(library, restore_of(customers[..1], cut))
+        expect time_on(library, wanted, passes, set) <= jobs.drive_time(library, plainly.jobs)
+      }
+    }
+  }
+}
+
 // When the customer's last file is read, if the tapes are loaded in this order.
 fn finish_in(library: Library, order: [Job], customer: Customer) -> Millis? {
   passes = order.map(job => motion.time_pass(library, read_order.extents(job.reads)))
