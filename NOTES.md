@@ -24,8 +24,9 @@
 18. A file is never read from an avoided cartridge if one that isn't avoided has a healthy copy, whatever that costs in tapes or time. That holds in every round, and in the plan that the summary compares with.
 19. The order in which the avoided labels are given never changes the plan, and nor does giving one twice.
 20. No option's value is silently dropped.
+21. Where everyone who asks for files has one priority, no set of two or three mirrors takes more drive time than its plain choice would under any order of its labels. README.md defines a set.
 
-With `--express`, rules 8 to 10, 12 and 13 hold within each round, as if its files were the whole restore. With `--avoid`, they only weigh the copies that rule 18 allows.
+With `--express`, rules 8 to 10, 12, 13 and 21 hold within each round, as if its files were the whole restore. With `--avoid`, they only weigh the copies that rule 18 allows.
 
 ## Other rules
 - A priority is a rank: 1 goes before 2, however many customers wait at 2.

@@ -1,10 +1,11 @@
-// Sets of loaded tapes that share files. The plain choice goes by their labels, which say nothing of
-// which tape is worn, so here a set is held to its plain choice under any order of them.
+// Sets of loaded tapes that share files. The plain choice goes by their labels, which say nothing
+// of which tape is worn, so here a set is held to its plain choice under any order of them.
 import graph { UnionFind }
+import ./choice
 import ./jobs { Job }
-import ./library { Library }
+import ./library { Library, Millis }
 import ./plain
-import ./read_order
+import ./read_order { Router }
 import ./restore { Read, Restore }
 
 // No set of two or three tapes takes more drive time than it would with any of its plain choices.
@@ -20,6 +21,53 @@ pub spec fn are_no_slower_than_plain(library: Library, restore: Restore, queue: 
 
 spec fn time_to_read(library: Library, tapes: [List<Read>]) -> Int {
   tapes.sum(reads => read_order.duration(library, read_order.quickest(library, reads)))
+}
+
+// Searches side by side all the tapes that `quicker_choice` will time, for any queue of these
+// tapes.
+pub fn search_ahead(edit router: Router, restore: Restore, queue: [Job]) {
+  claim router.library == old router.library
+
+  orders = sets(restore, queue).flat_map(set => orders_to_try(set))
+  _ = router.quickest_each(Set.of(orders.flat_map(order => plain_choice(restore, order))).keys())
+}
+
+// Gives each set the quickest of the plain choices that are tried for it, if that saves drive time.
+// Returns none if no set changes.
+pub fn quicker_choice(router: Router, restore: Restore, queue: [Job]) -> List<Read>? {
+  proved require jobs.are_whole(restore, queue)
+  claim if result is none { are_no_slower_than_plain(router.library, restore, queue) }
+  claim if result is some(reads) {
+    choice.is_whole(restore, reads) and every item in reads {
+      plain.is_usable(queue, restore.files[item.file], item.source)
+    }
+  }
+
+  better = sets(restore, queue).filter_map(set => quicker_order(router, restore, set))
+  if better.is_empty() { return none }
+  moved =
+    Map.of(better.flat_map(order => plain.in_order(restore, order)), item => (item.file, item))
+  jobs.reads_by_file(queue).map(item => moved.get(item.file) else item)
+}
+
+fn quicker_order(router: Router, restore: Restore, set: [Job]) -> List<Job>? {
+  timed = orders_to_try(set).map(order => (time_of(router, plain_choice(restore, order)), order))
+  (time, order) = try timed.min_by(pair => pair.0)
+  if time < jobs.drive_time(router.library, set) { order } else { none }
+}
+
+fn time_of(router: Router, tapes: [List<Read>]) -> Millis {
+  claim result == time_to_read(router.library, tapes)
+
+  router.preview(tapes).sum(route => read_order.duration(router.library, route))
+}
+
+fn orders_to_try(set: [Job]) -> List<List<Job>> {
+  match set {
+    [a, b] => [[a, b], [b, a]]
+    [a, b, c] => [[a, b, c], [a, c, b], [b, a, c], [b, c, a], [c, a, b], [c, b, a]]
+    else => []
+  }
 }
 
 // Puts together the jobs whose tapes have healthy copies of one file, directly or through others.

@@ -8,6 +8,7 @@ import ./last_tape
 import ./library { Library }
 import ./light
 import ./lighten
+import ./mirrors
 import ./needs
 import ./ordering { Orderer }
 import ./plain
@@ -22,6 +23,8 @@ pub fn queue(library: Library, restore: Restore) -> List<Job> {
   claim is_complete(library, restore, result)
   claim adds_no_tape(choice.choose_copies(library, restore), result)
   claim if restore.has_one_priority() { is_no_slower_than_plain(library, restore, result) }
+  claim restore.has_several_priorities()
+    or mirrors.are_no_slower_than_plain(library, restore, result)
   claim if restore.has_several_priorities() { light.is_no_better(library, restore, result) }
   claim if restore.has_several_priorities() {
     spare.none_is_needless(library, restore, result, max_spare_tapes)
@@ -62,6 +65,8 @@ pub fn draft(library: Library, restore: Restore) -> Draft {
   claim adds_no_tape(choice.choose_copies(library, restore), result.queue)
   claim urgency.are_due(restore, result.queue)
   claim restore.has_several_priorities() or is_no_slower_than_plain(library, restore, result.queue)
+  claim restore.has_several_priorities()
+    or mirrors.are_no_slower_than_plain(library, restore, result.queue)
 
   // Revising the first choice never costs drive time, once both are in their final order.
   claim if restore.has_several_priorities() {
@@ -110,7 +115,10 @@ fn revise(edit router: Router, restore: Restore, chosen: [Read], first: [Job]) -
   proved require needs_no_more(restore, chosen, first)
   claim is_complete(router.library, restore, result) and needs_no_more(restore, chosen, result)
   claim is_no_slower_than_plain(router.library, restore, result)
+  claim restore.has_several_priorities()
+    or mirrors.are_no_slower_than_plain(router.library, restore, result)
 
+  if not restore.has_several_priorities() { mirrors.search_ahead(edit router, restore, first) }
   plainer = blend(edit router, restore, chosen, plain.choose_copies(restore, first))
 
   // This makes urgent tapes take longer, so it has to save more time than it adds to them.
@@ -118,12 +126,16 @@ fn revise(edit router: Router, restore: Restore, chosen: [Read], first: [Job]) -
   proposed = blend(edit router, restore, plainer, gathered, delay_weight: 2)
   var best = jobs.queue(edit router, restore, proposed)
 
-  // The blends only propose, and this keeps the promise. Each round saves time, so it ends.
+  // The blends only propose, and this keeps the promises. Each round saves time, so it ends.
   loop {
     invariant needs_no_more(restore, chosen, best)
 
-    rival = quicker_plain_choice(edit router, restore, best) else return best
-    best = jobs.queue(edit router, restore, rival)
+    var rival = quicker_plain_choice(edit router, restore, best)
+    if rival is none and not restore.has_several_priorities() {
+      rival = mirrors.quicker_choice(router, restore, best)
+    }
+
+    best = jobs.queue(edit router, restore, rival else return best)
   }
 }
 
