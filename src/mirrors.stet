@@ -6,7 +6,7 @@ import ./jobs { Job }
 import ./library { Library, Millis }
 import ./plain
 import ./read_order { Router }
-import ./restore { Read, Restore }
+import ./restore { Read, Restore, TapeId }
 
 // No set of two or three tapes takes more drive time than it would with any of its plain choices.
 pub spec fn are_no_slower_than_plain(library: Library, restore: Restore, queue: [Job]) -> Bool {
@@ -28,7 +28,7 @@ spec fn time_to_read(library: Library, tapes: [List<Read>]) -> Int {
 pub fn search_ahead(edit router: Router, restore: Restore, queue: [Job]) {
   claim router.library == old router.library
 
-  orders = sets(restore, queue).flat_map(set => orders_to_try(set))
+  orders = sets(restore, queue).flat_map(set => orders_to_try(restore, set))
   _ = router.quickest_each(Set.of(orders.flat_map(order => plain_choice(restore, order))).keys())
 }
 
@@ -51,7 +51,8 @@ pub fn quicker_choice(router: Router, restore: Restore, queue: [Job]) -> List<Re
 }
 
 fn quicker_order(router: Router, restore: Restore, set: [Job]) -> List<Job>? {
-  timed = orders_to_try(set).map(order => (time_of(router, plain_choice(restore, order)), order))
+  timed =
+    orders_to_try(restore, set).map(order => (time_of(router, plain_choice(restore, order)), order))
   (time, order) = try timed.min_by(pair => pair.0)
   if time < jobs.drive_time(router.library, set) { order } else { none }
 }
@@ -62,12 +63,39 @@ fn time_of(router: Router, tapes: [List<Read>]) -> Millis {
   router.preview(tapes).sum(route => read_order.duration(router.library, route))
 }
 
-fn orders_to_try(set: [Job]) -> List<List<Job>> {
+fn orders_to_try(restore: Restore, set: [Job]) -> List<List<Job>> {
   match set {
+    [_] => []
     [a, b] => [[a, b], [b, a]]
     [a, b, c] => [[a, b, c], [a, c, b], [b, a, c], [b, c, a], [c, a, b], [c, b, a]]
-    else => []
+    else => likely_orders(restore, set)
   }
+}
+
+// Of the copies that one tape has of its set's files.
+data Tally { listed: Int = 0, damaged: Int = 0, only_here: Int = 0 }
+
+// A larger set has too many orders. One guess begins with the least worn tapes, which leave the
+// least for others. The second begins with those that the most files need, as they run anyway.
+fn likely_orders(restore: Restore, set: [Job]) -> List<List<Job>> {
+  var tallies = Map<TapeId, Tally>.of(set, job => (job.tape, Tally {}))
+  for item in jobs.reads_by_file(set) {
+    copies = restore.files[item.file].copies.filter(source => tallies.has(source.tape))
+    for source in copies {
+      tallies[source.tape].listed += 1
+      tallies[source.tape].damaged += Int(source.health == :damaged)
+    }
+
+    if copies.all(source => source.health == :damaged or source.tape == item.source.tape) {
+      tallies[item.source.tape].only_here += 1
+    }
+  }
+
+  by_label = set.sorted_by(job => restore.tapes[job.tape][..])
+  [
+    by_label.sorted_by(job => F64(tallies[job.tape].damaged) / F64(tallies[job.tape].listed)),
+    by_label.sorted_by(job => -tallies[job.tape].only_here),
+  ]
 }
 
 // Puts together the jobs whose tapes have healthy copies of one file, directly or through others.

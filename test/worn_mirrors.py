@@ -44,6 +44,16 @@ def worn_pool():
     catalog += pool(["B1", "B2", "B3", "B4", "B5"], {7, 10007, 20007, 30007})
     expect_one_pass("worn-pool", {"studio": 2}, IN_ORDER, catalog)
 
+    # No copy is damaged on the A tapes, but every 20th isn't there.
+    healthy = [copy for copy in catalog if copy.tape > "B" or copy.health == "healthy"]
+    expect_one_pass("gaps-in-pool", {"studio": 2}, IN_ORDER, healthy)
+
+    # The worn tape is the only one with more than one file of its own.
+    catalog = pool(["A1"], {3, 4, 5, *every(20)})
+    for tape, own in [("B1", 3), ("C1", 4), ("D1", 5)]:
+        catalog += pool([tape], {1, 2, 3, 4, 5} - {own})
+    expect_one_pass("four-mirrors", {"studio": 2}, IN_ORDER, catalog)
+
 
 def main():
     LIBRARY["drives"] = 1
