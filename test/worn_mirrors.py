@@ -3,11 +3,14 @@
 
 One long pass over the files will do, whatever the tapes are called.
 """
+from itertools import permutations
+
 from full_size import FILES, LIBRARY, MB, Copy
 from mirrors import IN_ORDER, plan_times
 
 SIZE = 50 * MB
 ONE_PASS, SOON = (1, 55, 0), (0, 2, 0)
+THREE_PRIORITIES = {"clinic": 1, "museum": 2, "studio": 3}
 
 
 def pool(labels, damaged):
@@ -55,10 +58,24 @@ def worn_pool():
     expect_one_pass("four-mirrors", {"studio": 2}, IN_ORDER, catalog)
 
 
+def three_mirrors(labels):
+    """Each has one of f100, f200 and f300 to itself."""
+    own = [100, 200, 300]
+    return [copy for label, n in zip(labels, own) for copy in pool([label], set(own) - {n})]
+
+
+def three_priorities():
+    evens = [("museum", f"f{n}") for n in every(2) if n != 100]
+    requests = [("clinic", "f300")] + evens + IN_ORDER
+    for labels in permutations(["A1", "B1", "C1"]):
+        expect_one_pass("".join(labels), THREE_PRIORITIES, requests, three_mirrors(labels))
+
+
 def main():
     LIBRARY["drives"] = 1
     worn_pair()
     worn_pool()
+    three_priorities()
 
 
 if __name__ == "__main__":
