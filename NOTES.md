@@ -38,6 +38,7 @@ With `--express`, rules 8 to 10, 12, 13 and 21 hold within each round, as if its
 - Among customers of one priority, whoever has the least tape time left is served first. At any priority but the least urgent, another order is used if it cuts their finish times, added up, even if one of them finishes later.
 - The most urgent customers are those of the most urgent priority that's read, and only those for whom something is read.
 - There are several priorities even if the less urgent customers only want files that the most urgent want too, or that are unavailable. A customer who asks for nothing doesn't count.
+- With several priorities, mirrors aren't given a quicker plain choice for another order of labels if that adds more waiting than it saves in drive time. The waiting is added up from the most urgent customers down to each priority but the least urgent.
 - A light choice that saves exactly as much waiting as it adds in drive time is read. One that saves no waiting isn't, whatever drive time it saves. A spare tape goes back on the same terms.
 - Where it pays to put back any of several spare tapes, the light choice's are taken before the plan's own, and the one that saves the most waiting goes first.
 - Spare tapes are weighed one at a time, and needn't go back together where no one of them pays by itself. `--express` serves a customer whom that keeps waiting.

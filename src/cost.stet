@@ -33,3 +33,29 @@ pub fn pays(
 ) -> Bool {
   of(library, restore, rival, priority).beats(of(library, restore, queue, priority))
 }
+
+// The rival saves drive time, and at least as much as it adds in waiting for the customers down to
+// any priority but the least urgent.
+pub fn is_worth_the_wait(library: Library, restore: Restore, queue: [Job], rival: [Job]) -> Bool {
+  claim if result {
+    jobs.drive_time(library, rival) < jobs.drive_time(library, queue)
+  }
+
+  saved = jobs.drive_time(library, queue) - jobs.drive_time(library, rival)
+  if saved <= 0 { return false }
+
+  before = timing.of(library, restore, queue).finishes
+  var added_at = Map<Priority, i128>(), added = i128(0)
+  for id, after in timing.of(library, restore, rival).finishes {
+    added_at.get_or_insert(restore.customers[id].priority, 0) += (after else 0)
+      - (before[id] else 0)
+  }
+
+  priorities = restore.asked_priorities().sorted()
+  for priority in priorities[..priorities.size - 1] {
+    added += added_at[priority]
+    if added > saved { return false }
+  }
+
+  true
+}

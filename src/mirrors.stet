@@ -33,34 +33,46 @@ pub fn search_ahead(edit router: Router, restore: Restore, queue: [Job]) {
 }
 
 // Gives each set the quickest of the plain choices that are tried for it, if that saves drive time.
-// Returns none if no set changes.
-pub fn quicker_choice(router: Router, restore: Restore, queue: [Job]) -> List<Read>? {
+// Time that it adds to a tape counts `delay_weight` times. Returns none if no set changes.
+pub fn quicker_choice(
+  router: Router,
+  restore: Restore,
+  queue: [Job],
+  delay_weight: Int = 1,
+) -> List<Read>? {
   proved require jobs.are_whole(restore, queue)
-  claim if result is none { are_no_slower_than_plain(router.library, restore, queue) }
+  claim if result is none and delay_weight == 1 {
+    are_no_slower_than_plain(router.library, restore, queue)
+  }
+
   claim if result is some(reads) {
     choice.is_whole(restore, reads) and every item in reads {
       plain.is_usable(queue, restore.files[item.file], item.source)
     }
   }
 
-  better = sets(restore, queue).filter_map(set => quicker_order(router, restore, set))
+  better = sets(restore, queue).filter_map(set => quicker_order(router, restore, set, delay_weight))
   if better.is_empty() { return none }
   moved =
     Map.of(better.flat_map(order => plain.in_order(restore, order)), item => (item.file, item))
   jobs.reads_by_file(queue).map(item => moved.get(item.file) else item)
 }
 
-fn quicker_order(router: Router, restore: Restore, set: [Job]) -> List<Job>? {
-  timed =
-    orders_to_try(restore, set).map(order => (time_of(router, plain_choice(restore, order)), order))
+fn quicker_order(router: Router, restore: Restore, set: [Job], delay_weight: Int) -> List<Job>? {
+  timed = orders_to_try(restore, set).map(order => {
+    routes = router.preview(plain_choice(restore, order))
+    time = routes.sum(route => read_order.duration(router.library, route))
+    (time + (delay_weight - 1) * added_time(router.library, set, routes), order)
+  })
+
   (time, order) = try timed.min_by(pair => pair.0)
   if time < jobs.drive_time(router.library, set) { order } else { none }
 }
 
-fn time_of(router: Router, tapes: [List<Read>]) -> Millis {
-  claim result == time_to_read(router.library, tapes)
-
-  router.preview(tapes).sum(route => read_order.duration(router.library, route))
+// How much longer the routes take, on just the tapes where they do.
+fn added_time(library: Library, set: [Job], routes: [List<Read>]) -> Millis {
+  before = Map.of(set, job => (job.tape, read_order.duration(library, job.reads)))
+  routes.sum(route => max(read_order.duration(library, route) - before[route[0].source.tape], 0))
 }
 
 fn orders_to_try(restore: Restore, set: [Job]) -> List<List<Job>> {

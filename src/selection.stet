@@ -3,6 +3,7 @@
 // also doesn't know how busy a tape is, which lighten.stet makes up for.
 import graph { UnionFind }
 import ./choice { has_healthy_copy }
+import ./cost
 import ./jobs { Job, is_complete }
 import ./last_tape
 import ./library { Library }
@@ -78,6 +79,7 @@ pub fn draft(library: Library, restore: Restore) -> Draft {
   reads = choice.choose_copies(library, restore)
   first = jobs.queue(edit router, restore, reads)
   var best = revise(edit router, restore, reads, first)
+  rivals = if restore.has_several_priorities() { for_mirrors(router, restore, best) } else { [] }
   var orderer = Orderer.new(router, restore)
   if restore.has_several_priorities() {
     // Reading urgent files first changes both drive times, and may undo what the revision saved.
@@ -85,10 +87,22 @@ pub fn draft(library: Library, restore: Restore) -> Draft {
     revised = if best == first { unrevised } else { orderer.finish(best) }
     is_slower = jobs.drive_time(library, revised) > jobs.drive_time(library, unrevised)
     best = if is_slower { unrevised } else { revised }
+    for copies in rivals {
+      rival = orderer.order(copies)
+      if cost.is_worth_the_wait(library, restore, best, rival) { best = rival }
+    }
   }
 
   proof urgency.due_as_chosen(restore, reads, best)
   Draft { queue: best, orderer }
+}
+
+// The sets that save more than they add to any tapes are tried by themselves first. Otherwise a set
+// that saves seconds, and keeps somebody waiting, could have them all turned down.
+fn for_mirrors(router: Router, restore: Restore, queue: [Job]) -> List<List<Read>> {
+  var rivals = [2, 1].filter_map(weight => mirrors.quicker_choice(router, restore, queue, weight))
+  rivals.dedup()
+  rivals
 }
 
 pub spec fn adds_no_tape(chosen: [Read], queue: [Job]) -> Bool {
@@ -118,7 +132,7 @@ fn revise(edit router: Router, restore: Restore, chosen: [Read], first: [Job]) -
   claim restore.has_several_priorities()
     or mirrors.are_no_slower_than_plain(router.library, restore, result)
 
-  if not restore.has_several_priorities() { mirrors.search_ahead(edit router, restore, first) }
+  mirrors.search_ahead(edit router, restore, first)
   plainer = blend(edit router, restore, chosen, plain.choose_copies(restore, first))
 
   // This makes urgent tapes take longer, so it has to save more time than it adds to them.

@@ -42,6 +42,20 @@ test "an urgent tape isn't held up for longer than the drives would save" {
   expect selected([("ann", 1, "a"), ("bo", 2, "z d c b")], catalog) == "A:bcdz B:a"
 }
 
+test "nor is one of a priority in between" {
+  catalog = row_of("bcdz", "A", 200) + row_of("bcda", "B", 0) + row_of("u", "C", 0)
+  expect selected([("cy", 1, "u"), ("ann", 2, "a"), ("bo", 3, "z d c b")], catalog)
+    == "A:bcdz B:a C:u"
+}
+
+test "turning that down doesn't keep another pair from its quicker choice" {
+  // Taken one at a time, q would be read from C, which takes 8 s longer.
+  held_up = row_of("bcdz", "A", 200) + row_of("bcda", "B", 0)
+  pair = row_of("tq...s...r", "C", 0) + row_of("rqs.p", "D", 980)
+  expect selected([("ann", 1, "a"), ("bo", 2, "z d c b t p q r s")], held_up + pair)
+    == "A:bcdz B:a C:t D:pqrs"
+}
+
 test "other copies aren't read if hurrying would then cost more than they save" {
   // Moving c and d to A would save time, but less than it would cost to read a ahead of them.
   catalog = row_of("a.cd", "A", 1980) + row_of(".bcd", "B", 200)
