@@ -1,7 +1,7 @@
 import random
 import ./fixtures { drawn_catalog, drawn_files, mb, restore_of, small_library, stored }
 import ./intake { CatalogRow, CustomerRow, Intake, RequestRow }
-import ./library { Layout }
+import ./library { Arm, Drive, Layout }
 import ./restore { Customer, Health }
 
 test "a small restore, timed by hand" {
@@ -196,6 +196,38 @@ test "with one drive, no other order of the tapes finishes the most urgent custo
     rng.shuffle(edit order)
     expect finish_in(library, order, wanted.customers[0]) is some(other) and finish <= other
   }
+}
+
+const digits = ascii_set("0123456789")
+
+test "equals who share no tape are served in order of how long each would take alone" (
+  seed: u64,
+  drives: Few,
+  arm: Arm,
+  drive: Drive,
+) {
+  var rng = random.new(seed), catalog = List<CatalogRow>(), files = List<Text>()
+  names = ["ann", "bo", "cy", "di"]
+  for name in names {
+    tapes = List.filled_by(1 + rng.below(5), i => "{name}{i}")
+    for tape in tapes {
+      catalog.push(stored(tape, tape, rng.below(2) * rng.below(1000)))
+    }
+
+    files.push(tapes.join(" "))
+  }
+
+  customers = List.filled_by(names.size, i => (names[i][..], 1, files[i][..]))
+  library = Library { ..small_library(drives), arm, drive }
+  quickest_first = customers.sorted_by(customer => {
+    alone = make(Library { ..library, drives: 1 }, restore_of([customer], catalog))
+    alone.mounts[alone.mounts.size - 1].put_back.end
+  })
+
+  wanted = restore_of(customers, catalog)
+  var served = make(library, wanted).jobs.map(job => wanted.tapes[job.tape].trim_chars(digits))
+  served.dedup()
+  expect served == quickest_first.map(customer => customer.0)
 }
 
 // A choice of copies as rows of the catalog, worked out apart from the planner.
