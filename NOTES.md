@@ -35,7 +35,7 @@ With `--express`, rules 8 to 10, 12, 13 and 21 hold within each round, as if its
 - Labels are ordered byte by byte, so A10 comes before A9, and Z before a.
 - A tape that the plain or the light choice leaves with nothing to read isn't loaded.
 - The restore begins with empty drives and a free arm, and ends with every cartridge back in its slot.
-- Among customers of one priority, whoever has the least tape time left is served first. At any priority but the least urgent, another order is used if it cuts their finish times, added up, even if one of them finishes later.
+- Among customers of one priority, whoever has the least tape time left is served first, and in a tie, whoever is listed first. Each tape counts its reading and winding, and one fetch, load, unload and return, however many drives there are. At any priority but the least urgent, another order is used if it cuts their finish times, added up, even if one of them finishes later.
 - The most urgent customers are those of the most urgent priority that's read, and only those for whom something is read.
 - There are several priorities even if the less urgent customers only want files that the most urgent want too, or that are unavailable. A customer who asks for nothing doesn't count.
 - With several priorities, mirrors aren't given a quicker plain choice for another order of labels if that adds more waiting than it saves in drive time. The waiting is added up from the most urgent customers down to each priority but the least urgent.

@@ -274,9 +274,14 @@ fn by_tape(restore: Restore, reads: [Read]) -> List<List<Read>> {
 }
 
 // Serves the customers one by one: the most urgent first, and among equals whoever has the least
-// tape time left. A customer's longest tapes go first, so that the drives finish close together.
+// tape time left, with the changes of cartridge. A customer's longest tapes go first, so that the
+// drives finish close together.
 fn loading_order(library: Library, restore: Restore, jobs: [Job]) -> List<Size> {
-  durations = jobs.map(job => read_order.duration(library, job.reads))
+  change = library.arm.fetch_seconds.units
+    + library.drive.load_seconds.units
+    + library.drive.unload_seconds.units
+    + library.arm.return_seconds.units
+  durations = jobs.map(job => change + read_order.duration(library, job.reads))
   jobs_for = jobs_by_customer(restore, jobs)
   var customers_on = List.filled(jobs.size, List<CustomerId>())
   var time_left = SideTable<CustomerId, Millis>.filled(restore.customers, 0)
