@@ -1,20 +1,22 @@
 // Sets of loaded tapes that share files. The plain choice goes by their labels, which say nothing
 // of which tape is worn, so here a set is held to its plain choice under any order of them.
-import graph { UnionFind }
-import ./choice
 import ./jobs { Job }
 import ./library { Library, Millis }
 import ./plain
 import ./read_order { Router }
 import ./restore { Read, Restore, TapeId }
+import ./sharing
 
 // No set of two or three tapes takes more drive time than it would with any of its plain choices.
 pub spec fn are_no_slower_than_plain(library: Library, restore: Restore, queue: [Job]) -> Bool {
-  every set in sets(restore, queue) {
-    every order: List<Job> {
-      if 2 <= set.size <= 3 and is_permutation(order, set) {
-        jobs.drive_time(library, set) <= time_to_read(library, plain_choice(restore, order))
-      }
+  every set in sharing.sets(restore, queue) { is_no_slower(library, restore, set) }
+}
+
+spec fn is_no_slower(library: Library, restore: Restore, set: [Job]) -> Bool {
+  opaque
+  every order: List<Job> {
+    if 2 <= set.size <= 3 and is_permutation(order, set) {
+      jobs.drive_time(library, set) <= time_to_read(library, plain_choice(restore, order))
     }
   }
 }
@@ -28,7 +30,7 @@ spec fn time_to_read(library: Library, tapes: [List<Read>]) -> Int {
 pub fn search_ahead(edit router: Router, restore: Restore, queue: [Job]) {
   claim router.library == old router.library
 
-  orders = sets(restore, queue).flat_map(set => orders_to_try(restore, set))
+  orders = sharing.sets(restore, queue).flat_map(set => orders_to_try(restore, set))
   _ = router.quickest_each(Set.of(orders.flat_map(order => plain_choice(restore, order))).keys())
 }
 
@@ -45,28 +47,54 @@ pub fn quicker_choice(
     are_no_slower_than_plain(router.library, restore, queue)
   }
 
-  claim if result is some(reads) {
-    choice.is_whole(restore, reads) and every item in reads {
-      plain.is_usable(queue, restore.files[item.file], item.source)
-    }
+  claim if result is some(reads) { plain.is_choice_for(restore, queue, reads) }
+
+  better = sharing.sets(restore, queue)
+    .filter_map(set => quicker_order(router, restore, set, delay_weight))
+  if better.is_empty() { return none }
+  reordered(restore, queue, better.flat_map(order => order))
+}
+
+// The queue's copies, but with the plain choice for the jobs in `order`, which are whole sets.
+fn reordered(restore: Restore, queue: [Job], order: [Job]) -> List<Read> {
+  proved require jobs.are_whole(restore, queue) and every job in order { queue.has(job) }
+  claim plain.is_choice_for(restore, queue, result)
+
+  moved = Map.of(plain.in_order(restore, order), item => (item.file, item.source))
+  reads = jobs.reads_by_file(queue)
+  prove every item in reads {
+    Int(item.file) < restore.files.size
+      and plain.is_usable(queue, restore.files[item.file], item.source)
   }
 
-  better = sets(restore, queue).filter_map(set => quicker_order(router, restore, set, delay_weight))
-  if better.is_empty() { return none }
-  moved =
-    Map.of(better.flat_map(order => plain.in_order(restore, order)), item => (item.file, item))
-  jobs.reads_by_file(queue).map(item => moved.get(item.file) else item)
+  prove every file, source in moved {
+    Int(file) < restore.files.size and plain.is_usable(queue, restore.files[file], source)
+  }
+
+  reads.map(item => Read { ..item, source: moved.get(item.file) else item.source })
 }
 
 fn quicker_order(router: Router, restore: Restore, set: [Job], delay_weight: Int) -> List<Job>? {
-  timed = orders_to_try(restore, set).map(order => {
-    routes = router.preview(plain_choice(restore, order))
-    time = routes.sum(route => read_order.duration(router.library, route))
-    (time + (delay_weight - 1) * added_time(router.library, set, routes), order)
-  })
+  claim if result is some(order) {
+    every job in order { set.has(job) }
+  }
 
-  (time, order) = try timed.min_by(pair => pair.0)
-  if time < jobs.drive_time(router.library, set) { order } else { none }
+  claim if result is none and delay_weight == 1 { is_no_slower(router.library, restore, set) }
+
+  orders = orders_to_try(restore, set)
+  times = orders.map(order => weighted_time(router, restore, order, delay_weight))
+  best = try times.find_min_by(time => time)
+  if times[best] < jobs.drive_time(router.library, set) { orders[best] } else { none }
+}
+
+fn weighted_time(router: Router, restore: Restore, order: [Job], delay_weight: Int) -> Millis {
+  claim if delay_weight == 1 {
+    result == time_to_read(router.library, plain_choice(restore, order))
+  }
+
+  routes = router.preview(plain_choice(restore, order))
+  time = routes.sum(route => read_order.duration(router.library, route))
+  time + (delay_weight - 1) * added_time(router.library, order, routes)
 }
 
 // How much longer the routes take, on just the tapes where they do.
@@ -76,6 +104,14 @@ fn added_time(library: Library, set: [Job], routes: [List<Read>]) -> Millis {
 }
 
 fn orders_to_try(restore: Restore, set: [Job]) -> List<List<Job>> {
+  claim every order in result {
+    every job in order { set.has(job) }
+  }
+
+  claim every order: List<Job> {
+    if 2 <= set.size <= 3 and is_permutation(order, set) { result.has(order) }
+  }
+
   match set {
     [_] => []
     [a, b] => [[a, b], [b, a]]
@@ -90,6 +126,8 @@ data Tally { listed: Int = 0, damaged: Int = 0, only_here: Int = 0 }
 // A larger set has too many orders. One guess begins with the least worn tapes, which leave the
 // least for others. The second begins with those that the most files need, as they run anyway.
 fn likely_orders(restore: Restore, set: [Job]) -> List<List<Job>> {
+  claim every order in result { is_permutation(order, set) }
+
   var tallies = Map<TapeId, Tally>.of(set, job => (job.tape, Tally {}))
   for item in jobs.reads_by_file(set) {
     copies = restore.files[item.file].copies.filter(source => tallies.has(source.tape))
@@ -108,19 +146,6 @@ fn likely_orders(restore: Restore, set: [Job]) -> List<List<Job>> {
     by_label.sorted_by(job => F64(tallies[job.tape].damaged) / F64(tallies[job.tape].listed)),
     by_label.sorted_by(job => -tallies[job.tape].only_here),
   ]
-}
-
-// Puts together the jobs whose tapes have healthy copies of one file, directly or through others.
-fn sets(restore: Restore, queue: [Job]) -> List<List<Job>> {
-  loaded = Set.of(queue.map(job => job.tape))
-  var sharing = UnionFind.new()
-  for file in restore.files {
-    copies = file.healthy_copies().filter(source => loaded.has(source.tape))
-    for source in copies { _ = sharing.union(Int(copies[0].tape), Int(source.tape)) }
-  }
-
-  set_of = sharing.labels(restore.tapes.size)
-  queue.group_by(job => set_of[Int(job.tape)]).values()
 }
 
 // Each tape's reads, if the set's labels were in this order.

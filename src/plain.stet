@@ -1,7 +1,8 @@
 // The plain choice of copies, which is the yardstick for any other. Each file comes from the first
 // loaded tape, by label, that has a healthy copy, and from the lowest-numbered one there.
+import ./choice
 import ./jobs { Job }
-import ./needs
+import ./needs { Needs }
 import ./restore { File, FileCopy, FileId, Priority, Read, Restore, TapeId }
 
 // The copy is healthy, and its tape is loaded for this file's priority or a more urgent one.
@@ -9,6 +10,12 @@ pub spec fn is_usable(queue: [Job], file: File, source: FileCopy) -> Bool {
   file.copies.has(source)
     and source.health == :healthy
     and any job in queue { job.tape == source.tape and job.priority <= file.priority }
+}
+
+// The reads are a whole choice of copies, each of which is usable in the queue.
+pub spec fn is_choice_for(restore: Restore, queue: [Job], reads: [Read]) -> Bool {
+  choice.is_whole(restore, reads)
+    and every item in reads { is_usable(queue, restore.files[item.file], item.source) }
 }
 
 pub spec fn comes_before(restore: Restore, a: FileCopy, b: FileCopy) -> Bool {
@@ -61,13 +68,55 @@ pub fn choose_copies(restore: Restore, queue: [Job]) -> List<Read> {
   reads
 }
 
+// No usable copy is on an earlier tape, or has a lower number on the same one.
+spec fn is_first_in(order: [Job], file: File, first: FileCopy) -> Bool {
+  every other in file.copies {
+    every i, a in order {
+      every j, b in order {
+        if a.tape == first.tape and b.tape == other.tape and is_usable(order, file, other) {
+          i < j or (i == j and first.number <= other.number)
+        }
+      }
+    }
+  }
+}
+
 // The plain choice for the files that these jobs read, if their tapes' labels were in this order.
 pub fn in_order(restore: Restore, order: [Job]) -> List<Read> {
+  claim result.map(item => item.file) == jobs.reads_by_file(order).map(item => item.file)
+  claim every item in result {
+    Int(item.file) < restore.files.size and is_usable(order, restore.files[item.file], item.source)
+  }
+
+  claim if jobs.have_different_tapes(order) {
+    every item in result { is_first_in(order, restore.files[item.file], item.source) }
+  }
+
   loaded_for = Map.of(order, job => (job.tape, job.priority))
-  place_of = Map.of_pairs(List.filled_by(order.size, place => (order[place].tape, place)))
+  place_of = Map.of_pairs(List.filled_by(order.size, place => (order[place].tape, Int(place))))
+  prove every tape, priority in loaded_for {
+    any job in order { job.tape == tape and job.priority == priority }
+  }
+
+  prove if jobs.have_different_tapes(order) {
+    every place, job in order {
+      loaded_for.get(job.tape) == job.priority and place_of.get(job.tape) == place
+    }
+  }
+
   jobs.reads_by_file(order).map(item => {
-    usable = needs.copies_in_time(loaded_for, restore.files[item.file])
-    first = usable.min_by(source => (place_of[source.tape], source.number))
-    Read { ..item, source: first else panic("one of the jobs reads this file") }
+    Read { ..item, source: first_copy(loaded_for, place_of, restore.files[item.file]) }
   })
+}
+
+fn first_copy(loaded_for: Needs, place_of: Map<TapeId, Int>, file: File) -> FileCopy {
+  claim file.copies.has(result) and needs.can_use(loaded_for, file, result)
+  claim every other in file.copies {
+    if needs.can_use(loaded_for, file, other) {
+      (place_of[result.tape], result.number) <= (place_of[other.tape], other.number)
+    }
+  }
+
+  needs.copies_in_time(loaded_for, file).min_by(source => (place_of[source.tape], source.number))
+    else panic("one of the jobs reads this file")
 }

@@ -87,12 +87,10 @@ pub fn draft(library: Library, restore: Restore) -> Draft {
     revised = if best == first { unrevised } else { orderer.finish(best) }
     is_slower = jobs.drive_time(library, revised) > jobs.drive_time(library, unrevised)
     best = if is_slower { unrevised } else { revised }
-    for copies in rivals {
-      rival = orderer.order(copies)
-      if cost.is_worth_the_wait(library, restore, best, rival) { best = rival }
-    }
+    best = weigh(edit orderer, best, rivals)
   }
 
+  prove needs_no_more(restore, reads, best)
   proof urgency.due_as_chosen(restore, reads, best)
   Draft { queue: best, orderer }
 }
@@ -100,9 +98,29 @@ pub fn draft(library: Library, restore: Restore) -> Draft {
 // The sets that save more than they add to any tapes are tried by themselves first. Otherwise a set
 // that saves seconds, and keeps somebody waiting, could have them all turned down.
 fn for_mirrors(router: Router, restore: Restore, queue: [Job]) -> List<List<Read>> {
+  proved require jobs.are_whole(restore, queue)
+  claim every reads in result { plain.is_choice_for(restore, queue, reads) }
+
   var rivals = [2, 1].filter_map(weight => mirrors.quicker_choice(router, restore, queue, weight))
   rivals.dedup()
   rivals
+}
+
+// Takes each of the rivals in turn, if the drive time that it saves is worth the waiting.
+fn weigh(edit orderer: Orderer, queue: [Job], rivals: [List<Read>]) -> List<Job> {
+  proved require orderer.is_final(queue)
+  proved require every reads in rivals { choice.is_whole(orderer.restore, reads) }
+  claim orderer.is_for(old orderer.library, old orderer.restore) and orderer.is_final(result)
+  claim result == queue or any reads in rivals { needs_no_more(orderer.restore, reads, result) }
+  claim jobs.drive_time(orderer.library, result) <= jobs.drive_time(orderer.library, queue)
+
+  var best = copy queue
+  for reads in rivals {
+    rival = orderer.order(reads)
+    if cost.is_worth_the_wait(orderer.library, orderer.restore, best, rival) { best = rival }
+  }
+
+  best
 }
 
 pub spec fn adds_no_tape(chosen: [Read], queue: [Job]) -> Bool {
@@ -158,11 +176,7 @@ fn quicker_plain_choice(edit router: Router, restore: Restore, queue: [Job]) -> 
   proved require is_complete(router.library, restore, queue)
   claim router.library == old router.library
   claim (result is none) == is_no_slower_than_plain(router.library, restore, queue)
-  claim if result is some(reads) {
-    choice.is_whole(restore, reads) and every item in reads {
-      plain.is_usable(queue, restore.files[item.file], item.source)
-    }
-  }
+  claim if result is some(reads) { plain.is_choice_for(restore, queue, reads) }
 
   rival = plain.choose_copies(restore, queue)
   prove every id, file in restore.files {
