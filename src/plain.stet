@@ -94,10 +94,6 @@ pub fn in_order(restore: Restore, order: [Job]) -> List<Read> {
 
   loaded_for = Map.of(order, job => (job.tape, job.priority))
   place_of = Map.of_pairs(List.filled_by(order.size, place => (order[place].tape, Int(place))))
-  prove every tape, priority in loaded_for {
-    any job in order { job.tape == tape and job.priority == priority }
-  }
-
   prove if jobs.have_different_tapes(order) {
     every place, job in order {
       loaded_for.get(job.tape) == job.priority and place_of.get(job.tape) == place

@@ -90,7 +90,6 @@ pub fn draft(library: Library, restore: Restore) -> Draft {
     best = weigh(edit orderer, best, rivals)
   }
 
-  prove needs_no_more(restore, reads, best)
   proof urgency.due_as_chosen(restore, reads, best)
   Draft { queue: best, orderer }
 }

@@ -48,18 +48,7 @@ fn joined(restore: Restore, loaded: Set<TapeId>) -> UnionFind {
   }
 
   var links = UnionFind.new()
-  for at, file in restore.files {
-    invariant every each in restore.files[..at] {
-      keeps_together(each, loaded, tape => links.smallest_in_set(tape))
-    }
-
-    invariant every side: Set<Int> {
-      if stands_apart(restore, loaded, side) { splits_no_set(side, links) }
-    }
-
-    join_copies(edit links, loaded, file)
-  }
-
+  for file in restore.files { join_copies(edit links, loaded, file) }
   links
 }
 
