@@ -1,7 +1,7 @@
 # Notes
 
 ## Open questions
-- **What should `--avoid` do if a requested file's only healthy copies are on avoided cartridges?** The ticket doesn't say, and leaving them all in their slots would break rule 1 or 2. Taken as: the file is still read, from an avoided cartridge. Only such files are read from it, a warning on standard error names it, and the exit code is 0. So an operator who must not load it has to heed the warning. The other way to keep those rules is to refuse the whole restore, but then one such file would stop the operator from steering any other away from that cartridge.
+None.
 
 ## Rules that must always hold
 1. Every requested file is read exactly once or listed as unavailable, and never both.
