@@ -19,6 +19,7 @@ pub proof fn cartridges_are_avoided(
   if listed.avoiding(labels) returns restore {
     if make(library, restore) returns usual { holds_as_listed(listed, labels, restore, usual) }
     if make_express(library, restore, express) returns planned {
+      each_mount_has_a_job(restore, planned)
       holds_as_listed(listed, labels, restore, planned)
     }
   }
@@ -50,6 +51,15 @@ spec fn passes_over(listed: Restore, labels: Set<Text>, job: Job) -> Bool {
     listed.files.get(Int(item.file)) is some(file)
       and not is_passed_over(listed.tapes, labels, file, item.source)
   }
+}
+
+proof fn each_mount_has_a_job(restore: Restore, plan: Plan) {
+  require timetable.are_fetched_as_needed(plan.turns, plan.mounts.size)
+  require plan.turns.size == plan.jobs.size and every i, job in plan.jobs {
+    job.is_sound(restore) and plan.mounts.get(plan.turns[i].mount)?.tape == job.tape
+  }
+
+  claim plan.loads_only_to_read()
 }
 
 proof fn holds_as_listed(listed: Restore, labels: Set<Text>, restore: Restore, plan: Plan) {
