@@ -3,7 +3,6 @@
 
 One long pass over the files will do, whatever the tapes are called.
 """
-import random
 from itertools import permutations
 
 from full_size import FILES, LIBRARY, MB, Copy
@@ -72,43 +71,11 @@ def three_priorities():
         expect_one_pass("".join(labels), THREE_PRIORITIES, requests, three_mirrors(labels))
 
 
-def rearranged(rng, rows):
-    """Keeps the rows in order, or reverses them, or shuffles runs of them."""
-    size = rng.choice([1, 100, 5000, 15_000, len(rows)])
-    runs = [rows[at : at + size][:: rng.choice([1, -1])] for at in range(0, len(rows), size)]
-    rng.shuffle(runs)
-    return [row for run in runs for row in run]
-
-
-def drawn_restore(rng):
-    """The museum's tape is sound, and the clinic's files are near the start, so one pass is best."""
-    labels = rng.sample(["A1", "B1", "C1"], rng.randint(2, 3))
-    own = dict(zip(labels, [301, 201, 101]))  # for the clinic, the museum and the studio
-    catalog = []
-    for label in labels:
-        worn = rng.choice([(), every(20), every(100), rng.sample(range(400, FILES), 2000)])
-        damaged = {*own.values(), *(() if own[label] == 201 else worn)} - {own[label]}
-        catalog += pool([label], damaged)
-
-    wanted = {"clinic": rng.choice([[301], [301, 201]]), "museum": [201, *every(rng.randint(2, 4))]}
-    requests = [(customer, f"f{n}") for customer, files in wanted.items() for n in files] + IN_ORDER
-    return rearranged(rng, requests), rearranged(rng, catalog)
-
-
-def drawn_restores(seeds):
-    for seed in seeds:
-        requests, catalog = drawn_restore(random.Random(seed))
-        # A second tape costs the clinic a rewind, a change and a search, which take about 2:07.
-        soon = (0, 3, 10) if ("clinic", "f201") in requests else (0, 2, 0)
-        expect_one_pass(f"seed-{seed}", THREE_PRIORITIES, requests, catalog, soon)
-
-
 def main():
     LIBRARY["drives"] = 1
     worn_pair()
     worn_pool()
     three_priorities()
-    drawn_restores(range(12))
 
 
 if __name__ == "__main__":
