@@ -25,7 +25,7 @@ test "files and tapes are numbered as if nothing else had been requested" {
 
 test "an excerpt's jobs read the whole restore's copies" {
   excerpt = only_bos()
-  queue = excerpt.in_whole(selection.queue(small_library(), excerpt.restore))
+  queue = excerpt.in_whole(selection.of(small_library(), excerpt.restore).queue)
   expect queue.map(job => whole().tapes[job.tape]) == ["A", "B"]
   expect queue.flat_map(job => job.reads) == [
     Read { file: FileId(2), source: whole().files[2].copies[1] },

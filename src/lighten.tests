@@ -6,7 +6,7 @@ import ./selection
 // Each tape and its files, as in "B:ba A:c", in the order that they're loaded and read.
 fn planned(customers: [(Str, Int, Str)], catalog: [CatalogRow], drives: Positive = 1) -> Text {
   wanted = restore_of(customers, catalog)
-  selection.queue(small_library(drives), wanted)
+  selection.of(small_library(drives), wanted).queue
     .map(job => {
       names = job.reads.map(item => wanted.files[item.file].name)
       "{wanted.tapes[job.tape]}:{names.join("")}"

@@ -23,7 +23,7 @@ pub type Orderer {
   pub readonly library: Library,
   pub readonly restore: read Restore,
   pub readonly searched_reads: Int = 0,  // in all the jobs that it has had to search
-  router: Router,
+  pub readonly router: Router,
   known: Map<Job, Job> = Map(),  // each job's hurried version
 }
   claim @router.library == @library

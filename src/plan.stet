@@ -78,8 +78,8 @@ pub fn make(library: Library, restore: Restore) -> Plan {
 
   // A tape is only loaded before it's due if that serves urgent customers sooner than the draft, in
   // which every tape is due.
-  claim urgency.are_due(restore, selection.draft(library, restore).queue)
-  claim if timing.of(library, restore, selection.draft(library, restore).queue) returns drafted {
+  claim urgency.are_due(restore, selection.of(library, restore).draft)
+  claim if timing.of(library, restore, selection.of(library, restore).draft) returns drafted {
     urgency.is_justified(restore, result.jobs, result.finishes, drafted.finishes)
   }
 
@@ -123,11 +123,11 @@ pub fn make(library: Library, restore: Restore) -> Plan {
     timing.is_finish(result.jobs, result.read_times, customer, result.finishes[id])
   }
 
-  queue = selection.queue(library, restore)
+  queue = selection.of(library, restore).queue
   proof jobs.priority_order_is_fair(restore, queue)
   times = timing.of(library, restore, queue)
   proof last_tape.settled_is_soonest(library, restore, queue, times)
-  spec draft = selection.draft(library, restore).queue
+  spec draft = selection.of(library, restore).draft
   prove if timing.of(library, restore, draft) returns drafted {
     urgency.is_justified(restore, queue, times.finishes, drafted.finishes)
   } by {

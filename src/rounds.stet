@@ -155,7 +155,7 @@ fn by_itself(library: Library, restore: Restore, round: Round) -> List<Job> {
   claim excerpt.is_complete_for(library, restore, round.files, result)
 
   alone = Excerpt(restore, round.customers, round.files)
-  local = selection.queue(library, alone.restore)
+  local = selection.of(library, alone.restore).queue
   passes = alone.in_whole(local)
   proof excerpt.stays_complete(library, restore, round.files, alone, passes, local)
   passes

@@ -19,57 +19,86 @@ import ./restore { Read, Restore }
 import ./spare
 import ./urgency
 
-// Returns the jobs in the order that they're loaded, with their reads in their final order.
-pub fn queue(library: Library, restore: Restore) -> List<Job> {
-  claim is_complete(library, restore, result)
-  claim adds_no_tape(choice.choose_copies(library, restore), result)
-  claim if restore.has_one_priority() { is_no_slower_than_plain(library, restore, result) }
-  claim restore.has_several_priorities()
-    or mirrors.are_no_slower_than_plain(library, restore, result)
-  claim if restore.has_several_priorities() { light.is_no_better(library, restore, result) }
-  claim if restore.has_several_priorities() {
-    spare.none_is_needless(library, restore, result, max_spare_tapes)
-  }
+// `queue` has the jobs in the order that they're loaded, with their reads in their final order.
+// `draft` is what it was before any file was moved to a lighter tape.
+pub data Selection { queue: List<Job>, draft: List<Job> }
 
-  claim last_tape.is_settled(library, restore, result)
-  claim if restore.has_one_priority() {
-    urgency.are_due(restore, result)
-  } else {
-    urgency.is_no_worse(library, restore, draft(library, restore).queue, result)
+pub fn of(library: Library, restore: Restore) -> Selection {
+  claim result.keeps_the_rules(library, restore)
+
+  // Revising the first choice never costs drive time, once both are in their final order.
+  claim if restore.has_several_priorities() {
+    unrevised = ordering.as_usual(library, restore, choice.choose_copies(library, restore))
+    jobs.drive_time(library, result.draft) <= jobs.drive_time(library, unrevised)
   }
 
   start = draft(library, restore)
-  if not restore.has_several_priorities() { return start.queue }
+  if not restore.has_several_priorities() {
+    return Selection { queue: start.queue, draft: start.queue }
+  }
 
-  spec drafted = start.queue
-  var orderer = start.orderer, best = start.queue
+  finished(library, restore, relabeled(library, restore, start) else start)
+}
+
+pub spec fn Selection.keeps_the_rules(self, library: Library, restore: Restore) -> Bool {
+  urgency.are_due(restore, @draft)
+    and is_complete(library, restore, @queue)
+    and adds_no_tape(choice.choose_copies(library, restore), @queue)
+    and last_tape.is_settled(library, restore, @queue)
+    and (if restore.has_one_priority() {
+      is_no_slower_than_plain(library, restore, @queue) and urgency.are_due(restore, @queue)
+    } else {
+      urgency.is_no_worse(library, restore, @draft, @queue)
+    })
+    and if restore.has_several_priorities() {
+      light.is_no_better(library, restore, @queue)
+        and spare.none_is_needless(library, restore, @queue, max_spare_tapes)
+    } else {
+      mirrors.are_no_slower_than_plain(library, restore, @queue)
+    }
+}
+
+// Settles the light choice and the spare tapes.
+fn finished(library: Library, restore: Restore, start: Draft) -> Selection {
+  proved require start.is_for(library, restore) and restore.has_several_priorities()
+  claim result.keeps_the_rules(library, restore) and result.draft == start.queue
+
+  var orderer = copy start.orderer, best = copy start.queue
   loop {
-    invariant restore.has_one_priority() or best == drafted
+    invariant restore.has_one_priority() or best == start.queue
 
     best = lighten.lightened(edit orderer, best)
-    if not restore.has_one_priority() { return best }
+    if not restore.has_one_priority() { return Selection { queue: best, draft: start.queue } }
 
     // The most urgent customers want every file, so the plain choice is a yardstick too. It's then
     // the same as the light choice, so this ends.
-    proof urgency.one_priority_stays_due(restore, drafted, best)
+    proof urgency.one_priority_stays_due(restore, start.queue, best)
     var plain_router = Router.new(library)
-    rival = quicker_plain_choice(edit plain_router, restore, best) else return best
+    rival = quicker_plain_choice(edit plain_router, restore, best)
+      else return Selection { queue: best, draft: start.queue }
     best = orderer.order(rival)
   }
 }
 
 // The plan before any file is moved to a lighter tape, and the searches that were made for it.
-pub type Draft { pub readonly queue: List<Job>, orderer: Orderer }
+// `revised` is what `revise` returned, which other orders of labels start from.
+type Draft { queue: List<Job>, revised: List<Job>, orderer: Orderer }
 
-pub fn draft(library: Library, restore: Restore) -> Draft {
-  claim result.orderer.is_for(library, restore) and result.orderer.is_final(result.queue)
-  claim adds_no_tape(choice.choose_copies(library, restore), result.queue)
-  claim urgency.are_due(restore, result.queue)
+spec fn Draft.is_for(self, library: Library, restore: Restore) -> Bool {
+  @orderer.is_for(library, restore)
+    and @orderer.is_final(@queue)
+    and adds_no_tape(choice.choose_copies(library, restore), @queue)
+    and urgency.are_due(restore, @queue)
+    and jobs.are_whole(restore, @revised)
+    and needs_no_more(restore, choice.choose_copies(library, restore), @revised)
+}
+
+// With several priorities, this tries no other order of labels.
+fn draft(library: Library, restore: Restore) -> Draft {
+  claim result.is_for(library, restore)
   claim restore.has_several_priorities() or is_no_slower_than_plain(library, restore, result.queue)
   claim restore.has_several_priorities()
     or mirrors.are_no_slower_than_plain(library, restore, result.queue)
-
-  // Revising the first choice never costs drive time, once both are in their final order.
   claim if restore.has_several_priorities() {
     unrevised = ordering.as_usual(library, restore, choice.choose_copies(library, restore))
     jobs.drive_time(library, result.queue) <= jobs.drive_time(library, unrevised)
@@ -78,20 +107,37 @@ pub fn draft(library: Library, restore: Restore) -> Draft {
   var router = Router.new(library)
   reads = choice.choose_copies(library, restore)
   first = jobs.queue(edit router, restore, reads)
-  var best = revise(edit router, restore, reads, first)
-  rivals = if restore.has_several_priorities() { for_mirrors(router, restore, best) } else { [] }
-  var orderer = Orderer.new(router, restore)
+  revised = revise(edit router, restore, reads, first)
+  var orderer = Orderer.new(router, restore), best = copy revised
   if restore.has_several_priorities() {
     // Reading urgent files first changes both drive times, and may undo what the revision saved.
     unrevised = orderer.order(reads)
-    revised = if best == first { unrevised } else { orderer.finish(best) }
-    is_slower = jobs.drive_time(library, revised) > jobs.drive_time(library, unrevised)
-    best = if is_slower { unrevised } else { revised }
-    best = weigh(edit orderer, best, rivals)
+    hurried = if revised == first { unrevised } else { orderer.finish(revised) }
+    is_slower = jobs.drive_time(library, hurried) > jobs.drive_time(library, unrevised)
+    best = if is_slower { unrevised } else { hurried }
   }
 
   proof urgency.due_as_chosen(restore, reads, best)
-  Draft { queue: best, orderer }
+  Draft { queue: best, revised, orderer }
+}
+
+// The draft once other orders of its mirrors' labels have been weighed, or none if none is quicker.
+fn relabeled(library: Library, restore: Restore, start: Draft) -> Draft? {
+  proved require start.is_for(library, restore)
+  claim if result is some(other) {
+    other.is_for(library, restore)
+      and jobs.drive_time(library, other.queue) <= jobs.drive_time(library, start.queue)
+  }
+
+  rivals = for_mirrors(start.orderer.router, restore, start.revised)
+  if rivals.is_empty() { return none }
+  var other = copy start
+  other.queue = weigh(edit other.orderer, start.queue, rivals)
+  proof if other.queue != start.queue {
+    urgency.due_as_chosen(restore, choice.choose_copies(library, restore), other.queue)
+  }
+
+  other
 }
 
 // The sets that save more than they add to any tapes are tried by themselves first. Otherwise a set

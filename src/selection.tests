@@ -4,7 +4,7 @@ import ./intake { CatalogRow }
 // Each tape and its files, as in "A:abc B:d", by label and name.
 fn selected(customers: [(Str, Int, Str)], catalog: [CatalogRow]) -> Text {
   wanted = restore_of(customers, catalog)
-  queue(small_library(), wanted)
+  of(small_library(), wanted).queue
     .map(job => {
       names = job.reads.map(item => wanted.files[item.file].name)
       "{wanted.tapes[job.tape]}:{names.sorted().join("")}"

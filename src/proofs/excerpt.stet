@@ -33,7 +33,7 @@ proof fn stays_sound(whole: Restore, excerpt: Excerpt, job: Job, local: Job) {
   claim job.is_sound(whole)
 }
 
-// What `selection.queue` promises of the excerpt's jobs holds of them in the whole restore.
+// What `selection.of` promises of the excerpt's jobs holds of them in the whole restore.
 pub proof fn stays_complete(
   library: Library,
   whole: Restore,
