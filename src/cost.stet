@@ -34,6 +34,27 @@ pub fn pays(
   of(library, restore, rival, priority).beats(of(library, restore, queue, priority))
 }
 
+// From the most urgent customers down to any priority but the least urgent, no more waiting is added
+// than the drive time that's `saved`. If none is saved, none is added.
+pub spec fn adds_no_unpaid_wait(
+  restore: Restore,
+  before: [Millis?],
+  after: [Millis?],
+  saved: Int,
+) -> Bool {
+  every priority: Int {
+    if any customer in restore.customers { customer.files.size > 0 and customer.priority > priority } {
+      wait_down_to(restore, after, priority) - wait_down_to(restore, before, priority) <= max(saved, 0)
+    }
+  }
+}
+
+spec fn wait_down_to(restore: Restore, finishes: [Millis?], priority: Int) -> Int {
+  range_list(0, min(restore.customers.size, finishes.size)).sum(id => {
+    if restore.customers[id].priority <= priority { finishes[id] else 0 } else { 0 }
+  })
+}
+
 // The rival saves drive time, and at least as much as it adds in waiting for the customers down to
 // any priority but the least urgent.
 pub fn is_worth_the_wait(library: Library, restore: Restore, queue: [Job], rival: [Job]) -> Bool {

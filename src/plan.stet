@@ -1,5 +1,6 @@
 // Puts the steps together. The claims of `make` and `make_express` are the rules in NOTES.md.
 import ./choice { has_healthy_copy }
+import ./cost
 import ./jobs { Job }
 import ./last_tape
 import ./library { Library, Millis }
@@ -65,7 +66,15 @@ pub fn make(library: Library, restore: Restore) -> Plan {
     mirrors.are_no_slower_than_plain(library, restore, result.jobs)
   }
 
-  // With several, the light choice never saves more urgent waiting than it adds in drive time.
+  // With several, trying other orders of labels adds no more waiting than it saves in drive time.
+  claim if restore.has_several_priorities() {
+    yardstick = selection.yardstick(library, restore)
+    saved = jobs.drive_time(library, yardstick) - jobs.drive_time(library, result.jobs)
+    before = timing.of(library, restore, yardstick).finishes
+    cost.adds_no_unpaid_wait(restore, before, result.finishes, saved)
+  }
+
+  // The light choice never saves more urgent waiting than it adds in drive time.
   claim if restore.has_several_priorities() { light.is_no_better(library, restore, result.jobs) }
 
   // Nor does putting back one spare tape, in the plan or its light choice, if each has at most 20.

@@ -162,6 +162,56 @@ test "with one priority, no order of their labels would make two or three mirror
   }
 }
 
+// Two or three tapes hold f0 to f29 back to back. B has a run of damaged copies at its start, and
+// the others each have one in their second half. So B's place among the labels matters most.
+fn worn_catalog(edit rng: random.Rng) -> List<CatalogRow> {
+  var catalog = List<CatalogRow>()
+  (start_mb, size_mb) = (rng.below(2) * rng.below(1000), 200 + rng.below(400))
+  for tape in ["A", "B", "C"][..2 + rng.below(2)] {
+    (first, count) = if tape == "B" { (0, 1 + rng.below(15)) } else { (15 + rng.below(15), 1) }
+    for n in 0..30 {
+      health: Health = if first <= n < first + count { :damaged } else { :healthy }
+      row = stored("f{n}", tape, start_mb + n * size_mb, health)
+      catalog.push(CatalogRow { ..row, size: size_mb * mb })
+    }
+  }
+
+  catalog
+}
+
+test "other orders of labels never add more waiting to the plan than they save in drive time" (
+  seed: u64,
+) {
+  var rng = random.new(seed)
+  catalog = worn_catalog(edit rng)
+  few = ["f{15 + rng.below(15)}", "f{rng.below(31)}", "f{rng.below(31)} f{rng.below(31)}"]
+  everything = List.filled_by(30, n => "f{n}").join(" ")
+  customers = [
+    ("ann", 1 + rng.below(2), few[0][..]),
+    ("bo", 2 + rng.below(3), few[1][..]),
+    ("cy", 3 + rng.below(3), few[2][..]),
+    ("di", 4, everything[..]),
+    ("ed", 1 + rng.below(6), ""),
+  ]
+
+  library = small_library(1 + rng.below(3))
+  wanted = restore_of(customers, catalog)
+  planned = make(library, wanted)
+  yardstick = selection.yardstick(library, wanted)
+  before = timing.of(library, wanted, yardstick).finishes
+  saved = jobs.drive_time(library, yardstick) - jobs.drive_time(library, planned.jobs)
+  for priority in 1..max(customers[2].1, 4) {
+    var added = 0
+    for id, customer in wanted.customers {
+      if customer.priority <= priority {
+        added += (planned.finishes[id] else 0) - (before[id] else 0)
+      }
+    }
+
+    expect added <= max(saved, 0)
+  }
+}
+
 // When the customer's last file is read, if the tapes are loaded in this order.
 fn finish_in(library: Library, order: [Job], customer: Customer) -> Millis? {
   passes = order.map(job => motion.time_pass(library, read_order.extents(job.reads)))

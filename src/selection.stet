@@ -40,6 +40,13 @@ pub fn of(library: Library, restore: Restore) -> Selection {
   finished(library, restore, relabeled(library, restore, start) else start)
 }
 
+// The finished plan, if no other order of labels were tried.
+pub fn yardstick(library: Library, restore: Restore) -> List<Job> {
+  proved require restore.has_several_priorities()
+
+  finished(library, restore, draft(library, restore)).queue
+}
+
 pub spec fn Selection.keeps_the_rules(self, library: Library, restore: Restore) -> Bool {
   urgency.are_due(restore, @draft)
     and is_complete(library, restore, @queue)
