@@ -1,7 +1,7 @@
 # Notes
 
 ## Open questions
-None.
+- **Should rule 22 go by the express plan's own finish times?** The last round is weighed as if its files were the whole restore, since rule 16 fixes its passes. Its real times also depend on which drives and cartridges the earlier rounds leave busy. By those times, about 1 in 1,000 small drawn restores added more waiting than it saved, each with several drives. The worst added 2:53 to save 7 seconds. Ruling that out would mean giving up rule 16.
 
 ## Rules that must always hold
 1. Every requested file is read exactly once or listed as unavailable, and never both.
@@ -25,8 +25,9 @@ None.
 19. The order in which the avoided labels are given never changes the plan, and nor does giving one twice.
 20. No option's value is silently dropped.
 21. Where everyone who asks for files has one priority, no set of two or three mirrors takes more drive time than its plain choice would under any order of its labels. README.md defines a set.
+22. With several priorities, trying other orders of labels never adds more waiting to the finished plan than it saves in drive time. If it saves none, it adds none. That's measured against the yardstick, which README.md defines. The waiting is added up from the most urgent customers down to each priority but the least urgent.
 
-With `--express`, rules 8 to 10, 12, 13 and 21 hold within each round, as if its files were the whole restore. With `--avoid`, they only weigh the copies that rule 18 allows.
+With `--express`, rules 8 to 10, 12, 13, 21 and 22 hold within each round, as if its files were the whole restore. With `--avoid`, they only weigh the copies that rule 18 allows.
 
 ## Other rules
 - A priority is a rank: 1 goes before 2, however many customers wait at 2.
@@ -38,7 +39,7 @@ With `--express`, rules 8 to 10, 12, 13 and 21 hold within each round, as if its
 - Among customers of one priority, whoever has the least tape time left is served first, and in a tie, whoever is listed first. Each tape counts its reading and winding, and one fetch, load, unload and return, however many drives there are. At any priority but the least urgent, another order is used if it cuts their finish times, added up, even if one of them finishes later.
 - The most urgent customers are those of the most urgent priority that's read, and only those for whom something is read.
 - There are several priorities even if the less urgent customers only want files that the most urgent want too, or that are unavailable. A customer who asks for nothing doesn't count.
-- With several priorities, mirrors aren't given a quicker plain choice for another order of labels if that adds more waiting than it saves in drive time. The waiting is added up from the most urgent customers down to each priority but the least urgent.
+- Where other orders of labels would break rule 22, the whole yardstick is saved, so no set of mirrors keeps its other order. Where they add no waiting, they stay, even if the yardstick takes less drive time.
 - A light choice that saves exactly as much waiting as it adds in drive time is read. One that saves no waiting isn't, whatever drive time it saves. A spare tape goes back on the same terms.
 - Where it pays to put back any of several spare tapes, the light choice's are taken before the plan's own, and the one that saves the most waiting goes first.
 - Spare tapes are weighed one at a time, and needn't go back together where no one of them pays by itself. `--express` serves a customer whom that keeps waiting.

@@ -34,8 +34,8 @@ pub fn pays(
   of(library, restore, rival, priority).beats(of(library, restore, queue, priority))
 }
 
-// From the most urgent customers down to any priority but the least urgent, no more waiting is added
-// than the drive time that's `saved`. If none is saved, none is added.
+// From the most urgent customers down to any priority but the least urgent, no more waiting is
+// added than the drive time that's `saved`. If none is saved, none is added.
 pub spec fn adds_no_unpaid_wait(
   restore: Restore,
   before: [Millis?],
@@ -43,8 +43,11 @@ pub spec fn adds_no_unpaid_wait(
   saved: Int,
 ) -> Bool {
   every priority: Int {
-    if any customer in restore.customers { customer.files.size > 0 and customer.priority > priority } {
-      wait_down_to(restore, after, priority) - wait_down_to(restore, before, priority) <= max(saved, 0)
+    if any customer in restore.customers {
+      customer.files.size > 0 and customer.priority > priority
+    } {
+      wait_down_to(restore, after, priority) - wait_down_to(restore, before, priority)
+        <= max(saved, 0)
     }
   }
 }
@@ -55,16 +58,19 @@ spec fn wait_down_to(restore: Restore, finishes: [Millis?], priority: Int) -> In
   })
 }
 
-// The rival saves drive time, and at least as much as it adds in waiting for the customers down to
-// any priority but the least urgent.
+// The rival saves drive time, and at least as much as it adds in waiting.
 pub fn is_worth_the_wait(library: Library, restore: Restore, queue: [Job], rival: [Job]) -> Bool {
   claim if result {
     jobs.drive_time(library, rival) < jobs.drive_time(library, queue)
   }
 
-  saved = jobs.drive_time(library, queue) - jobs.drive_time(library, rival)
-  if saved <= 0 { return false }
+  jobs.drive_time(library, rival) < jobs.drive_time(library, queue)
+    and pays_for_its_wait(library, restore, queue, rival)
+}
 
+// The rival adds no more waiting than it saves in drive time. If it saves none, it adds none.
+pub fn pays_for_its_wait(library: Library, restore: Restore, queue: [Job], rival: [Job]) -> Bool {
+  saved = max(jobs.drive_time(library, queue) - jobs.drive_time(library, rival), 0)
   before = timing.of(library, restore, queue).finishes
   var added_at = Map<Priority, i128>(), added = i128(0)
   for id, after in timing.of(library, restore, rival).finishes {

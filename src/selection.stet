@@ -2,6 +2,7 @@
 // it may split neighbors between two mirrored tapes, and have both read nearly end to end. It
 // also doesn't know how busy a tape is, which lighten.stet makes up for.
 import graph { UnionFind }
+import parallel
 import ./choice { has_healthy_copy }
 import ./cost
 import ./jobs { Job, is_complete }
@@ -37,7 +38,13 @@ pub fn of(library: Library, restore: Restore) -> Selection {
     return Selection { queue: start.queue, draft: start.queue }
   }
 
-  finished(library, restore, relabeled(library, restore, start) else start)
+  // Each is finished with its own searches, since how many it has made limits what it tries.
+  other = relabeled(library, restore, start) else return finished(library, restore, start)
+  plans = parallel.map([start, other], each => finished(library, restore, each))
+
+  // The order that won in the draft may leave an urgent file no lighter tape to move to.
+  is_paid = cost.pays_for_its_wait(library, restore, plans[0].queue, plans[1].queue)
+  if is_paid { plans[1] } else { plans[0] }
 }
 
 // The finished plan, if no other order of labels were tried.

@@ -83,3 +83,21 @@ test "nor if hurrying the first choice would have saved more than they do" {
 
   expect selected([("ann", 1, "d e c b a"), ("bo", 2, "i f h g")], catalog) == "A:abcdef B:ghi"
 }
+
+test "another order of labels stays if it adds no waiting, even if it ends up saving no drive time" {
+  var catalog = List<CatalogRow>()
+  for (tape, files) in [("A", "abcde.gh"), ("B", "..cdefgh")] {
+    for i, name in files.char_list() {
+      if name != '.' {
+        catalog.push(CatalogRow { ..stored("{name}", tape, 201 * i), size: 201 * mb })
+      }
+    }
+  }
+
+  library = small_library(1)
+  wanted = restore_of([("ann", 1, "g"), ("bo", 2, "h"), ("cy", 3, "a b c d e f g h")], catalog)
+  expect cost.of(library, wanted, of(library, wanted).queue, 1)
+    == cost.Cost { wait: 673_200, drive_time: 1_814_000 }
+  expect cost.of(library, wanted, yardstick(library, wanted), 1)
+    == cost.Cost { wait: 710_400, drive_time: 1_813_000 }
+}

@@ -43,7 +43,7 @@ def main():
         for customers, levels in [(50, 1), (50, 5), (500, 50)]
     )
 
-    # These are about 4 and 7 times on any machine. slow/speed.py has the limits in seconds.
+    # These are about 5 and 9 times on any machine. slow/speed.py has the limits in seconds.
     assert five < 8 * one and fifty < 14 * one, (one, five, fifty)
 
 

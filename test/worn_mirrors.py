@@ -42,6 +42,13 @@ def worn_pair():
         expect_one_pass(f"{worn}-worn-alone", {"studio": 2}, IN_ORDER, catalog)
 
 
+def light_tape_kept():
+    """Putting B1 first saves three minutes of drive time, and keeps the clinic waiting 0:19:47."""
+    catalog = pool(["A1"], {23_075}) + pool(["B1"], range(1, 17_987))
+    requests = [("clinic", "f20928")] + IN_ORDER
+    expect_one_pass("light-tape-kept", {"clinic": 1, "studio": 2}, requests, catalog, (0, 2, 4))
+
+
 def worn_pool():
     catalog = pool(["A1", "A2", "A3", "A4"], every(20))
     catalog += pool(["B1", "B2", "B3", "B4", "B5"], {7, 10007, 20007, 30007})
@@ -74,6 +81,7 @@ def three_priorities():
 def main():
     LIBRARY["drives"] = 1
     worn_pair()
+    light_tape_kept()
     worn_pool()
     three_priorities()
 
