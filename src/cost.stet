@@ -2,8 +2,10 @@
 // better.
 import ./jobs { Job }
 import ./library { Library, Millis }
-import ./restore { Priority, Restore }
+import ./restore { Priority, Restore, has_no_repeats }
 import ./timing
+
+part proofs/cost
 
 pub data Cost { wait: i128, drive_time: Millis }
 
@@ -43,13 +45,18 @@ pub spec fn adds_no_unpaid_wait(
   saved: Int,
 ) -> Bool {
   every priority: Int {
-    if any customer in restore.customers {
-      customer.files.size > 0 and customer.priority > priority
-    } {
-      wait_down_to(restore, after, priority) - wait_down_to(restore, before, priority)
-        <= max(saved, 0)
+    if is_above_last(restore, priority) {
+      growth(restore, before, after, priority) <= max(saved, 0)
     }
   }
+}
+
+spec fn is_above_last(restore: Restore, priority: Int) -> Bool {
+  any customer in restore.customers { customer.files.size > 0 and customer.priority > priority }
+}
+
+spec fn growth(restore: Restore, before: [Millis?], after: [Millis?], priority: Int) -> Int {
+  wait_down_to(restore, after, priority) - wait_down_to(restore, before, priority)
 }
 
 spec fn wait_down_to(restore: Restore, finishes: [Millis?], priority: Int) -> Int {
@@ -70,19 +77,86 @@ pub fn is_worth_the_wait(library: Library, restore: Restore, queue: [Job], rival
 
 // The rival adds no more waiting than it saves in drive time. If it saves none, it adds none.
 pub fn pays_for_its_wait(library: Library, restore: Restore, queue: [Job], rival: [Job]) -> Bool {
-  saved = max(jobs.drive_time(library, queue) - jobs.drive_time(library, rival), 0)
+  claim result == adds_no_unpaid_wait(
+    restore,
+    timing.of(library, restore, queue).finishes,
+    timing.of(library, restore, rival).finishes,
+    jobs.drive_time(library, queue) - jobs.drive_time(library, rival),
+  )
+
+  saved = jobs.drive_time(library, queue) - jobs.drive_time(library, rival)
   before = timing.of(library, restore, queue).finishes
-  var added_at = Map<Priority, i128>(), added = i128(0)
-  for id, after in timing.of(library, restore, rival).finishes {
-    added_at.get_or_insert(restore.customers[id].priority, 0) += (after else 0)
-      - (before[id] else 0)
+  after = timing.of(library, restore, rival).finishes
+  most_wait_added(restore, before, after) <= max(saved, 0)
+}
+
+// The most that the waiting grows down to any priority but the least urgent, or 0 if it never does.
+fn most_wait_added(restore: Restore, before: [Millis?], after: [Millis?]) -> i128 {
+  proved require before.size == restore.customers.size and after.size == restore.customers.size
+  claim result >= 0 and every priority: Int {
+    if is_above_last(restore, priority) { growth(restore, before, after, priority) <= result }
   }
 
-  priorities = restore.asked_priorities().sorted()
-  for priority in priorities[..priorities.size - 1] {
+  claim result == 0 or any priority: Int {
+    is_above_last(restore, priority) and growth(restore, before, after, priority) == result
+  }
+
+  added_at = added_by_priority(restore, before, after)
+  least_urgent = restore.asked_priorities().max() else return 0
+  priorities = added_at.keys().filter(priority => priority < least_urgent).sorted()
+  prove every priority: Int {
+    is_above_last(restore, priority) == (priority < least_urgent)
+  }
+
+  prove has_no_repeats(priorities)
+  prove every j in 0..priorities.size {
+    every i in 0..j { priorities[i] < priorities[j] }
+  }
+
+  prove every customer in restore.customers {
+    customer.priority >= least_urgent or priorities.has(customer.priority)
+  }
+
+  prove every priority: Int {
+    if priority <= 0 { growth(restore, before, after, priority) == 0 }
+  }
+
+  var added = i128(0), most = i128(0)
+  spec var done = 0, worst = 0
+  for at, priority in priorities {
+    invariant done == if at == 0 { 0 } else { Int(priorities[at - 1]) }
+    invariant added == growth(restore, before, after, done) and added <= most and 0 <= most
+    invariant worst < least_urgent and most == growth(restore, before, after, worst)
+    invariant every each: Int {
+      if each <= done { growth(restore, before, after, each) <= most }
+    }
+
+    proof grows_at_customers(restore, before, after, done, priority)
     added += added_at[priority]
-    if added > saved { return false }
+    spec worst = if added > most { Int(priority) } else { worst }
+    most = max(most, added)
+    spec done = priority
   }
 
-  true
+  proof grows_at_customers(restore, before, after, done, least_urgent)
+  most
+}
+
+fn added_by_priority(restore: Restore, before: [Millis?], after: [Millis?]) -> Map<Priority, i128> {
+  proved require before.size == restore.customers.size and after.size == restore.customers.size
+  claim every customer in restore.customers { result.has(customer.priority) }
+  claim every priority: Priority {
+    (result.get(priority) else 0) == added_among(restore, before, after, priority, after.size)
+  }
+
+  var added_at = Map<Priority, i128>()
+  for id, customer in restore.customers {
+    invariant every priority: Priority {
+      (added_at.get(priority) else 0) == added_among(restore, before, after, priority, id)
+    }
+
+    added_at.get_or_insert(customer.priority, 0) += (after[id] else 0) - (before[id] else 0)
+  }
+
+  added_at
 }

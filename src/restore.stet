@@ -195,6 +195,11 @@ pub fn Restore.has_one_priority(self) -> Bool {
 // The priorities of the customers who ask for something, even if it's unavailable or a more urgent
 // customer wants it too.
 pub fn Restore.asked_priorities(self) -> List<Priority> {
+  claim every priority: Priority {
+    result.has(priority)
+      == any customer in @customers { customer.files.size > 0 and customer.priority == priority }
+  }
+
   asking = @customers.filter(customer => not customer.files.is_empty())
   Set.of(asking.map(customer => customer.priority)).keys()
 }

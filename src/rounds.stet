@@ -96,7 +96,7 @@ pub fn queue(library: Library, restore: Restore, express: Priority) -> List<Job>
     }
 
     prove if given.is_empty() { begins_soonest(library, restore, express, passes) }
-    prove if given.size > 0 { last_tape.front(given + passes) == last_tape.front(given) }
+    proof if given.size > 0 { front_stays(given, passes) }
     given.extend(passes)
     spec done = round.number + 1
   }

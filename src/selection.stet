@@ -18,6 +18,7 @@ import ./put_back { max_spare_tapes }
 import ./read_order { Router }
 import ./restore { Read, Restore }
 import ./spare
+import ./timing
 import ./urgency
 
 // `queue` has the jobs in the order that they're loaded, with their reads in their final order.
@@ -26,11 +27,24 @@ pub data Selection { queue: List<Job>, draft: List<Job> }
 
 pub fn of(library: Library, restore: Restore) -> Selection {
   claim result.keeps_the_rules(library, restore)
+  claim adds_no_tape(choice.choose_copies(library, restore), result.queue)
 
   // Revising the first choice never costs drive time, once both are in their final order.
   claim if restore.has_several_priorities() {
     unrevised = ordering.as_usual(library, restore, choice.choose_copies(library, restore))
     jobs.drive_time(library, result.draft) <= jobs.drive_time(library, unrevised)
+  }
+
+  claim if restore.has_several_priorities() {
+    by_label = yardstick(library, restore)
+    saved = jobs.drive_time(library, by_label) - jobs.drive_time(library, result.queue)
+    before = timing.of(library, restore, by_label).finishes
+    cost.adds_no_unpaid_wait(
+      restore,
+      before,
+      timing.of(library, restore, result.queue).finishes,
+      saved,
+    )
   }
 
   start = draft(library, restore)
@@ -40,7 +54,10 @@ pub fn of(library: Library, restore: Restore) -> Selection {
 
   // Each is finished with its own searches, since how many it has made limits what it tries.
   other = relabeled(library, restore, start) else return finished(library, restore, start)
-  plans = parallel.map([start, other], each => finished(library, restore, each))
+  drafts = [start, other]
+  plans = parallel.map(drafts, each => finished(library, restore, each))
+  prove plans[0] == finished(library, restore, drafts[0])
+  prove plans[1] == finished(library, restore, drafts[1])
 
   // The order that won in the draft may leave an urgent file no lighter tape to move to.
   is_paid = cost.pays_for_its_wait(library, restore, plans[0].queue, plans[1].queue)
@@ -57,7 +74,6 @@ pub fn yardstick(library: Library, restore: Restore) -> List<Job> {
 pub spec fn Selection.keeps_the_rules(self, library: Library, restore: Restore) -> Bool {
   urgency.are_due(restore, @draft)
     and is_complete(library, restore, @queue)
-    and adds_no_tape(choice.choose_copies(library, restore), @queue)
     and last_tape.is_settled(library, restore, @queue)
     and (if restore.has_one_priority() {
       is_no_slower_than_plain(library, restore, @queue) and urgency.are_due(restore, @queue)
@@ -76,6 +92,7 @@ pub spec fn Selection.keeps_the_rules(self, library: Library, restore: Restore) 
 fn finished(library: Library, restore: Restore, start: Draft) -> Selection {
   proved require start.is_for(library, restore) and restore.has_several_priorities()
   claim result.keeps_the_rules(library, restore) and result.draft == start.queue
+  claim adds_no_tape(start.chosen, result.queue)
 
   var orderer = copy start.orderer, best = copy start.queue
   loop {
@@ -95,21 +112,23 @@ fn finished(library: Library, restore: Restore, start: Draft) -> Selection {
 }
 
 // The plan before any file is moved to a lighter tape, and the searches that were made for it.
-// `revised` is what `revise` returned, which other orders of labels start from.
-type Draft { queue: List<Job>, revised: List<Job>, orderer: Orderer }
+// `chosen` is the first choice, and `revised` is the revision that other orders of labels start
+// from.
+type Draft { queue: List<Job>, chosen: List<Read>, revised: List<Job>, orderer: Orderer }
 
 spec fn Draft.is_for(self, library: Library, restore: Restore) -> Bool {
   @orderer.is_for(library, restore)
     and @orderer.is_final(@queue)
-    and adds_no_tape(choice.choose_copies(library, restore), @queue)
+    and adds_no_tape(@chosen, @queue)
     and urgency.are_due(restore, @queue)
     and jobs.are_whole(restore, @revised)
-    and needs_no_more(restore, choice.choose_copies(library, restore), @revised)
+    and needs_no_more(restore, @chosen, @revised)
+    and choice.loads_none_early(restore, @chosen)
 }
 
 // With several priorities, this tries no other order of labels.
 fn draft(library: Library, restore: Restore) -> Draft {
-  claim result.is_for(library, restore)
+  claim result.is_for(library, restore) and result.chosen == choice.choose_copies(library, restore)
   claim restore.has_several_priorities() or is_no_slower_than_plain(library, restore, result.queue)
   claim restore.has_several_priorities()
     or mirrors.are_no_slower_than_plain(library, restore, result.queue)
@@ -132,7 +151,7 @@ fn draft(library: Library, restore: Restore) -> Draft {
   }
 
   proof urgency.due_as_chosen(restore, reads, best)
-  Draft { queue: best, revised, orderer }
+  Draft { queue: best, chosen: reads, revised, orderer }
 }
 
 // The draft once other orders of its mirrors' labels have been weighed, or none if none is quicker.
@@ -140,18 +159,31 @@ fn relabeled(library: Library, restore: Restore, start: Draft) -> Draft? {
   proved require start.is_for(library, restore)
   claim if result is some(other) {
     other.is_for(library, restore)
+      and other.chosen == start.chosen
       and jobs.drive_time(library, other.queue) <= jobs.drive_time(library, start.queue)
   }
 
   rivals = for_mirrors(start.orderer.router, restore, start.revised)
   if rivals.is_empty() { return none }
-  var other = copy start
-  other.queue = weigh(edit other.orderer, start.queue, rivals)
-  proof if other.queue != start.queue {
-    urgency.due_as_chosen(restore, choice.choose_copies(library, restore), other.queue)
+  prove every reads in rivals {
+    every item in reads {
+      choice.is_loaded_for(
+        restore,
+        start.chosen,
+        item.source.tape,
+        restore.files[item.file].priority,
+      )
+    }
   }
 
-  other
+  var orderer = copy start.orderer
+  queue = weigh(edit orderer, start.queue, rivals)
+  prove orderer.library == library and orderer.restore == restore
+  prove queue == start.queue or any reads in rivals { needs_no_more(restore, reads, queue) }
+  prove jobs.drive_time(library, queue) <= jobs.drive_time(library, start.queue)
+  proof if queue != start.queue { urgency.due_as_chosen(restore, start.chosen, queue) }
+
+  Draft { ..start, queue, orderer }
 }
 
 // The sets that save more than they add to any tapes are tried by themselves first. Otherwise a set

@@ -89,3 +89,8 @@ proof fn rounds_join(
     every b in passes { a.priority < b.priority }
   }
 }
+
+proof fn front_stays(given: [Job], passes: [Job]) {
+  require given.size > 0 and every job in passes { given[0].priority < job.priority }
+  claim last_tape.front(given + passes) == last_tape.front(given)
+}
