@@ -67,6 +67,7 @@ pub fn of(library: Library, restore: Restore) -> Selection {
 // The finished plan, if no other order of labels were tried.
 pub fn yardstick(library: Library, restore: Restore) -> List<Job> {
   proved require restore.has_several_priorities()
+  claim mirrors.quicker_choice never called
 
   finished(library, restore, draft(library, restore)).queue
 }
