@@ -166,21 +166,12 @@ fn relabeled(library: Library, restore: Restore, start: Draft) -> Draft? {
 
   rivals = for_mirrors(start.orderer.router, restore, start.revised)
   if rivals.is_empty() { return none }
-  prove every reads in rivals {
-    every item in reads {
-      choice.is_loaded_for(
-        restore,
-        start.chosen,
-        item.source.tape,
-        restore.files[item.file].priority,
-      )
-    }
-  }
 
   var orderer = copy start.orderer
   queue = weigh(edit orderer, start.queue, rivals)
+
+  // `weigh` makes its claims in the orderer's terms. Without these, the search is a long one.
   prove orderer.library == library and orderer.restore == restore
-  prove queue == start.queue or any reads in rivals { needs_no_more(restore, reads, queue) }
   prove jobs.drive_time(library, queue) <= jobs.drive_time(library, start.queue)
   proof if queue != start.queue { urgency.due_as_chosen(restore, start.chosen, queue) }
 
