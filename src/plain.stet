@@ -1,5 +1,5 @@
-// The plain choice of copies, which is the yardstick for any other. Each file comes from the first
-// loaded tape, by label, that has a healthy copy, and from the lowest-numbered one there.
+// The plain choice of copies, which any other is held to. Each file comes from the first loaded
+// tape, by label, that has a healthy copy, and from the lowest-numbered one there.
 import ./choice
 import ./jobs { Job }
 import ./needs { Needs }

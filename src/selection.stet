@@ -35,6 +35,7 @@ pub fn of(library: Library, restore: Restore) -> Selection {
     jobs.drive_time(library, result.draft) <= jobs.drive_time(library, unrevised)
   }
 
+  // Other orders of labels add no more waiting than they save in drive time.
   claim if restore.has_several_priorities() {
     by_label = yardstick(library, restore)
     saved = jobs.drive_time(library, by_label) - jobs.drive_time(library, result.queue)
@@ -102,8 +103,8 @@ fn finished(library: Library, restore: Restore, start: Draft) -> Selection {
     best = lighten.lightened(edit orderer, best)
     if not restore.has_one_priority() { return Selection { queue: best, draft: start.queue } }
 
-    // The most urgent customers want every file, so the plain choice is a yardstick too. It's then
-    // the same as the light choice, so this ends.
+    // The most urgent customers want every file, so the plain choice is a rival too. It's then the
+    // same as the light choice, so this ends.
     proof urgency.one_priority_stays_due(restore, start.queue, best)
     var plain_router = Router.new(library)
     rival = quicker_plain_choice(edit plain_router, restore, best)
