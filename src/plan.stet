@@ -1,4 +1,5 @@
-// Puts the steps together. The claims of `make` and `make_express` are the rules in NOTES.md.
+// Puts the steps together. The claims of `make` and `make_express` are most of what's proved of a
+// plan. Some of the rules in NOTES.md are only tested, and README.md says which.
 import ./choice { has_healthy_copy }
 import ./cost
 import ./jobs { Job }

@@ -172,7 +172,7 @@ test "a round's order allows for a customer who's still waiting on an earlier on
   expect tapes_in_order(2, [("ann", 1, "u"), ("bo", 2, "u b"), ("cy", 2, "c")], catalog) == "A C B"
 }
 
-// This is a rule in NOTES.md, since a larger P serves the studio.
+// README.md gives this as a limit, since a larger P serves the studio.
 test "an express customer's unavailable file doesn't give the last round several priorities" {
   customers = [("clinic", 1, "lost"), ("studio", 3, "a b")]
   catalog = [stored("a", "A", 900), stored("b", "B", 0)]

@@ -1,4 +1,4 @@
-// The terms of rule 9, about when a tape may be loaded ahead of less urgent ones.
+// When a tape is due, and what justifies loading one before that.
 import ./choice { has_healthy_copy }
 import ./jobs { Job, loads_for }
 import ./library { Library, Millis }
@@ -49,8 +49,8 @@ pub spec fn delays_nobody_above(
     }
 }
 
-// Rule 9. Each tape is due, unless the customers of its priority or a more urgent one finish
-// sooner than they would in the draft.
+// Each tape is due, unless the customers of its priority or a more urgent one finish sooner than
+// they would in the draft.
 pub spec fn is_justified(
   restore: Restore,
   queue: [Job],

@@ -134,7 +134,7 @@ proof fn lone_customer_is_promised(restore: Restore, queue: [Job], id: Int) {
   }
 }
 
-// Rule 11, about the times that the customer would be given.
+// No other order of the tapes would give a lone most urgent customer a sooner finish time.
 pub proof fn settled_is_soonest(library: Library, restore: Restore, queue: [Job], times: Timing) {
   require jobs.is_complete(library, restore, queue) and is_settled(library, restore, queue)
   require times.is_for(library, restore, queue)
