@@ -26,7 +26,7 @@ fn fewest(options: [List<Int>]) -> Int {
   best
 }
 
-test "among ten tapes, it finds the fewest" (files: List<(SomeTape, SomeTape, SomeTape?)>) {
+test "among ten tapes, the fewest are found" (files: List<(SomeTape, SomeTape, SomeTape?)>) {
   options = files.map(((a, b, c)) => Set<Int>.of([a, b, c else a]).keys())
   found = cover(options)
   expect options.all(tapes => tapes.any(tape => found.has(tape)))

@@ -32,7 +32,7 @@ test "an urgent file goes ahead of the others on its tape" {
   expect orders(1, "c", "a b d", two_tapes()).starts_with("c")
 }
 
-test "but not if the tape would then be slower than by number" {
+test "an urgent file doesn't go ahead if its tape would then be slower than by number" {
   expect orders(1, "b", "a", [stored("a", "A", 100), stored("b", "A", 500)]) == "ab"
 }
 

@@ -42,7 +42,7 @@ test "an urgent file doesn't wait for a lighter tape just to save drive time" {
   expect planned(customers, catalog + [stored("u", "A", 900)]) == "B:xu A:vpq"
 }
 
-test "the order changes for a second priority that asks for anything, and never for one" {
+test "the order of tapes changes for a second priority that asks for anything, and never for one" {
   // A has the longer pass, and the longer rewind.
   catalog = [stored("a", "A", 500), stored("b", "B", 0)]
   expect planned([("ann", 1, "a b")], catalog) == "A:a B:b"
@@ -66,7 +66,7 @@ test "a file in between isn't moved ahead of a more urgent one" {
   expect planned(customers, row_of("Xuw", "A") + row_of("xwu", "B")) == "B:xwu A:X"
 }
 
-test "its customer's other files still move, where that delays nobody" {
+test "where one file in between can't move, its customer's others do if that delays nobody" {
   customers = [("ann", 1, "w"), ("bo", 2, "u v"), ("cy", 3, "X Y x y")]
   catalog = row_of("Xuw", "A") + row_of("xuw", "B") + row_of("Yv", "C") + row_of("y..v", "D")
   expect planned(customers, catalog) == "B:xw D:yv A:Xu C:Y"

@@ -386,7 +386,9 @@ fn overlapping_catalog(edit rng: random.Rng) -> List<CatalogRow> {
   catalog
 }
 
-test "nor does putting back any one spare tape, in the plan or its light choice" (seed: u64) {
+test "putting back a spare tape of the plan or its light choice never saves more than it costs" (
+  seed: u64,
+) {
   var rng = random.new(seed)
   catalog = overlapping_catalog(edit rng)
   customers = [

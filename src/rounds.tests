@@ -154,7 +154,7 @@ test "a round begins with the cartridge that's in the drive, unless its rewind c
   expect tapes_in_order(1, customers, catalog + [stored("a", "A", 900)]) == "A B A"
 }
 
-test "it does so among more tapes than the search can try" {
+test "a round begins with the cartridge in the drive, among more tapes than the search can try" {
   files = List.filled_by(400, i => "f{i}")
   catalog = List.filled_by(400, i => stored(files[i], "T{i}", 10 + i)) + [stored("u", "T200", 0)]
   bos = files.join(" ")

@@ -42,13 +42,13 @@ test "an urgent tape isn't held up for longer than the drives would save" {
   expect selected([("ann", 1, "a"), ("bo", 2, "z d c b")], catalog) == "A:bcdz B:a"
 }
 
-test "nor is one of a priority in between" {
+test "a tape of a priority in between isn't held up for longer than the drives would save" {
   catalog = row_of("bcdz", "A", 200) + row_of("bcda", "B", 0) + row_of("u", "C", 0)
   expect selected([("cy", 1, "u"), ("ann", 2, "a"), ("bo", 3, "z d c b")], catalog)
     == "A:bcdz B:a C:u"
 }
 
-test "turning that down doesn't keep another pair from its quicker choice" {
+test "a pair that would hold up an urgent tape doesn't keep another from its quicker choice" {
   // Taken one at a time, q would be read from C, which takes 8 s longer.
   held_up = row_of("bcdz", "A", 200) + row_of("bcda", "B", 0)
   pair = row_of("tq...s...r", "C", 0) + row_of("rqs.p", "D", 980)
@@ -62,7 +62,7 @@ test "other copies aren't read if hurrying would then cost more than they save" 
   expect selected([("ann", 1, "a"), ("bo", 2, "b c d")], catalog) == "A:a B:bcd"
 }
 
-test "nor if hurrying the first choice would have saved more than they do" {
+test "other copies aren't read if hurrying the first choice would save more than they do" {
   // Moving g to A saves time at first. Without g, A is quicker still with ann's files in front.
   copies = [
     ("a", "A", 0, 798),

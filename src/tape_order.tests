@@ -30,6 +30,6 @@ test "one urgent customer's busy tape doesn't hold up another's quick ones" {
   expect finishes(2, [("ann", 1, "a b"), ("bo", 1, "c d")]) == [45, 169]
 }
 
-test "a customer in between has their busy tape last too" {
+test "a customer of a priority in between has their busy tape last" {
   expect finishes(1, [("ann", 1, "f"), ("bo", 2, "a b")]) == [35, 169]
 }

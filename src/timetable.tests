@@ -39,7 +39,7 @@ test "a cartridge that's still in a drive goes straight on to its next pass" {
   expect starts(1, [(0, 100), (0, 50), (1, 5)]) == [(0, 0, 25), (0, 0, 125), (1, 0, 228)]
 }
 
-test "it stays even if another drive is free, and later passes are given out meanwhile" {
+test "a cartridge stays though another drive is free, and later passes are given out meanwhile" {
   expect starts(3, [(0, 100), (0, 50), (1, 5)]) == [(0, 0, 25), (0, 0, 125), (1, 1, 35)]
 }
 
@@ -69,7 +69,10 @@ test "Drives agrees with the schedule" (extra_drives: u8, pass_seconds: List<u8>
   }
 }
 
-test "it does so too where tapes have several passes" (extra_drives: u8, drawn: List<(u8, u8)>) {
+test "Drives agrees with the schedule where tapes have several passes" (
+  extra_drives: u8,
+  drawn: List<(u8, u8)>,
+) {
   library = small_library(1 + Int(extra_drives) % 4)
   passes = drawn.map(((tape, tens)) => Pass {
     tape: TapeId(Int(tape) % 6),

@@ -33,7 +33,7 @@ test "an avoided cartridge's files are read from another" with scenarios {
   expect_summary(five_tapes, "studio,1\n", "studio,a\nstudio,b\n", stdout, 1, " --avoid A1")
 }
 
-test "several are avoided, in any order, even if that takes more tapes" with scenarios {
+test "several cartridges are avoided, in any order, even if that takes more tapes" with scenarios {
   stdout = """
     Reads 2 files from 2 tapes on 2 drives. Unavailable: 0.
     Reading and winding take 0:02:37 of drive time, against 0:02:37 by number.
@@ -83,7 +83,8 @@ test "a damaged copy doesn't stand in for an avoided one" with scenarios {
   expect_summary(catalog, "museum,1\n", "museum,a\nmuseum,m\nmuseum,z\n", stdout, 1, " --avoid A1")
 }
 
-test "it's avoided in every round, and in the plan that express is compared with" with scenarios {
+test "a cartridge is avoided in every round, and in the plan that express is compared with"
+    with scenarios {
   catalog = """
     file,tape,number,offset,size,health
     u,A1,1,0,3000000000,healthy
@@ -109,7 +110,7 @@ test "it's avoided in every round, and in the plan that express is compared with
   expect_summary(catalog, "clinic,1\nstudio,2\n", requests, stdout, 1, " --express 1 --avoid A1")
 }
 
-test "a label that no row has is refused by name, and saves nothing" with scenarios {
+test "an avoided label that no row has is refused by name, and saves nothing" with scenarios {
   (options, labels) = each(
     (" --avoid A1 --avoid A7", `"A7"`),
     (" --avoid b1", `"b1"`),
@@ -152,7 +153,7 @@ test "a file whose only healthy copy is on an avoided cartridge is still read, a
   })
 }
 
-test "if all are avoided, the plan is the usual one, with a warning for each that it loads"
+test "avoiding every cartridge gives the usual plan, with a warning for each that it loads"
     with scenarios {
   express = each("", " --express 1")
   with_example(() => {

@@ -242,7 +242,8 @@ test "express takes any whole number from 1 up" with scenarios {
   })
 }
 
-test "anything else is refused by the option's name, and saves nothing" with scenarios {
+test "any other value of --express than a whole number from 1 up is refused, and saves nothing"
+    with scenarios {
   option = each(" 0", " -1", " 1.5", " 1e3", " one", " -99999999999999999999", "=", "")
   with_example(() => {
     result = run_command(arguments + " --express" + option)

@@ -51,7 +51,8 @@ test "another order of labels adds no waiting if it ends up saving no drive time
   expect_summary(catalog, "clinic,1\nmuseum,2\nstudio,3\n", requests, stdout)
 }
 
-test "nor does it in the last express round" with scenarios {
+test "in the last express round, another order of labels adds no waiting if it saves no drive time"
+    with scenarios {
   catalog = worn_tapes(three_worn_tapes + [("D1", 0, "x:600")])
   stdout = """
     Reads 7 files from 3 tapes on 1 drive. Unavailable: 0.
@@ -77,7 +78,8 @@ test "nor does it in the last express round" with scenarios {
   )
 }
 
-test "it doesn't add 36 s of waiting to save 8 s of drive time" with scenarios {
+test "another order of labels doesn't add 36 s of waiting to save 8 s of drive time"
+    with scenarios {
   catalog = worn_tapes([
     ("A1", 30_000, "f3:24000 -f2:3000 f5:24000 f1:6000 f4:6000"),
     ("B1", 30_000, "f1:6000 -f2:3000 f3:24000 f4:6000 f5:24000"),
@@ -98,7 +100,8 @@ test "it doesn't add 36 s of waiting to save 8 s of drive time" with scenarios {
   expect_summary(catalog, "clinic,1\nstudio,2\n", requests, stdout)
 }
 
-test "nor 10 s to save 4 s, with two drives" with scenarios {
+test "with two drives, another order of labels doesn't add 10 s of waiting to save 4 s"
+    with scenarios {
   catalog = worn_tapes([
     ("A1", 30_000, "f1:15000 f4:300 f5:24000 f2:15000"),
     ("C1", 0, "f1:15000 f2:15000 f3:6000 f4:300 -f5:24000"),
@@ -118,7 +121,8 @@ test "nor 10 s to save 4 s, with two drives" with scenarios {
   expect_summary(catalog, "clinic,1\nstudio,2\n", requests, stdout, 2)
 }
 
-test "nor 3 s to save 1 s, for a priority in between" with scenarios {
+test "another order of labels doesn't keep a priority in between waiting 3 s to save 1 s"
+    with scenarios {
   catalog = worn_tapes([
     ("A1", 10_000, "f1:24000 -f2:6000 f3:3000 f4:300 f5:300"),
     ("C1", 30_000, "-f1:24000 f2:6000 f3:3000 -f4:300 f5:300"),
@@ -139,7 +143,8 @@ test "nor 3 s to save 1 s, for a priority in between" with scenarios {
   expect_summary(catalog, "clinic,1\nmuseum,2\nstudio,3\n", requests, stdout)
 }
 
-test "it stays if it adds 1 s of waiting to save 2 s of drive time" with scenarios {
+test "another order of labels stays if it adds 1 s of waiting to save 2 s of drive time"
+    with scenarios {
   catalog = worn_tapes([
     ("B1", 30_000, "f1:6000 f5:24000 f3:15000 f2:3000"),
     ("C1", 0, "f2:3000 f1:6000 f4:15000 -f3:15000 -f5:24000"),
@@ -159,7 +164,7 @@ test "it stays if it adds 1 s of waiting to save 2 s of drive time" with scenari
   expect_summary(catalog, "clinic,1\nstudio,2\n", requests, stdout)
 }
 
-test "and if it saves both" with scenarios {
+test "another order of labels stays if it saves both waiting and drive time" with scenarios {
   catalog = worn_tapes([
     ("B1", 0, "f1:24000 f2:3000 f3:24000 -f4:600 f5:15000"),
     ("C1", 0, "f2:3000 f3:24000 f1:24000 f4:600"),

@@ -18,7 +18,8 @@ test "an urgent file is read from the lighter of two loaded tapes" with scenario
   expect_summary(catalog, "clinic,1\nstudio,2\n", "{busy_studio}clinic,u\n", stdout)
 }
 
-test "so is one that a less urgent customer wants too, with two drives" with scenarios {
+test "with two drives, an urgent file that others want too is read from the lighter tape"
+    with scenarios {
   catalog = back_to_back([("A", "f1 f2 f3 u"), ("B", "g x u")])
   stdout = """
     Reads 5 files from 2 tapes on 2 drives. Unavailable: 0.
@@ -64,7 +65,7 @@ test "neither a damaged copy nor an extra tape is read to serve an urgent file" 
   expect_summary(catalog, "clinic,1\nstudio,2\n", "{busy_studio}clinic,u\n", stdout)
 }
 
-test "a file of a priority in between is read from the lighter tape too" with scenarios {
+test "a file of a priority in between is read from the lighter tape" with scenarios {
   catalog = back_to_back([("A", "f1 f2 f3 u"), ("B", "g x u"), ("C", "w")])
   stdout = """
     Reads 6 files from 3 tapes on 1 drive. Unavailable: 0.

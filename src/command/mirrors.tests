@@ -60,7 +60,8 @@ test "a pair of mirrors is read the quicker way round, though that's against its
   expect_summary(catalog, "studio,1\n", studio_wants("1 2 3 4 5 6"), stdout)
 }
 
-test "so are three tapes that only share files through one of them" with scenarios {
+test "three tapes that only share files through one of them are read in their quickest order"
+    with scenarios {
   catalog = """
     file,tape,number,offset,size,health
     f1,A1,1,0,300000000,healthy

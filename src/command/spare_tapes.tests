@@ -20,7 +20,8 @@ test "an urgent customer doesn't wait for a lighter tape that they don't need" w
   expect_summary(catalog, "clinic,1\nstudio,2\n", busy_studio_and_clinic, stdout)
 }
 
-test "nor with two drives" with scenarios {
+test "with two drives, an urgent customer doesn't wait for a lighter tape that they don't need"
+    with scenarios {
   catalog = back_to_back([("A", "f1 f2 f3 u v"), ("B", "u v g:12000"), ("C", "h:9000 v")])
   stdout = """
     Reads 7 files from 3 tapes on 2 drives. Unavailable: 0.
