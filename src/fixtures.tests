@@ -3,6 +3,7 @@ import random
 import ./intake { CatalogRow, CustomerRow, Intake, RequestRow }
 import ./library { Arm, Drive, Layout, Library, Positive }
 import ./restore { Health, Restore }
+import ./selection
 
 pub const mb = 1_000_000
 
@@ -30,6 +31,19 @@ pub fn stored(file: Str, tape: Str, offset_mb: Size, health: Health = :healthy) 
   CatalogRow { file, tape, number: offset_mb, offset: offset_mb * mb, size: 10 * mb, health }
 }
 
+// Files with one letter each, back to back. A capital has 300 MB, and a dot is a gap of 10 MB.
+pub fn row_of(files: Str, tape: Str, start_mb: Size = 0) -> List<CatalogRow> {
+  var rows = List<CatalogRow>(), offset_mb = start_mb
+  for name in files.char_list() {
+    size_mb = if name is 'A'..='Z' { 300 } else { 10 }
+    row = CatalogRow { ..stored("{name}", tape, offset_mb), size: size_mb * mb }
+    if name != '.' { rows.push(row) }
+    offset_mb += size_mb
+  }
+
+  rows
+}
+
 // Each customer has a name, a priority and the files that they want, with spaces between.
 pub fn restore_of(customers: [(Str, Int, Str)], catalog: [CatalogRow]) -> Restore {
   var rows = Intake.new(small_library().tape)
@@ -40,6 +54,17 @@ pub fn restore_of(customers: [(Str, Int, Str)], catalog: [CatalogRow]) -> Restor
 
   for row in catalog { rows.add_copy(row) }
   rows.finish()
+}
+
+// Each tape and its files, as in "B:ba A:c", in the order that they're loaded and read.
+pub fn planned(customers: [(Str, Int, Str)], catalog: [CatalogRow], drives: Positive = 1) -> Text {
+  wanted = restore_of(customers, catalog)
+  selection.of(small_library(drives), wanted).queue
+    .map(job => {
+      names = job.reads.map(item => wanted.files[item.file].name)
+      "{wanted.tapes[job.tape]}:{names.join("")}"
+    })
+    .join(" ")
 }
 
 // Sixteen files of very different sizes on up to four tapes. About half of them have two copies.

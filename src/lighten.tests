@@ -1,31 +1,4 @@
-import ./fixtures { mb, restore_of, small_library, stored }
-import ./intake { CatalogRow }
-import ./library { Positive }
-import ./selection
-
-// Each tape and its files, as in "B:ba A:c", in the order that they're loaded and read.
-fn planned(customers: [(Str, Int, Str)], catalog: [CatalogRow], drives: Positive = 1) -> Text {
-  wanted = restore_of(customers, catalog)
-  selection.of(small_library(drives), wanted).queue
-    .map(job => {
-      names = job.reads.map(item => wanted.files[item.file].name)
-      "{wanted.tapes[job.tape]}:{names.join("")}"
-    })
-    .join(" ")
-}
-
-// Files with one letter each, back to back. A capital has 300 MB, and a dot is a gap of 10 MB.
-fn row_of(files: Str, tape: Str) -> List<CatalogRow> {
-  var rows = List<CatalogRow>(), offset_mb: Size = 0
-  for name in files.char_list() {
-    size_mb = if name is 'A'..='Z' { 300 } else { 10 }
-    row = CatalogRow { ..stored("{name}", tape, offset_mb), size: size_mb * mb }
-    if name != '.' { rows.push(row) }
-    offset_mb += size_mb
-  }
-
-  rows
-}
+import ./fixtures { planned, row_of, stored }
 
 test "a lighter copy isn't read if it adds more drive time than it saves waiting" {
   // On B, u would be read 36 s sooner, and the drive would wind for 88 s more.

@@ -1,26 +1,14 @@
-import ./fixtures { mb, restore_of, small_library, stored }
+import ./fixtures { mb, planned, restore_of, row_of, small_library, stored }
 import ./intake { CatalogRow }
 
-// Each tape and its files, as in "A:abc B:d", by label and name.
+// What's `planned` for two drives, with the tapes and their files in alphabetical order.
 fn selected(customers: [(Str, Int, Str)], catalog: [CatalogRow]) -> Text {
-  wanted = restore_of(customers, catalog)
-  of(small_library(), wanted).queue
-    .map(job => {
-      names = job.reads.map(item => wanted.files[item.file].name)
-      "{wanted.tapes[job.tape]}:{names.sorted().join("")}"
-    })
-    .sorted()
-    .join(" ")
-}
+  tapes = planned(customers, catalog, 2).words().map(word => {
+    (tape, some(files)) = word.cut(':') else panic("each tape has its files")
+    "{tape}:{files.char_list().sorted().map(name => "{name}").join("")}"
+  })
 
-// Files with one letter each, back to back. A dot is a gap of one file's size.
-fn row_of(files: Str, tape: Str, start_mb: Size) -> List<CatalogRow> {
-  var rows = List<CatalogRow>()
-  for i, name in files.char_list() {
-    if name != '.' { rows.push(stored("{name}", tape, start_mb + 10 * i)) }
-  }
-
-  rows
+  tapes.sorted().join(" ")
 }
 
 test "each pair of mirrors gets the choice that's quicker for it" {
