@@ -1,6 +1,6 @@
 // The option --avoid.
-import server/scenarios { CommandResult, read_file, run_command }
-import ../main { arguments, expect_summary, text_of, with_catalog, with_example }
+import server/scenarios { CommandResult, read_file, run_command, write_file }
+import ../main { arguments, expect_summary, text_of, with_catalog, with_example, write_drives }
 import ./catalogs { back_to_back }
 
 // A1 and B1 each hold both files, C1 and D1 one each, and E1 a file that nobody requests.
@@ -162,5 +162,34 @@ test "avoiding every cartridge gives the usual plan, with a warning for each tha
     stderr =
       warning("A00001", "3 files") + warning("A00004", "1 file") + warning("A00003", "2 files")
     expect run_command(arguments + express + all) == CommandResult { ..usual, stderr }
+  })
+}
+
+test "an avoided cartridge that has to be loaded still comes first for an urgent file"
+    with scenarios {
+  catalog = """
+    file,tape,number,offset,size,health
+    a,A1,1,0,3000000000,healthy
+    b,A1,2,3000000000,3000000000,healthy
+    a,B1,1,0,3000000000,damaged
+    b,B1,2,3000000000,3000000000,healthy
+
+    """
+  stdout = """
+    Reads 2 files from 2 tapes on 1 drive. Unavailable: 0.
+    Reading and winding take 0:00:51 of drive time, against 0:00:51 by number.
+    The last cartridge is put back after 0:02:53.
+
+    customer  priority  read  unavailable   finish
+    clinic           1     1            0  0:00:37
+    studio           2     1            0  0:02:05
+
+    """
+  with_catalog(catalog, () => {
+    write_drives(1)
+    write_file("customers.csv", "customer,priority\nclinic,1\nstudio,2\n")
+    write_file("requests.csv", "customer,file\nclinic,a\nstudio,b\n")
+    stderr = warning("A1", "1 file")
+    expect run_command(arguments + " --avoid A1") == CommandResult { stdout, stderr }
   })
 }

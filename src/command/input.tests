@@ -1,6 +1,6 @@
 // Odd input is planned, and bad input is refused.
 import server/scenarios { CommandResult, read_file, run_command, write_file }
-import ../main { arguments, example, run_tool, text_of, with_catalog, with_example }
+import ../main { arguments, example, expect_summary, run_tool, text_of, with_catalog, with_example }
 
 fn expect_refused_twice(command: Str, option: Str) {
   stderr = "tape-restore: {option} was given twice (see --help)\n"
@@ -77,12 +77,13 @@ test "added columns change nothing, unless they repeat one that's used, which is
   })
 }
 
-test "a mistake in the input is reported with its place" with scenarios {
+test "a mistake in the input is reported with its place, and saves nothing" with scenarios {
   mistake = each(Mistake.all)
   with_example(() => {
     write_file(mistake.file, text_of(mistake.file).replace(mistake.right, mistake.wrong))
     stderr = "tape-restore: {mistake.file}: {mistake.message}\n"
     expect run_tool() == CommandResult { exit_code: 2, stderr }
+    expect read_file("plan/arm.csv") is none
   })
 }
 
@@ -119,6 +120,63 @@ test "an invisible character doesn't make a second cartridge" with scenarios {
     """
   with_catalog(catalog, () => {
     stderr = "tape-restore: catalog.csv: line 3: this tape's label differs from an earlier one only in case, spaces or encoding\n"
+    expect run_tool() == CommandResult { exit_code: 2, stderr }
+    expect read_file("plan/arm.csv") is none
+  })
+}
+
+test "columns may come in any order, and a repeated request counts once" with scenarios {
+  catalog = """
+    health,size,note,tape,file,offset,number
+    healthy,3000000000,,A1,"scan, left",0,1
+    healthy,6000000000,checked,B1,reel,5000000000,2
+    damaged,6000000000,,A1,reel,3000000000,2
+
+    """
+  requests = """
+    file,customer
+    "scan, left",clinic
+    reel,studio
+    "scan, left",clinic
+    "scan, left",studio
+
+    """
+  stdout = """
+    Reads 2 files from 2 tapes on 2 drives. Unavailable: 0.
+    Reading and winding take 0:01:15 of drive time, against 0:01:15 by number.
+    The last cartridge is put back after 0:02:10.
+
+    customer  priority  read  unavailable   finish
+    clinic           1     1            0  0:00:37
+    studio           2     2            0  0:01:11
+
+    """
+  with_catalog(catalog, () => {
+    write_file("customers.csv", "priority,team,customer\n1,east,clinic\n2,west,studio\n")
+    write_file("requests.csv", requests)
+    expect run_tool() == CommandResult { stdout }
+  })
+}
+
+const at_the_end =
+  "file,tape,number,offset,size,health\na,T1,900,5597000000000,3000000000,healthy\n"
+
+test "a copy that ends exactly where its tape does is read" with scenarios {
+  stdout = """
+    Reads 1 file from 1 tape on 1 drive. Unavailable: 0.
+    Reading and winding take 0:00:22 of drive time, against 0:00:22 by number.
+    The last cartridge is put back after 0:01:23.
+
+    customer  priority  read  unavailable   finish
+    studio           1     1            0  0:00:49
+
+    """
+  expect_summary(at_the_end, "studio,1\n", "studio,a\n", stdout)
+}
+
+test "a copy that ends a byte past its tape is refused, and saves nothing" with scenarios {
+  with_catalog(at_the_end.replace(",3000000000,", ",3000000001,"), () => {
+    stderr = "tape-restore: catalog.csv: line 2: this copy runs past the end of the tape\n"
     expect run_tool() == CommandResult { exit_code: 2, stderr }
     expect read_file("plan/arm.csv") is none
   })

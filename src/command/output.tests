@@ -1,6 +1,6 @@
 // What the command prints and writes.
 import server/scenarios { CommandResult, read_file, write_file }
-import ../main { run_tool, text_of, with_example }
+import ../main { expect_summary, run_tool, text_of, with_example }
 
 test "the example's summary" with scenarios {
   stdout = """
@@ -78,4 +78,45 @@ test "with nothing to read, no customer has a finish time" with scenarios {
     expect text_of("plan/finish-times.csv")
       .ends_with("\nclinic,1,0,1,\nstudio,2,0,0,\nmuseum,2,0,0,\n")
   })
+}
+
+test "the summary compares the planned order with reading by number" with scenarios {
+  catalog = """
+    file,tape,number,offset,size,health
+    a,T1,1,2000000000,1000000000,healthy
+    b,T1,40,40000000000,1000000000,healthy
+    c,T1,110,110000000000,1000000000,healthy
+    d,T1,220,220000000000,1000000000,healthy
+
+    """
+  stdout = """
+    Reads 4 files from 1 tape on 1 drive. Unavailable: 0.
+    Reading and winding take 0:03:03 of drive time, against 0:03:51 by number.
+    The last cartridge is put back after 0:04:04.
+
+    customer  priority  read  unavailable   finish
+    studio           1     4            0  0:02:06
+
+    """
+  expect_summary(catalog, "studio,1\n", "studio,a\nstudio,b\nstudio,c\nstudio,d\n", stdout)
+}
+
+test "a damaged file and an unlisted one both count as unavailable" with scenarios {
+  catalog = """
+    file,tape,number,offset,size,health
+    a,T1,1,0,1000000000,damaged
+    b,T1,2,1000000000,1000000000,healthy
+
+    """
+  stdout = """
+    Reads 0 files from 0 tapes on 0 drives. Unavailable: 2.
+    Reading and winding take 0:00:00 of drive time, against 0:00:00 by number.
+    The last cartridge is put back after 0:00:00.
+
+    customer  priority  read  unavailable  finish
+    clinic           1     0            2       -
+    studio           2     0            0       -
+
+    """
+  expect_summary(catalog, "clinic,1\nstudio,2\n", "clinic,a\nclinic,z\n", stdout, 2)
 }
