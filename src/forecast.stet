@@ -1,11 +1,12 @@
 // Tells how long one priority's customers would wait, without planning the whole restore again. The
 // priorities are settled in turn, the most urgent first.
+import ./drives { Drives }
 import ./jobs { Job }
 import ./library { Library, Millis }
 import ./motion
 import ./read_order
 import ./restore { Customer, FileId }
-import ./timetable { Drives, Pass }
+import ./timetable { Pass }
 
 // What the jobs that are settled so far will do.
 pub type Forecast { drives: Drives, read_at: Map<FileId, Millis> = Map() }

@@ -3,6 +3,7 @@ import ./fixtures { drawn_catalog, drawn_files, mb, restore_of, small_library, s
 import ./intake { CatalogRow, CustomerRow, Intake, RequestRow }
 import ./library { Arm, Drive, Layout }
 import ./restore { Customer, Health }
+import ./robot
 
 test "a small restore, timed by hand" {
   customers = [("ann", 2, "a b lost"), ("bo", 1, "b"), ("cy", 1, "lost")]
@@ -221,7 +222,7 @@ fn finish_in(library: Library, order: [Job], customer: Customer) -> Millis? {
     duration: passes[i].duration,
   })
 
-  for i, mount in timetable.schedule(library, queue).mounts {
+  for i, mount in robot.schedule(library, queue).mounts {
     for k, item in order[i].reads {
       if customer.files.has(item.file) { ends.push(mount.loaded_at + passes[i].reads[k].end) }
     }

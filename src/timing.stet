@@ -5,6 +5,7 @@ import ./model
 import ./motion { Span }
 import ./read_order
 import ./restore { Customer, FileId, Priority, Restore }
+import ./robot
 import ./timetable { Mount, Pass, Timetable, Turn }
 
 // The fields are those of a Plan.
@@ -40,7 +41,7 @@ pub fn of(library: Library, restore: Restore, queue: [Job]) -> Timing {
 
   passes =
     queue.map(job => Pass { tape: job.tape, duration: read_order.duration(library, job.reads) })
-  Timetable { mounts, turns } = timetable.schedule(library, passes)
+  Timetable { mounts, turns } = robot.schedule(library, passes)
   read_times = List.filled_by(queue.size, i => time_reads(library, queue[i], turns[i]))
   ends = file_ends(queue, read_times)
   finishes = restore.customers.map(customer => finish_of(customer, ends))

@@ -1,7 +1,7 @@
 import ./fixtures { small_library }
 
 // Each pass is on a tape of its own.
-fn on_own_tapes(pass_seconds: [Int]) -> List<Pass> {
+pub fn on_own_tapes(pass_seconds: [Int]) -> List<Pass> {
   List.filled_by(pass_seconds.size, i => Pass { tape: TapeId(i), duration: pass_seconds[i] * 1000 })
 }
 
@@ -55,30 +55,4 @@ test "a cartridge that made room for another is fetched again, to the first driv
 
 test "if two drives eject at once, the cartridge that was fetched first makes room" {
   expect starts(2, [(0, 10), (1, 100), (0, 100), (2, 5)])[3] == (2, 0, 188)
-}
-
-test "Drives agrees with the schedule" (extra_drives: u8, pass_seconds: List<u8>) {
-  library = small_library(1 + Int(extra_drives) % 4)
-  passes = on_own_tapes(pass_seconds.map(seconds => Int(seconds)))
-  mounts = schedule(library, passes).mounts
-  var drives = Drives.new(library), latest = Map<Size, Size>()
-  for turn, mount in mounts {
-    expect drives.load(passes[turn]) == mount.loaded_at
-    latest[mount.drive] = turn
-    expect drives.still_loaded().sorted() == latest.values().sorted()
-  }
-}
-
-test "Drives agrees with the schedule where tapes have several passes" (
-  extra_drives: u8,
-  drawn: List<(u8, u8)>,
-) {
-  library = small_library(1 + Int(extra_drives) % 4)
-  passes = drawn.map(((tape, tens)) => Pass {
-    tape: TapeId(Int(tape) % 6),
-    duration: Int(tens) % 8 * 10_000,
-  })
-
-  var drives = Drives.new(library)
-  for i, turn in schedule(library, passes).turns { expect drives.give_out(passes[i]) == turn.start }
 }
