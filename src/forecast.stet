@@ -6,7 +6,7 @@ import ./library { Library, Millis }
 import ./motion
 import ./read_order
 import ./restore { Customer, FileId }
-import ./timetable { Pass }
+import ./timetable { Booking }
 
 // What the jobs that are settled so far will do.
 pub type Forecast { drives: Drives, read_at: Map<FileId, Millis> = Map() }
@@ -14,15 +14,15 @@ pub type Forecast { drives: Drives, read_at: Map<FileId, Millis> = Map() }
 pub fn Forecast.new(library: Library) -> Forecast { Forecast { drives: Drives.new(library) } }
 
 pub fn Forecast.settle(edit self, job: Job) {
-  pass = motion.time_pass(@drives.library, read_order.extents(job.reads))
-  start = @drives.give_out(Pass { tape: job.tape, duration: pass.duration })
-  for k, item in job.reads { @read_at[item.file] = start + pass.reads[k].end }
+  times = motion.time_pass(@drives.library, read_order.extents(job.reads))
+  start = @drives.give_out(Booking { tape: job.tape, duration: times.duration })
+  for k, item in job.reads { @read_at[item.file] = start + times.reads[k].end }
 }
 
 // The jobs of the next priority, and its customers. Both are known by their indexes.
 pub type Level {
   drives: Drives,
-  pub readonly passes: List<Pass>,
+  pub readonly bookings: List<Booking>,
   // whether an earlier round has left each job's tape in a drive
   pub readonly in_drives: List<Bool>,
   pub readonly waits: List<List<Wait>>,  // for each job
@@ -55,7 +55,7 @@ pub fn Forecast.level(self, customers: [Customer], usual: [Job], hurried: [Job])
 
   Level {
     drives: @drives,
-    passes: usual.map(job => Pass {
+    bookings: usual.map(job => Booking {
       tape: job.tape,
       duration: read_order.duration(@drives.library, job.reads),
     }),
@@ -69,14 +69,14 @@ pub fn Forecast.level(self, customers: [Customer], usual: [Job], hurried: [Job])
 fn read_ends(library: Library, queue: [Job]) -> Map<FileId, (Size, Millis)> {
   var ends = Map<FileId, (Size, Millis)>()
   for i, job in queue {
-    pass = motion.time_pass(library, read_order.extents(job.reads))
-    for k, item in job.reads { ends[item.file] = (i, pass.reads[k].end) }
+    times = motion.time_pass(library, read_order.extents(job.reads))
+    for k, item in job.reads { ends[item.file] = (i, times.reads[k].end) }
   }
 
   ends
 }
 
-pub fn Level.as_queued(self) -> List<Size> { List.filled_by(@passes.size, job => Size(job)) }
+pub fn Level.as_queued(self) -> List<Size> { List.filled_by(@bookings.size, job => Size(job)) }
 
 // How long after the job is loaded the customers are done with it.
 pub fn Level.last_end(self, job: Size, is_hurried: Bool) -> Millis {
@@ -97,14 +97,14 @@ pub fn Level.loads(self, order: [Size]) -> List<Load> {
   for job in order {
     // This is the search's inner loop, so it only looks for a tape that may be in a drive.
     loads[job].at = if @in_drives[job] {
-      drives.give_out(@passes[job])
+      drives.give_out(@bookings[job])
     } else {
-      drives.load(@passes[job])
+      drives.load(@bookings[job])
     }
   }
 
-  for turn in drives.still_loaded() {
-    if order.get(turn - @drives.turns) is some(job) { loads[job].is_last = true }
+  for number in drives.still_loaded() {
+    if order.get(number - @drives.given_out) is some(job) { loads[job].is_last = true }
   }
 
   loads

@@ -148,7 +148,7 @@ pub fn reads_by_file(jobs: [Job]) -> List<Read> {
 
 // The time that the drives spend reading and winding.
 pub fn drive_time(library: Library, jobs: [Job]) -> Millis {
-  claim result == jobs.sum(job => model.pass(library, job.extents()))
+  claim result == jobs.sum(job => model.pass_time(library, job.extents()))
 
   jobs.sum(job => read_order.duration(library, job.reads))
 }

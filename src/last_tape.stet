@@ -6,7 +6,7 @@ import ./model
 import ./motion
 import ./read_order
 import ./restore { Customer, Priority, Read, Restore }
-import ./timetable { Turn }
+import ./timetable { Placement }
 import ./timing { Timing }
 
 part proofs/last_tape
@@ -104,7 +104,7 @@ spec fn finish(library: Library, restore: Restore, order: [Job], priority: Prior
 spec fn stay(library: Library, job: Job) -> Int {
   library.arm.fetch_seconds.units
     + library.drive.load_seconds.units
-    + model.pass(library, job.extents())
+    + model.pass_time(library, job.extents())
     + library.drive.unload_seconds.units
     + library.arm.return_seconds.units
 }
@@ -149,7 +149,7 @@ pub fn soonest(library: Library, restore: Restore, queue: [Job]) -> List<Job> {
 
 // How long a tape is still read and rewound after its most urgent files.
 spec fn tail(library: Library, restore: Restore, job: Job) -> Int {
-  model.pass(library, job.extents()) - wait_on(library, restore, job)
+  model.pass_time(library, job.extents()) - wait_on(library, restore, job)
 }
 
 // The time from a tape's being loaded until its most urgent files have been read.

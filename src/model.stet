@@ -80,7 +80,7 @@ pub spec fn read_end(library: Library, extents: [Extent], count: Int) -> Int {
 }
 
 // The time from a tape's being loaded until it has been read and rewound.
-pub spec fn pass(library: Library, extents: [Extent]) -> Int {
+pub spec fn pass_time(library: Library, extents: [Extent]) -> Int {
   claim result >= 0
 
   read_end(library, extents, extents.size) + rewind(library, head_after(extents, extents.size))

@@ -83,15 +83,15 @@ pub fn rewind_time(library: Library, head: ByteCount) -> Millis {
 pub data Span { start: Millis, end: Millis }
 
 // The times of a tape's reads and of the end of its rewind, counted from when it's loaded.
-pub data Pass { reads: List<Span>, duration: Millis }
+pub data PassTimes { reads: List<Span>, duration: Millis }
 
 // Times the reading of these extents in the order given, from the load point and back to it.
-pub fn time_pass(library: Library, extents: [Extent]) -> Pass {
+pub fn time_pass(library: Library, extents: [Extent]) -> PassTimes {
   claim result.reads.size == extents.size and result.duration >= 0
   claim every span in result.reads { 0 <= span.start <= span.end <= result.duration }
   claim every i in 1..result.reads.size { result.reads[i - 1].end <= result.reads[i].start }
   claim model.are_read_times(library, extents, result.reads, 0)
-  claim result.duration == model.pass(library, extents)
+  claim result.duration == model.pass_time(library, extents)
 
   var reads = List<Span>(), now = 0, head: ByteCount = 0
   for at, extent in extents {
@@ -107,5 +107,5 @@ pub fn time_pass(library: Library, extents: [Extent]) -> Pass {
     reads.push(Span { start, end: now })
   }
 
-  Pass { reads, duration: now + rewind_time(library, head) }
+  PassTimes { reads, duration: now + rewind_time(library, head) }
 }

@@ -33,7 +33,7 @@ test "a rewind depends on the distance from the load point" {
 
 test "a pass follows a file around the end of a wrap" {
   extents = [Extent { offset: 900 * mb, size: 300 * mb }, Extent { offset: 1200 * mb, size: 0 }]
-  expect time_pass(small_library(), extents) == Pass {
+  expect time_pass(small_library(), extents) == PassTimes {
     reads: [Span { start: 92_000, end: 392_000 }, Span { start: 392_000, end: 392_000 }],
     duration: 472_000,
   }

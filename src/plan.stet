@@ -14,7 +14,7 @@ import ./restore { FileId, Priority, Restore, is_passed_over }
 import ./rounds
 import ./selection
 import ./spare
-import ./timetable { Mount, Turn }
+import ./timetable { Mount, Placement }
 import ./timing { Timing, are_in_turn_during }
 import ./urgency
 
@@ -23,7 +23,7 @@ part proofs/avoiding
 pub data Plan {
   jobs: List<Job>,               // the passes, in the order that they're given out
   mounts: List<Mount>,           // in the order that they're fetched
-  turns: List<Turn>,             // one for each job
+  placements: List<Placement>,   // one for each job
   read_times: List<List<Span>>,  // one for each read of each job
   finishes: List<Millis?>,       // one for each customer, or none if nothing is read for them
   unavailable: List<FileId>,
@@ -40,10 +40,10 @@ pub fn make(library: Library, restore: Restore) -> Plan {
 
   // A cartridge has only one mount, so it's never in two drives.
   claim jobs.have_different_tapes(result.jobs) and result.mounts.size == result.jobs.size
-  claim result.turns.size == result.jobs.size and every i, mount in result.mounts {
+  claim result.placements.size == result.jobs.size and every i, mount in result.mounts {
     mount.tape == result.jobs[i].tape
-      and result.turns[i].mount == i
-      and result.turns[i].start == mount.loaded_at
+      and result.placements[i].mount == i
+      and result.placements[i].start == mount.loaded_at
   }
 
   claim timetable.drives_hold_one_at_a_time(library, result.mounts)
@@ -115,7 +115,7 @@ pub fn make(library: Library, restore: Restore) -> Plan {
   }
 
   claim every i, spans in result.read_times {
-    timing.follow_the_model(library, result.jobs[i], result.turns[i], spans)
+    timing.follow_the_model(library, result.jobs[i], result.placements[i], spans)
   }
 
   claim result.finishes.size == restore.customers.size
@@ -146,8 +146,15 @@ pub fn make(library: Library, restore: Restore) -> Plan {
     }
   }
 
-  Timing { mounts, turns, read_times, finishes } = times
-  Plan { jobs: queue, mounts, turns, read_times, finishes, unavailable: unavailable_files(restore) }
+  Timing { mounts, placements, read_times, finishes } = times
+  Plan {
+    jobs: queue,
+    mounts,
+    placements,
+    read_times,
+    finishes,
+    unavailable: unavailable_files(restore),
+  }
 }
 
 // Priorities 1 to `express` each get a round of their own.
@@ -171,12 +178,12 @@ pub fn make_express(library: Library, restore: Restore, express: Priority) -> Pl
   claim timetable.drives_hold_one_at_a_time(library, result.mounts)
   claim timetable.arm_carries_one_at_a_time(result.mounts)
   claim timetable.are_fetched_in_order(result.mounts)
-    and timetable.are_fetched_as_needed(result.turns, result.mounts.size)
+    and timetable.are_fetched_as_needed(result.placements, result.mounts.size)
 
   // Each pass runs while its own tape is loaded, and the reads and finishes are timed as usual.
   claim Timing {
     mounts: result.mounts,
-    turns: result.turns,
+    placements: result.placements,
     read_times: result.read_times,
     finishes: result.finishes,
   }.is_for(library, restore, result.jobs)
@@ -209,8 +216,15 @@ pub fn make_express(library: Library, restore: Restore, express: Priority) -> Pl
     last_tape.front_is_soonest(library, restore, queue, times, id)
   }
 
-  Timing { mounts, turns, read_times, finishes } = times
-  Plan { jobs: queue, mounts, turns, read_times, finishes, unavailable: unavailable_files(restore) }
+  Timing { mounts, placements, read_times, finishes } = times
+  Plan {
+    jobs: queue,
+    mounts,
+    placements,
+    read_times,
+    finishes,
+    unavailable: unavailable_files(restore),
+  }
 }
 
 fn unavailable_files(restore: Restore) -> List<FileId> {

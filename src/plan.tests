@@ -215,16 +215,16 @@ test "other orders of labels never add more waiting to the plan than they save i
 
 // When the customer's last file is read, if the tapes are loaded in this order.
 fn finish_in(library: Library, order: [Job], customer: Customer) -> Millis? {
-  passes = order.map(job => motion.time_pass(library, read_order.extents(job.reads)))
+  times = order.map(job => motion.time_pass(library, read_order.extents(job.reads)))
   var ends = List<Millis>()
-  queue = List.filled_by(order.size, i => timetable.Pass {
+  bookings = List.filled_by(order.size, i => timetable.Booking {
     tape: order[i].tape,
-    duration: passes[i].duration,
+    duration: times[i].duration,
   })
 
-  for i, mount in robot.schedule(library, queue).mounts {
+  for i, mount in robot.schedule(library, bookings).mounts {
     for k, item in order[i].reads {
-      if customer.files.has(item.file) { ends.push(mount.loaded_at + passes[i].reads[k].end) }
+      if customer.files.has(item.file) { ends.push(mount.loaded_at + times[i].reads[k].end) }
     }
   }
 

@@ -14,7 +14,7 @@ pub fn extents(reads: [Read]) -> List<Extent> { reads.map(item => item.source.ex
 
 // The time from a tape's being loaded until it has been read in this order and rewound.
 pub fn duration(library: Library, reads: [Read]) -> Millis {
-  claim result == model.pass(library, reads.map(item => item.source.extent))
+  claim result == model.pass_time(library, reads.map(item => item.source.extent))
 
   motion.time_pass(library, extents(reads)).duration
 }
@@ -35,8 +35,8 @@ spec fn in_number_order(reads: [Read]) -> [Read] {
 
 pub spec fn is_no_slower_than_by_number(library: Library, reads: [Read]) -> Bool {
   opaque
-  model.pass(library, reads.map(item => item.source.extent))
-    <= model.pass(library, in_number_order(reads).map(item => item.source.extent))
+  model.pass_time(library, reads.map(item => item.source.extent))
+    <= model.pass_time(library, in_number_order(reads).map(item => item.source.extent))
 }
 
 pub fn quickest(library: Library, reads: [Read]) -> List<Read> {

@@ -29,7 +29,7 @@ pub fn all(restore: Restore, plan: Plan, has_passes: Bool) -> List<Report> {
 fn read_lists(restore: Restore, plan: Plan, has_passes: Bool) -> List<Report> {
   var by_drive = Map<Size, List<PassRow>>()
   for i, job in plan.jobs {
-    edit rows = by_drive.get_or_insert(plan.mounts[plan.turns[i].mount].drive, [])
+    edit rows = by_drive.get_or_insert(plan.mounts[plan.placements[i].mount].drive, [])
     for k, item in job.reads {
       span = plan.read_times[i][k]
       rows.push(PassRow {

@@ -3,70 +3,74 @@ import ./library { Library, Millis }
 import ./motion { Span }
 import ./restore { TapeId }
 import ./timetable {
-  Mount, Pass, Timetable, Turn, are_apart, are_fetched_as_needed, are_fetched_in_order,
+  Mount, Booking, Timetable, Placement, are_apart, are_fetched_as_needed, are_fetched_in_order,
   arm_carries_one_at_a_time, drives_hold_one_at_a_time, fill_their_mounts, follow_at_once,
   leave_no_idle_time, none_is_in_two_drives, time_in,
 }
 
 // Gives out the passes in order. One whose cartridge is still in a drive follows on there. For any
 // other, if the drives are full, the arm goes to the first to eject, and puts that cartridge back.
-pub fn schedule(library: Library, passes: [Pass]) -> Timetable {
-  proved require every pass in passes { pass.duration >= 0 }
-  claim result.turns.size == passes.size and fill_their_mounts(library, result.turns, result.mounts)
-  claim every i, turn in result.turns {
-    result.mounts[turn.mount].tape == passes[i].tape and turn.end == turn.start + passes[i].duration
+pub fn schedule(library: Library, bookings: [Booking]) -> Timetable {
+  proved require every booking in bookings { booking.duration >= 0 }
+  claim result.placements.size == bookings.size
+    and fill_their_mounts(library, result.placements, result.mounts)
+  claim every i, placement in result.placements {
+    result.mounts[placement.mount].tape == bookings[i].tape
+      and placement.end == placement.start + bookings[i].duration
   }
 
   claim drives_hold_one_at_a_time(library, result.mounts) and none_is_in_two_drives(result.mounts)
   claim arm_carries_one_at_a_time(result.mounts)
-  claim every turn in result.turns { turn.is_during(result.mounts[turn.mount]) }
+  claim every placement in result.placements { placement.is_during(result.mounts[placement.mount]) }
   claim are_fetched_in_order(result.mounts)
-    and are_fetched_as_needed(result.turns, result.mounts.size)
+    and are_fetched_as_needed(result.placements, result.mounts.size)
   claim if library.drives == 1 {
-    leave_no_idle_time(result.mounts) and follow_at_once(library, result.turns)
+    leave_no_idle_time(result.mounts) and follow_at_once(library, result.placements)
   }
 
-  claim if have_different_tapes(passes) {
-    result.mounts.size == passes.size and every i, mount in result.mounts {
-      result.turns[i].mount == i
-        and result.turns[i].start == mount.loaded_at
-        and mount.has_time_for(library, passes[i].duration)
+  claim if have_different_tapes(bookings) {
+    result.mounts.size == bookings.size and every i, mount in result.mounts {
+      result.placements[i].mount == i
+        and result.placements[i].start == mount.loaded_at
+        and mount.has_time_for(library, bookings[i].duration)
     }
   }
 
   var robot = Robot { library }
-  for at, pass in passes {
-    invariant robot.has_given(library, passes[..at])
-    invariant are_fetched_as_needed(robot.turns, robot.stays.size)
+  for at, booking in bookings {
+    invariant robot.has_given(library, bookings[..at])
+    invariant are_fetched_as_needed(robot.placements, robot.stays.size)
     invariant if library.drives == 1 {
-      robot.has_not_idled() and robot.is_on_last_turn() and follow_at_once(library, robot.turns)
+      robot.has_not_idled()
+        and robot.is_on_last_pass()
+        and follow_at_once(library, robot.placements)
     }
 
-    invariant if have_different_tapes(passes) { robot.has_one_stay_each(passes[..at]) }
+    invariant if have_different_tapes(bookings) { robot.has_one_stay_each(bookings[..at]) }
 
-    robot.give_out(pass)
+    robot.give_out(booking)
   }
 
   while not robot.loaded.is_empty() {
-    invariant robot.has_given(library, passes)
-    invariant are_fetched_as_needed(robot.turns, robot.stays.size)
+    invariant robot.has_given(library, bookings)
+    invariant are_fetched_as_needed(robot.placements, robot.stays.size)
     invariant if library.drives == 1 {
-      robot.has_not_idled() and follow_at_once(library, robot.turns)
+      robot.has_not_idled() and follow_at_once(library, robot.placements)
     }
 
-    invariant if have_different_tapes(passes) { robot.has_one_stay_each(passes) }
+    invariant if have_different_tapes(bookings) { robot.has_one_stay_each(bookings) }
 
     _ = robot.put_back_first()
   }
 
-  Timetable { mounts: robot.stays.map(stay => stay.mount()), turns: robot.turns }
+  Timetable { mounts: robot.stays.map(stay => stay.mount()), placements: robot.placements }
 }
 
 // A Mount that may not have ended yet.
 data Stay {
   tape: TapeId,
   drive: Size,
-  passes: Millis = 0,  // how long those that it has been given take
+  busy: Millis = 0,  // how long the passes that it has been given take
   fetch: Span,
   loaded_at: Millis,
   ejected_at: Millis,
@@ -88,7 +92,7 @@ fn Stay.mount(self) -> Mount {
 type Robot {
   library: Library,
   stays: List<Stay> = [],
-  turns: List<Turn> = [],
+  placements: List<Placement> = [],
   loaded: List<Size> = [],  // the indexes of the stays that haven't ended
   arm_free_at: Millis = 0,
 }
@@ -106,7 +110,7 @@ type Robot {
       and stay.fetch.end == stay.fetch.start + @library.arm.fetch_seconds.units
       and stay.fetch.end <= @arm_free_at
       and stay.loaded_at == stay.fetch.end + @library.drive.load_seconds.units
-      and stay.ejected_at == stay.loaded_at + stay.passes + @library.drive.unload_seconds.units
+      and stay.ejected_at == stay.loaded_at + stay.busy + @library.drive.unload_seconds.units
   }
   claim every stay in @stays {
     if stay.put_back is some(trip) {
@@ -119,18 +123,19 @@ type Robot {
     every i in 0..j { may_follow(@stays[i], @stays[j]) }
   }
   claim every i, stay in @stays {
-    stay.drive <= i and stay.passes >= 0 and stay.passes == time_in(@turns, i)
+    stay.drive <= i and stay.busy >= 0 and stay.busy == time_in(@placements, i)
   }
-  claim every turn in @turns {
-    turn.mount < @stays.size
-      and @stays[turn.mount].loaded_at
-        <= turn.start
-        <= turn.end
-        <= @stays[turn.mount].loaded_at + @stays[turn.mount].passes
+  claim every placement in @placements {
+    placement.mount < @stays.size
+      and @stays[placement.mount].loaded_at
+        <= placement.start
+        <= placement.end
+        <= @stays[placement.mount].loaded_at + @stays[placement.mount].busy
   }
-  claim every i, turn in @turns {
-    turn.mount < @stays.size
-      and turn.start == @stays[turn.mount].loaded_at + time_in(@turns[..i], turn.mount)
+  claim every i, placement in @placements {
+    placement.mount < @stays.size
+      and placement.start
+        == @stays[placement.mount].loaded_at + time_in(@placements[..i], placement.mount)
   }
 
 spec fn may_follow(earlier: Stay, later: Stay) -> Bool {
@@ -164,43 +169,43 @@ spec fn Robot.has_not_idled(self) -> Bool {
 
 spec fn Stay.arm_done_at(self) -> Int { (@put_back else @fetch).end }
 
-spec fn Robot.has_given(self, library: Library, passes: [Pass]) -> Bool {
-  @library == library and @turns.size == passes.size and every i, turn in @turns {
-    turn.mount < @stays.size
-      and @stays[turn.mount].tape == passes[i].tape
-      and turn.end == turn.start + passes[i].duration
+spec fn Robot.has_given(self, library: Library, bookings: [Booking]) -> Bool {
+  @library == library and @placements.size == bookings.size and every i, placement in @placements {
+    placement.mount < @stays.size
+      and @stays[placement.mount].tape == bookings[i].tape
+      and placement.end == placement.start + bookings[i].duration
   }
 }
 
-spec fn have_different_tapes(passes: [Pass]) -> Bool {
-  every j in 0..passes.size {
-    every i in 0..j { passes[i].tape != passes[j].tape }
+spec fn have_different_tapes(bookings: [Booking]) -> Bool {
+  every j in 0..bookings.size {
+    every i in 0..j { bookings[i].tape != bookings[j].tape }
   }
 }
 
-spec fn Robot.has_one_stay_each(self, passes: [Pass]) -> Bool {
-  @stays.size == passes.size and @turns.size == passes.size and every i, stay in @stays {
-    @turns[i].mount == i
-      and @turns[i].start == stay.loaded_at
-      and stay.tape == passes[i].tape
-      and stay.passes == passes[i].duration
+spec fn Robot.has_one_stay_each(self, bookings: [Booking]) -> Bool {
+  @stays.size == bookings.size and @placements.size == bookings.size and every i, stay in @stays {
+    @placements[i].mount == i
+      and @placements[i].start == stay.loaded_at
+      and stay.tape == bookings[i].tape
+      and stay.busy == bookings[i].duration
   }
 }
 
 // The latest pass is the last of the latest stay, which hasn't ended.
-spec fn Robot.is_on_last_turn(self) -> Bool {
-  turn = @turns.last() else return @stays.is_empty()
+spec fn Robot.is_on_last_pass(self) -> Bool {
+  placement = @placements.last() else return @stays.is_empty()
   stay = @stays.last() else return false
-  turn.mount == @stays.size - 1
+  placement.mount == @stays.size - 1
     and stay.put_back is none
-    and turn.end == stay.loaded_at + stay.passes
+    and placement.end == stay.loaded_at + stay.busy
 }
 
-fn Robot.give_out(edit self, pass: Pass) {
-  proved require pass.duration >= 0
+fn Robot.give_out(edit self, booking: Booking) {
+  proved require booking.duration >= 0
 
-  mount = @holding(pass.tape) else @bring(pass.tape)
-  @run(mount, pass.duration)
+  mount = @holding(booking.tape) else @bring(booking.tape)
+  @run(mount, booking.duration)
 }
 
 // The index of the tape's stay, if it's still in a drive.
@@ -240,10 +245,10 @@ fn Robot.run(edit self, mount: Size, duration: Millis) {
   proved require mount < @stays.size and @stays[mount].put_back is none and duration >= 0
 
   edit stay = @stays[mount]
-  start = stay.loaded_at + stay.passes
-  stay.passes += duration
+  start = stay.loaded_at + stay.busy
+  stay.busy += duration
   stay.ejected_at += duration
-  @turns.push(Turn { mount, start, end: start + duration })
+  @placements.push(Placement { mount, start, end: start + duration })
 }
 
 // Puts back the cartridge that's ejected first, and returns the drive that it leaves free.

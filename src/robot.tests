@@ -1,8 +1,11 @@
 import ./fixtures { small_library }
 
 // Each pass is on a tape of its own.
-pub fn on_own_tapes(pass_seconds: [Int]) -> List<Pass> {
-  List.filled_by(pass_seconds.size, i => Pass { tape: TapeId(i), duration: pass_seconds[i] * 1000 })
+pub fn on_own_tapes(pass_seconds: [Int]) -> List<Booking> {
+  List.filled_by(pass_seconds.size, i => Booking {
+    tape: TapeId(i),
+    duration: pass_seconds[i] * 1000,
+  })
 }
 
 // Each mount's drive, and the seconds at which its fetch and its return begin.
@@ -30,9 +33,12 @@ test "spare drives stay idle" {
 
 // Each pass has a tape and its seconds. Returns its mount, its drive and the second that it starts.
 fn starts(drives: Int, passes: [(Size, Int)]) -> List<(Int, Int, Int)> {
-  queue = passes.map(((tape, seconds)) => Pass { tape: TapeId(tape), duration: seconds * 1000 })
-  Timetable { mounts, turns } = schedule(small_library(drives), queue)
-  turns.map(turn => (Int(turn.mount), Int(mounts[turn.mount].drive), turn.start / 1000))
+  bookings =
+    passes.map(((tape, seconds)) => Booking { tape: TapeId(tape), duration: seconds * 1000 })
+  Timetable { mounts, placements } = schedule(small_library(drives), bookings)
+  placements.map(
+    placement => (Int(placement.mount), Int(mounts[placement.mount].drive), placement.start / 1000)
+  )
 }
 
 test "a cartridge that's still in a drive goes straight on to its next pass" {

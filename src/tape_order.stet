@@ -8,7 +8,7 @@ pub fn find(level: Level, work: Int) -> List<Size> {
   var starts: List<List<Size>> = [
     queued,
     busy_tapes_last(level),
-    queued.sorted_by(job => level.passes[job].duration),
+    queued.sorted_by(job => level.bookings[job].duration),
   ]
   if level.in_drives.has(true) {
     starts += starts.map(start => start.sorted_by(job => not level.in_drives[job]))
@@ -36,7 +36,7 @@ fn busy_tapes_last(level: Level) -> List<Size> {
   level.as_queued().sorted_by(job => {
     turn = level.waits[job].map(wait => last_job_of[wait.customer]).min()
     before = level.last_end(job, level.gains_by_hurrying(job))
-    after = level.passes[job].duration - before
+    after = level.bookings[job].duration - before
     (turn else panic("a job has a file of its own priority"), after - before)
   })
 }

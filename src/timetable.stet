@@ -4,11 +4,13 @@ import ./library { Library, Millis }
 import ./motion { Span }
 import ./restore { TapeId }
 
-// `duration` is how long it takes to read and rewind the tape.
-pub data Pass { tape: TapeId, duration: Millis }
+// All that a timetable needs to know of a pass. `duration` is how long it takes to read and rewind
+// the tape.
+pub data Booking { tape: TapeId, duration: Millis }
 
-// When a pass leaves the load point and is back there. `mount` is an index of the mounts.
-pub data Turn { mount: Size, start: Millis, end: Millis }
+// Where a pass is in the timetable. `mount` is an index of the mounts, and the times are when it
+// leaves the load point and is back there.
+pub data Placement { mount: Size, start: Millis, end: Millis }
 
 // One cartridge's stay in a drive.
 pub data Mount {
@@ -20,17 +22,17 @@ pub data Mount {
   put_back: Span,  // the arm's trip back to the slot
 }
 
-// The mounts are in the order that they're fetched, and there's a turn for each pass.
-pub data Timetable { mounts: List<Mount>, turns: List<Turn> }
+// The mounts are in the order that they're fetched, and there's a placement for each booking.
+pub data Timetable { mounts: List<Mount>, placements: List<Placement> }
 
 pub spec fn are_apart(a: Span, b: Span) -> Bool { a.end <= b.start or b.end <= a.start }
 
-// Every step is given its full time, including `passes` to read and rewind the tape.
-pub spec fn Mount.has_time_for(self, library: Library, passes: Int) -> Bool {
+// Every step is given its full time, including `busy` to read and rewind the tape.
+pub spec fn Mount.has_time_for(self, library: Library, busy: Int) -> Bool {
   0 <= @fetch.start
     and @fetch.end == @fetch.start + library.arm.fetch_seconds.units
     and @loaded_at == @fetch.end + library.drive.load_seconds.units
-    and @ejected_at == @loaded_at + passes + library.drive.unload_seconds.units
+    and @ejected_at == @loaded_at + busy + library.drive.unload_seconds.units
     and @ejected_at <= @put_back.start
     and @put_back.end == @put_back.start + library.arm.return_seconds.units
 }
@@ -78,46 +80,52 @@ pub spec fn leave_no_idle_time(mounts: [Mount]) -> Bool {
   }
 }
 
-// How long these turns keep one mount's drive busy.
-pub spec fn time_in(turns: [Turn], mount: Int) -> Int {
-  turns.sum(turn => if turn.mount == mount { turn.end - turn.start } else { 0 })
+// How long these passes keep one mount's drive busy.
+pub spec fn time_in(placements: [Placement], mount: Int) -> Int {
+  placements.sum(placement => if placement.mount == mount {
+    placement.end - placement.start
+  } else {
+    0
+  })
 }
 
 // A mount's passes run back to back from when it's loaded, and it's unloaded after the last.
-pub spec fn fill_their_mounts(library: Library, turns: [Turn], mounts: [Mount]) -> Bool {
-  (every i, turn in turns {
-    turn.mount < mounts.size
-      and turn.start == mounts[turn.mount].loaded_at + time_in(turns[..i], turn.mount)
-  }) and every m, mount in mounts { mount.has_time_for(library, time_in(turns, m)) }
+pub spec fn fill_their_mounts(library: Library, placements: [Placement], mounts: [Mount]) -> Bool {
+  (every i, placement in placements {
+    placement.mount < mounts.size
+      and placement.start
+        == mounts[placement.mount].loaded_at + time_in(placements[..i], placement.mount)
+  }) and every m, mount in mounts { mount.has_time_for(library, time_in(placements, m)) }
 }
 
 // The pass lies between its cartridge's loading and its unloading.
-pub spec fn Turn.is_during(self, mount: Mount) -> Bool {
+pub spec fn Placement.is_during(self, mount: Mount) -> Bool {
   mount.loaded_at <= @start <= @end <= mount.ejected_at
 }
 
-// No cartridge is fetched ahead of its first pass's turn, or without one.
-pub spec fn are_fetched_as_needed(turns: [Turn], mounts: Int) -> Bool {
+// No cartridge is fetched before its first pass is given out, or without one.
+pub spec fn are_fetched_as_needed(placements: [Placement], mounts: Int) -> Bool {
   (every m in 0..mounts {
-    any turn in turns { turn.mount == m }
+    any placement in placements { placement.mount == m }
   })
-    and every j, turn in turns {
-      every m in 0..turn.mount {
-        any i in 0..j { turns[i].mount == m }
+    and every j, placement in placements {
+      every m in 0..placement.mount {
+        any i in 0..j { placements[i].mount == m }
       }
     }
 }
 
 // On a single drive, all that comes between two passes is any change of cartridge.
-pub spec fn follow_at_once(library: Library, turns: [Turn]) -> Bool {
+pub spec fn follow_at_once(library: Library, placements: [Placement]) -> Bool {
   to_load = library.arm.fetch_seconds.units + library.drive.load_seconds.units
   to_change = library.drive.unload_seconds.units + library.arm.return_seconds.units + to_load
-  every i, turn in turns {
-    turn.start
+  every i, placement in placements {
+    placement.start
       == if i == 0 {
         to_load
       } else {
-        turns[i - 1].end + if turn.mount == turns[i - 1].mount { 0 } else { to_change }
+        placements[i - 1].end
+          + if placement.mount == placements[i - 1].mount { 0 } else { to_change }
       }
   }
 }

@@ -6,30 +6,30 @@ import ./motion { Span }
 import ./read_order
 import ./restore { Customer, FileId, Priority, Restore }
 import ./robot
-import ./timetable { Mount, Pass, Timetable, Turn }
+import ./timetable { Mount, Booking, Timetable, Placement }
 
 // The fields are those of a Plan.
 pub data Timing {
   mounts: List<Mount>,
-  turns: List<Turn>,
+  placements: List<Placement>,
   read_times: List<List<Span>>,
   finishes: List<Millis?>,
 }
 
 // These are the times of this queue.
 pub spec fn Timing.is_for(self, library: Library, restore: Restore, queue: [Job]) -> Bool {
-  @turns.size == queue.size
+  @placements.size == queue.size
     and @read_times.size == queue.size
     and @finishes.size == restore.customers.size
-    and timetable.fill_their_mounts(library, @turns, @mounts)
+    and timetable.fill_their_mounts(library, @placements, @mounts)
     and timetable.drives_hold_one_at_a_time(library, @mounts)
     and (library.drives > 1
-      or (timetable.leave_no_idle_time(@mounts) and timetable.follow_at_once(library, @turns)))
+      or (timetable.leave_no_idle_time(@mounts) and timetable.follow_at_once(library, @placements)))
     and (every i, job in queue {
-      @mounts[@turns[i].mount].tape == job.tape
-        and follow_the_model(library, job, @turns[i], @read_times[i])
-        and are_in_turn_during(@read_times[i], @mounts[@turns[i].mount])
-        and every span in @read_times[i] { span.end <= @turns[i].end }
+      @mounts[@placements[i].mount].tape == job.tape
+        and follow_the_model(library, job, @placements[i], @read_times[i])
+        and are_in_turn_during(@read_times[i], @mounts[@placements[i].mount])
+        and every span in @read_times[i] { span.end <= @placements[i].end }
     })
     and every id, customer in restore.customers {
       is_finish(queue, @read_times, customer, @finishes[id])
@@ -39,13 +39,13 @@ pub spec fn Timing.is_for(self, library: Library, restore: Restore, queue: [Job]
 pub fn of(library: Library, restore: Restore, queue: [Job]) -> Timing {
   claim result.is_for(library, restore, queue)
 
-  passes =
-    queue.map(job => Pass { tape: job.tape, duration: read_order.duration(library, job.reads) })
-  Timetable { mounts, turns } = robot.schedule(library, passes)
-  read_times = List.filled_by(queue.size, i => time_reads(library, queue[i], turns[i]))
+  bookings =
+    queue.map(job => Booking { tape: job.tape, duration: read_order.duration(library, job.reads) })
+  Timetable { mounts, placements } = robot.schedule(library, bookings)
+  read_times = List.filled_by(queue.size, i => time_reads(library, queue[i], placements[i]))
   ends = file_ends(queue, read_times)
   finishes = restore.customers.map(customer => finish_of(customer, ends))
-  Timing { mounts, turns, read_times, finishes }
+  Timing { mounts, placements, read_times, finishes }
 }
 
 // It's the end of the customer's last read, or none if nothing is read for them.
@@ -97,19 +97,27 @@ pub spec fn are_in_turn_during(spans: [Span], mount: Mount) -> Bool {
 }
 
 // The reads and the rewind end exactly when the model has them.
-pub spec fn follow_the_model(library: Library, job: Job, turn: Turn, spans: [Span]) -> Bool {
-  model.are_read_times(library, job.extents(), spans, turn.start)
-    and turn.end == turn.start + model.pass(library, job.extents())
+pub spec fn follow_the_model(
+  library: Library,
+  job: Job,
+  placement: Placement,
+  spans: [Span],
+) -> Bool {
+  model.are_read_times(library, job.extents(), spans, placement.start)
+    and placement.end == placement.start + model.pass_time(library, job.extents())
 }
 
-fn time_reads(library: Library, job: Job, turn: Turn) -> List<Span> {
-  proved require turn.end == turn.start + read_order.duration(library, job.reads)
-  claim follow_the_model(library, job, turn, result)
-  claim every span in result { turn.start <= span.start <= span.end <= turn.end }
+fn time_reads(library: Library, job: Job, placement: Placement) -> List<Span> {
+  proved require placement.end == placement.start + read_order.duration(library, job.reads)
+  claim follow_the_model(library, job, placement, result)
+  claim every span in result { placement.start <= span.start <= span.end <= placement.end }
   claim every k in 1..result.size { result[k - 1].end <= result[k].start }
 
-  pass = motion.time_pass(library, read_order.extents(job.reads))
-  pass.reads.map(span => Span { start: turn.start + span.start, end: turn.start + span.end })
+  times = motion.time_pass(library, read_order.extents(job.reads))
+  times.reads.map(span => Span {
+    start: placement.start + span.start,
+    end: placement.start + span.end,
+  })
 }
 
 // When each file has been read.

@@ -54,9 +54,9 @@ spec fn passes_over(listed: Restore, labels: Set<Text>, job: Job) -> Bool {
 }
 
 proof fn each_mount_has_a_job(restore: Restore, plan: Plan) {
-  require timetable.are_fetched_as_needed(plan.turns, plan.mounts.size)
-  require plan.turns.size == plan.jobs.size and every i, job in plan.jobs {
-    job.is_sound(restore) and plan.mounts.get(plan.turns[i].mount)?.tape == job.tape
+  require timetable.are_fetched_as_needed(plan.placements, plan.mounts.size)
+  require plan.placements.size == plan.jobs.size and every i, job in plan.jobs {
+    job.is_sound(restore) and plan.mounts.get(plan.placements[i].mount)?.tape == job.tape
   }
 
   claim plan.loads_only_to_read()

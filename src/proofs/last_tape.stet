@@ -50,30 +50,30 @@ spec fn wants_the_most_urgent(restore: Restore, order: [Job], customer: Customer
   }
 }
 
-proof fn loads_follow_stays(library: Library, order: [Job], turns: [Turn], at: Int) {
-  require turns.size == order.size
+proof fn loads_follow_stays(library: Library, order: [Job], placements: [Placement], at: Int) {
+  require placements.size == order.size
     and 0 <= at < order.size
-    and timetable.follow_at_once(library, turns)
-  require every i, turn in turns {
-    turn.end == turn.start + model.pass(library, order[i].extents())
+    and timetable.follow_at_once(library, placements)
+  require every i, placement in placements {
+    placement.end == placement.start + model.pass_time(library, order[i].extents())
   }
 
-  require every i in 0..at { turns[i].mount != turns[i + 1].mount }
-  claim turns[at].start
+  require every i in 0..at { placements[i].mount != placements[i + 1].mount }
+  claim placements[at].start
     == order[..at].sum(job => stay(library, job))
       + library.arm.fetch_seconds.units
       + library.drive.load_seconds.units
 
-  if at > 0 { loads_follow_stays(library, order, turns, at - 1) }
+  if at > 0 { loads_follow_stays(library, order, placements, at - 1) }
 }
 
-proof fn turns_are_in_order(library: Library, turns: [Turn], i: Int, j: Int) {
-  require timetable.follow_at_once(library, turns)
-    and every turn in turns { turn.start <= turn.end }
-  require 0 <= i < j < turns.size
-  claim turns[i].end <= turns[j].start
+proof fn placements_are_in_order(library: Library, placements: [Placement], i: Int, j: Int) {
+  require timetable.follow_at_once(library, placements)
+    and every placement in placements { placement.start <= placement.end }
+  require 0 <= i < j < placements.size
+  claim placements[i].end <= placements[j].start
 
-  if i < j - 1 { turns_are_in_order(library, turns, i, j - 1) }
+  if i < j - 1 { placements_are_in_order(library, placements, i, j - 1) }
 }
 
 // The formula in `finish` is the time that the customer is given, in any order of the tapes.
@@ -93,8 +93,8 @@ proof fn finish_is_given(library: Library, restore: Restore, order: [Job], times
 
   customer = restore.customers[id]
   if order.find_last_where(job => job.priority == customer.priority) is some(last) {
-    loads_follow_stays(library, order, times.turns, last)
-    end = times.turns[last].start + wait_on(library, restore, order[last])
+    loads_follow_stays(library, order, times.placements, last)
+    end = times.placements[last].start + wait_on(library, restore, order[last])
 
     // The customer's last read is on the last urgent tape, and this is when it ends.
     prove end == finish(library, restore, order, customer.priority)
@@ -106,8 +106,8 @@ proof fn finish_is_given(library: Library, restore: Restore, order: [Job], times
       if customer.files.has(item.file) { times.read_times[last][k].end <= end }
     }
 
-    prove every i in 0..last { times.turns[i].end <= times.turns[last].start } by {
-      turns_are_in_order(library, times.turns, i, last)
+    prove every i in 0..last { times.placements[i].end <= times.placements[last].start } by {
+      placements_are_in_order(library, times.placements, i, last)
     }
 
     prove timing.is_finish(order, times.read_times, customer, times.finishes[id])
