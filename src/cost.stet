@@ -1,7 +1,7 @@
 // What a choice of copies costs one priority's customers and the drives, and when another is
 // better.
-import ./jobs { Job }
 import ./library { Library, Millis }
+import ./passes { Pass }
 import ./restore { Priority, Restore, has_no_repeats }
 import ./timing
 
@@ -9,14 +9,14 @@ part proofs/cost
 
 pub data Cost { wait: i128, drive_time: Millis }
 
-pub fn of(library: Library, restore: Restore, queue: [Job], priority: Priority) -> Cost {
+pub fn of(library: Library, restore: Restore, queue: [Pass], priority: Priority) -> Cost {
   claim timing.of(library, restore, queue) returns _
   claim result.wait == timing.total_wait(library, restore, queue, priority)
-  claim result.drive_time == jobs.drive_time(library, queue)
+  claim result.drive_time == passes.drive_time(library, queue)
 
   Cost {
     wait: timing.total_wait(library, restore, queue, priority),
-    drive_time: jobs.drive_time(library, queue),
+    drive_time: passes.drive_time(library, queue),
   }
 }
 
@@ -29,8 +29,8 @@ pub fn Cost.beats(self, other: Cost) -> Bool {
 pub fn pays(
   library: Library,
   restore: Restore,
-  queue: [Job],
-  rival: [Job],
+  queue: [Pass],
+  rival: [Pass],
   priority: Priority,
 ) -> Bool {
   of(library, restore, rival, priority).beats(of(library, restore, queue, priority))
@@ -66,25 +66,25 @@ spec fn wait_down_to(restore: Restore, finishes: [Millis?], priority: Int) -> In
 }
 
 // The rival saves drive time, and at least as much as it adds in waiting.
-pub fn is_worth_the_wait(library: Library, restore: Restore, queue: [Job], rival: [Job]) -> Bool {
+pub fn is_worth_the_wait(library: Library, restore: Restore, queue: [Pass], rival: [Pass]) -> Bool {
   claim if result {
-    jobs.drive_time(library, rival) < jobs.drive_time(library, queue)
+    passes.drive_time(library, rival) < passes.drive_time(library, queue)
   }
 
-  jobs.drive_time(library, rival) < jobs.drive_time(library, queue)
+  passes.drive_time(library, rival) < passes.drive_time(library, queue)
     and pays_for_its_wait(library, restore, queue, rival)
 }
 
 // The rival adds no more waiting than it saves in drive time. If it saves none, it adds none.
-pub fn pays_for_its_wait(library: Library, restore: Restore, queue: [Job], rival: [Job]) -> Bool {
+pub fn pays_for_its_wait(library: Library, restore: Restore, queue: [Pass], rival: [Pass]) -> Bool {
   claim result == adds_no_unpaid_wait(
     restore,
     timing.of(library, restore, queue).finishes,
     timing.of(library, restore, rival).finishes,
-    jobs.drive_time(library, queue) - jobs.drive_time(library, rival),
+    passes.drive_time(library, queue) - passes.drive_time(library, rival),
   )
 
-  saved = jobs.drive_time(library, queue) - jobs.drive_time(library, rival)
+  saved = passes.drive_time(library, queue) - passes.drive_time(library, rival)
   before = timing.of(library, restore, queue).finishes
   after = timing.of(library, restore, rival).finishes
   most_wait_added(restore, before, after) <= max(saved, 0)

@@ -1,8 +1,8 @@
 // Some of a restore's files, as a restore of their own. The searches depend on the order of files
 // and tapes, so those are numbered as they would be if nothing else had been requested.
 import ./choice { has_healthy_copy }
-import ./jobs { Job }
 import ./library { Library }
+import ./passes { Pass }
 import ./read_order
 import ./restore { Customer, FileCopy, FileId, Read, Restore, TapeId, has_no_repeats, is_same_copy }
 
@@ -18,24 +18,24 @@ pub spec fn Excerpt.is_of(self, whole: Restore, files: [FileId]) -> Bool {
     and @restore.is_cut_from(whole, files, @tapes)
 }
 
-// `jobs.is_complete`, for just these files.
+// `passes.is_complete`, for just these files.
 pub spec fn is_complete_for(
   library: Library,
   whole: Restore,
   files: [FileId],
-  queue: [Job],
+  queue: [Pass],
 ) -> Bool {
   (every id in files {
     whole.files.get(Int(id)) is some(file)
-      and jobs.times_read(queue, Int(id)) == Int(has_healthy_copy(file))
+      and passes.times_read(queue, Int(id)) == Int(has_healthy_copy(file))
   })
-    and (every job in queue {
-      job.is_sound(whole)
-        and read_order.is_no_slower_than_by_number(library, job.reads)
-        and every item in job.reads { files.has(item.file) }
+    and (every pass in queue {
+      pass.is_sound(whole)
+        and read_order.is_no_slower_than_by_number(library, pass.reads)
+        and every item in pass.reads { files.has(item.file) }
     })
-    and jobs.have_different_tapes(queue)
-    and jobs.are_in_priority_order(queue)
+    and passes.have_different_tapes(queue)
+    and passes.are_in_priority_order(queue)
 }
 
 // Keeps only these customers' requests for these files, which come in the order first requested.
@@ -48,22 +48,22 @@ pub fn Excerpt.new(whole: Restore, customers: [Customer], files: [FileId]) -> Ex
   Excerpt { restore: whole.cut_down(customers, files, tapes), files, tapes }
 }
 
-// The same jobs, with the whole restore's ids.
-pub fn Excerpt.in_whole(self, queue: [Job]) -> List<Job> {
-  proved require every job in queue { job.is_sound(@restore) }
-  claim @are_same_jobs(result, queue)
+// The same passes, with the whole restore's ids.
+pub fn Excerpt.in_whole(self, queue: [Pass]) -> List<Pass> {
+  proved require every pass in queue { pass.is_sound(@restore) }
+  claim @are_same_passes(result, queue)
 
-  queue.map(job => @job_in_whole(job))
+  queue.map(pass => @pass_in_whole(pass))
 }
 
-fn Excerpt.job_in_whole(self, job: Job) -> Job {
-  claim if job.is_sound(@restore) { @is_same_job(result, job) }
+fn Excerpt.pass_in_whole(self, pass: Pass) -> Pass {
+  claim if pass.is_sound(@restore) { @is_same_pass(result, pass) }
 
-  tape = @tapes[Int(job.tape)]
-  reads = job.reads.map(item => Read {
+  tape = @tapes[Int(pass.tape)]
+  reads = pass.reads.map(item => Read {
     file: @files[Int(item.file)],
     source: FileCopy { ..item.source, tape },
   })
 
-  Job { tape, priority: job.priority, reads }
+  Pass { tape, priority: pass.priority, reads }
 }

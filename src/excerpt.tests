@@ -23,11 +23,11 @@ test "files and tapes are numbered as if nothing else had been requested" {
   expect cut.files[1].copies.map(source => Int(source.tape)) == [0, 2]
 }
 
-test "an excerpt's jobs read the whole restore's copies" {
+test "an excerpt's passes read the whole restore's copies" {
   excerpt = only_bos()
   queue = excerpt.in_whole(selection.of(small_library(), excerpt.restore).queue)
-  expect queue.map(job => whole().tapes[job.tape]) == ["A", "B"]
-  expect queue.flat_map(job => job.reads) == [
+  expect queue.map(pass => whole().tapes[pass.tape]) == ["A", "B"]
+  expect queue.flat_map(pass => pass.reads) == [
     Read { file: FileId(2), source: whole().files[2].copies[1] },
     Read { file: FileId(1), source: whole().files[1].copies[0] },
   ]

@@ -60,9 +60,9 @@ pub fn restore_of(customers: [(Str, Int, Str)], catalog: [CatalogRow]) -> Restor
 pub fn planned(customers: [(Str, Int, Str)], catalog: [CatalogRow], drives: Positive = 1) -> Text {
   wanted = restore_of(customers, catalog)
   selection.of(small_library(drives), wanted).queue
-    .map(job => {
-      names = job.reads.map(item => wanted.files[item.file].name)
-      "{wanted.tapes[job.tape]}:{names.join("")}"
+    .map(pass => {
+      names = pass.reads.map(item => wanted.files[item.file].name)
+      "{wanted.tapes[pass.tape]}:{names.join("")}"
     })
     .join(" ")
 }

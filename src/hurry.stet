@@ -2,8 +2,8 @@
 // front of a tape that they share with less urgent ones. That costs winding, so it's only done
 // where they finish sooner for it.
 import ./forecast { Forecast, Level }
-import ./jobs { Job }
 import ./library { Library }
+import ./passes { Pass }
 import ./ranking
 import ./read_order { is_no_slower_than_by_number }
 import ./restore { Customer, Restore }
@@ -13,18 +13,18 @@ import ./tape_order
 // The priorities share this much.
 const search_work = 1_000_000
 
-// Only the order of the jobs of one priority changes, and of the reads within a job. `versions` has
-// each job as it would be if it were hurried.
-pub fn hurried(library: Library, restore: Restore, queue: [Job], versions: [Job]) -> List<Job> {
-  claim result.size == queue.size and jobs.are_in_priority_order(result)
-  claim every job in result { queue.has(job) or versions.has(job) }
-  claim if are_reorderings(versions, queue) and jobs.have_different_tapes(queue) {
-    jobs.have_different_tapes(result)
+// Only the order of the passes of one priority changes, and of the reads within a pass. `versions`
+// has each pass as it would be if it were hurried.
+pub fn hurried(library: Library, restore: Restore, queue: [Pass], versions: [Pass]) -> List<Pass> {
+  claim result.size == queue.size and passes.are_in_priority_order(result)
+  claim every pass in result { queue.has(pass) or versions.has(pass) }
+  claim if are_reorderings(versions, queue) and passes.have_different_tapes(queue) {
+    passes.have_different_tapes(result)
   }
 
   claim if are_reorderings(versions, queue) {
     every file: Int {
-      jobs.times_read(result, file) == jobs.times_read(queue, file)
+      passes.times_read(result, file) == passes.times_read(queue, file)
     }
   }
 
@@ -32,32 +32,32 @@ pub fn hurried(library: Library, restore: Restore, queue: [Job], versions: [Job]
   chosen =
     List.filled_by(queue.size, i => if changes.hurried.has(i) { versions[i] } else { queue[i] })
   prove if are_reorderings(versions, queue) { are_reorderings(chosen, queue) }
-  prove if are_reorderings(chosen, queue) and jobs.have_different_tapes(queue) {
-    jobs.have_different_tapes(chosen)
+  prove if are_reorderings(chosen, queue) and passes.have_different_tapes(queue) {
+    passes.have_different_tapes(chosen)
   }
 
   prove every file: Int {
     if are_reorderings(chosen, queue) {
-      jobs.times_read(chosen, file) == jobs.times_read(queue, file)
+      passes.times_read(chosen, file) == passes.times_read(queue, file)
     }
   } by {
     reads_as_often(chosen, queue, file)
   }
 
-  ranking.arranged(chosen, changes.order).sorted_by(job => job.priority)
+  ranking.arranged(chosen, changes.order).sorted_by(pass => pass.priority)
 }
 
-pub spec fn is_reordering(a: Job, b: Job) -> Bool {
+pub spec fn is_reordering(a: Pass, b: Pass) -> Bool {
   a.tape == b.tape and a.priority == b.priority and is_permutation(a.reads, b.reads)
 }
 
-pub spec fn are_reorderings(a: [Job], b: [Job]) -> Bool {
-  a.size == b.size and every i, job in a { is_reordering(job, b[i]) }
+pub spec fn are_reorderings(a: [Pass], b: [Pass]) -> Bool {
+  a.size == b.size and every i, pass in a { is_reordering(pass, b[i]) }
 }
 
-proof fn reads_as_often(a: [Job], b: [Job], file: Int) {
+proof fn reads_as_often(a: [Pass], b: [Pass], file: Int) {
   require are_reorderings(a, b)
-  claim jobs.times_read(a, file) == jobs.times_read(b, file)
+  claim passes.times_read(a, file) == passes.times_read(b, file)
 
   if a.size > 0 {
     reads_as_often(a[..a.size - 1], b[..b.size - 1], file)
@@ -65,35 +65,35 @@ proof fn reads_as_often(a: [Job], b: [Job], file: Int) {
   }
 }
 
-// A version has the job's reads, and breaks no rule that the job keeps.
-pub spec fn is_version(library: Library, version: Job, job: Job) -> Bool {
-  is_reordering(version, job)
-    and (version == job or is_no_slower_than_by_number(library, version.reads))
+// A version has the pass's reads, and breaks no rule that the pass keeps.
+pub spec fn is_version(library: Library, version: Pass, pass: Pass) -> Bool {
+  is_reordering(version, pass)
+    and (version == pass or is_no_slower_than_by_number(library, version.reads))
 }
 
-pub fn hurried_job(library: Library, restore: Restore, job: Job) -> Job {
-  claim is_version(library, result, job)
-  claim if restore.has_one_priority() and job.is_sound(restore) { result == job }
+pub fn hurried_pass(library: Library, restore: Restore, pass: Pass) -> Pass {
+  claim is_version(library, result, pass)
+  claim if restore.has_one_priority() and pass.is_sound(restore) { result == pass }
 
-  urgent = job.reads.filter(item => restore.files[item.file].priority == job.priority)
-  others = job.reads.filter(item => restore.files[item.file].priority != job.priority)
-  if others.is_empty() { return job }
-  reads = read_order.urgent_first(library, urgent, others) else return job
-  Job { ..job, reads }
+  urgent = pass.reads.filter(item => restore.files[item.file].priority == pass.priority)
+  others = pass.reads.filter(item => restore.files[item.file].priority != pass.priority)
+  if others.is_empty() { return pass }
+  reads = read_order.urgent_first(library, urgent, others) else return pass
+  Pass { ..pass, reads }
 }
 
-// The indexes of the jobs in the order to load them, and of those to hurry.
+// The indexes of the passes in the order to give them out, and of those to hurry.
 data Changes { order: List<Size> = [], hurried: Set<Size> = Set() }
 
-fn find_changes(library: Library, restore: Restore, queue: [Job], versions: [Job]) -> Changes {
+fn find_changes(library: Library, restore: Restore, queue: [Pass], versions: [Pass]) -> Changes {
   customers_at = restore.customers.group_by(customer => customer.priority)
-  priorities = Set.of(queue.map(job => job.priority))
+  priorities = Set.of(queue.map(pass => pass.priority))
   least_urgent = restore.asked_priorities().max()
   var ahead = Forecast.new(library), changes = Changes {}
-  for usual in queue.chunks_by(job => job.priority) {
+  for usual in queue.chunks_by(pass => pass.priority) {
     start = changes.order.size
     hurried = versions[start..start + usual.size]
-    customers = customers_at.get(usual[0].priority) else panic("a job's priority is a customer's")
+    customers = customers_at.get(usual[0].priority) else panic("a pass's priority is a customer's")
     level = ahead.level(customers, usual, hurried)
 
     // The least urgent customers have nobody's reads to wait out, so they keep the queue's order.
@@ -119,31 +119,31 @@ fn find_changes(library: Library, restore: Restore, queue: [Job], versions: [Job
 pub fn in_express_order(
   ahead: Forecast,
   customers: [Customer],
-  passes: [Job],
+  queue: [Pass],
   rounds: Int,
-) -> List<Job> {
-  claim is_permutation(result, passes)
+) -> List<Pass> {
+  claim is_permutation(result, queue)
 
   ranking.arranged(
-    passes,
-    tape_order.find(ahead.level(customers, passes, passes), search_work / rounds),
+    queue,
+    tape_order.find(ahead.level(customers, queue, queue), search_work / rounds),
   )
 }
 
 data Outcome { order: List<Size>, hurried: Set<Size>, total_wait: i128 }
 
-// Hurries the jobs that are worth it. The one that keeps the customers waiting longest is tried
+// Hurries the passes that are worth it. The one that keeps the customers waiting longest is tried
 // first, since hurrying another may gain nothing until that one has been hurried.
 fn outcome_of(level: Level, order: [Size]) -> Outcome {
   loads = level.loads(order)
   latest_first = order
-    .filter(job => loads[job].is_last)
-    .sorted_by(job => -loads[job].at - level.last_end(job, false))
+    .filter(pass => loads[pass].is_last)
+    .sorted_by(pass => -loads[pass].at - level.last_end(pass, false))
   var hurried = Set<Size>(), total_wait = level.total_wait(loads, _ => false)
-  for job in latest_first {
-    total = level.total_wait(loads, each => each == job or hurried.has(each))
+  for pass in latest_first {
+    total = level.total_wait(loads, each => each == pass or hurried.has(each))
     if total < total_wait {
-      hurried.add(job)
+      hurried.add(pass)
       total_wait = total
     }
   }

@@ -7,9 +7,9 @@ fn orders(drives: Int, urgent: Str, others: Str, catalog: [CatalogRow]) -> Text 
   library = small_library(drives)
   wanted = restore_of([("ann", 1, urgent), ("bo", 2, others)], catalog)
   var router = read_order.Router.new(library)
-  queue = jobs.queue(edit router, wanted, choice.choose_copies(library, wanted))
-  hurried(library, wanted, queue, queue.map(job => hurried_job(library, wanted, job)))
-    .map(job => job.reads.map(item => wanted.files[item.file].name).join(""))
+  queue = passes.queue(edit router, wanted, choice.choose_copies(library, wanted))
+  hurried(library, wanted, queue, queue.map(pass => hurried_pass(library, wanted, pass)))
+    .map(pass => pass.reads.map(item => wanted.files[item.file].name).join(""))
     .join(" ")
 }
 

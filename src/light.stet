@@ -2,14 +2,14 @@
 // moves their files to the loaded tapes that have the fewest bytes to read for less urgent files.
 import ./choice
 import ./cost
-import ./jobs { Job }
 import ./library { Library }
 import ./ordering
+import ./passes { Pass }
 import ./plain
 import ./restore { File, FileCopy, Priority, Read, Restore, TapeId }
 
 // The light choice doesn't save the most urgent customers more waiting than it adds in drive time.
-pub spec fn is_no_better(library: Library, restore: Restore, queue: [Job]) -> Bool {
+pub spec fn is_no_better(library: Library, restore: Restore, queue: [Pass]) -> Bool {
   first = queue.first() else return true
   rival = ordering.as_usual(library, restore, choose_copies(restore, queue, first.priority))
   gains_nothing(library, restore, queue, rival, first.priority)
@@ -19,8 +19,8 @@ pub spec fn is_no_better(library: Library, restore: Restore, queue: [Job]) -> Bo
 pub spec fn gains_nothing(
   library: Library,
   restore: Restore,
-  queue: [Job],
-  rival: [Job],
+  queue: [Pass],
+  rival: [Pass],
   priority: Priority,
 ) -> Bool {
   before = cost.of(library, restore, queue, priority)
@@ -33,18 +33,18 @@ spec fn is_lighter(
   restore: Restore,
   priority: Priority,
   a: FileCopy,
-  on_a: Job,
+  on_a: Pass,
   b: FileCopy,
-  on_b: Job,
+  on_b: Pass,
 ) -> Bool {
   (load_a, load_b) = (load(restore, on_a, priority), load(restore, on_b, priority))
   if load_a != load_b { return load_a < load_b }
   plain.comes_before(restore, a, b)
 }
 
-// The bytes that the job reads for files that are less urgent than this.
-spec fn load(restore: Restore, job: Job, priority: Priority) -> Int {
-  job.reads.sum(item => {
+// The bytes that the pass reads for files that are less urgent than this.
+spec fn load(restore: Restore, pass: Pass, priority: Priority) -> Int {
+  pass.reads.sum(item => {
     if restore.files.get(Int(item.file)) is some(file) and file.priority > priority {
       item.source.extent.size
     } else {
@@ -54,12 +54,12 @@ spec fn load(restore: Restore, job: Job, priority: Priority) -> Int {
 }
 
 // The read is from a loaded tape, and no healthy copy on one is lighter.
-spec fn is_lightest(restore: Restore, queue: [Job], priority: Priority, item: Read) -> Bool {
-  any job in queue {
-    job.tape == item.source.tape and every other in queue {
+spec fn is_lightest(restore: Restore, queue: [Pass], priority: Priority, item: Read) -> Bool {
+  any pass in queue {
+    pass.tape == item.source.tape and every other in queue {
       every source in restore.files[item.file].copies {
         if source.health == :healthy and source.tape == other.tape {
-          not is_lighter(restore, priority, source, other, item.source, job)
+          not is_lighter(restore, priority, source, other, item.source, pass)
         }
       }
     }
@@ -67,19 +67,19 @@ spec fn is_lightest(restore: Restore, queue: [Job], priority: Priority, item: Re
 }
 
 // The reads are a choice of copies, and add no tape to the queue.
-pub spec fn is_choice_among(restore: Restore, queue: [Job], reads: [Read]) -> Bool {
-  choice.is_whole(restore, reads) and jobs.has_tapes_for(queue, reads)
+pub spec fn is_choice_among(restore: Restore, queue: [Pass], reads: [Read]) -> Bool {
+  choice.is_whole(restore, reads) and passes.has_tapes_for(queue, reads)
 }
 
 // Starts from the queue's copies, and moves the files of this priority.
-pub fn choose_copies(restore: Restore, queue: [Job], priority: Priority) -> List<Read> {
-  claim if jobs.are_whole(restore, queue) { choice.is_whole(restore, result) }
-  claim if jobs.are_whole(restore, queue) { jobs.has_tapes_for(queue, result) }
+pub fn choose_copies(restore: Restore, queue: [Pass], priority: Priority) -> List<Read> {
+  claim if passes.are_whole(restore, queue) { choice.is_whole(restore, result) }
+  claim if passes.are_whole(restore, queue) { passes.has_tapes_for(queue, result) }
   claim every item in result {
-    restore.files[item.file].priority == priority or any job in queue { job.reads.has(item) }
+    restore.files[item.file].priority == priority or any pass in queue { pass.reads.has(item) }
   }
 
-  claim if jobs.have_different_tapes(queue) {
+  claim if passes.have_different_tapes(queue) {
     every item in result {
       if restore.files[item.file].priority == priority {
         is_lightest(restore, queue, priority, item)
@@ -87,19 +87,19 @@ pub fn choose_copies(restore: Restore, queue: [Job], priority: Priority) -> List
     }
   }
 
-  bytes_on = Map.of(queue, job => (job.tape, less_urgent_bytes(restore, job, priority)))
-  moved = jobs.reads_by_file(queue).map(item => {
+  bytes_on = Map.of(queue, pass => (pass.tape, less_urgent_bytes(restore, pass, priority)))
+  moved = passes.reads_by_file(queue).map(item => {
     file = restore.files[item.file]
     if file.priority != priority { return item }
     Read { ..item, source: lightest_copy(restore, bytes_on, file) }
   })
 
-  prove if jobs.have_different_tapes(queue) {
-    every job in queue { bytes_on.get(job.tape) == load(restore, job, priority) }
+  prove if passes.have_different_tapes(queue) {
+    every pass in queue { bytes_on.get(pass.tape) == load(restore, pass, priority) }
   }
 
   prove every tape, _ in bytes_on {
-    any job in queue { job.tape == tape }
+    any pass in queue { pass.tape == tape }
   }
 
   prove every item in moved {
@@ -112,13 +112,13 @@ pub fn choose_copies(restore: Restore, queue: [Job], priority: Priority) -> List
 }
 
 // Moves this priority's files off a spare tape, to the others that are loaded for that priority.
-pub fn put_back(restore: Restore, queue: [Job], priority: Priority, tape: TapeId) -> List<Read> {
-  claim if jobs.are_whole(restore, queue) { is_choice_among(restore, queue, result) }
-  claim result.size == jobs.reads_by_file(queue).size
-  claim if jobs.have_different_tapes(queue)
-      and every job in queue { job.is_sound(restore) and job.priority >= priority } {
-    other_urgent = queue.filter(job => job.priority == priority and job.tape != tape)
-    every i, item in jobs.reads_by_file(queue) {
+pub fn put_back(restore: Restore, queue: [Pass], priority: Priority, tape: TapeId) -> List<Read> {
+  claim if passes.are_whole(restore, queue) { is_choice_among(restore, queue, result) }
+  claim result.size == passes.reads_by_file(queue).size
+  claim if passes.have_different_tapes(queue)
+      and every pass in queue { pass.is_sound(restore) and pass.priority >= priority } {
+    other_urgent = queue.filter(pass => pass.priority == priority and pass.tape != tape)
+    every i, item in passes.reads_by_file(queue) {
       if item.source.tape == tape and restore.files[item.file].priority == priority {
         result[i].file == item.file and is_lightest(restore, other_urgent, priority, result[i])
       } else {
@@ -127,23 +127,28 @@ pub fn put_back(restore: Restore, queue: [Job], priority: Priority, tape: TapeId
     }
   }
 
-  others = queue.filter(job => job.priority == priority and job.tape != tape)
+  others = queue.filter(pass => pass.priority == priority and pass.tape != tape)
   gathered_on(restore, queue, priority, others)
 }
 
 // Starts from the queue's copies. Each file of this priority that isn't read from one of the kept
 // tapes moves to the lightest of them.
-pub fn gathered_on(restore: Restore, queue: [Job], priority: Priority, kept: [Job]) -> List<Read> {
-  claim if jobs.are_whole(restore, queue) { choice.is_whole(restore, result) }
-  claim if jobs.uses_tapes_of(kept, queue) and jobs.are_whole(restore, queue) {
-    jobs.has_tapes_for(queue, result)
+pub fn gathered_on(
+  restore: Restore,
+  queue: [Pass],
+  priority: Priority,
+  kept: [Pass],
+) -> List<Read> {
+  claim if passes.are_whole(restore, queue) { choice.is_whole(restore, result) }
+  claim if passes.uses_tapes_of(kept, queue) and passes.are_whole(restore, queue) {
+    passes.has_tapes_for(queue, result)
   }
 
-  claim result.size == jobs.reads_by_file(queue).size
-  claim if jobs.have_different_tapes(kept) {
-    every i, item in jobs.reads_by_file(queue) {
+  claim result.size == passes.reads_by_file(queue).size
+  claim if passes.have_different_tapes(kept) {
+    every i, item in passes.reads_by_file(queue) {
       if restore.files[item.file].priority == priority
-          and every job in kept { job.tape != item.source.tape } {
+          and every pass in kept { pass.tape != item.source.tape } {
         result[i].file == item.file and is_lightest(restore, kept, priority, result[i])
       } else {
         result[i] == item
@@ -151,16 +156,16 @@ pub fn gathered_on(restore: Restore, queue: [Job], priority: Priority, kept: [Jo
     }
   }
 
-  bytes_on = Map.of(kept, job => (job.tape, less_urgent_bytes(restore, job, priority)))
-  prove if jobs.have_different_tapes(kept) {
-    every job in kept { bytes_on.get(job.tape) == load(restore, job, priority) }
+  bytes_on = Map.of(kept, pass => (pass.tape, less_urgent_bytes(restore, pass, priority)))
+  prove if passes.have_different_tapes(kept) {
+    every pass in kept { bytes_on.get(pass.tape) == load(restore, pass, priority) }
   }
 
   prove every tape, _ in bytes_on {
-    any job in kept { job.tape == tape }
+    any pass in kept { pass.tape == tape }
   }
 
-  jobs.reads_by_file(queue).map(item => {
+  passes.reads_by_file(queue).map(item => {
     file = restore.files[item.file]
     if file.priority != priority or bytes_on.has(item.source.tape) { return item }
     Read { ..item, source: lightest_copy(restore, bytes_on, file) }
@@ -191,10 +196,10 @@ fn lightest_copy(restore: Restore, bytes_on: Map<TapeId, Int>, file: File) -> Fi
   }) else panic("one of these tapes has a healthy copy")
 }
 
-fn less_urgent_bytes(restore: Restore, job: Job, priority: Priority) -> Int {
-  claim result == load(restore, job, priority)
+fn less_urgent_bytes(restore: Restore, pass: Pass, priority: Priority) -> Int {
+  claim result == load(restore, pass, priority)
 
-  job.reads
+  pass.reads
     .filter(item => restore.files[item.file].priority > priority)
     .sum(item => Int(item.source.extent.size))
 }

@@ -2,10 +2,10 @@
 // as it adds in drive time, and puts spare tapes back on the same terms.
 import ./choice
 import ./cost { pays }
-import ./jobs { Job }
 import ./library { Library }
 import ./light
 import ./ordering { Orderer }
+import ./passes { Pass }
 import ./put_back { max_spare_tapes }
 import ./restore { Priority, Read, Restore }
 import ./spare
@@ -17,10 +17,10 @@ import ./urgency { is_no_worse }
 const max_priorities = 30
 const max_searched_reads = 200_000
 
-pub fn lightened(edit orderer: Orderer, queue: [Job]) -> List<Job> {
+pub fn lightened(edit orderer: Orderer, queue: [Pass]) -> List<Pass> {
   proved require orderer.is_final(queue)
   claim orderer.is_for(old orderer.library, old orderer.restore)
-  claim orderer.is_final(result) and jobs.uses_tapes_of(result, queue)
+  claim orderer.is_final(result) and passes.uses_tapes_of(result, queue)
   claim light.is_no_better(orderer.library, orderer.restore, result)
   claim spare.none_is_needless(orderer.library, orderer.restore, result, max_spare_tapes)
   claim is_no_worse(orderer.library, orderer.restore, queue, result)
@@ -39,10 +39,10 @@ pub fn lightened(edit orderer: Orderer, queue: [Job]) -> List<Job> {
   if best == first { first } else { for_most_urgent(edit orderer, best) }
 }
 
-fn for_most_urgent(edit orderer: Orderer, queue: [Job]) -> List<Job> {
+fn for_most_urgent(edit orderer: Orderer, queue: [Pass]) -> List<Pass> {
   proved require orderer.is_final(queue)
   claim orderer.is_for(old orderer.library, old orderer.restore)
-  claim orderer.is_final(result) and jobs.uses_tapes_of(result, queue)
+  claim orderer.is_final(result) and passes.uses_tapes_of(result, queue)
   claim light.is_no_better(orderer.library, orderer.restore, result)
   claim spare.none_is_needless(orderer.library, orderer.restore, result, max_spare_tapes)
   claim is_no_worse(orderer.library, orderer.restore, queue, result)
@@ -57,7 +57,7 @@ fn for_most_urgent(edit orderer: Orderer, queue: [Job]) -> List<Job> {
   var best = copy queue, search = put_back.Search.new()
   var least = cost.of(orderer.library, orderer.restore, queue, priority)
   loop {
-    invariant orderer.is_final(best) and jobs.uses_tapes_of(best, queue)
+    invariant orderer.is_final(best) and passes.uses_tapes_of(best, queue)
     invariant best.size > 0 and best[0].priority == priority
     invariant is_no_worse(orderer.library, orderer.restore, queue, best)
     invariant best == queue or is_worth_it(orderer.library, orderer.restore, queue, best, priority)
@@ -75,7 +75,7 @@ fn for_most_urgent(edit orderer: Orderer, queue: [Job]) -> List<Job> {
     }
 
     least = cost.of(orderer.library, orderer.restore, rival, priority)
-    proof jobs.begin_alike(orderer.library, orderer.restore, best, rival)
+    proof passes.begin_alike(orderer.library, orderer.restore, best, rival)
     prove urgency.brings_none_above(best, rival, priority)
     proof urgency.gain_for_first_is_no_worse(orderer.library, orderer.restore, best, rival)
     proof urgency.no_worse_twice(orderer.library, orderer.restore, queue, best, rival)
@@ -86,8 +86,8 @@ fn for_most_urgent(edit orderer: Orderer, queue: [Job]) -> List<Job> {
 spec fn is_worth_it(
   library: Library,
   restore: Restore,
-  queue: [Job],
-  rival: [Job],
+  queue: [Pass],
+  rival: [Pass],
   priority: Priority,
 ) -> Bool {
   before = cost.of(library, restore, queue, priority)
@@ -96,10 +96,10 @@ spec fn is_worth_it(
 }
 
 // The priorities between the first and the last that's read, if they have a file that could move.
-fn in_between(restore: Restore, queue: [Job]) -> List<Priority> {
-  loaded = Set.of(queue.map(job => job.tape))
+fn in_between(restore: Restore, queue: [Pass]) -> List<Priority> {
+  loaded = Set.of(queue.map(pass => pass.tape))
   var can_move = Map<Priority, Bool>()
-  for item in jobs.reads_by_file(queue) {
+  for item in passes.reads_by_file(queue) {
     file = restore.files[item.file]
     has_choice = file.healthy_copies().count(source => loaded.has(source.tape)) > 1
     can_move[file.priority] = has_choice or can_move.get(file.priority) == true
@@ -110,15 +110,15 @@ fn in_between(restore: Restore, queue: [Job]) -> List<Priority> {
   priorities[1..priorities.size - 1].filter(priority => can_move[priority])
 }
 
-fn for_in_between(edit orderer: Orderer, queue: [Job], priority: Priority) -> List<Job> {
+fn for_in_between(edit orderer: Orderer, queue: [Pass], priority: Priority) -> List<Pass> {
   proved require orderer.is_final(queue)
   claim orderer.is_for(old orderer.library, old orderer.restore)
-  claim orderer.is_final(result) and jobs.uses_tapes_of(result, queue)
+  claim orderer.is_final(result) and passes.uses_tapes_of(result, queue)
   claim result == queue
     or delays_nobody_above(orderer.library, orderer.restore, queue, result, priority)
   claim is_no_worse(orderer.library, orderer.restore, queue, result)
 
-  reads = jobs.reads_by_file(queue)
+  reads = passes.reads_by_file(queue)
   moved = light.choose_copies(orderer.restore, queue, priority)
   if moved == reads { return queue }
   if tried(edit orderer, queue, moved, priority) is some(better) { return better }
@@ -131,19 +131,19 @@ fn for_in_between(edit orderer: Orderer, queue: [Job], priority: Priority) -> Li
 // Undoes the moves that add to a more urgent tape, which are the likeliest to delay somebody.
 fn off_more_urgent_tapes(
   restore: Restore,
-  queue: [Job],
+  queue: [Pass],
   moved: [Read],
   priority: Priority,
 ) -> List<Read> {
-  proved require jobs.are_whole(restore, queue)
-  proved require choice.is_whole(restore, moved) and jobs.has_tapes_for(queue, moved)
-  claim choice.is_whole(restore, result) and jobs.has_tapes_for(queue, result)
+  proved require passes.are_whole(restore, queue)
+  proved require choice.is_whole(restore, moved) and passes.has_tapes_for(queue, moved)
+  claim choice.is_whole(restore, result) and passes.has_tapes_for(queue, result)
   claim if moves_none_above(restore, queue, moved, priority) {
     moves_none_above(restore, queue, result, priority)
   }
 
-  more_urgent = Set.of(queue.filter(job => job.priority < priority).map(job => job.tape))
-  unmoved = Map.of(jobs.reads_by_file(queue), item => (item.file, item))
+  more_urgent = Set.of(queue.filter(pass => pass.priority < priority).map(pass => pass.tape))
+  unmoved = Map.of(passes.reads_by_file(queue), item => (item.file, item))
   moved.map(item => {
     source = if more_urgent.has(item.source.tape) { unmoved[item.file].source } else { item.source }
     Read { ..item, source }
@@ -153,25 +153,25 @@ fn off_more_urgent_tapes(
 // Each more urgent file is read from a tape that the queue loads in time for it.
 spec fn moves_none_above(
   restore: Restore,
-  queue: [Job],
+  queue: [Pass],
   reads: [Read],
   priority: Priority,
 ) -> Bool {
   every item in reads {
     restore.files.get(Int(item.file)) is some(file)
-      and (file.priority >= priority or jobs.loads_for(queue, item.source.tape, file.priority))
+      and (file.priority >= priority or passes.loads_for(queue, item.source.tape, file.priority))
   }
 }
 
-// Returns the jobs for these reads, if they pay for this priority and delay nobody more urgent.
-fn tried(edit orderer: Orderer, queue: [Job], reads: [Read], priority: Priority) -> List<Job>? {
+// Returns the passes for these reads, if they pay for this priority and delay nobody more urgent.
+fn tried(edit orderer: Orderer, queue: [Pass], reads: [Read], priority: Priority) -> List<Pass>? {
   proved require choice.is_whole(orderer.restore, reads)
   proved require moves_none_above(orderer.restore, queue, reads, priority)
   claim orderer.is_for(old orderer.library, old orderer.restore)
   claim if result is some(rival) {
     orderer.is_final(rival)
-      and (every job in rival {
-        any item in reads { item.source.tape == job.tape }
+      and (every pass in rival {
+        any item in reads { item.source.tape == pass.tape }
       })
       and delays_nobody_above(orderer.library, orderer.restore, queue, rival, priority)
       and is_no_worse(orderer.library, orderer.restore, queue, rival)
@@ -188,8 +188,8 @@ fn tried(edit orderer: Orderer, queue: [Job], reads: [Read], priority: Priority)
 fn delays_nobody_above(
   library: Library,
   restore: Restore,
-  queue: [Job],
-  rival: [Job],
+  queue: [Pass],
+  rival: [Pass],
   priority: Priority,
 ) -> Bool {
   claim result == urgency.delays_nobody_above(

@@ -1,22 +1,22 @@
 // Sets of loaded tapes that share files. The plain choice goes by their labels, which say nothing
 // of which tape is worn, so here a set is held to its plain choice under any order of them.
-import ./jobs { Job }
 import ./library { Library, Millis }
+import ./passes { Pass }
 import ./plain
 import ./read_order { Router }
 import ./restore { Read, Restore, TapeId }
 import ./sharing
 
 // No set of two or three tapes takes more drive time than it would with any of its plain choices.
-pub spec fn are_no_slower_than_plain(library: Library, restore: Restore, queue: [Job]) -> Bool {
+pub spec fn are_no_slower_than_plain(library: Library, restore: Restore, queue: [Pass]) -> Bool {
   every set in sharing.sets(restore, queue) { is_no_slower(library, restore, set) }
 }
 
-spec fn is_no_slower(library: Library, restore: Restore, set: [Job]) -> Bool {
+spec fn is_no_slower(library: Library, restore: Restore, set: [Pass]) -> Bool {
   opaque
-  every order: List<Job> {
+  every order: List<Pass> {
     if 2 <= set.size <= 3 and is_permutation(order, set) {
-      jobs.drive_time(library, set) <= time_to_read(library, plain_choice(restore, order))
+      passes.drive_time(library, set) <= time_to_read(library, plain_choice(restore, order))
     }
   }
 }
@@ -27,7 +27,7 @@ spec fn time_to_read(library: Library, tapes: [List<Read>]) -> Int {
 
 // Searches side by side all the tapes that `quicker_choice` will time, for any queue of these
 // tapes.
-pub fn search_ahead(edit router: Router, restore: Restore, queue: [Job]) {
+pub fn search_ahead(edit router: Router, restore: Restore, queue: [Pass]) {
   claim router.library == old router.library
 
   orders = sharing.sets(restore, queue).flat_map(set => orders_to_try(restore, set))
@@ -39,10 +39,10 @@ pub fn search_ahead(edit router: Router, restore: Restore, queue: [Job]) {
 pub fn quicker_choice(
   router: Router,
   restore: Restore,
-  queue: [Job],
+  queue: [Pass],
   delay_weight: Int = 1,
 ) -> List<Read>? {
-  proved require jobs.are_whole(restore, queue)
+  proved require passes.are_whole(restore, queue)
   claim if result is none and delay_weight == 1 {
     are_no_slower_than_plain(router.library, restore, queue)
   }
@@ -55,13 +55,13 @@ pub fn quicker_choice(
   reordered(restore, queue, better.flat_map(order => order))
 }
 
-// The queue's copies, but with the plain choice for the jobs in `order`, which are whole sets.
-fn reordered(restore: Restore, queue: [Job], order: [Job]) -> List<Read> {
-  proved require jobs.are_whole(restore, queue) and every job in order { queue.has(job) }
+// The queue's copies, but with the plain choice for the passes in `order`, which are whole sets.
+fn reordered(restore: Restore, queue: [Pass], order: [Pass]) -> List<Read> {
+  proved require passes.are_whole(restore, queue) and every pass in order { queue.has(pass) }
   claim plain.is_choice_for(restore, queue, result)
 
   moved = Map.of(plain.in_order(restore, order), item => (item.file, item.source))
-  reads = jobs.reads_by_file(queue)
+  reads = passes.reads_by_file(queue)
   prove every item in reads {
     Int(item.file) < restore.files.size
       and plain.is_usable(queue, restore.files[item.file], item.source)
@@ -74,9 +74,9 @@ fn reordered(restore: Restore, queue: [Job], order: [Job]) -> List<Read> {
   reads.map(item => Read { ..item, source: moved.get(item.file) else item.source })
 }
 
-fn quicker_order(router: Router, restore: Restore, set: [Job], delay_weight: Int) -> List<Job>? {
+fn quicker_order(router: Router, restore: Restore, set: [Pass], delay_weight: Int) -> List<Pass>? {
   claim if result is some(order) {
-    every job in order { set.has(job) }
+    every pass in order { set.has(pass) }
   }
 
   claim if result is none and delay_weight == 1 { is_no_slower(router.library, restore, set) }
@@ -84,10 +84,10 @@ fn quicker_order(router: Router, restore: Restore, set: [Job], delay_weight: Int
   orders = orders_to_try(restore, set)
   times = orders.map(order => weighted_time(router, restore, order, delay_weight))
   best = try times.find_min_by(time => time)
-  if times[best] < jobs.drive_time(router.library, set) { orders[best] } else { none }
+  if times[best] < passes.drive_time(router.library, set) { orders[best] } else { none }
 }
 
-fn weighted_time(router: Router, restore: Restore, order: [Job], delay_weight: Int) -> Millis {
+fn weighted_time(router: Router, restore: Restore, order: [Pass], delay_weight: Int) -> Millis {
   claim if delay_weight == 1 {
     result == time_to_read(router.library, plain_choice(restore, order))
   }
@@ -98,17 +98,17 @@ fn weighted_time(router: Router, restore: Restore, order: [Job], delay_weight: I
 }
 
 // How much longer the routes take, on just the tapes where they do.
-fn added_time(library: Library, set: [Job], routes: [List<Read>]) -> Millis {
-  before = Map.of(set, job => (job.tape, read_order.duration(library, job.reads)))
+fn added_time(library: Library, set: [Pass], routes: [List<Read>]) -> Millis {
+  before = Map.of(set, pass => (pass.tape, read_order.duration(library, pass.reads)))
   routes.sum(route => max(read_order.duration(library, route) - before[route[0].source.tape], 0))
 }
 
-fn orders_to_try(restore: Restore, set: [Job]) -> List<List<Job>> {
+fn orders_to_try(restore: Restore, set: [Pass]) -> List<List<Pass>> {
   claim every order in result {
-    every job in order { set.has(job) }
+    every pass in order { set.has(pass) }
   }
 
-  claim every order: List<Job> {
+  claim every order: List<Pass> {
     if 2 <= set.size <= 3 and is_permutation(order, set) { result.has(order) }
   }
 
@@ -125,11 +125,11 @@ data Tally { listed: Int = 0, damaged: Int = 0, only_here: Int = 0 }
 
 // A larger set has too many orders. One guess begins with the least worn tapes, which leave the
 // least for others. The second begins with those that the most files need, as they run anyway.
-fn likely_orders(restore: Restore, set: [Job]) -> List<List<Job>> {
+fn likely_orders(restore: Restore, set: [Pass]) -> List<List<Pass>> {
   claim every order in result { is_permutation(order, set) }
 
-  var tallies = Map<TapeId, Tally>.of(set, job => (job.tape, Tally {}))
-  for item in jobs.reads_by_file(set) {
+  var tallies = Map<TapeId, Tally>.of(set, pass => (pass.tape, Tally {}))
+  for item in passes.reads_by_file(set) {
     copies = restore.files[item.file].copies.filter(source => tallies.has(source.tape))
     for source in copies {
       tallies[source.tape].listed += 1
@@ -141,14 +141,14 @@ fn likely_orders(restore: Restore, set: [Job]) -> List<List<Job>> {
     }
   }
 
-  by_label = set.sorted_by(job => restore.tapes[job.tape][..])
+  by_label = set.sorted_by(pass => restore.tapes[pass.tape][..])
   [
-    by_label.sorted_by(job => F64(tallies[job.tape].damaged) / F64(tallies[job.tape].listed)),
-    by_label.sorted_by(job => -tallies[job.tape].only_here),
+    by_label.sorted_by(pass => F64(tallies[pass.tape].damaged) / F64(tallies[pass.tape].listed)),
+    by_label.sorted_by(pass => -tallies[pass.tape].only_here),
   ]
 }
 
 // Each tape's reads, if the set's labels were in this order.
-fn plain_choice(restore: Restore, order: [Job]) -> List<List<Read>> {
+fn plain_choice(restore: Restore, order: [Pass]) -> List<List<Read>> {
   plain.in_order(restore, order).group_by(item => item.source.tape).values()
 }

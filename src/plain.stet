@@ -1,19 +1,19 @@
 // The plain choice of copies, which any other is held to. Each file comes from the first loaded
 // tape, by label, that has a healthy copy, and from the lowest-numbered one there.
 import ./choice
-import ./jobs { Job }
 import ./needs { Needs }
+import ./passes { Pass }
 import ./restore { File, FileCopy, FileId, Priority, Read, Restore, TapeId }
 
 // The copy is healthy, and its tape is loaded for this file's priority or a more urgent one.
-pub spec fn is_usable(queue: [Job], file: File, source: FileCopy) -> Bool {
+pub spec fn is_usable(queue: [Pass], file: File, source: FileCopy) -> Bool {
   file.copies.has(source)
     and source.health == :healthy
-    and any job in queue { job.tape == source.tape and job.priority <= file.priority }
+    and any pass in queue { pass.tape == source.tape and pass.priority <= file.priority }
 }
 
 // The reads are a whole choice of copies, each of which is usable in the queue.
-pub spec fn is_choice_for(restore: Restore, queue: [Job], reads: [Read]) -> Bool {
+pub spec fn is_choice_for(restore: Restore, queue: [Pass], reads: [Read]) -> Bool {
   choice.is_whole(restore, reads)
     and every item in reads { is_usable(queue, restore.files[item.file], item.source) }
 }
@@ -25,16 +25,16 @@ pub spec fn comes_before(restore: Restore, a: FileCopy, b: FileCopy) -> Bool {
 }
 
 // A queue that reads a file has a usable copy of it.
-pub proof fn has_usable_copy(restore: Restore, queue: [Job], id: Int) {
-  require every job in queue { job.is_sound(restore) }
-  require 0 <= id < restore.files.size and jobs.times_read(queue, id) > 0
+pub proof fn has_usable_copy(restore: Restore, queue: [Pass], id: Int) {
+  require every pass in queue { pass.is_sound(restore) }
+  require 0 <= id < restore.files.size and passes.times_read(queue, id) > 0
   claim any source in restore.files[id].copies { is_usable(queue, restore.files[id], source) }
 }
 
 // Chooses among the tapes of this queue. With several priorities, a file passes over a tape that's
 // loaded only for less urgent ones.
-pub fn choose_copies(restore: Restore, queue: [Job]) -> List<Read> {
-  proved require jobs.have_different_tapes(queue)
+pub fn choose_copies(restore: Restore, queue: [Pass]) -> List<Read> {
+  proved require passes.have_different_tapes(queue)
   claim every item in result {
     Int(item.file) < restore.files.size and is_usable(queue, restore.files[item.file], item.source)
   }
@@ -52,7 +52,7 @@ pub fn choose_copies(restore: Restore, queue: [Job]) -> List<Read> {
       == Int(any source in file.copies { is_usable(queue, file, source) })
   }
 
-  loaded_for = Map.of(queue, job => (job.tape, job.priority))
+  loaded_for = Map.of(queue, pass => (pass.tape, pass.priority))
   var reads = List<Read>()
   for at, file in restore.files {
     invariant every id, each in restore.files {
@@ -69,7 +69,7 @@ pub fn choose_copies(restore: Restore, queue: [Job]) -> List<Read> {
 }
 
 // No usable copy is on an earlier tape, or has a lower number on the same one.
-spec fn is_first_in(order: [Job], file: File, first: FileCopy) -> Bool {
+spec fn is_first_in(order: [Pass], file: File, first: FileCopy) -> Bool {
   every other in file.copies {
     every i, a in order {
       every j, b in order {
@@ -81,26 +81,26 @@ spec fn is_first_in(order: [Job], file: File, first: FileCopy) -> Bool {
   }
 }
 
-// The plain choice for the files that these jobs read, if their tapes' labels were in this order.
-pub fn in_order(restore: Restore, order: [Job]) -> List<Read> {
-  claim result.map(item => item.file) == jobs.reads_by_file(order).map(item => item.file)
+// The plain choice for the files that these passes read, if their tapes' labels were in this order.
+pub fn in_order(restore: Restore, order: [Pass]) -> List<Read> {
+  claim result.map(item => item.file) == passes.reads_by_file(order).map(item => item.file)
   claim every item in result {
     Int(item.file) < restore.files.size and is_usable(order, restore.files[item.file], item.source)
   }
 
-  claim if jobs.have_different_tapes(order) {
+  claim if passes.have_different_tapes(order) {
     every item in result { is_first_in(order, restore.files[item.file], item.source) }
   }
 
-  loaded_for = Map.of(order, job => (job.tape, job.priority))
+  loaded_for = Map.of(order, pass => (pass.tape, pass.priority))
   place_of = Map.of_pairs(List.filled_by(order.size, place => (order[place].tape, Int(place))))
-  prove if jobs.have_different_tapes(order) {
-    every place, job in order {
-      loaded_for.get(job.tape) == job.priority and place_of.get(job.tape) == place
+  prove if passes.have_different_tapes(order) {
+    every place, pass in order {
+      loaded_for.get(pass.tape) == pass.priority and place_of.get(pass.tape) == place
     }
   }
 
-  jobs.reads_by_file(order).map(item => {
+  passes.reads_by_file(order).map(item => {
     Read { ..item, source: first_copy(loaded_for, place_of, restore.files[item.file]) }
   })
 }
@@ -114,5 +114,5 @@ fn first_copy(loaded_for: Needs, place_of: Map<TapeId, Int>, file: File) -> File
   }
 
   needs.copies_in_time(loaded_for, file).min_by(source => (place_of[source.tape], source.number))
-    else panic("one of the jobs reads this file")
+    else panic("one of the passes reads this file")
 }

@@ -2,12 +2,12 @@
 // plan. Some of the rules in NOTES.md are only tested, and README.md says which.
 import ./choice { has_healthy_copy }
 import ./cost
-import ./jobs { Job }
 import ./last_tape
 import ./library { Library, Millis }
 import ./light
 import ./mirrors
 import ./motion { Span }
+import ./passes { Pass }
 import ./plain
 import ./read_order
 import ./restore { FileId, Priority, Restore, is_passed_over }
@@ -21,10 +21,10 @@ import ./urgency
 part proofs/avoiding
 
 pub data Plan {
-  jobs: List<Job>,               // the passes, in the order that they're given out
+  passes: List<Pass>,            // in the order that they're given out
   mounts: List<Mount>,           // in the order that they're fetched
-  placements: List<Placement>,   // one for each job
-  read_times: List<List<Span>>,  // one for each read of each job
+  placements: List<Placement>,   // one for each pass
+  read_times: List<List<Span>>,  // one for each read of each pass
   finishes: List<Millis?>,       // one for each customer, or none if nothing is read for them
   unavailable: List<FileId>,
 }
@@ -32,16 +32,16 @@ pub data Plan {
 pub fn make(library: Library, restore: Restore) -> Plan {
   // A file with a healthy copy is read once. Any other is listed once as unavailable.
   claim every id, file in restore.files {
-    jobs.times_read(result.jobs, id) == Int(has_healthy_copy(file))
+    passes.times_read(result.passes, id) == Int(has_healthy_copy(file))
       and result.unavailable.count(each => Int(each) == id) == Int(not has_healthy_copy(file))
   }
 
-  claim every job in result.jobs { job.is_sound(restore) }
+  claim every pass in result.passes { pass.is_sound(restore) }
 
   // A cartridge has only one mount, so it's never in two drives.
-  claim jobs.have_different_tapes(result.jobs) and result.mounts.size == result.jobs.size
-  claim result.placements.size == result.jobs.size and every i, mount in result.mounts {
-    mount.tape == result.jobs[i].tape
+  claim passes.have_different_tapes(result.passes) and result.mounts.size == result.passes.size
+  claim result.placements.size == result.passes.size and every i, mount in result.mounts {
+    mount.tape == result.passes[i].tape
       and result.placements[i].mount == i
       and result.placements[i].start == mount.loaded_at
   }
@@ -49,79 +49,80 @@ pub fn make(library: Library, restore: Restore) -> Plan {
   claim timetable.drives_hold_one_at_a_time(library, result.mounts)
   claim timetable.arm_carries_one_at_a_time(result.mounts)
   claim every i, mount in result.mounts {
-    mount.has_time_for(library, read_order.duration(library, result.jobs[i].reads))
+    mount.has_time_for(library, read_order.duration(library, result.passes[i].reads))
   }
 
   claim if library.drives == 1 { timetable.leave_no_idle_time(result.mounts) }
-  claim every job in result.jobs { read_order.is_no_slower_than_by_number(library, job.reads) }
+  claim every pass in result.passes { read_order.is_no_slower_than_by_number(library, pass.reads) }
 
   // With one priority, the plain choice among the plan's own tapes is never quicker.
   claim if restore.has_one_priority() {
-    jobs.drive_time(library, result.jobs)
-      <= jobs.time_to_read(library, restore, plain.choose_copies(restore, result.jobs))
+    passes.drive_time(library, result.passes)
+      <= passes.time_to_read(library, restore, plain.choose_copies(restore, result.passes))
   }
 
   // If everyone who asks has one priority, nor is that of any two or three mirrors, whatever the
   // order of their labels.
   claim if not restore.has_several_priorities() {
-    mirrors.are_no_slower_than_plain(library, restore, result.jobs)
+    mirrors.are_no_slower_than_plain(library, restore, result.passes)
   }
 
   // With several, trying other orders of labels adds no more waiting than it saves in drive time.
   claim if restore.has_several_priorities() {
     yardstick = selection.yardstick(library, restore)
-    saved = jobs.drive_time(library, yardstick) - jobs.drive_time(library, result.jobs)
+    saved = passes.drive_time(library, yardstick) - passes.drive_time(library, result.passes)
     before = timing.of(library, restore, yardstick).finishes
     cost.adds_no_unpaid_wait(restore, before, result.finishes, saved)
   }
 
   // The light choice never saves more urgent waiting than it adds in drive time.
-  claim if restore.has_several_priorities() { light.is_no_better(library, restore, result.jobs) }
+  claim if restore.has_several_priorities() { light.is_no_better(library, restore, result.passes) }
 
   // Nor does putting back one spare tape, in the plan or its light choice, if each has at most 20.
   claim if restore.has_several_priorities() {
-    spare.none_is_needless(library, restore, result.jobs, 20)
+    spare.none_is_needless(library, restore, result.passes, 20)
   }
 
   // Neither saving drive time nor serving urgent files sooner adds a tape.
-  claim selection.adds_no_tape(choice.choose_copies(library, restore), result.jobs)
+  claim selection.adds_no_tape(choice.choose_copies(library, restore), result.passes)
 
   // A tape is only loaded before it's due if that serves urgent customers sooner than the draft, in
   // which every tape is due.
   claim urgency.are_due(restore, selection.of(library, restore).draft)
   claim if timing.of(library, restore, selection.of(library, restore).draft) returns drafted {
-    urgency.is_justified(restore, result.jobs, result.finishes, drafted.finishes)
+    urgency.is_justified(restore, result.passes, result.finishes, drafted.finishes)
   }
 
-  claim if restore.has_one_priority() { urgency.are_due(restore, result.jobs) }
+  claim if restore.has_one_priority() { urgency.are_due(restore, result.passes) }
 
-  claim jobs.are_in_priority_order(result.jobs) and timetable.are_fetched_in_order(result.mounts)
+  claim passes.are_in_priority_order(result.passes)
+    and timetable.are_fetched_in_order(result.mounts)
 
   // So whoever waits for a tape, each tape ahead of it has a customer who's at least as urgent.
-  claim jobs.let_nobody_jump(restore, result.jobs)
+  claim passes.let_nobody_jump(restore, result.passes)
 
   // With one drive, no other order of the most urgent customer's tapes finishes them sooner.
   claim if library.drives == 1 and restore.has_several_priorities() {
     every id in 0..restore.customers.size {
-      if last_tape.is_alone_in_front(restore, result.jobs, id) {
-        last_tape.no_order_is_sooner(library, restore, result.jobs, result.finishes, id)
+      if last_tape.is_alone_in_front(restore, result.passes, id) {
+        last_tape.no_order_is_sooner(library, restore, result.passes, result.finishes, id)
       }
     }
   }
 
-  claim result.read_times.size == result.jobs.size
+  claim result.read_times.size == result.passes.size
   claim every i, spans in result.read_times {
-    spans.size == result.jobs[i].reads.size and are_in_turn_during(spans, result.mounts[i])
+    spans.size == result.passes[i].reads.size and are_in_turn_during(spans, result.mounts[i])
   }
 
   claim every i, spans in result.read_times {
-    timing.follow_the_model(library, result.jobs[i], result.placements[i], spans)
+    timing.follow_the_model(library, result.passes[i], result.placements[i], spans)
   }
 
   claim result.finishes.size == restore.customers.size
   claim every id, customer in restore.customers {
-    every i, job in result.jobs {
-      every k, item in job.reads {
+    every i, pass in result.passes {
+      every k, item in pass.reads {
         if customer.files.has(item.file) {
           result.finishes[id] is some(finish) and finish >= result.read_times[i][k].end
         }
@@ -130,11 +131,11 @@ pub fn make(library: Library, restore: Restore) -> Plan {
   }
 
   claim every id, customer in restore.customers {
-    timing.is_finish(result.jobs, result.read_times, customer, result.finishes[id])
+    timing.is_finish(result.passes, result.read_times, customer, result.finishes[id])
   }
 
   queue = selection.of(library, restore).queue
-  proof jobs.priority_order_is_fair(restore, queue)
+  proof passes.priority_order_is_fair(restore, queue)
   times = timing.of(library, restore, queue)
   proof last_tape.settled_is_soonest(library, restore, queue, times)
   spec draft = selection.of(library, restore).draft
@@ -148,7 +149,7 @@ pub fn make(library: Library, restore: Restore) -> Plan {
 
   Timing { mounts, placements, read_times, finishes } = times
   Plan {
-    jobs: queue,
+    passes: queue,
     mounts,
     placements,
     read_times,
@@ -161,16 +162,17 @@ pub fn make(library: Library, restore: Restore) -> Plan {
 pub fn make_express(library: Library, restore: Restore, express: Priority) -> Plan {
   // However many rounds there are, a file with a healthy copy is read once, from a healthy copy.
   claim every id, file in restore.files {
-    jobs.times_read(result.jobs, id) == Int(has_healthy_copy(file))
+    passes.times_read(result.passes, id) == Int(has_healthy_copy(file))
       and result.unavailable.count(each => Int(each) == id) == Int(not has_healthy_copy(file))
   }
 
-  claim every job in result.jobs {
-    job.is_sound(restore) and read_order.is_no_slower_than_by_number(library, job.reads)
+  claim every pass in result.passes {
+    pass.is_sound(restore) and read_order.is_no_slower_than_by_number(library, pass.reads)
   }
 
-  claim rounds.are_kept_apart(restore, express, result.jobs)
-  claim jobs.are_in_priority_order(result.jobs) and jobs.let_nobody_jump(restore, result.jobs)
+  claim rounds.are_kept_apart(restore, express, result.passes)
+  claim passes.are_in_priority_order(result.passes)
+    and passes.let_nobody_jump(restore, result.passes)
 
   // However many passes a cartridge has, it's never in two drives, and the arm carries one at a
   // time.
@@ -186,16 +188,16 @@ pub fn make_express(library: Library, restore: Restore, express: Priority) -> Pl
     placements: result.placements,
     read_times: result.read_times,
     finishes: result.finishes,
-  }.is_for(library, restore, result.jobs)
+  }.is_for(library, restore, result.passes)
 
   // With one drive, no other order of a lone express customer's first round finishes them sooner.
   claim if library.drives == 1 {
     every id, customer in restore.customers {
-      if customer.priority <= express and last_tape.is_alone_in_front(restore, result.jobs, id) {
+      if customer.priority <= express and last_tape.is_alone_in_front(restore, result.passes, id) {
         last_tape.no_order_is_sooner(
           library,
           restore,
-          last_tape.front(result.jobs),
+          last_tape.front(result.passes),
           result.finishes,
           id,
         )
@@ -204,7 +206,7 @@ pub fn make_express(library: Library, restore: Restore, express: Priority) -> Pl
   }
 
   queue = rounds.queue(library, restore, express)
-  proof jobs.priority_order_is_fair(restore, queue)
+  proof passes.priority_order_is_fair(restore, queue)
   times = timing.of(library, restore, queue)
   prove every id, customer in restore.customers {
     if library.drives == 1
@@ -218,7 +220,7 @@ pub fn make_express(library: Library, restore: Restore, express: Priority) -> Pl
 
   Timing { mounts, placements, read_times, finishes } = times
   Plan {
-    jobs: queue,
+    passes: queue,
     mounts,
     placements,
     read_times,

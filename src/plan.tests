@@ -47,8 +47,8 @@ test "any restore gets a plan, in which a customer finishes exactly with their l
   planned = make(small_library(drives), wanted)
   for id, customer in wanted.customers {
     var ends = List<Millis>()
-    for i, job in planned.jobs {
-      for k, item in job.reads {
+    for i, pass in planned.passes {
+      for k, item in pass.reads {
         if customer.files.has(item.file) { ends.push(planned.read_times[i][k].end) }
       }
     }
@@ -61,7 +61,7 @@ test "among eight tapes, no fewer would hold the files" (
   customers: List<Wanted>,
   copies: List<Stored>,
 ) {
-  loaded = make(small_library(), generated_restore(customers, copies)).jobs.size
+  loaded = make(small_library(), generated_restore(customers, copies)).passes.size
   useful = copies.filter(
     item => item.health == :healthy and customers.any(customer => customer.files.has(item.file))
   )
@@ -101,13 +101,13 @@ test "with one priority, cutting the catalog down to the plain choice never save
   wanted = restore_of(customers, catalog)
   planned = make(library, wanted)
 
-  loaded = planned.jobs.map(job => wanted.tapes[job.tape])
+  loaded = planned.passes.map(pass => wanted.tapes[pass.tape])
   var cut = catalog.filter(row => row.health == :healthy and loaded.has(row.tape))
   cut.sort_by(row => (row.file[..], row.tape[..], row.number))
   cut.dedup_by(row => row.file[..])
   plainly = make(library, restore_of(customers, cut))
   expect plainly.unavailable == planned.unavailable
-  expect jobs.drive_time(library, planned.jobs) <= jobs.drive_time(library, plainly.jobs)
+  expect passes.drive_time(library, planned.passes) <= passes.drive_time(library, plainly.passes)
 }
 
 // The sets of these tapes that share healthy copies, worked out apart from the planner.
@@ -121,8 +121,8 @@ fn sets_among(tapes: [Text], healthy: [CatalogRow]) -> List<List<Text>> {
   sets
 }
 
-fn time_on(library: Library, wanted: Restore, passes: [Job], set: [Text]) -> Millis {
-  jobs.drive_time(library, passes.filter(job => set.has(wanted.tapes[job.tape])))
+fn time_on(library: Library, wanted: Restore, queue: [Pass], set: [Text]) -> Millis {
+  passes.drive_time(library, queue.filter(pass => set.has(wanted.tapes[pass.tape])))
 }
 
 // With an express round, a less urgent customer wants other files on the same tapes.
@@ -144,9 +144,9 @@ test "with one priority, no order of their labels would make two or three mirror
   library = small_library()
   wanted = restore_of(customers, catalog)
   planned = if is_express { make_express(library, wanted, 2) } else { make(library, wanted) }
-  passes = planned.jobs.filter(job => job.priority == 2)
+  queue = planned.passes.filter(pass => pass.priority == 2)
 
-  loaded = passes.map(job => wanted.tapes[job.tape])
+  loaded = queue.map(pass => wanted.tapes[pass.tape])
   healthy = catalog.filter(
     row => row.health == :healthy and loaded.has(row.tape) and files[..30].has(row.file)
   )
@@ -157,7 +157,7 @@ test "with one priority, no order of their labels would make two or three mirror
         cut.sort_by(row => (row.file[..], row.tape != first, row.tape == last, row.number))
         cut.dedup_by(row => row.file[..])
         plainly = make(library, restore_of(customers[..1], cut))
-        expect time_on(library, wanted, passes, set) <= jobs.drive_time(library, plainly.jobs)
+        expect time_on(library, wanted, queue, set) <= passes.drive_time(library, plainly.passes)
       }
     }
   }
@@ -200,7 +200,7 @@ test "other orders of labels never add more waiting to the plan than they save i
   planned = make(library, wanted)
   yardstick = selection.yardstick(library, wanted)
   before = timing.of(library, wanted, yardstick).finishes
-  saved = jobs.drive_time(library, yardstick) - jobs.drive_time(library, planned.jobs)
+  saved = passes.drive_time(library, yardstick) - passes.drive_time(library, planned.passes)
   for priority in 1..max(customers[2].1, 4) {
     var added = 0
     for id, customer in wanted.customers {
@@ -214,8 +214,8 @@ test "other orders of labels never add more waiting to the plan than they save i
 }
 
 // When the customer's last file is read, if the tapes are loaded in this order.
-fn finish_in(library: Library, order: [Job], customer: Customer) -> Millis? {
-  times = order.map(job => motion.time_pass(library, read_order.extents(job.reads)))
+fn finish_in(library: Library, order: [Pass], customer: Customer) -> Millis? {
+  times = order.map(pass => motion.time_pass(library, read_order.extents(pass.reads)))
   var ends = List<Millis>()
   bookings = List.filled_by(order.size, i => timetable.Booking {
     tape: order[i].tape,
@@ -242,7 +242,7 @@ test "with one drive, no other order of the tapes finishes the most urgent custo
   planned = make(library, wanted)
   finish = planned.finishes[0] else return
 
-  var order = copy planned.jobs
+  var order = copy planned.passes
   for _ in 0..50 {
     rng.shuffle(edit order)
     expect finish_in(library, order, wanted.customers[0]) is some(other) and finish <= other
@@ -276,7 +276,7 @@ test "equals who share no tape are served in order of how long each would take a
   })
 
   wanted = restore_of(customers, catalog)
-  var served = make(library, wanted).jobs.map(job => wanted.tapes[job.tape].trim_chars(digits))
+  var served = make(library, wanted).passes.map(pass => wanted.tapes[pass.tape].trim_chars(digits))
   served.dedup()
   expect served == quickest_first.map(customer => customer.0)
 }
@@ -286,7 +286,7 @@ data Rows { urgent: List<CatalogRow>, others: List<CatalogRow> }
 
 fn rows_of(wanted: Restore, planned: Plan, catalog: [CatalogRow]) -> Rows {
   var rows = Rows { urgent: [], others: [] }
-  reads = planned.jobs.flat_map(job => job.reads)
+  reads = planned.passes.flat_map(pass => pass.reads)
   first = reads.map(item => wanted.files[item.file].priority).min()
   for item in reads {
     tape = wanted.tapes[item.source.tape]
@@ -335,11 +335,11 @@ fn expect_no_gain(library: Library, customers: [(Str, Int, Str)], planned: Plan,
 
   var saved = 0
   for id, customer in wanted.customers {
-    if customer.priority != planned.jobs.first()?.priority { continue }
+    if customer.priority != planned.passes.first()?.priority { continue }
     saved += (planned.finishes[id] else 0) - (other.finishes[id] else 0)
   }
 
-  added = jobs.drive_time(library, other.jobs) - jobs.drive_time(library, planned.jobs)
+  added = passes.drive_time(library, other.passes) - passes.drive_time(library, planned.passes)
   expect saved <= max(added, 0)
 }
 
@@ -433,6 +433,6 @@ test "no timings or sizes that are accepted overflow" (
 
   wanted = rows.finish()
   for planned in [make(library, wanted), make_express(library, wanted, 2)] {
-    expect planned.jobs.sum(job => job.reads.size) == accepted.size
+    expect planned.passes.sum(pass => pass.reads.size) == accepted.size
   }
 }

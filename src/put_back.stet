@@ -4,10 +4,10 @@ import parallel
 import ./choice
 import ./cost { Cost }
 import ./cover
-import ./jobs { Job }
 import ./library { Library }
 import ./light { is_choice_among }
 import ./ordering { Orderer }
+import ./passes { Pass }
 import ./restore { Priority, Read, Restore, TapeId }
 import ./spare
 
@@ -32,15 +32,15 @@ pub spec fn Search.is_for(self, library: Library, restore: Restore, priority: Pr
 pub fn Search.better_choice(
   edit self,
   orderer: Orderer,
-  queue: [Job],
-  lightest: [Job],
+  queue: [Pass],
+  lightest: [Pass],
   priority: Priority,
 ) -> List<Read>? {
   spec library = orderer.library
   spec restore = orderer.restore
   proved require @is_for(library, restore, priority) and lightest.size > 0
-  proved require jobs.are_whole(restore, queue) and jobs.are_whole(restore, lightest)
-  proved require jobs.uses_tapes_of(lightest, queue)
+  proved require passes.are_whole(restore, queue) and passes.are_whole(restore, lightest)
+  proved require passes.uses_tapes_of(lightest, queue)
   claim @is_for(library, restore, priority)
   claim if result is some(reads) {
     is_choice_among(restore, queue, reads)
@@ -76,10 +76,10 @@ pub fn Search.better_choice(
 }
 
 // What it would cost to put back each spare tape of `start`, by itself.
-data Trials { start: List<Job> = [], each: List<Trial> = [] }
+data Trials { start: List<Pass> = [], each: List<Trial> = [] }
 data Trial { tape: TapeId, cost: Cost }
 
-fn Trials.of(orderer: Orderer, start: [Job], priority: Priority) -> Trials {
+fn Trials.of(orderer: Orderer, start: [Pass], priority: Priority) -> Trials {
   claim result.start == start and result.are_right(orderer.library, orderer.restore, priority)
 
   tapes = spare.tapes(orderer.restore, start, priority).first_items(max_spare_tapes)
@@ -110,7 +110,7 @@ fn cost_of(orderer: Orderer, reads: [Read], priority: Priority) -> Cost {
 // doesn't pay once those before it are back, since that one helps by then.
 fn in_turn(orderer: Orderer, trials: Trials, now: Cost, priority: Priority) -> List<Read>? {
   proved require trials.are_right(orderer.library, orderer.restore, priority)
-  proved require jobs.are_whole(orderer.restore, trials.start)
+  proved require passes.are_whole(orderer.restore, trials.start)
   claim if result is none { trials.all_lose_to(now) }
   claim if result is some(reads) {
     is_choice_among(orderer.restore, trials.start, reads)
@@ -143,16 +143,16 @@ fn steps_from(
   proved require choice.is_whole(restore, reads)
   claim every step in result { choice.is_whole(restore, step) and adds_no_tape(reads, step) }
 
-  var steps = List<List<Read>>(), latest = jobs.unordered(restore, reads)
+  var steps = List<List<Read>>(), latest = passes.unordered(restore, reads)
   for tape in tapes {
-    invariant jobs.are_whole(restore, latest)
-    invariant every job in latest {
-      any item in reads { item.source.tape == job.tape }
+    invariant passes.are_whole(restore, latest)
+    invariant every pass in latest {
+      any item in reads { item.source.tape == pass.tape }
     }
 
     if not spare.tapes(restore, latest, priority).has(tape) { continue }
     step = light.put_back(restore, latest, priority, tape)
-    latest = jobs.unordered(restore, step)
+    latest = passes.unordered(restore, step)
     steps.push(step)
   }
 
@@ -160,13 +160,13 @@ fn steps_from(
 }
 
 // Keeps as few of the urgent tapes as it can, and puts back the rest.
-fn all_at_once(restore: Restore, queue: [Job], priority: Priority) -> List<Read> {
-  claim if jobs.are_whole(restore, queue) { is_choice_among(restore, queue, result) }
+fn all_at_once(restore: Restore, queue: [Pass], priority: Priority) -> List<Read> {
+  claim if passes.are_whole(restore, queue) { is_choice_among(restore, queue, result) }
 
-  urgent = Set.of(queue.filter(job => job.priority == priority).map(job => job.tape))
+  urgent = Set.of(queue.filter(pass => pass.priority == priority).map(pass => pass.tape))
   options = restore.files
     .filter(file => file.priority == priority)
     .map(file => choice.healthy_tapes(file).filter(tape => urgent.has(tape)))
   kept = cover.few_tapes(options.filter(tapes => not tapes.is_empty()))
-  light.gathered_on(restore, queue, priority, queue.filter(job => kept.has(job.tape)))
+  light.gathered_on(restore, queue, priority, queue.filter(pass => kept.has(pass.tape)))
 }

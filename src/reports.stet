@@ -28,12 +28,12 @@ pub fn all(restore: Restore, plan: Plan, has_passes: Bool) -> List<Report> {
 
 fn read_lists(restore: Restore, plan: Plan, has_passes: Bool) -> List<Report> {
   var by_drive = Map<Size, List<PassRow>>()
-  for i, job in plan.jobs {
+  for i, pass in plan.passes {
     edit rows = by_drive.get_or_insert(plan.mounts[plan.placements[i].mount].drive, [])
-    for k, item in job.reads {
+    for k, item in pass.reads {
       span = plan.read_times[i][k]
       rows.push(PassRow {
-        tape: restore.tapes[job.tape],
+        tape: restore.tapes[pass.tape],
         number: item.source.number,
         file: restore.files[item.file].name,
         start: Seconds.units(span.start),

@@ -5,9 +5,9 @@ import ./choice { has_healthy_copy }
 import ./excerpt { Excerpt }
 import ./forecast { Forecast }
 import ./hurry
-import ./jobs { Job }
 import ./last_tape
 import ./library { Library }
+import ./passes { Pass }
 import ./read_order
 import ./restore { Customer, FileId, Priority, Restore, has_no_repeats }
 import ./selection
@@ -18,11 +18,11 @@ part proofs/rounds
 fn round_of(priority: Priority, express: Priority) -> Int { min(priority - 1, express) }
 
 // A pass reads one round's files, and a tape has at most one pass in each round.
-pub spec fn are_kept_apart(restore: Restore, express: Priority, queue: [Job]) -> Bool {
-  (every job in queue {
-    every item in job.reads {
+pub spec fn are_kept_apart(restore: Restore, express: Priority, queue: [Pass]) -> Bool {
+  (every pass in queue {
+    every item in pass.reads {
       restore.files.get(Int(item.file)) is some(file)
-        and share_a_round(file.priority, job.priority, express)
+        and share_a_round(file.priority, pass.priority, express)
     }
   })
     and every j in 0..queue.size {
@@ -42,12 +42,12 @@ pub spec fn keep_the_rules(
   library: Library,
   restore: Restore,
   express: Priority,
-  queue: [Job],
+  queue: [Pass],
 ) -> Bool {
-  (every job in queue {
-    job.is_sound(restore) and read_order.is_no_slower_than_by_number(library, job.reads)
+  (every pass in queue {
+    pass.is_sound(restore) and read_order.is_no_slower_than_by_number(library, pass.reads)
   })
-    and jobs.are_in_priority_order(queue)
+    and passes.are_in_priority_order(queue)
     and are_kept_apart(restore, express, queue)
 }
 
@@ -56,48 +56,48 @@ pub spec fn begins_soonest(
   library: Library,
   restore: Restore,
   express: Priority,
-  queue: [Job],
+  queue: [Pass],
 ) -> Bool {
   first = queue.first() else return true
   first.priority > express or last_tape.is_front_settled(library, restore, queue)
 }
 
 // Returns the passes in the order that they're given out.
-pub fn queue(library: Library, restore: Restore, express: Priority) -> List<Job> {
-  claim jobs.are_whole(restore, result) and keep_the_rules(library, restore, express, result)
+pub fn queue(library: Library, restore: Restore, express: Priority) -> List<Pass> {
+  claim passes.are_whole(restore, result) and keep_the_rules(library, restore, express, result)
   claim begins_soonest(library, restore, express, result)
 
   rounds = split(restore, express)
   chosen = parallel.map(rounds, round => by_itself(library, restore, round))
-  var given = List<Job>(), ahead = Forecast.new(library), so_far = 0
+  var given = List<Pass>(), ahead = Forecast.new(library), so_far = 0
   spec var done = 0
   for at, round in rounds {
     // What has been given out is right for all the rounds before `done`.
     invariant done == if at == 0 { 0 } else { rounds[at - 1].number + 1 }
     invariant are_rounds(library, restore, express, given, 0, done)
 
-    var passes = copy chosen[at]
-    proof is_one_round(library, restore, express, round, passes)
-    if round.number < express and not passes.is_empty() {
+    var own = copy chosen[at]
+    proof is_one_round(library, restore, express, round, own)
+    if round.number < express and not own.is_empty() {
       so_far += 1
-      passes = hurry.in_express_order(ahead, round.customers, passes, so_far)
-      proof any_order_will_do(library, restore, express, round.number, chosen[at], passes)
-      if given.is_empty() and last_tape.has_lone_customer(library, restore, passes) {
-        passes = last_tape.soonest(library, restore, passes)
-        proof any_order_will_do(library, restore, express, round.number, chosen[at], passes)
+      own = hurry.in_express_order(ahead, round.customers, own, so_far)
+      proof any_order_will_do(library, restore, express, round.number, chosen[at], own)
+      if given.is_empty() and last_tape.has_lone_customer(library, restore, own) {
+        own = last_tape.soonest(library, restore, own)
+        proof any_order_will_do(library, restore, express, round.number, chosen[at], own)
       }
 
-      for job in passes { ahead.settle(job) }
+      for pass in own { ahead.settle(pass) }
     }
 
-    proof rounds_join(library, restore, express, given, done, passes, round.number)
-    prove if given.is_empty() and passes.size > 0 and passes[0].priority <= express {
-      last_tape.front(passes) == passes
+    proof rounds_join(library, restore, express, given, done, own, round.number)
+    prove if given.is_empty() and own.size > 0 and own[0].priority <= express {
+      last_tape.front(own) == own
     }
 
-    prove if given.is_empty() { begins_soonest(library, restore, express, passes) }
-    proof if given.size > 0 { front_stays(given, passes) }
-    given.extend(passes)
+    prove if given.is_empty() { begins_soonest(library, restore, express, own) }
+    proof if given.size > 0 { front_stays(given, own) }
+    given.extend(own)
     spec done = round.number + 1
   }
 
@@ -150,13 +150,13 @@ fn split(restore: Restore, express: Priority) -> List<Round> {
 }
 
 // The usual plan, if the round were the whole restore.
-fn by_itself(library: Library, restore: Restore, round: Round) -> List<Job> {
+fn by_itself(library: Library, restore: Restore, round: Round) -> List<Pass> {
   proved require restore.can_cut_to(round.customers, round.files)
   claim excerpt.is_complete_for(library, restore, round.files, result)
 
   alone = Excerpt(restore, round.customers, round.files)
   local = selection.of(library, alone.restore).queue
-  passes = alone.in_whole(local)
-  proof excerpt.stays_complete(library, restore, round.files, alone, passes, local)
-  passes
+  own = alone.in_whole(local)
+  proof excerpt.stays_complete(library, restore, round.files, alone, own, local)
+  own
 }

@@ -54,13 +54,13 @@ fn drawn_input(edit rng: random.Rng) -> Input {
 }
 
 // Each pass's tape, and the number of each copy that it reads.
-fn named(restore: Restore, passes: [Job]) -> List<(Text, List<Int>)> {
-  passes.map(job => (restore.tapes[job.tape], job.reads.map(item => item.source.number)))
+fn named(restore: Restore, given: [Pass]) -> List<(Text, List<Int>)> {
+  given.map(pass => (restore.tapes[pass.tape], pass.reads.map(item => item.source.number)))
 }
 
 fn Input.usual_passes(self, library: Library) -> List<(Text, List<Int>)> {
   wanted = @read()
-  named(wanted, plan.make(library, wanted).jobs)
+  named(wanted, plan.make(library, wanted).passes)
 }
 
 test "the last round is the usual plan, without any request for an express customer's files" (
@@ -70,7 +70,7 @@ test "the last round is the usual plan, without any request for an express custo
   (input, library, express) =
     (drawn_input(edit rng), small_library(1 + rng.below(3)), 1 + rng.below(3))
   wanted = input.read()
-  last = queue(library, wanted, express).filter(job => job.priority > express)
+  last = queue(library, wanted, express).filter(pass => pass.priority > express)
   rest = input.keeping((_, file) => input.priority_of(file) > express)
   expect named(wanted, last) == rest.usual_passes(library)
 }
@@ -82,11 +82,11 @@ test "an express round has the passes that its own customers' requests would get
   (input, library, express) =
     (drawn_input(edit rng), small_library(1 + rng.below(3)), 1 + rng.below(5))
   wanted = input.read()
-  passes = queue(library, wanted, express)
-  expect passes.map(job => job.priority).is_sorted()
+  given = queue(library, wanted, express)
+  expect given.map(pass => pass.priority).is_sorted()
   for round in 1..=express {
     own = input.keeping((priority, file) => priority == round and input.priority_of(file) == round)
-    expect named(wanted, passes.filter(job => job.priority == round)).sorted()
+    expect named(wanted, given.filter(pass => pass.priority == round)).sorted()
       == own.usual_passes(library).sorted()
   }
 }
@@ -128,7 +128,7 @@ test "with one drive, no other order of the passes finishes a lone express custo
   planned = plan.make_express(library, wanted, 1 + rng.below(3))
   finish = planned.finishes[0] else return
 
-  var order = copy planned.jobs
+  var order = copy planned.passes
   for _ in 0..50 {
     rng.shuffle(edit order)
     expect timing.of(library, wanted, order).finishes[0] is some(other) and finish <= other
@@ -138,7 +138,7 @@ test "with one drive, no other order of the passes finishes a lone express custo
 // The tapes of the passes, in order, with both priorities express.
 fn tapes_in_order(drives: Int, customers: [(Str, Int, Str)], catalog: [CatalogRow]) -> Text {
   wanted = restore_of(customers, catalog)
-  queue(small_library(drives), wanted, 2).map(job => wanted.tapes[job.tape]).join(" ")
+  queue(small_library(drives), wanted, 2).map(pass => wanted.tapes[pass.tape]).join(" ")
 }
 
 test "an express round ends with its long rewind, even if nobody is less urgent" {
@@ -177,6 +177,7 @@ test "an express customer's unavailable file doesn't give the last round several
   customers = [("clinic", 1, "lost"), ("studio", 3, "a b")]
   catalog = [stored("a", "A", 900), stored("b", "B", 0)]
   wanted = restore_of(customers, catalog)
-  expect plan.make(small_library(1), wanted).jobs.map(job => wanted.tapes[job.tape]) == ["B", "A"]
+  expect plan.make(small_library(1), wanted).passes.map(pass => wanted.tapes[pass.tape])
+    == ["B", "A"]
   expect tapes_in_order(1, customers, catalog) == "A B"
 }

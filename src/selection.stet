@@ -5,7 +5,6 @@ import graph { UnionFind }
 import parallel
 import ./choice { has_healthy_copy }
 import ./cost
-import ./jobs { Job, is_complete }
 import ./last_tape
 import ./library { Library }
 import ./light
@@ -13,6 +12,7 @@ import ./lighten
 import ./mirrors
 import ./needs
 import ./ordering { Orderer }
+import ./passes { Pass, is_complete }
 import ./plain
 import ./put_back { max_spare_tapes }
 import ./read_order { Router }
@@ -21,9 +21,9 @@ import ./spare
 import ./timing
 import ./urgency
 
-// `queue` has the jobs in the order that they're loaded, with their reads in their final order.
-// `draft` is what it was before any file was moved to a lighter tape.
-pub data Selection { queue: List<Job>, draft: List<Job> }
+// `queue` has the passes in the order that they're given out, with their reads in their final
+// order. `draft` is what it was before any file was moved to a lighter tape.
+pub data Selection { queue: List<Pass>, draft: List<Pass> }
 
 pub fn of(library: Library, restore: Restore) -> Selection {
   claim result.keeps_the_rules(library, restore)
@@ -32,13 +32,13 @@ pub fn of(library: Library, restore: Restore) -> Selection {
   // Revising the first choice never costs drive time, once both are in their final order.
   claim if restore.has_several_priorities() {
     unrevised = ordering.as_usual(library, restore, choice.choose_copies(library, restore))
-    jobs.drive_time(library, result.draft) <= jobs.drive_time(library, unrevised)
+    passes.drive_time(library, result.draft) <= passes.drive_time(library, unrevised)
   }
 
   // Other orders of labels add no more waiting than they save in drive time.
   claim if restore.has_several_priorities() {
     by_label = yardstick(library, restore)
-    saved = jobs.drive_time(library, by_label) - jobs.drive_time(library, result.queue)
+    saved = passes.drive_time(library, by_label) - passes.drive_time(library, result.queue)
     before = timing.of(library, restore, by_label).finishes
     cost.adds_no_unpaid_wait(
       restore,
@@ -66,7 +66,7 @@ pub fn of(library: Library, restore: Restore) -> Selection {
 }
 
 // The finished plan, if no other order of labels were tried.
-pub fn yardstick(library: Library, restore: Restore) -> List<Job> {
+pub fn yardstick(library: Library, restore: Restore) -> List<Pass> {
   proved require restore.has_several_priorities()
   claim mirrors.quicker_choice never called
 
@@ -116,14 +116,14 @@ fn finished(library: Library, restore: Restore, start: Draft) -> Selection {
 // The plan before any file is moved to a lighter tape, and the searches that were made for it.
 // `chosen` is the first choice, and `revised` is the revision that other orders of labels start
 // from.
-type Draft { queue: List<Job>, chosen: List<Read>, revised: List<Job>, orderer: Orderer }
+type Draft { queue: List<Pass>, chosen: List<Read>, revised: List<Pass>, orderer: Orderer }
 
 spec fn Draft.is_for(self, library: Library, restore: Restore) -> Bool {
   @orderer.is_for(library, restore)
     and @orderer.is_final(@queue)
     and adds_no_tape(@chosen, @queue)
     and urgency.are_due(restore, @queue)
-    and jobs.are_whole(restore, @revised)
+    and passes.are_whole(restore, @revised)
     and needs_no_more(restore, @chosen, @revised)
     and choice.loads_none_early(restore, @chosen)
 }
@@ -136,19 +136,19 @@ fn draft(library: Library, restore: Restore) -> Draft {
     or mirrors.are_no_slower_than_plain(library, restore, result.queue)
   claim if restore.has_several_priorities() {
     unrevised = ordering.as_usual(library, restore, choice.choose_copies(library, restore))
-    jobs.drive_time(library, result.queue) <= jobs.drive_time(library, unrevised)
+    passes.drive_time(library, result.queue) <= passes.drive_time(library, unrevised)
   }
 
   var router = Router.new(library)
   reads = choice.choose_copies(library, restore)
-  first = jobs.queue(edit router, restore, reads)
+  first = passes.queue(edit router, restore, reads)
   revised = revise(edit router, restore, reads, first)
   var orderer = Orderer.new(router, restore), best = copy revised
   if restore.has_several_priorities() {
     // Reading urgent files first changes both drive times, and may undo what the revision saved.
     unrevised = orderer.order(reads)
     hurried = if revised == first { unrevised } else { orderer.finish(revised) }
-    is_slower = jobs.drive_time(library, hurried) > jobs.drive_time(library, unrevised)
+    is_slower = passes.drive_time(library, hurried) > passes.drive_time(library, unrevised)
     best = if is_slower { unrevised } else { hurried }
   }
 
@@ -162,7 +162,7 @@ fn relabeled(library: Library, restore: Restore, start: Draft) -> Draft? {
   claim if result is some(other) {
     other.is_for(library, restore)
       and other.chosen == start.chosen
-      and jobs.drive_time(library, other.queue) <= jobs.drive_time(library, start.queue)
+      and passes.drive_time(library, other.queue) <= passes.drive_time(library, start.queue)
   }
 
   rivals = for_mirrors(start.orderer.router, restore, start.revised)
@@ -173,7 +173,7 @@ fn relabeled(library: Library, restore: Restore, start: Draft) -> Draft? {
 
   // `weigh` makes its claims in the orderer's terms. Without these, the search is a long one.
   prove orderer.library == library and orderer.restore == restore
-  prove jobs.drive_time(library, queue) <= jobs.drive_time(library, start.queue)
+  prove passes.drive_time(library, queue) <= passes.drive_time(library, start.queue)
   proof if queue != start.queue { urgency.due_as_chosen(restore, start.chosen, queue) }
 
   Draft { ..start, queue, orderer }
@@ -181,8 +181,8 @@ fn relabeled(library: Library, restore: Restore, start: Draft) -> Draft? {
 
 // The sets that save more than they add to any tapes are tried by themselves first. Otherwise a set
 // that saves seconds, and keeps somebody waiting, could have them all turned down.
-fn for_mirrors(router: Router, restore: Restore, queue: [Job]) -> List<List<Read>> {
-  proved require jobs.are_whole(restore, queue)
+fn for_mirrors(router: Router, restore: Restore, queue: [Pass]) -> List<List<Read>> {
+  proved require passes.are_whole(restore, queue)
   claim every reads in result { plain.is_choice_for(restore, queue, reads) }
 
   var rivals = [2, 1].filter_map(weight => mirrors.quicker_choice(router, restore, queue, weight))
@@ -191,12 +191,12 @@ fn for_mirrors(router: Router, restore: Restore, queue: [Job]) -> List<List<Read
 }
 
 // Takes each of the rivals in turn, if the drive time that it saves is worth the waiting.
-fn weigh(edit orderer: Orderer, queue: [Job], rivals: [List<Read>]) -> List<Job> {
+fn weigh(edit orderer: Orderer, queue: [Pass], rivals: [List<Read>]) -> List<Pass> {
   proved require orderer.is_final(queue)
   proved require every reads in rivals { choice.is_whole(orderer.restore, reads) }
   claim orderer.is_for(old orderer.library, old orderer.restore) and orderer.is_final(result)
   claim result == queue or any reads in rivals { needs_no_more(orderer.restore, reads, result) }
-  claim jobs.drive_time(orderer.library, result) <= jobs.drive_time(orderer.library, queue)
+  claim passes.drive_time(orderer.library, result) <= passes.drive_time(orderer.library, queue)
 
   var best = copy queue
   for reads in rivals {
@@ -207,26 +207,26 @@ fn weigh(edit orderer: Orderer, queue: [Job], rivals: [List<Read>]) -> List<Job>
   best
 }
 
-pub spec fn adds_no_tape(chosen: [Read], queue: [Job]) -> Bool {
-  every job in queue {
-    any item in chosen { item.source.tape == job.tape }
+pub spec fn adds_no_tape(chosen: [Read], queue: [Pass]) -> Bool {
+  every pass in queue {
+    any item in chosen { item.source.tape == pass.tape }
   }
 }
 
 // The queue adds no tape, and makes no file wait for one that was needed only by less urgent files.
-spec fn needs_no_more(restore: Restore, chosen: [Read], queue: [Job]) -> Bool {
-  every job in queue {
-    choice.is_loaded_for(restore, chosen, job.tape, job.priority)
+spec fn needs_no_more(restore: Restore, chosen: [Read], queue: [Pass]) -> Bool {
+  every pass in queue {
+    choice.is_loaded_for(restore, chosen, pass.tape, pass.priority)
   }
 }
 
-spec fn is_no_slower_than_plain(library: Library, restore: Restore, queue: [Job]) -> Bool {
-  jobs.drive_time(library, queue)
-    <= jobs.time_to_read(library, restore, plain.choose_copies(restore, queue))
+spec fn is_no_slower_than_plain(library: Library, restore: Restore, queue: [Pass]) -> Bool {
+  passes.drive_time(library, queue)
+    <= passes.time_to_read(library, restore, plain.choose_copies(restore, queue))
 }
 
 // `first` is the queue for `chosen`. Only its tapes are used.
-fn revise(edit router: Router, restore: Restore, chosen: [Read], first: [Job]) -> List<Job> {
+fn revise(edit router: Router, restore: Restore, chosen: [Read], first: [Pass]) -> List<Pass> {
   proved require choice.is_whole(restore, chosen) and is_complete(router.library, restore, first)
   proved require needs_no_more(restore, chosen, first)
   claim is_complete(router.library, restore, result) and needs_no_more(restore, chosen, result)
@@ -240,7 +240,7 @@ fn revise(edit router: Router, restore: Restore, chosen: [Read], first: [Job]) -
   // This makes urgent tapes take longer, so it has to save more time than it adds to them.
   gathered = on_urgent_tapes(restore, first, plainer)
   proposed = blend(edit router, restore, plainer, gathered, delay_weight: 2)
-  var best = jobs.queue(edit router, restore, proposed)
+  var best = passes.queue(edit router, restore, proposed)
 
   // The blends only propose, and this keeps the promises. Each round saves time, so it ends.
   loop {
@@ -251,12 +251,12 @@ fn revise(edit router: Router, restore: Restore, chosen: [Read], first: [Job]) -
       rival = mirrors.quicker_choice(router, restore, best)
     }
 
-    best = jobs.queue(edit router, restore, rival else return best)
+    best = passes.queue(edit router, restore, rival else return best)
   }
 }
 
 // Returns the plain choice among the queue's tapes, if that takes less drive time.
-fn quicker_plain_choice(edit router: Router, restore: Restore, queue: [Job]) -> List<Read>? {
+fn quicker_plain_choice(edit router: Router, restore: Restore, queue: [Pass]) -> List<Read>? {
   proved require is_complete(router.library, restore, queue)
   claim router.library == old router.library
   claim (result is none) == is_no_slower_than_plain(router.library, restore, queue)
@@ -269,20 +269,20 @@ fn quicker_plain_choice(edit router: Router, restore: Restore, queue: [Job]) -> 
     if has_healthy_copy(file) { plain.has_usable_copy(restore, queue, id) }
   }
 
-  rival_time = jobs.tape_times(edit router, restore, rival).sum()
-  if jobs.drive_time(router.library, queue) <= rival_time { none } else { rival }
+  rival_time = passes.tape_times(edit router, restore, rival).sum()
+  if passes.drive_time(router.library, queue) <= rival_time { none } else { rival }
 }
 
 // Moves each read to the most urgent tape that has a healthy copy. The plain choice can't mend a
 // mirror that's read end to end for urgent files, if the other mirror's label comes first.
-fn on_urgent_tapes(restore: Restore, queue: [Job], reads: [Read]) -> List<Read> {
+fn on_urgent_tapes(restore: Restore, queue: [Pass], reads: [Read]) -> List<Read> {
   proved require choice.is_whole(restore, reads)
   claim choice.is_whole(restore, result)
   claim every item in result {
     plain.is_usable(queue, restore.files[item.file], item.source)
   }
 
-  loaded_for = Map.of(queue, job => (job.tape, job.priority))
+  loaded_for = Map.of(queue, pass => (pass.tape, pass.priority))
   reads.map(item => {
     usable = needs.copies_in_time(loaded_for, restore.files[item.file])
     first = usable.min_by(source => {
@@ -310,9 +310,9 @@ fn blend(
   rival_of = Map.of(rival, item => (item.file, item))
   pairs = reads.map(item => (item, rival_of.get(item.file) else panic("both read the same files")))
   groups = trading_groups(restore, pairs)
-  before = jobs.tape_times(edit router, restore, reads)
+  before = passes.tape_times(edit router, restore, reads)
   var extra_time = List.filled(groups.size, 0)
-  for tape, after in jobs.tape_times(edit router, restore, rival) {
+  for tape, after in passes.tape_times(edit router, restore, rival) {
     change = after - before[tape]
     extra_time[groups[tape]] += if change > 0 { delay_weight * change } else { change }
   }

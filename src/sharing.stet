@@ -1,16 +1,16 @@
 // Finds the sets of loaded tapes that share healthy copies of requested files.
 import graph { UnionFind }
-import ./jobs { Job }
+import ./passes { Pass }
 import ./restore { File, FileCopy, Restore, TapeId }
 
-// Puts together the jobs whose tapes share files, directly or through each other.
-pub fn sets(restore: Restore, queue: [Job]) -> List<List<Job>> {
+// Puts together the passes whose tapes share files, directly or through each other.
+pub fn sets(restore: Restore, queue: [Pass]) -> List<List<Pass>> {
   claim every set in result {
-    every job in set { queue.has(job) }
+    every pass in set { queue.has(pass) }
   }
 
-  set_of = joined(restore, Set.of(queue.map(job => job.tape))).labels(restore.tapes.size)
-  queue.group_by(job => set_of[Int(job.tape)]).values()
+  set_of = joined(restore, Set.of(queue.map(pass => pass.tape))).labels(restore.tapes.size)
+  queue.group_by(pass => set_of[Int(pass.tape)]).values()
 }
 
 spec fn is_on_loaded(loaded: Set<TapeId>, source: FileCopy) -> Bool {

@@ -1,14 +1,19 @@
 // A tape is spare if it's read for the most urgent files, though other such tapes have them all.
 // Putting it back is the yardstick for whether it helps to load it early.
-import ./jobs { Job }
 import ./library { Library }
 import ./light
 import ./ordering
+import ./passes { Pass }
 import ./restore { Priority, Restore, TapeId }
 
 // Putting back one spare tape, in the queue or its light choice, never saves the most urgent
 // customers more waiting than it adds in drive time, if each has at most `limit` of them.
-pub spec fn none_is_needless(library: Library, restore: Restore, queue: [Job], limit: Int) -> Bool {
+pub spec fn none_is_needless(
+  library: Library,
+  restore: Restore,
+  queue: [Pass],
+  limit: Int,
+) -> Bool {
   first = queue.first() else return true
   lightest =
     ordering.as_usual(library, restore, light.choose_copies(restore, queue, first.priority))
@@ -22,8 +27,8 @@ pub spec fn none_is_needless(library: Library, restore: Restore, queue: [Job], l
 pub spec fn none_gains(
   library: Library,
   restore: Restore,
-  queue: [Job],
-  start: [Job],
+  queue: [Pass],
+  start: [Pass],
   priority: Priority,
 ) -> Bool {
   every tape in tapes(restore, start, priority) {
@@ -32,13 +37,13 @@ pub spec fn none_gains(
   }
 }
 
-spec fn is_spare(restore: Restore, queue: [Job], priority: Priority, job: Job) -> Bool {
+spec fn is_spare(restore: Restore, queue: [Pass], priority: Priority, pass: Pass) -> Bool {
   opaque
-  job.priority == priority and every item in job.reads {
+  pass.priority == priority and every item in pass.reads {
     if restore.files.get(Int(item.file)) is some(file) and file.priority == priority {
       any source in file.copies {
         source.health == :healthy
-          and source.tape != job.tape
+          and source.tape != pass.tape
           and any other in queue { other.tape == source.tape and other.priority == priority }
       }
     }
@@ -46,20 +51,21 @@ spec fn is_spare(restore: Restore, queue: [Job], priority: Priority, job: Job) -
 }
 
 // The queue's spare tapes. `priority` is the most urgent that's read.
-pub fn tapes(restore: Restore, queue: [Job], priority: Priority) -> List<TapeId> {
-  claim result.size == queue.count(job => is_spare(restore, queue, priority, job))
+pub fn tapes(restore: Restore, queue: [Pass], priority: Priority) -> List<TapeId> {
+  claim result.size == queue.count(pass => is_spare(restore, queue, priority, pass))
   claim every tape: TapeId {
-    result.has(tape)
-      == any job in queue { job.tape == tape and is_spare(restore, queue, priority, job) }
+    result.has(tape) == any pass in queue {
+      pass.tape == tape and is_spare(restore, queue, priority, pass)
+    }
   }
 
-  urgent = Set.of(queue.filter(job => job.priority == priority).map(job => job.tape))
+  urgent = Set.of(queue.filter(pass => pass.priority == priority).map(pass => pass.tape))
   prove every tape: TapeId {
     urgent.has(tape) == any other in queue { other.tape == tape and other.priority == priority }
   }
 
   var spare = List<TapeId>()
-  for at, job in queue {
+  for at, pass in queue {
     invariant spare.size == queue[..at].count(each => is_spare(restore, queue, priority, each))
     invariant every tape: TapeId {
       spare.has(tape) == any each in queue[..at] {
@@ -67,15 +73,15 @@ pub fn tapes(restore: Restore, queue: [Job], priority: Priority) -> List<TapeId>
       }
     }
 
-    can_go = job.priority == priority and job.reads.all(item => {
+    can_go = pass.priority == priority and pass.reads.all(item => {
       file = restore.files[item.file]
       file.priority != priority or file.copies.any(source => {
-        source.health == :healthy and source.tape != job.tape and urgent.has(source.tape)
+        source.health == :healthy and source.tape != pass.tape and urgent.has(source.tape)
       })
     })
 
-    prove can_go == is_spare(restore, queue, priority, job)
-    if can_go { spare.push(job.tape) }
+    prove can_go == is_spare(restore, queue, priority, pass)
+    if can_go { spare.push(pass.tape) }
   }
 
   spare

@@ -1,8 +1,8 @@
 // The few lines about a plan that are printed for its operator.
 import csv
 import unicode
-import ./jobs
 import ./library { Library, Millis, Seconds }
+import ./passes
 import ./plan { Plan }
 import ./read_order
 import ./restore { Restore }
@@ -38,11 +38,11 @@ pub fn outcomes(restore: Restore, plan: Plan) -> List<Outcome> {
 
 // For an express plan, `without` is the usual one.
 pub fn text(library: Library, restore: Restore, plan: Plan, without: read Plan?) -> Text {
-  files = plan.jobs.sum(job => job.reads.size).with_noun("file", "files")
-  tapes = Set.of(plan.jobs.map(job => job.tape)).size.with_noun("tape", "tapes")
+  files = plan.passes.sum(pass => pass.reads.size).with_noun("file", "files")
+  tapes = Set.of(plan.passes.map(pass => pass.tape)).size.with_noun("tape", "tapes")
   drives = Set.of(plan.mounts.map(mount => mount.drive)).size.with_noun("drive", "drives")
-  planned = jobs.drive_time(library, plan.jobs)
-  numbered = plan.jobs.sum(job => read_order.duration(library, read_order.by_number(job.reads)))
+  planned = passes.drive_time(library, plan.passes)
+  numbered = plan.passes.sum(pass => read_order.duration(library, read_order.by_number(pass.reads)))
 
   var out =
     "Reads {files} from {tapes} on {drives}. Unavailable: {plan.unavailable.size.with_commas()}.\n"
@@ -51,9 +51,9 @@ pub fn text(library: Library, restore: Restore, plan: Plan, without: read Plan?)
   )
   out.add("The last cartridge is put back after {clock(end_of(plan))}.\n")
   if without is some(usual) {
-    passes = plan.jobs.size.with_noun("pass", "passes")
+    made = plan.passes.size.with_noun("pass", "passes")
     loads = plan.mounts.size.with_noun("load", "loads")
-    out.add("Express makes {passes} in {loads}. ")
+    out.add("Express makes {made} in {loads}. ")
     out.add("Without it, the last cartridge is put back after {clock(end_of(usual))}.\n")
   }
 
@@ -63,9 +63,9 @@ pub fn text(library: Library, restore: Restore, plan: Plan, without: read Plan?)
 // A line for each avoided cartridge that has to be loaded after all.
 pub fn warnings(restore: Restore, plan: Plan, avoided: Set<Text>) -> List<Text> {
   var reads_from = Map<Text, Int>()
-  for job in plan.jobs {
-    label = restore.tapes[job.tape]
-    if avoided.has(label) { reads_from.get_or_insert(label, 0) += job.reads.size }
+  for pass in plan.passes {
+    label = restore.tapes[pass.tape]
+    if avoided.has(label) { reads_from.get_or_insert(label, 0) += pass.reads.size }
   }
 
   reads_from.map((label, count) => {

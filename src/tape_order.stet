@@ -2,16 +2,17 @@
 // answer isn't always the best.
 import ./forecast { Level }
 
-// Returns the indexes of the level's jobs. `work` is about how many jobs and waits it may look at.
+// Returns the indexes of the level's passes. `work` is about how many passes and waits it may look
+// at.
 pub fn find(level: Level, work: Int) -> List<Size> {
   queued = level.as_queued()
   var starts: List<List<Size>> = [
     queued,
     busy_tapes_last(level),
-    queued.sorted_by(job => level.bookings[job].duration),
+    queued.sorted_by(pass => level.bookings[pass].duration),
   ]
   if level.in_drives.has(true) {
-    starts += starts.map(start => start.sorted_by(job => not level.in_drives[job]))
+    starts += starts.map(start => start.sorted_by(pass => not level.in_drives[pass]))
   }
 
   tries = work / starts.size / (queued.size + level.waits.sum(waits => waits.size))
@@ -22,26 +23,26 @@ pub fn find(level: Level, work: Int) -> List<Size> {
 // The customers' total wait, if each drive's last tape is hurried wherever that helps on the tape.
 fn estimate(level: Level, order: [Size]) -> i128 {
   loads = level.loads(order)
-  level.total_wait(loads, job => loads[job].is_last and level.gains_by_hurrying(job))
+  level.total_wait(loads, pass => loads[pass].is_last and level.gains_by_hurrying(pass))
 }
 
 // Keeps the customers in their turns. Each one's tapes begin with those that take long to reach
 // their files, and end with those that have much left to do afterward.
 fn busy_tapes_last(level: Level) -> List<Size> {
-  var last_job_of = Map<Size, Size>()
-  for job, waits in level.waits {
-    for wait in waits { last_job_of[wait.customer] = job }
+  var last_pass_of = Map<Size, Size>()
+  for pass, waits in level.waits {
+    for wait in waits { last_pass_of[wait.customer] = pass }
   }
 
-  level.as_queued().sorted_by(job => {
-    turn = level.waits[job].map(wait => last_job_of[wait.customer]).min()
-    before = level.last_end(job, level.gains_by_hurrying(job))
-    after = level.bookings[job].duration - before
-    (turn else panic("a job has a file of its own priority"), after - before)
+  level.as_queued().sorted_by(pass => {
+    turn = level.waits[pass].map(wait => last_pass_of[wait.customer]).min()
+    before = level.last_end(pass, level.gains_by_hurrying(pass))
+    after = level.bookings[pass].duration - before
+    (turn else panic("a pass has a file of its own priority"), after - before)
   })
 }
 
-// Moves one job at a time, until no move helps or the tries run out. The last places matter most,
+// Moves one pass at a time, until no move helps or the tries run out. The last places matter most,
 // so they're tried first.
 fn improved(level: Level, start: [Size], tries: Int) -> List<Size> {
   var best = copy start, least = estimate(level, start), tries_left = tries
@@ -54,8 +55,8 @@ fn improved(level: Level, start: [Size], tries: Int) -> List<Size> {
         tries_left -= 1
 
         var order = copy best
-        job = order.remove(from)
-        order.insert(to, job)
+        pass = order.remove(from)
+        order.insert(to, pass)
         total = estimate(level, order)
         if total < least {
           best = order

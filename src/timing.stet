@@ -1,8 +1,8 @@
-// Works out when each read happens and each customer finishes, for a queue of jobs.
-import ./jobs { Job }
+// Works out when each read happens and each customer finishes, for a queue of passes.
 import ./library { Library, Millis }
 import ./model
 import ./motion { Span }
+import ./passes { Pass }
 import ./read_order
 import ./restore { Customer, FileId, Priority, Restore }
 import ./robot
@@ -17,7 +17,7 @@ pub data Timing {
 }
 
 // These are the times of this queue.
-pub spec fn Timing.is_for(self, library: Library, restore: Restore, queue: [Job]) -> Bool {
+pub spec fn Timing.is_for(self, library: Library, restore: Restore, queue: [Pass]) -> Bool {
   @placements.size == queue.size
     and @read_times.size == queue.size
     and @finishes.size == restore.customers.size
@@ -25,9 +25,9 @@ pub spec fn Timing.is_for(self, library: Library, restore: Restore, queue: [Job]
     and timetable.drives_hold_one_at_a_time(library, @mounts)
     and (library.drives > 1
       or (timetable.leave_no_idle_time(@mounts) and timetable.follow_at_once(library, @placements)))
-    and (every i, job in queue {
-      @mounts[@placements[i].mount].tape == job.tape
-        and follow_the_model(library, job, @placements[i], @read_times[i])
+    and (every i, pass in queue {
+      @mounts[@placements[i].mount].tape == pass.tape
+        and follow_the_model(library, pass, @placements[i], @read_times[i])
         and are_in_turn_during(@read_times[i], @mounts[@placements[i].mount])
         and every span in @read_times[i] { span.end <= @placements[i].end }
     })
@@ -36,11 +36,14 @@ pub spec fn Timing.is_for(self, library: Library, restore: Restore, queue: [Job]
     }
 }
 
-pub fn of(library: Library, restore: Restore, queue: [Job]) -> Timing {
+pub fn of(library: Library, restore: Restore, queue: [Pass]) -> Timing {
   claim result.is_for(library, restore, queue)
 
-  bookings =
-    queue.map(job => Booking { tape: job.tape, duration: read_order.duration(library, job.reads) })
+  bookings = queue.map(pass => Booking {
+    tape: pass.tape,
+    duration: read_order.duration(library, pass.reads),
+  })
+
   Timetable { mounts, placements } = robot.schedule(library, bookings)
   read_times = List.filled_by(queue.size, i => time_reads(library, queue[i], placements[i]))
   ends = file_ends(queue, read_times)
@@ -50,21 +53,21 @@ pub fn of(library: Library, restore: Restore, queue: [Job]) -> Timing {
 
 // It's the end of the customer's last read, or none if nothing is read for them.
 pub spec fn is_finish(
-  queue: [Job],
+  queue: [Pass],
   read_times: [List<Span>],
   customer: Customer,
   finish: Millis?,
 ) -> Bool {
   if read_times.size != queue.size { return false }
-  if any i, job in queue { read_times[i].size != job.reads.size } { return false }
-  time = finish else return every job in queue { not job.serves(customer) }
-  (every i, job in queue {
-    every k, item in job.reads {
+  if any i, pass in queue { read_times[i].size != pass.reads.size } { return false }
+  time = finish else return every pass in queue { not pass.serves(customer) }
+  (every i, pass in queue {
+    every k, item in pass.reads {
       if customer.files.has(item.file) { read_times[i][k].end <= time }
     }
   })
-    and any i, job in queue {
-      any k, item in job.reads {
+    and any i, pass in queue {
+      any k, item in pass.reads {
         customer.files.has(item.file) and read_times[i][k].end == time
       }
     }
@@ -77,7 +80,7 @@ pub spec fn added_up(customers: [Customer], finishes: [Millis?], priority: Int) 
   })
 }
 
-pub fn total_wait(library: Library, restore: Restore, queue: [Job], priority: Priority) -> i128 {
+pub fn total_wait(library: Library, restore: Restore, queue: [Pass], priority: Priority) -> i128 {
   claim result == added_up(restore.customers, of(library, restore, queue).finishes, priority)
 
   finishes = of(library, restore, queue).finishes
@@ -99,21 +102,21 @@ pub spec fn are_in_turn_during(spans: [Span], mount: Mount) -> Bool {
 // The reads and the rewind end exactly when the model has them.
 pub spec fn follow_the_model(
   library: Library,
-  job: Job,
+  pass: Pass,
   placement: Placement,
   spans: [Span],
 ) -> Bool {
-  model.are_read_times(library, job.extents(), spans, placement.start)
-    and placement.end == placement.start + model.pass_time(library, job.extents())
+  model.are_read_times(library, pass.extents(), spans, placement.start)
+    and placement.end == placement.start + model.pass_time(library, pass.extents())
 }
 
-fn time_reads(library: Library, job: Job, placement: Placement) -> List<Span> {
-  proved require placement.end == placement.start + read_order.duration(library, job.reads)
-  claim follow_the_model(library, job, placement, result)
+fn time_reads(library: Library, pass: Pass, placement: Placement) -> List<Span> {
+  proved require placement.end == placement.start + read_order.duration(library, pass.reads)
+  claim follow_the_model(library, pass, placement, result)
   claim every span in result { placement.start <= span.start <= span.end <= placement.end }
   claim every k in 1..result.size { result[k - 1].end <= result[k].start }
 
-  times = motion.time_pass(library, read_order.extents(job.reads))
+  times = motion.time_pass(library, read_order.extents(pass.reads))
   times.reads.map(span => Span {
     start: placement.start + span.start,
     end: placement.start + span.end,
@@ -121,24 +124,24 @@ fn time_reads(library: Library, job: Job, placement: Placement) -> List<Span> {
 }
 
 // When each file has been read.
-fn file_ends(queue: [Job], read_times: [List<Span>]) -> Map<FileId, Millis> {
+fn file_ends(queue: [Pass], read_times: [List<Span>]) -> Map<FileId, Millis> {
   proved require read_times.size == queue.size
-  proved require every i, job in queue { read_times[i].size == job.reads.size }
-  claim every i, job in queue {
-    every k, item in job.reads {
+  proved require every i, pass in queue { read_times[i].size == pass.reads.size }
+  claim every i, pass in queue {
+    every k, item in pass.reads {
       result.get(item.file) is some(end) and end >= read_times[i][k].end
     }
   }
 
   claim every file, end in result {
-    any i, job in queue {
-      any k, item in job.reads { item.file == file and read_times[i][k].end == end }
+    any i, pass in queue {
+      any k, item in pass.reads { item.file == file and read_times[i][k].end == end }
     }
   }
 
   var ends = Map<FileId, Millis>()
-  for i, job in queue {
-    for k, item in job.reads {
+  for i, pass in queue {
+    for k, item in pass.reads {
       end = read_times[i][k].end
       ends[item.file] = max(end, ends.get(item.file) else end)
     }

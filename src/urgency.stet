@@ -1,27 +1,27 @@
 // When a tape is due, and what justifies loading one before that.
 import ./choice { has_healthy_copy }
-import ./jobs { Job, loads_for }
 import ./library { Library, Millis }
+import ./passes { Pass, loads_for }
 import ./restore { Priority, Read, Restore }
 import ./timing { Timing }
 
 part proofs/urgency
 
-// A file that's at least as urgent as the job has no healthy copy on any other tape that's loaded
+// A file that's at least as urgent as the pass has no healthy copy on any other tape that's loaded
 // for that file's priority or a more urgent one.
-pub spec fn is_due(restore: Restore, queue: [Job], job: Job) -> Bool {
+pub spec fn is_due(restore: Restore, queue: [Pass], pass: Pass) -> Bool {
   opaque
   any file in restore.files {
-    file.priority <= job.priority and has_healthy_copy(file) and every source in file.copies {
+    file.priority <= pass.priority and has_healthy_copy(file) and every source in file.copies {
       if source.health == :healthy and loads_for(queue, source.tape, file.priority) {
-        source.tape == job.tape
+        source.tape == pass.tape
       }
     }
   }
 }
 
-pub spec fn are_due(restore: Restore, queue: [Job]) -> Bool {
-  every job in queue { is_due(restore, queue, job) }
+pub spec fn are_due(restore: Restore, queue: [Pass]) -> Bool {
+  every pass in queue { is_due(restore, queue, pass) }
 }
 
 // This priority's customers wait less, added up, and no more urgent customer waits longer.
@@ -53,14 +53,14 @@ pub spec fn delays_nobody_above(
 // they would in the draft.
 pub spec fn is_justified(
   restore: Restore,
-  queue: [Job],
+  queue: [Pass],
   finishes: [Millis?],
   drafted: [Millis?],
 ) -> Bool {
   opaque
-  every job in queue {
-    is_due(restore, queue, job) or any priority: Priority {
-      priority <= job.priority and is_sooner(restore, drafted, finishes, priority)
+  every pass in queue {
+    is_due(restore, queue, pass) or any priority: Priority {
+      priority <= pass.priority and is_sooner(restore, drafted, finishes, priority)
     }
   }
 }
@@ -68,23 +68,23 @@ pub spec fn is_justified(
 // `after` serves this priority sooner, and brings no tape forward for a more urgent one.
 pub spec fn gains_at(
   restore: Restore,
-  before: [Job],
+  before: [Pass],
   finished: [Millis?],
-  after: [Job],
+  after: [Pass],
   finishes: [Millis?],
   priority: Priority,
 ) -> Bool {
   is_sooner(restore, finished, finishes, priority) and brings_none_above(before, after, priority)
 }
 
-pub spec fn brings_none_above(before: [Job], after: [Job], priority: Priority) -> Bool {
-  every job in after {
-    if job.priority < priority { loads_for(before, job.tape, job.priority) }
+pub spec fn brings_none_above(before: [Pass], after: [Pass], priority: Priority) -> Bool {
+  every pass in after {
+    if pass.priority < priority { loads_for(before, pass.tape, pass.priority) }
   }
 }
 
 // Nothing has changed, or the most urgent priority that's affected gains.
-pub spec fn is_no_worse(library: Library, restore: Restore, before: [Job], after: [Job]) -> Bool {
+pub spec fn is_no_worse(library: Library, restore: Restore, before: [Pass], after: [Pass]) -> Bool {
   opaque
   after == before or any priority: Priority {
     gains_at(

@@ -5,12 +5,12 @@ part of last_tape
 proof fn longest_tail_is_best(
   library: Library,
   restore: Restore,
-  order: [Job],
+  order: [Pass],
   last: Int,
-  other: [Job],
+  other: [Pass],
 ) {
   require 0 <= last < order.size and is_permutation(other, order)
-  require every i, job in order { (job.priority == order[0].priority) == (i <= last) }
+  require every i, pass in order { (pass.priority == order[0].priority) == (i <= last) }
   require every i in 0..=last {
     tail(library, restore, order[i]) <= tail(library, restore, order[last])
   }
@@ -19,38 +19,38 @@ proof fn longest_tail_is_best(
     <= finish(library, restore, other, order[0].priority)
 
   priority = order[0].priority
-  if other.find_last_where(job => job.priority == priority) is some(end) {
+  if other.find_last_where(pass => pass.priority == priority) is some(end) {
     urgent_stays(library, order, priority, last)
     urgent_stays(library, other, priority, end)
   }
 }
 
-spec fn urgent_stay(library: Library, job: Job, priority: Priority) -> Int {
-  if job.priority == priority { stay(library, job) } else { 0 }
+spec fn urgent_stay(library: Library, pass: Pass, priority: Priority) -> Int {
+  if pass.priority == priority { stay(library, pass) } else { 0 }
 }
 
 // Other tapes can only add to the time until the last urgent one is back in its slot.
-proof fn urgent_stays(library: Library, order: [Job], priority: Priority, last: Int) {
+proof fn urgent_stays(library: Library, order: [Pass], priority: Priority, last: Int) {
   require 0 <= last < order.size and order[last].priority == priority
   require every i in last + 1..order.size { order[i].priority != priority }
-  claim order.sum(job => urgent_stay(library, job, priority))
-    <= order[..last].sum(job => stay(library, job)) + stay(library, order[last])
+  claim order.sum(pass => urgent_stay(library, pass, priority))
+    <= order[..last].sum(pass => stay(library, pass)) + stay(library, order[last])
   claim if every i in 0..last { order[i].priority == priority } {
-    order.sum(job => urgent_stay(library, job, priority))
-      == order[..last].sum(job => stay(library, job)) + stay(library, order[last])
+    order.sum(pass => urgent_stay(library, pass, priority))
+      == order[..last].sum(pass => stay(library, pass)) + stay(library, order[last])
   }
 }
 
 // The customer wants all the files of their priority that are read, and none is more urgent.
-spec fn wants_the_most_urgent(restore: Restore, order: [Job], customer: Customer) -> Bool {
-  every job in order {
-    job.is_sound(restore) and customer.priority <= job.priority and every item in job.reads {
+spec fn wants_the_most_urgent(restore: Restore, order: [Pass], customer: Customer) -> Bool {
+  every pass in order {
+    pass.is_sound(restore) and customer.priority <= pass.priority and every item in pass.reads {
       customer.files.has(item.file) == (restore.files[item.file].priority == customer.priority)
     }
   }
 }
 
-proof fn loads_follow_stays(library: Library, order: [Job], placements: [Placement], at: Int) {
+proof fn loads_follow_stays(library: Library, order: [Pass], placements: [Placement], at: Int) {
   require placements.size == order.size
     and 0 <= at < order.size
     and timetable.follow_at_once(library, placements)
@@ -60,7 +60,7 @@ proof fn loads_follow_stays(library: Library, order: [Job], placements: [Placeme
 
   require every i in 0..at { placements[i].mount != placements[i + 1].mount }
   claim placements[at].start
-    == order[..at].sum(job => stay(library, job))
+    == order[..at].sum(pass => stay(library, pass))
       + library.arm.fetch_seconds.units
       + library.drive.load_seconds.units
 
@@ -77,13 +77,19 @@ proof fn placements_are_in_order(library: Library, placements: [Placement], i: I
 }
 
 // The formula in `finish` is the time that the customer is given, in any order of the tapes.
-proof fn finish_is_given(library: Library, restore: Restore, order: [Job], times: Timing, id: Int) {
+proof fn finish_is_given(
+  library: Library,
+  restore: Restore,
+  order: [Pass],
+  times: Timing,
+  id: Int,
+) {
   require library.drives == 1 and times.is_for(library, restore, order)
   require 0 <= id < restore.customers.size
     and wants_the_most_urgent(restore, order, restore.customers[id])
-  require any job in order { job.priority == restore.customers[id].priority }
-  require every j, job in order {
-    if job.priority == restore.customers[id].priority {
+  require any pass in order { pass.priority == restore.customers[id].priority }
+  require every j, pass in order {
+    if pass.priority == restore.customers[id].priority {
       every i in 0..j { order[i].tape != order[i + 1].tape }
     }
   }
@@ -92,7 +98,7 @@ proof fn finish_is_given(library: Library, restore: Restore, order: [Job], times
     and time == finish(library, restore, order, restore.customers[id].priority)
 
   customer = restore.customers[id]
-  if order.find_last_where(job => job.priority == customer.priority) is some(last) {
+  if order.find_last_where(pass => pass.priority == customer.priority) is some(last) {
     loads_follow_stays(library, order, times.placements, last)
     end = times.placements[last].start + wait_on(library, restore, order[last])
 
@@ -114,29 +120,30 @@ proof fn finish_is_given(library: Library, restore: Restore, order: [Job], times
   }
 }
 
-proof fn lone_customer_is_promised(restore: Restore, queue: [Job], id: Int) {
-  require jobs.are_whole(restore, queue)
-    and jobs.are_in_priority_order(queue)
+proof fn lone_customer_is_promised(restore: Restore, queue: [Pass], id: Int) {
+  require passes.are_whole(restore, queue)
+    and passes.are_in_priority_order(queue)
     and is_alone_in_front(restore, queue, id)
   claim wants_the_most_urgent(restore, queue, restore.customers[id])
   claim queue.size > 0 and queue[0].priority == restore.customers[id].priority
   claim restore.count_waiting(queue[0].priority) == 1
 
-  // A job has the priority of the most urgent customer whom it serves, so the first has this one's.
-  prove every job in queue { job.is_for_most_urgent(restore) } by {
-    jobs.has_customers_priority(restore, job)
+  // A pass has the priority of the most urgent customer whom it serves, so the first has this
+  // one's.
+  prove every pass in queue { pass.is_for_most_urgent(restore) } by {
+    passes.has_customers_priority(restore, pass)
   }
 
   prove every other in restore.customers {
-    restore.can_serve(other) == any job in queue { job.serves(other) }
+    restore.can_serve(other) == any pass in queue { pass.serves(other) }
   } by {
-    jobs.serve_whoever_they_can(restore, queue, other)
+    passes.serve_whoever_they_can(restore, queue, other)
   }
 }
 
 // No other order of the tapes would give a lone most urgent customer a sooner finish time.
-pub proof fn settled_is_soonest(library: Library, restore: Restore, queue: [Job], times: Timing) {
-  require jobs.is_complete(library, restore, queue) and is_settled(library, restore, queue)
+pub proof fn settled_is_soonest(library: Library, restore: Restore, queue: [Pass], times: Timing) {
+  require passes.is_complete(library, restore, queue) and is_settled(library, restore, queue)
   require times.is_for(library, restore, queue)
   claim every id in 0..restore.customers.size {
     if library.drives == 1
@@ -155,15 +162,15 @@ pub proof fn settled_is_soonest(library: Library, restore: Restore, queue: [Job]
 pub proof fn front_is_soonest(
   library: Library,
   restore: Restore,
-  queue: [Job],
+  queue: [Pass],
   times: Timing,
   id: Int,
 ) {
-  require jobs.are_whole(restore, queue) and jobs.are_in_priority_order(queue)
+  require passes.are_whole(restore, queue) and passes.are_in_priority_order(queue)
   require library.drives == 1
     and times.is_for(library, restore, queue)
     and is_alone_in_front(restore, queue, id)
-  require is_front_settled(library, restore, queue) and jobs.have_different_tapes(front(queue))
+  require is_front_settled(library, restore, queue) and passes.have_different_tapes(front(queue))
   claim no_order_is_sooner(library, restore, front(queue), times.finishes, id)
 
   lone_customer_is_promised(restore, queue, id)
@@ -174,7 +181,7 @@ pub proof fn front_is_soonest(
 proof fn soonest_as_given(
   library: Library,
   restore: Restore,
-  queue: [Job],
+  queue: [Pass],
   finishes: [Millis?],
   id: Int,
 ) {
@@ -182,13 +189,13 @@ proof fn soonest_as_given(
   require 0 <= id < restore.customers.size
     and wants_the_most_urgent(restore, queue, restore.customers[id])
   require queue.size > 0 and queue[0].priority == restore.customers[id].priority
-  require jobs.have_different_tapes(queue)
+  require passes.have_different_tapes(queue)
   require id < finishes.size
     and finishes[id] is some(time)
     and time == finish(library, restore, queue, queue[0].priority)
   claim no_order_is_sooner(library, restore, queue, finishes, id)
 
-  prove every other: List<Job> {
+  prove every other: List<Pass> {
     every other_times: Timing {
       if is_permutation(other, queue) and other_times.is_for(library, restore, other) {
         other_times.finishes[id] is some(later)

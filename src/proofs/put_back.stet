@@ -15,7 +15,7 @@ spec fn Trials.all_lose_to(self, now: Cost) -> Bool {
 proof fn none_gains(
   library: Library,
   restore: Restore,
-  queue: List<Job>,
+  queue: List<Pass>,
   trials: Trials,
   priority: Priority,
 ) {

@@ -27,16 +27,16 @@ spec fn are_rounds(
   library: Library,
   restore: Restore,
   express: Priority,
-  queue: [Job],
+  queue: [Pass],
   first: Int,
   end: Int,
 ) -> Bool {
   opaque
   (every id, file in restore.files {
-    jobs.times_read(queue, id)
+    passes.times_read(queue, id)
       == Int(has_healthy_copy(file) and first <= round_of(file.priority, express) < end)
   })
-    and (every job in queue { first <= round_of(job.priority, express) < end })
+    and (every pass in queue { first <= round_of(pass.priority, express) < end })
     and keep_the_rules(library, restore, express, queue)
 }
 
@@ -45,14 +45,14 @@ proof fn is_one_round(
   restore: Restore,
   express: Priority,
   round: Round,
-  passes: [Job],
+  own: [Pass],
 ) {
   require round.is_right(restore, express)
-    and excerpt.is_complete_for(library, restore, round.files, passes)
-  claim are_rounds(library, restore, express, passes, round.number, round.number + 1)
+    and excerpt.is_complete_for(library, restore, round.files, own)
+  claim are_rounds(library, restore, express, own, round.number, round.number + 1)
 
-  prove every job in passes {
-    every item in job.reads {
+  prove every pass in own {
+    every item in pass.reads {
       round_of(restore.files[item.file].priority, express) == round.number
     }
   }
@@ -64,11 +64,11 @@ proof fn any_order_will_do(
   restore: Restore,
   express: Priority,
   number: Int,
-  passes: [Job],
-  order: [Job],
+  own: [Pass],
+  order: [Pass],
 ) {
-  require number < express and are_rounds(library, restore, express, passes, number, number + 1)
-  require is_permutation(order, passes)
+  require number < express and are_rounds(library, restore, express, own, number, number + 1)
+  require is_permutation(order, own)
   claim are_rounds(library, restore, express, order, number, number + 1)
 }
 
@@ -76,21 +76,21 @@ proof fn rounds_join(
   library: Library,
   restore: Restore,
   express: Priority,
-  given: [Job],
+  given: [Pass],
   end: Int,
-  passes: [Job],
+  own: [Pass],
   number: Int,
 ) {
   require are_rounds(library, restore, express, given, 0, end) and 0 <= end <= number
-  require are_rounds(library, restore, express, passes, number, number + 1)
+  require are_rounds(library, restore, express, own, number, number + 1)
   require every file in restore.files { not end <= round_of(file.priority, express) < number }
-  claim are_rounds(library, restore, express, given + passes, 0, number + 1)
+  claim are_rounds(library, restore, express, given + own, 0, number + 1)
   claim every a in given {
-    every b in passes { a.priority < b.priority }
+    every b in own { a.priority < b.priority }
   }
 }
 
-proof fn front_stays(given: [Job], passes: [Job]) {
-  require given.size > 0 and every job in passes { given[0].priority < job.priority }
-  claim last_tape.front(given + passes) == last_tape.front(given)
+proof fn front_stays(given: [Pass], own: [Pass]) {
+  require given.size > 0 and every pass in own { given[0].priority < pass.priority }
+  claim last_tape.front(given + own) == last_tape.front(given)
 }

@@ -2,11 +2,11 @@ part of urgency
 
 proof fn gains_add_up(
   restore: Restore,
-  a: [Job],
+  a: [Pass],
   at_a: [Millis?],
-  b: [Job],
+  b: [Pass],
   at_b: [Millis?],
-  c: [Job],
+  c: [Pass],
   at_c: [Millis?],
   first: Priority,
   second: Priority,
@@ -31,7 +31,7 @@ proof fn nobody_waits_more(
     <= timing.added_up(restore.customers, before, priority)
 }
 
-pub proof fn no_worse_twice(library: Library, restore: Restore, a: [Job], b: [Job], c: [Job]) {
+pub proof fn no_worse_twice(library: Library, restore: Restore, a: [Pass], b: [Pass], c: [Pass]) {
   require is_no_worse(library, restore, a, b) and is_no_worse(library, restore, b, c)
   claim is_no_worse(library, restore, a, c)
 
@@ -53,40 +53,40 @@ pub proof fn no_worse_twice(library: Library, restore: Restore, a: [Job], b: [Jo
 }
 
 // A queue that loads each tape no earlier than the first choice does has only tapes that are due.
-pub proof fn due_as_chosen(restore: Restore, chosen: [Read], queue: [Job]) {
+pub proof fn due_as_chosen(restore: Restore, chosen: [Read], queue: [Pass]) {
   require choice.loads_none_early(restore, chosen)
-  require every job in queue {
-    choice.is_loaded_for(restore, chosen, job.tape, job.priority)
+  require every pass in queue {
+    choice.is_loaded_for(restore, chosen, pass.tape, pass.priority)
   }
 
   claim are_due(restore, queue)
 }
 
-proof fn stays_due(restore: Restore, before: [Job], after: [Job], job: Job) {
-  require are_due(restore, before) and after.has(job)
+proof fn stays_due(restore: Restore, before: [Pass], after: [Pass], pass: Pass) {
+  require are_due(restore, before) and after.has(pass)
   require every each in after {
-    if each.priority <= job.priority { loads_for(before, each.tape, each.priority) }
+    if each.priority <= pass.priority { loads_for(before, each.tape, each.priority) }
   }
 
-  claim is_due(restore, after, job)
+  claim is_due(restore, after, pass)
 }
 
-pub proof fn one_priority_stays_due(restore: Restore, before: [Job], after: [Job]) {
+pub proof fn one_priority_stays_due(restore: Restore, before: [Pass], after: [Pass]) {
   require restore.has_one_priority()
     and are_due(restore, before)
-    and jobs.uses_tapes_of(after, before)
-  require (every job in before { job.is_sound(restore) })
-    and every job in after { job.is_sound(restore) }
-  claim every job in after { is_due(restore, after, job) } by {
-    stays_due(restore, before, after, job)
+    and passes.uses_tapes_of(after, before)
+  require (every pass in before { pass.is_sound(restore) })
+    and every pass in after { pass.is_sound(restore) }
+  claim every pass in after { is_due(restore, after, pass) } by {
+    stays_due(restore, before, after, pass)
   }
 }
 
 pub proof fn no_worse_is_justified(
   library: Library,
   restore: Restore,
-  before: [Job],
-  after: [Job],
+  before: [Pass],
+  after: [Pass],
 ) {
   require are_due(restore, before) and is_no_worse(library, restore, before, after)
   claim is_justified(
@@ -97,41 +97,41 @@ pub proof fn no_worse_is_justified(
   )
 }
 
-// Nothing is read for anyone who's more urgent than the first job.
+// Nothing is read for anyone who's more urgent than the first pass.
 proof fn nobody_is_above_first(
   library: Library,
   restore: Restore,
-  before: [Job],
+  before: [Pass],
   finished: Timing,
-  after: [Job],
+  after: [Pass],
   finishes: Timing,
 ) {
   require before.size > 0
-    and jobs.is_complete(library, restore, before)
-    and jobs.are_whole(restore, after)
+    and passes.is_complete(library, restore, before)
+    and passes.are_whole(restore, after)
   require finished.is_for(library, restore, before) and finishes.is_for(library, restore, after)
   claim delays_nobody_above(restore, finished.finishes, finishes.finishes, before[0].priority)
 
   prove every customer in restore.customers {
     if customer.priority < before[0].priority {
-      (every job in before { not job.serves(customer) })
-        and every job in after { not job.serves(customer) }
+      (every pass in before { not pass.serves(customer) })
+        and every pass in after { not pass.serves(customer) }
     }
   } by {
-    jobs.serve_whoever_they_can(restore, before, customer)
-    jobs.serve_whoever_they_can(restore, after, customer)
+    passes.serve_whoever_they_can(restore, before, customer)
+    passes.serve_whoever_they_can(restore, after, customer)
   }
 }
 
 pub proof fn gain_for_first_is_no_worse(
   library: Library,
   restore: Restore,
-  before: List<Job>,
-  after: List<Job>,
+  before: List<Pass>,
+  after: List<Pass>,
 ) {
   require before.size > 0
-    and jobs.is_complete(library, restore, before)
-    and jobs.are_whole(restore, after)
+    and passes.is_complete(library, restore, before)
+    and passes.are_whole(restore, after)
   require brings_none_above(before, after, before[0].priority)
   require timing.of(library, restore, before) returns _
     and timing.of(library, restore, after) returns _

@@ -1,4 +1,4 @@
-// Gathers the chosen reads into one job for each tape, and queues the jobs for loading.
+// Gathers the chosen reads into one pass for each tape, and puts the passes in order.
 import ./choice { has_healthy_copy, is_sound }
 import ./library { Library, Millis }
 import ./model
@@ -7,52 +7,54 @@ import ./ranking
 import ./read_order { Router }
 import ./restore { Customer, CustomerId, FileId, Priority, Read, Restore, TapeId }
 
-pub data Job { tape: TapeId, priority: Priority, reads: List<Read> }
+// The reads that a drive makes from one tape, from the load point until it has rewound. A list of
+// passes in the order that they're given out is called a queue.
+pub data Pass { tape: TapeId, priority: Priority, reads: List<Read> }
 
 // Its reads are sound and on its tape, and its priority is right.
-pub spec fn Job.is_sound(self, restore: Restore) -> Bool {
+pub spec fn Pass.is_sound(self, restore: Restore) -> Bool {
   (every item in @reads { is_sound(restore, item) and item.source.tape == @tape })
     and @has_priority(restore)
 }
 
 // Its priority is that of its most urgent file.
-spec fn Job.has_priority(self, restore: Restore) -> Bool {
+spec fn Pass.has_priority(self, restore: Restore) -> Bool {
   (every item in @reads {
     Int(item.file) < restore.files.size and @priority <= restore.files[item.file].priority
   }) and any item in @reads { @priority == restore.files[item.file].priority }
 }
 
-pub spec fn times_read(jobs: [Job], file: Int) -> Int {
-  jobs.sum(job => job.reads.count(item => Int(item.file) == file))
+pub spec fn times_read(passes: [Pass], file: Int) -> Int {
+  passes.sum(pass => pass.reads.count(item => Int(item.file) == file))
 }
 
-pub spec fn have_different_tapes(jobs: [Job]) -> Bool {
-  every j in 0..jobs.size {
-    every i in 0..j { jobs[i].tape != jobs[j].tape }
+pub spec fn have_different_tapes(passes: [Pass]) -> Bool {
+  every j in 0..passes.size {
+    every i in 0..j { passes[i].tape != passes[j].tape }
   }
 }
 
-pub spec fn are_in_priority_order(jobs: [Job]) -> Bool {
-  every j in 0..jobs.size {
-    every i in 0..j { jobs[i].priority <= jobs[j].priority }
+pub spec fn are_in_priority_order(passes: [Pass]) -> Bool {
+  every j in 0..passes.size {
+    every i in 0..j { passes[i].priority <= passes[j].priority }
   }
 }
 
-pub spec fn Job.extents(self) -> [Extent] { @reads.map(item => item.source.extent) }
+pub spec fn Pass.extents(self) -> [Extent] { @reads.map(item => item.source.extent) }
 
-pub spec fn Job.serves(self, customer: Customer) -> Bool {
+pub spec fn Pass.serves(self, customer: Customer) -> Bool {
   any item in @reads { customer.files.has(item.file) }
 }
 
-// The order of tapes as the customers see it, which doesn't rest on any file's or job's priority.
-pub spec fn let_nobody_jump(restore: Restore, jobs: [Job]) -> Bool {
+// The order of tapes as the customers see it, which doesn't rest on any file's or pass's priority.
+pub spec fn let_nobody_jump(restore: Restore, passes: [Pass]) -> Bool {
   opaque
-  every j in 0..jobs.size {
+  every j in 0..passes.size {
     every i in 0..j {
       every waiting in restore.customers {
-        if jobs[j].serves(waiting) {
+        if passes[j].serves(waiting) {
           any ahead in restore.customers {
-            jobs[i].serves(ahead) and ahead.priority <= waiting.priority
+            passes[i].serves(ahead) and ahead.priority <= waiting.priority
           }
         }
       }
@@ -60,44 +62,44 @@ pub spec fn let_nobody_jump(restore: Restore, jobs: [Job]) -> Bool {
   }
 }
 
-pub proof fn priority_order_is_fair(restore: Restore, jobs: [Job]) {
-  require are_in_priority_order(jobs) and every job in jobs { job.is_sound(restore) }
-  claim let_nobody_jump(restore, jobs)
+pub proof fn priority_order_is_fair(restore: Restore, passes: [Pass]) {
+  require are_in_priority_order(passes) and every pass in passes { pass.is_sound(restore) }
+  claim let_nobody_jump(restore, passes)
 }
 
 // Its priority is that of the most urgent customer whom it serves.
-pub spec fn Job.is_for_most_urgent(self, restore: Restore) -> Bool {
+pub spec fn Pass.is_for_most_urgent(self, restore: Restore) -> Bool {
   (every customer in restore.customers {
     if @serves(customer) { @priority <= customer.priority }
   }) and any customer in restore.customers { @serves(customer) and @priority == customer.priority }
 }
 
-pub proof fn has_customers_priority(restore: Restore, job: Job) {
-  require job.is_sound(restore)
-  claim job.is_for_most_urgent(restore)
+pub proof fn has_customers_priority(restore: Restore, pass: Pass) {
+  require pass.is_sound(restore)
+  claim pass.is_for_most_urgent(restore)
 }
 
-// Every file that can be read is read once, by sound jobs.
-pub spec fn are_whole(restore: Restore, jobs: [Job]) -> Bool {
-  (every id, file in restore.files { times_read(jobs, id) == Int(has_healthy_copy(file)) })
-    and every job in jobs { job.is_sound(restore) }
+// Every file that can be read is read once, by sound passes.
+pub spec fn are_whole(restore: Restore, passes: [Pass]) -> Bool {
+  (every id, file in restore.files { times_read(passes, id) == Int(has_healthy_copy(file)) })
+    and every pass in passes { pass.is_sound(restore) }
 }
 
-pub proof fn serve_whoever_they_can(restore: Restore, jobs: [Job], customer: Customer) {
-  require are_whole(restore, jobs)
-  claim restore.can_serve(customer) == any job in jobs { job.serves(customer) }
+pub proof fn serve_whoever_they_can(restore: Restore, passes: [Pass], customer: Customer) {
+  require are_whole(restore, passes)
+  claim restore.can_serve(customer) == any pass in passes { pass.serves(customer) }
 }
 
-// The jobs are whole, and keep the rules of tapes and their order.
-pub spec fn is_complete(library: Library, restore: Restore, queue: [Job]) -> Bool {
+// The passes are whole, and keep the rules of tapes and their order.
+pub spec fn is_complete(library: Library, restore: Restore, queue: [Pass]) -> Bool {
   are_whole(restore, queue)
-    and (every job in queue { read_order.is_no_slower_than_by_number(library, job.reads) })
+    and (every pass in queue { read_order.is_no_slower_than_by_number(library, pass.reads) })
     and have_different_tapes(queue)
     and are_in_priority_order(queue)
 }
 
 // Whichever copies are chosen, the first tape is loaded for the most urgent file that can be read.
-pub proof fn begin_alike(library: Library, restore: Restore, a: [Job], b: [Job]) {
+pub proof fn begin_alike(library: Library, restore: Restore, a: [Pass], b: [Pass]) {
   require is_complete(library, restore, a) and is_complete(library, restore, b) and a.size > 0
   claim b.size > 0 and b[0].priority == a[0].priority
 
@@ -105,52 +107,52 @@ pub proof fn begin_alike(library: Library, restore: Restore, a: [Job], b: [Job])
   begins_no_later(library, restore, b, a)
 }
 
-proof fn begins_no_later(library: Library, restore: Restore, a: [Job], b: [Job]) {
+proof fn begins_no_later(library: Library, restore: Restore, a: [Pass], b: [Pass]) {
   require is_complete(library, restore, a) and is_complete(library, restore, b) and a.size > 0
   claim b.size > 0 and b[0].priority <= a[0].priority
 
   prove every item in a[0].reads { times_read(b, Int(item.file)) > 0 }
   prove every item in a[0].reads {
-    any job in b { job.priority <= restore.files[item.file].priority }
+    any pass in b { pass.priority <= restore.files[item.file].priority }
   }
 }
 
 // The queue has this tape loaded for this priority or a more urgent one.
-pub spec fn loads_for(queue: [Job], tape: TapeId, priority: Priority) -> Bool {
-  any job in queue { job.tape == tape and job.priority <= priority }
+pub spec fn loads_for(queue: [Pass], tape: TapeId, priority: Priority) -> Bool {
+  any pass in queue { pass.tape == tape and pass.priority <= priority }
 }
 
-pub spec fn has_tapes_for(queue: [Job], reads: [Read]) -> Bool {
+pub spec fn has_tapes_for(queue: [Pass], reads: [Read]) -> Bool {
   every item in reads {
-    any job in queue { job.tape == item.source.tape }
+    any pass in queue { pass.tape == item.source.tape }
   }
 }
 
-pub spec fn uses_tapes_of(queue: [Job], other: [Job]) -> Bool {
-  every job in queue {
-    any each in other { each.tape == job.tape }
+pub spec fn uses_tapes_of(queue: [Pass], other: [Pass]) -> Bool {
+  every pass in queue {
+    any each in other { each.tape == pass.tape }
   }
 }
 
 // The queue's choice of copies. A tape's route depends a little on the order that its reads are
 // given in, so every choice lists them by file.
-pub fn reads_by_file(jobs: [Job]) -> List<Read> {
+pub fn reads_by_file(passes: [Pass]) -> List<Read> {
   claim every item in result {
-    any job in jobs { job.reads.has(item) }
+    any pass in passes { pass.reads.has(item) }
   }
 
   claim every file: Int {
-    result.count(item => Int(item.file) == file) == times_read(jobs, file)
+    result.count(item => Int(item.file) == file) == times_read(passes, file)
   }
 
-  jobs.flat_map(job => job.reads).sorted_by(item => Int(item.file))
+  passes.flat_map(pass => pass.reads).sorted_by(item => Int(item.file))
 }
 
 // The time that the drives spend reading and winding.
-pub fn drive_time(library: Library, jobs: [Job]) -> Millis {
-  claim result == jobs.sum(job => model.pass_time(library, job.extents()))
+pub fn drive_time(library: Library, passes: [Pass]) -> Millis {
+  claim result == passes.sum(pass => model.pass_time(library, pass.extents()))
 
-  jobs.sum(job => read_order.duration(library, job.reads))
+  passes.sum(pass => read_order.duration(library, pass.reads))
 }
 
 // The drive time of a choice of copies, with each tape's reads ordered as usual.
@@ -169,19 +171,19 @@ pub fn tape_times(edit router: Router, restore: Restore, reads: [Read]) -> List<
 }
 
 // What `queue` returns, whatever its router remembers.
-pub spec fn usual_queue(library: Library, restore: Restore, reads: [Read]) -> List<Job> {
+pub spec fn usual_queue(library: Library, restore: Restore, reads: [Read]) -> List<Pass> {
   routes = by_tape(restore, reads).map(group => read_order.quickest(library, group))
   queue_routes(library, restore, routes)
 }
 
-pub fn queue(edit router: Router, restore: Restore, reads: [Read]) -> List<Job> {
+pub fn queue(edit router: Router, restore: Restore, reads: [Read]) -> List<Pass> {
   proved require every item in reads { is_sound(restore, item) }
-  claim every job in result {
-    job.is_sound(restore) and every item in job.reads { reads.has(item) }
+  claim every pass in result {
+    pass.is_sound(restore) and every item in pass.reads { reads.has(item) }
   }
 
-  claim every job in result {
-    read_order.is_no_slower_than_by_number(router.library, job.reads)
+  claim every pass in result {
+    read_order.is_no_slower_than_by_number(router.library, pass.reads)
   }
 
   claim every file: Int {
@@ -208,54 +210,54 @@ pub fn queue(edit router: Router, restore: Restore, reads: [Read]) -> List<Job> 
 }
 
 // The same queue, but the router remembers nothing new.
-pub fn preview(router: Router, restore: Restore, reads: [Read]) -> List<Job> {
+pub fn preview(router: Router, restore: Restore, reads: [Read]) -> List<Pass> {
   claim result == usual_queue(router.library, restore, reads)
 
   queue_routes(router.library, restore, router.preview(by_tape(restore, reads)))
 }
 
-// The jobs for a choice of copies, with neither tapes nor reads put in order.
-pub fn unordered(restore: Restore, reads: [Read]) -> List<Job> {
+// The passes for a choice of copies, with neither tapes nor reads put in order.
+pub fn unordered(restore: Restore, reads: [Read]) -> List<Pass> {
   proved require choice.is_whole(restore, reads)
   claim are_whole(restore, result)
-  claim every job in result {
-    any item in reads { item.source.tape == job.tape }
+  claim every pass in result {
+    any item in reads { item.source.tape == pass.tape }
   }
 
   gather(restore, by_tape(restore, reads))
 }
 
 // `routes` has each tape's reads, in order.
-fn queue_routes(library: Library, restore: Restore, routes: [List<Read>]) -> List<Job> {
-  claim are_jobs_for(restore, routes, result) and are_in_priority_order(result)
+fn queue_routes(library: Library, restore: Restore, routes: [List<Read>]) -> List<Pass> {
+  claim are_passes_for(restore, routes, result) and are_in_priority_order(result)
 
-  jobs = gather(restore, routes)
-  ranking.arranged(jobs, loading_order(library, restore, jobs)).sorted_by(job => job.priority)
+  passes = gather(restore, routes)
+  ranking.arranged(passes, loading_order(library, restore, passes)).sorted_by(pass => pass.priority)
 }
 
-// There's one job for each tape that has reads.
-spec fn are_jobs_for(restore: Restore, routes: [List<Read>], jobs: [Job]) -> Bool {
-  have_different_tapes(jobs)
-    and (every job in jobs {
-      Int(job.tape) < routes.size
-        and job.reads == routes[Int(job.tape)]
-        and job.has_priority(restore)
+// There's one pass for each tape that has reads.
+spec fn are_passes_for(restore: Restore, routes: [List<Read>], passes: [Pass]) -> Bool {
+  have_different_tapes(passes)
+    and (every pass in passes {
+      Int(pass.tape) < routes.size
+        and pass.reads == routes[Int(pass.tape)]
+        and pass.has_priority(restore)
     })
     and every file: Int {
-      times_read(jobs, file) == routes.sum(route => route.count(item => Int(item.file) == file))
+      times_read(passes, file) == routes.sum(route => route.count(item => Int(item.file) == file))
     }
 }
 
-fn gather(restore: Restore, routes: [List<Read>]) -> List<Job> {
-  claim are_jobs_for(restore, routes, result)
+fn gather(restore: Restore, routes: [List<Read>]) -> List<Pass> {
+  claim are_passes_for(restore, routes, result)
 
-  var jobs = List<Job>()
+  var passes = List<Pass>()
   for tape, reads in routes {
     urgent = reads.min_by(item => restore.files[item.file].priority) else continue
-    jobs.push(Job { tape: TapeId(tape), priority: restore.files[urgent.file].priority, reads })
+    passes.push(Pass { tape: TapeId(tape), priority: restore.files[urgent.file].priority, reads })
   }
 
-  jobs
+  passes
 }
 
 fn by_tape(restore: Restore, reads: [Read]) -> List<List<Read>> {
@@ -276,32 +278,32 @@ fn by_tape(restore: Restore, reads: [Read]) -> List<List<Read>> {
 // Serves the customers one by one: the most urgent first, and among equals whoever has the least
 // tape time left, with the changes of cartridge. A customer's longest tapes go first, so that the
 // drives finish close together.
-fn loading_order(library: Library, restore: Restore, jobs: [Job]) -> List<Size> {
+fn loading_order(library: Library, restore: Restore, passes: [Pass]) -> List<Size> {
   change = library.arm.fetch_seconds.units
     + library.drive.load_seconds.units
     + library.drive.unload_seconds.units
     + library.arm.return_seconds.units
-  durations = jobs.map(job => change + read_order.duration(library, job.reads))
-  jobs_for = jobs_by_customer(restore, jobs)
-  var customers_on = List.filled(jobs.size, List<CustomerId>())
+  durations = passes.map(pass => change + read_order.duration(library, pass.reads))
+  passes_for = passes_by_customer(restore, passes)
+  var customers_on = List.filled(passes.size, List<CustomerId>())
   var time_left = SideTable<CustomerId, Millis>.filled(restore.customers, 0)
 
   // A customer is pushed again whenever their time drops. Their older entries come out later, and
   // are skipped.
   var waiting = Heap<(Priority, Millis, CustomerId)>()
   for id: CustomerId, customer in restore.customers {
-    for job in jobs_for[id] { customers_on[job].push(id) }
-    time_left[id] = jobs_for[id].sum(job => durations[job])
+    for pass in passes_for[id] { customers_on[pass].push(id) }
+    time_left[id] = passes_for[id].sum(pass => durations[pass])
     waiting.push((customer.priority, time_left[id], id), (a, b) => a < b)
   }
 
   var queued = Set<Size>(), served = Set<CustomerId>()
   while waiting.pop((a, b) => a < b) is some((_, _, next)) {
     if not served.add(next) { continue }
-    for job in jobs_for[next].sorted_by(each => -durations[each]) {
-      if not queued.add(job) { continue }
-      for id in customers_on[job] {
-        time_left[id] -= durations[job]
+    for pass in passes_for[next].sorted_by(each => -durations[each]) {
+      if not queued.add(pass) { continue }
+      for id in customers_on[pass] {
+        time_left[id] -= durations[pass]
         waiting.push((restore.customers[id].priority, time_left[id], id), (a, b) => a < b)
       }
     }
@@ -310,16 +312,16 @@ fn loading_order(library: Library, restore: Restore, jobs: [Job]) -> List<Size> 
   queued.keys()
 }
 
-// The indexes of the jobs that read each customer's files.
-fn jobs_by_customer(restore: Restore, jobs: [Job]) -> SideTable<CustomerId, List<Size>> {
-  var job_of = Map<FileId, Size>()
-  for index, job in jobs {
-    for item in job.reads { job_of[item.file] = index }
+// The indexes of the passes that read each customer's files.
+fn passes_by_customer(restore: Restore, passes: [Pass]) -> SideTable<CustomerId, List<Size>> {
+  var pass_of = Map<FileId, Size>()
+  for index, pass in passes {
+    for item in pass.reads { pass_of[item.file] = index }
   }
 
   SideTable.filled_by(
     restore.customers,
-    customer => Set.of(customer.files.filter_map(file => job_of.get(file))).keys(),
+    customer => Set.of(customer.files.filter_map(file => pass_of.get(file))).keys(),
   )
 }
 

@@ -5,7 +5,7 @@ fn tapes_in_order(customers: [(Str, Int, Str)], catalog: [CatalogRow]) -> Text {
   wanted = restore_of(customers, catalog)
   var router = Router.new(small_library())
   queue(edit router, wanted, choice.choose_copies(small_library(), wanted))
-    .map(job => wanted.tapes[job.tape])
+    .map(pass => wanted.tapes[pass.tape])
     .join(" ")
 }
 
