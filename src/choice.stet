@@ -59,7 +59,7 @@ pub spec fn has_only(restore: Restore, reads: [Read], file: File, tape: TapeId) 
   }
 }
 
-pub fn choose_copies(library: Library, restore: Restore) -> List<Read> {
+pub fn first_choice(library: Library, restore: Restore) -> List<Read> {
   claim is_whole(restore, result) and loads_none_early(restore, result)
 
   var chooser = Chooser.new(library, restore), reads = List<Read>()
@@ -147,14 +147,14 @@ fn swap_for_quicker_tapes(library: Library, restore: Restore, edit tapes: Set<Ta
       id => not healthy_tapes(restore.files[id]).any(other => tapes.has(other))
     )
     rivals = healthy_tapes(restore.files[stranded.first() else continue])
-    times = rivals.filter_map(rival => (try time_to_read(library, restore, stranded, rival), rival))
+    times = rivals.filter_map(rival => (try time_on_tape(library, restore, stranded, rival), rival))
     quickest = times.min() else panic("the tape itself holds these files")
     tapes.add(quickest.1)
   }
 }
 
 // Returns none unless the tape has a healthy copy of each file.
-fn time_to_read(library: Library, restore: Restore, files: [FileId], tape: TapeId) -> Millis? {
+fn time_on_tape(library: Library, restore: Restore, files: [FileId], tape: TapeId) -> Millis? {
   var reads = List<Read>()
   for file in files {
     copies = restore.files[file].healthy_copies()

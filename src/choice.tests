@@ -4,7 +4,7 @@ import ./intake { CatalogRow }
 // Each chosen copy, as file:tape:number.
 fn chosen(customers: [(Str, Int, Str)], catalog: [CatalogRow]) -> Text {
   wanted = restore_of(customers, catalog)
-  choose_copies(small_library(), wanted)
+  first_choice(small_library(), wanted)
     .map(
       item => "{wanted.files[item.file].name}:{wanted.tapes[item.source.tape]}:{item.source.number}"
     )

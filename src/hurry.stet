@@ -73,7 +73,7 @@ pub spec fn is_version(library: Library, version: Pass, pass: Pass) -> Bool {
 
 pub fn hurried_pass(library: Library, restore: Restore, pass: Pass) -> Pass {
   claim is_version(library, result, pass)
-  claim if restore.has_one_priority() and pass.is_sound(restore) { result == pass }
+  claim if restore.files_share_a_priority() and pass.is_sound(restore) { result == pass }
 
   urgent = pass.reads.filter(item => restore.files[item.file].priority == pass.priority)
   others = pass.reads.filter(item => restore.files[item.file].priority != pass.priority)

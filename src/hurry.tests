@@ -7,7 +7,7 @@ fn orders(drives: Int, urgent: Str, others: Str, catalog: [CatalogRow]) -> Text 
   library = small_library(drives)
   wanted = restore_of([("ann", 1, urgent), ("bo", 2, others)], catalog)
   var router = read_order.Router.new(library)
-  queue = passes.queue(edit router, wanted, choice.choose_copies(library, wanted))
+  queue = passes.queue(edit router, wanted, choice.first_choice(library, wanted))
   hurried(library, wanted, queue, queue.map(pass => hurried_pass(library, wanted, pass)))
     .map(pass => pass.reads.map(item => wanted.files[item.file].name).join(""))
     .join(" ")

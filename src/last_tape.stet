@@ -13,7 +13,7 @@ part proofs/last_tape
 
 // There's one drive, several priorities and one most urgent customer.
 pub fn is_promised(library: Library, restore: Restore, queue: [Pass]) -> Bool {
-  restore.has_several_priorities() and has_lone_customer(library, restore, queue)
+  restore.customers_differ_in_priority() and has_lone_customer(library, restore, queue)
 }
 
 // There's one drive and one most urgent customer.

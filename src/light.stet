@@ -1,5 +1,5 @@
-// The light choice of copies, which is the yardstick for how long urgent customers may wait. It
-// moves their files to the loaded tapes that have the fewest bytes to read for less urgent files.
+// The light choice of copies, which limits how long urgent customers may wait. It moves their files
+// to the loaded tapes that have the fewest bytes to read for less urgent files.
 import ./choice
 import ./cost
 import ./library { Library }
@@ -11,7 +11,7 @@ import ./restore { File, FileCopy, Priority, Read, Restore, TapeId }
 // The light choice doesn't save the most urgent customers more waiting than it adds in drive time.
 pub spec fn is_no_better(library: Library, restore: Restore, queue: [Pass]) -> Bool {
   first = queue.first() else return true
-  rival = ordering.as_usual(library, restore, choose_copies(restore, queue, first.priority))
+  rival = ordering.as_usual(library, restore, on_lightest_tapes(restore, queue, first.priority))
   gains_nothing(library, restore, queue, rival, first.priority)
 }
 
@@ -72,7 +72,7 @@ pub spec fn is_choice_among(restore: Restore, queue: [Pass], reads: [Read]) -> B
 }
 
 // Starts from the queue's copies, and moves the files of this priority.
-pub fn choose_copies(restore: Restore, queue: [Pass], priority: Priority) -> List<Read> {
+pub fn on_lightest_tapes(restore: Restore, queue: [Pass], priority: Priority) -> List<Read> {
   claim if passes.are_whole(restore, queue) { choice.is_whole(restore, result) }
   claim if passes.are_whole(restore, queue) { passes.has_tapes_for(queue, result) }
   claim every item in result {

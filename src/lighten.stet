@@ -66,7 +66,7 @@ fn for_most_urgent(edit orderer: Orderer, queue: [Pass]) -> List<Pass> {
     invariant least.wait == timing.total_wait(orderer.library, orderer.restore, best, priority)
     invariant search.is_for(orderer.library, orderer.restore, priority)
 
-    lightest = orderer.order(light.choose_copies(orderer.restore, best, priority))
+    lightest = orderer.order(light.on_lightest_tapes(orderer.restore, best, priority))
     rival = if cost.of(orderer.library, orderer.restore, lightest, priority).beats(least) {
       lightest
     } else {
@@ -119,7 +119,7 @@ fn for_in_between(edit orderer: Orderer, queue: [Pass], priority: Priority) -> L
   claim is_no_worse(orderer.library, orderer.restore, queue, result)
 
   reads = passes.reads_by_file(queue)
-  moved = light.choose_copies(orderer.restore, queue, priority)
+  moved = light.on_lightest_tapes(orderer.restore, queue, priority)
   if moved == reads { return queue }
   if tried(edit orderer, queue, moved, priority) is some(better) { return better }
 

@@ -16,13 +16,14 @@ spec fn is_no_slower(library: Library, restore: Restore, set: [Pass]) -> Bool {
   opaque
   every order: List<Pass> {
     if 2 <= set.size <= 3 and is_permutation(order, set) {
-      passes.drive_time(library, set) <= time_to_read(library, plain_choice(restore, order))
+      passes.drive_time(library, set) <= plain_drive_time(library, restore, order)
     }
   }
 }
 
-spec fn time_to_read(library: Library, tapes: [List<Read>]) -> Int {
-  tapes.sum(reads => read_order.duration(library, read_order.quickest(library, reads)))
+spec fn plain_drive_time(library: Library, restore: Restore, order: [Pass]) -> Int {
+  plain_choice(restore, order)
+    .sum(reads => read_order.duration(library, read_order.quickest(library, reads)))
 }
 
 // Searches side by side all the tapes that `quicker_choice` will time, for any queue of these
@@ -88,9 +89,7 @@ fn quicker_order(router: Router, restore: Restore, set: [Pass], delay_weight: In
 }
 
 fn weighted_time(router: Router, restore: Restore, order: [Pass], delay_weight: Int) -> Millis {
-  claim if delay_weight == 1 {
-    result == time_to_read(router.library, plain_choice(restore, order))
-  }
+  claim if delay_weight == 1 { result == plain_drive_time(router.library, restore, order) }
 
   routes = router.preview(plain_choice(restore, order))
   time = routes.sum(route => read_order.duration(router.library, route))

@@ -1,5 +1,5 @@
 // The times of searches, reads and rewinds, as README.md gives them. Only claims use these, so that
-// a slip in the code that works them out isn't also in its yardstick.
+// a slip in the code that works them out isn't also in what it's held to.
 import ./library { Layout, Library }
 import ./motion { Extent, Span }
 

@@ -156,14 +156,14 @@ pub fn drive_time(library: Library, passes: [Pass]) -> Millis {
 }
 
 // The drive time of a choice of copies, with each tape's reads ordered as usual.
-pub spec fn time_to_read(library: Library, restore: Restore, reads: [Read]) -> Int {
+pub spec fn usual_drive_time(library: Library, restore: Restore, reads: [Read]) -> Int {
   by_tape(restore, reads)
     .sum(group => read_order.duration(library, read_order.quickest(library, group)))
 }
 
 // The drive time of each tape, for a choice of copies.
 pub fn tape_times(edit router: Router, restore: Restore, reads: [Read]) -> List<Millis> {
-  claim result.sum() == time_to_read(router.library, restore, reads)
+  claim result.sum() == usual_drive_time(router.library, restore, reads)
   claim router.library == old router.library
 
   routes = router.quickest_each(by_tape(restore, reads))

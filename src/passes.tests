@@ -4,7 +4,7 @@ import ./intake { CatalogRow }
 fn tapes_in_order(customers: [(Str, Int, Str)], catalog: [CatalogRow]) -> Text {
   wanted = restore_of(customers, catalog)
   var router = Router.new(small_library())
-  queue(edit router, wanted, choice.choose_copies(small_library(), wanted))
+  queue(edit router, wanted, choice.first_choice(small_library(), wanted))
     .map(pass => wanted.tapes[pass.tape])
     .join(" ")
 }

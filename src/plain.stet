@@ -33,7 +33,7 @@ pub proof fn has_usable_copy(restore: Restore, queue: [Pass], id: Int) {
 
 // Chooses among the tapes of this queue. With several priorities, a file passes over a tape that's
 // loaded only for less urgent ones.
-pub fn choose_copies(restore: Restore, queue: [Pass]) -> List<Read> {
+pub fn by_label(restore: Restore, queue: [Pass]) -> List<Read> {
   proved require passes.have_different_tapes(queue)
   claim every item in result {
     Int(item.file) < restore.files.size and is_usable(queue, restore.files[item.file], item.source)

@@ -56,19 +56,19 @@ pub fn make(library: Library, restore: Restore) -> Plan {
   claim every pass in result.passes { read_order.is_no_slower_than_by_number(library, pass.reads) }
 
   // With one priority, the plain choice among the plan's own tapes is never quicker.
-  claim if restore.has_one_priority() {
+  claim if restore.files_share_a_priority() {
     passes.drive_time(library, result.passes)
-      <= passes.time_to_read(library, restore, plain.choose_copies(restore, result.passes))
+      <= passes.usual_drive_time(library, restore, plain.by_label(restore, result.passes))
   }
 
   // If everyone who asks has one priority, nor is that of any two or three mirrors, whatever the
   // order of their labels.
-  claim if not restore.has_several_priorities() {
+  claim if not restore.customers_differ_in_priority() {
     mirrors.are_no_slower_than_plain(library, restore, result.passes)
   }
 
   // With several, trying other orders of labels adds no more waiting than it saves in drive time.
-  claim if restore.has_several_priorities() {
+  claim if restore.customers_differ_in_priority() {
     yardstick = selection.yardstick(library, restore)
     saved = passes.drive_time(library, yardstick) - passes.drive_time(library, result.passes)
     before = timing.of(library, restore, yardstick).finishes
@@ -76,15 +76,17 @@ pub fn make(library: Library, restore: Restore) -> Plan {
   }
 
   // The light choice never saves more urgent waiting than it adds in drive time.
-  claim if restore.has_several_priorities() { light.is_no_better(library, restore, result.passes) }
+  claim if restore.customers_differ_in_priority() {
+    light.is_no_better(library, restore, result.passes)
+  }
 
   // Nor does putting back one spare tape, in the plan or its light choice, if each has at most 20.
-  claim if restore.has_several_priorities() {
+  claim if restore.customers_differ_in_priority() {
     spare.none_is_needless(library, restore, result.passes, 20)
   }
 
   // Neither saving drive time nor serving urgent files sooner adds a tape.
-  claim selection.adds_no_tape(choice.choose_copies(library, restore), result.passes)
+  claim selection.adds_no_tape(choice.first_choice(library, restore), result.passes)
 
   // A tape is only loaded before it's due if that serves urgent customers sooner than the draft, in
   // which every tape is due.
@@ -93,7 +95,7 @@ pub fn make(library: Library, restore: Restore) -> Plan {
     urgency.is_justified(restore, result.passes, result.finishes, drafted.finishes)
   }
 
-  claim if restore.has_one_priority() { urgency.are_due(restore, result.passes) }
+  claim if restore.files_share_a_priority() { urgency.are_due(restore, result.passes) }
 
   claim passes.are_in_priority_order(result.passes)
     and timetable.are_fetched_in_order(result.mounts)
@@ -102,7 +104,7 @@ pub fn make(library: Library, restore: Restore) -> Plan {
   claim passes.let_nobody_jump(restore, result.passes)
 
   // With one drive, no other order of the most urgent customer's tapes finishes them sooner.
-  claim if library.drives == 1 and restore.has_several_priorities() {
+  claim if library.drives == 1 and restore.customers_differ_in_priority() {
     every id in 0..restore.customers.size {
       if last_tape.is_alone_in_front(restore, result.passes, id) {
         last_tape.no_order_is_sooner(library, restore, result.passes, result.finishes, id)
@@ -142,7 +144,7 @@ pub fn make(library: Library, restore: Restore) -> Plan {
   prove if timing.of(library, restore, draft) returns drafted {
     urgency.is_justified(restore, queue, times.finishes, drafted.finishes)
   } by {
-    if not restore.has_one_priority() {
+    if not restore.files_share_a_priority() {
       urgency.no_worse_is_justified(library, restore, draft, queue)
     }
   }

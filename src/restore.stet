@@ -183,8 +183,8 @@ pub fn Restore.cut_down(self, customers: [Customer], files: [FileId], tapes: [Ta
   }
 }
 
-// This goes by the files, so it also holds if the most urgent customers want them all.
-pub fn Restore.has_one_priority(self) -> Bool {
+// This holds if the most urgent customers want every file, even where others differ from them.
+pub fn Restore.files_share_a_priority(self) -> Bool {
   claim result == every a in @files {
     every b in @files { a.priority == b.priority }
   }
@@ -204,7 +204,8 @@ pub fn Restore.asked_priorities(self) -> List<Priority> {
   Set.of(asking.map(customer => customer.priority)).keys()
 }
 
-pub fn Restore.has_several_priorities(self) -> Bool {
+// README.md calls this having several priorities. Only the customers who ask for something count.
+pub fn Restore.customers_differ_in_priority(self) -> Bool {
   claim result == any a in @customers {
     any b in @customers {
       a.files.size > 0 and b.files.size > 0 and a.priority != b.priority

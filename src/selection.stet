@@ -27,16 +27,16 @@ pub data Selection { queue: List<Pass>, draft: List<Pass> }
 
 pub fn of(library: Library, restore: Restore) -> Selection {
   claim result.keeps_the_rules(library, restore)
-  claim adds_no_tape(choice.choose_copies(library, restore), result.queue)
+  claim adds_no_tape(choice.first_choice(library, restore), result.queue)
 
   // Revising the first choice never costs drive time, once both are in their final order.
-  claim if restore.has_several_priorities() {
-    unrevised = ordering.as_usual(library, restore, choice.choose_copies(library, restore))
+  claim if restore.customers_differ_in_priority() {
+    unrevised = ordering.as_usual(library, restore, choice.first_choice(library, restore))
     passes.drive_time(library, result.draft) <= passes.drive_time(library, unrevised)
   }
 
   // Other orders of labels add no more waiting than they save in drive time.
-  claim if restore.has_several_priorities() {
+  claim if restore.customers_differ_in_priority() {
     by_label = yardstick(library, restore)
     saved = passes.drive_time(library, by_label) - passes.drive_time(library, result.queue)
     before = timing.of(library, restore, by_label).finishes
@@ -49,7 +49,7 @@ pub fn of(library: Library, restore: Restore) -> Selection {
   }
 
   start = draft(library, restore)
-  if not restore.has_several_priorities() {
+  if not restore.customers_differ_in_priority() {
     return Selection { queue: start.queue, draft: start.queue }
   }
 
@@ -67,7 +67,7 @@ pub fn of(library: Library, restore: Restore) -> Selection {
 
 // The finished plan, if no other order of labels were tried.
 pub fn yardstick(library: Library, restore: Restore) -> List<Pass> {
-  proved require restore.has_several_priorities()
+  proved require restore.customers_differ_in_priority()
   claim mirrors.quicker_choice never called
 
   finished(library, restore, draft(library, restore)).queue
@@ -77,12 +77,12 @@ pub spec fn Selection.keeps_the_rules(self, library: Library, restore: Restore) 
   urgency.are_due(restore, @draft)
     and is_complete(library, restore, @queue)
     and last_tape.is_settled(library, restore, @queue)
-    and (if restore.has_one_priority() {
+    and (if restore.files_share_a_priority() {
       is_no_slower_than_plain(library, restore, @queue) and urgency.are_due(restore, @queue)
     } else {
       urgency.is_no_worse(library, restore, @draft, @queue)
     })
-    and if restore.has_several_priorities() {
+    and if restore.customers_differ_in_priority() {
       light.is_no_better(library, restore, @queue)
         and spare.none_is_needless(library, restore, @queue, max_spare_tapes)
     } else {
@@ -92,16 +92,16 @@ pub spec fn Selection.keeps_the_rules(self, library: Library, restore: Restore) 
 
 // Settles the light choice and the spare tapes.
 fn finished(library: Library, restore: Restore, start: Draft) -> Selection {
-  proved require start.is_for(library, restore) and restore.has_several_priorities()
+  proved require start.is_for(library, restore) and restore.customers_differ_in_priority()
   claim result.keeps_the_rules(library, restore) and result.draft == start.queue
   claim adds_no_tape(start.chosen, result.queue)
 
   var orderer = copy start.orderer, best = copy start.queue
   loop {
-    invariant restore.has_one_priority() or best == start.queue
+    invariant restore.files_share_a_priority() or best == start.queue
 
     best = lighten.lightened(edit orderer, best)
-    if not restore.has_one_priority() { return Selection { queue: best, draft: start.queue } }
+    if not restore.files_share_a_priority() { return Selection { queue: best, draft: start.queue } }
 
     // The most urgent customers want every file, so the plain choice is a rival too. It's then the
     // same as the light choice, so this ends.
@@ -130,21 +130,22 @@ spec fn Draft.is_for(self, library: Library, restore: Restore) -> Bool {
 
 // With several priorities, this tries no other order of labels.
 fn draft(library: Library, restore: Restore) -> Draft {
-  claim result.is_for(library, restore) and result.chosen == choice.choose_copies(library, restore)
-  claim restore.has_several_priorities() or is_no_slower_than_plain(library, restore, result.queue)
-  claim restore.has_several_priorities()
+  claim result.is_for(library, restore) and result.chosen == choice.first_choice(library, restore)
+  claim restore.customers_differ_in_priority()
+    or is_no_slower_than_plain(library, restore, result.queue)
+  claim restore.customers_differ_in_priority()
     or mirrors.are_no_slower_than_plain(library, restore, result.queue)
-  claim if restore.has_several_priorities() {
-    unrevised = ordering.as_usual(library, restore, choice.choose_copies(library, restore))
+  claim if restore.customers_differ_in_priority() {
+    unrevised = ordering.as_usual(library, restore, choice.first_choice(library, restore))
     passes.drive_time(library, result.queue) <= passes.drive_time(library, unrevised)
   }
 
   var router = Router.new(library)
-  reads = choice.choose_copies(library, restore)
+  reads = choice.first_choice(library, restore)
   first = passes.queue(edit router, restore, reads)
   revised = revise(edit router, restore, reads, first)
   var orderer = Orderer.new(router, restore), best = copy revised
-  if restore.has_several_priorities() {
+  if restore.customers_differ_in_priority() {
     // Reading urgent files first changes both drive times, and may undo what the revision saved.
     unrevised = orderer.order(reads)
     hurried = if revised == first { unrevised } else { orderer.finish(revised) }
@@ -222,7 +223,7 @@ spec fn needs_no_more(restore: Restore, chosen: [Read], queue: [Pass]) -> Bool {
 
 spec fn is_no_slower_than_plain(library: Library, restore: Restore, queue: [Pass]) -> Bool {
   passes.drive_time(library, queue)
-    <= passes.time_to_read(library, restore, plain.choose_copies(restore, queue))
+    <= passes.usual_drive_time(library, restore, plain.by_label(restore, queue))
 }
 
 // `first` is the queue for `chosen`. Only its tapes are used.
@@ -231,11 +232,11 @@ fn revise(edit router: Router, restore: Restore, chosen: [Read], first: [Pass]) 
   proved require needs_no_more(restore, chosen, first)
   claim is_complete(router.library, restore, result) and needs_no_more(restore, chosen, result)
   claim is_no_slower_than_plain(router.library, restore, result)
-  claim restore.has_several_priorities()
+  claim restore.customers_differ_in_priority()
     or mirrors.are_no_slower_than_plain(router.library, restore, result)
 
   mirrors.search_ahead(edit router, restore, first)
-  plainer = blend(edit router, restore, chosen, plain.choose_copies(restore, first))
+  plainer = blend(edit router, restore, chosen, plain.by_label(restore, first))
 
   // This makes urgent tapes take longer, so it has to save more time than it adds to them.
   gathered = on_urgent_tapes(restore, first, plainer)
@@ -247,7 +248,7 @@ fn revise(edit router: Router, restore: Restore, chosen: [Read], first: [Pass]) 
     invariant needs_no_more(restore, chosen, best)
 
     var rival = quicker_plain_choice(edit router, restore, best)
-    if rival is none and not restore.has_several_priorities() {
+    if rival is none and not restore.customers_differ_in_priority() {
       rival = mirrors.quicker_choice(router, restore, best)
     }
 
@@ -262,7 +263,7 @@ fn quicker_plain_choice(edit router: Router, restore: Restore, queue: [Pass]) ->
   claim (result is none) == is_no_slower_than_plain(router.library, restore, queue)
   claim if result is some(reads) { plain.is_choice_for(restore, queue, reads) }
 
-  rival = plain.choose_copies(restore, queue)
+  rival = plain.by_label(restore, queue)
   prove every id, file in restore.files {
     rival.count(item => Int(item.file) == id) == Int(has_healthy_copy(file))
   } by {

@@ -1,5 +1,5 @@
 // A tape is spare if it's read for the most urgent files, though other such tapes have them all.
-// Putting it back is the yardstick for whether it helps to load it early.
+// Putting it back shows whether it helps to load it early.
 import ./library { Library }
 import ./light
 import ./ordering
@@ -16,7 +16,7 @@ pub spec fn none_is_needless(
 ) -> Bool {
   first = queue.first() else return true
   lightest =
-    ordering.as_usual(library, restore, light.choose_copies(restore, queue, first.priority))
+    ordering.as_usual(library, restore, light.on_lightest_tapes(restore, queue, first.priority))
   tapes(restore, queue, first.priority).size > limit
     or tapes(restore, lightest, first.priority).size > limit
     or (none_gains(library, restore, queue, queue, first.priority)

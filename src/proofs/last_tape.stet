@@ -147,7 +147,7 @@ pub proof fn settled_is_soonest(library: Library, restore: Restore, queue: [Pass
   require times.is_for(library, restore, queue)
   claim every id in 0..restore.customers.size {
     if library.drives == 1
-        and restore.has_several_priorities()
+        and restore.customers_differ_in_priority()
         and is_alone_in_front(restore, queue, id) {
       no_order_is_sooner(library, restore, queue, times.finishes, id)
     }

@@ -72,7 +72,7 @@ proof fn stays_due(restore: Restore, before: [Pass], after: [Pass], pass: Pass) 
 }
 
 pub proof fn one_priority_stays_due(restore: Restore, before: [Pass], after: [Pass]) {
-  require restore.has_one_priority()
+  require restore.files_share_a_priority()
     and are_due(restore, before)
     and passes.uses_tapes_of(after, before)
   require (every pass in before { pass.is_sound(restore) })
