@@ -1,5 +1,6 @@
-// What a choice of copies costs one priority's customers and the drives, and when another is
-// better.
+// What a choice of copies costs its customers in waiting and the drives in time, and when one may
+// be traded for the other. `cuts_waiting_enough` spends drive time to save waiting, and
+// `cuts_drive_time_enough` spends waiting to save drive time.
 import ./library { Library, Millis }
 import ./passes { Pass }
 import ./restore { Priority, Restore, has_no_repeats }
@@ -20,20 +21,11 @@ pub fn of(library: Library, restore: Restore, queue: [Pass], priority: Priority)
   }
 }
 
-// Saving drive time isn't enough, since the rival may have urgent files wait for another tape.
-pub fn Cost.beats(self, other: Cost) -> Bool {
+// It saves waiting, and at least as much as it adds in drive time. Saving drive time alone isn't
+// enough, since that may have urgent files wait for another tape.
+pub fn Cost.cuts_waiting_enough(self, other: Cost) -> Bool {
   saved = other.wait - @wait
   saved > 0 and saved >= @drive_time - other.drive_time
-}
-
-pub fn pays(
-  library: Library,
-  restore: Restore,
-  queue: [Pass],
-  rival: [Pass],
-  priority: Priority,
-) -> Bool {
-  of(library, restore, rival, priority).beats(of(library, restore, queue, priority))
 }
 
 // From the most urgent customers down to any priority but the least urgent, no more waiting is
@@ -66,17 +58,27 @@ spec fn wait_down_to(restore: Restore, finishes: [Millis?], priority: Int) -> In
 }
 
 // The rival saves drive time, and at least as much as it adds in waiting.
-pub fn is_worth_the_wait(library: Library, restore: Restore, queue: [Pass], rival: [Pass]) -> Bool {
+pub fn cuts_drive_time_enough(
+  library: Library,
+  restore: Restore,
+  queue: [Pass],
+  rival: [Pass],
+) -> Bool {
   claim if result {
     passes.drive_time(library, rival) < passes.drive_time(library, queue)
   }
 
   passes.drive_time(library, rival) < passes.drive_time(library, queue)
-    and pays_for_its_wait(library, restore, queue, rival)
+    and drive_time_saved_covers_waiting(library, restore, queue, rival)
 }
 
 // The rival adds no more waiting than it saves in drive time. If it saves none, it adds none.
-pub fn pays_for_its_wait(library: Library, restore: Restore, queue: [Pass], rival: [Pass]) -> Bool {
+pub fn drive_time_saved_covers_waiting(
+  library: Library,
+  restore: Restore,
+  queue: [Pass],
+  rival: [Pass],
+) -> Bool {
   claim result == adds_no_unpaid_wait(
     restore,
     timing.of(library, restore, queue).finishes,

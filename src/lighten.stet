@@ -1,7 +1,7 @@
 // Reads urgent files from lighter tapes, where that saves their customers at least as much waiting
 // as it adds in drive time, and puts spare tapes back on the same terms.
 import ./choice
-import ./cost { pays }
+import ./cost
 import ./library { Library }
 import ./light
 import ./ordering { Orderer }
@@ -50,7 +50,13 @@ fn for_most_urgent(edit orderer: Orderer, queue: [Pass]) -> List<Pass> {
   // However many moves it makes, they add no more drive time than they save in waiting.
   claim result == queue
     or (queue.size > 0
-      and is_worth_it(orderer.library, orderer.restore, queue, result, queue[0].priority))
+      and saves_waiting_on_balance(
+        orderer.library,
+        orderer.restore,
+        queue,
+        result,
+        queue[0].priority,
+      ))
 
   // Each round cuts the wait, so it ends.
   priority = queue.first()?.priority else return queue
@@ -60,14 +66,16 @@ fn for_most_urgent(edit orderer: Orderer, queue: [Pass]) -> List<Pass> {
     invariant orderer.is_final(best) and passes.uses_tapes_of(best, queue)
     invariant best.size > 0 and best[0].priority == priority
     invariant is_no_worse(orderer.library, orderer.restore, queue, best)
-    invariant best == queue or is_worth_it(orderer.library, orderer.restore, queue, best, priority)
+    invariant best == queue
+      or saves_waiting_on_balance(orderer.library, orderer.restore, queue, best, priority)
     invariant timing.of(orderer.library, orderer.restore, best) returns _
     invariant least == cost.of(orderer.library, orderer.restore, best, priority)
     invariant least.wait == timing.total_wait(orderer.library, orderer.restore, best, priority)
     invariant search.is_for(orderer.library, orderer.restore, priority)
 
     lightest = orderer.order(light.on_lightest_tapes(orderer.restore, best, priority))
-    rival = if cost.of(orderer.library, orderer.restore, lightest, priority).beats(least) {
+    rival = if cost.of(orderer.library, orderer.restore, lightest, priority)
+        .cuts_waiting_enough(least) {
       lightest
     } else {
       reads = search.better_choice(orderer, best, lightest, priority) else return best
@@ -83,7 +91,7 @@ fn for_most_urgent(edit orderer: Orderer, queue: [Pass]) -> List<Pass> {
   }
 }
 
-spec fn is_worth_it(
+spec fn saves_waiting_on_balance(
   library: Library,
   restore: Restore,
   queue: [Pass],
@@ -178,7 +186,8 @@ fn tried(edit orderer: Orderer, queue: [Pass], reads: [Read], priority: Priority
   }
 
   rival = orderer.order(reads)
-  is_better = pays(orderer.library, orderer.restore, queue, rival, priority)
+  now = cost.of(orderer.library, orderer.restore, queue, priority)
+  is_better = cost.of(orderer.library, orderer.restore, rival, priority).cuts_waiting_enough(now)
     and delays_nobody_above(orderer.library, orderer.restore, queue, rival, priority)
   prove urgency.brings_none_above(queue, rival, priority)
 

@@ -45,7 +45,7 @@ pub fn Search.better_choice(
   claim if result is some(reads) {
     is_choice_among(restore, queue, reads)
       and usual_cost(library, restore, reads, priority)
-        .beats(cost.of(library, restore, queue, priority))
+        .cuts_waiting_enough(cost.of(library, restore, queue, priority))
   }
 
   claim if result is none {
@@ -72,7 +72,7 @@ pub fn Search.better_choice(
 
   if is_promised { return none }
   reads = all_at_once(orderer.restore, lightest, priority)
-  if cost_of(orderer, reads, priority).beats(now) { reads } else { none }
+  if cost_of(orderer, reads, priority).cuts_waiting_enough(now) { reads } else { none }
 }
 
 // What it would cost to put back each spare tape of `start`, by itself.
@@ -111,21 +111,24 @@ fn cost_of(orderer: Orderer, reads: [Read], priority: Priority) -> Cost {
 fn in_turn(orderer: Orderer, trials: Trials, now: Cost, priority: Priority) -> List<Read>? {
   proved require trials.are_right(orderer.library, orderer.restore, priority)
   proved require passes.are_whole(orderer.restore, trials.start)
-  claim if result is none { trials.all_lose_to(now) }
+  claim if result is none { trials.none_cuts_waiting_enough(now) }
   claim if result is some(reads) {
     is_choice_among(orderer.restore, trials.start, reads)
-      and usual_cost(orderer.library, orderer.restore, reads, priority).beats(now)
+      and usual_cost(orderer.library, orderer.restore, reads, priority).cuts_waiting_enough(now)
   }
 
-  paying = trials.each.filter(trial => trial.cost.beats(now)).sorted_by(trial => trial.cost.wait)
+  paying = trials.each
+    .filter(trial => trial.cost.cuts_waiting_enough(now))
+    .sorted_by(trial => trial.cost.wait)
   first = try paying.first()
   var best = light.put_back(orderer.restore, trials.start, priority, first.tape), least = first.cost
   steps = steps_from(orderer.restore, best, paying[1..].map(trial => trial.tape), priority)
   for at, next in parallel.map(steps, reads => cost_of(orderer, reads, priority)) {
-    invariant is_choice_among(orderer.restore, trials.start, best) and least.beats(now)
+    invariant is_choice_among(orderer.restore, trials.start, best)
+      and least.cuts_waiting_enough(now)
     invariant least == usual_cost(orderer.library, orderer.restore, best, priority)
 
-    if not next.beats(least) { break }
+    if not next.cuts_waiting_enough(least) { break }
     best = steps[at]
     least = next
   }

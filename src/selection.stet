@@ -61,7 +61,7 @@ pub fn of(library: Library, restore: Restore) -> Selection {
   prove plans[1] == finished(library, restore, drafts[1])
 
   // The order that won in the draft may leave an urgent file no lighter tape to move to.
-  is_paid = cost.pays_for_its_wait(library, restore, plans[0].queue, plans[1].queue)
+  is_paid = cost.drive_time_saved_covers_waiting(library, restore, plans[0].queue, plans[1].queue)
   if is_paid { plans[1] } else { plans[0] }
 }
 
@@ -202,7 +202,7 @@ fn weigh(edit orderer: Orderer, queue: [Pass], rivals: [List<Read>]) -> List<Pas
   var best = copy queue
   for reads in rivals {
     rival = orderer.order(reads)
-    if cost.is_worth_the_wait(orderer.library, orderer.restore, best, rival) { best = rival }
+    if cost.cuts_drive_time_enough(orderer.library, orderer.restore, best, rival) { best = rival }
   }
 
   best

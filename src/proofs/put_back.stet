@@ -8,8 +8,8 @@ spec fn Trials.are_right(self, library: Library, restore: Restore, priority: Pri
   }
 }
 
-spec fn Trials.all_lose_to(self, now: Cost) -> Bool {
-  every trial in @each { not trial.cost.beats(now) }
+spec fn Trials.none_cuts_waiting_enough(self, now: Cost) -> Bool {
+  every trial in @each { not trial.cost.cuts_waiting_enough(now) }
 }
 
 proof fn none_gains(
@@ -21,7 +21,7 @@ proof fn none_gains(
 ) {
   require trials.are_right(library, restore, priority)
   require spare.tapes(restore, trials.start, priority).size <= max_spare_tapes
-  require trials.all_lose_to(cost.of(library, restore, queue, priority))
+  require trials.none_cuts_waiting_enough(cost.of(library, restore, queue, priority))
   claim spare.none_gains(library, restore, queue, trials.start, priority)
 }
 
