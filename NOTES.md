@@ -11,7 +11,7 @@ README.md defines the terms that these rules use.
 6. Saving drive time never makes an urgent file wait for a tape that's loaded only for less urgent ones. A tape is only loaded before it's due to serve urgent customers sooner than the draft does.
 7. If all requested files have one priority, a plan never takes more drive time than the plain choice among the tapes that it loads. If everyone who asks for files has one priority, nor does a set of two or three mirrors take more than its own plain choice would, under any order of its labels.
 8. With several priorities, trying other orders of labels never adds more waiting to the yardstick than it saves in drive time. If it saves none, it adds none. That holds from the most urgent customers down to each priority but the least urgent.
-9. With several priorities, the light choice never saves the most urgent customers more waiting than it adds in drive time. Nor does putting back one spare tape, in the plan or its light choice, where each of the two has at most 20 spare tapes.
+9. With several priorities, the light choice never saves the most urgent customers more waiting than it adds in drive time. Nor does demoting one spare tape, in the plan or its light choice, where each of the two has at most 20 spare tapes.
 10. Moving a file of a priority in between to a lighter tape never delays a more urgent customer.
 11. With one drive, several priorities and one most urgent customer, no other order of their tapes, each read as planned, finishes them sooner. With `--express`, that holds of the first round, and an express one needn't have other priorities behind it.
 12. With `--express`, each express priority's files are read in a round of their own, most urgent first, and all others in one last round. A tape has at most one pass in each round. The last round's passes, and their order, are those of the plan without `--express`, with every request for an express customer's files left out.
@@ -37,8 +37,8 @@ With `--express`, rules 6 to 10 hold within each round, as if its files were the
 - A tape with nothing left to read isn't loaded, and a second copy isn't loaded just to keep an idle drive busy.
 - If two customers of one priority have as much tape time left, the one who's listed first is served first. Each tape counts its reading and winding, and one fetch, load, unload and return, however many drives there are. At any priority but the least urgent, another order is used if it cuts their finish times, added up, even if one of them finishes later.
 - Other orders of labels stay where they add no waiting, even if the yardstick takes less drive time.
-- A light choice that saves exactly as much waiting as it adds in drive time is read. One that saves no waiting isn't, whatever drive time it saves. A spare tape is put back on the same terms.
-- Where it pays to put back any of several spare tapes, the light choice's are taken before the plan's own, and the one that saves the most waiting goes first.
+- A light choice that saves exactly as much waiting as it adds in drive time is read. One that saves no waiting isn't, whatever drive time it saves. A spare tape is demoted on the same terms.
+- Where it pays to demote any of several spare tapes, the light choice's are taken before the plan's own, and the one that saves the most waiting goes first.
 
 ### Express rounds
 - An express round's copies are those of a restore that has only its own customers' requests for its files. They take no account of which cartridges are in the drives, though the order of its passes does.

@@ -111,8 +111,9 @@ pub fn on_lightest_tapes(restore: Restore, queue: [Pass], priority: Priority) ->
   moved
 }
 
-// Moves this priority's files off a spare tape, to the others that are loaded for that priority.
-pub fn put_back(restore: Restore, queue: [Pass], priority: Priority, tape: TapeId) -> List<Read> {
+// The choice that demotes a spare tape. This priority's files move off it, to the others that are
+// loaded for that priority.
+pub fn demoting(restore: Restore, queue: [Pass], priority: Priority, tape: TapeId) -> List<Read> {
   claim if passes.are_whole(restore, queue) { is_choice_among(restore, queue, result) }
   claim result.size == passes.reads_by_file(queue).size
   claim if passes.have_different_tapes(queue)

@@ -1,12 +1,12 @@
 // Reads urgent files from lighter tapes, where that saves their customers at least as much waiting
-// as it adds in drive time, and puts spare tapes back on the same terms.
+// as it adds in drive time, and demotes spare tapes on the same terms.
 import ./choice
 import ./cost
 import ./library { Library }
 import ./light
 import ./ordering { Orderer }
 import ./passes { Pass }
-import ./put_back { max_spare_tapes }
+import ./demotion { max_spare_tapes }
 import ./restore { Priority, Read, Restore }
 import ./spare
 import ./timing
@@ -60,7 +60,7 @@ fn for_most_urgent(edit orderer: Orderer, queue: [Pass]) -> List<Pass> {
 
   // Each round cuts the wait, so it ends.
   priority = queue.first()?.priority else return queue
-  var best = copy queue, search = put_back.Search.new()
+  var best = copy queue, search = demotion.Search.new()
   var least = cost.of(orderer.library, orderer.restore, queue, priority)
   loop {
     invariant orderer.is_final(best) and passes.uses_tapes_of(best, queue)

@@ -45,7 +45,7 @@ test "where one file in between can't move, its customer's others do if that del
   expect planned(customers, catalog) == "B:xw D:yv A:Xu C:Y"
 }
 
-test "the tape that saves most goes back first, and the next stays if it helps by then" {
+test "the tape that saves most is demoted first, and the next stays if it helps by then" {
   // Ann would finish at 55 s with one tape or three, at 48 s with B and C, and at 45 s with B and
   // D.
   customers = [("ann", 1, "u v w"), ("bo", 2, "X y z")]
@@ -53,7 +53,7 @@ test "the tape that saves most goes back first, and the next stays if it helps b
   expect planned(customers, catalog, 3) == "B:vuX D:wz C:y"
 }
 
-test "a tape stays once the tape that made it spare has gone back" {
+test "a tape stays once the tape that made it spare has been demoted" {
   // In the light choice, B and C are both spare, but w is on no other urgent tape.
   customers = [("ann", 1, "t u v w"), ("bo", 2, "W X Y Z a b c d")]
   catalog = row_of("XYZtuvw", "A") + row_of("tuvW", "E") + row_of("uwa", "B") + row_of("vwbcd", "C")

@@ -80,7 +80,7 @@ pub fn make(library: Library, restore: Restore) -> Plan {
     light.is_no_better(library, restore, result.passes)
   }
 
-  // Nor does putting back one spare tape, in the plan or its light choice, if each has at most 20.
+  // Nor does demoting one spare tape, in the plan or its light choice, if each has at most 20.
   claim if restore.customers_differ_in_priority() {
     spare.none_is_needless(library, restore, result.passes, 20)
   }

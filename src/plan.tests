@@ -315,7 +315,7 @@ fn Rows.light(self, catalog: [CatalogRow]) -> Rows {
 }
 
 // One choice for each spare tape.
-fn Rows.put_backs(self, catalog: [CatalogRow]) -> List<Rows> {
+fn Rows.demotions(self, catalog: [CatalogRow]) -> List<Rows> {
   tapes = Set.of(@urgent.map(row => row.tape)).keys()
   tapes.filter_map(tape => {
     rest = tapes.filter(other => other != tape)
@@ -387,7 +387,7 @@ fn overlapping_catalog(edit rng: random.Rng) -> List<CatalogRow> {
   catalog
 }
 
-test "putting back a spare tape of the plan or its light choice never saves more than it costs" (
+test "demoting a spare tape of the plan or its light choice never saves more than it costs" (
   seed: u64,
 ) {
   var rng = random.new(seed)
@@ -406,7 +406,7 @@ test "putting back a spare tape of the plan or its light choice never saves more
   planned = make(library, wanted)
   chosen = rows_of(wanted, planned, catalog)
   lightest = chosen.light(catalog)
-  for rival in [lightest] + chosen.put_backs(catalog) + lightest.put_backs(catalog) {
+  for rival in [lightest] + chosen.demotions(catalog) + lightest.demotions(catalog) {
     expect_no_gain(library, customers, planned, rival)
   }
 }

@@ -14,7 +14,7 @@ import ./needs
 import ./ordering { Orderer }
 import ./passes { Pass, is_complete }
 import ./plain
-import ./put_back { max_spare_tapes }
+import ./demotion { max_spare_tapes }
 import ./read_order { Router }
 import ./restore { Read, Restore }
 import ./spare

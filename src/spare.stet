@@ -1,12 +1,12 @@
 // A tape is spare if it's read for the most urgent files, though other such tapes have them all.
-// Putting it back shows whether it helps to load it early.
+// Demoting it moves those files to the others, which shows whether it helps to load it early.
 import ./library { Library }
 import ./light
 import ./ordering
 import ./passes { Pass }
 import ./restore { Priority, Restore, TapeId }
 
-// Putting back one spare tape, in the queue or its light choice, never saves the most urgent
+// Demoting one spare tape, in the queue or its light choice, never saves the most urgent
 // customers more waiting than it adds in drive time, if each has at most `limit` of them.
 pub spec fn none_is_needless(
   library: Library,
@@ -23,7 +23,7 @@ pub spec fn none_is_needless(
       and none_gains(library, restore, queue, lightest, first.priority))
 }
 
-// Each spare tape of `start` is put back by itself, and weighed against the queue.
+// Each spare tape of `start` is demoted by itself, and weighed against the queue.
 pub spec fn none_gains(
   library: Library,
   restore: Restore,
@@ -32,7 +32,7 @@ pub spec fn none_gains(
   priority: Priority,
 ) -> Bool {
   every tape in tapes(restore, start, priority) {
-    rival = ordering.as_usual(library, restore, light.put_back(restore, start, priority, tape))
+    rival = ordering.as_usual(library, restore, light.demoting(restore, start, priority, tape))
     light.gains_nothing(library, restore, queue, rival, priority)
   }
 }

@@ -14,7 +14,7 @@ def eight_tapes():
 
 
 def two_needless_tapes():
-    """Putting back only C or only D doesn't pay, so without express the clinic stays on the busy A."""
+    """Demoting only C or only D doesn't pay, so without express the clinic stays on the busy A."""
     busy = bulk("A", 12_000)
     priorities, requests, catalog = restore({
         "A": busy[:6000] + ["u", "v", "w"] + busy[6000:],

@@ -51,7 +51,7 @@ def main():
     driven, finish = plan_times("kept-on-the-busy-tape", *three_tapes(6_000))
     assert driven == (3, 42, 51) and finish["clinic"] == (0, 0, 28), (driven, finish)
 
-    # The light tapes all go back. Beyond the limit of twenty, more of them don't add to the planning.
+    # The light tapes are all demoted. Beyond the limit of twenty, more of them don't add to the planning.
     LIBRARY["drives"] = 4
     seconds = {}
     for count in [20, 40, 200]:

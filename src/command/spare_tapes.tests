@@ -51,7 +51,7 @@ test "a needless tape in the light choice doesn't keep a customer on the busy on
   expect_summary(catalog, "clinic,1\nstudio,2\n", busy_studio_and_clinic, stdout)
 }
 
-test "two needless tapes both go back" with scenarios {
+test "two needless tapes are both demoted" with scenarios {
   catalog =
     back_to_back([("A", "f1 f2 f3 u v w"), ("B", "u v w g:3000"), ("C", "v h"), ("D", "w k:1200")])
   stdout = """
@@ -68,7 +68,7 @@ test "two needless tapes both go back" with scenarios {
   expect_summary(catalog, "clinic,1\nstudio,2\n", requests, stdout)
 }
 
-test "a tape that's put back is loaded when its remaining files call for it" with scenarios {
+test "a tape that's demoted is loaded when its remaining files call for it" with scenarios {
   catalog = back_to_back([("A", "f1 f2 f3 u v"), ("B", "u v g:3000"), ("C", "v h")])
   stdout = """
     Reads 7 files from 3 tapes on 1 drive. Unavailable: 0.

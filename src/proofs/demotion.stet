@@ -1,9 +1,9 @@
-part of put_back
+part of demotion
 
 spec fn Trials.are_right(self, library: Library, restore: Restore, priority: Priority) -> Bool {
   tapes = spare.tapes(restore, @start, priority)
   @each.size == min(tapes.size, max_spare_tapes) and every i, trial in @each {
-    reads = light.put_back(restore, @start, priority, trial.tape)
+    reads = light.demoting(restore, @start, priority, trial.tape)
     trial.tape == tapes[i] and trial.cost == usual_cost(library, restore, reads, priority)
   }
 }

@@ -1,4 +1,4 @@
-// Searches for the spare tapes that it pays to put back. Each try orders the whole restore again,
+// Searches for the spare tapes that it pays to demote. Each try orders the whole restore again,
 // and may search a long tape, so the tries are made side by side.
 import parallel
 import ./choice
@@ -11,7 +11,7 @@ import ./passes { Pass }
 import ./restore { Priority, Read, Restore, TapeId }
 import ./spare
 
-part proofs/put_back
+part proofs/demotion
 
 // A round tries at most this many spare tapes of one choice. While the plan or its light choice has
 // more, nothing is promised, and the rounds are limited too.
@@ -27,7 +27,7 @@ pub spec fn Search.is_for(self, library: Library, restore: Restore, priority: Pr
   @of_light.start.is_empty() or @of_light.are_right(library, restore, priority)
 }
 
-// Puts back spare tapes of the queue or of `lightest`, which is its light choice. Returns none if
+// Demotes spare tapes of the queue or of `lightest`, which is its light choice. Returns none if
 // that doesn't pay.
 pub fn Search.better_choice(
   edit self,
@@ -75,7 +75,7 @@ pub fn Search.better_choice(
   if cost_of(orderer, reads, priority).cuts_waiting_enough(now) { reads } else { none }
 }
 
-// What it would cost to put back each spare tape of `start`, by itself.
+// What it would cost to demote each spare tape of `start`, by itself.
 data Trials { start: List<Pass> = [], each: List<Trial> = [] }
 data Trial { tape: TapeId, cost: Cost }
 
@@ -84,7 +84,7 @@ fn Trials.of(orderer: Orderer, start: [Pass], priority: Priority) -> Trials {
 
   tapes = spare.tapes(orderer.restore, start, priority).first_items(max_spare_tapes)
   each = parallel.map(tapes, tape => {
-    reads = light.put_back(orderer.restore, start, priority, tape)
+    reads = light.demoting(orderer.restore, start, priority, tape)
     Trial { tape, cost: cost_of(orderer, reads, priority) }
   })
 
@@ -107,7 +107,7 @@ fn cost_of(orderer: Orderer, reads: [Read], priority: Priority) -> Cost {
 }
 
 // Takes the tapes that would pay by themselves, with the least waiting first. It stops at one that
-// doesn't pay once those before it are back, since that one helps by then.
+// doesn't pay once those before it are demoted, since that one helps by then.
 fn in_turn(orderer: Orderer, trials: Trials, now: Cost, priority: Priority) -> List<Read>? {
   proved require trials.are_right(orderer.library, orderer.restore, priority)
   proved require passes.are_whole(orderer.restore, trials.start)
@@ -121,7 +121,7 @@ fn in_turn(orderer: Orderer, trials: Trials, now: Cost, priority: Priority) -> L
     .filter(trial => trial.cost.cuts_waiting_enough(now))
     .sorted_by(trial => trial.cost.wait)
   first = try paying.first()
-  var best = light.put_back(orderer.restore, trials.start, priority, first.tape), least = first.cost
+  var best = light.demoting(orderer.restore, trials.start, priority, first.tape), least = first.cost
   steps = steps_from(orderer.restore, best, paying[1..].map(trial => trial.tape), priority)
   for at, next in parallel.map(steps, reads => cost_of(orderer, reads, priority)) {
     invariant is_choice_among(orderer.restore, trials.start, best)
@@ -136,7 +136,7 @@ fn in_turn(orderer: Orderer, trials: Trials, now: Cost, priority: Priority) -> L
   best
 }
 
-// Each step puts back one more of the tapes, and passes over any that's no longer spare.
+// Each step demotes one more of the tapes, and passes over any that's no longer spare.
 fn steps_from(
   restore: Restore,
   reads: [Read],
@@ -154,7 +154,7 @@ fn steps_from(
     }
 
     if not spare.tapes(restore, latest, priority).has(tape) { continue }
-    step = light.put_back(restore, latest, priority, tape)
+    step = light.demoting(restore, latest, priority, tape)
     latest = passes.unordered(restore, step)
     steps.push(step)
   }
@@ -162,7 +162,7 @@ fn steps_from(
   steps
 }
 
-// Keeps as few of the urgent tapes as it can, and puts back the rest.
+// Keeps as few of the urgent tapes as it can, and demotes the rest.
 fn all_at_once(restore: Restore, queue: [Pass], priority: Priority) -> List<Read> {
   claim if passes.are_whole(restore, queue) { is_choice_among(restore, queue, result) }
 
