@@ -40,7 +40,7 @@ pub fn Search.better_choice(
   spec restore = orderer.restore
   proved require @is_for(library, restore, priority) and lightest.size > 0
   proved require passes.are_whole(restore, queue) and passes.are_whole(restore, lightest)
-  proved require passes.uses_tapes_of(lightest, queue)
+  proved require passes.adds_no_tape(queue, lightest)
   claim @is_for(library, restore, priority)
   claim if result is some(reads) {
     is_choice_among(restore, queue, reads)
@@ -144,14 +144,13 @@ fn steps_from(
   priority: Priority,
 ) -> List<List<Read>> {
   proved require choice.is_whole(restore, reads)
-  claim every step in result { choice.is_whole(restore, step) and adds_no_tape(reads, step) }
+  claim every step in result {
+    choice.is_whole(restore, step) and passes.adds_no_tape(reads, step)
+  }
 
   var steps = List<List<Read>>(), latest = passes.unordered(restore, reads)
   for tape in tapes {
-    invariant passes.are_whole(restore, latest)
-    invariant every pass in latest {
-      any item in reads { item.source.tape == pass.tape }
-    }
+    invariant passes.are_whole(restore, latest) and passes.adds_no_tape(reads, latest)
 
     if not spare.tapes(restore, latest, priority).has(tape) { continue }
     step = light.demoting(restore, latest, priority, tape)

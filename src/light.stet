@@ -68,13 +68,13 @@ spec fn is_lightest(restore: Restore, queue: [Pass], priority: Priority, item: R
 
 // The reads are a choice of copies, and add no tape to the queue.
 pub spec fn is_choice_among(restore: Restore, queue: [Pass], reads: [Read]) -> Bool {
-  choice.is_whole(restore, reads) and passes.has_tapes_for(queue, reads)
+  choice.is_whole(restore, reads) and passes.adds_no_tape(queue, reads)
 }
 
 // Starts from the queue's copies, and moves the files of this priority.
 pub fn on_lightest_tapes(restore: Restore, queue: [Pass], priority: Priority) -> List<Read> {
   claim if passes.are_whole(restore, queue) { choice.is_whole(restore, result) }
-  claim if passes.are_whole(restore, queue) { passes.has_tapes_for(queue, result) }
+  claim if passes.are_whole(restore, queue) { passes.adds_no_tape(queue, result) }
   claim every item in result {
     restore.files[item.file].priority == priority or any pass in queue { pass.reads.has(item) }
   }
@@ -141,8 +141,8 @@ pub fn gathered_on(
   kept: [Pass],
 ) -> List<Read> {
   claim if passes.are_whole(restore, queue) { choice.is_whole(restore, result) }
-  claim if passes.uses_tapes_of(kept, queue) and passes.are_whole(restore, queue) {
-    passes.has_tapes_for(queue, result)
+  claim if passes.adds_no_tape(queue, kept) and passes.are_whole(restore, queue) {
+    passes.adds_no_tape(queue, result)
   }
 
   claim result.size == passes.reads_by_file(queue).size

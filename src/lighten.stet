@@ -20,7 +20,7 @@ const max_searched_reads = 200_000
 pub fn lightened(edit orderer: Orderer, queue: [Pass]) -> List<Pass> {
   proved require orderer.is_final(queue)
   claim orderer.is_for(old orderer.library, old orderer.restore)
-  claim orderer.is_final(result) and passes.uses_tapes_of(result, queue)
+  claim orderer.is_final(result) and passes.adds_no_tape(queue, result)
   claim light.is_no_better(orderer.library, orderer.restore, result)
   claim spare.none_is_needless(orderer.library, orderer.restore, result, max_spare_tapes)
   claim is_no_worse(orderer.library, orderer.restore, queue, result)
@@ -42,7 +42,7 @@ pub fn lightened(edit orderer: Orderer, queue: [Pass]) -> List<Pass> {
 fn for_most_urgent(edit orderer: Orderer, queue: [Pass]) -> List<Pass> {
   proved require orderer.is_final(queue)
   claim orderer.is_for(old orderer.library, old orderer.restore)
-  claim orderer.is_final(result) and passes.uses_tapes_of(result, queue)
+  claim orderer.is_final(result) and passes.adds_no_tape(queue, result)
   claim light.is_no_better(orderer.library, orderer.restore, result)
   claim spare.none_is_needless(orderer.library, orderer.restore, result, max_spare_tapes)
   claim is_no_worse(orderer.library, orderer.restore, queue, result)
@@ -63,7 +63,7 @@ fn for_most_urgent(edit orderer: Orderer, queue: [Pass]) -> List<Pass> {
   var best = copy queue, search = demotion.Search.new()
   var least = cost.of(orderer.library, orderer.restore, queue, priority)
   loop {
-    invariant orderer.is_final(best) and passes.uses_tapes_of(best, queue)
+    invariant orderer.is_final(best) and passes.adds_no_tape(queue, best)
     invariant best.size > 0 and best[0].priority == priority
     invariant is_no_worse(orderer.library, orderer.restore, queue, best)
     invariant best == queue
@@ -121,7 +121,7 @@ fn in_between(restore: Restore, queue: [Pass]) -> List<Priority> {
 fn for_in_between(edit orderer: Orderer, queue: [Pass], priority: Priority) -> List<Pass> {
   proved require orderer.is_final(queue)
   claim orderer.is_for(old orderer.library, old orderer.restore)
-  claim orderer.is_final(result) and passes.uses_tapes_of(result, queue)
+  claim orderer.is_final(result) and passes.adds_no_tape(queue, result)
   claim result == queue
     or delays_nobody_above(orderer.library, orderer.restore, queue, result, priority)
   claim is_no_worse(orderer.library, orderer.restore, queue, result)
@@ -144,8 +144,8 @@ fn off_more_urgent_tapes(
   priority: Priority,
 ) -> List<Read> {
   proved require passes.are_whole(restore, queue)
-  proved require choice.is_whole(restore, moved) and passes.has_tapes_for(queue, moved)
-  claim choice.is_whole(restore, result) and passes.has_tapes_for(queue, result)
+  proved require choice.is_whole(restore, moved) and passes.adds_no_tape(queue, moved)
+  claim choice.is_whole(restore, result) and passes.adds_no_tape(queue, result)
   claim if moves_none_above(restore, queue, moved, priority) {
     moves_none_above(restore, queue, result, priority)
   }
@@ -178,9 +178,7 @@ fn tried(edit orderer: Orderer, queue: [Pass], reads: [Read], priority: Priority
   claim orderer.is_for(old orderer.library, old orderer.restore)
   claim if result is some(rival) {
     orderer.is_final(rival)
-      and (every pass in rival {
-        any item in reads { item.source.tape == pass.tape }
-      })
+      and passes.adds_no_tape(reads, rival)
       and delays_nobody_above(orderer.library, orderer.restore, queue, rival, priority)
       and is_no_worse(orderer.library, orderer.restore, queue, rival)
   }

@@ -122,15 +122,21 @@ pub spec fn loads_for(queue: [Pass], tape: TapeId, priority: Priority) -> Bool {
   any pass in queue { pass.tape == tape and pass.priority <= priority }
 }
 
-pub spec fn has_tapes_for(queue: [Pass], reads: [Read]) -> Bool {
-  every item in reads {
-    any pass in queue { pass.tape == item.source.tape }
-  }
+// A read or a pass.
+pub trait OnTape { tape_id(self) -> TapeId }
+
+pub Read is OnTape {
+  fn tape_id(self) -> TapeId { @source.tape }
 }
 
-pub spec fn uses_tapes_of(queue: [Pass], other: [Pass]) -> Bool {
-  every pass in queue {
-    any each in other { each.tape == pass.tape }
+pub Pass is OnTape {
+  fn tape_id(self) -> TapeId { @tape }
+}
+
+// Every tape that `after` uses is one that `before` uses. Each is a choice of copies or a queue.
+pub spec fn adds_no_tape<A: OnTape, B: OnTape>(before: [A], after: [B]) -> Bool {
+  every item in after {
+    any other in before { other.tape_id() == item.tape_id() }
   }
 }
 
@@ -219,10 +225,7 @@ pub fn preview(router: Router, restore: Restore, reads: [Read]) -> List<Pass> {
 // The passes for a choice of copies, with neither tapes nor reads put in order.
 pub fn unordered(restore: Restore, reads: [Read]) -> List<Pass> {
   proved require choice.is_whole(restore, reads)
-  claim are_whole(restore, result)
-  claim every pass in result {
-    any item in reads { item.source.tape == pass.tape }
-  }
+  claim are_whole(restore, result) and adds_no_tape(reads, result)
 
   gather(restore, by_tape(restore, reads))
 }

@@ -29,13 +29,16 @@ pub data Plan {
   unavailable: List<FileId>,
 }
 
-pub fn make(library: Library, restore: Restore) -> Plan {
-  // A file with a healthy copy is read once. Any other is listed once as unavailable.
-  claim every id, file in restore.files {
-    passes.times_read(result.passes, id) == Int(has_healthy_copy(file))
-      and result.unavailable.count(each => Int(each) == id) == Int(not has_healthy_copy(file))
+// A file with a healthy copy is read once. Any other is listed once as unavailable.
+spec fn Plan.loses_no_file(self, restore: Restore) -> Bool {
+  every id, file in restore.files {
+    passes.times_read(@passes, id) == Int(has_healthy_copy(file))
+      and @unavailable.count(each => Int(each) == id) == Int(not has_healthy_copy(file))
   }
+}
 
+pub fn make(library: Library, restore: Restore) -> Plan {
+  claim result.loses_no_file(restore)
   claim every pass in result.passes { pass.is_sound(restore) }
 
   // A cartridge has only one mount, so it's never in two drives.
@@ -86,7 +89,7 @@ pub fn make(library: Library, restore: Restore) -> Plan {
   }
 
   // Neither saving drive time nor serving urgent files sooner adds a tape.
-  claim selection.adds_no_tape(choice.first_choice(library, restore), result.passes)
+  claim passes.adds_no_tape(choice.first_choice(library, restore), result.passes)
 
   // A tape is only loaded before it's due if that serves urgent customers sooner than the draft, in
   // which every tape is due.
@@ -162,12 +165,7 @@ pub fn make(library: Library, restore: Restore) -> Plan {
 
 // Priorities 1 to `express` each get a round of their own.
 pub fn make_express(library: Library, restore: Restore, express: Priority) -> Plan {
-  // However many rounds there are, a file with a healthy copy is read once, from a healthy copy.
-  claim every id, file in restore.files {
-    passes.times_read(result.passes, id) == Int(has_healthy_copy(file))
-      and result.unavailable.count(each => Int(each) == id) == Int(not has_healthy_copy(file))
-  }
-
+  claim result.loses_no_file(restore)
   claim every pass in result.passes {
     pass.is_sound(restore) and read_order.is_no_slower_than_by_number(library, pass.reads)
   }

@@ -27,7 +27,7 @@ pub data Selection { queue: List<Pass>, draft: List<Pass> }
 
 pub fn of(library: Library, restore: Restore) -> Selection {
   claim result.keeps_the_rules(library, restore)
-  claim adds_no_tape(choice.first_choice(library, restore), result.queue)
+  claim passes.adds_no_tape(choice.first_choice(library, restore), result.queue)
 
   // Revising the first choice never costs drive time, once both are in their final order.
   claim if restore.customers_differ_in_priority() {
@@ -94,7 +94,7 @@ pub spec fn Selection.keeps_the_rules(self, library: Library, restore: Restore) 
 fn finished(library: Library, restore: Restore, start: Draft) -> Selection {
   proved require start.is_for(library, restore) and restore.customers_differ_in_priority()
   claim result.keeps_the_rules(library, restore) and result.draft == start.queue
-  claim adds_no_tape(start.chosen, result.queue)
+  claim passes.adds_no_tape(start.chosen, result.queue)
 
   var orderer = copy start.orderer, best = copy start.queue
   loop {
@@ -121,7 +121,7 @@ type Draft { queue: List<Pass>, chosen: List<Read>, revised: List<Pass>, orderer
 spec fn Draft.is_for(self, library: Library, restore: Restore) -> Bool {
   @orderer.is_for(library, restore)
     and @orderer.is_final(@queue)
-    and adds_no_tape(@chosen, @queue)
+    and passes.adds_no_tape(@chosen, @queue)
     and urgency.are_due(restore, @queue)
     and passes.are_whole(restore, @revised)
     and needs_no_more(restore, @chosen, @revised)
@@ -206,12 +206,6 @@ fn weigh(edit orderer: Orderer, queue: [Pass], rivals: [List<Read>]) -> List<Pas
   }
 
   best
-}
-
-pub spec fn adds_no_tape(chosen: [Read], queue: [Pass]) -> Bool {
-  every pass in queue {
-    any item in chosen { item.source.tape == pass.tape }
-  }
 }
 
 // The queue adds no tape, and makes no file wait for one that was needed only by less urgent files.

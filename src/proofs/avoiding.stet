@@ -32,13 +32,6 @@ spec fn Plan.avoids(self, listed: Restore, labels: Set<Text>) -> Bool {
     and every pass in @passes { pass.is_sound(listed) and passes_over(listed, labels, pass) }
 }
 
-spec fn Plan.loses_no_file(self, restore: Restore) -> Bool {
-  every id, file in restore.files {
-    passes.times_read(@passes, id) == Int(has_healthy_copy(file))
-      and @unavailable.count(each => Int(each) == id) == Int(not has_healthy_copy(file))
-  }
-}
-
 spec fn Plan.loads_only_to_read(self) -> Bool {
   every mount in @mounts {
     any pass in @passes { pass.tape == mount.tape and pass.reads.size > 0 }

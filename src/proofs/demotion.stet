@@ -24,9 +24,3 @@ proof fn none_gains(
   require trials.none_cuts_waiting_enough(cost.of(library, restore, queue, priority))
   claim spare.none_gains(library, restore, queue, trials.start, priority)
 }
-
-spec fn adds_no_tape(before: [Read], after: [Read]) -> Bool {
-  every item in after {
-    any other in before { other.source.tape == item.source.tape }
-  }
-}

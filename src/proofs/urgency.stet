@@ -74,7 +74,7 @@ proof fn stays_due(restore: Restore, before: [Pass], after: [Pass], pass: Pass) 
 pub proof fn one_priority_stays_due(restore: Restore, before: [Pass], after: [Pass]) {
   require restore.files_share_a_priority()
     and are_due(restore, before)
-    and passes.uses_tapes_of(after, before)
+    and passes.adds_no_tape(before, after)
   require (every pass in before { pass.is_sound(restore) })
     and every pass in after { pass.is_sound(restore) }
   claim every pass in after { is_due(restore, after, pass) } by {
