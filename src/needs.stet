@@ -13,6 +13,25 @@ pub fn copies_in_time(needed_at: Needs, file: File) -> List<FileCopy> {
   file.healthy_copies().filter(source => is_in_time(needed_at, source.tape, file))
 }
 
+// The first of those copies, by the place of its tape in some order, and then by its number.
+pub fn first_in_time<Place: Ordered>(
+  needed_at: Needs,
+  file: File,
+  place_of: fn(TapeId) -> Place,
+) -> FileCopy? {
+  claim (result is not none) == any source in file.copies { can_use(needed_at, file, source) }
+  claim if result is some(first) { file.copies.has(first) and can_use(needed_at, file, first) }
+  claim if result is some(first) {
+    every other in file.copies {
+      if can_use(needed_at, file, other) {
+        (place_of(first.tape), first.number) <= (place_of(other.tape), other.number)
+      }
+    }
+  }
+
+  copies_in_time(needed_at, file).min_by(source => (place_of(source.tape), source.number))
+}
+
 pub spec fn can_use(needed_at: Needs, file: File, source: FileCopy) -> Bool {
   source.health == :healthy and is_in_time(needed_at, source.tape, file)
 }

@@ -1,9 +1,9 @@
 // The plain choice of copies, which any other is held to. Each file comes from the first loaded
 // tape, by label, that has a healthy copy, and from the lowest-numbered one there.
 import ./choice
-import ./needs { Needs }
+import ./needs
 import ./passes { Pass }
-import ./restore { File, FileCopy, FileId, Priority, Read, Restore, TapeId }
+import ./restore { File, FileCopy, FileId, Priority, Read, Restore }
 
 // The copy is healthy, and its tape is loaded for this file's priority or a more urgent one.
 pub spec fn is_usable(queue: [Pass], file: File, source: FileCopy) -> Bool {
@@ -60,8 +60,7 @@ pub fn by_label(restore: Restore, queue: [Pass]) -> List<Read> {
         == Int(id < at and any source in each.copies { is_usable(queue, each, source) })
     }
 
-    usable = needs.copies_in_time(loaded_for, file)
-    first = usable.min_by(source => (restore.tapes[source.tape][..], source.number)) else continue
+    first = needs.first_in_time(loaded_for, file, tape => restore.tapes[tape][..]) else continue
     reads.push(Read { file: FileId(at), source: first })
   }
 
@@ -101,18 +100,7 @@ pub fn in_order(restore: Restore, order: [Pass]) -> List<Read> {
   }
 
   passes.reads_by_file(order).map(item => {
-    Read { ..item, source: first_copy(loaded_for, place_of, restore.files[item.file]) }
+    first = needs.first_in_time(loaded_for, restore.files[item.file], tape => place_of[tape])
+    Read { ..item, source: first else panic("one of the passes reads this file") }
   })
-}
-
-fn first_copy(loaded_for: Needs, place_of: Map<TapeId, Int>, file: File) -> FileCopy {
-  claim file.copies.has(result) and needs.can_use(loaded_for, file, result)
-  claim every other in file.copies {
-    if needs.can_use(loaded_for, file, other) {
-      (place_of[result.tape], result.number) <= (place_of[other.tape], other.number)
-    }
-  }
-
-  needs.copies_in_time(loaded_for, file).min_by(source => (place_of[source.tape], source.number))
-    else panic("one of the passes reads this file")
 }

@@ -279,11 +279,9 @@ fn on_urgent_tapes(restore: Restore, queue: [Pass], reads: [Read]) -> List<Read>
 
   loaded_for = Map.of(queue, pass => (pass.tape, pass.priority))
   reads.map(item => {
-    usable = needs.copies_in_time(loaded_for, restore.files[item.file])
-    first = usable.min_by(source => {
-      (loaded_for[source.tape], restore.tapes[source.tape][..], source.number)
-    })
-
+    file = restore.files[item.file]
+    first =
+      needs.first_in_time(loaded_for, file, tape => (loaded_for[tape], restore.tapes[tape][..]))
     Read { ..item, source: first else panic("the queue reads this file") }
   })
 }
