@@ -28,6 +28,18 @@ pub fn Cost.cuts_waiting_enough(self, other: Cost) -> Bool {
   saved > 0 and saved >= @drive_time - other.drive_time
 }
 
+// How often the time that another choice adds to a tape counts against what it saves on others.
+// Counting it twice allows for the urgent customers whom that tape may keep waiting.
+pub table DelayWeight | factor: Int {
+  once                | 1
+  twice               | 2
+}
+
+// What a tape's time `after` a change counts as.
+pub fn DelayWeight.counted(self, before: Millis, after: Millis) -> Millis {
+  if after > before { before + @factor * (after - before) } else { after }
+}
+
 // From the most urgent customers down to any priority but the least urgent, no more waiting is
 // added than the drive time that's `saved`. If none is saved, none is added.
 pub spec fn adds_no_unpaid_wait(

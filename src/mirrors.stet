@@ -1,5 +1,6 @@
 // Sets of loaded tapes that share files. The plain choice goes by their labels, which say nothing
 // of which tape is worn, so here a set is held to its plain choice under any order of them.
+import ./cost { DelayWeight }
 import ./library { Library, Millis }
 import ./passes { Pass }
 import ./plain
@@ -36,22 +37,22 @@ pub fn search_ahead(edit router: Router, restore: Restore, queue: [Pass]) {
 }
 
 // Gives each set the quickest of the plain choices that are tried for it, if that saves drive time.
-// Time that it adds to a tape counts `delay_weight` times. Returns none if no set changes.
+// Returns none if no set changes.
 pub fn quicker_choice(
   router: Router,
   restore: Restore,
   queue: [Pass],
-  delay_weight: Int = 1,
+  delays: DelayWeight,
 ) -> List<Read>? {
   proved require passes.are_whole(restore, queue)
-  claim if result is none and delay_weight == 1 {
+  claim if result is none and delays == :once {
     are_no_slower_than_plain(router.library, restore, queue)
   }
 
   claim if result is some(reads) { plain.is_choice_for(restore, queue, reads) }
 
-  better = sharing.sets(restore, queue)
-    .filter_map(set => quicker_order(router, restore, set, delay_weight))
+  better =
+    sharing.sets(restore, queue).filter_map(set => quicker_order(router, restore, set, delays))
   if better.is_empty() { return none }
   reordered(restore, queue, better.flat_map(order => order))
 }
@@ -75,31 +76,31 @@ fn reordered(restore: Restore, queue: [Pass], order: [Pass]) -> List<Read> {
   reads.map(item => Read { ..item, source: moved.get(item.file) else item.source })
 }
 
-fn quicker_order(router: Router, restore: Restore, set: [Pass], delay_weight: Int) -> List<Pass>? {
+fn quicker_order(
+  router: Router,
+  restore: Restore,
+  set: [Pass],
+  delays: DelayWeight,
+) -> List<Pass>? {
   claim if result is some(order) {
     every pass in order { set.has(pass) }
   }
 
-  claim if result is none and delay_weight == 1 { is_no_slower(router.library, restore, set) }
+  claim if result is none and delays == :once { is_no_slower(router.library, restore, set) }
 
   orders = orders_to_try(restore, set)
-  times = orders.map(order => weighted_time(router, restore, order, delay_weight))
+  times = orders.map(order => weighted_time(router, restore, order, delays))
   best = try times.find_min_by(time => time)
   if times[best] < passes.drive_time(router.library, set) { orders[best] } else { none }
 }
 
-fn weighted_time(router: Router, restore: Restore, order: [Pass], delay_weight: Int) -> Millis {
-  claim if delay_weight == 1 { result == plain_drive_time(router.library, restore, order) }
+fn weighted_time(router: Router, restore: Restore, order: [Pass], delays: DelayWeight) -> Millis {
+  claim if delays == :once { result == plain_drive_time(router.library, restore, order) }
 
-  routes = router.preview(plain_choice(restore, order))
-  time = routes.sum(route => read_order.duration(router.library, route))
-  time + (delay_weight - 1) * added_time(router.library, order, routes)
-}
-
-// How much longer the routes take, on just the tapes where they do.
-fn added_time(library: Library, set: [Pass], routes: [List<Read>]) -> Millis {
-  before = Map.of(set, pass => (pass.tape, read_order.duration(library, pass.reads)))
-  routes.sum(route => max(read_order.duration(library, route) - before[route[0].source.tape], 0))
+  before = Map.of(order, pass => (pass.tape, read_order.duration(router.library, pass.reads)))
+  router.preview(plain_choice(restore, order)).sum(route => {
+    delays.counted(before[route[0].source.tape], read_order.duration(router.library, route))
+  })
 }
 
 fn orders_to_try(restore: Restore, set: [Pass]) -> List<List<Pass>> {

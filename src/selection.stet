@@ -4,7 +4,7 @@
 import graph { UnionFind }
 import parallel
 import ./choice { has_healthy_copy }
-import ./cost
+import ./cost { DelayWeight }
 import ./last_tape
 import ./library { Library }
 import ./light
@@ -186,7 +186,9 @@ fn for_mirrors(router: Router, restore: Restore, queue: [Pass]) -> List<List<Rea
   proved require passes.are_whole(restore, queue)
   claim every reads in result { plain.is_choice_for(restore, queue, reads) }
 
-  var rivals = [2, 1].filter_map(weight => mirrors.quicker_choice(router, restore, queue, weight))
+  var rivals = [DelayWeight.twice, DelayWeight.once].filter_map(
+    delays => mirrors.quicker_choice(router, restore, queue, delays)
+  )
   rivals.dedup()
   rivals
 }
@@ -230,11 +232,11 @@ fn revise(edit router: Router, restore: Restore, chosen: [Read], first: [Pass]) 
     or mirrors.are_no_slower_than_plain(router.library, restore, result)
 
   mirrors.search_ahead(edit router, restore, first)
-  plainer = blend(edit router, restore, chosen, plain.by_label(restore, first))
+  plainer = blend(edit router, restore, chosen, plain.by_label(restore, first), :once)
 
   // This makes urgent tapes take longer, so it has to save more time than it adds to them.
   gathered = on_urgent_tapes(restore, first, plainer)
-  proposed = blend(edit router, restore, plainer, gathered, delay_weight: 2)
+  proposed = blend(edit router, restore, plainer, gathered, :twice)
   var best = passes.queue(edit router, restore, proposed)
 
   // The blends only propose, and this keeps the promises. Each round saves time, so it ends.
@@ -243,7 +245,7 @@ fn revise(edit router: Router, restore: Restore, chosen: [Read], first: [Pass]) 
 
     var rival = quicker_plain_choice(edit router, restore, best)
     if rival is none and not restore.customers_differ_in_priority() {
-      rival = mirrors.quicker_choice(router, restore, best)
+      rival = mirrors.quicker_choice(router, restore, best, :once)
     }
 
     best = passes.queue(edit router, restore, rival else return best)
@@ -286,14 +288,13 @@ fn on_urgent_tapes(restore: Restore, queue: [Pass], reads: [Read]) -> List<Read>
   })
 }
 
-// Takes the rival's copies wherever they save drive time. Time that they add to a tape counts
-// `delay_weight` times.
+// Takes the rival's copies wherever they save drive time.
 fn blend(
   edit router: Router,
   restore: Restore,
   reads: [Read],
   rival: [Read],
-  delay_weight: Int = 1,
+  delays: DelayWeight,
 ) -> List<Read> {
   proved require choice.is_whole(restore, reads)
     and every item in rival { choice.is_sound(restore, item) }
@@ -306,8 +307,7 @@ fn blend(
   before = passes.tape_times(edit router, restore, reads)
   var extra_time = List.filled(groups.size, 0)
   for tape, after in passes.tape_times(edit router, restore, rival) {
-    change = after - before[tape]
-    extra_time[groups[tape]] += if change > 0 { delay_weight * change } else { change }
+    extra_time[groups[tape]] += delays.counted(before[tape], after) - before[tape]
   }
 
   pairs.map(((ours, theirs)) => {
