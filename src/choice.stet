@@ -1,4 +1,4 @@
-// Makes a first choice of each file's copy, which selection.stet revises. It aims first for few
+// Makes a first choice of each file's copy, which revision.stet revises. It aims first for few
 // tapes in all, then for few tapes ahead of each priority's finish, and then for little winding.
 import ./cover
 import ./library { Library, Millis }

@@ -2,11 +2,11 @@
 // as it adds in drive time, and demotes spare tapes on the same terms.
 import ./choice
 import ./cost
+import ./demotion { max_spare_tapes }
 import ./library { Library }
 import ./light
 import ./ordering { Orderer }
 import ./passes { Pass }
-import ./demotion { max_spare_tapes }
 import ./restore { Priority, Read, Restore }
 import ./spare
 import ./timing
