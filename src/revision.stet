@@ -29,28 +29,44 @@ pub fn revise(edit router: Router, restore: Restore, chosen: [Read], first: [Pas
   proved require needs_no_more(restore, chosen, first)
   claim is_complete(router.library, restore, result) and needs_no_more(restore, chosen, result)
   claim is_no_slower_than_plain(router.library, restore, result)
-  claim restore.customers_differ_in_priority()
-    or mirrors.are_no_slower_than_plain(router.library, restore, result)
 
+  // This only saves planning time, here and in relabeling.stet.
   mirrors.search_ahead(edit router, restore, first)
   plainer = blend(edit router, restore, chosen, plain.by_label(restore, first), :once)
 
   // This makes urgent tapes take longer, so it has to save more time than it adds to them.
   gathered = on_urgent_tapes(restore, first, plainer)
   proposed = blend(edit router, restore, plainer, gathered, :twice)
-  var best = passes.queue(edit router, restore, proposed)
 
-  // The blends only propose, and this keeps the promises. Each round saves time, so it ends.
-  loop {
+  // The blends only propose, and this keeps the promise.
+  held_to_plain(edit router, restore, chosen, proposed)
+}
+
+// The queue for `proposed`, or for the plain choice among its tapes if that takes less drive time.
+pub fn held_to_plain(
+  edit router: Router,
+  restore: Restore,
+  chosen: [Read],
+  proposed: [Read],
+) -> List<Pass> {
+  proved require choice.is_whole(restore, proposed)
+  proved require every item in proposed {
+    choice.is_loaded_for(restore, chosen, item.source.tape, restore.files[item.file].priority)
+  }
+
+  claim is_complete(router.library, restore, result) and needs_no_more(restore, chosen, result)
+  claim is_no_slower_than_plain(router.library, restore, result)
+
+  // The plain choice may drop a tape or load one later, which changes the next plain choice. Each
+  // round saves time, so it ends.
+  var best = passes.queue(edit router, restore, proposed)
+  while quicker_plain_choice(edit router, restore, best) is some(rival) {
     invariant needs_no_more(restore, chosen, best)
 
-    var rival = quicker_plain_choice(edit router, restore, best)
-    if rival is none and not restore.customers_differ_in_priority() {
-      rival = mirrors.quicker_choice(router, restore, best, :once)
-    }
-
-    best = passes.queue(edit router, restore, rival else return best)
+    best = passes.queue(edit router, restore, rival)
   }
+
+  best
 }
 
 // Returns the plain choice among the queue's tapes, if that takes less drive time.
