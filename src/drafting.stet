@@ -39,7 +39,7 @@ pub fn draft(library: Library, restore: Restore) -> Draft {
   // Reading urgent files first changes both drive times, and may undo what the revision saved.
   var orderer = Orderer.new(router, restore)
   unrevised = orderer.order(chosen)
-  hurried = if revised == first { unrevised } else { orderer.finish(revised) }
+  hurried = if revised == first { unrevised } else { orderer.order_queue(revised) }
   is_slower = passes.drive_time(library, hurried) > passes.drive_time(library, unrevised)
   queue = if is_slower { unrevised } else { hurried }
 

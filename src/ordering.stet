@@ -10,10 +10,10 @@ import ./restore { Read, Restore }
 
 // The passes for a choice of copies, "ordered as usual".
 pub spec fn as_usual(library: Library, restore: Restore, reads: [Read]) -> List<Pass> {
-  finished(library, restore, passes.usual_queue(library, restore, reads))
+  in_final_order(library, restore, passes.usual_queue(library, restore, reads))
 }
 
-spec fn finished(library: Library, restore: Restore, queue: [Pass]) -> List<Pass> {
+spec fn in_final_order(library: Library, restore: Restore, queue: [Pass]) -> List<Pass> {
   versions = queue.map(pass => hurry.hurried_pass(library, restore, pass))
   last_tape.settled(library, restore, hurry.hurried(library, restore, queue, versions))
 }
@@ -54,7 +54,7 @@ pub fn Orderer.order(edit self, reads: [Read]) -> List<Pass> {
   claim result == as_usual(@library, @restore, reads)
 
   queue = passes.queue(edit @router, @restore, reads)
-  @finish(queue)
+  @order_queue(queue)
 }
 
 // The same passes, but it remembers nothing new, so several choices can be ordered side by side.
@@ -67,11 +67,11 @@ pub fn Orderer.preview(self, reads: [Read]) -> List<Pass> {
 }
 
 // Takes what `passes.queue` returned.
-pub fn Orderer.finish(edit self, queue: [Pass]) -> List<Pass> {
+pub fn Orderer.order_queue(edit self, queue: [Pass]) -> List<Pass> {
   proved require passes.is_complete(@library, @restore, queue)
   claim @is_for(old @library, old @restore) and @is_final(result)
   claim every pass in result { passes.loads_for(queue, pass.tape, pass.priority) }
-  claim result == finished(@library, @restore, queue)
+  claim result == in_final_order(@library, @restore, queue)
 
   versions = @versions_of(queue)
   prove every pass in versions {

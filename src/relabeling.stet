@@ -14,7 +14,7 @@ import ./revision { is_no_slower_than_plain, needs_no_more }
 import ./urgency
 
 // For one priority, where only drive time counts. `revised` is the revision of `chosen`.
-pub fn quickest(
+pub fn with_quickest_orders(
   edit router: Router,
   restore: Restore,
   chosen: [Read],
@@ -40,7 +40,7 @@ pub fn quickest(
 
 // For several priorities. Returns the draft once the quicker orders have been weighed against the
 // waiting that they add, or none if no order is quicker.
-pub fn weighed(library: Library, restore: Restore, start: Draft) -> Draft? {
+pub fn with_orders_that_pay(library: Library, restore: Restore, start: Draft) -> Draft? {
   proved require start.is_for(library, restore)
   claim if result is some(other) {
     other.is_for(library, restore)

@@ -1,13 +1,16 @@
-// Settles which copies are read, and in what order.
+// Settles which copies are read, and in what order. Each step has a module:
+// 1. choice.stet makes a first choice of copies.
+// 2. revision.stet revises it by timing whole choices. With several priorities, drafting.stet then
+//    puts it in its final order.
+// 3. relabeling.stet tries other orders of the labels of mirrors.
+// 4. With several priorities, finishing.stet moves urgent files to lighter tapes.
 import parallel
 import ./choice
 import ./cost
-import ./demotion { max_spare_tapes }
-import ./drafting { Draft }
+import ./drafting
+import ./finishing
 import ./last_tape
 import ./library { Library }
-import ./light
-import ./lighten
 import ./mirrors
 import ./ordering
 import ./passes { Pass, is_complete }
@@ -15,13 +18,28 @@ import ./read_order { Router }
 import ./relabeling
 import ./restore { Restore }
 import ./revision { is_no_slower_than_plain }
-import ./spare
 import ./timing
 import ./urgency
 
 // `queue` has the passes in the order that they're given out, with their reads in their final
 // order. `draft` is what it was before any file was moved to a lighter tape.
 pub data Selection { queue: List<Pass>, draft: List<Pass> }
+
+pub spec fn Selection.keeps_the_rules(self, library: Library, restore: Restore) -> Bool {
+  urgency.are_due(restore, @draft)
+    and is_complete(library, restore, @queue)
+    and last_tape.is_settled(library, restore, @queue)
+    and (if restore.files_share_a_priority() {
+      is_no_slower_than_plain(library, restore, @queue) and urgency.are_due(restore, @queue)
+    } else {
+      urgency.is_no_worse(library, restore, @draft, @queue)
+    })
+    and if restore.customers_differ_in_priority() {
+      finishing.is_light_enough(library, restore, @queue)
+    } else {
+      mirrors.are_no_slower_than_plain(library, restore, @queue)
+    }
+}
 
 pub fn of(library: Library, restore: Restore) -> Selection {
   claim result.keeps_the_rules(library, restore)
@@ -55,31 +73,42 @@ pub fn of(library: Library, restore: Restore) -> Selection {
 
 // Only drive time counts, so there's nothing to finish.
 fn for_one_priority(library: Library, restore: Restore) -> Selection {
+  proved require not restore.customers_differ_in_priority()
+  claim result.keeps_the_rules(library, restore)
+
   var router = Router.new(library)
   chosen = choice.first_choice(library, restore)
   first = passes.queue(edit router, restore, chosen)
   revised = revision.revise(edit router, restore, chosen, first)
-  queue = relabeling.quickest(edit router, restore, chosen, revised)
+  queue = relabeling.with_quickest_orders(edit router, restore, chosen, revised)
 
   proof urgency.due_as_chosen(restore, chosen, queue)
   Selection { queue, draft: queue }
 }
 
+// The order of labels that wins in the draft may leave an urgent file no lighter tape to move to.
+// So the drafts with and without other orders are both finished, and then weighed again.
 fn for_several_priorities(library: Library, restore: Restore) -> Selection {
   proved require restore.customers_differ_in_priority()
+  claim result.keeps_the_rules(library, restore)
 
-  start = drafting.draft(library, restore)
+  by_label = drafting.draft(library, restore)
+  relabeled = relabeling.with_orders_that_pay(library, restore, by_label) else {
+    queue = finishing.finished(library, restore, by_label)
+    return Selection { queue, draft: by_label.queue }
+  }
 
   // Each is finished with its own searches, since how many it has made limits what it tries.
-  other = relabeling.weighed(library, restore, start) else return finished(library, restore, start)
-  drafts = [start, other]
-  plans = parallel.map(drafts, each => finished(library, restore, each))
-  prove plans[0] == finished(library, restore, drafts[0])
-  prove plans[1] == finished(library, restore, drafts[1])
+  drafts = [by_label, relabeled]
+  queues = parallel.map(drafts, draft => finishing.finished(library, restore, draft))
+  prove queues[0] == finishing.finished(library, restore, drafts[0])
+  prove queues[1] == finishing.finished(library, restore, drafts[1])
 
-  // The order that won in the draft may leave an urgent file no lighter tape to move to.
-  is_paid = cost.drive_time_saved_covers_waiting(library, restore, plans[0].queue, plans[1].queue)
-  if is_paid { plans[1] } else { plans[0] }
+  if cost.drive_time_saved_covers_waiting(library, restore, queues[0], queues[1]) {
+    Selection { queue: queues[1], draft: drafts[1].queue }
+  } else {
+    Selection { queue: queues[0], draft: drafts[0].queue }
+  }
 }
 
 // The finished plan, if no other order of labels were tried.
@@ -87,45 +116,5 @@ pub fn yardstick(library: Library, restore: Restore) -> List<Pass> {
   proved require restore.customers_differ_in_priority()
   claim mirrors.quicker_choice never called
 
-  finished(library, restore, drafting.draft(library, restore)).queue
-}
-
-pub spec fn Selection.keeps_the_rules(self, library: Library, restore: Restore) -> Bool {
-  urgency.are_due(restore, @draft)
-    and is_complete(library, restore, @queue)
-    and last_tape.is_settled(library, restore, @queue)
-    and (if restore.files_share_a_priority() {
-      is_no_slower_than_plain(library, restore, @queue) and urgency.are_due(restore, @queue)
-    } else {
-      urgency.is_no_worse(library, restore, @draft, @queue)
-    })
-    and if restore.customers_differ_in_priority() {
-      light.is_no_better(library, restore, @queue)
-        and spare.none_is_needless(library, restore, @queue, max_spare_tapes)
-    } else {
-      mirrors.are_no_slower_than_plain(library, restore, @queue)
-    }
-}
-
-// Settles the light choice and the spare tapes.
-fn finished(library: Library, restore: Restore, start: Draft) -> Selection {
-  proved require start.is_for(library, restore) and restore.customers_differ_in_priority()
-  claim result.keeps_the_rules(library, restore) and result.draft == start.queue
-  claim passes.adds_no_tape(start.chosen, result.queue)
-
-  var orderer = copy start.orderer, best = copy start.queue
-  loop {
-    invariant restore.files_share_a_priority() or best == start.queue
-
-    best = lighten.lightened(edit orderer, best)
-    if not restore.files_share_a_priority() { return Selection { queue: best, draft: start.queue } }
-
-    // The most urgent customers want every file, so the plain choice is a rival too. It's then the
-    // same as the light choice, so this ends.
-    proof urgency.one_priority_stays_due(restore, start.queue, best)
-    var plain_router = Router.new(library)
-    rival = revision.quicker_plain_choice(edit plain_router, restore, best)
-      else return Selection { queue: best, draft: start.queue }
-    best = orderer.order(rival)
-  }
+  finishing.finished(library, restore, drafting.draft(library, restore))
 }
