@@ -9,9 +9,9 @@ import tempfile
 from pathlib import Path
 
 sys.path.insert(0, str(Path(__file__).resolve().parent.parent / "test"))
-from full_size import run_planner
-from spare_tapes import many_tapes
-from stretches import archive, demand
+from support.archive import archive, demand
+from support.planner import run_planner
+from support.spare import many_tapes
 
 # For so many mirrored pairs and files of up to so many MB: customers, priorities and seconds.
 LIMITS = {

@@ -7,8 +7,10 @@ import re
 from collections import Counter
 from pathlib import Path
 
-from full_size import audit, read_rows, run_planner, shapes
-from small import draw_library, draw_restore
+from support.audit import audit
+from support.drawn import draw_library, draw_restore
+from support.planner import read_rows, run_planner
+from support.shapes import shapes
 
 RESTORES = 300
 

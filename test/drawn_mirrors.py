@@ -2,9 +2,9 @@
 """Draws worn mirrors of 40,000 files, with three priorities and any order of rows and labels."""
 import random
 
-from full_size import FILES, LIBRARY
-from mirrors import IN_ORDER
-from worn_mirrors import THREE_PRIORITIES, every, expect_one_pass, pool
+from support.library import LIBRARY
+from support.mirrored import IN_ORDER, THREE_PRIORITIES, every, expect_one_pass, pool
+from support.planner import FILES
 
 
 def rearranged(rng, rows):

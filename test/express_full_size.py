@@ -1,8 +1,10 @@
 #!/usr/bin/env python3
 """Plans 40,000 files with --express, in up to tens of thousands of rounds, and audits the plans."""
-from express import expect_unmoved, plan_both
-from full_size import FILES, LIBRARY, MB, Copy, shapes
-from spare_tapes import bulk, restore
+from support.express_audit import expect_unmoved, plan_both
+from support.library import LIBRARY
+from support.planner import FILES, MB, Copy
+from support.shapes import shapes
+from support.spare import bulk, restore
 
 
 def eight_tapes():

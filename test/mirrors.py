@@ -3,9 +3,10 @@
 
 Two mirrors mustn't both be read end to end, and an urgent customer mustn't wait out the busy one.
 """
-import re
-
-from full_size import FILES, LIBRARY, MB, Copy, plan_and_audit
+from support.audit import plan_times
+from support.library import LIBRARY
+from support.mirrored import IN_ORDER
+from support.planner import FILES, MB, Copy
 
 
 def mirrored(pairs, size):
@@ -21,21 +22,10 @@ def mirrored(pairs, size):
 
 ONE_PAIR, EIGHT_PAIRS = mirrored(1, 50 * MB), mirrored(8, 1000 * MB)
 EVERYTHING = [("studio", f"f{7919 * k % FILES + 1}") for k in range(FILES)]
-IN_ORDER = [("studio", f"f{n}") for n in range(1, FILES + 1)]
-
-
-def plan_times(name, priorities, requests, catalog=ONE_PAIR):
-    """Returns the drive time and each customer's finish, as hours, minutes and seconds."""
-    summary = plan_and_audit(name, catalog, priorities, requests).summary
-    files, tapes = len({copy.file for copy in catalog}), len({copy.tape for copy in catalog})
-    assert summary.startswith(f"Reads {files:,} files from {tapes} tapes"), summary
-    found = re.findall(r"^(\w+) .*?(\d+):(\d+):(\d+)", summary, re.MULTILINE)
-    times = {word: tuple(map(int, time)) for word, *time in found}
-    return times["Reading"], {customer: times[customer] for customer in priorities}
 
 
 def drive_time(name, priorities, requests):
-    return plan_times(name, priorities, requests)[0]
+    return plan_times(name, priorities, requests, ONE_PAIR)[0]
 
 
 def main():
@@ -45,7 +35,7 @@ def main():
     ranked = {"clinic": 1, "studio": 2}
     on_both = [("clinic", "f100"), ("clinic", "f300")]
     for name, requests in [("urgent-on-both", EVERYTHING), ("urgent-on-both-in-order", IN_ORDER)]:
-        driven, finish = plan_times(name, ranked, requests + on_both)
+        driven, finish = plan_times(name, ranked, requests + on_both, ONE_PAIR)
         assert driven < (2, 10, 0) and finish["clinic"] < (0, 20, 0), (driven, finish)
 
     # The urgent customer needs only one tape, but wants every other file on it.
@@ -53,7 +43,7 @@ def main():
         half = [("clinic", f"f{n}") for n in range(2, FILES + 1, 2) if n % 400 != damaged]
         assert drive_time(f"urgent-on-{tape}", ranked, EVERYTHING + half) < (2, 10, 0)
 
-    driven, finish = plan_times("urgent-at-the-end", ranked, IN_ORDER + [("clinic", "f40000")])
+    driven, finish = plan_times("urgent-at-the-end", ranked, IN_ORDER + [("clinic", "f40000")], ONE_PAIR)
     assert driven < (2, 10, 0) and finish["clinic"] == (0, 0, 33), (driven, finish)
 
     LIBRARY["drives"] = 4

@@ -1,26 +1,9 @@
 #!/usr/bin/env python3
 """Plans 40,000 files, where lighter tapes hold copies that an urgent customer has no need of."""
-from full_size import LIBRARY, MB, Copy, ms, plan_and_audit, read_rows, read_time, step
-from mirrors import plan_times
-
-SIZE = 100 * MB
-
-
-def bulk(tape, count):
-    """Names files of the studio's that are only on this tape."""
-    return [f"studio-{tape}-{n}" for n in range(count)]
-
-
-def restore(tapes):
-    """Returns the priorities, the requests and the catalog. Each tape's files lie back to back."""
-    catalog = [
-        Copy(file, tape, place + 1, place * SIZE, SIZE, "healthy")
-        for tape, files in tapes.items()
-        for place, file in enumerate(files)
-    ]
-    files = dict.fromkeys(copy.file for copy in catalog)
-    requests = [("studio" if file.startswith("studio") else "clinic", file) for file in files]
-    return {"clinic": 1, "studio": 2}, requests, catalog
+from support.audit import plan_and_audit, plan_times
+from support.library import LIBRARY, ms, read_time, step
+from support.planner import read_rows
+from support.spare import SIZE, bulk, many_tapes, restore
 
 
 def three_tapes(place):
@@ -30,16 +13,6 @@ def three_tapes(place):
         "A1": busy[:place] + ["u", "v"] + busy[place:],
         "B1": ["u", "v"] + bulk("B1", 12_000),
         "C1": ["v"] + bulk("C1", 8_000),
-    })
-
-
-def many_tapes(count):
-    """B1 has all of the clinic's files, and each of so many light tapes has one of them."""
-    wanted = [f"v{n}" for n in range(count)]
-    return restore({
-        "A1": bulk("A1", 30_000) + ["u"] + wanted,
-        "B1": ["u"] + wanted + bulk("B1", 9_000),
-        **{f"C{n}": [file] + bulk(f"C{n}", 1 + n % 7) for n, file in enumerate(wanted)},
     })
 
 

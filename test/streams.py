@@ -2,9 +2,9 @@
 """Plans the example with $PROGRAM, when one of its streams misbehaves."""
 import os
 import subprocess
-from pathlib import Path
 
-EXAMPLE = Path(__file__).resolve().parent.parent / "example"
+from support.library import EXAMPLE
+
 MIB = 1 << 20
 
 

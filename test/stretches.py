@@ -3,37 +3,8 @@
 
 Nearly every tape then has files of every priority, so other choices of copies take long to time.
 """
-import random
-
-from full_size import FILES, LIBRARY, MB, WRAP, Copy, plan_and_audit
-
-ARCHIVE = 200_000
-
-
-def archive(pairs, largest_mb=1000):
-    """Puts the files on mirrored pairs, and makes the library's tapes hold them."""
-    rng, catalog = random.Random(1), []
-    for n in range(ARCHIVE):
-        pair, place = divmod(n, -(-ARCHIVE // pairs))
-        offset = catalog[-1].offset + catalog[-1].size if place else 0
-        size = rng.randrange(1, largest_mb * MB)
-        for side in "AB":
-            health = "healthy" if rng.randrange(200) else "damaged"
-            catalog.append(Copy(f"f{n}", f"{side}{pair + 1}", place + 1, offset, size, health))
-    LIBRARY["tape"]["wraps"] = max(copy.offset + copy.size for copy in catalog) // WRAP + 1
-    return catalog
-
-
-def demand(customers, levels):
-    """Returns the priorities and the requests."""
-    rng, width = random.Random(2), ARCHIVE // customers
-    priorities = {f"customer-{i}": 1 + i % levels for i in range(customers)}
-    requests = [
-        (customer, f"f{n}")
-        for i, customer in enumerate(priorities)
-        for n in rng.sample(range(i * width, (i + 1) * width), FILES // customers)
-    ]
-    return priorities, requests
+from support.archive import archive, demand
+from support.audit import plan_and_audit
 
 
 def main():

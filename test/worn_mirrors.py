@@ -5,33 +5,8 @@ One long pass over the files will do, whatever the tapes are called.
 """
 from itertools import permutations
 
-from full_size import FILES, LIBRARY, MB, Copy
-from mirrors import IN_ORDER, plan_times
-
-SIZE = 50 * MB
-ONE_PASS = (1, 55, 0)
-THREE_PRIORITIES = {"clinic": 1, "museum": 2, "studio": 3}
-
-
-def pool(labels, damaged):
-    """Puts the files in order on these tapes, back to back, with as many on each."""
-    catalog = []
-    for n in range(1, FILES + 1):
-        tape, place = divmod(n - 1, FILES // len(labels))
-        health = "damaged" if n in damaged else "healthy"
-        catalog.append(Copy(f"f{n}", labels[tape], place + 1, place * SIZE, SIZE, health))
-    return catalog
-
-
-def every(step):
-    return range(step, FILES + 1, step)
-
-
-def expect_one_pass(name, priorities, requests, catalog, soon=(0, 2, 0)):
-    driven, finish = plan_times(name, priorities, requests, catalog)
-    assert driven < ONE_PASS, (name, driven)
-    if "clinic" in priorities:
-        assert finish["clinic"] < soon, (name, finish)
+from support.library import LIBRARY
+from support.mirrored import IN_ORDER, THREE_PRIORITIES, every, expect_one_pass, pool
 
 
 def worn_pair():

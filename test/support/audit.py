@@ -1,0 +1,99 @@
+"""Holds a plan that's made without --express to the rules."""
+import re
+from collections import defaultdict
+from pathlib import Path
+
+from .library import LIBRARY, ms, step, time_pass
+from .planner import read_rows, run_planner
+
+
+def audit_arm(plan):
+    """Replays the arm's trips. Returns each tape's drive, arrival and departure, in loading order."""
+    holds, stays, free_at = {}, {}, 0
+    for trip in read_rows(plan / "arm.csv"):
+        tape, drive = trip["tape"], int(trip["drive"])
+        start, end = ms(trip["start"]), ms(trip["end"])
+        assert start >= free_at and end == start + step(trip["action"]), trip
+        free_at = end
+        if trip["action"] == "fetch":
+            assert tape not in stays and drive not in holds and 1 <= drive <= LIBRARY["drives"], trip
+            holds[drive], stays[tape] = tape, [drive, end]
+        else:
+            assert holds.pop(drive) == tape, trip
+            stays[tape].append(start)
+    assert not holds
+    return stays
+
+
+def audit_reads(plan, catalog, stays):
+    """Replays each tape's reads. Returns each file's tape, and when it has been read."""
+    copy_at = {(copy.tape, copy.number): copy for copy in catalog}
+    rows_of, done = defaultdict(list), {}
+    for path in plan.glob("drive-*.csv"):
+        rows = read_rows(path)
+        assert rows == sorted(rows, key=lambda row: ms(row["start"]))
+        for row in rows:
+            assert path.name == f"drive-{stays[row['tape']][0]}.csv", row
+            rows_of[row["tape"]].append(row)
+
+    for tape, (_, arrival, departure) in stays.items():
+        rows, loaded = rows_of[tape], arrival + step("load")
+        copies = [copy_at[tape, int(row["number"])] for row in rows]
+        spans, rewound = time_pass(copies, loaded)
+        assert rows and spans == [(ms(row["start"]), ms(row["end"])) for row in rows], tape
+        assert rewound + step("unload") <= departure, tape
+        assert rewound - loaded <= time_pass(sorted(copies, key=lambda copy: copy.number))[1], tape
+        for row, copy in zip(rows, copies):
+            assert copy.file == row["file"] and copy.health == "healthy", row
+            assert copy.file not in done, row
+            done[copy.file] = (tape, ms(row["end"]))
+    return done
+
+
+def audit(plan, catalog, priorities, requests):
+    stays = audit_arm(plan)
+    audit_customers(plan, catalog, priorities, requests, stays, audit_reads(plan, catalog, stays))
+
+
+def audit_customers(plan, catalog, priorities, requests, passes, done):
+    """`passes` are in the order given out. `done` has each file's pass, and when it has been read."""
+    wanted = {file for _, file in requests}
+    healthy = {copy.file for copy in catalog if copy.health == "healthy"}
+    unavailable = [row["file"] for row in read_rows(plan / "unavailable.csv")]
+    assert set(done) == wanted & healthy and sorted(unavailable) == sorted(wanted - healthy)
+
+    ends, missing, waiting = defaultdict(list), defaultdict(int), defaultdict(list)
+    for customer, file in set(requests):
+        if file in done:
+            its_pass, end = done[file]
+            ends[customer].append(end)
+            waiting[its_pass].append(priorities[customer])
+        else:
+            missing[customer] += 1
+    urgencies = [min(waiting[each]) for each in passes]
+    assert urgencies == sorted(urgencies)
+
+    rows = read_rows(plan / "finish-times.csv")
+    assert sorted(row["customer"] for row in rows) == sorted(priorities)
+    for row in rows:
+        customer = row["customer"]
+        assert (ms(row["finish"]) if row["finish"] else None) == max(ends[customer], default=None), row
+        assert int(row["files_read"]) == len(ends[customer]), row
+        assert int(row["files_unavailable"]) == missing[customer], row
+
+
+def plan_and_audit(name, catalog, priorities, requests):
+    run = run_planner(name, catalog, priorities, requests)
+    print(*(f"  {line}" for line in run.summary.splitlines()[:3]), sep="\n", flush=True)
+    audit(Path(name), catalog, priorities, requests)
+    return run
+
+
+def plan_times(name, priorities, requests, catalog):
+    """Returns the drive time and each customer's finish, as hours, minutes and seconds."""
+    summary = plan_and_audit(name, catalog, priorities, requests).summary
+    files, tapes = len({copy.file for copy in catalog}), len({copy.tape for copy in catalog})
+    assert summary.startswith(f"Reads {files:,} files from {tapes} tapes"), summary
+    found = re.findall(r"^(\w+) .*?(\d+):(\d+):(\d+)", summary, re.MULTILINE)
+    times = {word: tuple(map(int, time)) for word, *time in found}
+    return times["Reading"], {customer: times[customer] for customer in priorities}
