@@ -9,7 +9,7 @@ import tempfile
 from pathlib import Path
 
 sys.path.insert(0, str(Path(__file__).resolve().parent.parent / "test"))
-from support.archive import archive, demand
+from support.archive import archive, restore_from
 from support.planner import run_planner
 from support.spare import many_tapes
 
@@ -25,17 +25,16 @@ def main():
     with tempfile.TemporaryDirectory() as folder:
         os.chdir(folder)
         for count in [20, 200]:
-            priorities, requests, catalog = many_tapes(count)
-            assert run_planner(f"{count}-spare", catalog, priorities, requests).seconds < 8, count
+            assert run_planner(f"{count}-spare", many_tapes(count)).seconds < 8, count
 
         for (pairs, largest_mb), limits in LIMITS.items():
             catalog = archive(pairs, largest_mb)
             for customers, levels, seconds in limits:
                 name = f"{pairs}-pairs-{levels}-priorities"
-                restore = (catalog, *demand(customers, levels))
-                assert run_planner(name, *restore).seconds < seconds, name
+                restore = restore_from(catalog, customers, levels)
+                assert run_planner(name, restore).seconds < seconds, name
                 for express in {1, levels}:
-                    run = run_planner(f"{name}-express-{express}", *restore, express)
+                    run = run_planner(f"{name}-express-{express}", restore, express)
                     assert run.seconds < 2 * seconds, (name, express)
 
 

@@ -8,7 +8,7 @@ from collections import Counter
 from pathlib import Path
 
 from support.audit import audit
-from support.drawn import draw_library, draw_restore
+from support.drawn import draw_restore
 from support.planner import read_rows, run_planner
 from support.shapes import shapes
 
@@ -48,34 +48,33 @@ def edited_by_hand(catalog, avoided, has_warnings):
     return [copy for copy in catalog if copy not in needless]
 
 
-def plan_avoiding(name, catalog, priorities, requests, express, labels):
-    run, avoided = run_planner(name, catalog, priorities, requests, express, labels), set(labels)
-    audit_avoiding(name, run, catalog, requests, avoided)
+def plan_avoiding(name, restore, express, labels):
+    run, avoided = run_planner(name, restore, express, labels), set(labels)
+    audit_avoiding(name, run, restore.catalog, restore.requests, avoided)
     if not express:
-        audit(Path(name), catalog, priorities, requests)
+        audit(Path(name), restore)
 
-    edited = edited_by_hand(catalog, avoided, run.warnings)
-    by_hand = run_planner(f"{name}-by-hand", edited, priorities, requests, express)
+    edited = edited_by_hand(restore.catalog, avoided, run.warnings)
+    by_hand = run_planner(f"{name}-by-hand", restore._replace(catalog=edited), express)
     assert (run.summary, saved(name)) == (by_hand.summary, saved(f"{name}-by-hand"))
     return run
 
 
 def small(rng, name):
-    draw_library(rng)
-    catalog, priorities, requests = draw_restore(rng)
-    tapes, express = sorted({copy.tape for copy in catalog}), rng.choice([None, None, 1, 2, 4])
+    restore = draw_restore(rng)
+    tapes, express = sorted({copy.tape for copy in restore.catalog}), rng.choice([None, None, 1, 2, 4])
     labels = rng.sample(tapes, min(len(tapes), rng.choice([1, 1, 2, 3, 8])))
-    run = plan_avoiding(name, catalog, priorities, requests, express, labels)
+    run = plan_avoiding(name, restore, express, labels)
 
-    again = run_planner(f"{name}-again", catalog, priorities, requests, express, labels[::-1] + labels[:1])
+    again = run_planner(f"{name}-again", restore, express, labels[::-1] + labels[:1])
     assert (run.summary, run.warnings, saved(name)) == (again.summary, again.warnings, saved(f"{name}-again"))
 
 
 def main():
     rng, restores = random.Random(1), dict(shapes())
     for name, express in [("two-pools", None), ("scattered", 1)]:
-        tapes = sorted({copy.tape for copy in restores[name][0]})
-        plan_avoiding(name, *restores[name], express, rng.sample(tapes, len(tapes) // 4))
+        tapes = sorted({copy.tape for copy in restores[name].catalog})
+        plan_avoiding(name, restores[name], express, rng.sample(tapes, len(tapes) // 4))
 
     for seed in range(RESTORES):
         try:

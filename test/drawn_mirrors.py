@@ -2,8 +2,7 @@
 """Draws worn mirrors of 40,000 files, with three priorities and any order of rows and labels."""
 import random
 
-from support.library import LIBRARY
-from support.mirrored import IN_ORDER, THREE_PRIORITIES, every, expect_one_pass, pool
+from support.mirrored import IN_ORDER, THREE_PRIORITIES, every, expect_one_pass, on_one_drive, pool
 from support.planner import FILES
 
 
@@ -27,16 +26,16 @@ def drawn_restore(rng):
 
     wanted = {"clinic": rng.choice([[301], [301, 201]]), "museum": [201, *every(rng.randint(2, 4))]}
     requests = [(customer, f"f{n}") for customer, files in wanted.items() for n in files] + IN_ORDER
-    return rearranged(rng, requests), rearranged(rng, catalog)
+    requests, catalog = rearranged(rng, requests), rearranged(rng, catalog)
+    return on_one_drive(catalog, THREE_PRIORITIES, requests)
 
 
 def main():
-    LIBRARY["drives"] = 1
     for seed in range(12):
-        requests, catalog = drawn_restore(random.Random(seed))
+        restore = drawn_restore(random.Random(seed))
         # A second tape costs the clinic a rewind, a change and a search, which take about 2:07.
-        soon = (0, 3, 10) if ("clinic", "f201") in requests else (0, 2, 0)
-        expect_one_pass(f"seed-{seed}", THREE_PRIORITIES, requests, catalog, soon)
+        soon = (0, 3, 10) if ("clinic", "f201") in restore.requests else (0, 2, 0)
+        expect_one_pass(f"seed-{seed}", restore, soon)
 
 
 if __name__ == "__main__":

@@ -6,7 +6,7 @@ from support.shapes import shapes
 
 def main():
     for name, restore in shapes():
-        plan_and_audit(name, *restore)
+        plan_and_audit(name, restore)
 
 
 if __name__ == "__main__":

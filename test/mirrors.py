@@ -4,9 +4,9 @@
 Two mirrors mustn't both be read end to end, and an urgent customer mustn't wait out the busy one.
 """
 from support.audit import plan_times
-from support.library import LIBRARY
-from support.mirrored import IN_ORDER
-from support.planner import FILES, MB, Copy
+from support.library import example_library
+from support.mirrored import IN_ORDER, on_one_drive
+from support.planner import FILES, MB, Copy, Restore
 
 
 def mirrored(pairs, size):
@@ -24,31 +24,29 @@ ONE_PAIR, EIGHT_PAIRS = mirrored(1, 50 * MB), mirrored(8, 1000 * MB)
 EVERYTHING = [("studio", f"f{7919 * k % FILES + 1}") for k in range(FILES)]
 
 
-def drive_time(name, priorities, requests):
-    return plan_times(name, priorities, requests, ONE_PAIR)[0]
-
-
 def main():
-    LIBRARY["drives"] = 1
-    assert drive_time("one-priority", {"studio": 1}, EVERYTHING) <= (2, 7, 40)
+    driven, _ = plan_times("one-priority", on_one_drive(ONE_PAIR, {"studio": 1}, EVERYTHING))
+    assert driven <= (2, 7, 40), driven
 
     ranked = {"clinic": 1, "studio": 2}
     on_both = [("clinic", "f100"), ("clinic", "f300")]
     for name, requests in [("urgent-on-both", EVERYTHING), ("urgent-on-both-in-order", IN_ORDER)]:
-        driven, finish = plan_times(name, ranked, requests + on_both, ONE_PAIR)
+        driven, finish = plan_times(name, on_one_drive(ONE_PAIR, ranked, requests + on_both))
         assert driven < (2, 10, 0) and finish["clinic"] < (0, 20, 0), (driven, finish)
 
     # The urgent customer needs only one tape, but wants every other file on it.
     for tape, damaged in [("A1", 100), ("B1", 300)]:
         half = [("clinic", f"f{n}") for n in range(2, FILES + 1, 2) if n % 400 != damaged]
-        assert drive_time(f"urgent-on-{tape}", ranked, EVERYTHING + half) < (2, 10, 0)
+        driven, _ = plan_times(f"urgent-on-{tape}", on_one_drive(ONE_PAIR, ranked, EVERYTHING + half))
+        assert driven < (2, 10, 0), driven
 
-    driven, finish = plan_times("urgent-at-the-end", ranked, IN_ORDER + [("clinic", "f40000")], ONE_PAIR)
+    at_the_end = [("clinic", "f40000")]
+    driven, finish = plan_times("urgent-at-the-end", on_one_drive(ONE_PAIR, ranked, IN_ORDER + at_the_end))
     assert driven < (2, 10, 0) and finish["clinic"] == (0, 0, 33), (driven, finish)
 
-    LIBRARY["drives"] = 4
+    library = example_library(drives=4)
     spread = [("clinic", f"f{n}") for n in range(2000, FILES + 1, 2000)]
-    driven, finish = plan_times("eight-pairs", ranked, IN_ORDER + spread, EIGHT_PAIRS)
+    driven, finish = plan_times("eight-pairs", Restore(library, EIGHT_PAIRS, ranked, IN_ORDER + spread))
     assert driven < (37, 30, 0) and finish["clinic"] < (0, 15, 0), (driven, finish)
 
     # There are far more priorities than can be tried. The first eight each have a pair of their own,
@@ -57,7 +55,7 @@ def main():
     requests = IN_ORDER + [
         (name, f"f{(5000 * rank - rank // 9 - 1) % FILES + 1}") for name, rank in ladder.items()
     ]
-    _, finish = plan_times("in-between", {**ladder, "studio": 2001}, requests, EIGHT_PAIRS)
+    _, finish = plan_times("in-between", Restore(library, EIGHT_PAIRS, {**ladder, "studio": 2001}, requests))
     first_eight = [finish[f"rank{rank}"] for rank in range(1, 9)]
     assert max(first_eight) < (0, 20, 0), first_eight
 

@@ -3,14 +3,14 @@
 
 Nearly every tape then has files of every priority, so other choices of copies take long to time.
 """
-from support.archive import archive, demand
+from support.archive import archive, restore_from
 from support.audit import plan_and_audit
 
 
 def main():
     catalog = archive(pairs=9)
     one, five, fifty = (
-        plan_and_audit(f"{levels}-priorities", catalog, *demand(customers, levels)).cpu_seconds
+        plan_and_audit(f"{levels}-priorities", restore_from(catalog, customers, levels)).cpu_seconds
         for customers, levels in [(50, 1), (50, 5), (500, 50)]
     )
 

@@ -3,20 +3,20 @@ import re
 from collections import defaultdict
 from pathlib import Path
 
-from .library import LIBRARY, ms, step, time_pass
+from .library import ms
 from .planner import read_rows, run_planner
 
 
-def audit_arm(plan):
+def audit_arm(plan, library):
     """Replays the arm's trips. Returns each tape's drive, arrival and departure, in loading order."""
     holds, stays, free_at = {}, {}, 0
     for trip in read_rows(plan / "arm.csv"):
         tape, drive = trip["tape"], int(trip["drive"])
         start, end = ms(trip["start"]), ms(trip["end"])
-        assert start >= free_at and end == start + step(trip["action"]), trip
+        assert start >= free_at and end == start + library.step(trip["action"]), trip
         free_at = end
         if trip["action"] == "fetch":
-            assert tape not in stays and drive not in holds and 1 <= drive <= LIBRARY["drives"], trip
+            assert tape not in stays and drive not in holds and 1 <= drive <= library.drives, trip
             holds[drive], stays[tape] = tape, [drive, end]
         else:
             assert holds.pop(drive) == tape, trip
@@ -25,7 +25,7 @@ def audit_arm(plan):
     return stays
 
 
-def audit_reads(plan, catalog, stays):
+def audit_reads(plan, library, catalog, stays):
     """Replays each tape's reads. Returns each file's tape, and when it has been read."""
     copy_at = {(copy.tape, copy.number): copy for copy in catalog}
     rows_of, done = defaultdict(list), {}
@@ -37,12 +37,12 @@ def audit_reads(plan, catalog, stays):
             rows_of[row["tape"]].append(row)
 
     for tape, (_, arrival, departure) in stays.items():
-        rows, loaded = rows_of[tape], arrival + step("load")
+        rows, loaded = rows_of[tape], arrival + library.step("load")
         copies = [copy_at[tape, int(row["number"])] for row in rows]
-        spans, rewound = time_pass(copies, loaded)
+        spans, rewound = library.time_pass(copies, loaded)
         assert rows and spans == [(ms(row["start"]), ms(row["end"])) for row in rows], tape
-        assert rewound + step("unload") <= departure, tape
-        assert rewound - loaded <= time_pass(sorted(copies, key=lambda copy: copy.number))[1], tape
+        assert rewound + library.step("unload") <= departure, tape
+        assert rewound - loaded <= library.time_pass(sorted(copies, key=lambda copy: copy.number))[1], tape
         for row, copy in zip(rows, copies):
             assert copy.file == row["file"] and copy.health == "healthy", row
             assert copy.file not in done, row
@@ -50,13 +50,14 @@ def audit_reads(plan, catalog, stays):
     return done
 
 
-def audit(plan, catalog, priorities, requests):
-    stays = audit_arm(plan)
-    audit_customers(plan, catalog, priorities, requests, stays, audit_reads(plan, catalog, stays))
+def audit(plan, restore):
+    stays = audit_arm(plan, restore.library)
+    audit_customers(plan, restore, stays, audit_reads(plan, restore.library, restore.catalog, stays))
 
 
-def audit_customers(plan, catalog, priorities, requests, passes, done):
+def audit_customers(plan, restore, passes, done):
     """`passes` are in the order given out. `done` has each file's pass, and when it has been read."""
+    _, catalog, priorities, requests = restore
     wanted = {file for _, file in requests}
     healthy = {copy.file for copy in catalog if copy.health == "healthy"}
     unavailable = [row["file"] for row in read_rows(plan / "unavailable.csv")]
@@ -82,18 +83,18 @@ def audit_customers(plan, catalog, priorities, requests, passes, done):
         assert int(row["files_unavailable"]) == missing[customer], row
 
 
-def plan_and_audit(name, catalog, priorities, requests):
-    run = run_planner(name, catalog, priorities, requests)
+def plan_and_audit(name, restore):
+    run = run_planner(name, restore)
     print(*(f"  {line}" for line in run.summary.splitlines()[:3]), sep="\n", flush=True)
-    audit(Path(name), catalog, priorities, requests)
+    audit(Path(name), restore)
     return run
 
 
-def plan_times(name, priorities, requests, catalog):
+def plan_times(name, restore):
     """Returns the drive time and each customer's finish, as hours, minutes and seconds."""
-    summary = plan_and_audit(name, catalog, priorities, requests).summary
-    files, tapes = len({copy.file for copy in catalog}), len({copy.tape for copy in catalog})
+    summary = plan_and_audit(name, restore).summary
+    files, tapes = len({copy.file for copy in restore.catalog}), len({copy.tape for copy in restore.catalog})
     assert summary.startswith(f"Reads {files:,} files from {tapes} tapes"), summary
     found = re.findall(r"^(\w+) .*?(\d+):(\d+):(\d+)", summary, re.MULTILINE)
     times = {word: tuple(map(int, time)) for word, *time in found}
-    return times["Reading"], {customer: times[customer] for customer in priorities}
+    return times["Reading"], {customer: times[customer] for customer in restore.priorities}

@@ -1,19 +1,22 @@
 """Draws small restores, in which steps and files often take no time."""
-from .library import LIBRARY
-from .planner import MB, Copy
+from .library import example_library
+from .planner import MB, Copy, Restore
 
-USUAL = {part: dict(LIBRARY[part]) for part in ["arm", "drive"]}
+
+def draw_timings(rng, part):
+    return {
+        name: rng.choice([0, 0, 0.001, usual, 300]) if name.endswith("_seconds") else usual
+        for name, usual in part.items()
+    }
 
 
 def draw_library(rng):
-    LIBRARY["drives"] = rng.randint(1, 4)
-    for part, timings in USUAL.items():
-        for name, usual in timings.items():
-            if name.endswith("_seconds"):
-                LIBRARY[part][name] = rng.choice([0, 0, 0.001, usual, 300])
+    usual = example_library(drives=rng.randint(1, 4))
+    return usual._replace(arm=draw_timings(rng, usual.arm), drive=draw_timings(rng, usual.drive))
 
 
 def draw_restore(rng):
+    library = draw_library(rng)
     files = [f"f{i}" for i in range(rng.randint(1, 20))]
     ends, catalog = {f"T{i}": 0 for i in range(rng.randint(1, 8))}, []
     for file in files:
@@ -25,4 +28,5 @@ def draw_restore(rng):
             ends[tape] = offset + size
     rng.shuffle(catalog)
     priorities = {f"c{i}": rng.randint(1, 4) for i in range(rng.randint(1, 5))}
-    return catalog, priorities, [(rng.choice(list(priorities)), rng.choice(files)) for _ in files * 2]
+    requests = [(rng.choice(list(priorities)), rng.choice(files)) for _ in files * 2]
+    return Restore(library, catalog, priorities, requests)

@@ -1,6 +1,7 @@
 """Makes restores of the files f1 to f40000, which lie in order on mirrored tapes."""
 from .audit import plan_times
-from .planner import FILES, MB, Copy
+from .library import example_library
+from .planner import FILES, MB, Copy, Restore
 
 SIZE = 50 * MB
 ONE_PASS = (1, 55, 0)
@@ -22,8 +23,12 @@ def every(step):
     return range(step, FILES + 1, step)
 
 
-def expect_one_pass(name, priorities, requests, catalog, soon=(0, 2, 0)):
-    driven, finish = plan_times(name, priorities, requests, catalog)
+def on_one_drive(catalog, priorities, requests):
+    return Restore(example_library(drives=1), catalog, priorities, requests)
+
+
+def expect_one_pass(name, restore, soon=(0, 2, 0)):
+    driven, finish = plan_times(name, restore)
     assert driven < ONE_PASS, (name, driven)
-    if "clinic" in priorities:
+    if "clinic" in restore.priorities:
         assert finish["clinic"] < soon, (name, finish)

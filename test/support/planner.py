@@ -7,12 +7,12 @@ import time
 from collections import namedtuple
 from pathlib import Path
 
-from .library import LIBRARY
-
 FILES = 40_000
 MB = 10**6
 
 Copy = namedtuple("Copy", "file tape number offset size health")
+# `priorities` maps each customer to theirs, and a request is a customer and a file.
+Restore = namedtuple("Restore", "library catalog priorities requests")
 Run = namedtuple("Run", "summary warnings seconds cpu_seconds")
 
 
@@ -26,12 +26,12 @@ def write_rows(path, header, rows):
         csv.writer(file).writerows([header, *rows])
 
 
-def run_planner(name, catalog, priorities, requests, express=None, avoid=()):
+def run_planner(name, restore, express=None, avoid=()):
     """Saves the plan in the folder `name`."""
-    Path("library").write_text(json.dumps(LIBRARY))
-    write_rows("catalog", Copy._fields, catalog)
-    write_rows("customers", ["customer", "priority"], priorities.items())
-    write_rows("requests", ["customer", "file"], requests)
+    Path("library").write_text(json.dumps(restore.library._asdict()))
+    write_rows("catalog", Copy._fields, restore.catalog)
+    write_rows("customers", ["customer", "priority"], restore.priorities.items())
+    write_rows("requests", ["customer", "file"], restore.requests)
     options = [f"--{each}={each}" for each in ["library", "catalog", "customers", "requests"]]
     if express:
         options.append(f"--express={express}")
