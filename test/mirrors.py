@@ -5,22 +5,17 @@ Two mirrors mustn't both be read end to end, and an urgent customer mustn't wait
 """
 from support.audit import plan_times
 from support.library import example_library
-from support.mirrored import IN_ORDER, on_one_drive
-from support.planner import FILES, MB, Copy, Restore
+from support.mirrored import IN_ORDER, on_one_drive, pool
+from support.planner import FILES, MB, Restore
 
 
-def mirrored(pairs, size):
-    """Puts the files in order on A1 and B1, then on A2 and B2, and so on."""
-    catalog = []
-    for side, remainder in [("A", 100), ("B", 300)]:
-        for n in range(1, FILES + 1):
-            pair, place = divmod(n - 1, FILES // pairs)
-            health = "damaged" if n % 400 == remainder else "healthy"
-            catalog.append(Copy(f"f{n}", f"{side}{pair + 1}", place + 1, place * size, size, health))
-    return catalog
+def pairs(count, size):
+    """Mirrors A1 on B1, A2 on B2 and so on. Every 400th copy is damaged, but never both of a file's."""
+    a, b = ([f"{side}{n + 1}" for n in range(count)] for side in "AB")
+    return pool(a, range(100, FILES + 1, 400), size) + pool(b, range(300, FILES + 1, 400), size)
 
 
-ONE_PAIR, EIGHT_PAIRS = mirrored(1, 50 * MB), mirrored(8, 1000 * MB)
+ONE_PAIR, EIGHT_PAIRS = pairs(1, 50 * MB), pairs(8, 1000 * MB)
 EVERYTHING = [("studio", f"f{7919 * k % FILES + 1}") for k in range(FILES)]
 
 

@@ -26,7 +26,8 @@ def audit_waiting(plan, library, catalog):
         if queue and len(ejections) < library.drives:
             action, tape = "fetch", queue.pop(0)
             copies = [copy_at[tape, int(row["number"])] for row in reads if row["tape"] == tape]
-            ejections[tape] = library.time_pass(copies, now + library.step("fetch") + library.step("load"))[1] + library.step("unload")
+            loaded = now + library.step("fetch") + library.step("load")
+            ejections[tape] = library.time_pass(copies, loaded)[1] + library.step("unload")
         else:
             action, tape = "return", min(ejections, key=ejections.get)
             now = max(now, ejections.pop(tape))

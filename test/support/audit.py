@@ -1,4 +1,4 @@
-"""Holds a plan that's made without --express to the rules."""
+"""Holds a written plan to the rules. express_audit.py has those that differ with --express."""
 import re
 from collections import defaultdict
 from pathlib import Path
@@ -7,21 +7,33 @@ from .library import ms
 from .planner import read_rows, run_planner
 
 
-def audit_arm(plan, library):
-    """Replays the arm's trips. Returns each tape's drive, arrival and departure, in loading order."""
-    holds, stays, free_at = {}, {}, 0
-    for trip in read_rows(plan / "arm.csv"):
-        tape, drive = trip["tape"], int(trip["drive"])
-        start, end = ms(trip["start"]), ms(trip["end"])
-        assert start >= free_at and end == start + library.step(trip["action"]), trip
+def replay_arm(plan, library):
+    """Follows the arm's list in the order that it's written. Returns its trips."""
+    holds, trips, free_at = {}, [], 0
+    for row in read_rows(plan / "arm.csv"):
+        action, tape, drive = row["action"], row["tape"], int(row["drive"])
+        start, end = ms(row["start"]), ms(row["end"])
+        assert start >= free_at and end == start + library.step(action), row
         free_at = end
-        if trip["action"] == "fetch":
-            assert tape not in stays and drive not in holds and 1 <= drive <= library.drives, trip
-            holds[drive], stays[tape] = tape, [drive, end]
+        if action == "fetch":
+            assert drive not in holds and tape not in holds.values() and 1 <= drive <= library.drives, row
+            holds[drive] = tape
         else:
-            assert holds.pop(drive) == tape, trip
-            stays[tape].append(start)
+            assert holds.pop(drive) == tape, row
+        trips.append((action, tape, drive, start, end))
     assert not holds
+    return trips
+
+
+def single_stays(trips):
+    """Returns each tape's drive, arrival and departure, in loading order. None may be loaded twice."""
+    stays = {}
+    for action, tape, drive, start, end in trips:
+        if action == "fetch":
+            assert tape not in stays, tape
+            stays[tape] = [drive, end]
+        else:
+            stays[tape].append(start)
     return stays
 
 
@@ -51,7 +63,7 @@ def audit_reads(plan, library, catalog, stays):
 
 
 def audit(plan, restore):
-    stays = audit_arm(plan, restore.library)
+    stays = single_stays(replay_arm(plan, restore.library))
     audit_customers(plan, restore, stays, audit_reads(plan, restore.library, restore.catalog, stays))
 
 

@@ -6,7 +6,7 @@ import re
 from collections import defaultdict
 from pathlib import Path
 
-from .audit import audit_customers
+from .audit import audit_customers, replay_arm
 from .library import ms
 from .planner import read_rows, run_planner
 
@@ -55,23 +55,6 @@ def give_out(library, passes):
     return reads, trips
 
 
-def replay_arm(plan):
-    """Follows the arm's list in the order that it's written. Returns its trips."""
-    holds, trips, free_at = {}, [], 0
-    for row in read_rows(plan / "arm.csv"):
-        action, tape, drive = row["action"], row["tape"], int(row["drive"])
-        assert ms(row["start"]) >= free_at, row
-        free_at = ms(row["end"])
-        if action == "fetch":
-            assert drive not in holds and tape not in holds.values(), row
-            holds[drive] = tape
-        else:
-            assert holds.pop(drive) == tape, row
-        trips.append((action, tape, drive, ms(row["start"]), free_at))
-    assert not holds
-    return trips
-
-
 def audit_rounds(passes, restore, express):
     round_of = {}
     for customer, file in restore.requests:
@@ -108,7 +91,7 @@ def plan_both(name, restore, express):
     run = run_planner(name, restore, express)
     passes, reads = read_passes(Path(name), restore.catalog)
     expected_reads, trips = give_out(restore.library, passes)
-    assert reads == expected_reads and sorted(replay_arm(Path(name))) == sorted(trips)
+    assert reads == expected_reads and sorted(replay_arm(Path(name), restore.library)) == sorted(trips)
 
     done = {copy.file: (n, read[-1]) for n, copies in enumerate(passes) for copy, read in zip(copies, reads[n])}
     assert len(done) == sum(map(len, passes))

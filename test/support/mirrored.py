@@ -9,13 +9,13 @@ THREE_PRIORITIES = {"clinic": 1, "museum": 2, "studio": 3}
 IN_ORDER = [("studio", f"f{n}") for n in range(1, FILES + 1)]
 
 
-def pool(labels, damaged):
+def pool(labels, damaged, size=SIZE):
     """Puts the files in order on these tapes, back to back, with as many on each."""
     catalog = []
     for n in range(1, FILES + 1):
         tape, place = divmod(n - 1, FILES // len(labels))
         health = "damaged" if n in damaged else "healthy"
-        catalog.append(Copy(f"f{n}", labels[tape], place + 1, place * SIZE, SIZE, health))
+        catalog.append(Copy(f"f{n}", labels[tape], place + 1, place * size, size, health))
     return catalog
 
 
