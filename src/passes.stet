@@ -74,11 +74,6 @@ pub spec fn Pass.is_for_most_urgent(self, restore: Restore) -> Bool {
   }) and any customer in restore.customers { @serves(customer) and @priority == customer.priority }
 }
 
-pub proof fn has_customers_priority(restore: Restore, pass: Pass) {
-  require pass.is_sound(restore)
-  claim pass.is_for_most_urgent(restore)
-}
-
 // Every file that can be read is read once, by sound passes.
 pub spec fn are_whole(restore: Restore, passes: [Pass]) -> Bool {
   (every id, file in restore.files { times_read(passes, id) == Int(has_healthy_copy(file)) })

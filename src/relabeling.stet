@@ -30,8 +30,6 @@ pub fn with_quickest_orders(
   // Each round saves time, so it ends.
   var best = copy revised
   while mirrors.quicker_choice(router, restore, best, :once) is some(rival) {
-    invariant needs_no_more(restore, chosen, best)
-
     best = revision.held_to_plain(edit router, restore, chosen, rival)
   }
 
@@ -54,8 +52,10 @@ pub fn with_orders_that_pay(library: Library, restore: Restore, start: Draft) ->
   var orderer = copy start.orderer
   queue = best_of(edit orderer, start.queue, rivals)
 
-  // `best_of` makes its claims in the orderer's terms. Without these, the search is a long one.
+  // `best_of` makes its claims in the orderer's terms.
   prove orderer.library == library and orderer.restore == restore
+
+  // Without this step, the search is a long one.
   prove passes.drive_time(library, queue) <= passes.drive_time(library, start.queue)
   proof if queue != start.queue { urgency.due_as_chosen(restore, start.chosen, queue) }
 

@@ -101,8 +101,6 @@ fn for_several_priorities(library: Library, restore: Restore) -> Selection {
   // Each is finished with its own searches, since how many it has made limits what it tries.
   drafts = [by_label, relabeled]
   queues = parallel.map(drafts, draft => finishing.finished(library, restore, draft))
-  prove queues[0] == finishing.finished(library, restore, drafts[0])
-  prove queues[1] == finishing.finished(library, restore, drafts[1])
 
   if cost.drive_time_saved_covers_waiting(library, restore, queues[0], queues[1]) {
     Selection { queue: queues[1], draft: drafts[1].queue }

@@ -20,7 +20,6 @@ pub proof fn cartridges_are_avoided(
     if make(library, restore) returns usual { holds_as_listed(listed, labels, restore, usual) }
     if make_express(library, restore, express) returns planned {
       each_mount_has_a_pass(restore, planned)
-      holds_as_listed(listed, labels, restore, planned)
     }
   }
 }

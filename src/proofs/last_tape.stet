@@ -130,9 +130,7 @@ proof fn lone_customer_is_promised(restore: Restore, queue: [Pass], id: Int) {
 
   // A pass has the priority of the most urgent customer whom it serves, so the first has this
   // one's.
-  prove every pass in queue { pass.is_for_most_urgent(restore) } by {
-    passes.has_customers_priority(restore, pass)
-  }
+  prove every pass in queue { pass.is_for_most_urgent(restore) }
 
   prove every other in restore.customers {
     restore.can_serve(other) == any pass in queue { pass.serves(other) }
