@@ -31,8 +31,6 @@ With `--express`, rules 6 to 10 hold within each round, as if its files were the
 ### The plan
 - The same input always gives the same plan, on any number of cores.
 - A priority is a rank: 1 goes before 2, however many customers wait at 2.
-- The most urgent customers are those of the most urgent priority that's read, and only those for whom something is read.
-- There are several priorities even if the less urgent customers only want files that the most urgent want too, or that are unavailable. A customer who asks for nothing doesn't count.
 - Labels are ordered byte by byte, so A10 comes before A9, and Z before a.
 - A tape with nothing left to read isn't loaded, and a second copy isn't loaded just to keep an idle drive busy.
 - If two customers of one priority have as much tape time left, the one who's listed first is served first. Each tape counts its reading and winding, and one fetch, load, unload and return, however many drives there are. At any priority but the least urgent, another order is used if it cuts their finish times, added up, even if one of them finishes later.
