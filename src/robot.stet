@@ -3,7 +3,7 @@ import ./library { Library, Millis }
 import ./motion { Span }
 import ./restore { TapeId }
 import ./timetable {
-  Mount, Booking, Timetable, Placement, are_apart, are_fetched_as_needed, are_fetched_in_order,
+  Booking, Mount, Placement, Timetable, are_apart, are_fetched_as_needed, are_fetched_in_order,
   arm_carries_one_at_a_time, drives_hold_one_at_a_time, fill_their_mounts, follow_at_once,
   leave_no_idle_time, none_is_in_two_drives, time_in,
 }

@@ -6,7 +6,7 @@ import ./passes { Pass }
 import ./read_order
 import ./restore { Customer, FileId, Priority, Restore }
 import ./robot
-import ./timetable { Mount, Booking, Timetable, Placement }
+import ./timetable { Booking, Mount, Placement, Timetable }
 
 // The fields are those of a Plan.
 pub data Timing {
